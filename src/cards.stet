@@ -1,0 +1,122 @@
+// A card is one memory: four details, and the sister who holds it and calls it hers.
+import ./details { Detail, When }
+import ./sisters { Mood, Sister, Slot }
+
+// One way of telling a memory.
+pub data Row { place: Text, season: Text, object: Text, companion: Text }
+
+pub fn Row.by(tile: fn(Slot) -> Text) -> Row {
+  Row {
+    place: tile(:place),
+    season: tile(:season),
+    object: tile(:object),
+    companion: tile(:companion),
+  }
+}
+
+pub fn Row.at(self, slot: Slot) -> Str {
+  match slot {
+    :place => @place
+    :season => @season
+    :object => @object
+    :companion => @companion
+  }
+}
+
+pub type Card { pub readonly holder: Sister, pub readonly details: [Detail; 4] }
+  claim every method { @continues(old self) }
+
+pub spec fn Card.continues(self, earlier: Card) -> Bool {
+  every slot: Slot { @at(slot).continues(earlier.at(slot)) }
+}
+
+pub fn Card.new(truth: Row, holder: Sister) -> Card {
+  claim every slot: Slot { result.at(slot).truth == truth.at(slot) }
+
+  Card {
+    holder,
+    details: [
+      Detail.new(truth.place),
+      Detail.new(truth.season),
+      Detail.new(truth.object),
+      Detail.new(truth.companion),
+    ],
+  }
+}
+
+pub fn Card.at(self, slot: Slot) -> read Detail { @details[Int(slot)] }
+
+pub fn Card.told_by(self, sister: Sister) -> Row { Row.by(slot => @at(slot).told_by(sister)) }
+
+pub fn Card.truth(self) -> Row { Row.by(slot => @at(slot).truth) }
+
+// Returns the tiles that the sisters tell differently.
+pub fn Card.disputes(self) -> List<Slot> {
+  Slot.all.filter(slot => @at(slot).told_by(:nell) != @at(slot).told_by(:birdie))
+}
+
+// The receiver takes the card and tells it as her own. She changes the tile that her mood works on,
+// to the first of her wishes that would be a change. Returns true if her twin had to catch the true
+// tile.
+pub fn Card.retell(
+  edit self,
+  receiver: Sister,
+  mood: Mood,
+  twin_mood: Mood,
+  when: When,
+  wishes: [Text],
+) -> Bool {
+  claim @holder == receiver
+
+  // Exactly one of her tiles changes, and it's the one that goes with her mood.
+  claim every slot: Slot {
+    (@at(slot).told_by(receiver) != (old self).at(slot).told_by(receiver)) == (slot == mood.slot)
+  }
+
+  claim every slot: Slot {
+    if slot != mood.slot { @at(slot) == (old self).at(slot) }
+  }
+
+  claim @at(mood.slot).changes.last() is some(change)
+    and change.by == receiver
+    and change.mood == mood
+    and change.when == when
+
+  @holder = receiver
+  edit detail = @details[Int(mood.slot)]
+  to = invent(mood, wishes, detail.told_by(receiver), detail.truth)
+  detail.recolor(receiver, mood, twin_mood, when, to)
+}
+
+pub fn Card.own_up(edit self, slot: Slot, sister: Sister, mood: Mood, when: When) {
+  require not @at(slot).is_true_for(sister)
+  claim @holder == old @holder and @at(slot).mistaken() is none
+  claim every other: Slot {
+    if other != slot { @at(other) == (old self).at(other) }
+  }
+
+  claim @at(slot).changes.last() is some(change)
+    and change.by == sister
+    and change.mood == mood
+    and change.when == when
+
+  @details[Int(slot)].own_up(sister, mood, when)
+}
+
+// Each mood has three things that it can always fall back on, since at most two are ruled out.
+table fallbacks(mood: Mood) -> (Str, Str, Str) {
+  :giddy   => ("the Ritz", "Monte Carlo", "the circus")
+  :wistful => ("autumn", "late October", "the first frost")
+  :fond    => ("a love letter", "a sugar mouse", "a kitten")
+  :prickly => ("the vicar", "Aunt Maud", "the rent man")
+}
+
+fn invent(mood: Mood, wishes: [Text], current: Str, truth: Str) -> Text {
+  claim result != current and result != truth
+
+  if wishes.first_where(wish => wish != current and wish != truth) is some(wish) { return wish }
+  (first, second, third) = fallbacks(mood)
+  if first != current and first != truth { return first }
+  if second != current and second != truth { return second }
+  third
+}

@@ -1,0 +1,43 @@
+const picnic = Row {
+  place: "the dunes",
+  season: "high summer",
+  object: "a pork pie",
+  companion: "Father",
+}
+
+test "a wistful sister moves the picnic to autumn" {
+  var card = Card.new(picnic, :nell)
+  expect not card.retell(:birdie, :wistful, :prickly, :visit(1), [])
+  expect card.holder == :birdie and card.disputes() == [:season]
+  expect card.told_by(:birdie) == Row { ..picnic, season: "autumn" }
+  expect card.told_by(:nell) == picnic
+}
+
+test "a memory that's already in autumn still moves" {
+  var card = Card.new(Row { ..picnic, season: "autumn" }, :nell)
+  _ = card.retell(:birdie, :wistful, :fond, :visit(1), ["autumn"])
+  expect card.told_by(:birdie).season == "late October"
+  _ = card.retell(:birdie, :wistful, :fond, :visit(1), ["autumn"])
+  expect card.told_by(:birdie).season == "the first frost"
+}
+
+test "the truth can be put together from the two tellings" (passes: List<(Sister, Mood, Mood)>) {
+  var card = Card.new(picnic, :nell)
+  for (receiver, mood, twin_mood) in passes {
+    _ = card.retell(receiver, mood, twin_mood, :visit(1), [])
+    for slot in Slot.all {
+      expect Sister.all.any(sister => card.told_by(sister).at(slot) == picnic.at(slot))
+    }
+  }
+
+  for slot in card.disputes() {
+    card.own_up(
+      slot,
+      card.at(slot).mistaken() else panic("a dispute has a loser"),
+      :fond,
+      :visit(2),
+    )
+  }
+
+  expect card.told_by(:nell) == picnic and card.told_by(:birdie) == picnic
+}
