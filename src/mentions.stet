@@ -1,0 +1,75 @@
+// Works out which card, and which of its tiles, some words are about.
+import ./details { Detail }
+import ./kitchen { Memory }
+import ./sisters { Sister, Slot }
+import ./words
+
+// `memory` is a position in the deck, and `unmatched` has the words that weren't about that card.
+pub data Mention { memory: Size, unmatched: List<Text> = [] }
+
+// A word such as "bicycle" may be one card's title and another's tile.
+pub type Seeking = card | tile
+
+// Returns the card that accounts for the most words, or none if no card accounts for any. `focus`
+// is the card that's being talked about.
+pub fn find_card(deck: [Memory], focus: Size?, roots: [Text], seeking: Seeking) -> Mention? {
+  // On a full tie, the earliest card wins.
+  at = try List
+    .filled_by(deck.size, at => at)
+    .find_max_by(at => (fit(deck[at], focus == at, roots, seeking), -at))
+  known = vocabulary(deck[at])
+  unmatched = roots.filter(root => not known.has(root))
+  if unmatched.size == roots.size { none } else { Mention { memory: at, unmatched } }
+}
+
+fn fit(memory: Memory, is_focus: Bool, roots: [Text], seeking: Seeking) -> (Int, Int, Bool) {
+  names = words.roots(memory.names())
+  showing = memory.card.details.flat_map(detail => showing_words(detail))
+  preferred = match seeking {
+    :card => shared(roots, names)
+    :tile => shared(roots, names + showing)
+  }
+
+  (shared(roots, vocabulary(memory)), preferred, is_focus)
+}
+
+// Returns every word that the card is called by, or has ever had on it.
+pub fn vocabulary(memory: Memory) -> List<Text> {
+  words.roots(memory.names()) + memory.card.details.flat_map(detail => words_ever(detail))
+}
+
+// Returns the tile that the words name. In "the Ritz in the bicycle", the card's own name only
+// counts if nothing else does.
+pub fn find_slot(memory: Memory, roots: [Text]) -> Slot? {
+  names = words.roots(memory.names())
+  others = roots.filter(root => not names.has(root))
+  named = if others.is_empty() { roots } else { others[..] }
+  Slot.all
+    .filter(slot => shared(named, words_ever(memory.card.at(slot))) > 0)
+    .max_by(
+      slot => (
+        shared(named, words_ever(memory.card.at(slot))),
+        shared(named, showing_words(memory.card.at(slot))),
+      )
+    )
+}
+
+// Returns the sister whose tile has the most of these words on it now. On a tie, it's the holder.
+pub fn find_teller(memory: Memory, slot: Slot, roots: [Text]) -> Sister? {
+  holder = memory.card.holder
+  hers = shared(roots, words.roots(memory.card.at(slot).told_by(holder)))
+  twins = shared(roots, words.roots(memory.card.at(slot).told_by(holder.twin())))
+  if twins > hers { holder.twin() } else if hers > 0 { holder } else { none }
+}
+
+fn showing_words(detail: Detail) -> List<Text> {
+  Sister.all.flat_map(sister => words.roots(detail.told_by(sister)))
+}
+
+fn words_ever(detail: Detail) -> List<Text> {
+  var texts = Set.of([detail.truth])
+  for change in detail.changes { texts.add(change.to) }
+  texts.keys().flat_map(text => words.roots(text))
+}
+
+fn shared(roots: [Text], known: [Text]) -> Int { roots.count(root => known.has(root)) }
