@@ -37,3 +37,10 @@ pub fn Memory.names(self) -> Text {
     :tale(tale, _) => "{tale.text().title} {tale.text().keywords}"
   }
 }
+
+// Returns a name that's short enough for the margin.
+pub fn Memory.label(self) -> Text {
+  match @subject {
+    :tale(tale, _) => tale.name
+  }
+}

@@ -1,0 +1,17 @@
+// Helpers for tests that play the game.
+import ./kitchen { Kitchen }
+import ./screen
+import ./script { Script }
+import ./sitting { Sitting }
+
+pub fn first_visit(seed: Int = 1) -> Sitting { Sitting.new(Kitchen.new(seed)) }
+
+// Returns a scene as one line, with single spaces, so that tests needn't know where it wraps.
+pub fn flat(scene: Script) -> Text { screen.render(scene, :plain).words().list().join(" ") }
+
+// Says each line in turn, and returns the answer to the last.
+pub fn say(edit sitting: Sitting, lines: Str) -> Text {
+  var answer = ""
+  for line in lines.split(';') { answer = flat(sitting.hear(line)) }
+  answer
+}

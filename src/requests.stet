@@ -1,0 +1,81 @@
+// Works out what a line asks for. A line that could change something has to be understood to its
+// last word, so that "pour gin" or "don't swap" can't be taken for something else.
+import ./kitchen { Kitchen }
+import ./mentions { Seeking }
+import ./sisters { Sister, Slot }
+import ./words
+
+part verbs
+
+// What's being talked about. `teller` is the sister whose tile the words match.
+pub data Topic { memory: Size, slot: Slot? = none, teller: Sister? = none }
+
+// `sisters` are the ones that you named, in order. `topics` is empty if you named no card or tile.
+pub data Request { verb: Verb, sisters: List<Sister> = [], topics: List<Topic> = [] }
+
+// `focus` is the card that was last talked about. Returns none for a line that they'd mishear.
+pub fn understand(line: Str, kitchen: Kitchen, focus: Size?) -> Request? {
+  roots = words.roots(line)
+  for verb in Verb.all {
+    if read_as(verb, roots, kitchen, focus) is some(request) { return request }
+  }
+
+  none
+}
+
+fn read_as(verb: Verb, roots: [Text], kitchen: Kitchen, focus: Size?) -> Request? {
+  grammar = verb.grammar()
+  said = grammar.phrases_in(roots)
+  if said.is_empty() and verb is not :name_only { return none }
+
+  expected = said + words.roots(grammar.extras)
+  rest = roots.filter(root => not expected.has(root) and not is_small_talk(root))
+  sisters = roots.filter_map(root => Sister.from_name(root))
+  topics = match grammar.takes {
+    :nothing => if rest.is_empty() { List<Topic>() } else { return none }
+    :card => try find_topic(rest, :card, grammar.is_lenient, kitchen, focus)
+    :tile => try find_topic(rest, :tile, grammar.is_lenient, kitchen, focus)
+  }
+
+  if verb is :name_only and topics.is_empty() { return none }
+  Request { verb, sisters, topics }
+}
+
+// Returns one topic, or an empty list if the words name nothing at all. Returns none if they name
+// something that isn't there.
+fn find_topic(
+  roots: [Text],
+  seeking: Seeking,
+  is_lenient: Bool,
+  kitchen: Kitchen,
+  focus: Size?,
+) -> List<Topic>? {
+  named_slot = roots.filter_map(root => slot_named(root)).first()
+  things = roots.filter(root => slot_named(root) is none)
+  if things.is_empty() {
+    if named_slot is some(slot) and focus is some(memory) { return [Topic { memory, slot }] }
+    return []
+  }
+
+  mention = try mentions.find_card(kitchen.deck, focus, things, seeking)
+  if not is_lenient and not mention.unmatched.is_empty() { return none }
+  memory = kitchen.deck[mention.memory]
+  slot = named_slot else mentions.find_slot(memory, things)
+  teller = if slot is some(found) { mentions.find_teller(memory, found, things) } else { none }
+  [Topic { memory: mention.memory, slot, teller }]
+}
+
+fn slot_named(root: Str) -> Slot? { Slot.from_name(root) }
+
+fn is_small_talk(root: Str) -> Bool { small_talk.has(root) or Sister.from_name(root) is not none }
+
+// Returns the word that they're likeliest to have tripped over: the longest that they don't know,
+// or else the longest of all.
+pub fn strangest_word(line: Str, kitchen: Kitchen) -> Text? {
+  var known = Set.of(kitchen.deck.flat_map(memory => mentions.vocabulary(memory)))
+  for verb in Verb.all { known.extend(words.roots(verb.grammar().phrases)) }
+  words.spoken(line).max_by(word => {
+    root = words.root(word)
+    (not is_small_talk(root), not known.has(root), word.size)
+  })
+}

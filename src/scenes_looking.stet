@@ -1,0 +1,55 @@
+// Scenes in which you only look and listen.
+part of sitting
+
+fn help(edit scene: Script) {
+  scene.aside("Say it in your own words, but simply. For instance:")
+  scene.entry("Listen", "ask about the bicycle / ask Birdie about it / look at the table")
+  scene.entry("Go", "goodbye")
+}
+
+table posture(sister: Sister, mood: Mood) -> Str {
+  :nell   | :prickly => "squaring the deck harder than it needs"
+  :nell   | :wistful => "looking at the pear tree"
+  :nell   | :fond    => "picking a thread off your sleeve"
+  :nell   | :giddy   => "with one slipper going under the table"
+  :birdie | :prickly => "with all her bangles folded"
+  :birdie | :wistful => "turning her three wedding rings"
+  :birdie | :fond    => "patting whatever part of you is nearest"
+  :birdie | :giddy   => "wearing the tea cosy"
+}
+
+fn Sitting.look(self, edit scene: Script) {
+  for sister in Sister.all {
+    mood = @kitchen.mood(sister)
+    hand = @kitchen.deck.filter(memory => memory.card.holder == sister)
+    holding = if hand.is_empty() { "Her hands are empty" } else { "She holds {@titles(hand)}" }
+    scene.aside("{sister.title} is {mood}, {posture(sister, mood)}. {holding}.")
+    for memory in hand { scene.show(memory.label(), memory.card, sister) }
+  }
+}
+
+fn Sitting.ask(self, request: Request, edit scene: Script) {
+  memory = @kitchen.deck[@card_in_focus(edit scene) else return]
+  teller = request.sisters.first() else request.topics.first()?.teller else memory.card.holder
+  if teller == memory.card.holder {
+    scene.aside("{teller.title} lays down {memory.title()}.")
+  } else {
+    scene.aside(
+      "{teller.twin().title} has the card, but {teller.title} has her own way of telling it."
+    )
+  }
+
+  scene.show(teller.title, memory.card, teller)
+  tell(memory, teller, edit scene)
+}
+
+// One sister tells the memory as hers, and the other has something to say about that.
+fn tell(memory: Memory, teller: Sister, edit scene: Script) {
+  row = memory.card.told_by(teller)
+  match memory.subject {
+    :tale(tale, _) => {
+      scene.say(teller, tale.telling(teller, row))
+      scene.say(teller.twin(), "That happened to me. {tale.text().objection}")
+    }
+  }
+}

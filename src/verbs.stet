@@ -1,0 +1,75 @@
+// The words that the sisters know.
+part of requests
+
+// A line is tried as each of these in turn, and the first that fits is what it means.
+pub type Verb =
+  | help
+  | leave
+  | look
+  | ask
+  | greet
+  | name_only  // just "the bicycle"
+
+type Takes = nothing | card | tile
+
+data Grammar {
+  phrases: Text,  // separated by commas. The line has to contain one of them
+  takes: Takes = :nothing,
+  extras: Text = "",         // other words that go with this verb
+  is_lenient: Bool = false,  // it only looks, so strange words may stand beside a known one
+}
+
+fn Verb.grammar(self) -> Grammar {
+  match self {
+    :help => Grammar { phrases: "help, commands, instructions, can i say", extras: "play" }
+    :leave => Grammar {
+      phrases: "goodbye, bye, good night, goodnight, leave, quit, exit, farewell, cheerio, "
+        + "must go, go home, see you",
+      extras: "good soon later thanks",
+    }
+    :look => Grammar {
+      phrases: "look, table, deck, cards in, the cards, list, mood, feeling, how are you",
+      extras: "around show see hand memories today",
+    }
+    :ask => Grammar {
+      phrases: "ask, about, tell, show, look, hear, describe, read, examine, remember, talk",
+      takes: :card,
+      extras: "telling version side story memory",
+      is_lenient: true,
+    }
+    :greet => Grammar {
+      phrases: "hello, hi, hey, hullo, good morning, good afternoon, good evening",
+      extras: "say",
+    }
+    :name_only => Grammar { phrases: "", takes: :card }
+  }
+}
+
+// Returns the words of each phrase that the line contains.
+fn Grammar.phrases_in(self, roots: [Text]) -> List<Text> {
+  var found = List<Text>()
+  for text in @phrases.split(',') {
+    phrase = words.roots(text)
+    if not phrase.is_empty() and contains_run(roots, phrase) { found.extend(phrase) }
+  }
+
+  found
+}
+
+fn contains_run(roots: [Text], phrase: [Text]) -> Bool {
+  for end in phrase.size..=roots.size {
+    if roots[end - phrase.size..end] == phrase { return true }
+  }
+
+  false
+}
+
+// Words that may stand in any line without changing what it means.
+const small_talk = Set.of(words.roots("""
+  a an the this that these those it its one some any another more again both two each all
+  i im id ill me we us you your youre she her they them their there here
+  is are was were be been do does did have has had can could would will shall should may might
+  to of in on at for with from by up out over and or but so then now just really very quite bit
+  what which how about please lets let like want try ask gently kindly oh well ok okay
+  dear dears ladies sister sisters twin twins card tile
+  """))
