@@ -1,6 +1,6 @@
 // Everything that lasts from one visit to the next, and the rules for changing it.
 import ./cards { Card }
-import ./sisters { Mood, Sister }
+import ./sisters { Mood, Sister, Treat }
 import ./tales { Tale }
 
 const cards_at_first = 4
@@ -24,6 +24,10 @@ fn deal(tale: Tale, seed: Int) -> Memory {
 }
 
 pub fn Kitchen.mood(self, sister: Sister) -> Mood { @moods[Int(sister)] }
+
+pub fn Kitchen.treat(edit self, sister: Sister, treat: Treat) {
+  @moods[Int(sister)] = sisters.mood_after(treat, @mood(sister))
+}
 
 pub fn Memory.title(self) -> Text {
   match @subject {

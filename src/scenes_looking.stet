@@ -4,6 +4,7 @@ part of sitting
 fn help(edit scene: Script) {
   scene.aside("Say it in your own words, but simply. For instance:")
   scene.entry("Listen", "ask about the bicycle / ask Birdie about it / look at the table")
+  scene.entry("Fuss", "pour tea / give Nell a biscuit / hum a song / thank Birdie")
   scene.entry("Go", "goodbye")
 }
 

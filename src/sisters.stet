@@ -24,3 +24,15 @@ pub table Mood | slot: Slot {
   fond         | :object
   prickly      | :companion
 }
+
+pub type Treat = tea | biscuit | kind_word | song
+
+// The first cup soothes her, the second goes to her head, and the third sets her thinking.
+pub table mood_after(treat: Treat, mood: Mood) -> Mood {
+  :tea       | :prickly or :wistful => :fond
+  :tea       | :fond                => :giddy
+  :tea       | :giddy               => :wistful
+  :biscuit   | _                    => :giddy
+  :kind_word | _                    => :fond
+  :song      | _                    => :wistful
+}

@@ -3,9 +3,9 @@ import ./kitchen { Kitchen, Memory }
 import ./mishearing
 import ./requests { Request }
 import ./script { Script }
-import ./sisters { Mood, Sister }
+import ./sisters { Mood, Sister, Treat }
 
-part scenes_looking, scenes_visiting
+part scenes_looking, scenes_treating, scenes_visiting
 
 pub type Sitting {
   pub readonly kitchen: Kitchen,
@@ -38,6 +38,10 @@ fn Sitting.answer(edit self, request: Request, edit scene: Script) {
     :leave => @leave(edit scene)
     :look => @look(edit scene)
     :ask | :name_only => @ask(request, edit scene)
+    :pour => @treat(:tea, request, edit scene)
+    :feed => @treat(:biscuit, request, edit scene)
+    :praise => @treat(:kind_word, request, edit scene)
+    :sing => @treat(:song, request, edit scene)
     :greet => @greet(edit scene)
   }
 }

@@ -13,3 +13,29 @@ test "they ask which card you mean" {
   expect say(edit sitting, "tell me about it")
     .contains("Which one, dear? We have the bicycle, the picnic")
 }
+
+test "tea takes a sister from prickly to fond, to giddy, to wistful" {
+  var sitting = first_visit()
+  for mood in [Mood.fond, :giddy, :wistful, :fond] {
+    expect say(edit sitting, "pour Nell a cup of tea").ends_with("Nell is {mood}.")
+    expect sitting.kitchen.mood(:birdie) == :wistful
+  }
+}
+
+test "a treat for nobody in particular is for both" {
+  (line, mood) = each(
+    ("pour tea", Mood.fond),
+    ("pass the biscuits", Mood.giddy),
+    ("thank you", Mood.fond),
+    ("hum a song", Mood.wistful),
+  )
+  var sitting = first_visit()
+  expect say(edit sitting, line).ends_with("Nell is {mood} and Birdie is {mood}.")
+}
+
+test "a line that's half understood alters nothing" {
+  var sitting = first_visit()
+  expect say(edit sitting, each("pour gin", "don't pour tea", "no tea", "ask about tea"))
+    .contains("didn't quite catch")
+  expect sitting == first_visit()
+}

@@ -7,6 +7,10 @@ pub type Verb =
   | leave
   | look
   | ask
+  | pour
+  | feed
+  | praise
+  | sing
   | greet
   | name_only  // just "the bicycle"
 
@@ -21,7 +25,7 @@ data Grammar {
 
 fn Verb.grammar(self) -> Grammar {
   match self {
-    :help => Grammar { phrases: "help, commands, instructions, can i say", extras: "play" }
+    :help => Grammar { phrases: "help, commands, instructions, can i say, how do i play" }
     :leave => Grammar {
       phrases: "goodbye, bye, good night, goodnight, leave, quit, exit, farewell, cheerio, "
         + "must go, go home, see you",
@@ -36,6 +40,24 @@ fn Verb.grammar(self) -> Grammar {
       takes: :card,
       extras: "telling version side story memory",
       is_lenient: true,
+    }
+    :pour => Grammar {
+      phrases: "pour, tea, cup, cuppa, kettle, teapot, top up, refill",
+      extras: "give pass offer make serve put fill brew drink fresh hot nice lovely strong pot "
+        + "milk sugar second third everyone",
+    }
+    :feed => Grammar {
+      phrases: "biscuit, cake, scone, shortbread",
+      extras: "give pass offer serve cut eat tin slice piece nice everyone",
+    }
+    :praise => Grammar {
+      phrases: "thank, thanks, sorry, apologize, apologise, compliment, praise, hug, comfort, "
+        + "love you, lovely, beautiful, wonderful, hold hand, hand, kind, believe you",
+      extras: "give say hold take pat squeeze word look much",
+    }
+    :sing => Grammar {
+      phrases: "sing, hum, song, music, tune, wireless, radio",
+      extras: "play put turn old",
     }
     :greet => Grammar {
       phrases: "hello, hi, hey, hullo, good morning, good afternoon, good evening",
@@ -70,6 +92,6 @@ const small_talk = Set.of(words.roots("""
   i im id ill me we us you your youre she her they them their there here
   is are was were be been do does did have has had can could would will shall should may might
   to of in on at for with from by up out over and or but so then now just really very quite bit
-  what which how about please lets let like want try ask gently kindly oh well ok okay
+  what which how please lets let like want try ask gently kindly oh well ok okay
   dear dears ladies sister sisters twin twins card tile
   """))
