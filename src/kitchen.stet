@@ -1,5 +1,7 @@
 // Everything that lasts from one visit to the next, and the rules for changing it.
+import random
 import ./cards { Card }
+import ./diary { Visit }
 import ./sisters { Mood, Sister, Treat }
 import ./tales { Tale }
 
@@ -10,12 +12,48 @@ pub type Subject = tale(tale: Tale, owner: Sister)
 
 pub data Memory { subject: Subject, card: Card }
 
-pub type Kitchen { pub readonly seed: Int, pub readonly deck: List<Memory>, moods: [Mood; 2] }
+pub type Kitchen {
+  pub readonly seed: Int,
+  pub readonly deck: List<Memory>,
+  pub readonly diary: List<Visit>,  // the last one is today's
+  moods: [Mood; 2],
+} where diary.size > 0
+  claim every method { @continues(old self) }
+
+// No card has left the deck, no truth or history has been rewritten, and no visit is forgotten.
+spec fn Kitchen.continues(self, earlier: Kitchen) -> Bool {
+  @deck.size >= earlier.deck.size
+    and @diary.size >= earlier.diary.size
+    and (every at, memory in earlier.deck {
+      @deck[at].subject == memory.subject and @deck[at].card.continues(memory.card)
+    })
+    and every at, visit in earlier.diary { @diary[at].continues(visit) }
+}
 
 // The first visit always finds Nell prickly and Birdie wistful.
 pub fn Kitchen.new(seed: Int) -> Kitchen {
   deck = tales.running_order(seed)[..cards_at_first].map(tale => deal(tale, seed))
-  Kitchen { seed, deck, moods: [:prickly, :wistful] }
+  Kitchen { seed, deck, diary: [Visit {}], moods: [:prickly, :wistful] }
+}
+
+// Visits are numbered from 1.
+pub fn Kitchen.visit(self) -> Int { @diary.size }
+
+// The sisters wake in two different moods, and bring out one more tale while there are any left.
+pub fn Kitchen.begin_visit(edit self) {
+  claim @visit() == old @visit() + 1
+
+  @diary.push(Visit {})
+  var moods = copy Mood.all[..], rng = random.stream(@seed, -@visit())
+  rng.shuffle(edit moods)
+  @moods = [moods[0], moods[1]]
+  if @new_tale() is some(tale) { @deck.push(deal(tale, @seed)) }
+}
+
+// Returns the tale that was brought out for this visit, if it's not the first.
+pub fn Kitchen.new_tale(self) -> Tale? {
+  if @visit() == 1 { return none }
+  tales.running_order(@seed).get(cards_at_first + @visit() - 2)
 }
 
 fn deal(tale: Tale, seed: Int) -> Memory {
@@ -27,6 +65,7 @@ pub fn Kitchen.mood(self, sister: Sister) -> Mood { @moods[Int(sister)] }
 
 pub fn Kitchen.treat(edit self, sister: Sister, treat: Treat) {
   @moods[Int(sister)] = sisters.mood_after(treat, @mood(sister))
+  if treat is :tea { @diary[@diary.size - 1].cups += 1 }
 }
 
 pub fn Memory.title(self) -> Text {

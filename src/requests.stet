@@ -11,7 +11,12 @@ part verbs
 pub data Topic { memory: Size, slot: Slot? = none, teller: Sister? = none }
 
 // `sisters` are the ones that you named, in order. `topics` is empty if you named no card or tile.
-pub data Request { verb: Verb, sisters: List<Sister> = [], topics: List<Topic> = [] }
+pub data Request {
+  verb: Verb,
+  sisters: List<Sister> = [],
+  topics: List<Topic> = [],
+  number: Int? = none,
+}
 
 // `focus` is the card that was last talked about. Returns none for a line that they'd mishear.
 pub fn understand(line: Str, kitchen: Kitchen, focus: Size?) -> Request? {
@@ -33,12 +38,25 @@ fn read_as(verb: Verb, roots: [Text], kitchen: Kitchen, focus: Size?) -> Request
   sisters = roots.filter_map(root => Sister.from_name(root))
   topics = match grammar.takes {
     :nothing => if rest.is_empty() { List<Topic>() } else { return none }
+    :number => return read_number(verb, sisters, rest)
     :card => try find_topic(rest, :card, grammar.is_lenient, kitchen, focus)
     :tile => try find_topic(rest, :tile, grammar.is_lenient, kitchen, focus)
   }
 
   if verb is :name_only and topics.is_empty() { return none }
   Request { verb, sisters, topics }
+}
+
+fn read_number(verb: Verb, sisters: [Sister], rest: [Text]) -> Request? {
+  match rest {
+    [] => Request { verb, sisters }
+    [word] => {
+      ordinal = ["first", "second", "third", "fourth", "fifth"].find_where(each => each == word)
+      number = try (ordinal.map(at => at + 1) else word.to_int())
+      Request { verb, sisters, number }
+    }
+    else => none
+  }
 }
 
 // Returns one topic, or an empty list if the words name nothing at all. Returns none if they name

@@ -3,6 +3,11 @@ part of sitting
 
 pub fn Sitting.welcome(self) -> Script {
   var scene = Script {}
+  if @kitchen.visit() == 1 { @first_welcome(edit scene) } else { @welcome_back(edit scene) }
+  scene
+}
+
+fn Sitting.first_welcome(self, edit scene: Script) {
   scene.heading("That Happened to Me")
   scene.aside(
     "A kitchen, a brown teapot, and two sisters of ninety with the same face. Between "
@@ -17,7 +22,52 @@ pub fn Sitting.welcome(self) -> Script {
   )
   @look(edit scene)
   scene.hint("Try \"ask about the bicycle\". Type \"help\" for more, and \"goodbye\" to leave.")
-  scene
+}
+
+const weather: List<Text> = [
+  "Rain on the skylight. Your chair has been given a cushion.",
+  "The door opens before you knock. They have been watching the gate.",
+  "Sun on the oilcloth, and a smell of toast that somebody has scraped.",
+  "A wind off the sea. They are wearing each other's cardigans.",
+  "Fog in the garden. Three cups are already out.",
+]
+
+fn Sitting.welcome_back(self, edit scene: Script) {
+  visit = @kitchen.visit()
+  scene.heading("That Happened to Me: visit {visit}")
+  scene.aside(weather[(visit - 2) % weather.size])
+  scene.say(:nell, "There you are. Last time, {@kitchen.diary[visit - 2].highlight()}.")
+  scene.say(:birdie, @vary([
+    "She's talked of nothing else.",
+    "We haven't had such a day since the chimney fire.",
+    "I told the milkman all about it.",
+  ]))
+  if @kitchen.new_tale() is some(tale) {
+    scene.say(:birdie, "And look what was down the back of the dresser: {tale.text().title}!")
+  }
+
+  @look(edit scene)
+}
+
+fn Sitting.come_back(edit self, edit scene: Script) {
+  @leave(edit scene)
+  @kitchen.begin_visit()
+  self = Sitting.new(@kitchen)
+  @welcome_back(edit scene)
+}
+
+// With no number, it's the visit before this one, or this one if it's the first.
+fn Sitting.recall(self, number: Int?, edit scene: Script) {
+  today = @kitchen.visit()
+  visit = number else max(today - 1, 1)
+  if not 1 <= visit <= today {
+    scene.say(:nell, "You've been {today.with_noun("time", "times")}, dear, counting today.")
+    return scene.say(:birdie, "But I'm sure that one will be lovely too.")
+  }
+
+  scene.aside("Nell turns the coal merchant's calendar to visit {visit}.")
+  scene.say(:nell, @kitchen.diary[visit - 1].account())
+  scene.say(:birdie, "She only writes it down to prove me wrong. I remember every minute.")
 }
 
 fn Sitting.greet(self, edit scene: Script) {

@@ -35,6 +35,8 @@ fn Sitting.mishear(self, line: Str) -> Script {
 fn Sitting.answer(edit self, request: Request, edit scene: Script) {
   match request.verb {
     :help => help(edit scene)
+    :come_back => @come_back(edit scene)
+    :recall => @recall(request.number, edit scene)
     :leave => @leave(edit scene)
     :look => @look(edit scene)
     :ask | :name_only => @ask(request, edit scene)
@@ -60,4 +62,4 @@ fn Sitting.titles(self, memories: [Memory]) -> Text {
 }
 
 // Picks one of several ways to say a thing.
-fn Sitting.vary(self, ways: [Text]) -> Text { ways[@turns % ways.size] }
+fn Sitting.vary(self, ways: [Text]) -> Text { ways[(@turns + @kitchen.visit()) % ways.size] }

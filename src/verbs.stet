@@ -4,7 +4,9 @@ part of requests
 // A line is tried as each of these in turn, and the first that fits is what it means.
 pub type Verb =
   | help
+  | come_back
   | leave
+  | recall
   | look
   | ask
   | pour
@@ -14,7 +16,7 @@ pub type Verb =
   | greet
   | name_only  // just "the bicycle"
 
-type Takes = nothing | card | tile
+type Takes = nothing | number | card | tile
 
 data Grammar {
   phrases: Text,  // separated by commas. The line has to contain one of them
@@ -26,6 +28,15 @@ data Grammar {
 fn Verb.grammar(self) -> Grammar {
   match self {
     :help => Grammar { phrases: "help, commands, instructions, can i say, how do i play" }
+    :come_back => Grammar {
+      phrases: "come back, tomorrow, visit again, next visit, next day, next week",
+      extras: "goodbye bye leave see later",
+    }
+    :recall => Grammar {
+      phrases: "last time, visit, yesterday, remember me",
+      takes: :number,
+      extras: "remember recall tell about happened last earlier previous my our",
+    }
     :leave => Grammar {
       phrases: "goodbye, bye, good night, goodnight, leave, quit, exit, farewell, cheerio, "
         + "must go, go home, see you",
