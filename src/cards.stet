@@ -1,4 +1,5 @@
 // A card is one memory: four details, and the sister who holds it and calls it hers.
+import json { Json }
 import ./details { Detail, When }
 import ./sisters { Mood, Sister, Slot }
 
@@ -25,6 +26,8 @@ pub fn Row.at(self, slot: Slot) -> Str {
 
 pub type Card { pub readonly holder: Sister, pub readonly details: [Detail; 4] }
   claim every method { @continues(old self) }
+
+pub Card is Json
 
 pub spec fn Card.continues(self, earlier: Card) -> Bool {
   every slot: Slot { @at(slot).continues(earlier.at(slot)) }

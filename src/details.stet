@@ -1,4 +1,5 @@
 // One detail of a memory: what was true, and what each sister has made of it since.
+import json { Json }
 import ./sisters { Mood, Sister }
 
 // Changes from before you knew them are dated by the year.
@@ -14,9 +15,21 @@ pub data Change { by: Sister, mood: Mood, when: When, cause: Cause, to: Text }
 // A sister's tile isn't stored. It's read from the history, so it can't change without a record of
 // who changed it, and in what mood.
 pub type Detail { pub readonly truth: Text, pub readonly changes: List<Change> = [] }
-  // The true detail survives with at least one sister.
-  claim @is_true_for(:nell) or @is_true_for(:birdie)
+  // The true detail survives with at least one sister. It's stated on the fields, and not by the
+  // methods below, so that a saved file is tested against it too.
+  claim keeps(:nell, @truth, @changes) or keeps(:birdie, @truth, @changes),
+    "a true detail has been lost"
   claim every method { @continues(old self) }
+
+pub Detail is Json
+
+spec fn keeps(sister: Sister, truth: Str, changes: [Change]) -> Bool {
+  if changes.last_where(change => change.by == sister) is some(last) {
+    last.to == truth
+  } else {
+    true
+  }
+}
 
 // The truth is as it was, and the history has only grown.
 pub spec fn Detail.continues(self, earlier: Detail) -> Bool {
@@ -39,7 +52,11 @@ pub fn Detail.told_by(self, sister: Sister) -> Str {
   if @last_change_by(sister) is some(change) { change.to } else { @truth }
 }
 
-pub fn Detail.is_true_for(self, sister: Sister) -> Bool { @told_by(sister) == @truth }
+pub fn Detail.is_true_for(self, sister: Sister) -> Bool {
+  claim result == keeps(sister, @truth, @changes)
+
+  @told_by(sister) == @truth
+}
 
 // Returns the sister who has it wrong. They can't both.
 pub fn Detail.mistaken(self) -> Sister? {

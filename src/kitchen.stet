@@ -1,4 +1,5 @@
 // Everything that lasts from one visit to the next, and the rules for changing it.
+import json { Json }
 import random
 import ./cards { Card }
 import ./diary { Visit }
@@ -19,6 +20,8 @@ pub type Kitchen {
   moods: [Mood; 2],
 } where diary.size > 0
   claim every method { @continues(old self) }
+
+pub Kitchen is Json
 
 // No card has left the deck, no truth or history has been rewritten, and no visit is forgotten.
 spec fn Kitchen.continues(self, earlier: Kitchen) -> Bool {

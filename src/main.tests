@@ -1,7 +1,11 @@
 // These tests run the real main on a simulated machine.
-import server/scenarios { run_command }
+import server/scenarios {
+  CommandResult, becomes_true, read_file, run_command, set_disk_fault, start_command, write_file,
+}
 
-fn with_machine(scene: fn()) { scenarios.run(main, autostart: false, scene) }
+fn with_machine(scene: fn()) {
+  scenarios.run(main, autostart: false, settings: ["HOME=home"], scene)
+}
 
 test "a visit runs from the welcome to the goodbye" with scenarios {
   with_machine(() => {
@@ -18,3 +22,77 @@ test "a visit also ends with the input" with scenarios {
     expect run_command("").stdout.contains("You get up and find your coat.")
   })
 }
+
+const saved_file = "home/.local/share/that-happened-to-me/kitchen.json"
+
+fn refusal(message: Str) -> CommandResult {
+  CommandResult { exit_code: 1, stderr: "that-happened-to-me: {message}\n" }
+}
+
+test "the next run is the next visit, and another folder has other sisters" with scenarios {
+  with_machine(() => {
+    _ = run_command("--seed 1", input: "pour tea\n")
+    expect run_command("").stdout.contains("Last time, you poured 2 cups of tea.")
+    expect run_command("--kitchen other").stdout.contains("You'll be the visitor.")
+    expect run_command("--seed 2")
+      == refusal("these sisters have seed 1. For others, name a new --kitchen")
+    expect run_command("--seed 1").stdout.contains("visit 3")
+  })
+}
+
+test "a second visitor is turned away while the first is at the table" with scenarios {
+  with_machine(() => {
+    first = start_command("")
+    expect becomes_true(1s, () => first.stdout().contains("You'll be the visitor."))
+    expect run_command("", input: "pour tea\n") == refusal("someone is already at this table")
+    first.type_text("pour Nell some tea\nbye\n")
+    expect first.wait_for_exit(1s) == 0
+    expect run_command("").stdout.contains("Last time, you poured 1 cup of tea.")
+  })
+}
+
+test "what you saw is remembered after the power fails" with scenarios {
+  with_machine(() => {
+    visitor = start_command("")
+    visitor.type_text("pour tea\n")
+    expect becomes_true(1s, () => visitor.stdout().contains("You pour"))
+    scenarios.power_loss()
+    expect run_command("").stdout.contains("Last time, you poured 2 cups of tea.")
+  })
+}
+
+test "whatever fails, an arrival is saved whole or not at all" with scenarios {
+  with_machine(() => {
+    _ = run_command("--seed 1", input: "pour tea\n")
+    scenarios.check_all_or_nothing("")
+  })
+}
+
+test "what can't be saved isn't shown" with scenarios {
+  with_machine(() => {
+    visitor = start_command("")
+    expect becomes_true(1s, () => visitor.stdout().contains("You'll be the visitor."))
+    set_disk_fault(:full)
+    visitor.type_text("pour tea\n")
+    expect visitor.wait_for_exit(1s) == 1 and not visitor.stdout().contains("You pour")
+    set_disk_fault(:ok)
+  })
+}
+
+test "a damaged file is refused, and left alone" with scenarios {
+  with_machine(() => {
+    _ = run_command("--seed 1")
+    good = read_file(saved_file) else panic("a visit is saved")
+
+    // The last leaves a true detail with neither sister.
+    damaged = each("", good[..200], good.replace(`"changes":[]`, both_mistaken))
+    write_file(saved_file, damaged)
+    result = run_command("")
+    expect result.exit_code == 1 and result.stderr.contains("kitchen.json can't be read")
+    expect read_file(saved_file) == damaged
+  })
+}
+
+const both_mistaken =
+  `"changes":[{"by":"nell","mood":"fond","when":{"year":1960},"cause":"retold","to":"x"},`
+    + `{"by":"birdie","mood":"fond","when":{"year":1961},"cause":"retold","to":"y"}]`
