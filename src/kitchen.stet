@@ -3,7 +3,7 @@ import json { Json }
 import random
 import ./cards { Card }
 import ./diary { Visit }
-import ./sisters { Mood, Sister, Treat }
+import ./sisters { Mood, Sister, Slot, Treat }
 import ./tales { Tale }
 
 const cards_at_first = 4
@@ -69,6 +69,53 @@ pub fn Kitchen.mood(self, sister: Sister) -> Mood { @moods[Int(sister)] }
 pub fn Kitchen.treat(edit self, sister: Sister, treat: Treat) {
   @moods[Int(sister)] = sisters.mood_after(treat, @mood(sister))
   if treat is :tea { @diary[@diary.size - 1].cups += 1 }
+}
+
+// Returns the positions of the cards that a sister could trade.
+pub fn Kitchen.hand(self, sister: Sister) -> List<Size> {
+  List.filled_by(@deck.size, at => Size(at)).filter(at => @deck[at].card.holder == sister)
+}
+
+// The card goes to the other sister, who retells it. Returns true if the giver had to catch a true
+// tile.
+pub fn Kitchen.hand_over(edit self, at: Size) -> Bool {
+  require at < @deck.size
+  spec receiver = (old @deck)[at].card.holder.twin()
+  spec mood = (old self).mood(receiver)
+  claim @deck[at].card.holder == receiver
+
+  // Exactly one of her tiles changes, and it's the one for the mood that she's really in.
+  claim every slot: Slot {
+    (@deck[at].card.at(slot).told_by(receiver) != (old @deck)[at].card.at(slot).told_by(receiver))
+      == (slot == mood.slot)
+  }
+
+  claim @deck[at].card.at(mood.slot).last_change_by(receiver) is some(change)
+    and change.mood == mood
+    and change.when == :visit(@visit())
+
+  giver = @deck[at].card.holder
+  was_caught = @deck[at].retell(giver.twin(), @moods, @visit(), at)
+  memory = @deck[at]
+  slot = @mood(giver.twin()).slot
+  @note(
+    "{giver.twin().title} took {memory.title()}, feeling {@mood(giver.twin())}, and put "
+      + "{memory.card.at(slot).told_by(giver.twin())} in it"
+  )
+  was_caught
+}
+
+fn Kitchen.note(edit self, happening: Str) { @diary[@diary.size - 1].happenings.push(happening) }
+
+// `variety` keeps different cards from drifting the same way.
+fn Memory.retell(edit self, teller: Sister, moods: [Mood; 2], visit: Int, variety: Size) -> Bool {
+  mood = moods[Int(teller)]
+  turn = variety + @card.at(mood.slot).changes.size
+  wishes = match @subject {
+    :tale(tale, _) => tale.wishes(mood, turn)
+  }
+
+  @card.retell(teller, mood, moods[Int(teller.twin())], :visit(visit), wishes)
 }
 
 pub fn Memory.title(self) -> Text {

@@ -40,6 +40,7 @@ fn read_as(verb: Verb, roots: [Text], kitchen: Kitchen, focus: Size?) -> Request
     :nothing => if rest.is_empty() { List<Topic>() } else { return none }
     :number => return read_number(verb, sisters, rest)
     :card => try find_topic(rest, :card, grammar.is_lenient, kitchen, focus)
+    :cards => try find_cards(rest, kitchen, focus)
     :tile => try find_topic(rest, :tile, grammar.is_lenient, kitchen, focus)
   }
 
@@ -81,6 +82,16 @@ fn find_topic(
   slot = named_slot else mentions.find_slot(memory, things)
   teller = if slot is some(found) { mentions.find_teller(memory, found, things) } else { none }
   [Topic { memory: mention.memory, slot, teller }]
+}
+
+// As in "the picnic for the bicycle".
+fn find_cards(roots: [Text], kitchen: Kitchen, focus: Size?) -> List<Topic>? {
+  if roots.is_empty() { return [] }
+  first = try mentions.find_card(kitchen.deck, focus, roots, :card)
+  if first.unmatched.is_empty() { return [Topic { memory: first.memory }] }
+  second = try mentions.find_card(kitchen.deck, focus, first.unmatched, :card)
+  if not second.unmatched.is_empty() { return none }
+  [Topic { memory: first.memory }, Topic { memory: second.memory }]
 }
 
 fn slot_named(root: Str) -> Slot? { Slot.from_name(root) }

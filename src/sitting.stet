@@ -5,7 +5,7 @@ import ./requests { Request }
 import ./script { Script }
 import ./sisters { Mood, Sister, Treat }
 
-part scenes_looking, scenes_treating, scenes_visiting
+part scenes_looking, scenes_trading, scenes_treating, scenes_visiting
 
 pub type Sitting {
   pub readonly kitchen: Kitchen,
@@ -44,6 +44,8 @@ fn Sitting.answer(edit self, request: Request, edit scene: Script) {
     :feed => @treat(:biscuit, request, edit scene)
     :praise => @treat(:kind_word, request, edit scene)
     :sing => @treat(:song, request, edit scene)
+    :swap => @swap(request, edit scene)
+    :give => @give(request, edit scene)
     :greet => @greet(edit scene)
   }
 }

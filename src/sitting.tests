@@ -50,3 +50,39 @@ test "they remember each earlier visit" {
   expect say(edit sitting, each("remember visit 0", "visit 4")).contains("You've been 3 times")
   expect not sitting.has_ended
 }
+
+test "a wistful sister moves the picnic to autumn" (seed: Int) {
+  var sitting = first_visit(seed)
+  answer = say(edit sitting, "give the picnic to Birdie")
+  expect answer.contains("[ autumn ]") and answer.contains("^ wistful")
+  expect answer.contains("Birdie: Oh, my picnic!") and answer.contains(", in autumn, ")
+  expect say(edit sitting, "come back")
+    .contains("Birdie took the picnic, feeling wistful, and put autumn in it")
+}
+
+test "the giver catches a true tile that only the receiver had" {
+  var sitting = first_visit()
+  answer = say(edit sitting, "give Birdie the picnic; hum to Nell; pass it back")
+  expect answer.contains("Nobody else was holding high summer. Birdie catches it")
+  expect sitting.kitchen.deck[1].card.told_by(:birdie).season == "high summer"
+}
+
+test "a swap sends one card each way" {
+  var sitting = first_visit()
+  _ = say(edit sitting, each("the picnic; suggest a swap", "swap the picnic for the sledge"))
+  expect sitting.kitchen.deck[1].card.holder == :birdie
+  expect sitting.kitchen.hand(:nell).size == first_visit().kitchen.hand(:nell).size
+}
+
+test "a sister with no cards can still be swapped with" {
+  var sitting = first_visit()
+  _ = say(edit sitting, "give Birdie the picnic; give Birdie the kiss")
+  expect say(edit sitting, "look").contains("Her hands are empty")
+  expect say(edit sitting, "swap").contains("charity") and sitting.kitchen.hand(:nell).size == 1
+}
+
+test "a card isn't given to the sister who has it" {
+  var sitting = first_visit()
+  expect say(edit sitting, "give the picnic to Nell").contains("I have the picnic already")
+  expect sitting.kitchen == first_visit().kitchen
+}

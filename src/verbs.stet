@@ -13,10 +13,12 @@ pub type Verb =
   | feed
   | praise
   | sing
+  | swap
+  | give
   | greet
   | name_only  // just "the bicycle"
 
-type Takes = nothing | number | card | tile
+type Takes = nothing | number | card | cards | tile
 
 data Grammar {
   phrases: Text,  // separated by commas. The line has to contain one of them
@@ -63,12 +65,22 @@ fn Verb.grammar(self) -> Grammar {
     }
     :praise => Grammar {
       phrases: "thank, thanks, sorry, apologize, apologise, compliment, praise, hug, comfort, "
-        + "love you, lovely, beautiful, wonderful, hold hand, hand, kind, believe you",
+        + "love you, lovely, beautiful, wonderful, hold hands, her hand, nell hand, birdie hand, kind, believe you",
       extras: "give say hold take pat squeeze word look much",
     }
     :sing => Grammar {
       phrases: "sing, hum, song, music, tune, wireless, radio",
       extras: "play put turn old",
+    }
+    :swap => Grammar {
+      phrases: "swap, swop, trade, exchange, switch",
+      takes: :cards,
+      extras: "suggest propose make back other memory story",
+    }
+    :give => Grammar {
+      phrases: "give, pass, hand, deal, slide, lend",
+      takes: :cards,
+      extras: "suggest across back other memory story",
     }
     :greet => Grammar {
       phrases: "hello, hi, hey, hullo, good morning, good afternoon, good evening",

@@ -1,0 +1,80 @@
+// Scenes in which cards cross the table.
+part of sitting
+
+// Cards that you name simply change hands. Otherwise each sister puts one in.
+fn Sitting.swap(edit self, request: Request, edit scene: Script) {
+  if not request.topics.is_empty() {
+    for topic in request.topics { @hand_over(topic.memory, edit scene) }
+    return
+  }
+
+  stakes = Sister.all.filter_map(sister => @stake(sister))
+  if stakes.size == 2 {
+    scene.say(:birdie, "Ooh, yes. I'll have {@kitchen.deck[stakes[0]].title()}.")
+    scene.say(:nell, "Then I want {@kitchen.deck[stakes[1]].title()}. And not bent.")
+  } else {
+    scene.say(:nell, "It's hardly a swap when one of us has the lot. Call it charity.")
+  }
+
+  for at in stakes { @hand_over(at, edit scene) }
+}
+
+// Returns the card that a sister would trade: the one being talked about, if it's hers.
+fn Sitting.stake(self, sister: Sister) -> Size? {
+  hand = @kitchen.hand(sister)
+  if @focus is some(at) and hand.has(at) { return at }
+  if hand.is_empty() { none } else { hand[@turns % hand.size] }
+}
+
+fn Sitting.give(edit self, request: Request, edit scene: Script) {
+  named = request.topics.map(topic => topic.memory)
+  for at in if named.is_empty() { [@card_in_focus(edit scene) else return] } else { named } {
+    holder = @kitchen.deck[at].card.holder
+    if request.sisters.last() == holder {
+      scene.say_either(
+        holder,
+        "I have {@kitchen.deck[at].title()} already. I have always had it.",
+        "But I've got {@kitchen.deck[at].title()}, my lamb. Look, it's still warm.",
+      )
+    } else {
+      @hand_over(at, edit scene)
+    }
+  }
+}
+
+fn Sitting.hand_over(edit self, at: Size, edit scene: Script) {
+  before = copy @kitchen.deck[at].card
+  was_caught = @kitchen.hand_over(at)
+  @focus = at
+
+  memory = @kitchen.deck[at]
+  receiver = memory.card.holder
+  mood = @kitchen.mood(receiver)
+  from = before.at(mood.slot).told_by(receiver)
+  to = memory.card.at(mood.slot).told_by(receiver)
+  scene.aside(
+    "{receiver.twin().title} slides {memory.title()} across. {receiver.title} is {mood}, "
+      + "and as she turns it over, the {mood.slot} she remembers changes color."
+  )
+  scene.show("before", before, receiver)
+  scene.show(receiver.title, memory.card, receiver, [(mood.slot, "^ {mood}")])
+  scene.say(receiver, second_thoughts(receiver, mood, from, to))
+  tell(memory, receiver, edit scene)
+  if was_caught {
+    scene.aside(
+      "Nobody else was holding {from}. {receiver.twin().title} catches it as it falls, "
+        + "and lays it quietly in her own row."
+    )
+  }
+}
+
+table second_thoughts(sister: Sister, mood: Mood, from: Str, to: Str) -> Text {
+  :nell   | :giddy   | _ | _ => "I don't see why it should be {from}. I shall have {to}. So there!"
+  :nell   | :wistful | _ | _ => "Not {from}. The light was going. It must have been {to}."
+  :nell   | :fond    | _ | _ => "I said {from}, but we deserved better. It was {to}."
+  :nell   | :prickly | _ | _ => "It was not {from}. It was {to}, sticking a nose in as usual."
+  :birdie | :giddy   | _ | _ => "Why ever did I say {from}? It was {to}, darling!"
+  :birdie | :wistful | _ | _ => "No, not {from}. It was {to}. Everything lovely was."
+  :birdie | :fond    | _ | _ => "It's a shame to say {from} when it could be {to}."
+  :birdie | :prickly | _ | _ => "Well, {from} can keep out of it. It was {to}, and I know who I blame."
+}
