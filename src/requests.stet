@@ -7,8 +7,13 @@ import ./words
 
 part verbs
 
-// What's being talked about. `teller` is the sister whose tile the words match.
-pub data Topic { memory: Size, slot: Slot? = none, teller: Sister? = none }
+// What's being talked about.
+pub data Topic {
+  memory: Size,
+  slot: Slot? = none,
+  teller: Sister? = none,       // the sister whose tile the words match
+  is_whole_card: Bool = false,  // you used only the card's name, though that may be a tile too
+}
 
 // `sisters` are the ones that you named, in order. `topics` is empty if you named no card or tile.
 pub data Request {
@@ -81,7 +86,9 @@ fn find_topic(
   memory = kitchen.deck[mention.memory]
   slot = named_slot else mentions.find_slot(memory, things)
   teller = if slot is some(found) { mentions.find_teller(memory, found, things) } else { none }
-  [Topic { memory: mention.memory, slot, teller }]
+  names = words.roots(memory.names())
+  is_whole_card = named_slot is none and things.all(root => names.has(root))
+  [Topic { memory: mention.memory, slot, teller, is_whole_card }]
 }
 
 // As in "the picnic for the bicycle".

@@ -6,7 +6,7 @@ fn help(edit scene: Script) {
   scene.entry("Listen", "ask about the bicycle / ask Birdie about it / look at the table")
   scene.entry("Trade", "suggest a swap / give the picnic to Birdie")
   scene.entry("Fuss", "pour tea / give Nell a biscuit / hum a song / thank Birdie")
-  scene.entry("Recall", "what did we do last time / remember visit 1")
+  scene.entry("Recall", "who changed the snow / what did we do last time / remember visit 1")
   scene.entry("Go", "goodbye / come back tomorrow")
 }
 
@@ -33,7 +33,8 @@ fn Sitting.look(self, edit scene: Script) {
 
 fn Sitting.ask(self, request: Request, edit scene: Script) {
   memory = @kitchen.deck[@card_in_focus(edit scene) else return]
-  teller = request.sisters.first() else request.topics.first()?.teller else memory.card.holder
+  tile = request.topics.first_where(topic => not topic.is_whole_card)
+  teller = request.sisters.first() else tile?.teller else memory.card.holder
   if teller == memory.card.holder {
     scene.aside("{teller.title} lays down {memory.title()}.")
   } else {

@@ -1,11 +1,12 @@
 // One sitting at the kitchen table: it hears a line, and answers with a scene.
+import ./details { Change }
 import ./kitchen { Kitchen, Memory }
 import ./mishearing
 import ./requests { Request }
 import ./script { Script }
-import ./sisters { Mood, Sister, Treat }
+import ./sisters { Mood, Sister, Slot, Treat }
 
-part scenes_looking, scenes_trading, scenes_treating, scenes_visiting
+part scenes_history, scenes_looking, scenes_trading, scenes_treating, scenes_visiting
 
 pub type Sitting {
   pub readonly kitchen: Kitchen,
@@ -46,6 +47,7 @@ fn Sitting.answer(edit self, request: Request, edit scene: Script) {
     :sing => @treat(:song, request, edit scene)
     :swap => @swap(request, edit scene)
     :give => @give(request, edit scene)
+    :who_changed => @who_changed(request, edit scene)
     :greet => @greet(edit scene)
   }
 }

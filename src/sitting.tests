@@ -86,3 +86,24 @@ test "a card isn't given to the sister who has it" {
   expect say(edit sitting, "give the picnic to Nell").contains("I have the picnic already")
   expect sitting.kitchen == first_visit().kitchen
 }
+
+test "they say who changed a tile and in what mood, visits later" {
+  var sitting = first_visit()
+  _ = say(
+    edit sitting,
+    "give Birdie the picnic; come back; hum to Nell; give Nell the picnic; come back",
+  )
+  expect say(edit sitting, "who changed the season in the picnic, and in what mood?")
+    == "They tilt the season in the picnic to the light. "
+      + "Birdie: On your visit 1, I changed high summer to autumn. I was wistful. "
+      + "Birdie: On your visit 2, I gave up autumn to catch high summer, because she was dropping "
+      + "it. I was giddy. "
+      + "Nell: On your visit 2, I changed high summer to autumn. I was wistful."
+}
+
+test "they can account for old changes, whole cards and untouched tiles" {
+  var sitting = first_visit()
+  expect say(edit sitting, "who changed the snow?").ends_with("to winter snow. I was wistful.")
+  expect say(edit sitting, "who changed the place").contains("Nobody has touched that.")
+  expect say(edit sitting, "who changed the bicycle").count("They tilt") == 2
+}

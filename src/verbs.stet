@@ -8,6 +8,7 @@ pub type Verb =
   | leave
   | recall
   | look
+  | who_changed
   | ask
   | pour
   | feed
@@ -47,6 +48,13 @@ fn Verb.grammar(self) -> Grammar {
     :look => Grammar {
       phrases: "look, table, deck, cards in, the cards, list, mood, feeling, how are you",
       extras: "around show see hand memories today",
+    }
+    :who_changed => Grammar {
+      phrases: "changed, change, moved, who put, who did, who touched, history, mood, recolored, "
+        + "recoloured, altered",
+      takes: :tile,
+      extras: "who why when tell about",
+      is_lenient: true,
     }
     :ask => Grammar {
       phrases: "ask, about, tell, show, look, hear, describe, read, examine, remember, talk",
