@@ -55,8 +55,16 @@ pub fn Card.truth(self) -> Row { Row.by(slot => @at(slot).truth) }
 
 // Returns the tiles that the sisters tell differently.
 pub fn Card.disputes(self) -> List<Slot> {
+  // Once the two tellings match, they're the truth.
+  claim if result.is_empty() {
+    every slot: Slot { @at(slot).mistaken() is none }
+  }
+
   Slot.all.filter(slot => @at(slot).told_by(:nell) != @at(slot).told_by(:birdie))
 }
+
+// Returns the sister who is wrong about each disputed tile.
+pub fn Card.mistaken(self) -> List<Sister> { Slot.all.filter_map(slot => @at(slot).mistaken()) }
 
 // The receiver takes the card and tells it as her own. She changes the tile that her mood works on,
 // to the first of her wishes that would be a change. Returns true if her twin had to catch the true

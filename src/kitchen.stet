@@ -11,7 +11,10 @@ const cards_at_first = 4
 // What a card is a memory of.
 pub type Subject = tale(tale: Tale, owner: Sister)
 
-pub data Memory { subject: Subject, card: Card }
+// A memory is settled once they've told you what happened, though its tiles may drift again.
+pub data Memory { subject: Subject, card: Card, is_settled: Bool = false }
+
+pub type DoubtResult = agreed | offended | dug_in | owned_up
 
 pub type Kitchen {
   pub readonly seed: Int,
@@ -104,6 +107,63 @@ pub fn Kitchen.hand_over(edit self, at: Size) -> Bool {
   )
   was_caught
 }
+
+// A sister gives up a false tile unless she's prickly. She turns prickly if you doubt her when she
+// alone is right.
+pub fn Kitchen.doubt(edit self, at: Size, slot: Slot, sister: Sister) -> DoubtResult {
+  require at < @deck.size
+  claim (result is :owned_up)
+    == (not (old @deck)[at].card.at(slot).is_true_for(sister)
+      and (old self).mood(sister) != :prickly)
+  claim if result is not :owned_up { @deck == old @deck }
+
+  mistaken = @deck[at].card.at(slot).mistaken() else return :agreed
+  if mistaken != sister {
+    @moods[Int(sister)] = :prickly
+    return :offended
+  }
+
+  if @mood(sister) is :prickly { return :dug_in }
+  @own_up(at, slot, sister)
+  :owned_up
+}
+
+// A fond sister gives up a false tile unasked. Returns which, and who.
+pub fn Kitchen.coax(edit self, at: Size) -> (Slot, Sister)? {
+  require at < @deck.size
+
+  for slot in Slot.all {
+    if @deck[at].card.at(slot).mistaken() is some(sister) and @mood(sister) is :fond {
+      @own_up(at, slot, sister)
+      return (slot, sister)
+    }
+  }
+
+  none
+}
+
+fn Kitchen.own_up(edit self, at: Size, slot: Slot, sister: Sister) {
+  require at < @deck.size and not @deck[at].card.at(slot).is_true_for(sister)
+  claim @deck[at].card.at(slot).mistaken() is none
+  claim @deck[at].card.at(slot).last_change_by(sister) is some(change)
+    and change.mood == (old self).mood(sister)
+    and change.when == :visit(@visit())
+
+  was: Text = @deck[at].card.at(slot).told_by(sister)
+  @deck[at].card.own_up(slot, sister, @mood(sister), :visit(@visit()))
+  @moods[Int(sister)] = :wistful
+  @note("{sister.title} owned up about {was} in {@deck[at].title()}")
+}
+
+pub fn Kitchen.settle(edit self, at: Size) {
+  require at < @deck.size and @deck[at].card.disputes().is_empty()
+
+  if @deck[at].is_settled { return }
+  @deck[at].is_settled = true
+  @note("you got to the bottom of {@deck[at].title()}")
+}
+
+pub fn Kitchen.has_more_to_come(self) -> Bool { cards_at_first + @visit() - 1 < Tale.all.size }
 
 fn Kitchen.note(edit self, happening: Str) { @diary[@diary.size - 1].happenings.push(happening) }
 

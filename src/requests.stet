@@ -7,12 +7,15 @@ import ./words
 
 part verbs
 
+// As in "the picnic", "the season" and "the snow". A card's name may be one of its tiles too.
+pub type Naming = card | slot | tile
+
 // What's being talked about.
 pub data Topic {
   memory: Size,
   slot: Slot? = none,
-  teller: Sister? = none,       // the sister whose tile the words match
-  is_whole_card: Bool = false,  // you used only the card's name, though that may be a tile too
+  teller: Sister? = none,  // the sister whose tile the words match
+  named_by: Naming = :card,
 }
 
 // `sisters` are the ones that you named, in order. `topics` is empty if you named no card or tile.
@@ -77,7 +80,10 @@ fn find_topic(
   named_slot = roots.filter_map(root => slot_named(root)).first()
   things = roots.filter(root => slot_named(root) is none)
   if things.is_empty() {
-    if named_slot is some(slot) and focus is some(memory) { return [Topic { memory, slot }] }
+    if named_slot is some(slot) and focus is some(memory) {
+      return [Topic { memory, slot, named_by: :slot }]
+    }
+
     return []
   }
 
@@ -87,8 +93,15 @@ fn find_topic(
   slot = named_slot else mentions.find_slot(memory, things)
   teller = if slot is some(found) { mentions.find_teller(memory, found, things) } else { none }
   names = words.roots(memory.names())
-  is_whole_card = named_slot is none and things.all(root => names.has(root))
-  [Topic { memory: mention.memory, slot, teller, is_whole_card }]
+  named_by: Naming = if named_slot is not none {
+    :slot
+  } else if things.all(root => names.has(root)) {
+    :card
+  } else {
+    :tile
+  }
+
+  [Topic { memory: mention.memory, slot, teller, named_by }]
 }
 
 // As in "the picnic for the bicycle".

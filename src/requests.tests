@@ -19,10 +19,11 @@ test "a request has its sister, its card and its tile" {
   expect meaning("ask Nell about the snow") == Request {
     verb: :ask,
     sisters: [:nell],
-    topics: [Topic { memory: 2, slot: :season, teller: :birdie }],
+    topics: [Topic { memory: 2, slot: :season, teller: :birdie, named_by: :tile }],
   }
 
-  expect meaning("ask about the season", 1)?.topics == [Topic { memory: 1, slot: :season }]
+  expect meaning("ask about the season", 1)?.topics
+    == [Topic { memory: 1, slot: :season, named_by: :slot }]
 }
 
 test "lines that aren't understood" {

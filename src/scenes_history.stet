@@ -4,7 +4,7 @@ part of sitting
 fn Sitting.who_changed(self, request: Request, edit scene: Script) {
   memory = @kitchen.deck[@card_in_focus(edit scene) else return]
   if request.topics.first() is some(topic)
-      and not topic.is_whole_card
+      and topic.named_by is not :card
       and topic.slot is some(slot) {
     return recount(memory, slot, edit scene)
   }

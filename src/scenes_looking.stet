@@ -4,9 +4,11 @@ part of sitting
 fn help(edit scene: Script) {
   scene.aside("Say it in your own words, but simply. For instance:")
   scene.entry("Listen", "ask about the bicycle / ask Birdie about it / look at the table")
+  scene.entry("Dig", "compare the tellings / doubt the snow / coax them / what really happened")
   scene.entry("Trade", "suggest a swap / give the picnic to Birdie")
   scene.entry("Fuss", "pour tea / give Nell a biscuit / hum a song / thank Birdie")
   scene.entry("Recall", "who changed the snow / what did we do last time / remember visit 1")
+  scene.entry("Stuck", "hint")
   scene.entry("Go", "goodbye / come back tomorrow")
 }
 
@@ -29,11 +31,16 @@ fn Sitting.look(self, edit scene: Script) {
     scene.aside("{sister.title} is {mood}, {posture(sister, mood)}. {holding}.")
     for memory in hand { scene.show(memory.label(), memory.card, sister) }
   }
+
+  settled = @kitchen.deck.filter(memory => memory.is_settled)
+  if not settled.is_empty() {
+    scene.aside("You know what happened with {@titles(settled)}.")
+  }
 }
 
 fn Sitting.ask(self, request: Request, edit scene: Script) {
   memory = @kitchen.deck[@card_in_focus(edit scene) else return]
-  tile = request.topics.first_where(topic => not topic.is_whole_card)
+  tile = request.topics.first_where(topic => topic.named_by is :tile)
   teller = request.sisters.first() else tile?.teller else memory.card.holder
   if teller == memory.card.holder {
     scene.aside("{teller.title} lays down {memory.title()}.")
@@ -45,15 +52,25 @@ fn Sitting.ask(self, request: Request, edit scene: Script) {
 
   scene.show(teller.title, memory.card, teller)
   tell(memory, teller, edit scene)
+  if not memory.is_settled { @suggest(edit scene) }
 }
 
 // One sister tells the memory as hers, and the other has something to say about that.
 fn tell(memory: Memory, teller: Sister, edit scene: Script) {
   row = memory.card.told_by(teller)
   match memory.subject {
-    :tale(tale, _) => {
+    :tale(tale, owner) => {
       scene.say(teller, tale.telling(teller, row))
-      scene.say(teller.twin(), "That happened to me. {tale.text().objection}")
+      scene.say(
+        teller.twin(),
+        if not memory.is_settled {
+          "That happened to me. {tale.text().objection}"
+        } else if teller == owner {
+          "It was hers. We settled that. I only have it on long loan."
+        } else {
+          "We settled that it was mine. But she does tell it nicely."
+        },
+      )
     }
   }
 }

@@ -46,6 +46,7 @@ fn Sitting.hand_over(edit self, at: Size, edit scene: Script) {
   before = copy @kitchen.deck[at].card
   was_caught = @kitchen.hand_over(at)
   @focus = at
+  @side_by_side = none
 
   memory = @kitchen.deck[at]
   receiver = memory.card.holder

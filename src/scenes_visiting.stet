@@ -47,6 +47,7 @@ fn Sitting.welcome_back(self, edit scene: Script) {
   }
 
   @look(edit scene)
+  @suggest(edit scene)
 }
 
 fn Sitting.come_back(edit self, edit scene: Script) {

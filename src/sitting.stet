@@ -1,18 +1,26 @@
 // One sitting at the kitchen table: it hears a line, and answers with a scene.
+import ./cards { Card }
 import ./details { Change }
 import ./kitchen { Kitchen, Memory }
 import ./mishearing
-import ./requests { Request }
+import ./requests { Request, Topic }
 import ./script { Script }
 import ./sisters { Mood, Sister, Slot, Treat }
 
-part scenes_history, scenes_looking, scenes_trading, scenes_treating, scenes_visiting
+part scenes_coaxing
+part scenes_history
+part scenes_looking
+part scenes_trading
+part scenes_treating
+part scenes_visiting
+part suggestions
 
 pub type Sitting {
   pub readonly kitchen: Kitchen,
   pub readonly has_ended: Bool = false,
-  focus: Size? = none,  // the card that was last talked about
-  turns: Size = 0,      // lines understood so far, which vary what the sisters say
+  focus: Size? = none,         // the card that was last talked about
+  side_by_side: Size? = none,  // the card whose two tellings are laid out
+  turns: Size = 0,             // lines understood so far, which vary what the sisters say
 }
 
 pub fn Sitting.new(take kitchen: Kitchen) -> Sitting { Sitting { kitchen } }
@@ -29,7 +37,7 @@ pub fn Sitting.hear(edit self, line: Str) -> Script {
 fn Sitting.mishear(self, line: Str) -> Script {
   word = requests.strangest_word(line, @kitchen) else "hm"
   var scene = mishearing.mishear(word)
-  scene.hint("They didn't quite catch that. Type \"help\" for things to say.")
+  scene.hint("They didn't quite catch that. You might try \"{@suggestion()}\", or \"help\".")
   scene
 }
 
@@ -48,6 +56,10 @@ fn Sitting.answer(edit self, request: Request, edit scene: Script) {
     :swap => @swap(request, edit scene)
     :give => @give(request, edit scene)
     :who_changed => @who_changed(request, edit scene)
+    :hint => @suggest(edit scene)
+    :compare => @compare(edit scene)
+    :coax => @coax(edit scene)
+    :doubt => @doubt(request, edit scene)
     :greet => @greet(edit scene)
   }
 }

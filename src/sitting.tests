@@ -107,3 +107,35 @@ test "they can account for old changes, whole cards and untouched tiles" {
   expect say(edit sitting, "who changed the place").contains("Nobody has touched that.")
   expect say(edit sitting, "who changed the bicycle").count("They tilt") == 2
 }
+
+test "doubt the snow, compare, pour tea and coax out what happened" (seed: Int) {
+  var sitting = first_visit(seed)
+  expect say(edit sitting, "doubt the snow").contains("She takes the true tile")
+  expect say(edit sitting, "doubt the snow").contains("Nobody is saying that any more")
+  expect say(edit sitting, "lay them side by side").count("^ differs") == 1
+  expect say(edit sitting, "coax them").contains("pour Nell some tea")
+  expect not sitting.kitchen.deck[2].is_settled
+  expect say(edit sitting, "pour Nell some tea; coax them").contains("There never was any snow.")
+  expect sitting.kitchen.deck[2].is_settled
+}
+
+test "a doubt that isn't owned up to changes no tile" {
+  (line, answer, birdie) = each(
+    ("doubt the jam tart", "now she is prickly", Mood.wistful),
+    ("doubt Birdie's companion", "now she is prickly", Mood.prickly),
+    ("doubt Aunt Maud", "too prickly to budge", Mood.wistful),
+    ("I don't believe the dunes", "the one thing we're sure of", Mood.wistful),
+    ("doubt it", "Pick a tile", Mood.wistful),
+  )
+  var sitting = first_visit()
+  expect say(edit sitting, "the picnic; {line}").contains(answer)
+  expect sitting.kitchen.deck == first_visit().kitchen.deck
+  expect sitting.kitchen.mood(:birdie) == birdie
+}
+
+test "what happened isn't told until the tellings are side by side" {
+  var sitting = first_visit()
+  expect not say(edit sitting, "pour tea; doubt the ham; doubt Aunt Maud").contains("What happened")
+  expect say(edit sitting, "what really happened?").contains("They match, tile for tile.")
+  expect say(edit sitting, "what really happened?").contains("Only Nell went.")
+}

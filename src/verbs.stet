@@ -4,11 +4,15 @@ part of requests
 // A line is tried as each of these in turn, and the first that fits is what it means.
 pub type Verb =
   | help
+  | hint
   | come_back
   | leave
   | recall
   | look
   | who_changed
+  | compare
+  | coax
+  | doubt
   | ask
   | pour
   | feed
@@ -55,6 +59,24 @@ fn Verb.grammar(self) -> Grammar {
       takes: :tile,
       extras: "who why when tell about",
       is_lenient: true,
+    }
+    :hint => Grammar { phrases: "hint, stuck, what now, what next, what should i do" }
+    :compare => Grammar {
+      phrases: "compare, side by side, lay, both tellings, both versions, two tellings",
+      takes: :card,
+      extras: "put show down together telling version story memory",
+      is_lenient: true,
+    }
+    :coax => Grammar {
+      phrases: "coax, happened, truth, whose, go on, settle, who is right, whos right",
+      takes: :card,
+      extras: "tell about actually truly story memory",
+    }
+    :doubt => Grammar {
+      phrases: "doubt, question, challenge, dispute, are you sure, not sure, dont believe, "
+        + "not believe, was there really, was it really, wrong",
+      takes: :tile,
+      extras: "about telling version",
     }
     :ask => Grammar {
       phrases: "ask, about, tell, show, look, hear, describe, read, examine, remember, talk",

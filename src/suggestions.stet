@@ -1,0 +1,21 @@
+// What you might say next. Following these alone leads to everything that there is to find.
+part of sitting
+
+fn Sitting.suggest(self, edit scene: Script) { scene.hint("You might try \"{@suggestion()}\".") }
+
+pub fn Sitting.suggestion(self) -> Text {
+  at = @unsettled_card() else {
+    return if @kitchen.has_more_to_come() { "come back tomorrow" } else { "suggest a swap" }
+  }
+
+  memory = @kitchen.deck[at]
+  if @side_by_side != at or @focus != at { return "compare {memory.title()}" }
+  mistaken = memory.card.mistaken()
+  sister = mistaken.first() else return "what really happened?"
+  if mistaken.any(each => @kitchen.mood(each) is :fond) { "coax them" } else { @softener(sister) }
+}
+
+fn Sitting.unsettled_card(self) -> Size? {
+  if @focus is some(at) and not @kitchen.deck[at].is_settled { return at }
+  @kitchen.deck.find_where(memory => not memory.is_settled)
+}
