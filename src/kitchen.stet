@@ -5,11 +5,13 @@ import ./cards { Card }
 import ./diary { Visit }
 import ./sisters { Mood, Sister, Slot, Treat }
 import ./tales { Tale }
+import ./worst_days { WorstDay }
 
 const cards_at_first = 4
+pub const settled_before_worst_day = 3
 
 // What a card is a memory of.
-pub type Subject = tale(tale: Tale, owner: Sister)
+pub type Subject = tale(tale: Tale, owner: Sister) | worst_day(WorstDay)
 
 // A memory is settled once they've told you what happened, though its tiles may drift again.
 pub data Memory { subject: Subject, card: Card, is_settled: Bool = false }
@@ -31,7 +33,9 @@ spec fn Kitchen.continues(self, earlier: Kitchen) -> Bool {
   @deck.size >= earlier.deck.size
     and @diary.size >= earlier.diary.size
     and (every at, memory in earlier.deck {
-      @deck[at].subject == memory.subject and @deck[at].card.continues(memory.card)
+      @deck[at].subject == memory.subject
+        and @deck[at].card.continues(memory.card)
+        and (@deck[at].is_settled or not memory.is_settled)
     })
     and every at, visit in earlier.diary { @diary[at].continues(visit) }
 }
@@ -76,13 +80,15 @@ pub fn Kitchen.treat(edit self, sister: Sister, treat: Treat) {
 
 // Returns the positions of the cards that a sister could trade.
 pub fn Kitchen.hand(self, sister: Sister) -> List<Size> {
-  List.filled_by(@deck.size, at => Size(at)).filter(at => @deck[at].card.holder == sister)
+  List
+    .filled_by(@deck.size, at => Size(at))
+    .filter(at => @deck[at].card.holder == sister and @deck[at].can_be_traded())
 }
 
 // The card goes to the other sister, who retells it. Returns true if the giver had to catch a true
 // tile.
 pub fn Kitchen.hand_over(edit self, at: Size) -> Bool {
-  require at < @deck.size
+  require at < @deck.size and @deck[at].can_be_traded()
   spec receiver = (old @deck)[at].card.holder.twin()
   spec mood = (old self).mood(receiver)
   claim @deck[at].card.holder == receiver
@@ -155,12 +161,35 @@ fn Kitchen.own_up(edit self, at: Size, slot: Slot, sister: Sister) {
   @note("{sister.title} owned up about {was} in {@deck[at].title()}")
 }
 
+pub fn Kitchen.settled_count(self) -> Int { @deck.count(memory => memory.is_settled) }
+
+pub fn Kitchen.worst_day(self) -> WorstDay { worst_days.choose(@seed) }
+
+// Returns none while it's still under the sugar bowl.
+pub fn Kitchen.worst_day_at(self) -> Size? {
+  @deck.find_where(memory => memory.subject is :worst_day(_))
+}
+
+// The worst day takes more than matching tiles: its carrier has to be feeling fond.
+pub fn Kitchen.is_held_back(self, at: Size) -> Bool {
+  @deck[at].subject is :worst_day(day) and not @deck[at].is_settled and @mood(day.carrier) != :fond
+}
+
 pub fn Kitchen.settle(edit self, at: Size) {
-  require at < @deck.size and @deck[at].card.disputes().is_empty()
+  require at < @deck.size and @deck[at].card.disputes().is_empty() and not @is_held_back(at)
 
   if @deck[at].is_settled { return }
   @deck[at].is_settled = true
+  if @deck[at].subject is :worst_day(day) {
+    @moods = [:fond, :fond]
+    return @note("{day.carrier.title} gave {day.carrier.twin().title} back her worst day")
+  }
+
   @note("you got to the bottom of {@deck[at].title()}")
+  if @settled_count() == settled_before_worst_day {
+    @deck.push(Memory { subject: :worst_day(@worst_day()), card: @worst_day().deal() })
+    @note("we lifted the sugar bowl")
+  }
 }
 
 pub fn Kitchen.has_more_to_come(self) -> Bool { cards_at_first + @visit() - 1 < Tale.all.size }
@@ -173,14 +202,18 @@ fn Memory.retell(edit self, teller: Sister, moods: [Mood; 2], visit: Int, variet
   turn = variety + @card.at(mood.slot).changes.size
   wishes = match @subject {
     :tale(tale, _) => tale.wishes(mood, turn)
+    :worst_day(_) => panic("the worst day is never traded")
   }
 
   @card.retell(teller, mood, moods[Int(teller.twin())], :visit(visit), wishes)
 }
 
+pub fn Memory.can_be_traded(self) -> Bool { @subject is not :worst_day(_) }
+
 pub fn Memory.title(self) -> Text {
   match @subject {
     :tale(tale, _) => tale.text().title
+    :worst_day(_) => "the worst day"
   }
 }
 
@@ -188,6 +221,7 @@ pub fn Memory.title(self) -> Text {
 pub fn Memory.names(self) -> Text {
   match @subject {
     :tale(tale, _) => "{tale.text().title} {tale.text().keywords}"
+    :worst_day(_) => "worst day sugar bowl secret face down carry carried carrying seventy years"
   }
 }
 
@@ -195,5 +229,6 @@ pub fn Memory.names(self) -> Text {
 pub fn Memory.label(self) -> Text {
   match @subject {
     :tale(tale, _) => tale.name
+    :worst_day(_) => "1957"
   }
 }

@@ -15,3 +15,14 @@ pub fn say(edit sitting: Sitting, lines: Str) -> Text {
   for line in lines.split(';') { answer = flat(sitting.hear(line)) }
   answer
 }
+
+// Does as the sisters suggest until an answer contains `goal`, and returns that answer.
+pub fn follow_hints(edit sitting: Sitting, goal: Str) -> Text {
+  for _ in 0..300 {
+    answer = say(edit sitting, sitting.suggestion())
+    expect not answer.contains("didn't quite catch")
+    if answer.contains(goal) { return answer }
+  }
+
+  panic("the hints never led there")
+}

@@ -37,6 +37,9 @@ pub fn understand(line: Str, kitchen: Kitchen, focus: Size?) -> Request? {
 }
 
 fn read_as(verb: Verb, roots: [Text], kitchen: Kitchen, focus: Size?) -> Request? {
+  // Once the worst day is on the table, those words name it like any other card.
+  if verb is :pry and kitchen.worst_day_at() is not none { return none }
+
   grammar = verb.grammar()
   said = grammar.phrases_in(roots)
   if said.is_empty() and verb is not :name_only { return none }
@@ -44,7 +47,14 @@ fn read_as(verb: Verb, roots: [Text], kitchen: Kitchen, focus: Size?) -> Request
   expected = said + words.roots(grammar.extras)
   rest = roots.filter(root => not expected.has(root) and not is_small_talk(root))
   sisters = roots.filter_map(root => Sister.from_name(root))
+
+  // While it's being talked about, any question with "why" in it is the same question.
+  if verb is :why and focus is not none and focus == kitchen.worst_day_at() {
+    return Request { verb }
+  }
+
   topics = match grammar.takes {
+    :anything => List<Topic>()
     :nothing => if rest.is_empty() { List<Topic>() } else { return none }
     :number => return read_number(verb, sisters, rest)
     :card => try find_topic(rest, :card, grammar.is_lenient, kitchen, focus)

@@ -98,33 +98,48 @@ fn Sitting.softener(self, sister: Sister) -> Text {
 }
 
 fn Sitting.own_up(edit self, at: Size, slot: Slot, sister: Sister, was: Str, edit scene: Script) {
-  card = copy @kitchen.deck[at].card
-  truth = card.at(slot).truth
-  scene.say(sister, match sister {
+  memory = copy @kitchen.deck[at]
+  scene.say(
+    sister,
+    if memory.subject is :worst_day(day) {
+      confession(day, slot)
+    } else {
+      @retraction(sister, was, memory.card.at(slot).truth)
+    },
+  )
+  scene.aside("She takes the true tile from her sister's row, and it leaves her wistful.")
+  show_both(memory.card, edit scene)
+  if not memory.card.disputes().is_empty() { return }
+  if @side_by_side == at { @settle(at, edit scene) } else { @suggest(edit scene) }
+}
+
+fn Sitting.retraction(self, sister: Sister, was: Str, truth: Str) -> Text {
+  match sister {
     :nell => @vary([
       "Very well. It wasn't {was}. It was {truth}. She has it right, and I'd like that not repeated.",
       "I find I must withdraw {was}. It was {truth}.",
+      "On reflection, {truth}. I can't think how {was} got past me.",
     ])
     :birdie => @vary([
       "Oh, all right, it was {truth}. But {was} went so well with everything.",
       "I did so want it to be {was}. It was {truth}, wasn't it, Nell?",
+      "Caught! It was {truth}. I only borrowed {was} for the afternoon, and it stayed.",
     ])
-  })
-
-  scene.aside("She takes the true tile from her sister's row, and it leaves her wistful.")
-  show_both(card, edit scene)
-  if not card.disputes().is_empty() { return }
-  if @side_by_side == at { @settle(at, edit scene) } else { @suggest(edit scene) }
+  }
 }
 
 fn Sitting.settle(edit self, at: Size, edit scene: Script) {
+  if @kitchen.is_held_back(at) { return @hold_back(edit scene) }
+  memory = copy @kitchen.deck[at]
   @kitchen.settle(at)
-  memory = @kitchen.deck[at]
   scene.heading("What happened")
   match memory.subject {
     :tale(tale, owner) => {
       scene.aside(tale.what_happened(memory.card.truth(), owner))
       scene.say(owner.twin(), tale.text().last_word)
     }
+    :worst_day(day) => return reveal_worst_day(day, edit scene)
   }
+
+  if not memory.is_settled { @draw_nearer(edit scene) }
 }

@@ -26,10 +26,24 @@ table posture(sister: Sister, mood: Mood) -> Str {
 fn Sitting.look(self, edit scene: Script) {
   for sister in Sister.all {
     mood = @kitchen.mood(sister)
-    hand = @kitchen.deck.filter(memory => memory.card.holder == sister)
+    hand = @kitchen.deck.filter(memory => memory.card.holder == sister and memory.can_be_traded())
     holding = if hand.is_empty() { "Her hands are empty" } else { "She holds {@titles(hand)}" }
     scene.aside("{sister.title} is {mood}, {posture(sister, mood)}. {holding}.")
     for memory in hand { scene.show(memory.label(), memory.card, sister) }
+  }
+
+  if @kitchen.worst_day_at() is some(at) {
+    memory = @kitchen.deck[at]
+    scene.aside(
+      if memory.is_settled {
+        "The worst day lies face up between them."
+      } else {
+        "{memory.card.holder.title} keeps one hand on the worst day."
+      }
+    )
+    scene.show(memory.label(), memory.card, memory.card.holder)
+  } else {
+    scene.aside("One more card lies face down, under the sugar bowl.")
   }
 
   settled = @kitchen.deck.filter(memory => memory.is_settled)
@@ -59,6 +73,7 @@ fn Sitting.ask(self, request: Request, edit scene: Script) {
 fn tell(memory: Memory, teller: Sister, edit scene: Script) {
   row = memory.card.told_by(teller)
   match memory.subject {
+    :worst_day(day) => tell_worst_day(day, memory, teller, edit scene)
     :tale(tale, owner) => {
       scene.say(teller, tale.telling(teller, row))
       scene.say(

@@ -5,6 +5,8 @@ import ./kitchen { Kitchen, Memory }
 import ./mishearing
 import ./requests { Request, Topic }
 import ./script { Script }
+import ./tales
+import ./worst_days { WorstDay }
 import ./sisters { Mood, Sister, Slot, Treat }
 
 part scenes_coaxing
@@ -13,7 +15,7 @@ part scenes_looking
 part scenes_trading
 part scenes_treating
 part scenes_visiting
-part suggestions
+part scenes_worst_day, suggestions
 
 pub type Sitting {
   pub readonly kitchen: Kitchen,
@@ -58,7 +60,8 @@ fn Sitting.answer(edit self, request: Request, edit scene: Script) {
     :who_changed => @who_changed(request, edit scene)
     :hint => @suggest(edit scene)
     :compare => @compare(edit scene)
-    :coax => @coax(edit scene)
+    :pry => @pry(edit scene)
+    :coax | :why => @coax(edit scene)
     :doubt => @doubt(request, edit scene)
     :greet => @greet(edit scene)
   }

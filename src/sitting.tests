@@ -1,4 +1,4 @@
-import ./play { first_visit, say }
+import ./play { first_visit, follow_hints, say }
 
 test "asking about a card shows its tiles, and both sisters claim it" {
   var sitting = first_visit()
@@ -138,4 +138,35 @@ test "what happened isn't told until the tellings are side by side" {
   expect not say(edit sitting, "pour tea; doubt the ham; doubt Aunt Maud").contains("What happened")
   expect say(edit sitting, "what really happened?").contains("They match, tile for tile.")
   expect say(edit sitting, "what really happened?").contains("Only Nell went.")
+}
+
+fn first_visit_with(day: WorstDay) -> Sitting {
+  first_visit(
+    List.filled_by(20, seed => seed).find_where(seed => worst_days.choose(seed) == day)
+      else panic("some small seed has each day")
+  )
+}
+
+test "the worst day stays under the sugar bowl until three tales are settled" {
+  var sitting = first_visit_with(each(WorstDay.all))
+  expect say(edit sitting, "what's under the sugar bowl?").contains("a few of the others first")
+  _ = follow_hints(edit sitting, "turns over the worst day")
+  expect sitting.kitchen.settled_count() == 3
+
+  before = copy sitting.kitchen
+  expect say(edit sitting, "swap the worst day").contains("She's not having this one.")
+  expect sitting.kitchen == before
+}
+
+test "the carrier says why only when the tiles match and she's had her tea" {
+  (day, reason) =
+    each((WorstDay.ice, "I wasn't going to lose two."), (WorstDay.home, "What's seventy years?"))
+  var sitting = first_visit_with(day)
+  _ = follow_hints(edit sitting, "why are they all mine?")
+  expect not say(edit sitting, "why?").contains(reason)
+  expect say(edit sitting, "pour {day.carrier.title} tea; why did you take the blame?")
+    .contains(reason)
+  expect say(edit sitting, "ask about the worst day")
+    .contains("{day.carrier.title}: It happened to her.")
+  expect say(edit sitting, "come back").contains("back her worst day")
 }

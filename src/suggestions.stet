@@ -11,11 +11,16 @@ pub fn Sitting.suggestion(self) -> Text {
   memory = @kitchen.deck[at]
   if @side_by_side != at or @focus != at { return "compare {memory.title()}" }
   mistaken = memory.card.mistaken()
-  sister = mistaken.first() else return "what really happened?"
+  sister = mistaken.first() else {
+    if @kitchen.is_held_back(at) { return @softener(memory.card.holder) }
+    return if memory.subject is :worst_day(_) { "ask why" } else { "what really happened?" }
+  }
+
   if mistaken.any(each => @kitchen.mood(each) is :fond) { "coax them" } else { @softener(sister) }
 }
 
 fn Sitting.unsettled_card(self) -> Size? {
   if @focus is some(at) and not @kitchen.deck[at].is_settled { return at }
+  if @kitchen.worst_day_at() is some(at) and not @kitchen.deck[at].is_settled { return at }
   @kitchen.deck.find_where(memory => not memory.is_settled)
 }

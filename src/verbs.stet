@@ -9,9 +9,11 @@ pub type Verb =
   | leave
   | recall
   | look
+  | pry
   | who_changed
   | compare
   | coax
+  | why
   | doubt
   | ask
   | pour
@@ -23,7 +25,7 @@ pub type Verb =
   | greet
   | name_only  // just "the bicycle"
 
-type Takes = nothing | number | card | cards | tile
+type Takes = nothing | anything | number | card | cards | tile
 
 data Grammar {
   phrases: Text,  // separated by commas. The line has to contain one of them
@@ -71,6 +73,11 @@ fn Verb.grammar(self) -> Grammar {
       phrases: "coax, happened, truth, whose, go on, settle, who is right, whos right",
       takes: :card,
       extras: "tell about actually truly story memory",
+    }
+    :why => Grammar { phrases: "why", takes: :card, extras: "tell", is_lenient: true }
+    :pry => Grammar {
+      phrases: "sugar bowl, face down, worst, secret, seventy years",
+      takes: :anything,
     }
     :doubt => Grammar {
       phrases: "doubt, question, challenge, dispute, are you sure, not sure, dont believe, "
