@@ -1,7 +1,7 @@
 // Everything that lasts from one visit to the next, and the rules for changing it.
 import json { Json }
 import random
-import ./cards { Card }
+import ./cards { Card, Row }
 import ./diary { Visit }
 import ./sisters { Mood, Sister, Slot, Treat }
 import ./tales { Tale }
@@ -16,12 +16,16 @@ pub type Subject = tale(tale: Tale, owner: Sister) | worst_day(WorstDay)
 // A memory is settled once they've told you what happened, though its tiles may drift again.
 pub data Memory { subject: Subject, card: Card, is_settled: Bool = false }
 
+// Your memory, as you told it on that visit.
+pub data Keepsake { story: Text, truth: Row, told_on: Int }
+
 pub type DoubtResult = agreed | offended | dug_in | owned_up
 
 pub type Kitchen {
   pub readonly seed: Int,
   pub readonly deck: List<Memory>,
   pub readonly diary: List<Visit>,  // the last one is today's
+  pub readonly keepsake: Keepsake? = none,
   moods: [Mood; 2],
 } where diary.size > 0
   claim every method { @continues(old self) }
@@ -32,6 +36,7 @@ pub Kitchen is Json
 spec fn Kitchen.continues(self, earlier: Kitchen) -> Bool {
   @deck.size >= earlier.deck.size
     and @diary.size >= earlier.diary.size
+    and (earlier.keepsake is none or @keepsake == earlier.keepsake)
     and (every at, memory in earlier.deck {
       @deck[at].subject == memory.subject
         and @deck[at].card.continues(memory.card)
@@ -190,6 +195,14 @@ pub fn Kitchen.settle(edit self, at: Size) {
     @deck.push(Memory { subject: :worst_day(@worst_day()), card: @worst_day().deal() })
     @note("we lifted the sugar bowl")
   }
+}
+
+pub fn Kitchen.confide(edit self, story: Str, truth: Row) {
+  require @keepsake is none
+  claim @keepsake == Keepsake { story, truth, told_on: @visit() }
+
+  @keepsake = Keepsake { story, truth, told_on: @visit() }
+  @note("you told us about {truth.place}, and {truth.object}")
 }
 
 pub fn Kitchen.has_more_to_come(self) -> Bool { cards_at_first + @visit() - 1 < Tale.all.size }

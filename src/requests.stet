@@ -44,6 +44,8 @@ fn read_as(verb: Verb, roots: [Text], kitchen: Kitchen, focus: Size?) -> Request
   said = grammar.phrases_in(roots)
   if said.is_empty() and verb is not :name_only { return none }
 
+  if verb is :reminisce and roots.first() != said.first() { return none }
+
   expected = said + words.roots(grammar.extras)
   rest = roots.filter(root => not expected.has(root) and not is_small_talk(root))
   sisters = roots.filter_map(root => Sister.from_name(root))

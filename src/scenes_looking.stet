@@ -8,6 +8,7 @@ fn help(edit scene: Script) {
   scene.entry("Trade", "suggest a swap / give the picnic to Birdie")
   scene.entry("Fuss", "pour tea / give Nell a biscuit / hum a song / thank Birdie")
   scene.entry("Recall", "who changed the snow / what did we do last time / remember visit 1")
+  scene.entry("Tell", "share a memory / I remember ...")
   scene.entry("Stuck", "hint")
   scene.entry("Go", "goodbye / come back tomorrow")
 }

@@ -78,6 +78,10 @@ fn Sitting.greet(self, edit scene: Script) {
 
 fn Sitting.leave(edit self, edit scene: Script) {
   @has_ended = true
+  if not @has_asked and @kitchen.keepsake is none {
+    scene.say(:birdie, "Bring us a memory of yours next time, won't you? We've worn ours thin.")
+  }
+
   scene.say(:nell, @vary([
     "Mind the step. We shall leave the cards just as they are.",
     "Off you go, then, while it's light. We shall be here. We're known for it.",

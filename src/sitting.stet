@@ -1,11 +1,13 @@
 // One sitting at the kitchen table: it hears a line, and answers with a scene.
-import ./cards { Card }
+import unicode
+import ./cards { Card, Row }
 import ./details { Change }
 import ./kitchen { Kitchen, Memory }
 import ./mishearing
 import ./requests { Request, Topic }
 import ./script { Script }
 import ./tales
+import ./words
 import ./worst_days { WorstDay }
 import ./sisters { Mood, Sister, Slot, Treat }
 
@@ -15,7 +17,7 @@ part scenes_looking
 part scenes_trading
 part scenes_treating
 part scenes_visiting
-part scenes_worst_day, suggestions
+part scenes_confiding, scenes_worst_day, suggestions
 
 pub type Sitting {
   pub readonly kitchen: Kitchen,
@@ -23,27 +25,54 @@ pub type Sitting {
   focus: Size? = none,         // the card that was last talked about
   side_by_side: Size? = none,  // the card whose two tellings are laid out
   turns: Size = 0,             // lines understood so far, which vary what the sisters say
+  has_asked: Bool = false,     // for a memory of yours, on this visit
+  draft: List<Text>? = none,   // your answers so far, while they're writing your card
 }
 
 pub fn Sitting.new(take kitchen: Kitchen) -> Sitting { Sitting { kitchen } }
 
 pub fn Sitting.hear(edit self, line: Str) -> Script {
-  request = requests.understand(line, @kitchen, @focus) else return @mishear(line)
+  // A line that they can't follow gets a mishearing, and alters nothing.
+  claim if not (old self).can_follow(line) {
+    identical(self, old self) and result == (old self).mishear(line)
+  }
+
+  if not @can_follow(line) { return @mishear(line) }
+  if @draft is some(answers) { return @listen(answers, line) }
+
+  request = requests.understand(line, @kitchen, @focus) else panic("they can follow it")
   @turns += 1
   if request.topics.last() is some(topic) { @focus = topic.memory }
   var scene = Script {}
-  @answer(request, edit scene)
+  @answer(request, line, edit scene)
+  if request.verb is :ask | :name_only | :look | :pour | :feed | :swap | :give {
+    @ask_for_yours(edit scene)
+  }
+
   scene
 }
+
+pub fn Sitting.can_follow(self, line: Str) -> Bool {
+  if @is_listening() { return not words.spoken(line).is_empty() }
+  requests.understand(line, @kitchen, @focus) is not none
+}
+
+// They're writing down your memory.
+pub fn Sitting.is_listening(self) -> Bool { @draft is not none }
 
 fn Sitting.mishear(self, line: Str) -> Script {
   word = requests.strangest_word(line, @kitchen) else "hm"
   var scene = mishearing.mishear(word)
-  scene.hint("They didn't quite catch that. You might try \"{@suggestion()}\", or \"help\".")
+  if @draft is some(answers) {
+    @ask_next(answers, edit scene)
+  } else {
+    scene.hint("They didn't quite catch that. You might try \"{@suggestion()}\", or \"help\".")
+  }
+
   scene
 }
 
-fn Sitting.answer(edit self, request: Request, edit scene: Script) {
+fn Sitting.answer(edit self, request: Request, line: Str, edit scene: Script) {
   match request.verb {
     :help => help(edit scene)
     :come_back => @come_back(edit scene)
@@ -63,6 +92,10 @@ fn Sitting.answer(edit self, request: Request, edit scene: Script) {
     :pry => @pry(edit scene)
     :coax | :why => @coax(edit scene)
     :doubt => @doubt(request, edit scene)
+    :offer => @offer(edit scene)
+    :reminisce => @reminisce(line, edit scene)
+    :agree => @agree(edit scene)
+    :decline | :never_mind => decline(edit scene)
     :greet => @greet(edit scene)
   }
 }

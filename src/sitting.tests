@@ -17,8 +17,8 @@ test "they ask which card you mean" {
 test "tea takes a sister from prickly to fond, to giddy, to wistful" {
   var sitting = first_visit()
   for mood in [Mood.fond, :giddy, :wistful, :fond] {
-    expect say(edit sitting, "pour Nell a cup of tea").ends_with("Nell is {mood}.")
-    expect sitting.kitchen.mood(:birdie) == :wistful
+    expect say(edit sitting, "pour Nell a cup of tea").contains("Nell is {mood}.")
+    expect sitting.kitchen.mood(:nell) == mood and sitting.kitchen.mood(:birdie) == :wistful
   }
 }
 
@@ -169,4 +169,33 @@ test "the carrier says why only when the tiles match and she's had her tea" {
   expect say(edit sitting, "ask about the worst day")
     .contains("{day.carrier.title}: It happened to her.")
   expect say(edit sitting, "come back").contains("back her worst day")
+}
+
+const jetty = "I remember falling off a jetty; at Lake Bled; It was in summer.; My red wellies; with my brother Sam"
+
+test "they ask for a memory of yours, and write it down" {
+  var sitting = first_visit()
+  expect not say(edit sitting, "look; look").contains("Haven't you got one")
+  expect say(edit sitting, "pour tea").contains("Haven't you got one, dear?")
+  expect say(edit sitting, "yes").contains("What happened?")
+  expect say(edit sitting, "we lost the dog; the woods; ???").contains("what season was it?")
+  expect say(edit sitting, "winter; tea; Nell")
+    .contains("Yours [ the woods ] [ winter ] [ tea ] [ Nell ]")
+  expect sitting.kitchen.keepsake?.story == "We lost the dog."
+}
+
+test "you can begin with the story, and there's room for only one" {
+  var sitting = first_visit()
+  expect say(edit sitting, jetty)
+    .contains("[ Lake Bled ] [ summer ] [my red wellies ] [my brother Sam ]")
+  expect say(edit sitting, each("share a memory", "I remember Paris"))
+    .contains("one of yours already")
+  expect not sitting.is_listening()
+}
+
+test "a memory that you break off isn't kept" {
+  var sitting = first_visit()
+  _ = say(edit sitting, "share a memory; I fell over; at school; {each("never mind", "goodbye")}")
+  expect sitting.kitchen == first_visit().kitchen
+  expect sitting.has_ended or not sitting.is_listening()
 }

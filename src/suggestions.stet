@@ -5,6 +5,7 @@ fn Sitting.suggest(self, edit scene: Script) { scene.hint("You might try \"{@sug
 
 pub fn Sitting.suggestion(self) -> Text {
   at = @unsettled_card() else {
+    if @kitchen.keepsake is none { return "share a memory" }
     return if @kitchen.has_more_to_come() { "come back tomorrow" } else { "suggest a swap" }
   }
 

@@ -9,6 +9,8 @@ pub type Verb =
   | leave
   | recall
   | look
+  | offer
+  | reminisce
   | pry
   | who_changed
   | compare
@@ -23,6 +25,9 @@ pub type Verb =
   | swap
   | give
   | greet
+  | never_mind
+  | decline
+  | agree
   | name_only  // just "the bicycle"
 
 type Takes = nothing | anything | number | card | cards | tile
@@ -119,6 +124,20 @@ fn Verb.grammar(self) -> Grammar {
       takes: :cards,
       extras: "suggest across back other memory story",
     }
+    :offer => Grammar {
+      phrases: "share, a memory, my memory, mine, i remember, my turn, my story, a story",
+      extras: "tell give offer my own got memory",
+    }
+    :reminisce => Grammar {
+      phrases: "i remember, when i was, i once, once i, once when, one time, one day",
+      takes: :anything,
+    }
+    :never_mind => Grammar { phrases: "never mind, nevermind, cancel, stop, forget it" }
+    :decline => Grammar {
+      phrases: "no, not now, not yet, later, rather not",
+      extras: "thanks maybe",
+    }
+    :agree => Grammar { phrases: "yes, yeah, ok, okay, sure, all right, of course" }
     :greet => Grammar {
       phrases: "hello, hi, hey, hullo, good morning, good afternoon, good evening",
       extras: "say",

@@ -1,0 +1,114 @@
+// Scenes in which they ask for a memory of yours, and you tell it.
+part of sitting
+
+const turns_before_asking = 3
+
+// They ask once in each visit, at a quiet moment, until you've told them one.
+fn Sitting.ask_for_yours(edit self, edit scene: Script) {
+  if @has_asked or @kitchen.keepsake is not none or @turns < turns_before_asking { return }
+  if @focus is some(at) and not @kitchen.deck[at].can_be_traded() { return }
+  @has_asked = true
+  scene.aside("Nell takes a blank card from her cardigan, and licks a pencil.")
+  scene.say(:birdie, "But it's all been us. Haven't you got one, dear? Any little memory would do.")
+  scene.hint("Whenever you like, say \"share a memory\", or begin a line with \"I remember\".")
+}
+
+fn Sitting.agree(edit self, edit scene: Script) {
+  if @has_asked and @kitchen.keepsake is none { return @offer(edit scene) }
+  scene.say(:birdie, "There, Nell. Our visitor agrees with me.")
+}
+
+fn decline(edit scene: Script) {
+  scene.say(:nell, "Just as you like, dear. Nobody is hurried here.")
+}
+
+fn Sitting.offer(edit self, edit scene: Script) {
+  if @kitchen.keepsake is not none {
+    return scene.say(:nell, "We have one of yours already, and we're taking great care of it.")
+  }
+
+  @has_asked = true
+  @draft = []
+  @ask_next([], edit scene)
+}
+
+// You begin with the story itself, as in "I remember falling off a jetty".
+fn Sitting.reminisce(edit self, line: Str, edit scene: Script) {
+  if @kitchen.keepsake is not none { return @offer(edit scene) }
+  @has_asked = true
+  @take_down([], line, edit scene)
+}
+
+// While they're writing your card, whatever you say is an answer, unless it's to stop or to go.
+fn Sitting.listen(edit self, answers: [Text], line: Str) -> Script {
+  var scene = Script {}
+  match requests.understand(line, @kitchen, @focus)?.verb {
+    some(:never_mind) => {
+      @draft = none
+      scene.say(:birdie, "Another time, my lamb. It'll keep. They all do.")
+    }
+    some(:leave) => @leave(edit scene)
+    some(:help) | some(:hint) => @ask_next(answers, edit scene)
+    else => @take_down(answers, line, edit scene)
+  }
+
+  scene
+}
+
+// The first answer is the story, and the other four are its tiles.
+fn Sitting.take_down(edit self, earlier: [Text], line: Str, edit scene: Script) {
+  var answers = copy earlier
+  answers.push(if earlier.is_empty() { as_sentence(line) } else { as_tile(line) })
+  [story, place, season, object, companion] = answers else {
+    @draft = answers
+    return @ask_next(answers, edit scene)
+  }
+
+  truth = Row { place, season, object, companion }
+  @draft = none
+  @kitchen.confide(story, truth)
+  scene.show("Yours", Card.new(truth, :nell), :nell)
+  scene.say(:birdie, "Oh, that's a good one. I wish it had happened to me.")
+  scene.say(:nell, "Well, it didn't. We shall keep it behind the clock, quite separate.")
+}
+
+fn Sitting.ask_next(self, answers: [Text], edit scene: Script) {
+  match answers.size {
+    0 => scene.say(:birdie, "Oh, good. What happened? Just a line, the way you'd tell it.")
+    1 => scene.say(:nell, "Slowly, I'm writing. Where was this?")
+    2 => scene.say(:birdie, "{script.capitalized(answers[1])}! And what season was it?")
+    3 => scene.say(:nell, "Now an object. There's always some one thing that you can still see.")
+    else => scene.say(:birdie, "And who was with you?")
+  }
+
+  if answers.size <= 1 {
+    scene.hint("Answer in your own words, or say \"never mind\".")
+  }
+}
+
+fn as_sentence(line: Str) -> Text {
+  text = script.capitalized(unicode.words(line).join(" "))
+  if [".", "!", "?", "…", "\""].any(end => text.ends_with(end)) { text } else { "{text}." }
+}
+
+// Drops the words that only make an answer a sentence, so that "It was in the garden." is a tile
+// that reads "the garden".
+fn as_tile(line: Str) -> Text {
+  all = unicode.words(unicode.trim_where(line, c => c.is_space() or c is '.' | '!'))
+  var from = 0
+  while from + 1 < all.size and is_lead_in(all[from].lower_ascii()) { from += 1 }
+  var kept = all[from..].map(word => "{word}")
+  if kept.size > 1 and kept[0] is "The" | "A" | "An" | "My" | "Our" {
+    kept[0] = kept[0].lower_ascii()
+  }
+
+  kept.join(" ")
+}
+
+fn is_lead_in(word: Str) -> Bool {
+  word is "it" | "i" | "we" | "was" | "were" | "at" | "in" | "on" | "with" | "during"
+}
+
+expect as_tile("  It was in The   garden. ") == "the garden"
+expect as_tile("Sam") == "Sam" and as_tile("it") == "it"
+expect as_sentence("we fell in") == "We fell in."
