@@ -8,10 +8,11 @@ import ./tales { Tale }
 import ./worst_days { WorstDay }
 
 const cards_at_first = 4
+const visits_until_yours_returns = 3
 pub const settled_before_worst_day = 3
 
 // What a card is a memory of.
-pub type Subject = tale(tale: Tale, owner: Sister) | worst_day(WorstDay)
+pub type Subject = tale(tale: Tale, owner: Sister) | worst_day(WorstDay) | yours(story: Text)
 
 // A memory is settled once they've told you what happened, though its tiles may drift again.
 pub data Memory { subject: Subject, card: Card, is_settled: Bool = false }
@@ -58,11 +59,45 @@ pub fn Kitchen.visit(self) -> Int { @diary.size }
 pub fn Kitchen.begin_visit(edit self) {
   claim @visit() == old @visit() + 1
 
+  // Your memory comes back on the third visit after you told it, and on no other, as you told it.
+  claim if @keepsake is some(keepsake) and @visit() == keepsake.told_on + 3 {
+    @deck.last() is some(memory)
+      and memory.subject == :yours(keepsake.story)
+      and every slot: Slot { memory.card.at(slot).truth == keepsake.truth.at(slot) }
+  } else {
+    every at in (old @deck).size..@deck.size { @deck[at].subject is :tale(_, _) }
+  }
+
   @diary.push(Visit {})
   var moods = copy Mood.all[..], rng = random.stream(@seed, -@visit())
   rng.shuffle(edit moods)
   @moods = [moods[0], moods[1]]
   if @new_tale() is some(tale) { @deck.push(deal(tale, @seed)) }
+  if @keepsake is some(keepsake) and @is_homecoming() {
+    @deck.push(adopt(keepsake, @moods, @visit()))
+    @note("we told you that one of ours about {keepsake.truth.place}")
+  }
+}
+
+// This is the visit on which your memory comes back.
+pub fn Kitchen.is_homecoming(self) -> Bool {
+  @keepsake is some(keepsake) and @visit() - visits_until_yours_returns == keepsake.told_on
+}
+
+// Each sister has had a turn with your card before you see it again.
+fn adopt(keepsake: Keepsake, moods: [Mood; 2], visit: Int) -> Memory {
+  var memory = Memory { subject: :yours(keepsake.story), card: Card.new(keepsake.truth, :nell) }
+  _ = memory.retell(:nell, moods, visit, 0)
+  _ = memory.retell(:birdie, moods, visit, 0)
+  memory
+}
+
+// Returns none until your memory has come back.
+pub fn Kitchen.yours_at(self) -> Size? { @deck.find_where(memory => memory.subject is :yours(_)) }
+
+// Returns your memory if you've told it, and it hasn't come back yet.
+pub fn Kitchen.waiting_keepsake(self) -> read Keepsake? {
+  if @yours_at() is none { @keepsake } else { none }
 }
 
 // Returns the tale that was brought out for this visit, if it's not the first.
@@ -205,7 +240,9 @@ pub fn Kitchen.confide(edit self, story: Str, truth: Row) {
   @note("you told us about {truth.place}, and {truth.object}")
 }
 
-pub fn Kitchen.has_more_to_come(self) -> Bool { cards_at_first + @visit() - 1 < Tale.all.size }
+pub fn Kitchen.has_more_to_come(self) -> Bool {
+  cards_at_first + @visit() - 1 < Tale.all.size or @waiting_keepsake() is not none
+}
 
 fn Kitchen.note(edit self, happening: Str) { @diary[@diary.size - 1].happenings.push(happening) }
 
@@ -215,6 +252,7 @@ fn Memory.retell(edit self, teller: Sister, moods: [Mood; 2], visit: Int, variet
   turn = variety + @card.at(mood.slot).changes.size
   wishes = match @subject {
     :tale(tale, _) => tale.wishes(mood, turn)
+    :yours(_) => tales.common_wishes(mood, turn)
     :worst_day(_) => panic("the worst day is never traded")
   }
 
@@ -227,6 +265,7 @@ pub fn Memory.title(self) -> Text {
   match @subject {
     :tale(tale, _) => tale.text().title
     :worst_day(_) => "the worst day"
+    :yours(_) => "your memory"
   }
 }
 
@@ -235,6 +274,7 @@ pub fn Memory.names(self) -> Text {
   match @subject {
     :tale(tale, _) => "{tale.text().title} {tale.text().keywords}"
     :worst_day(_) => "worst day sugar bowl secret face down carry carried carrying seventy years"
+    :yours(_) => "mine my yours"
   }
 }
 
@@ -243,5 +283,6 @@ pub fn Memory.label(self) -> Text {
   match @subject {
     :tale(tale, _) => tale.name
     :worst_day(_) => "1957"
+    :yours(_) => "yours"
   }
 }

@@ -37,8 +37,12 @@ pub fn understand(line: Str, kitchen: Kitchen, focus: Size?) -> Request? {
 }
 
 fn read_as(verb: Verb, roots: [Text], kitchen: Kitchen, focus: Size?) -> Request? {
-  // Once the worst day is on the table, those words name it like any other card.
+  // Once the worst day or your memory is on the table, those words name it like any other card.
   if verb is :pry and kitchen.worst_day_at() is not none { return none }
+  if verb is :offer and kitchen.yours_at() is not none and not roots.has("share") { return none }
+  if verb is :check_on_yours {
+    return if is_about_keepsake(roots, kitchen) { Request { verb } } else { none }
+  }
 
   grammar = verb.grammar()
   said = grammar.phrases_in(roots)
@@ -66,6 +70,16 @@ fn read_as(verb: Verb, roots: [Text], kitchen: Kitchen, focus: Size?) -> Request
 
   if verb is :name_only and topics.is_empty() { return none }
   Request { verb, sisters, topics }
+}
+
+// They know the words on your card while it's still behind the clock.
+fn is_about_keepsake(roots: [Text], kitchen: Kitchen) -> Bool {
+  keepsake = kitchen.waiting_keepsake() else return false
+  known =
+    words.roots(keepsake.story) + Slot.all.flat_map(slot => words.roots(keepsake.truth.at(slot)))
+  asking = Verb.ask.grammar().phrases_in(roots)
+  things = roots.filter(root => not is_small_talk(root) and not asking.has(root) and root != "my")
+  not things.is_empty() and things.all(root => known.has(root))
 }
 
 fn read_number(verb: Verb, sisters: [Sister], rest: [Text]) -> Request? {

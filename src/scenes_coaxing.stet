@@ -138,6 +138,7 @@ fn Sitting.settle(edit self, at: Size, edit scene: Script) {
       scene.aside(tale.what_happened(memory.card.truth(), owner))
       scene.say(owner.twin(), tale.text().last_word)
     }
+    :yours(story) => reveal_yours(story, memory.card.truth(), edit scene)
     :worst_day(day) => return reveal_worst_day(day, edit scene)
   }
 

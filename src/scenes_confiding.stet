@@ -23,8 +23,13 @@ fn decline(edit scene: Script) {
 }
 
 fn Sitting.offer(edit self, edit scene: Script) {
+  if @kitchen.waiting_keepsake() is some(keepsake) {
+    scene.say(:birdie, "We have one of yours already, and we're taking great care of it.")
+    return show_keepsake(keepsake, @kitchen.visit(), edit scene)
+  }
+
   if @kitchen.keepsake is not none {
-    return scene.say(:nell, "We have one of yours already, and we're taking great care of it.")
+    return scene.say(:nell, "There's no need, dear. We were there for all of yours.")
   }
 
   @has_asked = true

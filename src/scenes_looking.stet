@@ -74,6 +74,7 @@ fn Sitting.ask(self, request: Request, edit scene: Script) {
 fn tell(memory: Memory, teller: Sister, edit scene: Script) {
   row = memory.card.told_by(teller)
   match memory.subject {
+    :yours(story) => tell_yours(story, memory, teller, edit scene)
     :worst_day(day) => tell_worst_day(day, memory, teller, edit scene)
     :tale(tale, owner) => {
       scene.say(teller, tale.telling(teller, row))

@@ -1,7 +1,7 @@
 // Coming and going.
 part of sitting
 
-pub fn Sitting.welcome(self) -> Script {
+pub fn Sitting.welcome(edit self) -> Script {
   var scene = Script {}
   if @kitchen.visit() == 1 { @first_welcome(edit scene) } else { @welcome_back(edit scene) }
   scene
@@ -32,7 +32,7 @@ const weather: List<Text> = [
   "Fog in the garden. Three cups are already out.",
 ]
 
-fn Sitting.welcome_back(self, edit scene: Script) {
+fn Sitting.welcome_back(edit self, edit scene: Script) {
   visit = @kitchen.visit()
   scene.heading("That Happened to Me: visit {visit}")
   scene.aside(weather[(visit - 2) % weather.size])
@@ -46,6 +46,8 @@ fn Sitting.welcome_back(self, edit scene: Script) {
     scene.say(:birdie, "And look what was down the back of the dresser: {tale.text().title}!")
   }
 
+  if @kitchen.is_homecoming() { return @bring_back(edit scene) }
+  if @kitchen.waiting_keepsake() is some(keepsake) { show_keepsake(keepsake, visit, edit scene) }
   @look(edit scene)
   @suggest(edit scene)
 }

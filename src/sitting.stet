@@ -2,7 +2,7 @@
 import unicode
 import ./cards { Card, Row }
 import ./details { Change }
-import ./kitchen { Kitchen, Memory }
+import ./kitchen { Keepsake, Kitchen, Memory }
 import ./mishearing
 import ./requests { Request, Topic }
 import ./script { Script }
@@ -17,7 +17,7 @@ part scenes_looking
 part scenes_trading
 part scenes_treating
 part scenes_visiting
-part scenes_confiding, scenes_worst_day, suggestions
+part scenes_confiding, scenes_keepsake, scenes_worst_day, suggestions
 
 pub type Sitting {
   pub readonly kitchen: Kitchen,
@@ -92,7 +92,7 @@ fn Sitting.answer(edit self, request: Request, line: Str, edit scene: Script) {
     :pry => @pry(edit scene)
     :coax | :why => @coax(edit scene)
     :doubt => @doubt(request, edit scene)
-    :offer => @offer(edit scene)
+    :offer | :check_on_yours => @offer(edit scene)
     :reminisce => @reminisce(line, edit scene)
     :agree => @agree(edit scene)
     :decline | :never_mind => decline(edit scene)

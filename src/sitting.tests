@@ -199,3 +199,20 @@ test "a memory that you break off isn't kept" {
   expect sitting.kitchen == first_visit().kitchen
   expect sitting.has_ended or not sitting.is_listening()
 }
+
+test "your memory comes back on the third visit, and both swear they were there" (seed: Int) {
+  var sitting = first_visit(seed)
+  expect say(edit sitting, "{jetty}; come back").contains("I dreamt about your red wellies")
+  expect say(edit sitting, "ask about the jetty").contains("still behind the clock")
+  expect say(edit sitting, "come back").contains("Did you tell us that, or did we tell you?")
+  expect sitting.kitchen.yours_at() is none
+
+  answer = say(edit sitting, "come back")
+  expect answer.contains("Birdie: I remember falling off a jetty.")
+  expect answer.contains("I was there, I swear")
+    and answer.contains("I was there too, and I'll swear")
+  expect say(edit sitting, "who changed my memory?").count("On your visit 4, I changed") == 2
+  expect follow_hints(edit sitting, "It was you.")
+    .contains("Lake Bled, and summer, and your red wellies, and your brother Sam.")
+  expect not say(edit sitting, "come back").contains("one you won't have heard")
+}

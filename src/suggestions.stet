@@ -10,7 +10,10 @@ pub fn Sitting.suggestion(self) -> Text {
   }
 
   memory = @kitchen.deck[at]
-  if @side_by_side != at or @focus != at { return "compare {memory.title()}" }
+  if @side_by_side != at or @focus != at {
+    return if memory.subject is :yours(_) { "compare mine" } else { "compare {memory.title()}" }
+  }
+
   mistaken = memory.card.mistaken()
   sister = mistaken.first() else {
     if @kitchen.is_held_back(at) { return @softener(memory.card.holder) }

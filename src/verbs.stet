@@ -28,6 +28,7 @@ pub type Verb =
   | never_mind
   | decline
   | agree
+  | check_on_yours
   | name_only  // just "the bicycle"
 
 type Takes = nothing | anything | number | card | cards | tile
@@ -142,6 +143,7 @@ fn Verb.grammar(self) -> Grammar {
       phrases: "hello, hi, hey, hullo, good morning, good afternoon, good evening",
       extras: "say",
     }
+    :check_on_yours => Grammar { phrases: "", takes: :anything }
     :name_only => Grammar { phrases: "", takes: :card }
   }
 }
