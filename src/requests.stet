@@ -28,12 +28,38 @@ pub data Request {
 
 // `focus` is the card that was last talked about. Returns none for a line that they'd mishear.
 pub fn understand(line: Str, kitchen: Kitchen, focus: Size?) -> Request? {
-  roots = words.roots(line)
+  roots = without_courtesies(words.roots(line))
   for verb in Verb.all {
     if read_as(verb, roots, kitchen, focus) is some(request) { return request }
   }
 
-  none
+  ask_about_prose(roots, kitchen)
+}
+
+// Drops turns of phrase whose words would mean something else if they were taken one by one.
+fn without_courtesies(roots: [Text]) -> List<Text> {
+  var line = " {roots.join(" ")} "
+  for phrase in ["why dont you", "why dont we", "why not", "my dear"] {
+    line = line.replace(" {phrase} ", " ")
+  }
+
+  line.words().map(word => "{word}")
+}
+
+// As a last resort, you may be asking about something that came up in a telling.
+fn ask_about_prose(roots: [Text], kitchen: Kitchen) -> Request? {
+  if not roots.has("about") { return none }
+  memory = try kitchen.deck.find_where(
+    memory => memory.subject is :tale(tale, _)
+      and asks_only_about(roots, words.roots("{tale.text().nell} {tale.text().birdie}"))
+  )
+  Request { verb: :ask, topics: [Topic { memory }] }
+}
+
+fn asks_only_about(roots: [Text], known: [Text]) -> Bool {
+  asking = Verb.ask.grammar().phrases_in(roots)
+  things = roots.filter(root => not is_small_talk(root) and not asking.has(root) and root != "my")
+  not things.is_empty() and things.all(root => known.has(root))
 }
 
 fn read_as(verb: Verb, roots: [Text], kitchen: Kitchen, focus: Size?) -> Request? {
@@ -47,17 +73,11 @@ fn read_as(verb: Verb, roots: [Text], kitchen: Kitchen, focus: Size?) -> Request
   grammar = verb.grammar()
   said = grammar.phrases_in(roots)
   if said.is_empty() and verb is not :name_only { return none }
-
   if verb is :reminisce and roots.first() != said.first() { return none }
 
   expected = said + words.roots(grammar.extras)
   rest = roots.filter(root => not expected.has(root) and not is_small_talk(root))
   sisters = roots.filter_map(root => Sister.from_name(root))
-
-  // While it's being talked about, any question with "why" in it is the same question.
-  if verb is :why and focus is not none and focus == kitchen.worst_day_at() {
-    return Request { verb }
-  }
 
   topics = match grammar.takes {
     :anything => List<Topic>()
@@ -75,11 +95,8 @@ fn read_as(verb: Verb, roots: [Text], kitchen: Kitchen, focus: Size?) -> Request
 // They know the words on your card while it's still behind the clock.
 fn is_about_keepsake(roots: [Text], kitchen: Kitchen) -> Bool {
   keepsake = kitchen.waiting_keepsake() else return false
-  known =
-    words.roots(keepsake.story) + Slot.all.flat_map(slot => words.roots(keepsake.truth.at(slot)))
-  asking = Verb.ask.grammar().phrases_in(roots)
-  things = roots.filter(root => not is_small_talk(root) and not asking.has(root) and root != "my")
-  not things.is_empty() and things.all(root => known.has(root))
+  tiles = Slot.all.flat_map(slot => words.roots(keepsake.truth.at(slot)))
+  asks_only_about(roots, words.roots(keepsake.story) + tiles)
 }
 
 fn read_number(verb: Verb, sisters: [Sister], rest: [Text]) -> Request? {

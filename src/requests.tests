@@ -11,6 +11,17 @@ test "everyday ways of putting things" {
     ("Tell me about the rusty old bike, please", Verb.ask),
     ("good morning, Nell", Verb.greet),
     ("the picnic", Verb.name_only),
+    ("cards", Verb.look),
+    ("who was at the picnic?", Verb.ask),
+    ("ask about the plaits", Verb.ask),
+    ("I don't think it was snowing", Verb.doubt),
+    ("why don't you swap?", Verb.swap),
+    ("let Birdie have the picnic", Verb.give),
+    ("give Birdie some tea, my dear", Verb.pour),
+    ("what mood was she in?", Verb.who_changed),
+    ("tell me about yourselves", Verb.introduce),
+    ("sit quietly", Verb.wait),
+    ("When I was six I fell in a pond", Verb.reminisce),
   )
   expect meaning(line)?.verb == verb
 }
@@ -28,7 +39,17 @@ test "a request has its sister, its card and its tile" {
 
 test "lines that aren't understood" {
   expect meaning(
-    each("xyzzy", "ask about the spaceship", "xyzzy bicycle", "don't leave", "the", "?")
+    each(
+      "xyzzy",
+      "ask about the spaceship",
+      "xyzzy bicycle",
+      "don't leave",
+      "the",
+      "?",
+      "why frobnicate the picnic",
+      "doubt the purple snow",
+      "swap the spaceship",
+    )
   ) is none
 }
 

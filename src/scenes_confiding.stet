@@ -52,6 +52,7 @@ fn Sitting.listen(edit self, answers: [Text], line: Str) -> Script {
       @draft = none
       scene.say(:birdie, "Another time, my lamb. It'll keep. They all do.")
     }
+    some(:come_back) => @come_back(edit scene)
     some(:leave) => @leave(edit scene)
     some(:help) | some(:hint) => @ask_next(answers, edit scene)
     else => @take_down(answers, line, edit scene)

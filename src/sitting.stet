@@ -6,18 +6,22 @@ import ./kitchen { Keepsake, Kitchen, Memory }
 import ./mishearing
 import ./requests { Request, Topic }
 import ./script { Script }
+import ./sisters { Mood, Sister, Slot, Treat }
 import ./tales
 import ./words
 import ./worst_days { WorstDay }
-import ./sisters { Mood, Sister, Slot, Treat }
 
+part scenes_chatting
 part scenes_coaxing
+part scenes_confiding
 part scenes_history
+part scenes_keepsake
 part scenes_looking
 part scenes_trading
 part scenes_treating
 part scenes_visiting
-part scenes_confiding, scenes_keepsake, scenes_worst_day, suggestions
+part scenes_worst_day
+part suggestions
 
 pub type Sitting {
   pub readonly kitchen: Kitchen,
@@ -45,7 +49,7 @@ pub fn Sitting.hear(edit self, line: Str) -> Script {
   if request.topics.last() is some(topic) { @focus = topic.memory }
   var scene = Script {}
   @answer(request, line, edit scene)
-  if request.verb is :ask | :name_only | :look | :pour | :feed | :swap | :give {
+  if request.verb is :ask | :name_only | :look | :pour | :feed | :swap | :give | :wait {
     @ask_for_yours(edit scene)
   }
 
@@ -96,6 +100,8 @@ fn Sitting.answer(edit self, request: Request, line: Str, edit scene: Script) {
     :reminisce => @reminisce(line, edit scene)
     :agree => @agree(edit scene)
     :decline | :never_mind => decline(edit scene)
+    :introduce => introduce(request, edit scene)
+    :wait => @keep_company(edit scene)
     :greet => @greet(edit scene)
   }
 }

@@ -8,11 +8,12 @@ pub type Verb =
   | come_back
   | leave
   | recall
-  | look
-  | offer
-  | reminisce
-  | pry
+  | offer      // to tell a memory of yours
+  | reminisce  // you start straight in on one
+  | pry        // about the worst day, too soon
   | who_changed
+  | look
+  | introduce
   | compare
   | coax
   | why
@@ -25,11 +26,12 @@ pub type Verb =
   | swap
   | give
   | greet
+  | wait
   | never_mind
   | decline
   | agree
-  | check_on_yours
-  | name_only  // just "the bicycle"
+  | name_only       // just "the bicycle"
+  | check_on_yours  // words from your memory, before it has come back
 
 type Takes = nothing | anything | number | card | cards | tile
 
@@ -43,32 +45,49 @@ data Grammar {
 fn Verb.grammar(self) -> Grammar {
   match self {
     :help => Grammar { phrases: "help, commands, instructions, can i say, how do i play" }
+    :hint => Grammar { phrases: "hint, stuck, what now, what next, what should i do" }
     :come_back => Grammar {
       phrases: "come back, tomorrow, visit again, next visit, next day, next week",
       extras: "goodbye bye leave see later",
+    }
+    :leave => Grammar {
+      phrases: "goodbye, bye, good night, goodnight, leave, q, quit, exit, farewell, cheerio, "
+        + "must go, go home, see you",
+      extras: "good soon later thanks",
     }
     :recall => Grammar {
       phrases: "last time, visit, yesterday, remember me",
       takes: :number,
       extras: "remember recall tell about happened last earlier previous my our",
     }
-    :leave => Grammar {
-      phrases: "goodbye, bye, good night, goodnight, leave, quit, exit, farewell, cheerio, "
-        + "must go, go home, see you",
-      extras: "good soon later thanks",
+    :offer => Grammar {
+      phrases: "share, a memory, my memory, mine, i remember, my turn, my story, a story",
+      extras: "tell give offer my own got memory",
     }
-    :look => Grammar {
-      phrases: "look, table, deck, cards in, the cards, list, mood, feeling, how are you",
-      extras: "around show see hand memories today",
+    :reminisce => Grammar {
+      phrases: "i remember, when i was, i once, once i, once when, one time, one day",
+      takes: :anything,
+    }
+    :pry => Grammar {
+      phrases: "sugar bowl, face down, worst, secret, seventy years",
+      takes: :anything,
     }
     :who_changed => Grammar {
-      phrases: "changed, change, moved, who put, who did, who touched, history, mood, recolored, "
-        + "recoloured, altered",
+      phrases: "changed, change, moved, who put, who did, who touched, history, recolored, "
+        + "recoloured, altered, mood was, mood were",
       takes: :tile,
-      extras: "who why when tell about",
+      extras: "who why when tell about mood",
       is_lenient: true,
     }
-    :hint => Grammar { phrases: "hint, stuck, what now, what next, what should i do" }
+    :look => Grammar {
+      phrases: "look, table, deck, cards, memories, list, status, mood, feeling, how are you",
+      extras: "around show see hand today",
+    }
+    :introduce => Grammar {
+      phrases: "who are you, yourself, yourselves, how old, about nell, about birdie, who is nell, "
+        + "who is birdie",
+      extras: "tell about introduce",
+    }
     :compare => Grammar {
       phrases: "compare, side by side, lay, both tellings, both versions, two tellings",
       takes: :card,
@@ -80,19 +99,21 @@ fn Verb.grammar(self) -> Grammar {
       takes: :card,
       extras: "tell about actually truly story memory",
     }
-    :why => Grammar { phrases: "why", takes: :card, extras: "tell", is_lenient: true }
-    :pry => Grammar {
-      phrases: "sugar bowl, face down, worst, secret, seventy years",
-      takes: :anything,
+    :why => Grammar {
+      phrases: "why",
+      takes: :card,
+      extras: "tell told say said take took taken keep kept hide hid lie lied pretend pretended "
+        + "blame never long time",
     }
     :doubt => Grammar {
       phrases: "doubt, question, challenge, dispute, are you sure, not sure, dont believe, "
-        + "not believe, was there really, was it really, wrong",
+        + "not believe, dont think, was there really, was it really, wrong",
       takes: :tile,
       extras: "about telling version",
     }
     :ask => Grammar {
-      phrases: "ask, about, tell, show, look, hear, describe, read, examine, remember, talk",
+      phrases: "ask, about, tell, show, look, hear, describe, read, examine, remember, talk, "
+        + "who is, who was, where was, when was",
       takes: :card,
       extras: "telling version side story memory",
       is_lenient: true,
@@ -108,8 +129,9 @@ fn Verb.grammar(self) -> Grammar {
     }
     :praise => Grammar {
       phrases: "thank, thanks, sorry, apologize, apologise, compliment, praise, hug, comfort, "
-        + "love you, lovely, beautiful, wonderful, hold hands, her hand, nell hand, birdie hand, kind, believe you",
-      extras: "give say hold take pat squeeze word look much",
+        + "love you, lovely, beautiful, wonderful, hold hands, her hand, nell hand, "
+        + "birdie hand, kind, believe you",
+      extras: "give say hold take pat squeeze word look",
     }
     :sing => Grammar {
       phrases: "sing, hum, song, music, tune, wireless, radio",
@@ -121,17 +143,17 @@ fn Verb.grammar(self) -> Grammar {
       extras: "suggest propose make back other memory story",
     }
     :give => Grammar {
-      phrases: "give, pass, hand, deal, slide, lend",
+      phrases: "give, pass, hand, deal, slide, lend, let nell have, let birdie have",
       takes: :cards,
       extras: "suggest across back other memory story",
     }
-    :offer => Grammar {
-      phrases: "share, a memory, my memory, mine, i remember, my turn, my story, a story",
-      extras: "tell give offer my own got memory",
+    :greet => Grammar {
+      phrases: "hello, hi, hey, hullo, good morning, good afternoon, good evening",
+      extras: "say",
     }
-    :reminisce => Grammar {
-      phrases: "i remember, when i was, i once, once i, once when, one time, one day",
-      takes: :anything,
+    :wait => Grammar {
+      phrases: "wait, sit, listen, nod, smile, say nothing",
+      extras: "quietly while down",
     }
     :never_mind => Grammar { phrases: "never mind, nevermind, cancel, stop, forget it" }
     :decline => Grammar {
@@ -139,12 +161,8 @@ fn Verb.grammar(self) -> Grammar {
       extras: "thanks maybe",
     }
     :agree => Grammar { phrases: "yes, yeah, ok, okay, sure, all right, of course" }
-    :greet => Grammar {
-      phrases: "hello, hi, hey, hullo, good morning, good afternoon, good evening",
-      extras: "say",
-    }
-    :check_on_yours => Grammar { phrases: "", takes: :anything }
     :name_only => Grammar { phrases: "", takes: :card }
+    :check_on_yours => Grammar { phrases: "", takes: :anything }
   }
 }
 
@@ -172,7 +190,7 @@ const small_talk = Set.of(words.roots("""
   a an the this that these those it its one some any another more again both two each all
   i im id ill me we us you your youre she her they them their there here
   is are was were be been do does did have has had can could would will shall should may might
-  to of in on at for with from by up out over and or but so then now just really very quite bit
+  to of in on at for with from by up out over and or but so then now just really very much quite bit
   what which how please lets let like want try ask gently kindly oh well ok okay
   dear dears ladies sister sisters twin twins card tile
   """))
