@@ -9,19 +9,25 @@ fn Sitting.compare(edit self, edit scene: Script) {
   show_both(memory.card, edit scene)
 
   disputes = memory.card.disputes()
-  for slot in disputes {
-    scene.say(:nell, "{script.capitalized(memory.card.at(slot).told_by(:nell))}.")
-    scene.say(:birdie, "{script.capitalized(memory.card.at(slot).told_by(:birdie))}!")
-  }
+  if not @is_grave() { squabble(memory.card, edit scene) }
 
   if disputes.is_empty() {
     scene.aside("They match, tile for tile.")
     scene.hint("Ask what really happened.")
+  } else if @kitchen.settled_count() > 0 {
+    scene.hint("Doubt a tile, or try \"{@coaxing_step(at)}\".")
   } else {
     scene.hint(
       "Wherever they differ, one of them is right. Doubt the tile that rings false, or "
         + "pour tea and coax them."
     )
+  }
+}
+
+fn squabble(card: Card, edit scene: Script) {
+  for slot in card.disputes() {
+    scene.say(:nell, "{script.capitalized(card.at(slot).told_by(:nell))}.")
+    scene.say(:birdie, "{script.capitalized(card.at(slot).told_by(:birdie))}!")
   }
 }
 
@@ -48,7 +54,7 @@ fn Sitting.doubt(edit self, request: Request, edit scene: Script) {
   scene.aside("You put a finger on {tile}, in {@kitchen.deck[at].title()}, and raise an eyebrow.")
   match @kitchen.doubt(at, slot, sister) {
     :agreed => {
-      scene.say(sister, "{script.capitalized(tile)}? That's the one thing we're sure of.")
+      scene.say(sister, "{script.capitalized(tile)}? We're agreed on that, for a wonder.")
       scene.say(sister.twin(), "Doubt something else, dear. There's plenty.")
     }
     :offended => {
@@ -131,7 +137,7 @@ fn Sitting.retraction(self, sister: Sister, was: Str, truth: Str) -> Text {
 fn Sitting.settle(edit self, at: Size, edit scene: Script) {
   if @kitchen.is_held_back(at) { return @hold_back(edit scene) }
   memory = copy @kitchen.deck[at]
-  @kitchen.settle(at)
+  @kitchen.settle(at)  // allow(slow-guard): the loop is over four tiles
   scene.heading("What happened")
   match memory.subject {
     :tale(tale, owner) => {
@@ -139,7 +145,7 @@ fn Sitting.settle(edit self, at: Size, edit scene: Script) {
       scene.say(owner.twin(), tale.text().last_word)
     }
     :yours(story) => reveal_yours(story, memory.card.truth(), edit scene)
-    :worst_day(day) => return reveal_worst_day(day, edit scene)
+    :worst_day(day) => return reveal_worst_day(day, memory.is_settled, edit scene)
   }
 
   if not memory.is_settled { @draw_nearer(edit scene) }

@@ -6,7 +6,7 @@ const turns_before_asking = 3
 // They ask once in each visit, at a quiet moment, until you've told them one.
 fn Sitting.ask_for_yours(edit self, edit scene: Script) {
   if @has_asked or @kitchen.keepsake is not none or @turns < turns_before_asking { return }
-  if @focus is some(at) and not @kitchen.deck[at].can_be_traded() { return }
+  if @is_grave() { return }
   @has_asked = true
   scene.aside("Nell takes a blank card from her cardigan, and licks a pencil.")
   scene.say(:birdie, "But it's all been us. Haven't you got one, dear? Any little memory would do.")
@@ -42,6 +42,7 @@ fn Sitting.reminisce(edit self, line: Str, edit scene: Script) {
   if @kitchen.keepsake is not none { return @offer(edit scene) }
   @has_asked = true
   @take_down([], line, edit scene)
+  explain_answers(edit scene)
 }
 
 // While they're writing your card, whatever you say is an answer, unless it's to stop or to go.
@@ -54,7 +55,10 @@ fn Sitting.listen(edit self, answers: [Text], line: Str) -> Script {
     }
     some(:come_back) => @come_back(edit scene)
     some(:leave) => @leave(edit scene)
-    some(:help) | some(:hint) => @ask_next(answers, edit scene)
+    some(:help) | some(:hint) => {
+      @ask_next(answers, edit scene)
+      if not answers.is_empty() { explain_answers(edit scene) }
+    }
     else => @take_down(answers, line, edit scene)
   }
 
@@ -87,9 +91,11 @@ fn Sitting.ask_next(self, answers: [Text], edit scene: Script) {
     else => scene.say(:birdie, "And who was with you?")
   }
 
-  if answers.size <= 1 {
-    scene.hint("Answer in your own words, or say \"never mind\".")
-  }
+  if answers.size == 0 { explain_answers(edit scene) }
+}
+
+fn explain_answers(edit scene: Script) {
+  scene.hint("Answer each question in your own words, or say \"never mind\".")
 }
 
 fn as_sentence(line: Str) -> Text {

@@ -18,26 +18,68 @@ fn Sitting.treat(edit self, treat: Treat, request: Request, edit scene: Script) 
 
   for sister in guests {
     @kitchen.treat(sister, treat)
-    scene.say(sister, reaction(sister, treat, @kitchen.mood(sister)))
+    scene.say(
+      sister,
+      if @is_grave() {
+        @vary(grave_reactions(sister))
+      } else {
+        @vary(reactions(sister, treat, @kitchen.mood(sister)))
+      },
+    )
   }
 
   scene.aside(
-    script.listed(guests.map(sister => "{sister.title} is {@kitchen.mood(sister)}")) + "."
+    if guests.size == 2 and @kitchen.mood(:nell) == @kitchen.mood(:birdie) {
+      "They are both {@kitchen.mood(:nell)}."
+    } else {
+      script.listed(guests.map(sister => "{sister.title} is {@kitchen.mood(sister)}")) + "."
+    }
   )
 }
 
 // `mood` is the one that the treat has left her in.
-table reaction(sister: Sister, treat: Treat, mood: Mood) -> Str {
-  :nell   | :tea       | :fond  => "You warmed the cup. Nobody warms the cup."
-  :nell   | :tea       | :giddy => "Another? I shall be up all night. I don't care!"
-  :nell   | :tea       | _      => "Down to the leaves. Mother used to read them, you know."
-  :birdie | :tea       | :fond  => "Oh, that's gone right to my toes. You are a good creature."
-  :birdie | :tea       | :giddy => "Four sugars! Don't stir it, I like the surprise."
-  :birdie | :tea       | _      => "It's the last of a cup that makes me think of railway stations."
-  :nell   | :biscuit   | _      => "A pink wafer. On a weekday. Well, why not?"
-  :birdie | :biscuit   | _      => "I'm going to dunk it till it drops. Watch. Watch!"
-  :nell   | :kind_word | _      => "There's no call for that. You may say it again later."
-  :birdie | :kind_word | _      => "Come here and be squashed."
-  :nell   | :song      | _      => "They played that the night the pier burned. Go on. Don't stop."
-  :birdie | :song      | _      => "Oh, that was our song. I forget whose and mine."
+fn reactions(sister: Sister, treat: Treat, mood: Mood) -> List<Text> {
+  match (sister, treat, mood) {
+    (:nell, :tea, :fond) => [
+      "You warmed the cup. Nobody warms the cup.",
+      "That is a correct cup of tea. I feel almost reasonable.",
+      "Not a drop in the saucer. You'd have gone far in the post office.",
+    ]
+    (:nell, :tea, :giddy) => ["Another? I shall be up all night. I don't care!"]
+    (:nell, :tea, _) => ["Down to the leaves. Mother used to read them, you know."]
+    (:birdie, :tea, :fond) => [
+      "Oh, that's gone right to my toes. You are a good creature.",
+      "I'd marry you, if I weren't resting.",
+      "Just how I like it: made by somebody else.",
+    ]
+    (:birdie, :tea, :giddy) => ["Four sugars! Don't stir it, I like the surprise."]
+    (:birdie, :tea, _) => ["It's the last of a cup that makes me think of railway stations."]
+    (:nell, :biscuit, _) => [
+      "A pink wafer. On a weekday. Well, why not?",
+      "I shall eat the top off first. I have always wanted to.",
+    ]
+    (:birdie, :biscuit, _) => [
+      "I'm going to dunk it till it drops. Watch. Watch!",
+      "That one's a button. No matter!",
+    ]
+    (:nell, :kind_word, _) => [
+      "There's no call for that. You may say it again later.",
+      "Well. I have something in my eye. It's been there since the war.",
+      "Hm. You may have the chair without the wobble.",
+    ]
+    (:birdie, :kind_word, _) => [
+      "Come here and be squashed.",
+      "Say it in the good ear, I want to keep it.",
+      "Nell, can we adopt at our age?",
+    ]
+    (:nell, :song, _) => ["They played that the night the pier burned. Go on. Don't stop."]
+    (:birdie, :song, _) => ["Oh, that was our song. I forget whose and mine."]
+  }
+}
+
+fn grave_reactions(sister: Sister) -> List<Text> {
+  match sister {
+    :nell => ["Thank you. Give me a moment.", "You're very patient.", "Yes. That helps."]
+    :birdie => ["Bless you. My hands have gone cold.", "Don't go, will you?", "Thank you, my lamb."]
+  }
 }

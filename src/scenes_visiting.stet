@@ -38,9 +38,9 @@ fn Sitting.welcome_back(edit self, edit scene: Script) {
   scene.aside(weather[(visit - 2) % weather.size])
   scene.say(:nell, "There you are. Last time, {@kitchen.diary[visit - 2].highlight()}.")
   scene.say(:birdie, @vary([
-    "She's talked of nothing else.",
-    "We haven't had such a day since the chimney fire.",
-    "I told the milkman all about it.",
+    "We've thought of little else.",
+    "We sat up ever so late, going over it.",
+    "We left your cup out, so it wouldn't be over.",
   ]))
   if @kitchen.new_tale() is some(tale) {
     scene.say(:birdie, "And look what was down the back of the dresser: {tale.text().title}!")

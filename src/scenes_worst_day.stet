@@ -1,6 +1,9 @@
 // Scenes about the card under the sugar bowl.
 part of sitting
 
+// The worst day is being talked about, and it's no time for jokes.
+fn Sitting.is_grave(self) -> Bool { @focus is not none and @focus == @kitchen.worst_day_at() }
+
 // You ask about it too soon.
 fn Sitting.pry(self, edit scene: Script) {
   carrier = @kitchen.worst_day().carrier
@@ -56,8 +59,12 @@ fn confession(day: WorstDay, slot: Slot) -> Text {
   day.text().confessions.get(slot) else panic("only a disguised tile can be wrong")
 }
 
-fn reveal_worst_day(day: WorstDay, edit scene: Script) {
+fn reveal_worst_day(day: WorstDay, was_settled: Bool, edit scene: Script) {
   scene.aside(day.text().what_happened)
+  if was_settled {
+    return scene.say(day.carrier, "It's been said now, dear. I'd carry it again, if you're asking.")
+  }
+
   for (sister, words) in day.text().why { scene.say(sister, words) }
   scene.aside(
     "They put the card down in the middle of the table, face up, with a finger each on it."

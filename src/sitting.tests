@@ -30,7 +30,7 @@ test "a treat for nobody in particular is for both" {
     ("hum a song", Mood.wistful),
   )
   var sitting = first_visit()
-  expect say(edit sitting, line).ends_with("Nell is {mood} and Birdie is {mood}.")
+  expect say(edit sitting, line).ends_with("They are both {mood}.")
 }
 
 test "a line that's half understood alters nothing" {
@@ -123,8 +123,8 @@ test "a doubt that isn't owned up to changes no tile" {
   (line, answer, birdie) = each(
     ("doubt the jam tart", "now she is prickly", Mood.wistful),
     ("doubt Birdie's companion", "now she is prickly", Mood.prickly),
-    ("doubt Aunt Maud", "too prickly to budge", Mood.wistful),
-    ("I don't believe the dunes", "the one thing we're sure of", Mood.wistful),
+    ("doubt Doris Pike", "too prickly to budge", Mood.wistful),
+    ("I don't believe the dunes", "agreed on that", Mood.wistful),
     ("doubt it", "Pick a tile", Mood.wistful),
   )
   var sitting = first_visit()
@@ -135,7 +135,8 @@ test "a doubt that isn't owned up to changes no tile" {
 
 test "what happened isn't told until the tellings are side by side" {
   var sitting = first_visit()
-  expect not say(edit sitting, "pour tea; doubt the ham; doubt Aunt Maud").contains("What happened")
+  expect not say(edit sitting, "pour tea; doubt the ham; doubt Doris Pike")
+    .contains("What happened")
   expect say(edit sitting, "what really happened?").contains("They match, tile for tile.")
   expect say(edit sitting, "what really happened?").contains("Only Nell went.")
 }
@@ -166,6 +167,7 @@ test "the carrier says why only when the tiles match and she's had her tea" {
   expect not say(edit sitting, "why?").contains(reason)
   expect say(edit sitting, "pour {day.carrier.title} tea; why did you take the blame?")
     .contains(reason)
+  expect say(edit sitting, "why?").contains("It's been said now")
   expect say(edit sitting, "ask about the worst day")
     .contains("{day.carrier.title}: It happened to her.")
   expect say(edit sitting, "come back").contains("back her worst day")

@@ -14,6 +14,12 @@ pub fn Sitting.suggestion(self) -> Text {
     return if memory.subject is :yours(_) { "compare mine" } else { "compare {memory.title()}" }
   }
 
+  @coaxing_step(at)
+}
+
+// Returns the next thing to say, once a card's tellings are side by side.
+fn Sitting.coaxing_step(self, at: Size) -> Text {
+  memory = @kitchen.deck[at]
   mistaken = memory.card.mistaken()
   sister = mistaken.first() else {
     if @kitchen.is_held_back(at) { return @softener(memory.card.holder) }

@@ -37,7 +37,7 @@ const bicycle = TaleText {
   what_happened: "It was <owner> who rode <object> into the hedge at <place>, in <season>, while "
     + "<companion> ran for the iodine. It left a scar on her left knee, and for one whole day "
     + "people could tell them apart. Next morning <other> rode into the same hedge, on purpose.",
-  last_word: "It took me three goes to get the right knee.",
+  last_word: "It took me three goes to get the same knee.",
 }
 
 const picnic = TaleText {

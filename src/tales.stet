@@ -39,6 +39,7 @@ pub fn Tale.deal(self, seed: Int) -> (Card, Sister) {
   owner = Sister.all[rng.below(2)]
   holder = text.holder else Sister.all[rng.below(2)]
   (earlier, later) = text.old_moods
+  variety = seed.floor_mod(Tale.all.size) + Int(self)  // No two tales drift to the same place.
 
   var card = Card.new(truth, holder)
   _ = card.retell(
@@ -46,15 +47,9 @@ pub fn Tale.deal(self, seed: Int) -> (Card, Sister) {
     earlier,
     later,
     :year(rng.between(1958, 1979)),
-    @wishes(earlier, 0),
+    @wishes(earlier, variety),
   )
-  _ = card.retell(
-    holder,
-    later,
-    earlier,
-    :year(rng.between(1980, 2019)),
-    @wishes(later, rng.below(6)),
-  )
+  _ = card.retell(holder, later, earlier, :year(rng.between(1980, 2019)), @wishes(later, variety))
   (card, owner)
 }
 
@@ -64,11 +59,13 @@ pub fn Tale.wishes(self, mood: Mood, variety: Size) -> List<Text> {
 }
 
 const grand_places: List<Text> = [
-  "the Ritz", "Monte Carlo", "Balmoral", "the circus", "the Palladium", "the Pyramids",
+  "the Ritz", "Monte Carlo", "Balmoral", "the circus", "the Palladium", "the Pyramids", "Ascot",
+  "the Taj Mahal",
 ]
 
 const people_to_blame: List<Text> = [
   "the vicar", "Aunt Maud", "Doris Pike", "the rent man", "Cousin Gerald", "the nit nurse",
+  "the lodger", "Mrs Grimble",
 ]
 
 // Wishes that suit any memory. Wistful and fond sisters are content with a card's own fallbacks.
