@@ -1,0 +1,122 @@
+// Plays at random, and checks the rules in NOTES.md after every line.
+import json
+import ./kitchen { Kitchen }
+import ./play { first_visit, flat, follow_hints, say }
+import ./sisters { Sister, Slot }
+import ./sitting { Sitting }
+
+type Move =
+  | turn_to(card: u8)
+  | swap
+  | pass
+  | tea(Sister)
+  | biscuit(Sister)
+  | song(Sister)
+  | doubt(Sister, Slot)
+  | compare
+  | coax
+  | come_back
+  | take_hint
+  | confide(Answer, Answer, Answer, Answer)
+  | mutter(Text)
+
+// Answers that could be mistaken for a command, a title, another tile or a blank in the prose.
+table Answer | text: Str {
+  ordinary   | "my aunt's garden"
+  command    | "pour tea"
+  title      | "the picnic"
+  secret     | "the worst day"
+  autumn     | "autumn"
+  vicar      | "the vicar"
+  sister     | "Nell"
+  blank      | "<object>"
+  foreign    | "祖母の家"
+}
+
+fn lines_for(move: Move, sitting: Sitting) -> List<Text> {
+  deck = sitting.kitchen.deck
+  match move {
+    :turn_to(card) => [
+      "ask about {deck[Int(card) % deck.size].title().replace("your memory", "mine")}",
+    ]
+    :swap => ["suggest a swap"]
+    :pass => ["pass it across"]
+    :tea(sister) => ["pour {sister} some tea"]
+    :biscuit(sister) => ["give {sister} a biscuit"]
+    :song(sister) => ["sing to {sister}"]
+    :doubt(sister, slot) => ["doubt {sister}'s {slot}"]
+    :compare => ["compare"]
+    :coax => ["coax them"]
+    :come_back => ["come back tomorrow"]
+    :take_hint => [sitting.suggestion()]
+    :confide(a, b, c, d) => ["I remember getting lost", a.text, b.text, c.text, d.text]
+    :mutter(text) => [text]
+  }
+}
+
+fn play_out(seed: Int, moves: [Move]) -> Sitting {
+  var sitting = first_visit(seed)
+  for move in moves {
+    for line in lines_for(move, sitting) {
+      before = copy sitting
+      if flat(sitting.hear(line)).contains("didn't quite catch") { expect sitting == before }
+      check_changes(before.kitchen, sitting.kitchen)
+    }
+  }
+
+  sitting
+}
+
+// Each tile that looks different has been owned to, by that sister, in the mood that she was in.
+fn check_changes(before: Kitchen, after: Kitchen) {
+  for at, memory in before.deck {
+    card = after.deck[at].card
+    for slot in Slot.all {
+      expect Sister.all.any(sister => card.told_by(sister).at(slot) == memory.card.truth().at(slot))
+      for sister in Sister.all {
+        if card.told_by(sister).at(slot) == memory.card.told_by(sister).at(slot) { continue }
+        fresh = card.at(slot).changes[memory.card.at(slot).changes.size..]
+        expect fresh.any(
+          change => change.by == sister
+            and change.mood == before.mood(sister)
+            and change.to == card.told_by(sister).at(slot)
+        )
+      }
+    }
+  }
+}
+
+test "whatever you've done, the hints lead to the bottom of every card" (
+  seed: Int,
+  moves: List<Move>,
+) {
+  set_time_limit(120s)
+  var sitting = play_out(seed, moves)
+  _ = say(
+    edit sitting,
+    "never mind; I remember the sea; Whitby; June; a spade; Gran; come back; come back; come back; come back",
+  )
+  while sitting.kitchen.deck.any(memory => not memory.is_settled) {
+    _ = follow_hints(edit sitting, "What happened")
+  }
+
+  expect sitting.kitchen.deck.size == 10  // eight tales, the worst day and yours
+}
+
+test "whatever you've done, it can be saved and read back" (seed: Int, moves: List<Move>) {
+  set_time_limit(120s)
+  kitchen = play_out(seed, moves).kitchen
+  expect json.decode_saved<Kitchen>(json.encode(kitchen)) == kitchen
+}
+
+test "a strange word in a line that would change something gets it misheard" (
+  seed: Int,
+  move: Move,
+) {
+  if move is :turn_to(_) | :take_hint | :confide(_, _, _, _) | :mutter(_) { return }
+  var sitting = first_visit(seed)
+  _ = say(edit sitting, "compare the picnic; pour tea")
+  before = copy sitting
+  expect say(edit sitting, "{lines_for(move, before)[0]} zeppelin").contains("didn't quite catch")
+  expect sitting == before
+}
