@@ -3,6 +3,7 @@ import json { Json }
 import random
 import ./cards { Card, Row }
 import ./diary { Visit }
+import ./script { as_yours }
 import ./sisters { Mood, Sister, Slot, Treat }
 import ./tales { Tale }
 import ./worst_days { WorstDay }
@@ -75,7 +76,7 @@ pub fn Kitchen.begin_visit(edit self) {
   if @new_tale() is some(tale) { @deck.push(deal(tale, @seed)) }
   if @keepsake is some(keepsake) and @is_homecoming() {
     @deck.push(adopt(keepsake, @moods, @visit()))
-    @note("we told you that one of ours about {keepsake.truth.place}")
+    @note("we told you that one of ours about {as_yours(keepsake.truth.place)}")
   }
 }
 
@@ -237,7 +238,7 @@ pub fn Kitchen.confide(edit self, story: Str, truth: Row) {
   claim @keepsake == Keepsake { story, truth, told_on: @visit() }
 
   @keepsake = Keepsake { story, truth, told_on: @visit() }
-  @note("you told us about {truth.place}, and {truth.object}")
+  @note("you told us about {as_yours(truth.place)}, and {as_yours(truth.object)}")
 }
 
 pub fn Kitchen.has_more_to_come(self) -> Bool {

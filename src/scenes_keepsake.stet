@@ -25,12 +25,6 @@ fn show_keepsake(keepsake: Keepsake, visit: Int, edit scene: Script) {
   }
 }
 
-// Rewords "my brother" for someone else to say.
-fn as_yours(tile: Str) -> Text {
-  thing = tile.strip_prefix("my ") else tile.strip_prefix("our ") else return tile
-  "your {thing}"
-}
-
 fn Sitting.bring_back(edit self, edit scene: Script) {
   at = @kitchen.yours_at() else panic("it came back as this visit began")
   @focus = at

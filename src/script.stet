@@ -62,6 +62,12 @@ pub fn printable(text: Str) -> Text {
   safe
 }
 
+// Rewords "my brother" for someone else to say.
+pub fn as_yours(tile: Str) -> Text {
+  thing = tile.strip_prefix("my ") else tile.strip_prefix("our ") else return tile
+  "your {thing}"
+}
+
 // Joins items as in "a, b and c".
 pub fn listed(items: [Text]) -> Text {
   match items {

@@ -5,7 +5,7 @@ import ./details { Change }
 import ./kitchen { Keepsake, Kitchen, Memory }
 import ./mishearing
 import ./requests { Request, Topic }
-import ./script { Script }
+import ./script { Script, as_yours }
 import ./sisters { Mood, Sister, Slot, Treat }
 import ./tales
 import ./words

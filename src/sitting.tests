@@ -204,7 +204,9 @@ test "a memory that you break off isn't kept" {
 
 test "your memory comes back on the third visit, and both swear they were there" (seed: Int) {
   var sitting = first_visit(seed)
-  expect say(edit sitting, "{jetty}; come back").contains("I dreamt about your red wellies")
+  greeting = say(edit sitting, "{jetty}; come back")
+  expect greeting.contains("Last time, you told us about Lake Bled, and your red wellies.")
+  expect greeting.contains("I dreamt about your red wellies")
   expect say(edit sitting, "ask about the jetty").contains("still behind the clock")
   expect say(edit sitting, "come back").contains("Did you tell us that, or did we tell you?")
   expect sitting.kitchen.yours_at() is none
@@ -217,4 +219,14 @@ test "your memory comes back on the third visit, and both swear they were there"
   expect follow_hints(edit sitting, "It was you.")
     .contains("Lake Bled, and summer, and your red wellies, and your brother Sam.")
   expect not say(edit sitting, "come back").contains("one you won't have heard")
+}
+
+test "they can follow every example in the help" (seed: Int) {
+  var sitting = first_visit(seed)
+  examples = sitting.hear("help").lines.flat_map(line => match line {
+    :entry(_, text) => text.split('/').map(example => "{example}")
+    else => List<Text>()
+  })
+
+  expect examples.size > 15 and examples.all(example => sitting.can_follow(example))
 }
