@@ -144,6 +144,21 @@ pub fn Kitchen.hand_over(edit self, at: Size) -> Bool {
     and change.mood == mood
     and change.when == :visit(@visit())
 
+  // The giver's telling changes only to catch a true tile, and that's recorded in her mood too.
+  claim every slot: Slot {
+    if @deck[at].card.at(slot).told_by(receiver.twin())
+        != (old @deck)[at].card.at(slot).told_by(receiver.twin()) {
+      @deck[at].card.at(slot).is_true_for(receiver.twin())
+        and @deck[at].card.at(slot).last_change_by(receiver.twin()) is some(change)
+        and change.mood == (old self).mood(receiver.twin())
+    }
+  }
+
+  // No other card is touched.
+  claim every other, memory in old @deck {
+    if other != at { @deck[other] == memory }
+  }
+
   giver = @deck[at].card.holder
   was_caught = @deck[at].retell(giver.twin(), @moods, @visit(), at)
   memory = @deck[at]
