@@ -14,6 +14,28 @@
 2. A sister who is handed a card changes exactly one of her tiles, and her mood decides which.
 3. They can always tell me who changed a tile, and in what mood.
 4. When they mishear me, nothing changes.
-5. They never forget a visit, or anything that I saw happen in one.
+5. They never forget a visit, or a change that I saw made in one.
 6. My memory comes back three visits after I tell it, with none of my details lost.
 7. Nothing that I do puts the truth out of reach, and that includes the worst day.
+
+## Other rules
+- Four tales are out on the first visit, and each later visit adds one, up to eight. Each arrives
+  with one old mistake by each sister. Old mistakes aren't tinted, but those made on your visits are.
+- The first visit finds Nell prickly and Birdie wistful. Later, they wake in two different moods.
+- Tea makes a prickly or wistful sister fond, a fond one giddy, and a giddy one wistful. A biscuit
+  makes her giddy, a song wistful, and a kind word fond. A treat for nobody in particular is for both.
+- If a sister recolors the last true copy of a tile, her twin catches it. That's recorded as a change.
+- A bare "swap" sends one card each way. A card that you name just crosses the table.
+- A doubted sister gives up a false tile unless she's prickly, and turns prickly if she alone was
+  right. A coaxed sister gives one up only if she's fond. Owning up leaves her wistful.
+- What happened is told only when the two tellings are side by side and match.
+- The worst day comes out when three cards are settled. It's never traded, and its carrier says why
+  only when she's fond.
+- They keep one memory of yours, and ask for it on each visit until you've told it. While they write
+  it down, any line with a word in it is an answer, unless it asks for help, to stop or to leave. One
+  that you break off isn't kept. Each sister recolors one tile before it comes back.
+- A line that could change a card or a mood has to be understood to its last word. One that only
+  looks may have strange words beside a known one.
+- A blank line is ignored. When the input isn't a terminal, each line is echoed after "> ".
+- The program exits with 1 if another run has the same folder, if `--seed` isn't that folder's
+  seed, or if the folder can't be read or saved. It exits with 2 for a wrong option.
