@@ -35,7 +35,7 @@ pub type Kitchen {
 pub Kitchen is Json
 
 // No card has left the deck, no truth or history has been rewritten, and no visit is forgotten.
-spec fn Kitchen.continues(self, earlier: Kitchen) -> Bool {
+pub spec fn Kitchen.continues(self, earlier: Kitchen) -> Bool {
   @deck.size >= earlier.deck.size
     and @diary.size >= earlier.diary.size
     and (earlier.keepsake is none or @keepsake == earlier.keepsake)

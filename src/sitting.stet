@@ -32,6 +32,8 @@ pub type Sitting {
   has_asked: Bool = false,     // for a memory of yours, on this visit
   draft: List<Text>? = none,   // your answers so far, while they're writing your card
 }
+  // Whatever you say, the kitchen only ever moves on from what it was.
+  claim every method { @kitchen.continues((old self).kitchen) }
 
 pub fn Sitting.new(take kitchen: Kitchen) -> Sitting { Sitting { kitchen } }
 
