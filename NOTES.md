@@ -1,13 +1,7 @@
 # Notes
 
 ## Open questions about the spec
-- **Whose tiles does a retelling start from?** Each sister has her own telling of every card. One
-  who is handed a card retells her own, with one tile recolored. If she copied her sister's, a true
-  detail that only she remembered would be lost.
-- **What is a visit?** One run of the program, however short. "Come back tomorrow" also starts one.
-- **How many is "several visits later"?** Three.
-- **What does "seeded" mean?** The stories are written by hand, and a seed picks their details,
-  whose they were, and which worst day the sisters had.
+None.
 
 ## Rules that must always hold
 1. Every true detail survives with at least one sister, however much I make them swap.
@@ -19,6 +13,10 @@
 7. Nothing that I do puts the truth out of reach, and that includes the worst day.
 
 ## Other rules
+- Each sister has her own telling of every card. One who is handed a card retells her own.
+- A visit is one run of the program, however short. "Come back tomorrow" also starts one.
+- The stories are written by hand, and the seed picks their details, whose they were, and which
+  worst day the sisters had.
 - Four tales are out on the first visit, and each later visit adds one, up to eight. Each arrives
   with one old mistake by each sister. Old mistakes aren't tinted, but those made on your visits are.
 - The first visit finds Nell prickly and Birdie wistful. Later, they wake in two different moods.
