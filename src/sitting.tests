@@ -230,3 +230,23 @@ test "they can follow every example in the help" (seed: Int) {
 
   expect examples.size > 15 and examples.all(example => sitting.can_follow(example))
 }
+
+test "asking for a story gets one of theirs, and doesn't start on mine" {
+  var sitting = first_visit(7)
+  line = each("tell me a story", "tell me a memory", "share a memory with me")
+  expect say(edit sitting, line).starts_with("Birdie lays down the bicycle.")
+  expect say(edit sitting, "pour tea").ends_with("They are both fond.")
+  expect say(edit sitting, "ask Nell for a story").starts_with(
+    "Birdie has the card, but Nell has her own way of telling it. Nell [ Chapel Bank ]"
+  )
+  expect not sitting.is_listening() and sitting.kitchen.keepsake is none
+}
+
+test "the story that they pick is the earliest that isn't settled" {
+  var sitting = first_visit(7)
+  _ = say(edit sitting, "compare the bicycle; pour tea; coax them; coax them")
+  answer = say(edit sitting, "share a memory with me")
+  expect answer.starts_with("Nell lays down the picnic.") and answer.contains("Haven't you got one")
+  expect say(edit sitting, "let me tell you a story")
+    .starts_with("Birdie: Oh, good. What happened?")
+}
