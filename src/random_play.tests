@@ -5,7 +5,7 @@ import ./play { first_visit, flat, follow_hints, say }
 import ./sisters { Sister, Slot }
 import ./sitting { Sitting }
 
-type Move =
+pub type Move =
   | turn_to(card: u8)
   | swap
   | pass
@@ -54,7 +54,7 @@ fn lines_for(move: Move, sitting: Sitting) -> List<Text> {
   }
 }
 
-fn play_out(seed: Int, moves: [Move]) -> Sitting {
+pub fn play_out(seed: Int, moves: [Move]) -> Sitting {
   var sitting = first_visit(seed)
   for move in moves {
     for line in lines_for(move, sitting) {

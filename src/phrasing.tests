@@ -1,0 +1,136 @@
+// However a thing is put, and whatever has happened so far, they do what was said. Each line is
+// built from parts, and compared with the plainest way of saying the same.
+import ./play { first_visit, follow_hints, say }
+import ./random_play { Move, play_out }
+import ./sisters { Sister }
+import ./sitting { Sitting }
+
+type Moves = List<Move> where it.size <= 12
+
+// Returns a sitting after random play, at which they aren't writing anything down.
+fn after(seed: Int, moves: [Move]) -> Sitting {
+  var sitting = play_out(seed, moves)
+  if sitting.is_listening() { _ = sitting.hear("never mind") }
+  sitting
+}
+
+// The two lines get the same answer, and leave everything the same. Returns what they leave.
+fn expect_same(sitting: Sitting, line: Str, plain: Str) -> Sitting {
+  expect sitting.can_follow(plain)
+  var one = copy sitting, other = copy sitting
+  expect (line, say(edit one, line)) == (line, say(edit other, plain))
+  expect one == other
+  one
+}
+
+// Whichever question they've got to, the line isn't written on your card.
+fn expect_not_written_down(line: Str) {
+  var sitting = first_visit()
+  for answer in ["share a memory", "we got lost", "Whitby", "June", "a spade"] {
+    _ = sitting.hear(answer)
+    _ = expect_same(sitting, line, "help")
+  }
+}
+
+// Each way of asking for a story, and the sister that it names.
+fn story_requests(story: Str, sister: Sister) -> List<(Text, Sister?)> {
+  [
+    ("tell me {story}", none),
+    ("Could you tell us {story}, please?", none),
+    ("share {story} with me", none),
+    ("will you share {story}?", none),
+    ("give me {story}", none),
+    ("can I hear {story}?", none),
+    ("can I have {story}?", none),
+    ("I'd like {story}", none),
+    ("I want you to tell {story}", none),
+    ("have you got {story}?", none),
+    ("ask them for {story}", none),
+    ("{story}, please", none),
+    ("ask {sister} for {story}", sister),
+    ("ask {sister} to share {story}", sister),
+    ("tell {sister} to tell {story}", sister),
+    ("{sister}, share {story}", sister),
+    ("tell me {story}, {sister}", sister),
+  ]
+}
+
+table Story | text: Str {
+  story     | "a story"
+  memory    | "a memory"
+  another   | "another story"
+  one_more  | "one more memory"
+  nice      | "a nice story"
+  of_many   | "one of your memories"
+  of_yours  | "one of yours"
+}
+
+fn expect_story(sitting: Sitting, story: Story, sister: Sister) {
+  title =
+    sitting.kitchen.deck.first_where(memory => not memory.is_settled)?.title() else "the bicycle"
+  for (line, teller) in story_requests(story.text, sister) {
+    plain = "ask {teller?.title else "them"} about {title.replace("your memory", "mine")}"
+    told = expect_same(sitting, line, plain)
+    expect told.kitchen == sitting.kitchen and not told.is_listening()
+  }
+}
+
+test "asking for a story is asking about the earliest card that isn't settled" (
+  seed: Int,
+  moves: Moves,
+  story: Story,
+  sister: Sister,
+) {
+  set_time_limit(120s)
+  expect_story(after(seed, moves), story, sister)
+}
+
+test "there's a story to be had at every stage, up to when all are settled" {
+  set_time_limit(120s)
+  var sitting = first_visit()
+  _ = say(edit sitting, "I remember the sea; Whitby; June; a spade; Gran")
+  _ = say(edit sitting, "come back; come back; come back")
+  while sitting.kitchen.deck.any(memory => not memory.is_settled) {
+    _ = follow_hints(edit sitting, "What happened")
+    expect_story(sitting, :story, :nell)
+  }
+}
+
+test "asking to hear a particular story is asking about that card" {
+  var sitting = first_visit()
+  _ = sitting.hear("the sledge")
+  (story, card) = each(
+    ("the story of the picnic", "the picnic"),
+    ("a story about the picnic", "the picnic"),
+    ("that memory", "it"),
+    ("your story", "it"),
+    ("a story about it", "it"),
+  )
+  line = each("tell me {story}", "give me {story}", "share {story} with me")
+  _ = expect_same(sitting, line, "ask about {card}")
+}
+
+test "offering a story still offers mine" {
+  story = each("a story", "a memory")
+  line = each(
+    "{story}",
+    "tell {story}",
+    "tell Nell {story}",
+    "give Birdie {story}",
+    "share {story} with Nell",
+    "let me tell you {story}",
+    "Nell, can I tell you {story}?",
+    "I'd like to share {story}",
+    "I have {story} for you",
+    "would you like {story}?",
+    "do you want me to tell {story}?",
+    "ask to share {story}",
+    "ask me for {story}",
+  )
+  expect expect_same(first_visit(), line, "share a memory").is_listening()
+}
+
+test "a request for a story isn't written on my card" {
+  set_time_limit(120s)
+  for (line, _) in story_requests("a story", :nell) { expect_not_written_down(line) }
+}
