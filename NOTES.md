@@ -1,7 +1,9 @@
 # Notes
 
 ## Open questions about the spec
-None.
+- **What if I ask for a story while they're writing down my memory?** Asking mustn't change my
+  memory, so they don't write the line down, and repeat their question as they do for "help". A line
+  that only tells of such a thing, as "Grandad would read me a story" does, is still an answer.
 
 ## Rules that must always hold
 1. Every true detail survives with at least one sister, however much I make them swap.
@@ -11,6 +13,7 @@ None.
 5. They never forget a visit, or a change that I saw made in one.
 6. My memory comes back three visits after I tell it, with none of my details lost.
 7. Nothing that I do puts the truth out of reach, and that includes the worst day.
+8. Asking to hear a story changes no card, mood or memory of mine.
 
 ## Other rules
 - Each sister has her own telling of every card. One who is handed a card retells her own.
@@ -30,8 +33,11 @@ None.
 - The worst day comes out when three cards are settled. It's never traded, and its carrier says why
   only when she's fond.
 - They keep one memory of yours, and ask for it on each visit until you've told it. While they write
-  it down, any line with a word in it is an answer, unless it asks for help, to stop or to leave. One
-  that you break off isn't kept. Each sister recolors one tile before it comes back.
+  it down, any line with a word in it is an answer, unless it asks for help or a story, to stop or to
+  leave. One that you break off isn't kept. Each sister recolors one tile before it comes back.
+- Asking for a story or a memory, with no card named, is asking about the earliest card that isn't
+  settled, or about the bicycle if all are. A sister that you name tells it. "That story" is the one
+  being talked about. With nobody else to do the telling, as in "share a memory", it offers yours.
 - A line that could change a card or a mood has to be understood to its last word. One that only
   looks may have strange words beside a known one.
 - A blank line is ignored. When the input isn't a terminal, each line is echoed after "> ".

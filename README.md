@@ -22,6 +22,7 @@ You type a line, and they answer. Each run is one visit, and they remember the e
 | Say something like | To |
 |-|-|
 | `ask about the bicycle`, `look` | hear one card, or see them all |
+| `tell me a story`, `ask Nell for a story` | hear the earliest card that isn't settled |
 | `suggest a swap`, `give the picnic to Birdie` | have a card retold |
 | `pour tea`, `pass the biscuits`, `hum a song`, `thank Nell` | turn their moods |
 | `doubt the snow` | challenge a tile |

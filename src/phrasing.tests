@@ -134,3 +134,10 @@ test "a request for a story isn't written on my card" {
   set_time_limit(120s)
   for (line, _) in story_requests("a story", :nell) { expect_not_written_down(line) }
 }
+
+test "a memory of being told a story is written on my card" {
+  var sitting = first_visit(7)
+  line = each("Grandad would read me a story", "They would tell us stories")
+  _ = say(edit sitting, "share a memory; {line}; bed; winter; a story; Nell")
+  expect sitting.kitchen.keepsake?.story == "{line}."
+}

@@ -5,6 +5,7 @@ import ./mentions { Seeking }
 import ./sisters { Sister, Slot }
 import ./words
 
+part hearing_stories
 part verbs
 
 // As in "the picnic", "the season" and "the snow". A card's name may be one of its tiles too.
@@ -30,10 +31,31 @@ pub data Request {
 pub fn understand(line: Str, kitchen: Kitchen, focus: Size?) -> Request? {
   roots = without_courtesies(words.roots(line))
   for verb in Verb.all {
-    if read_as(verb, roots, kitchen, focus) is some(request) { return request }
+    reading = match verb {
+      :ask_for_story => read_story(words.spoken(line), roots, kitchen, focus)
+      else => read_as(verb, roots, kitchen, focus)
+    }
+
+    if reading is not none { return reading }
   }
 
   ask_about_prose(roots, kitchen)
+}
+
+// The line is put to them, as "tell me a story" is and "Grandad would tell me a story" isn't.
+pub fn is_put_to_them(line: Str) -> Bool {
+  said = words.spoken(line)
+    .filter(word => word is not "nell" | "birdie" | "oh" | "well" | "and" | "but" | "so")
+  opener = said.first() else return false
+  story_verbs.has(opener)
+    or opener is "can" | "could" | "may" | "will" | "would" | "do" | "did" | "how" | "what" | "why"
+      | "let" | "lets"
+    or has_phrase(said, "please, i want, id like, i would like")
+}
+
+// `phrases` are separated by commas, and have to match word for word.
+fn has_phrase(said: [Text], phrases: Str) -> Bool {
+  phrases.split(',').any(phrase => contains_run(said, words.spoken(phrase)))
 }
 
 // Drops turns of phrase whose words would mean something else if they were taken one by one.

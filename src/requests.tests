@@ -21,6 +21,11 @@ test "everyday ways of putting things" {
     ("what mood was she in?", Verb.who_changed),
     ("tell me about yourselves", Verb.introduce),
     ("sit quietly", Verb.wait),
+    ("what memories have you?", Verb.look),
+    ("go on, tell me a story", Verb.ask_for_story),
+    ("go on, tell me the story", Verb.coax),
+    ("Nell, give the picnic story to Birdie", Verb.give),
+    ("I remember you would tell me a story", Verb.offer),
     ("When I was six I fell in a pond", Verb.reminisce),
   )
   expect meaning(line)?.verb == verb

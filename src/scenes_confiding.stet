@@ -45,7 +45,8 @@ fn Sitting.reminisce(edit self, line: Str, edit scene: Script) {
   explain_answers(edit scene)
 }
 
-// While they're writing your card, whatever you say is an answer, unless it's to stop or to go.
+// While they're writing your card, whatever you say is an answer, unless it's to stop or to go, or
+// asks for help or a story.
 fn Sitting.listen(edit self, answers: [Text], line: Str) -> Script {
   var scene = Script {}
   match requests.understand(line, @kitchen, @focus)?.verb {
@@ -55,10 +56,8 @@ fn Sitting.listen(edit self, answers: [Text], line: Str) -> Script {
     }
     some(:come_back) => @come_back(edit scene)
     some(:leave) => @leave(edit scene)
-    some(:help) | some(:hint) => {
-      @ask_next(answers, edit scene)
-      if not answers.is_empty() { explain_answers(edit scene) }
-    }
+    some(:help) | some(:hint) => @ask_again(answers, edit scene)
+    some(:ask_for_story) if requests.is_put_to_them(line) => @ask_again(answers, edit scene)
     else => @take_down(answers, line, edit scene)
   }
 
@@ -92,6 +91,11 @@ fn Sitting.ask_next(self, answers: [Text], edit scene: Script) {
   }
 
   if answers.size == 0 { explain_answers(edit scene) }
+}
+
+fn Sitting.ask_again(self, answers: [Text], edit scene: Script) {
+  @ask_next(answers, edit scene)
+  if not answers.is_empty() { explain_answers(edit scene) }
 }
 
 fn explain_answers(edit scene: Script) {

@@ -51,7 +51,8 @@ pub fn Sitting.hear(edit self, line: Str) -> Script {
   if request.topics.last() is some(topic) { @focus = topic.memory }
   var scene = Script {}
   @answer(request, line, edit scene)
-  if request.verb is :ask | :name_only | :look | :pour | :feed | :swap | :give | :wait {
+  if request.verb is :ask | :ask_for_story | :name_only | :look | :pour | :feed | :swap | :give
+      | :wait {
     @ask_for_yours(edit scene)
   }
 
@@ -85,7 +86,7 @@ fn Sitting.answer(edit self, request: Request, line: Str, edit scene: Script) {
     :recall => @recall(request.number, edit scene)
     :leave => @leave(edit scene)
     :look => @look(edit scene)
-    :ask | :name_only => @ask(request, edit scene)
+    :ask | :ask_for_story | :name_only => @ask(request, edit scene)
     :pour => @treat(:tea, request, edit scene)
     :feed => @treat(:biscuit, request, edit scene)
     :praise => @treat(:kind_word, request, edit scene)

@@ -8,9 +8,10 @@ pub type Verb =
   | come_back
   | leave
   | recall
-  | offer      // to tell a memory of yours
-  | reminisce  // you start straight in on one
-  | pry        // about the worst day, too soon
+  | ask_for_story  // one of theirs
+  | offer          // to tell a memory of yours
+  | reminisce      // you start straight in on one
+  | pry            // about the worst day, too soon
   | who_changed
   | look
   | introduce
@@ -59,6 +60,12 @@ fn Verb.grammar(self) -> Grammar {
       phrases: "last time, visit, yesterday, remember me",
       takes: :number,
       extras: "remember recall tell about happened last earlier previous my our",
+    }
+    :ask_for_story => Grammar {
+      phrases: "story, memory, share, one of yours",
+      takes: :card,
+      extras: "tell give pass hand deal show read hear listen remember know got go about nice good "
+        + "new different true happy little short childhood favorite favourite",
     }
     :offer => Grammar {
       phrases: "share, a memory, my memory, mine, i remember, my turn, my story, a story",

@@ -1,0 +1,64 @@
+// Tells "tell me a story" from "let me tell you a story". `said` is always the line's words as they
+// were spoken, since plurals and possessives matter here.
+part of requests
+
+// The line asks them for a story, and doesn't offer one of yours. Its last verb decides.
+fn asks_to_hear(said: [Text]) -> Bool {
+  if has_phrase(said, "i remember") { return false }
+  if has_phrase(said, "go on") and means_card_in_focus(said) { return false }  // That's coaxing.
+
+  at = said.find_last_where(word => story_verbs.has(word))
+    else return has_phrase(said, "please, another, more, about, from, me, your, yours")
+  (before, after) = (said[..at], said[at + 1..])
+  is_to_me = has_phrase(after, "me, us")
+  is_by_them = subject_is_them(before)
+  match said[at] {
+    "ask" => not is_to_me
+    "want" | "like" | "hear" | "listen" => not is_by_them
+    "have" =>
+      is_by_them or after.first() == "you" or has_phrase(before, "can, could, may, let, lets")
+    // Without "me", these move a card.
+    "pass" | "hand" | "deal" => is_to_me
+    "give" => is_to_me or (is_by_them and after.has("a"))
+    else => is_to_me or is_by_them or has_phrase(after, "your, yours, nells, birdies")
+  }
+}
+
+const story_verbs = Set.of(
+  words.spoken(
+    "ask want like hear listen have got pass hand deal give tell share show read remember know"
+  )
+)
+
+// `before` leads up to a verb. If it names nobody, as in "share a memory", the subject is you.
+fn subject_is_them(before: [Text]) -> Bool {
+  them = before.find_last_where(
+    word => word is "you" | "she" | "her" | "they" | "them" | "nell" | "birdie" | "sisters"
+      | "twins" | "ladies"
+  ) else return false
+  not has_phrase(before[them..], "i, id, ill, me, we, us, lets")
+}
+
+// As in "tell me that story", or "a story about it".
+fn means_card_in_focus(said: [Text]) -> Bool {
+  has_phrase(said, "it, about that, about this")
+    or (has_phrase(said, "the, that, this, your, her, nells, birdies")
+      and not has_phrase(said, "a, an, another, any, some, one, stories, memories"))
+}
+
+// If you leave the choice to them, it's the earliest card that isn't settled, or else the bicycle.
+fn read_story(said: [Text], roots: [Text], kitchen: Kitchen, focus: Size?) -> Request? {
+  if not asks_to_hear(said) { return none }
+
+  // "Show me your memories" asks to see them all.
+  if said.has("memories")
+      and not said.has("one")
+      and read_as(:look, roots, kitchen, focus) is not none {
+    return none
+  }
+
+  request = try read_as(:ask_for_story, roots, kitchen, focus)
+  if not request.topics.is_empty() or means_card_in_focus(said) { return request }
+  memory = kitchen.deck.find_where(memory => not memory.is_settled) else 0
+  Request { ..request, topics: [Topic { memory }] }
+}
