@@ -250,3 +250,22 @@ test "the story that they pick is the earliest that isn't settled" {
   expect say(edit sitting, "let me tell you a story")
     .starts_with("Birdie: Oh, good. What happened?")
 }
+
+test "asking how a move works gets the help, and an offer is still an offer" {
+  var sitting = first_visit(7)
+  expect say(edit sitting, each("how do I swap?", "What does tea do?"))
+    .starts_with("Say it in your own words")
+  expect sitting.kitchen == first_visit(7).kitchen
+  expect say(edit sitting, "would you like some tea?").ends_with("They are both fond.")
+}
+
+test "asking whether a move was made gets today's visit read out" {
+  var sitting = first_visit(7)
+  _ = say(edit sitting, "give the picnic to Birdie")
+  before = copy sitting.kitchen
+  expect say(edit sitting, each("did you swap the picnic?", "Nell, did I pour tea?"))
+    == "Nell turns the coal merchant's calendar to visit 1. "
+      + "Nell: Birdie took the picnic, feeling wistful, and put autumn in it. "
+      + "Birdie: She only writes it down to prove me wrong. I remember every minute."
+  expect sitting.kitchen == before
+}
