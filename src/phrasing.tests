@@ -141,3 +141,62 @@ test "a memory of being told a story is written on my card" {
   _ = say(edit sitting, "share a memory; {line}; bed; winter; a story; Nell")
   expect sitting.kitchen.keepsake?.story == "{line}."
 }
+
+// Every kind of trade and treat.
+table Deed | text: Str {
+  swap     | "swap"
+  exchange | "trade the picnic for the sledge"
+  give     | "give the picnic to Birdie"
+  pass     | "pass it across"
+  tea      | "pour tea"
+  biscuit  | "give Nell a biscuit"
+  thanks   | "thank Birdie"
+  song     | "hum a song"
+}
+
+// Each question about a deed, and the plain line that has its answer.
+fn questions(deed: Deed, today: Int) -> List<(Text, Text)> {
+  [
+    ("did you {deed.text}?", "remember visit {today}"),
+    ("Nell, DID I {deed.text}", "remember visit {today}"),
+    ("how did we {deed.text}?", "remember visit {today}"),
+    ("what is that, did you {deed.text}?", "remember visit {today}"),
+    ("How do I {deed.text}?", "help"),
+    ("Birdie, my dear, how can we {deed.text}?", "help"),
+    ("what is \"{deed.text}\"?", "help"),
+    ("what does \"{deed.text}\" do?", "help"),
+  ]
+}
+
+test "a question about a trade or a treat is answered, and leaves the table alone" (
+  seed: Int,
+  moves: Moves,
+  deed: Deed,
+) {
+  set_time_limit(120s)
+  sitting = after(seed, moves)
+  for (line, plain) in questions(deed, sitting.kitchen.visit()) {
+    expect expect_same(sitting, line, plain).kitchen == sitting.kitchen
+  }
+}
+
+test "any other question is an offer" {
+  deed = each(Deed.all).text
+  var sitting = first_visit()
+  _ = sitting.hear("the sledge")
+  for opening in ["shall we", "would you like to", "can I", "do you want to", "why don't we"] {
+    expect expect_same(sitting, "{opening} {deed}?", deed).kitchen != sitting.kitchen
+  }
+}
+
+test "a question about a move isn't written on my card" {
+  set_time_limit(120s)
+  for (line, _) in questions(each(Deed.swap, Deed.tea), 1) { expect_not_written_down(line) }
+}
+
+test "a memory of something that we did is written on my card" {
+  var sitting = first_visit()
+  line = each("We did have tea", "Nell and I did sing a song")
+  _ = say(edit sitting, "share a memory; {line}; home; winter; cake; Nell")
+  expect sitting.kitchen.keepsake?.story == "{line}."
+}
