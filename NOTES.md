@@ -1,9 +1,12 @@
 # Notes
 
 ## Open questions about the spec
-- **What if I ask for a story while they're writing down my memory?** Asking mustn't change my
-  memory, so they don't write the line down, and repeat their question as they do for "help". A line
-  that only tells of such a thing, as "Grandad would read me a story" does, is still an answer.
+- **What if I ask for a story, or about a move, while they're writing down my memory?** Asking
+  mustn't change my memory, so they don't write the line down, and repeat their question as they do
+  for "help". A line that only tells of such a thing, as "Grandad would read me a story" or "we did
+  have tea" does, is still an answer.
+- **Does "what's" count as "what is"?** No. The five phrases are taken word for word, so "what's a
+  swap?" is an offer.
 
 ## Rules that must always hold
 1. Every true detail survives with at least one sister, however much I make them swap.
@@ -13,7 +16,8 @@
 5. They never forget a visit, or a change that I saw made in one.
 6. My memory comes back three visits after I tell it, with none of my details lost.
 7. Nothing that I do puts the truth out of reach, and that includes the worst day.
-8. Asking to hear a story changes no card, mood or memory of mine.
+8. Asking to hear a story changes no card, mood or memory of mine. Nor does asking about a trade or
+   a treat with "did", "how do", "how can", "what is" or "what does".
 
 ## Other rules
 - Each sister has her own telling of every card. One who is handed a card retells her own.
@@ -33,8 +37,9 @@
 - The worst day comes out when three cards are settled. It's never traded, and its carrier says why
   only when she's fond.
 - They keep one memory of yours, and ask for it on each visit until you've told it. While they write
-  it down, any line with a word in it is an answer, unless it asks for help or a story, to stop or to
-  leave. One that you break off isn't kept. Each sister recolors one tile before it comes back.
+  it down, any line with a word in it is an answer, unless it asks for help, for a story, about a move,
+  to stop or to leave. One that you break off isn't kept. Each sister recolors one tile before it
+  comes back.
 - Asking for a story or a memory, with no card named, is asking about the earliest card that isn't
   settled, or about the bicycle if all are. A sister that you name tells it. "That story" is the one
   being talked about. With nobody else to do the telling, as in "share a memory", it offers yours.

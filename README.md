@@ -31,6 +31,11 @@ You type a line, and they answer. Each run is one visit, and they remember the e
 | `share a memory` | tell them one of yours |
 | `hint`, `help`, `come back tomorrow`, `goodbye` | get unstuck, start the next visit, or leave |
 
+You can ask about a trade or a treat without making it, but only in certain words. With "did" in the
+line, they read out today's visit. With "how do", "how can", "what is" or "what does", and no "did",
+you get the help. Any other question is an offer, so "shall we swap?" and even "what's a swap?" trade
+cards, and "would you like some tea?" pours it.
+
 A giddy sister changes the place, a wistful one the season, a fond one the object and a prickly one
 the companion. The worst day is a story of losing a child.
 

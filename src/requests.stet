@@ -29,10 +29,21 @@ pub data Request {
 
 // `focus` is the card that was last talked about. Returns none for a line that they'd mishear.
 pub fn understand(line: Str, kitchen: Kitchen, focus: Size?) -> Request? {
-  roots = without_courtesies(words.roots(line))
+  said = words.spoken(line)
+  request = try read_words(said, kitchen, focus)
+  if request.verb.is_trade() or request.verb.is_treat() {
+    if has_phrase(said, "did") { return Request { verb: :ask_whether } }
+    if has_phrase(said, "how do, how can, what is, what does") { return Request { verb: :ask_how } }
+  }
+
+  request
+}
+
+fn read_words(said: [Text], kitchen: Kitchen, focus: Size?) -> Request? {
+  roots = without_courtesies(said.map(word => words.root(word)))
   for verb in Verb.all {
     reading = match verb {
-      :ask_for_story => read_story(words.spoken(line), roots, kitchen, focus)
+      :ask_for_story => read_story(said, roots, kitchen, focus)
       else => read_as(verb, roots, kitchen, focus)
     }
 
@@ -42,16 +53,20 @@ pub fn understand(line: Str, kitchen: Kitchen, focus: Size?) -> Request? {
   ask_about_prose(roots, kitchen)
 }
 
-// The line is put to them, as "tell me a story" is and "Grandad would tell me a story" isn't.
+// The line is put to them, as "did we sing?" and "tell me a story" are, and "we did sing" and
+// "Grandad would tell me a story" aren't.
 pub fn is_put_to_them(line: Str) -> Bool {
   said = words.spoken(line)
-    .filter(word => word is not "nell" | "birdie" | "oh" | "well" | "and" | "but" | "so")
-  opener = said.first() else return false
+  opener = said.first_where(word => not preambles.has(word)) else return false
   story_verbs.has(opener)
-    or opener is "can" | "could" | "may" | "will" | "would" | "do" | "did" | "how" | "what" | "why"
-      | "let" | "lets"
+    or question_words.has(opener)
     or has_phrase(said, "please, i want, id like, i would like")
 }
+
+const preambles =
+  Set.of(words.spoken("nell birdie my dear dears ladies oh well and but so now go on"))
+
+const question_words = Set.of(words.spoken("can could may will would do did how what why let lets"))
 
 // `phrases` are separated by commas, and have to match word for word.
 fn has_phrase(said: [Text], phrases: Str) -> Bool {

@@ -46,7 +46,7 @@ fn Sitting.reminisce(edit self, line: Str, edit scene: Script) {
 }
 
 // While they're writing your card, whatever you say is an answer, unless it's to stop or to go, or
-// asks for help or a story.
+// asks for help, for a story or about a move.
 fn Sitting.listen(edit self, answers: [Text], line: Str) -> Script {
   var scene = Script {}
   match requests.understand(line, @kitchen, @focus)?.verb {
@@ -57,7 +57,8 @@ fn Sitting.listen(edit self, answers: [Text], line: Str) -> Script {
     some(:come_back) => @come_back(edit scene)
     some(:leave) => @leave(edit scene)
     some(:help) | some(:hint) => @ask_again(answers, edit scene)
-    some(:ask_for_story) if requests.is_put_to_them(line) => @ask_again(answers, edit scene)
+    some(:ask_for_story | :ask_how | :ask_whether) if requests.is_put_to_them(line) =>
+      @ask_again(answers, edit scene)
     else => @take_down(answers, line, edit scene)
   }
 

@@ -81,9 +81,10 @@ fn Sitting.mishear(self, line: Str) -> Script {
 
 fn Sitting.answer(edit self, request: Request, line: Str, edit scene: Script) {
   match request.verb {
-    :help => help(edit scene)
+    :help | :ask_how => help(edit scene)
     :come_back => @come_back(edit scene)
     :recall => @recall(request.number, edit scene)
+    :ask_whether => @recall(@kitchen.visit(), edit scene)
     :leave => @leave(edit scene)
     :look => @look(edit scene)
     :ask | :ask_for_story | :name_only => @ask(request, edit scene)

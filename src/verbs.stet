@@ -33,6 +33,11 @@ pub type Verb =
   | agree
   | name_only       // just "the bicycle"
   | check_on_yours  // words from your memory, before it has come back
+  | ask_how         // a trade or a treat works
+  | ask_whether     // one was made
+
+fn Verb.is_trade(self) -> Bool { self is :swap | :give }
+fn Verb.is_treat(self) -> Bool { self is :pour | :feed | :praise | :sing }
 
 type Takes = nothing | anything | number | card | cards | tile
 
@@ -169,7 +174,7 @@ fn Verb.grammar(self) -> Grammar {
     }
     :agree => Grammar { phrases: "yes, yeah, ok, okay, sure, all right, of course" }
     :name_only => Grammar { phrases: "", takes: :card }
-    :check_on_yours => Grammar { phrases: "", takes: :anything }
+    :check_on_yours | :ask_how | :ask_whether => Grammar { phrases: "", takes: :anything }
   }
 }
 
