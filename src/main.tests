@@ -40,6 +40,25 @@ test "the next run is the next visit, and another folder has other sisters" with
   })
 }
 
+test "a goodbye that mentions tomorrow ends the run, and spends no visit" with scenarios {
+  with_machine(() => {
+    farewell = each(
+      "goodbye, see you tomorrow",
+      "See you tomorrow",
+      "bye, I will come back tomorrow",
+      "good night, see you tomorrow",
+    )
+    first = run_command("--seed 7", input: "give the picnic to Birdie\n{farewell}\npour tea\n")
+    expect first.exit_code == 0
+    expect first.stdout.ends_with("We'll talk about you the minute you're gone.\n\n")
+
+    second = run_command("--seed 7", input: "come back tomorrow\n{farewell}\n").stdout
+    expect second.starts_with("~ That Happened to Me: visit 2 ~\n")
+    expect second.contains("Last time, Birdie took the picnic") and second.contains("visit 3 ~")
+    expect second.ends_with("She's ever so dull when you've gone.\n\n")
+  })
+}
+
 test "a second visitor is turned away while the first is at the table" with scenarios {
   with_machine(() => {
     first = start_command("")
