@@ -49,7 +49,7 @@ test "a goodbye that mentions tomorrow ends the run, and spends no visit" with s
       "good night, see you tomorrow",
     )
     first = run_command("--seed 7", input: "give the picnic to Birdie\n{farewell}\npour tea\n")
-    expect first.exit_code == 0
+    expect first.exit_code == 0 and not first.stdout.contains("> pour tea")
     expect first.stdout.ends_with("We'll talk about you the minute you're gone.\n\n")
 
     second = run_command("--seed 7", input: "come back tomorrow\n{farewell}\n").stdout

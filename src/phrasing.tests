@@ -200,3 +200,49 @@ test "a memory of something that we did is written on my card" {
   _ = say(edit sitting, "share a memory; {line}; home; winter; cake; Nell")
   expect sitting.kitchen.keepsake?.story == "{line}."
 }
+
+table Farewell | text: Str {
+  goodbye      | "Goodbye"
+  bye          | "bye, my dears"
+  good_night   | "good night"
+  goodnight    | "goodnight, Nell"
+  see_you      | "see you"
+}
+
+const next_times: List<Text> = [
+  "tomorrow",
+  "next week",
+  "see you tomorrow",
+  "I will come back tomorrow",
+  "I'll be back next week",
+  "I'll visit again",
+  "until tomorrow morning",
+  "I must go, till next time",
+]
+
+test "a farewell ends the run and spends no visit, whatever it says of the next" (
+  seed: Int,
+  moves: Moves,
+  farewell: Farewell,
+) {
+  set_time_limit(120s)
+  sitting = play_out(seed, moves + each(List<Move>(), [Move.mutter("share a memory")]))
+  for when in next_times {
+    for line in ["{farewell.text}, {when}", "{when}. {farewell.text}!"] {
+      left = expect_same(sitting, line, "goodbye")
+      expect left.has_ended and left.kitchen == sitting.kitchen
+    }
+  }
+}
+
+test "with no farewell, tomorrow starts the next visit" {
+  line = each("tomorrow", "I will come back tomorrow", "next week", "leave and come back later")
+  next = expect_same(first_visit(), line, "come back tomorrow")
+  expect next.kitchen.visit() == 2 and not next.has_ended
+}
+
+test "a greeting isn't a farewell" {
+  var sitting = first_visit()
+  _ = sitting.hear(each("good morning, good to see you", "I have come to see you"))
+  expect not sitting.has_ended
+}
