@@ -18,10 +18,13 @@
 7. Nothing that I do puts the truth out of reach, and that includes the worst day.
 8. Asking to hear a story changes no card, mood or memory of mine. Nor does asking about a trade or
    a treat with "did", "how do", "how can", "what is" or "what does".
+9. Saying goodbye never spends another visit.
 
 ## Other rules
 - Each sister has her own telling of every card. One who is handed a card retells her own.
-- A visit is one run of the program, however short. "Come back tomorrow" also starts one.
+- A visit is one run of the program, however short. "Come back tomorrow" also starts one, unless
+  the line has a farewell: "goodbye", "bye", "good night" or "see you". That ends the run, also when
+  it mentions tomorrow or next week.
 - The stories are written by hand, and the seed picks their details, whose they were, and which
   worst day the sisters had.
 - Four tales are out on the first visit, and each later visit adds one, up to eight. Each arrives

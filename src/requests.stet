@@ -103,6 +103,7 @@ fn read_as(verb: Verb, roots: [Text], kitchen: Kitchen, focus: Size?) -> Request
   // Once the worst day or your memory is on the table, those words name it like any other card.
   if verb is :pry and kitchen.worst_day_at() is not none { return none }
   if verb is :offer and kitchen.yours_at() is not none and not roots.has("share") { return none }
+  if verb is :come_back and has_farewell(roots) { return none }
   if verb is :check_on_yours {
     return if is_about_keepsake(roots, kitchen) { Request { verb } } else { none }
   }
@@ -112,7 +113,8 @@ fn read_as(verb: Verb, roots: [Text], kitchen: Kitchen, focus: Size?) -> Request
   if said.is_empty() and verb is not :name_only { return none }
   if verb is :reminisce and roots.first() != said.first() { return none }
 
-  expected = said + words.roots(grammar.extras)
+  var expected = said + words.roots(grammar.extras)
+  if verb is :leave and has_farewell(roots) { expected += about_next_time(roots) }
   rest = roots.filter(root => not expected.has(root) and not is_small_talk(root))
   sisters = roots.filter_map(root => Sister.from_name(root))
 
@@ -127,6 +129,14 @@ fn read_as(verb: Verb, roots: [Text], kitchen: Kitchen, focus: Size?) -> Request
 
   if verb is :name_only and topics.is_empty() { return none }
   Request { verb, sisters, topics }
+}
+
+fn has_farewell(roots: [Text]) -> Bool { has_phrase(roots, farewells) }
+
+// Returns the words with which the line may speak of another visit, if it does.
+fn about_next_time(roots: [Text]) -> List<Text> {
+  said = Verb.come_back.grammar().phrases_in(roots) + next_time.phrases_in(roots)
+  if said.is_empty() { [] } else { said + words.roots(next_time.extras) }
 }
 
 // They know the words on your card while it's still behind the clock.

@@ -44,7 +44,7 @@ test "they remember each earlier visit" {
   var sitting = first_visit()
   expect say(edit sitting, "pour tea; come back tomorrow")
     .contains("Last time, you poured 2 cups of tea.")
-  expect say(edit sitting, "see you tomorrow").contains("Last time, you just sat with us.")
+  expect say(edit sitting, "come back tomorrow").contains("Last time, you just sat with us.")
   expect say(edit sitting, "what did we do last time?").contains("visit 2. Nell: You just sat")
   expect say(edit sitting, "do you remember my first visit?").contains("You poured 2 cups of tea.")
   expect say(edit sitting, each("remember visit 0", "visit 4")).contains("You've been 3 times")

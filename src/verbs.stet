@@ -48,17 +48,25 @@ data Grammar {
   is_lenient: Bool = false,  // it only looks, so strange words may stand beside a known one
 }
 
+// These end the run, even in a line that would otherwise start the next visit.
+const farewells = "goodbye, bye, good night, goodnight, see you"
+
+// What a farewell may say of the next visit, besides the phrases that would start it.
+const next_time = Grammar {
+  phrases: "be back, next time, in the morning",
+  extras: "come coming back visit see until till same time morning afternoon evening night",
+}
+
 fn Verb.grammar(self) -> Grammar {
   match self {
     :help => Grammar { phrases: "help, commands, instructions, can i say, how do i play" }
     :hint => Grammar { phrases: "hint, stuck, what now, what next, what should i do" }
     :come_back => Grammar {
       phrases: "come back, tomorrow, visit again, next visit, next day, next week",
-      extras: "goodbye bye leave see later",
+      extras: "leave see later",
     }
     :leave => Grammar {
-      phrases: "goodbye, bye, good night, goodnight, leave, q, quit, exit, farewell, cheerio, "
-        + "must go, go home, see you",
+      phrases: "{farewells}, leave, q, quit, exit, farewell, cheerio, must go, go home",
       extras: "good soon later thanks",
     }
     :recall => Grammar {
