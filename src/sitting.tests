@@ -269,3 +269,18 @@ test "asking whether a move was made gets today's visit read out" {
       + "Birdie: She only writes it down to prove me wrong. I remember every minute."
   expect sitting.kitchen == before
 }
+
+test "a trade that names who has the card is made" {
+  var sitting = first_visit(7)
+  line = each(
+    "Ask Nell to give the picnic to Birdie",
+    "tell Nell to give the picnic to Birdie",
+    "ask them to swap the picnic",
+    "Give Birdie Nell's picnic",
+  )
+  expect say(edit sitting, line).starts_with("Nell slides the picnic across. Birdie is wistful")
+  expect say(edit sitting, "give Nell Birdie's sledge")
+    .starts_with("Birdie slides the sledge across. Nell is prickly")
+  expect say(edit sitting, "ask them to swap the bicycle")
+    .starts_with("Birdie slides the bicycle across. Nell is prickly")
+}
