@@ -246,3 +246,58 @@ test "a greeting isn't a farewell" {
   _ = sitting.hear(each("good morning, good to see you", "I have come to see you"))
   expect not sitting.has_ended
 }
+
+// Each way of having `giver` give a card, and the plain line for that trade.
+fn trades(card: Str, giver: Sister) -> List<(Text, Text)> {
+  twin = giver.twin()
+  give = "give the {card} to {twin}"
+  [
+    ("ask {giver} to {give}", give),
+    ("please tell {giver} to give {twin} the {card}", give),
+    ("tell {giver} that she should {give}", give),
+    ("ask {giver} if she will let {twin} have the {card}", give),
+    ("give {twin} {giver}'s {card}", give),
+    ("give to {twin} the {card} from {giver}", give),
+    ("let {twin} have {giver}’s {card}", give),
+    ("give {giver}'s {card} to {twin}", give),
+    ("{give}, {giver}", give),
+    ("give {giver}'s {card}", "give the {card}"),
+    ("ask {giver} to pass the {card} across", "give the {card}"),
+    ("{giver}, will you hand over the {card}?", "give the {card}"),
+    ("{giver}, hand it to {twin}", "give it to {twin}"),
+    ("ask them to swap the {card}", "swap the {card}"),
+    ("tell {giver} and {twin} to trade {giver}'s {card}", "swap the {card}"),
+    ("ask the twins for a swap of the {card}", "swap the {card}"),
+    ("tell them to swap", "swap"),
+    ("did I ask {giver} to {give}?", "did I {give}?"),
+    ("how do I tell them to swap the {card}?", "help"),
+  ]
+}
+
+test "a trade is the same trade, whoever is asked to make it or said to have the card" (
+  seed: Int,
+  moves: Moves,
+  card: u8,
+  giver: Sister,
+) {
+  set_time_limit(120s)
+  sitting = after(seed, moves)
+  tales = sitting.kitchen.deck.filter(memory => memory.subject is :tale(_, _))
+  for (line, plain) in trades(tales[Int(card) % tales.size].label(), giver) {
+    _ = expect_same(sitting, line, plain)
+  }
+}
+
+test "asking about a card makes no trade" {
+  line = each(
+    "ask Nell for the picnic",
+    "ask Nell to tell the picnic",
+    "ask Nell about the picnic swap",
+    "ask Nell to give her version of the picnic",
+    "ask Nell to give her story of the picnic",
+    "ask Nell to give me the story of the picnic",
+    "ask Nell what she would trade for the picnic",
+    "tell me how to swap the picnic",
+  )
+  _ = expect_same(first_visit(), line, "ask Nell about the picnic")
+}
