@@ -34,6 +34,8 @@
   makes her giddy, a song wistful, and a kind word fond. A treat for nobody in particular is for both.
 - If a sister recolors the last true copy of a tile, her twin catches it. That's recorded as a change.
 - A bare "swap" sends one card each way. A card that you name just crosses the table.
+- Asking or telling them to make a trade is that trade. The sister who is asked isn't the one who
+  gets the card, and "Nell's" or "Birdie's" only says whose it is.
 - A doubted sister gives up a false tile unless she's prickly, and turns prickly if she alone was
   right. A coaxed sister gives one up only if she's fond. Owning up leaves her wistful.
 - What happened is told only when the two tellings are side by side and match.

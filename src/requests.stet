@@ -6,6 +6,7 @@ import ./sisters { Sister, Slot }
 import ./words
 
 part hearing_stories
+part hearing_trades
 part verbs
 
 // As in "the picnic", "the season" and "the snow". A card's name may be one of its tiles too.
@@ -23,6 +24,7 @@ pub data Topic {
 pub data Request {
   verb: Verb,
   sisters: List<Sister> = [],
+  receiver: Sister? = none,  // of a card, if you said who gets it
   topics: List<Topic> = [],
   number: Int? = none,
 }
@@ -30,13 +32,13 @@ pub data Request {
 // `focus` is the card that was last talked about. Returns none for a line that they'd mishear.
 pub fn understand(line: Str, kitchen: Kitchen, focus: Size?) -> Request? {
   said = words.spoken(line)
-  request = try read_words(said, kitchen, focus)
+  request = try (read_errand(said, kitchen, focus) else read_words(said, kitchen, focus))
   if request.verb.is_trade() or request.verb.is_treat() {
     if has_phrase(said, "did") { return Request { verb: :ask_whether } }
     if has_phrase(said, "how do, how can, what is, what does") { return Request { verb: :ask_how } }
   }
 
-  request
+  if request.verb is :give { Request { ..request, receiver: receiver(said) } } else { request }
 }
 
 fn read_words(said: [Text], kitchen: Kitchen, focus: Size?) -> Request? {

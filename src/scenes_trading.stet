@@ -30,7 +30,7 @@ fn Sitting.give(edit self, request: Request, edit scene: Script) {
   named = request.topics.map(topic => topic.memory)
   for at in if named.is_empty() { [@card_in_focus(edit scene) else return] } else { named } {
     holder = @kitchen.deck[at].card.holder
-    if request.sisters.last() == holder and @kitchen.deck[at].can_be_traded() {
+    if request.receiver == holder and @kitchen.deck[at].can_be_traded() {
       scene.say_either(
         holder,
         "I have {@kitchen.deck[at].title()} already. I have always had it.",

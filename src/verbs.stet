@@ -48,6 +48,8 @@ data Grammar {
   is_lenient: Bool = false,  // it only looks, so strange words may stand beside a known one
 }
 
+const giving: List<Text> = ["give", "pass", "hand", "deal", "slide", "lend"]
+
 // These end the run, even in a line that would otherwise start the next visit.
 const farewells = "goodbye, bye, good night, goodnight, see you"
 
@@ -163,7 +165,7 @@ fn Verb.grammar(self) -> Grammar {
       extras: "suggest propose make back other memory story",
     }
     :give => Grammar {
-      phrases: "give, pass, hand, deal, slide, lend, let nell have, let birdie have",
+      phrases: "{giving.join(", ")}, let nell have, let birdie have",
       takes: :cards,
       extras: "suggest across back other memory story",
     }
