@@ -7,14 +7,15 @@ fn asks_to_hear(said: [Text]) -> Bool {
   if has_phrase(said, "i remember") { return false }
   if has_phrase(said, "go on") and means_card_in_focus(said) { return false }  // That's coaxing.
 
-  at = said.find_last_where(word => story_verbs.has(word))
-    else return has_phrase(said, "please, another, more, about, from, me, your, yours")
+  at = said.find_last_where(word => is_story_verb(word))
+    else return has_phrase(said, "please, another, any, more, about, from, me, your, yours")
   (before, after) = (said[..at], said[at + 1..])
   is_to_me = has_phrase(after, "me, us")
   is_by_them = subject_is_them(before)
   match said[at] {
     "ask" => not is_to_me
-    "want" | "like" | "hear" | "listen" => not is_by_them
+    "want" | "like" | "love" | "hear" | "listen" => not is_by_them
+    "describe" | "talk" => is_by_them or not has_phrase(before, myself)
     "have" =>
       is_by_them or after.first() == "you" or has_phrase(before, "can, could, may, let, lets")
     // Without "me", these move a card.
@@ -24,11 +25,13 @@ fn asks_to_hear(said: [Text]) -> Bool {
   }
 }
 
-const story_verbs = Set.of(
-  words.spoken(
-    "ask want like hear listen have got pass hand deal give tell share show read remember know"
-  )
-)
+const story_verbs =
+  "ask want like love hear listen describe talk have got pass hand deal give offer tell share "
+    + "show read remember know"
+
+fn is_story_verb(word: Str) -> Bool { story_verbs.words().has(word) }
+
+const myself = "i, id, ill, me, we, us, lets"
 
 // `before` leads up to a verb. If it names nobody, as in "share a memory", the subject is you.
 fn subject_is_them(before: [Text]) -> Bool {
@@ -36,7 +39,7 @@ fn subject_is_them(before: [Text]) -> Bool {
     word => word is "you" | "she" | "her" | "they" | "them" | "nell" | "birdie" | "sisters"
       | "twins" | "ladies"
   ) else return false
-  not has_phrase(before[them..], "i, id, ill, me, we, us, lets")
+  not has_phrase(before[them..], myself)
 }
 
 // As in "tell me that story", or "a story about it".

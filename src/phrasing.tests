@@ -40,6 +40,9 @@ fn story_requests(story: Str, sister: Sister) -> List<(Text, Sister?)> {
     ("share {story} with me", none),
     ("will you share {story}?", none),
     ("give me {story}", none),
+    ("offer me {story}", none),
+    ("describe {story}", none),
+    ("I'd love {story}", none),
     ("can I hear {story}?", none),
     ("can I have {story}?", none),
     ("I'd like {story}", none),
@@ -117,6 +120,7 @@ test "offering a story still offers mine" {
     "tell {story}",
     "tell Nell {story}",
     "give Birdie {story}",
+    "offer {story}",
     "share {story} with Nell",
     "let me tell you {story}",
     "Nell, can I tell you {story}?",

@@ -60,9 +60,9 @@ fn read_words(said: [Text], kitchen: Kitchen, focus: Size?) -> Request? {
 pub fn is_put_to_them(line: Str) -> Bool {
   said = words.spoken(line)
   opener = said.first_where(word => not preambles.has(word)) else return false
-  story_verbs.has(opener)
+  is_story_verb(opener)
     or question_words.has(opener)
-    or has_phrase(said, "please, i want, id like, i would like")
+    or has_phrase(said, "please, i want, id like, i would like, id love, i would love")
 }
 
 const preambles =

@@ -22,6 +22,7 @@ test "everyday ways of putting things" {
     ("tell me about yourselves", Verb.introduce),
     ("sit quietly", Verb.wait),
     ("what memories have you?", Verb.look),
+    ("any stories?", Verb.ask_for_story),
     ("go on, tell me a story", Verb.ask_for_story),
     ("go on, tell me the story", Verb.coax),
     ("Nell, give the picnic story to Birdie", Verb.give),

@@ -79,8 +79,8 @@ fn Verb.grammar(self) -> Grammar {
     :ask_for_story => Grammar {
       phrases: "story, memory, share, one of yours",
       takes: :card,
-      extras: "tell give pass hand deal show read hear listen remember know got go about nice good "
-        + "new different true happy little short childhood favorite favourite",
+      extras: "{story_verbs} go about nice good new different true happy little short childhood "
+        + "favorite favourite",
     }
     :offer => Grammar {
       phrases: "share, a memory, my memory, mine, i remember, my turn, my story, a story",
