@@ -20,15 +20,18 @@ fn without_asking(said: [Text]) -> List<Text>? {
 
   rest = said[from + 1..]
   link = try rest.find_where(word => not addressing.has(word))
-  if rest[link] is not "to" | "for" | "if" | "whether" | "she" | "they" { return none }
-  said[..from] + rest[link + 1..]
+  is_order = rest[..link].last() is some("nell" | "birdie" | "them")
+    and (giving.has(rest[link]) or rest[link] is "swap" | "trade")
+  if is_order or linking.has(rest[link]) { said[..from] + rest[link..] } else { none }
 }
 
 const addressing = Set.of(
   words.spoken(
-    "nell birdie her them both of and the two sisters twins ladies gently kindly please that"
+    "nell birdie her them both of and the two sisters twins ladies gently kindly please that if whether"
   )
 )
+
+const linking = Set.of(words.spoken("to for she they will would can could should"))
 
 // Returns the sister who is to get the card. One who is named before the verb, or after "from", is
 // giving it. In "give it to Birdie, Nell", the one that the line points at comes first.

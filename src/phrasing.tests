@@ -260,6 +260,9 @@ fn trades(card: Str, giver: Sister) -> List<(Text, Text)> {
     ("please tell {giver} to give {twin} the {card}", give),
     ("tell {giver} that she should {give}", give),
     ("ask {giver} if she will let {twin} have the {card}", give),
+    ("ask if {giver} would {give}", give),
+    ("ask {giver}: will you {give}?", give),
+    ("tell {giver}: {give}", give),
     ("give {twin} {giver}'s {card}", give),
     ("give to {twin} the {card} from {giver}", give),
     ("let {twin} have {giver}’s {card}", give),
