@@ -2,10 +2,12 @@
 // were spoken, since plurals and possessives matter here.
 part of requests
 
-// The line asks them for a story, and doesn't offer one of yours. Its last verb decides.
+// The line asks them for a story, and doesn't offer one of yours. Unless it says outright that
+// the story is for you, its last verb decides.
 fn asks_to_hear(said: [Text]) -> Bool {
   if has_phrase(said, "i remember") { return false }
   if has_phrase(said, "go on") and means_card_in_focus(said) { return false }  // That's coaxing.
+  if has_phrase(said, "me a, us a, me another, me one, with me, with us") { return true }
 
   at = said.find_last_where(word => is_story_verb(word))
     else return has_phrase(said, "please, another, any, more, about, from, me, your, yours")

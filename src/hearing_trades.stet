@@ -8,7 +8,8 @@ fn read_errand(said: [Text], kitchen: Kitchen, focus: Size?) -> Request? {
   request = try read_words(errand, kitchen, focus)
 
   // "Ask Nell to give her story" only asks to hear it.
-  if request.verb is :give and errand.has("story") and receiver(errand) is none { return none }
+  is_telling = has_phrase(errand, "story, stories, her memory") and receiver(errand) is none
+  if request.verb is :give and is_telling { return none }
   if request.verb.is_trade() { request } else { none }
 }
 

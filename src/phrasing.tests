@@ -40,6 +40,7 @@ fn story_requests(story: Str, sister: Sister) -> List<(Text, Sister?)> {
     ("share {story} with me", none),
     ("will you share {story}?", none),
     ("give me {story}", none),
+    ("tell me {story} that you like", none),
     ("offer me {story}", none),
     ("describe {story}", none),
     ("I'd love {story}", none),
@@ -302,6 +303,7 @@ test "asking about a card makes no trade" {
     "ask Nell about the picnic swap",
     "ask Nell to give her version of the picnic",
     "ask Nell to give her story of the picnic",
+    "ask Nell to give her memory of the picnic",
     "ask Nell to give me the story of the picnic",
     "ask Nell what she would trade for the picnic",
     "tell me how to swap the picnic",
