@@ -52,11 +52,16 @@ their life story. `--color` keeps the pastels in a pipe, and `NO_COLOR` turns th
   the mood that she was in.
 - No move at the table removes a card, alters a truth, or erases a recorded change or visit.
 - A line that they can't follow is misheard, and changes nothing at all.
+- A line that they take as asking for a story, or as a question about a trade or a treat, changes no
+  card, mood or memory of yours. One that they take as a goodbye ends the run and spends no visit.
+  Which lines they take that way is only tested.
 - Your card joins the deck as you arrive for the third visit after you told it, with the four
   details that they wrote down. No other arrival brings it.
 
 ## What's only tested
-- Which lines they can follow, what they take them to mean, and how your answers become tiles.
+- Which lines they can follow, what they take them to mean, and how your answers become tiles. Many
+  ways of asking for a story, asking about a move, trading and saying goodbye are compared with the
+  plainest way, after random play.
 - Everything that's printed, including that they read a tile's history out correctly, and what
   goes in the diary of each visit.
 - That after any random play, the hints alone lead to the bottom of every card and the worst day.

@@ -43,6 +43,14 @@ pub fn Sitting.hear(edit self, line: Str) -> Script {
     identical(self, old self) and result == (old self).mishear(line)
   }
 
+  // Asking for a story, or about a move, changes no card or mood, and no memory of yours.
+  claim if (old self).is_only_asked(line) { @kitchen == old @kitchen and @draft == old @draft }
+
+  // Saying goodbye ends the run, and spends no visit.
+  claim if (old self).can_follow(line) and (old self).meaning(line) is some(:leave) {
+    @has_ended and @kitchen == old @kitchen
+  }
+
   if not @can_follow(line) { return @mishear(line) }
   if @draft is some(answers) { return @listen(answers, line) }
 
@@ -62,6 +70,15 @@ pub fn Sitting.hear(edit self, line: Str) -> Script {
 pub fn Sitting.can_follow(self, line: Str) -> Bool {
   if @is_listening() { return not words.spoken(line).is_empty() }
   requests.understand(line, @kitchen, @focus) is not none
+}
+
+spec fn Sitting.meaning(self, line: Str) -> requests.Verb? {
+  requests.understand(line, @kitchen, @focus)?.verb
+}
+
+spec fn Sitting.is_only_asked(self, line: Str) -> Bool {
+  @meaning(line) is some(:ask_for_story | :ask_how | :ask_whether)
+    and (not @is_listening() or requests.is_put_to_them(line))
 }
 
 // They're writing down your memory.
