@@ -114,6 +114,10 @@ fn deal(tale: Tale, seed: Int) -> Memory {
 
 pub fn Kitchen.mood(self, sister: Sister) -> Mood { @moods[Int(sister)] }
 
+pub spec fn Kitchen.has_moods_of(self, earlier: Kitchen) -> Bool {
+  every sister: Sister { @mood(sister) == earlier.mood(sister) }
+}
+
 pub fn Kitchen.treat(edit self, sister: Sister, treat: Treat) {
   @moods[Int(sister)] = sisters.mood_after(treat, @mood(sister))
   if treat is :tea { @diary[@diary.size - 1].cups += 1 }

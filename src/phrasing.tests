@@ -1,6 +1,6 @@
 // However a thing is put, and whatever has happened so far, they do what was said. Each line is
 // built from parts, and compared with the plainest way of saying the same.
-import ./play { first_visit, follow_hints, say }
+import ./play { first_visit, follow_hints, full_table, say }
 import ./random_play { Move, play_out }
 import ./sisters { Sister }
 import ./sitting { Sitting }
@@ -30,6 +30,50 @@ fn expect_not_written_down(line: Str) {
     _ = sitting.hear(answer)
     _ = expect_same(sitting, line, "help")
   }
+}
+
+// Each way of only looking or listening, and some words from the answer that it should get.
+fn looks(title: Str) -> List<(Text, Text)> {
+  card = title.replace("your memory", "mine")
+  [
+    ("ask about {card}", "lays down {title}."),
+    ("look at {card}", "lays down {title}."),
+    (card, "lays down {title}."),
+    ("compare {card}", "two tellings of {title} side by side."),
+    ("who changed the season in {card}?", "They tilt the season in {title} to the light."),
+    ("look", "Birdie is "),
+    ("what did we do last time?", "calendar to visit"),
+    ("remember visit 1", "calendar to visit 1."),
+    ("help", "Say it in your own words"),
+    ("hint", "You might try"),
+    ("tell me about yourselves", "Saltby post office"),
+    ("hello", "But hello."),
+    ("sit quietly", "The stove ticks."),
+  ]
+}
+
+fn expect_only_looks(sitting: Sitting, at: Size) {
+  for (line, words) in looks(sitting.kitchen.deck[at].title()) {
+    var looking = copy sitting
+    expect (line, say(edit looking, line).contains(words)) == (line, true)
+    expect looking.kitchen == sitting.kitchen
+  }
+}
+
+test "a line that only looks or listens is answered, and leaves the table alone" (
+  seed: Int,
+  moves: Moves,
+  card: u8,
+) {
+  set_time_limit(120s)
+  sitting = after(seed, moves)
+  expect_only_looks(sitting, Int(card) % sitting.kitchen.deck.size)
+}
+
+test "every card can be looked at, with the worst day and mine on the table" {
+  set_time_limit(120s)
+  sitting = full_table()
+  for at in 0..sitting.kitchen.deck.size { expect_only_looks(sitting, at) }
 }
 
 // Each way of asking for a story, and the sister that it names.

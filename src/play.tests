@@ -26,3 +26,12 @@ pub fn follow_hints(edit sitting: Sitting, goal: Str) -> Text {
 
   panic("the hints never led there")
 }
+
+// Returns a sitting at which all eight tales, the worst day and your memory are out.
+pub fn full_table(seed: Int = 1, tiles: Str = "Whitby; June; a spade; Gran") -> Sitting {
+  var sitting = first_visit(seed)
+  _ = follow_hints(edit sitting, "turns over the worst day")
+  _ = say(edit sitting, "I remember the sea; {tiles}; come back; come back; come back; come back")
+  expect sitting.kitchen.deck.size == 10
+  sitting
+}

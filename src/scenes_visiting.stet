@@ -2,6 +2,8 @@
 part of sitting
 
 pub fn Sitting.welcome(edit self) -> Script {
+  claim @kitchen == old @kitchen  // Nothing is saved after this scene.
+
   var scene = Script {}
   if @kitchen.visit() == 1 { @first_welcome(edit scene) } else { @welcome_back(edit scene) }
   scene
@@ -99,6 +101,8 @@ fn Sitting.leave(edit self, edit scene: Script) {
 
 // You leave without a word, as when the input ends.
 pub fn Sitting.slip_out(edit self) -> Script {
+  claim @kitchen == old @kitchen  // Nothing is saved after this scene.
+
   var scene = Script {}
   scene.aside("You get up and find your coat.")
   @leave(edit scene)

@@ -46,6 +46,14 @@ pub fn Sitting.hear(edit self, line: Str) -> Script {
   // Asking for a story, or about a move, changes no card or mood, and no memory of yours.
   claim if (old self).is_only_asked(line) { @kitchen == old @kitchen and @draft == old @draft }
 
+  // Looking and listening leave the whole kitchen as it was.
+  claim if (old self).only_looks(line) { @kitchen == old @kitchen }
+
+  // Nothing but a move changes a card or a mood, even while they're writing down your memory.
+  claim if not (old self).is_move(line) {
+    @kitchen.deck == (old self).kitchen.deck and @kitchen.has_moods_of((old self).kitchen)
+  }
+
   // Saying goodbye ends the run, and spends no visit.
   claim if (old self).can_follow(line) and (old self).meaning(line) is some(:leave) {
     @has_ended and @kitchen == old @kitchen
@@ -79,6 +87,24 @@ spec fn Sitting.meaning(self, line: Str) -> requests.Verb? {
 spec fn Sitting.is_only_asked(self, line: Str) -> Bool {
   @meaning(line) is some(:ask_for_story | :ask_how | :ask_whether)
     and (not @is_listening() or requests.is_put_to_them(line))
+}
+
+spec fn Sitting.only_looks(self, line: Str) -> Bool {
+  not @is_listening()
+    and @meaning(line) is some(
+      :ask | :name_only | :look | :compare | :who_changed | :recall | :help | :hint | :pry
+        | :introduce | :greet | :wait
+    )
+}
+
+// A trade, a treat, a doubt, a coaxing or a new visit.
+spec fn Sitting.is_move(self, line: Str) -> Bool {
+  match @meaning(line) {
+    some(:come_back) => true
+    some(:swap | :give | :pour | :feed | :praise | :sing | :doubt | :coax | :why) =>
+      not @is_listening()
+    else => false
+  }
 }
 
 // They're writing down your memory.
