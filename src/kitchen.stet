@@ -59,6 +59,7 @@ pub fn Kitchen.visit(self) -> Int { @diary.size }
 // The sisters wake in two different moods, and bring out one more tale while there are any left.
 pub fn Kitchen.begin_visit(edit self) {
   claim @visit() == old @visit() + 1
+  claim @mood(:nell) != @mood(:birdie)
 
   // Your memory comes back on the third visit after you told it, and on no other, as you told it.
   claim if @keepsake is some(keepsake) and @visit() == keepsake.told_on + 3 {
@@ -118,7 +119,22 @@ pub spec fn Kitchen.has_moods_of(self, earlier: Kitchen) -> Bool {
   every sister: Sister { @mood(sister) == earlier.mood(sister) }
 }
 
+// The treat has turned the mood of each sister who was named, or of both if neither was. No other
+// mood has changed, and no card.
+pub spec fn Kitchen.is_treated(self, earlier: Kitchen, treat: Treat, named: [Sister]) -> Bool {
+  @deck == earlier.deck and every sister: Sister {
+    if named.is_empty() or named.has(sister) {
+      treat.turns(earlier.mood(sister), @mood(sister))
+    } else {
+      @mood(sister) == earlier.mood(sister)
+    }
+  }
+}
+
 pub fn Kitchen.treat(edit self, sister: Sister, treat: Treat) {
+  claim treat.turns((old self).mood(sister), @mood(sister))
+  claim @mood(sister.twin()) == (old self).mood(sister.twin()) and @deck == old @deck
+
   @moods[Int(sister)] = sisters.mood_after(treat, @mood(sister))
   if treat is :tea { @diary[@diary.size - 1].cups += 1 }
 }

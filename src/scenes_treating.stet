@@ -3,6 +3,8 @@ part of sitting
 
 // A treat is for the sisters that you name, or else for both.
 fn Sitting.treat(edit self, treat: Treat, request: Request, edit scene: Script) {
+  claim @kitchen.is_treated((old self).kitchen, treat, request.sisters)
+
   guests = Sister.all.filter(sister => request.sisters.is_empty() or request.sisters.has(sister))
   names = script.listed(guests.map(sister => "{sister.title}"))
   scene.aside(match treat {

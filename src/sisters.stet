@@ -25,6 +25,9 @@ pub table Mood | slot: Slot {
   prickly      | :companion
 }
 
+claim Mood.giddy.slot == :place and Mood.wistful.slot == :season
+claim Mood.fond.slot == :object and Mood.prickly.slot == :companion
+
 pub type Treat = tea | biscuit | kind_word | song
 
 // The first cup soothes her, the second goes to her head, and the third sets her thinking.
@@ -35,4 +38,14 @@ pub table mood_after(treat: Treat, mood: Mood) -> Mood {
   :biscuit   | _                    => :giddy
   :kind_word | _                    => :fond
   :song      | _                    => :wistful
+}
+
+// The rule for treats as NOTES.md words it, for claims to hold the table above to.
+pub spec fn Treat.turns(self, before: Mood, after: Mood) -> Bool {
+  match after {
+    :fond => self is :kind_word or (self is :tea and before is :prickly | :wistful)
+    :giddy => self is :biscuit or (self is :tea and before is :fond)
+    :wistful => self is :song or (self is :tea and before is :giddy)
+    :prickly => false
+  }
 }

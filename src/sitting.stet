@@ -54,6 +54,11 @@ pub fn Sitting.hear(edit self, line: Str) -> Script {
     @kitchen.deck == (old self).kitchen.deck and @kitchen.has_moods_of((old self).kitchen)
   }
 
+  // A treat turns the moods of those that it's for, and changes no card.
+  claim if (old self).request(line) is some(request) and treat_for(request.verb) is some(treat) {
+    @kitchen.is_treated((old self).kitchen, treat, request.sisters)
+  }
+
   // Saying goodbye ends the run, and spends no visit.
   claim if (old self).can_follow(line) and (old self).meaning(line) is some(:leave) {
     @has_ended and @kitchen == old @kitchen
@@ -82,6 +87,21 @@ pub fn Sitting.can_follow(self, line: Str) -> Bool {
 
 spec fn Sitting.meaning(self, line: Str) -> requests.Verb? {
   requests.understand(line, @kitchen, @focus)?.verb
+}
+
+// What the line asks for, unless they're writing down your memory.
+spec fn Sitting.request(self, line: Str) -> Request? {
+  if @is_listening() { none } else { requests.understand(line, @kitchen, @focus) }
+}
+
+spec fn treat_for(verb: requests.Verb) -> Treat? {
+  match verb {
+    :pour => :tea
+    :feed => :biscuit
+    :praise => :kind_word
+    :sing => :song
+    else => none
+  }
 }
 
 spec fn Sitting.is_only_asked(self, line: Str) -> Bool {

@@ -33,6 +33,26 @@ test "a treat for nobody in particular is for both" {
   expect say(edit sitting, line).ends_with("They are both {mood}.")
 }
 
+test "each treat turns the mood of the sister that it's for, and no other" {
+  (setup, before) = each(
+    ("doubt the jam tart", Mood.prickly),
+    ("hum to Nell", Mood.wistful),
+    ("thank Nell", Mood.fond),
+    ("give Nell a biscuit", Mood.giddy),
+  )
+  (line, after) = each(
+    ("give Nell a biscuit", Mood.giddy),
+    ("sing to Nell", Mood.wistful),
+    ("hug Nell", Mood.fond),
+  )
+  var sitting = first_visit()
+  _ = say(edit sitting, "the picnic; {setup}")
+  expect sitting.kitchen.mood(:nell) == before
+  expect say(edit sitting, line).contains("Nell is {after}.")
+  expect sitting.kitchen.mood(:nell) == after and sitting.kitchen.mood(:birdie) == :wistful
+  expect sitting.kitchen.deck == first_visit().kitchen.deck
+}
+
 test "a line that's half understood alters nothing" {
   var sitting = first_visit()
   expect say(edit sitting, each("pour gin", "don't pour tea", "no tea", "ask about tea"))
