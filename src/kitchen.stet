@@ -8,6 +8,8 @@ import ./sisters { Mood, Sister, Slot, Treat }
 import ./tales { Tale }
 import ./worst_days { WorstDay }
 
+part kitchen_rules
+
 const cards_at_first = 4
 const visits_until_yours_returns = 3
 pub const settled_before_worst_day = 3
@@ -115,22 +117,6 @@ fn deal(tale: Tale, seed: Int) -> Memory {
 
 pub fn Kitchen.mood(self, sister: Sister) -> Mood { @moods[Int(sister)] }
 
-pub spec fn Kitchen.has_moods_of(self, earlier: Kitchen) -> Bool {
-  every sister: Sister { @mood(sister) == earlier.mood(sister) }
-}
-
-// The treat has turned the mood of each sister who was named, or of both if neither was. No other
-// mood has changed, and no card.
-pub spec fn Kitchen.is_treated(self, earlier: Kitchen, treat: Treat, named: [Sister]) -> Bool {
-  @deck == earlier.deck and every sister: Sister {
-    if named.is_empty() or named.has(sister) {
-      treat.turns(earlier.mood(sister), @mood(sister))
-    } else {
-      @mood(sister) == earlier.mood(sister)
-    }
-  }
-}
-
 pub fn Kitchen.treat(edit self, sister: Sister, treat: Treat) {
   claim treat.turns((old self).mood(sister), @mood(sister))
   claim @mood(sister.twin()) == (old self).mood(sister.twin()) and @deck == old @deck
@@ -197,7 +183,11 @@ pub fn Kitchen.doubt(edit self, at: Size, slot: Slot, sister: Sister) -> DoubtRe
   claim (result is :owned_up)
     == (not (old @deck)[at].card.at(slot).is_true_for(sister)
       and (old self).mood(sister) != :prickly)
+  claim (result is :offended) == not (old @deck)[at].card.at(slot).is_true_for(sister.twin())
+  claim (result is :agreed) == ((old @deck)[at].card.at(slot).mistaken() is none)
   claim if result is not :owned_up { @deck == old @deck }
+  claim @is_doubted(old self, at, slot, sister)
+  claim @deck[at].is_settled == old @deck[at].is_settled
 
   mistaken = @deck[at].card.at(slot).mistaken() else return :agreed
   if mistaken != sister {
@@ -213,6 +203,14 @@ pub fn Kitchen.doubt(edit self, at: Size, slot: Slot, sister: Sister) -> DoubtRe
 // A fond sister gives up a false tile unasked. Returns which, and who.
 pub fn Kitchen.coax(edit self, at: Size) -> (Slot, Sister)? {
   require at < @deck.size
+  claim (result is not none) == (old self).can_be_coaxed(at)
+  claim if result is some((slot, sister)) {
+    (old self).mood(sister) == :fond and @has_owned_up(old self, at, slot, sister)
+  } else {
+    self == old self
+  }
+
+  claim @deck[at].is_settled == old @deck[at].is_settled
 
   for slot in Slot.all {
     if @deck[at].card.at(slot).mistaken() is some(sister) and @mood(sister) is :fond {
@@ -230,6 +228,7 @@ fn Kitchen.own_up(edit self, at: Size, slot: Slot, sister: Sister) {
   claim @deck[at].card.at(slot).last_change_by(sister) is some(change)
     and change.mood == (old self).mood(sister)
     and change.when == :visit(@visit())
+  claim @has_owned_up(old self, at, slot, sister) and @has_turned(old self, sister, :wistful)
 
   was: Text = @deck[at].card.at(slot).told_by(sister)
   @deck[at].card.own_up(slot, sister, @mood(sister), :visit(@visit()))

@@ -153,6 +153,24 @@ test "a doubt that isn't owned up to changes no tile" {
   expect sitting.kitchen.mood(:birdie) == birdie
 }
 
+test "a sister who owns up is left wistful, and her twin is left as she was" {
+  var sitting = first_visit()
+  _ = say(
+    edit sitting,
+    "the picnic; {each("thank you; doubt Doris Pike", "thank Nell; coax; coax; thank Birdie")}",
+  )
+  expect sitting.kitchen.deck[1].card.mistaken() == [:birdie]
+  expect sitting.kitchen.mood(:nell) == :wistful and sitting.kitchen.mood(:birdie) == :fond
+}
+
+test "coaxing gets nothing from a sister who isn't fond" {
+  var sitting = first_visit()
+  _ = say(edit sitting, "compare the picnic; {each("look", "hum a song", "pass the biscuits")}")
+  before = copy sitting.kitchen
+  expect say(edit sitting, "coax them").contains("nearly says something")
+  expect sitting.kitchen == before
+}
+
 test "what happened isn't told until the tellings are side by side" {
   var sitting = first_visit()
   expect not say(edit sitting, "pour tea; doubt the ham; doubt Doris Pike")

@@ -1,0 +1,85 @@
+// The terms in which claims say what a move does. Each compares the kitchen with an earlier one.
+part of kitchen
+
+pub spec fn Kitchen.has_moods_of(self, earlier: Kitchen) -> Bool {
+  every sister: Sister { @mood(sister) == earlier.mood(sister) }
+}
+
+// The treat has turned the mood of each sister who was named, or of both if neither was. No other
+// mood has changed, and no card.
+pub spec fn Kitchen.is_treated(self, earlier: Kitchen, treat: Treat, named: [Sister]) -> Bool {
+  @deck == earlier.deck and every sister: Sister {
+    if named.is_empty() or named.has(sister) {
+      treat.turns(earlier.mood(sister), @mood(sister))
+    } else {
+      @mood(sister) == earlier.mood(sister)
+    }
+  }
+}
+
+// She's now in that mood, and her twin's is as it was.
+pub spec fn Kitchen.has_turned(self, earlier: Kitchen, sister: Sister, mood: Mood) -> Bool {
+  @mood(sister) == mood and @mood(sister.twin()) == earlier.mood(sister.twin())
+}
+
+// No card that was in the deck has changed hands or had a tile changed, but for that one.
+pub spec fn Kitchen.has_cards_of(self, earlier: Kitchen, but_for: Size?) -> Bool {
+  @deck.size >= earlier.deck.size
+    and every at, memory in earlier.deck { but_for == at or @deck[at].card == memory.card }
+}
+
+// The card is the worst day, and its carrier has only now said why.
+pub spec fn Kitchen.has_just_shared(self, earlier: Kitchen, at: Size) -> Bool {
+  earlier.deck[at].subject is :worst_day(_)
+    and not earlier.deck[at].is_settled
+    and @deck[at].is_settled
+}
+
+// She has put the truth in place of that false tile, on the record, and no other tile has changed.
+// It leaves her wistful, unless it brought out the whole of the worst day.
+pub spec fn Kitchen.has_owned_up(
+  self,
+  earlier: Kitchen,
+  at: Size,
+  slot: Slot,
+  sister: Sister,
+) -> Bool {
+  (was, card) = (earlier.deck[at].card, @deck[at].card)
+  @has_cards_of(earlier, at)
+    and card.holder == was.holder
+    and (every other: Slot { other == slot or card.at(other) == was.at(other) })
+    and not was.at(slot).is_true_for(sister)
+    and card.at(slot).mistaken() is none
+    and card.at(slot).last_change_by(sister) is some(change)
+    and change.mood == earlier.mood(sister)
+    and change.when == :visit(earlier.visit())
+    and (@has_turned(earlier, sister, :wistful) or @has_just_shared(earlier, at))
+}
+
+// A doubted sister gives up a false tile unless she's prickly, and turns prickly if she alone was
+// right. Any other doubt changes no card or mood.
+pub spec fn Kitchen.is_doubted(
+  self,
+  earlier: Kitchen,
+  at: Size,
+  slot: Slot,
+  sister: Sister,
+) -> Bool {
+  detail = earlier.deck[at].card.at(slot)
+  if not detail.is_true_for(sister) and earlier.mood(sister) != :prickly {
+    @has_owned_up(earlier, at, slot, sister)
+  } else if not detail.is_true_for(sister.twin()) {
+    @deck == earlier.deck and @has_turned(earlier, sister, :prickly)
+  } else {
+    @deck == earlier.deck and @has_moods_of(earlier)
+  }
+}
+
+// A fond sister has a false tile on this card.
+pub spec fn Kitchen.can_be_coaxed(self, at: Size) -> Bool {
+  any slot: Slot {
+    any sister: Sister {
+      @mood(sister) == :fond and not @deck[at].card.at(slot).is_true_for(sister)
+    }
+  }
+}
