@@ -252,6 +252,12 @@ pub fn Kitchen.is_held_back(self, at: Size) -> Bool {
 
 pub fn Kitchen.settle(edit self, at: Size) {
   require at < @deck.size and @deck[at].card.disputes().is_empty() and not @is_held_back(at)
+  claim @has_cards_of(old self, none)
+  claim if @has_just_shared(old self, at) {
+    every sister: Sister { @mood(sister) == :fond }
+  } else {
+    @has_moods_of(old self)
+  }
 
   if @deck[at].is_settled { return }
   @deck[at].is_settled = true

@@ -37,6 +37,12 @@ fn show_both(card: Card, edit scene: Script) {
 }
 
 fn Sitting.doubt(edit self, request: Request, edit scene: Script) {
+  claim if old @focus is some(at) {
+    (old self).doubt_leaves(@kitchen, at, request)
+  } else {
+    @kitchen == old @kitchen
+  }
+
   at = @card_in_focus(edit scene) else return
   card = copy @kitchen.deck[at].card
   some(Topic { slot: some(slot), teller, named_by, .. }) = request.topics.first() else {
@@ -79,6 +85,12 @@ fn Sitting.doubt(edit self, request: Request, edit scene: Script) {
 
 // Coaxing needs both tellings on the table, so the first try only lays them there.
 fn Sitting.coax(edit self, edit scene: Script) {
+  claim if old @focus is some(at) {
+    (old self).coaxing_leaves(@kitchen, at)
+  } else {
+    @kitchen == old @kitchen
+  }
+
   at = @card_in_focus(edit scene) else return
   if @side_by_side != at { return @compare(edit scene) }
   card = copy @kitchen.deck[at].card
@@ -104,6 +116,10 @@ fn Sitting.softener(self, sister: Sister) -> Text {
 }
 
 fn Sitting.own_up(edit self, at: Size, slot: Slot, sister: Sister, was: Str, edit scene: Script) {
+  claim @kitchen.has_cards_of((old self).kitchen, none)
+  claim @kitchen.has_moods_of((old self).kitchen)
+    or @kitchen.has_just_shared((old self).kitchen, at)
+
   memory = copy @kitchen.deck[at]
   scene.say(
     sister,
@@ -135,6 +151,10 @@ fn Sitting.retraction(self, sister: Sister, was: Str, truth: Str) -> Text {
 }
 
 fn Sitting.settle(edit self, at: Size, edit scene: Script) {
+  claim @kitchen.has_cards_of((old self).kitchen, none)
+  claim @kitchen.has_moods_of((old self).kitchen)
+    or @kitchen.has_just_shared((old self).kitchen, at)
+
   if @kitchen.is_held_back(at) { return @hold_back(edit scene) }
   memory = copy @kitchen.deck[at]
   @kitchen.settle(at)  // allow(slow-guard): the loop is over four tiles

@@ -21,6 +21,7 @@ part scenes_trading
 part scenes_treating
 part scenes_visiting
 part scenes_worst_day
+part sitting_rules
 part suggestions
 
 pub type Sitting {
@@ -59,6 +60,15 @@ pub fn Sitting.hear(edit self, line: Str) -> Script {
     @kitchen.is_treated((old self).kitchen, treat, request.sisters)
   }
 
+  // Doubting or coaxing does just what its rule says, to the card that it's about.
+  claim if (old self).request(line) is some(request) and request.verb is :doubt | :coax | :why {
+    match (old self).card_for(request) {
+      none => @kitchen == old @kitchen
+      some(at) if request.verb is :doubt => (old self).doubt_leaves(@kitchen, at, request)
+      some(at) => (old self).coaxing_leaves(@kitchen, at)
+    }
+  }
+
   // Saying goodbye ends the run, and spends no visit.
   claim if (old self).can_follow(line) and (old self).meaning(line) is some(:leave) {
     @has_ended and @kitchen == old @kitchen
@@ -83,48 +93,6 @@ pub fn Sitting.hear(edit self, line: Str) -> Script {
 pub fn Sitting.can_follow(self, line: Str) -> Bool {
   if @is_listening() { return not words.spoken(line).is_empty() }
   requests.understand(line, @kitchen, @focus) is not none
-}
-
-spec fn Sitting.meaning(self, line: Str) -> requests.Verb? {
-  requests.understand(line, @kitchen, @focus)?.verb
-}
-
-// What the line asks for, unless they're writing down your memory.
-spec fn Sitting.request(self, line: Str) -> Request? {
-  if @is_listening() { none } else { requests.understand(line, @kitchen, @focus) }
-}
-
-spec fn treat_for(verb: requests.Verb) -> Treat? {
-  match verb {
-    :pour => :tea
-    :feed => :biscuit
-    :praise => :kind_word
-    :sing => :song
-    else => none
-  }
-}
-
-spec fn Sitting.is_only_asked(self, line: Str) -> Bool {
-  @meaning(line) is some(:ask_for_story | :ask_how | :ask_whether)
-    and (not @is_listening() or requests.is_put_to_them(line))
-}
-
-spec fn Sitting.only_looks(self, line: Str) -> Bool {
-  not @is_listening()
-    and @meaning(line) is some(
-      :ask | :name_only | :look | :compare | :who_changed | :recall | :help | :hint | :pry
-        | :introduce | :greet | :wait
-    )
-}
-
-// A trade, a treat, a doubt, a coaxing or a new visit.
-spec fn Sitting.is_move(self, line: Str) -> Bool {
-  match @meaning(line) {
-    some(:come_back) => true
-    some(:swap | :give | :pour | :feed | :praise | :sing | :doubt | :coax | :why) =>
-      not @is_listening()
-    else => false
-  }
 }
 
 // They're writing down your memory.

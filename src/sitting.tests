@@ -163,6 +163,12 @@ test "a sister who owns up is left wistful, and her twin is left as she was" {
   expect sitting.kitchen.mood(:nell) == :wistful and sitting.kitchen.mood(:birdie) == :fond
 }
 
+test "a doubt that names no sister is put to the one who holds the card" {
+  var sitting = first_visit()
+  expect say(edit sitting, "the sledge; doubt the season").contains("She takes the true tile")
+  expect sitting.kitchen.deck[2].card.mistaken() == [:nell]
+}
+
 test "coaxing gets nothing from a sister who isn't fond" {
   var sitting = first_visit()
   _ = say(edit sitting, "compare the picnic; {each("look", "hum a song", "pass the biscuits")}")

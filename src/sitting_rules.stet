@@ -1,0 +1,82 @@
+// The terms in which claims say what a line means, and what it does.
+part of sitting
+
+spec fn Sitting.meaning(self, line: Str) -> requests.Verb? {
+  requests.understand(line, @kitchen, @focus)?.verb
+}
+
+// What the line asks for, unless they're writing down your memory.
+spec fn Sitting.request(self, line: Str) -> Request? {
+  if @is_listening() { none } else { requests.understand(line, @kitchen, @focus) }
+}
+
+spec fn treat_for(verb: requests.Verb) -> Treat? {
+  match verb {
+    :pour => :tea
+    :feed => :biscuit
+    :praise => :kind_word
+    :sing => :song
+    else => none
+  }
+}
+
+spec fn Sitting.is_only_asked(self, line: Str) -> Bool {
+  @meaning(line) is some(:ask_for_story | :ask_how | :ask_whether)
+    and (not @is_listening() or requests.is_put_to_them(line))
+}
+
+spec fn Sitting.only_looks(self, line: Str) -> Bool {
+  not @is_listening()
+    and @meaning(line) is some(
+      :ask | :name_only | :look | :compare | :who_changed | :recall | :help | :hint | :pry
+        | :introduce | :greet | :wait
+    )
+}
+
+// A trade, a treat, a doubt, a coaxing or a new visit.
+spec fn Sitting.is_move(self, line: Str) -> Bool {
+  match @meaning(line) {
+    some(:come_back) => true
+    some(:swap | :give | :pour | :feed | :praise | :sing | :doubt | :coax | :why) =>
+      not @is_listening()
+    else => false
+  }
+}
+
+// The card that a request is about: the last that it names, or else the one being talked about.
+spec fn Sitting.card_for(self, request: Request) -> Size? {
+  if request.topics.last() is some(topic) { topic.memory } else { @focus }
+}
+
+// `kitchen` is what doubting a tile of that card leaves. The sister who is doubted is the one whose
+// words you quote. If you only say "the season", it's the one that you name, or else the holder.
+spec fn Sitting.doubt_leaves(self, kitchen: Kitchen, at: Size, request: Request) -> Bool {
+  if at >= @kitchen.deck.size { return false }
+  match request.topics.first() {
+    some(Topic { slot: some(slot), named_by: :slot, .. }) => kitchen.is_doubted(
+      @kitchen,
+      at,
+      slot,
+      request.sisters.last() else @kitchen.deck[at].card.holder,
+    )
+    some(Topic { slot: some(slot), teller: some(sister), .. }) =>
+      kitchen.is_doubted(@kitchen, at, slot, sister)
+    else => kitchen == @kitchen
+  }
+}
+
+// `kitchen` is what coaxing them about that card leaves. One fond sister gives up one false tile,
+// if the tellings are side by side and there is one. Otherwise no tile changes.
+spec fn Sitting.coaxing_leaves(self, kitchen: Kitchen, at: Size) -> Bool {
+  if at >= @kitchen.deck.size { return false }
+  if @side_by_side == at and @kitchen.can_be_coaxed(at) {
+    any slot: Slot {
+      any sister: Sister {
+        @kitchen.mood(sister) == :fond and kitchen.has_owned_up(@kitchen, at, slot, sister)
+      }
+    }
+  } else {
+    kitchen.has_cards_of(@kitchen, none)
+      and (kitchen.has_moods_of(@kitchen) or kitchen.has_just_shared(@kitchen, at))
+  }
+}
