@@ -32,9 +32,16 @@ pub type Kitchen {
   pub readonly keepsake: Keepsake? = none,
   moods: [Mood; 2],
 } where diary.size > 0
+  claim is_worst_day_on_time(@deck)
   claim every method { @continues(old self) }
 
 pub Kitchen is Json
+
+// The worst day is in the deck, once, as soon as three other cards are settled, and not before.
+spec fn is_worst_day_on_time(deck: [Memory]) -> Bool {
+  settled = deck.count(memory => memory.is_settled and memory.subject is not :worst_day(_))
+  deck.count(memory => memory.subject is :worst_day(_)) == if settled >= 3 { 1 } else { 0 }
+}
 
 // No card has left the deck, no truth or history has been rewritten, and no visit is forgotten.
 pub spec fn Kitchen.continues(self, earlier: Kitchen) -> Bool {
@@ -260,15 +267,18 @@ pub fn Kitchen.settle(edit self, at: Size) {
   }
 
   if @deck[at].is_settled { return }
-  @deck[at].is_settled = true
   if @deck[at].subject is :worst_day(day) {
+    @deck[at].is_settled = true
     @moods = [:fond, :fond]
     return @note("{day.carrier.title} gave {day.carrier.twin().title} back her worst day")
   }
 
   @note("you got to the bottom of {@deck[at].title()}")
-  if @settled_count() == settled_before_worst_day {
-    @deck.push(Memory { subject: :worst_day(@worst_day()), card: @worst_day().deal() })
+  day = @worst_day()
+  lifts_bowl = @settled_count() + 1 == settled_before_worst_day
+  @deck[at].is_settled = true
+  if lifts_bowl {
+    @deck.push(Memory { subject: :worst_day(day), card: day.deal() })
     @note("we lifted the sugar bowl")
   }
 }

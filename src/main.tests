@@ -112,6 +112,16 @@ test "a damaged file is refused, and left alone" with scenarios {
   })
 }
 
+test "a file with three cards settled and no worst day is refused" with scenarios {
+  with_machine(() => {
+    _ = run_command("--seed 1")
+    good = read_file(saved_file) else panic("a visit is saved")
+    write_file(saved_file, good.replace(`"is_settled":false`, `"is_settled":true`))
+    result = run_command("")
+    expect result.exit_code == 1 and result.stderr.contains(`breaks a rule on "deck"`)
+  })
+}
+
 const both_mistaken =
   `"changes":[{"by":"nell","mood":"fond","when":{"year":1960},"cause":"retold","to":"x"},`
     + `{"by":"birdie","mood":"fond","when":{"year":1961},"cause":"retold","to":"y"}]`

@@ -203,6 +203,24 @@ test "the worst day stays under the sugar bowl until three tales are settled" {
   expect sitting.kitchen == before
 }
 
+test "settling a card again doesn't count, and the worst day comes out only once" {
+  var sitting = first_visit()
+  for settled in 1..=5 {
+    _ = follow_hints(edit sitting, "What happened")
+    expect say(edit sitting, "compare the bicycle; what happened?").contains("What happened")
+    expect sitting.kitchen.settled_count() == settled
+    expect sitting.kitchen.deck.size == if settled < 3 { 4 } else { 5 }
+  }
+}
+
+test "my memory counts as one of the three" {
+  var sitting = first_visit()
+  _ = say(edit sitting, "{jetty}; come back; come back; come back")
+  _ = follow_hints(edit sitting, "It was you.")
+  _ = follow_hints(edit sitting, "turns over the worst day")
+  expect sitting.kitchen.settled_count() == 3
+}
+
 test "the carrier says why only when the tiles match and she's had her tea" {
   (day, reason) =
     each((WorstDay.ice, "I wasn't going to lose two."), (WorstDay.home, "What's seventy years?"))
