@@ -69,6 +69,7 @@ pub fn Kitchen.visit(self) -> Int { @diary.size }
 pub fn Kitchen.begin_visit(edit self) {
   claim @visit() == old @visit() + 1
   claim @mood(:nell) != @mood(:birdie)
+  claim @has_cards_of(old self, none) and @has_settled_of(old self, none)
 
   // Your memory comes back on the third visit after you told it, and on no other, as you told it.
   claim if @keepsake is some(keepsake) and @visit() == keepsake.told_on + 3 {
@@ -145,7 +146,7 @@ pub fn Kitchen.hand_over(edit self, at: Size) -> Bool {
   require at < @deck.size and @deck[at].can_be_traded()
   spec receiver = (old @deck)[at].card.holder.twin()
   spec mood = (old self).mood(receiver)
-  claim @deck[at].card.holder == receiver
+  claim @deck[at].card.holder == receiver and @has_settled_of(old self, none)
 
   // Exactly one of her tiles changes, and it's the one for the mood that she's really in.
   claim every slot: Slot {
@@ -194,7 +195,7 @@ pub fn Kitchen.doubt(edit self, at: Size, slot: Slot, sister: Sister) -> DoubtRe
   claim (result is :agreed) == ((old @deck)[at].card.at(slot).mistaken() is none)
   claim if result is not :owned_up { @deck == old @deck }
   claim @is_doubted(old self, at, slot, sister)
-  claim @deck[at].is_settled == old @deck[at].is_settled
+  claim @has_settled_of(old self, none)
 
   mistaken = @deck[at].card.at(slot).mistaken() else return :agreed
   if mistaken != sister {
@@ -217,7 +218,7 @@ pub fn Kitchen.coax(edit self, at: Size) -> (Slot, Sister)? {
     self == old self
   }
 
-  claim @deck[at].is_settled == old @deck[at].is_settled
+  claim @has_settled_of(old self, none)
 
   for slot in Slot.all {
     if @deck[at].card.at(slot).mistaken() is some(sister) and @mood(sister) is :fond {
@@ -259,6 +260,7 @@ pub fn Kitchen.is_held_back(self, at: Size) -> Bool {
 
 pub fn Kitchen.settle(edit self, at: Size) {
   require at < @deck.size and @deck[at].card.disputes().is_empty() and not @is_held_back(at)
+  claim @deck[at].is_settled and @has_settled_of(old self, at)
   claim @has_cards_of(old self, none)
   claim if @has_just_shared(old self, at) {
     every sister: Sister { @mood(sister) == :fond }

@@ -28,6 +28,23 @@ pub spec fn Kitchen.has_cards_of(self, earlier: Kitchen, but_for: Size?) -> Bool
     and every at, memory in earlier.deck { but_for == at or @deck[at].card == memory.card }
 }
 
+// The same cards are settled as before, but perhaps for that one.
+pub spec fn Kitchen.has_settled_of(self, earlier: Kitchen, but_for: Size?) -> Bool {
+  every at, memory in @deck {
+    but_for == at or memory.is_settled == (at < earlier.deck.size and earlier.deck[at].is_settled)
+  }
+}
+
+// Both sisters tell the card as it truly was.
+pub spec fn Kitchen.is_told_truly(self, at: Size) -> Bool {
+  every slot: Slot { @deck[at].card.at(slot).mistaken() is none }
+}
+
+// If the card is the worst day, its carrier is fond.
+pub spec fn Kitchen.is_willing(self, at: Size) -> Bool {
+  if @deck[at].subject is :worst_day(day) { @mood(day.carrier) == :fond } else { true }
+}
+
 // The card is the worst day, and its carrier has only now said why.
 pub spec fn Kitchen.has_just_shared(self, earlier: Kitchen, at: Size) -> Bool {
   earlier.deck[at].subject is :worst_day(_)

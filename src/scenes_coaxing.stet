@@ -37,6 +37,7 @@ fn show_both(card: Card, edit scene: Script) {
 }
 
 fn Sitting.doubt(edit self, request: Request, edit scene: Script) {
+  claim (old self).settles_fairly(@kitchen)
   claim if old @focus is some(at) {
     (old self).doubt_leaves(@kitchen, at, request)
   } else {
@@ -85,6 +86,8 @@ fn Sitting.doubt(edit self, request: Request, edit scene: Script) {
 
 // Coaxing needs both tellings on the table, so the first try only lays them there.
 fn Sitting.coax(edit self, edit scene: Script) {
+  claim (old self).settles_fairly(@kitchen)
+  claim if old @focus is some(at) and (old self).is_ready(at) { @kitchen.deck[at].is_settled }
   claim if old @focus is some(at) {
     (old self).coaxing_leaves(@kitchen, at)
   } else {
@@ -116,6 +119,7 @@ fn Sitting.softener(self, sister: Sister) -> Text {
 }
 
 fn Sitting.own_up(edit self, at: Size, slot: Slot, sister: Sister, was: Str, edit scene: Script) {
+  claim (old self).settles_fairly(@kitchen)
   claim @kitchen.has_cards_of((old self).kitchen, none)
   claim @kitchen.has_moods_of((old self).kitchen)
     or @kitchen.has_just_shared((old self).kitchen, at)
@@ -151,6 +155,9 @@ fn Sitting.retraction(self, sister: Sister, was: Str, truth: Str) -> Text {
 }
 
 fn Sitting.settle(edit self, at: Size, edit scene: Script) {
+  proved require @side_by_side == at and at < @kitchen.deck.size and @kitchen.is_told_truly(at)
+  claim (old self).settles_fairly(@kitchen)
+  claim if (old self).is_ready(at) { @kitchen.deck[at].is_settled }
   claim @kitchen.has_cards_of((old self).kitchen, none)
   claim @kitchen.has_moods_of((old self).kitchen)
     or @kitchen.has_just_shared((old self).kitchen, at)

@@ -48,6 +48,8 @@ fn Sitting.reminisce(edit self, line: Str, edit scene: Script) {
 // While they're writing your card, whatever you say is an answer, unless it's to stop or to go, or
 // asks for help, for a story or about a move.
 fn Sitting.listen(edit self, answers: [Text], line: Str) -> Script {
+  claim @kitchen.has_settled_of((old self).kitchen, none)
+
   var scene = Script {}
   match requests.understand(line, @kitchen, @focus)?.verb {
     some(:never_mind) => {

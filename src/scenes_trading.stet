@@ -3,6 +3,8 @@ part of sitting
 
 // Cards that you name simply change hands. Otherwise each sister puts one in.
 fn Sitting.swap(edit self, request: Request, edit scene: Script) {
+  claim @kitchen.has_settled_of((old self).kitchen, none)
+
   if not request.topics.is_empty() {
     for topic in request.topics { @hand_over(topic.memory, edit scene) }
     return
@@ -27,6 +29,8 @@ fn Sitting.stake(self, sister: Sister) -> Size? {
 }
 
 fn Sitting.give(edit self, request: Request, edit scene: Script) {
+  claim @kitchen.has_settled_of((old self).kitchen, none)
+
   named = request.topics.map(topic => topic.memory)
   for at in if named.is_empty() { [@card_in_focus(edit scene) else return] } else { named } {
     holder = @kitchen.deck[at].card.holder

@@ -55,6 +55,8 @@ fn Sitting.welcome_back(edit self, edit scene: Script) {
 }
 
 fn Sitting.come_back(edit self, edit scene: Script) {
+  claim @kitchen.has_settled_of((old self).kitchen, none)
+
   @leave(edit scene)
   @kitchen.begin_visit()
   self = Sitting.new(@kitchen)

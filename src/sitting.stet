@@ -69,6 +69,15 @@ pub fn Sitting.hear(edit self, line: Str) -> Script {
     }
   }
 
+  // No card is settled too soon, and coaxing settles one that's ready.
+  claim (old self).settles_fairly(@kitchen)
+  claim if (old self).request(line) is some(request)
+      and request.verb is :coax | :why
+      and (old self).card_for(request) is some(at)
+      and (old self).is_ready(at) {
+    @kitchen.deck[at].is_settled
+  }
+
   // Saying goodbye ends the run, and spends no visit.
   claim if (old self).can_follow(line) and (old self).meaning(line) is some(:leave) {
     @has_ended and @kitchen == old @kitchen
@@ -111,6 +120,8 @@ fn Sitting.mishear(self, line: Str) -> Script {
 }
 
 fn Sitting.answer(edit self, request: Request, line: Str, edit scene: Script) {
+  claim (old self).settles_fairly(@kitchen)
+
   match request.verb {
     :help | :ask_how => help(edit scene)
     :come_back => @come_back(edit scene)

@@ -80,3 +80,24 @@ spec fn Sitting.coaxing_leaves(self, kitchen: Kitchen, at: Size) -> Bool {
       and (kitchen.has_moods_of(@kitchen) or kitchen.has_just_shared(@kitchen, at))
   }
 }
+
+// A card that's settled in `kitchen`, and wasn't before, had its two tellings side by side, and
+// both are true. If it's the worst day, its carrier was fond.
+spec fn Sitting.settles_fairly(self, kitchen: Kitchen) -> Bool {
+  every at, memory in kitchen.deck {
+    if memory.is_settled and not (at < @kitchen.deck.size and @kitchen.deck[at].is_settled) {
+      at < @kitchen.deck.size
+        and @side_by_side == at
+        and kitchen.is_told_truly(at)
+        and @kitchen.is_willing(at)
+    }
+  }
+}
+
+// Nothing stands in the way of hearing what happened.
+spec fn Sitting.is_ready(self, at: Size) -> Bool {
+  @side_by_side == at
+    and at < @kitchen.deck.size
+    and @kitchen.is_told_truly(at)
+    and @kitchen.is_willing(at)
+}
