@@ -34,22 +34,65 @@ const addressing = Set.of(
 
 const linking = Set.of(words.spoken("to for she they will would can could should"))
 
+// Says who gets each card. If none is named, it's the one being talked about.
+fn read_gift(said: [Text], request: Request, kitchen: Kitchen, focus: Size?) -> Request {
+  var topics = copy request.topics
+  if topics.is_empty() and focus is some(memory) { topics.push(Topic { memory }) }
+  for edit topic in topics { topic.receiver = receiver(said) }
+
+  // In "give the picnic to Birdie and the sledge to Nell", the cards pair off with the sisters.
+  if request.topics is [one, other] and pointed_at(said) is [first, second] {
+    is_in_order = named_at(said, kitchen.deck[one.memory], kitchen.deck[other.memory])
+      < named_at(said, kitchen.deck[other.memory], kitchen.deck[one.memory])
+    topics[0].receiver = if is_in_order { first } else { second }
+    topics[1].receiver = if is_in_order { second } else { first }
+  }
+
+  Request { ..request, topics }
+}
+
+// Returns the position of the first word that means this card, and not the other.
+fn named_at(said: [Text], memory: Memory, other: Memory) -> Size {
+  own = mentions.vocabulary(memory)
+  shared = mentions.vocabulary(other) + giving + words.roots(Verb.give.grammar().extras)
+  said
+      .map(word => words.root(word))
+      .find_where(root => own.has(root) and not shared.has(root) and not is_small_talk(root))
+    else said.size
+}
+
 // Returns the sister who is to get the card. One who is named before the verb, or after "from", is
 // giving it. In "give it to Birdie, Nell", the one that the line points at comes first.
 fn receiver(said: [Text]) -> Sister? {
-  var pointed_at: Sister? = none, named: Sister? = none, is_past_verb = false
+  if pointed_at(said).last() is some(sister) { return sister }
+  verb_at = try said.find_where(word => giving.has(words.root(word)))
+  for at in reverse verb_at + 1..said.size {
+    if Sister.from_name(said[at]) is some(sister) and said[at - 1] != "from" { return sister }
+  }
+
+  none
+}
+
+// Returns the sisters that the line points at, in order, as "to Nell" and "give Nell" do.
+fn pointed_at(said: [Text]) -> List<Sister> {
+  var sisters = List<Sister>(), is_past_verb = false
   for at in 1..said.size {
-    before = words.root(said[at - 1])
+    (before, after) = (words.root(said[at - 1]), said.get(at + 1))
     if giving.has(before) { is_past_verb = true }
     sister = Sister.from_name(said[at]) else continue
-    if before is "to" or (before is "let" and said.get(at + 1) == "have") {
-      pointed_at = sister
+    if before is "let" and after == "have" {
+      is_past_verb = true
+      sisters.push(sister)
+    } else if before is "to" {
+      if not has_phrase(said[..at].last_items(2), "suggest to, propose to") { sisters.push(sister) }
     } else if is_past_verb and (giving.has(before) or before is "for" | "and" | "or") {
-      pointed_at = sister
-    } else if is_past_verb and before != "from" {
-      named = sister
+      sisters.push(sister)
+    } else if is_past_verb and before is not "from" | "nell" | "birdie" {
+      // As in "give Birdie the picnic, Nell the sledge".
+      if after is some("the" | "mine" | "nells" | "birdies") { sisters.push(sister) }
     }
   }
 
-  pointed_at else named
+  sisters.dedup()
+  sisters
 }

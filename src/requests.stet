@@ -1,6 +1,6 @@
 // Works out what a line asks for. A line that could change something has to be understood to its
 // last word, so that "pour gin" or "don't swap" can't be taken for something else.
-import ./kitchen { Kitchen }
+import ./kitchen { Kitchen, Memory }
 import ./mentions { Seeking }
 import ./sisters { Sister, Slot }
 import ./words
@@ -18,13 +18,13 @@ pub data Topic {
   slot: Slot? = none,
   teller: Sister? = none,  // the sister whose tile the words match
   named_by: Naming = :card,
+  receiver: Sister? = none,  // of the card, if you said who gets it
 }
 
 // `sisters` are the ones that you named, in order. `topics` is empty if you named no card or tile.
 pub data Request {
   verb: Verb,
   sisters: List<Sister> = [],
-  receiver: Sister? = none,  // of a card, if you said who gets it
   topics: List<Topic> = [],
   number: Int? = none,
 }
@@ -38,7 +38,7 @@ pub fn understand(line: Str, kitchen: Kitchen, focus: Size?) -> Request? {
     if has_phrase(said, "how do, how can, what is, what does") { return Request { verb: :ask_how } }
   }
 
-  if request.verb is :give { Request { ..request, receiver: receiver(said) } } else { request }
+  if request.verb is :give { read_gift(said, request, kitchen, focus) } else { request }
 }
 
 fn read_words(said: [Text], kitchen: Kitchen, focus: Size?) -> Request? {

@@ -31,17 +31,17 @@ fn Sitting.stake(self, sister: Sister) -> Size? {
 fn Sitting.give(edit self, request: Request, edit scene: Script) {
   claim @kitchen.has_settled_of((old self).kitchen, none)
 
-  named = request.topics.map(topic => topic.memory)
-  for at in if named.is_empty() { [@card_in_focus(edit scene) else return] } else { named } {
-    holder = @kitchen.deck[at].card.holder
-    if request.receiver == holder and @kitchen.deck[at].can_be_traded() {
+  _ = @card_in_focus(edit scene) else return
+  for topic in request.topics {
+    memory = @kitchen.deck[topic.memory]
+    if topic.receiver == memory.card.holder and memory.can_be_traded() {
       scene.say_either(
-        holder,
-        "I have {@kitchen.deck[at].title()} already. I have always had it.",
-        "But I've got {@kitchen.deck[at].title()}, my lamb. Look, it's still warm.",
+        memory.card.holder,
+        "I have {memory.title()} already. I have always had it.",
+        "But I've got {memory.title()}, my lamb. Look, it's still warm.",
       )
     } else {
-      @hand_over(at, edit scene)
+      @hand_over(topic.memory, edit scene)
     }
   }
 }

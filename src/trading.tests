@@ -1,0 +1,90 @@
+// Checks where cards end up after a line that asks for a trade. What's expected comes from the
+// parts that the line was built of, and not from what the sisters made of it.
+import ./kitchen { Memory }
+import ./play { first_visit, full_table, say }
+import ./sisters { Sister }
+import ./sitting { Sitting }
+
+fn name(memory: Memory) -> Text { memory.title().replace("your memory", "mine") }
+
+// Each of these cards ends up with that sister, retold once if she didn't have it. No other card is
+// touched, and nor is the worst day.
+fn expect_trade(sitting: Sitting, line: Str, wanted: [(Size, Sister)]) {
+  var after = copy sitting
+  expect (line, sitting.can_follow(line)) == (line, true)
+  _ = after.hear(line)
+  for at, memory in sitting.kitchen.deck {
+    card = after.kitchen.deck[at].card
+    holder = wanted.first_where(each => each.0 == at).map(each => each.1) else memory.card.holder
+    if holder == memory.card.holder or memory.subject is :worst_day(_) {
+      expect (line, card) == (line, memory.card)
+    } else {
+      expect (line, card.holder, retellings(after.kitchen.deck[at]))
+        == (line, holder, retellings(memory) + 1)
+    }
+  }
+}
+
+fn retellings(memory: Memory) -> Int {
+  memory.card.details.sum(detail => detail.changes.count(change => change.cause is :retold))
+}
+
+test "any card that's named goes to the sister who is named" {
+  set_time_limit(120s)
+  sitting = full_table(each(1, 7))
+  for at, memory in sitting.kitchen.deck {
+    card = name(memory)
+    for sister in Sister.all {
+      for line in [
+        "give {card} to {sister}",
+        "hand {sister} {card}",
+        "let {sister} have {card}",
+        "pass {card} to {sister}, {sister.twin()}",
+        "suggest to {sister.twin()} that she give {card} to {sister}",
+      ] {
+        expect_trade(sitting, line, [(at, sister)])
+      }
+    }
+
+    for line in ["swap {card}", "pass {card} across", "suggest to Nell that she give {card}"] {
+      expect_trade(sitting, line, [(at, memory.card.holder.twin())])
+    }
+  }
+}
+
+test "two cards each go to the sister who is named for them" {
+  set_time_limit(120s)
+  sitting = full_table()
+  deck = sitting.kitchen.deck
+  first = each(0..10)
+  for second in 0..10 {
+    if second == first { continue }
+    (one, other) = (name(deck[first]), name(deck[second]))
+    (sister, twin) = (Sister.all[second % 2], Sister.all[second % 2].twin())
+    for line in [
+      "give {one} to {sister} and {other} to {twin}",
+      "give {sister} {one}, and {twin} {other}",
+      "give {sister} {one}, {twin} {other}",
+      "let {sister} have {one} and {twin} {other}",
+    ] {
+      expect_trade(sitting, line, [(first, sister), (second, twin)])
+    }
+
+    for line in ["give {one} and {other} to {sister}", "give {sister} {one} and {other}, {twin}"] {
+      expect_trade(sitting, line, [(first, sister), (second, sister)])
+    }
+
+    expect_trade(sitting, "swap {one} for {other}", [
+      (first, deck[first].card.holder.twin()),
+      (second, deck[second].card.holder.twin()),
+    ])
+  }
+}
+
+test "a card that isn't named is the one being talked about" {
+  var sitting = first_visit()
+  expect say(edit sitting, "give it to Nell").contains("Which one, dear?")
+  expect sitting.kitchen == first_visit().kitchen
+  _ = sitting.hear("the sledge")
+  for sister in Sister.all { expect_trade(sitting, "give it to {sister}", [(2, sister)]) }
+}
