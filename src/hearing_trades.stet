@@ -34,31 +34,62 @@ const addressing = Set.of(
 
 const linking = Set.of(words.spoken("to for she they will would can could should"))
 
+// "Trade it to Nell" gives her the card, but "suggest a swap to Nell" only speaks to her.
+fn is_gift(said: [Text], request: Request) -> Bool {
+  match request.verb {
+    :give => true
+    :swap => not pointed_at(said).is_empty()
+      and (not request.topics.is_empty() or has_phrase(said, "it, that one, this one"))
+    else => false
+  }
+}
+
 // Says who gets each card. If none is named, it's the one being talked about.
 fn read_gift(said: [Text], request: Request, kitchen: Kitchen, focus: Size?) -> Request {
   var topics = copy request.topics
   if topics.is_empty() and focus is some(memory) { topics.push(Topic { memory }) }
-  for edit topic in topics { topic.receiver = receiver(said) }
-
-  // In "give the picnic to Birdie and the sledge to Nell", the cards pair off with the sisters.
-  if request.topics is [one, other] and pointed_at(said) is [first, second] {
-    is_in_order = named_at(said, kitchen.deck[one.memory], kitchen.deck[other.memory])
-      < named_at(said, kitchen.deck[other.memory], kitchen.deck[one.memory])
-    topics[0].receiver = if is_in_order { first } else { second }
-    topics[1].receiver = if is_in_order { second } else { first }
-  }
-
-  Request { ..request, topics }
+  places = topics.map(topic => named_at(said, topic, topics, kitchen))
+  for at, edit topic in topics { topic.receiver = receiver_of(said, places[at], places) }
+  Request { ..request, verb: :give, topics }
 }
 
-// Returns the position of the first word that means this card, and not the other.
-fn named_at(said: [Text], memory: Memory, other: Memory) -> Size {
-  own = mentions.vocabulary(memory)
-  shared = mentions.vocabulary(other) + giving + words.roots(Verb.give.grammar().extras)
+// Returns the position of the first word that means this card, and no other of the topics.
+fn named_at(said: [Text], topic: Topic, topics: [Topic], kitchen: Kitchen) -> Size {
+  own = mentions.vocabulary(kitchen.deck[topic.memory])
+  shared = topics
+    .filter(other => other.memory != topic.memory)
+    .flat_map(other => mentions.vocabulary(kitchen.deck[other.memory]))
+  verbs = giving + words.roots(Verb.give.grammar().extras)
   said
       .map(word => words.root(word))
-      .find_where(root => own.has(root) and not shared.has(root) and not is_small_talk(root))
+      .find_where(
+        root => own.has(root) and not (shared.has(root) or verbs.has(root) or is_small_talk(root))
+      )
     else said.size
+}
+
+// Returns who gets the card that's named at `place`. `places` has those of all the cards.
+fn receiver_of(said: [Text], place: Size, places: [Size]) -> Sister? {
+  // In "trade the picnic to Birdie for the sledge", each half speaks of its own card.
+  if places.filter_map(each => exchange_at(said, each)).last() is some(half) {
+    return if place < half { receiver(said[..half]) } else { receiver(said[half..]) }
+  }
+
+  // In "give the picnic to Birdie and the sledge to Nell", the cards pair off with the sisters.
+  if places.size == 2 and pointed_at(said) is [first, second] {
+    return if places.min() == place { first } else { second }
+  }
+
+  receiver(said)
+}
+
+// Returns the position of the "for" that leads up to the card at `place`, if one does.
+fn exchange_at(said: [Text], place: Size) -> Size? {
+  if place == said.size { return none }
+  at = try said[..place].find_last_where(
+    word => word is not "the" | "your" | "her" | "nells" | "birdies"
+  )
+  if said[at] == "for" { at } else { none }
 }
 
 // Returns the sister who is to get the card. One who is named before the verb, or after "from", is

@@ -1,6 +1,6 @@
 // Works out what a line asks for. A line that could change something has to be understood to its
 // last word, so that "pour gin" or "don't swap" can't be taken for something else.
-import ./kitchen { Kitchen, Memory }
+import ./kitchen { Kitchen }
 import ./mentions { Seeking }
 import ./sisters { Sister, Slot }
 import ./words
@@ -38,7 +38,7 @@ pub fn understand(line: Str, kitchen: Kitchen, focus: Size?) -> Request? {
     if has_phrase(said, "how do, how can, what is, what does") { return Request { verb: :ask_how } }
   }
 
-  if request.verb is :give { read_gift(said, request, kitchen, focus) } else { request }
+  if is_gift(said, request) { read_gift(said, request, kitchen, focus) } else { request }
 }
 
 fn read_words(said: [Text], kitchen: Kitchen, focus: Size?) -> Request? {

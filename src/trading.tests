@@ -37,6 +37,9 @@ test "any card that's named goes to the sister who is named" {
     for sister in Sister.all {
       for line in [
         "give {card} to {sister}",
+        "trade {card} to {sister}",
+        "ask {sister.twin()} to swap {card} back to {sister}",
+        "give {card} to {sister} for now",
         "hand {sister} {card}",
         "let {sister} have {card}",
         "pass {card} to {sister}, {sister.twin()}",
@@ -63,6 +66,7 @@ test "two cards each go to the sister who is named for them" {
     (sister, twin) = (Sister.all[second % 2], Sister.all[second % 2].twin())
     for line in [
       "give {one} to {sister} and {other} to {twin}",
+      "trade {one} to {sister} and {other} to {twin}",
       "give {sister} {one}, and {twin} {other}",
       "give {sister} {one}, {twin} {other}",
       "let {sister} have {one} and {twin} {other}",
@@ -81,10 +85,32 @@ test "two cards each go to the sister who is named for them" {
   }
 }
 
+test "a card that's had in exchange just crosses the table" {
+  sitting = first_visit()  // Nell has the picnic, and Birdie the sledge.
+  for line in [
+    "trade the picnic to Birdie for the sledge",
+    "give Birdie the picnic for her sledge",
+    "trade the sledge for the picnic to Birdie",
+    "swap Birdie's sledge for Nell's picnic",
+  ] {
+    expect_trade(sitting, line, [(1, :birdie), (2, :nell)])
+  }
+}
+
+test "a swap that's only put to one sister still sends a card each way" {
+  var sitting = first_visit()
+  _ = sitting.hear("the sledge")
+  line = each("suggest a swap to Nell", "propose to Birdie that they trade", "swap with Nell")
+  expect say(edit sitting, line).count("slides") == 2
+}
+
 test "a card that isn't named is the one being talked about" {
   var sitting = first_visit()
   expect say(edit sitting, "give it to Nell").contains("Which one, dear?")
   expect sitting.kitchen == first_visit().kitchen
   _ = sitting.hear("the sledge")
-  for sister in Sister.all { expect_trade(sitting, "give it to {sister}", [(2, sister)]) }
+  verb = each("give", "trade")
+  for sister in Sister.all {
+    expect_trade(sitting, "{verb} it to {sister}", [(2, sister)])
+  }
 }
