@@ -53,18 +53,20 @@ fn read_gift(said: [Text], request: Request, kitchen: Kitchen, focus: Size?) -> 
   Request { ..request, verb: :give, topics }
 }
 
-// Returns the position of the first word that means this card, and no other of the topics.
+// Returns the position of the first word that names this card, or else of the first that's on it
+// and on no other of the topics.
 fn named_at(said: [Text], topic: Topic, topics: [Topic], kitchen: Kitchen) -> Size {
-  own = mentions.vocabulary(kitchen.deck[topic.memory])
-  shared = topics
+  roots = said.map(word => words.root(word))
+  memory = kitchen.deck[topic.memory]
+  (names, own) = (words.roots(memory.names()), mentions.vocabulary(memory))
+  others = topics
     .filter(other => other.memory != topic.memory)
     .flat_map(other => mentions.vocabulary(kitchen.deck[other.memory]))
-  verbs = giving + words.roots(Verb.give.grammar().extras)
-  said
-      .map(word => words.root(word))
-      .find_where(
-        root => own.has(root) and not (shared.has(root) or verbs.has(root) or is_small_talk(root))
-      )
+  passed_over = others + giving + words.roots(Verb.give.grammar().extras)
+  roots.find_where(root => names.has(root) and root != "my" and not is_small_talk(root))
+    else roots.find_where(
+      root => own.has(root) and not passed_over.has(root) and not is_small_talk(root)
+    )
     else said.size
 }
 

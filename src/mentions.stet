@@ -22,6 +22,21 @@ pub fn find_card(deck: [Memory], focus: Size?, roots: [Text], seeking: Seeking) 
   if unmatched.size == roots.size { none } else { Mention { memory: at, unmatched } }
 }
 
+// Returns two cards, if the words are just the title of one and then the title of another.
+pub fn find_two_titles(deck: [Memory], roots: [Text]) -> (Size, Size)? {
+  for split in 1..roots.size {
+    one = deck.find_where(memory => title_words(memory) == roots[..split]) else continue
+    other = deck.find_where(memory => title_words(memory) == roots[split..]) else continue
+    if one != other { return (one, other) }
+  }
+
+  none
+}
+
+fn title_words(memory: Memory) -> List<Text> {
+  words.roots(if memory.subject is :yours(_) { "mine" } else { memory.title().replace("the ", "") })
+}
+
 fn fit(memory: Memory, is_focus: Bool, roots: [Text], seeking: Seeking) -> (Int, Int, Bool) {
   names = words.roots(memory.names())
   showing = memory.card.details.flat_map(detail => showing_words(detail))

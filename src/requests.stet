@@ -125,7 +125,7 @@ fn read_as(verb: Verb, roots: [Text], kitchen: Kitchen, focus: Size?) -> Request
     :nothing => if rest.is_empty() { List<Topic>() } else { return none }
     :number => return read_number(verb, sisters, rest)
     :card => try find_topic(rest, :card, grammar.is_lenient, kitchen, focus)
-    :cards => try find_cards(rest, kitchen, focus)
+    :cards => try find_cards(rest, has_phrase(roots, "of mine"), kitchen, focus)
     :tile => try find_topic(rest, :tile, grammar.is_lenient, kitchen, focus)
   }
 
@@ -196,11 +196,19 @@ fn find_topic(
   [Topic { memory: mention.memory, slot, teller, named_by }]
 }
 
-// As in "the picnic for the bicycle".
-fn find_cards(roots: [Text], kitchen: Kitchen, focus: Size?) -> List<Topic>? {
+// As in "the picnic for the bicycle". Your memory may have both of those words on it, but they only
+// mean that card if the line says that they're yours.
+fn find_cards(roots: [Text], is_yours: Bool, kitchen: Kitchen, focus: Size?) -> List<Topic>? {
   if roots.is_empty() { return [] }
   first = try mentions.find_card(kitchen.deck, focus, roots, :card)
-  if first.unmatched.is_empty() { return [Topic { memory: first.memory }] }
+  if first.unmatched.is_empty() {
+    if not is_yours and mentions.find_two_titles(kitchen.deck, roots) is some((one, other)) {
+      return [Topic { memory: one }, Topic { memory: other }]
+    }
+
+    return [Topic { memory: first.memory }]
+  }
+
   second = try mentions.find_card(kitchen.deck, focus, first.unmatched, :card)
   if not second.unmatched.is_empty() { return none }
   [Topic { memory: first.memory }, Topic { memory: second.memory }]

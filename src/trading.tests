@@ -2,6 +2,7 @@
 // parts that the line was built of, and not from what the sisters made of it.
 import ./kitchen { Memory }
 import ./play { first_visit, full_table, say }
+import ./random_play { Move, play_out }
 import ./sisters { Sister }
 import ./sitting { Sitting }
 
@@ -9,7 +10,7 @@ fn name(memory: Memory) -> Text { memory.title().replace("your memory", "mine") 
 
 // Each of these cards ends up with that sister, retold once if she didn't have it. No other card is
 // touched, and nor is the worst day.
-fn expect_trade(sitting: Sitting, line: Str, wanted: [(Size, Sister)]) {
+fn expect_trade(sitting: Sitting, line: Str, wanted: [(Int, Sister)]) {
   var after = copy sitting
   expect (line, sitting.can_follow(line)) == (line, true)
   _ = after.hear(line)
@@ -85,6 +86,12 @@ test "two cards each go to the sister who is named for them" {
   }
 }
 
+test "cards can be named by their tiles" {
+  sitting = first_visit()
+  expect_trade(sitting, "give the snow to Nell and the ham to Birdie", [(2, :nell), (1, :birdie)])
+  expect_trade(sitting, "give the ham to Nell and the snow to Birdie", [])
+}
+
 test "a card that's had in exchange just crosses the table" {
   sitting = first_visit()  // Nell has the picnic, and Birdie the sledge.
   for line in [
@@ -113,4 +120,43 @@ test "a card that isn't named is the one being talked about" {
   for sister in Sister.all {
     expect_trade(sitting, "{verb} it to {sister}", [(2, sister)])
   }
+}
+
+test "two titles mean those two cards, even if my memory has both words in it" {
+  sitting = full_table(1, "the picnic; winter; my bicycle; Gran")
+  deck = sitting.kitchen.deck
+  crossed = [(0, deck[0].card.holder.twin()), (1, deck[1].card.holder.twin())]
+  expect_trade(sitting, "swap the picnic for the bicycle", crossed)
+  expect_trade(sitting, "give the bicycle and the picnic to Nell", [(0, :nell), (1, :nell)])
+
+  mine = sitting.kitchen.yours_at() else panic("it has come back")
+  crossing = (mine, deck[mine].card.holder.twin())
+  expect_trade(sitting, "swap mine for the bicycle", [crossing, crossed[0]])
+  for line in ["swap my bicycle", "swap that bicycle of mine", "swap my memory of the picnic"] {
+    expect_trade(sitting, line, [crossing])
+  }
+
+  expect_trade(sitting, "give the picnic to Nell and mine to Birdie", [(1, :nell), (mine, :birdie)])
+  expect_trade(sitting, "give the picnic to Birdie and mine to Nell", [(1, :birdie), (mine, :nell)])
+}
+
+type Moves = List<Move> where it.size <= 20
+
+test "whatever you've done, a trade moves the cards that it names" (
+  seed: Int,
+  moves: Moves,
+  picks: (u8, u8),
+  sisters: (Sister, Sister),
+) {
+  set_time_limit(120s)
+  var sitting = play_out(seed, moves + [Move.come_back, :come_back, :come_back])
+  deck = copy sitting.kitchen.deck
+  first = Int(picks.0) % deck.size
+  second = (first + 1 + Int(picks.1) % (deck.size - 1)) % deck.size
+  line = "give {name(deck[first])} to {sisters.0}"
+  expect_trade(sitting, line, [(first, sisters.0)])
+  expect_trade(sitting, "{line} and {name(deck[second])} to {sisters.1}", [
+    (first, sisters.0),
+    (second, sisters.1),
+  ])
 }
