@@ -46,6 +46,8 @@ fn is_gift(said: [Text], request: Request) -> Bool {
 
 // Says who gets each card. If none is named, it's the one being talked about.
 fn read_gift(said: [Text], request: Request, kitchen: Kitchen, focus: Size?) -> Request {
+  claim if are_distinct(request.topics) { are_distinct(result.topics) }
+
   var topics = copy request.topics
   if topics.is_empty() and focus is some(memory) { topics.push(Topic { memory }) }
   places = topics.map(topic => named_at(said, topic, topics, kitchen))

@@ -168,7 +168,10 @@ pub fn Kitchen.hand_over(edit self, at: Size) -> Bool {
     }
   }
 
-  // No other card is touched.
+  claim @has_crossed(old self, at)
+
+  // No other card is touched, and no mood.
+  claim @deck.size == old @deck.size and @has_moods_of(old self) and @visit() == old @visit()
   claim every other, memory in old @deck {
     if other != at { @deck[other] == memory }
   }

@@ -100,3 +100,23 @@ pub spec fn Kitchen.can_be_coaxed(self, at: Size) -> Bool {
     }
   }
 }
+
+// The card has gone to the other sister, who has changed exactly one tile, the one for her mood, on
+// the record. Any tile of the giver's that has changed is now true. It isn't the worst day.
+pub spec fn Kitchen.has_crossed(self, earlier: Kitchen, at: Size) -> Bool {
+  (was, card) = (earlier.deck[at].card, @deck[at].card)
+  (giver, receiver) = (was.holder, was.holder.twin())
+  mood = earlier.mood(receiver)
+  earlier.deck[at].subject is not :worst_day(_)
+    and card.holder == receiver
+    and (every slot: Slot {
+      (card.at(slot).told_by(receiver) != was.at(slot).told_by(receiver)) == (slot == mood.slot)
+    })
+    and (every slot: Slot {
+      card.at(slot).told_by(giver) == was.at(slot).told_by(giver)
+        or card.at(slot).is_true_for(giver)
+    })
+    and card.at(mood.slot).last_change_by(receiver) is some(change)
+    and change.mood == mood
+    and change.when == :visit(earlier.visit())
+}

@@ -13,6 +13,12 @@ pub type Seeking = card | tile
 // Returns the card that accounts for the most words, or none if no card accounts for any. `focus`
 // is the card that's being talked about.
 pub fn find_card(deck: [Memory], focus: Size?, roots: [Text], seeking: Seeking) -> Mention? {
+  claim if result is some(mention) {
+    mention.memory < deck.size
+      and mention.unmatched == roots.filter(root => not vocabulary(deck[mention.memory]).has(root))
+      and mention.unmatched.size < roots.size
+  }
+
   // On a full tie, the earliest card wins.
   at = try List
     .filled_by(deck.size, at => at)

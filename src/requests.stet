@@ -29,8 +29,15 @@ pub data Request {
   number: Int? = none,
 }
 
+// No card is named twice.
+pub spec fn are_distinct(topics: [Topic]) -> Bool {
+  topics.size <= 1 or (topics.size == 2 and topics[0].memory != topics[1].memory)
+}
+
 // `focus` is the card that was last talked about. Returns none for a line that they'd mishear.
 pub fn understand(line: Str, kitchen: Kitchen, focus: Size?) -> Request? {
+  claim if result is some(request) { are_distinct(request.topics) }
+
   said = words.spoken(line)
   request = try (read_errand(said, kitchen, focus) else read_words(said, kitchen, focus))
   if request.verb.is_trade() or request.verb.is_treat() {
@@ -42,6 +49,8 @@ pub fn understand(line: Str, kitchen: Kitchen, focus: Size?) -> Request? {
 }
 
 fn read_words(said: [Text], kitchen: Kitchen, focus: Size?) -> Request? {
+  claim if result is some(request) { are_distinct(request.topics) }
+
   roots = without_courtesies(said.map(word => words.root(word)))
   for verb in Verb.all {
     reading = match verb {
@@ -102,6 +111,8 @@ fn asks_only_about(roots: [Text], known: [Text]) -> Bool {
 }
 
 fn read_as(verb: Verb, roots: [Text], kitchen: Kitchen, focus: Size?) -> Request? {
+  claim if result is some(request) { are_distinct(request.topics) }
+
   // Once the worst day or your memory is on the table, those words name it like any other card.
   if verb is :pry and kitchen.worst_day_at() is not none { return none }
   if verb is :offer and kitchen.yours_at() is not none and not roots.has("share") { return none }
@@ -199,6 +210,8 @@ fn find_topic(
 // As in "the picnic for the bicycle". Your memory may have both of those words on it, but they only
 // mean that card if the line says that they're yours.
 fn find_cards(roots: [Text], is_yours: Bool, kitchen: Kitchen, focus: Size?) -> List<Topic>? {
+  claim if result is some(topics) { are_distinct(topics) }
+
   if roots.is_empty() { return [] }
   first = try mentions.find_card(kitchen.deck, focus, roots, :card)
   if first.unmatched.is_empty() {

@@ -3,12 +3,11 @@ part of sitting
 
 // Cards that you name simply change hands. Otherwise each sister puts one in.
 fn Sitting.swap(edit self, request: Request, edit scene: Script) {
+  proved require requests.are_distinct(request.topics)
+  claim if not request.topics.is_empty() { (old self).trade_leaves(@kitchen, request.topics) }
   claim @kitchen.has_settled_of((old self).kitchen, none)
 
-  if not request.topics.is_empty() {
-    for topic in request.topics { @hand_over(topic.memory, edit scene) }
-    return
-  }
+  if not request.topics.is_empty() { return @give(request, edit scene) }
 
   stakes = Sister.all.filter_map(sister => @stake(sister))
   if stakes.size == 2 {
@@ -29,10 +28,15 @@ fn Sitting.stake(self, sister: Sister) -> Size? {
 }
 
 fn Sitting.give(edit self, request: Request, edit scene: Script) {
+  proved require requests.are_distinct(request.topics)
+  claim (old self).trade_leaves(@kitchen, request.topics)
   claim @kitchen.has_settled_of((old self).kitchen, none)
 
-  _ = @card_in_focus(edit scene) else return
-  for topic in request.topics {
+  if request.topics.is_empty() { return @ask_which(edit scene) }
+  for done, topic in request.topics {
+    invariant (old self).trade_leaves(@kitchen, request.topics[..done])
+    invariant @kitchen.visit() == (old self).kitchen.visit()
+
     memory = @kitchen.deck[topic.memory]
     if topic.receiver == memory.card.holder and memory.can_be_traded() {
       scene.say_either(
@@ -47,6 +51,19 @@ fn Sitting.give(edit self, request: Request, edit scene: Script) {
 }
 
 fn Sitting.hand_over(edit self, at: Size, edit scene: Script) {
+  claim if (old self).kitchen.deck[at].can_be_traded() {
+    @kitchen.has_crossed((old self).kitchen, at)
+  } else {
+    @kitchen == old @kitchen
+  }
+
+  claim @kitchen.deck.size == (old self).kitchen.deck.size
+  claim every other, memory in (old self).kitchen.deck {
+    other == at or @kitchen.deck[other] == memory
+  }
+
+  claim @kitchen.has_moods_of((old self).kitchen) and @kitchen.visit() == (old self).kitchen.visit()
+
   if not @kitchen.deck[at].can_be_traded() { return refuse_trade(@kitchen.deck[at], edit scene) }
   before = copy @kitchen.deck[at].card
   was_caught = @kitchen.hand_over(at)

@@ -69,6 +69,12 @@ pub fn Sitting.hear(edit self, line: Str) -> Script {
     }
   }
 
+  // A trade hands over the cards that it names, and no other.
+  claim if (old self).request(line) is some(request)
+      and (request.verb is :give or (request.verb is :swap and not request.topics.is_empty())) {
+    (old self).trade_leaves(@kitchen, request.topics)
+  }
+
   // No card is settled too soon, and coaxing settles one that's ready.
   claim (old self).settles_fairly(@kitchen)
   claim if (old self).request(line) is some(request)
@@ -120,6 +126,7 @@ fn Sitting.mishear(self, line: Str) -> Script {
 }
 
 fn Sitting.answer(edit self, request: Request, line: Str, edit scene: Script) {
+  proved require requests.are_distinct(request.topics)
   claim (old self).settles_fairly(@kitchen)
 
   match request.verb {
@@ -154,11 +161,12 @@ fn Sitting.answer(edit self, request: Request, line: Str, edit scene: Script) {
 
 // Returns the card in focus. If there's none, a sister asks which you mean.
 fn Sitting.card_in_focus(self, edit scene: Script) -> Size? {
-  if @focus is none {
-    scene.say(:nell, "Which one, dear? We have {@titles(@kitchen.deck)}.")
-  }
-
+  if @focus is none { @ask_which(edit scene) }
   @focus
+}
+
+fn Sitting.ask_which(self, edit scene: Script) {
+  scene.say(:nell, "Which one, dear? We have {@titles(@kitchen.deck)}.")
 }
 
 fn Sitting.titles(self, memories: [Memory]) -> Text {

@@ -101,3 +101,24 @@ spec fn Sitting.is_ready(self, at: Size) -> Bool {
     and @kitchen.is_told_truly(at)
     and @kitchen.is_willing(at)
 }
+
+// The topics ask for that card to change hands, and it isn't the worst day.
+spec fn Sitting.is_sent(self, at: Size, topics: [Topic]) -> Bool {
+  memory = @kitchen.deck[at]
+  memory.subject is not :worst_day(_)
+    and any topic in topics { topic.memory == at and topic.receiver != memory.card.holder }
+}
+
+// `kitchen` is what a trade of these cards leaves. Each has crossed the table once, unless it's the
+// worst day or was to go to the sister who had it. No other card has changed, and no mood.
+spec fn Sitting.trade_leaves(self, kitchen: Kitchen, topics: [Topic]) -> Bool {
+  kitchen.deck.size == @kitchen.deck.size
+    and kitchen.has_moods_of(@kitchen)
+    and every at, memory in @kitchen.deck {
+      if @is_sent(at, topics) {
+        kitchen.has_crossed(@kitchen, at)
+      } else {
+        kitchen.deck[at] == memory
+      }
+    }
+}
