@@ -135,6 +135,11 @@ pub fn Kitchen.treat(edit self, sister: Sister, treat: Treat) {
 
 // Returns the positions of the cards that a sister could trade.
 pub fn Kitchen.hand(self, sister: Sister) -> List<Size> {
+  claim every at in result { @is_hers_to_trade(at, sister) }
+  claim every at in 0..@deck.size {
+    if @is_hers_to_trade(at, sister) { result.has(at) }
+  }
+
   List
     .filled_by(@deck.size, at => Size(at))
     .filter(at => @deck[at].card.holder == sister and @deck[at].can_be_traded())

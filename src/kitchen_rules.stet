@@ -120,3 +120,9 @@ pub spec fn Kitchen.has_crossed(self, earlier: Kitchen, at: Size) -> Bool {
     and change.mood == mood
     and change.when == :visit(earlier.visit())
 }
+
+pub spec fn Kitchen.is_hers_to_trade(self, at: Int, sister: Sister) -> Bool {
+  0 <= at < @deck.size
+    and @deck[at].card.holder == sister
+    and @deck[at].subject is not :worst_day(_)
+}

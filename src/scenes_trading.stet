@@ -5,23 +5,27 @@ part of sitting
 fn Sitting.swap(edit self, request: Request, edit scene: Script) {
   proved require requests.are_distinct(request.topics)
   claim if not request.topics.is_empty() { (old self).trade_leaves(@kitchen, request.topics) }
+  claim if request.topics.is_empty() { (old self).swap_leaves(@kitchen) }
   claim @kitchen.has_settled_of((old self).kitchen, none)
 
   if not request.topics.is_empty() { return @give(request, edit scene) }
 
-  stakes = Sister.all.filter_map(sister => @stake(sister))
-  if stakes.size == 2 {
-    scene.say(:birdie, "Ooh, yes. I'll have {@kitchen.deck[stakes[0]].title()}.")
-    scene.say(:nell, "Then I want {@kitchen.deck[stakes[1]].title()}. And not bent.")
+  (nells, birdies) = (@stake(:nell), @stake(:birdie))
+  if nells is some(to_birdie) and birdies is some(to_nell) {
+    scene.say(:birdie, "Ooh, yes. I'll have {@kitchen.deck[to_birdie].title()}.")
+    scene.say(:nell, "Then I want {@kitchen.deck[to_nell].title()}. And not bent.")
   } else {
     scene.say(:nell, "It's hardly a swap when one of us has the lot. Call it charity.")
   }
 
-  for at in stakes { @hand_over(at, edit scene) }
+  if nells is some(at) { @hand_over(at, edit scene) }
+  if birdies is some(at) { @hand_over(at, edit scene) }
 }
 
 // Returns the card that a sister would trade: the one being talked about, if it's hers.
 fn Sitting.stake(self, sister: Sister) -> Size? {
+  claim @may_stake(sister, result)
+
   hand = @kitchen.hand(sister)
   if @focus is some(at) and hand.has(at) { return at }
   if hand.is_empty() { none } else { hand[@turns % hand.size] }

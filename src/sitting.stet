@@ -75,6 +75,22 @@ pub fn Sitting.hear(edit self, line: Str) -> Script {
     (old self).trade_leaves(@kitchen, request.topics)
   }
 
+  // A sister who is named to get a card ends up holding it, unless it's the worst day.
+  claim if (old self).request(line) is some(request) and request.verb is :give | :swap {
+    every topic in request.topics {
+      if topic.receiver is some(sister) and @kitchen.deck.get(topic.memory) is some(memory) {
+        memory.card.holder == sister or memory.subject is :worst_day(_)
+      }
+    }
+  }
+
+  // A bare swap sends one card each way.
+  claim if (old self).request(line) is some(request)
+      and request.verb is :swap
+      and request.topics.is_empty() {
+    (old self).swap_leaves(@kitchen)
+  }
+
   // No card is settled too soon, and coaxing settles one that's ready.
   claim (old self).settles_fairly(@kitchen)
   claim if (old self).request(line) is some(request)

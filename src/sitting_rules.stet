@@ -122,3 +122,29 @@ spec fn Sitting.trade_leaves(self, kitchen: Kitchen, topics: [Topic]) -> Bool {
       }
     }
 }
+
+// `kitchen` is what a bare swap leaves. Each sister who has a card to trade has sent one, which is
+// the one being talked about if that's hers. No other card has changed, and no mood.
+spec fn Sitting.swap_leaves(self, kitchen: Kitchen) -> Bool {
+  any nells: Size? {
+    any birdies: Size? {
+      @may_stake(:nell, nells)
+        and @may_stake(:birdie, birdies)
+        and kitchen.deck.size == @kitchen.deck.size
+        and kitchen.has_moods_of(@kitchen)
+        and every at, memory in @kitchen.deck {
+          if nells == at or birdies == at {
+            kitchen.has_crossed(@kitchen, at)
+          } else {
+            kitchen.deck[at] == memory
+          }
+        }
+    }
+  }
+}
+
+spec fn Sitting.may_stake(self, sister: Sister, stake: Size?) -> Bool {
+  if @focus is some(at) and @kitchen.is_hers_to_trade(at, sister) { return stake == at }
+  if stake is some(at) { return @kitchen.is_hers_to_trade(at, sister) }
+  every at in 0..@kitchen.deck.size { not @kitchen.is_hers_to_trade(at, sister) }
+}
