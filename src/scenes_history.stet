@@ -16,6 +16,11 @@ fn Sitting.who_changed(self, request: Request, edit scene: Script) {
 
 // Each sister owns to each of her changes, oldest first.
 fn recount(memory: Memory, slot: Slot, edit scene: Script) {
+  spec changes = memory.card.at(slot).changes
+  spec first = (old scene).lines.size + 1
+  claim scene.lines.size == first + max(changes.size, 1)
+  claim every at, change in changes { is_admitted(change, scene.lines[first + at]) }
+
   detail = memory.card.at(slot)
   scene.aside("They tilt the {slot} in {memory.title()} to the light.")
   if detail.changes.is_empty() {
@@ -29,7 +34,14 @@ fn recount(memory: Memory, slot: Slot, edit scene: Script) {
   }
 }
 
+// The sister who made the change speaks, and says what mood she was in.
+spec fn is_admitted(change: Change, line: script.Line) -> Bool {
+  line is :speech(sister, words) and sister == change.by and words.ends_with("I was {change.mood}.")
+}
+
 fn admission(change: Change, from: Str) -> Text {
+  claim result.ends_with("I was {change.mood}.")
+
   when = match change.when {
     :year(year) => "In {year}"
     :visit(visit) => "On your visit {visit}"

@@ -55,6 +55,8 @@ fn Sitting.welcome_back(edit self, edit scene: Script) {
 }
 
 fn Sitting.come_back(edit self, edit scene: Script) {
+  claim @kitchen.visit() == (old self).kitchen.visit() + 1
+  claim @kitchen.has_cards_of((old self).kitchen, none)
   claim @kitchen.has_settled_of((old self).kitchen, none)
 
   @leave(edit scene)

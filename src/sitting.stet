@@ -100,6 +100,14 @@ pub fn Sitting.hear(edit self, line: Str) -> Script {
     @kitchen.deck[at].is_settled
   }
 
+  // Only "come back" spends a visit. It spends one, and they find the cards as you left them.
+  claim if (old self).can_follow(line) and (old self).meaning(line) is some(:come_back) {
+    @kitchen.visit() == (old self).kitchen.visit() + 1
+      and @kitchen.has_cards_of((old self).kitchen, none)
+  } else {
+    @kitchen.visit() == (old self).kitchen.visit()
+  }
+
   // Saying goodbye ends the run, and spends no visit.
   claim if (old self).can_follow(line) and (old self).meaning(line) is some(:leave) {
     @has_ended and @kitchen == old @kitchen
