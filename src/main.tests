@@ -1,7 +1,9 @@
 // These tests run the real main on a simulated machine.
+import json
 import server/scenarios {
   CommandResult, becomes_true, read_file, run_command, set_disk_fault, start_command, write_file,
 }
+import ./play
 
 fn with_machine(scene: fn()) {
   scenarios.run(main, autostart: false, settings: ["HOME=home"], scene)
@@ -77,6 +79,30 @@ test "what you saw is remembered after the power fails" with scenarios {
     expect becomes_true(1s, () => visitor.stdout().contains("You pour"))
     scenarios.power_loss()
     expect run_command("").stdout.contains("Last time, you poured 2 cups of tea.")
+  })
+}
+
+test "every kind of change survives a power cut, down to a mood" with scenarios {
+  set_time_limit(120s)
+  lines = each(
+    "hum to Nell",
+    "the picnic; doubt Birdie's companion",
+    "give the picnic to Birdie",
+    "doubt the snow",
+    "pour tea; doubt the ham; doubt Doris Pike; compare; coax",
+    "I remember the sea; Whitby; June; a spade; Gran",
+    "come back tomorrow",
+  )
+  var expected = play.first_visit(1)
+  _ = play.say(edit expected, lines)
+  expect expected.kitchen != Kitchen.new(1)
+  with_machine(() => {
+    visitor = start_command("--seed 1")
+    visitor.type_text("{lines.replace("; ", "\n")}\nhelp\n")
+    expect becomes_true(1s, () => visitor.stdout().contains("> help"))
+    scenarios.power_loss()
+    saved = read_file(saved_file) else panic("a visit is saved")
+    expect json.decode_saved<Kitchen>(saved) == expected.kitchen
   })
 }
 
