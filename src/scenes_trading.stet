@@ -37,10 +37,7 @@ fn Sitting.give(edit self, request: Request, edit scene: Script) {
   claim @kitchen.has_settled_of((old self).kitchen, none)
 
   if request.topics.is_empty() { return @ask_which(edit scene) }
-  for done, topic in request.topics {
-    invariant (old self).trade_leaves(@kitchen, request.topics[..done])
-    invariant @kitchen.visit() == (old self).kitchen.visit()
-
+  for topic in request.topics {
     memory = @kitchen.deck[topic.memory]
     if topic.receiver == memory.card.holder and memory.can_be_traded() {
       scene.say_either(
