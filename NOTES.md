@@ -7,6 +7,10 @@
   have tea" does, is still an answer.
 - **Does "what's" count as "what is"?** No. The five phrases are taken word for word, so "what's a
   swap?" is an offer.
+- **Does "swap it for the sledge" name two cards?** No. Beside a card that's named, "it" is passed
+  over, so only the sledge crosses. "Swap the picnic for the sledge" moves both.
+- **Does "swap the picnic with Nell" say who gets it?** No, the picnic just crosses the table. "Swap
+  the picnic to Nell" does, so if she has it already, it stays with her.
 
 ## Rules that must always hold
 1. Every true detail survives with at least one sister, however much I make them swap.
@@ -19,6 +23,10 @@
 8. Asking to hear a story changes no card, mood or memory of mine. Nor does asking about a trade or
    a treat with "did", "how do", "how can", "what is" or "what does".
 9. Saying goodbye never spends another visit.
+10. A line that only looks or listens leaves every card and mood as it was.
+11. A trade hands over the cards that I name, each to the sister that I name for it, and no other.
+12. Only a fond sister can be coaxed out of a tile.
+13. The worst day comes out when three cards are settled, and not before. Mine counts as one.
 
 ## Other rules
 - Each sister has her own telling of every card. One who is handed a card retells her own.
@@ -33,14 +41,17 @@
 - Tea makes a prickly or wistful sister fond, a fond one giddy, and a giddy one wistful. A biscuit
   makes her giddy, a song wistful, and a kind word fond. A treat for nobody in particular is for both.
 - If a sister recolors the last true copy of a tile, her twin catches it. That's recorded as a change.
-- A bare "swap" sends one card each way. A card that you name just crosses the table.
+- A bare "swap" sends one card each way. A card that you name just crosses the table, unless you say
+  who gets it. So does one that's had in exchange, as in "give Birdie the picnic for the sledge".
+- Two cards and two sisters pair off in the order that you name them. Two titles mean those two
+  cards, even if both words are on your own. "My bicycle" or "that bicycle of mine" is yours.
 - Asking or telling them to make a trade is that trade. The sister who is asked isn't the one who
   gets the card, and "Nell's" or "Birdie's" only says whose it is.
 - A doubted sister gives up a false tile unless she's prickly, and turns prickly if she alone was
   right. A coaxed sister gives one up only if she's fond. Owning up leaves her wistful.
 - What happened is told only when the two tellings are side by side and match.
-- The worst day comes out when three cards are settled. It's never traded, and its carrier says why
-  only when she's fond.
+- The worst day is never traded. Its carrier says why only when she's fond, and that leaves them
+  both fond.
 - They keep one memory of yours, and ask for it on each visit until you've told it. While they write
   it down, any line with a word in it is an answer, unless it asks for help, for a story, about a move,
   to stop or to leave. One that you break off isn't kept. Each sister recolors one tile before it

@@ -44,26 +44,63 @@ pair of sisters, name another folder, as in `tmp/main --kitchen tmp/others --see
 their life story. `--color` keeps the pastels in a pipe, and `NO_COLOR` turns them off.
 
 ## What's proved
-- Every true detail of every card is in at least one sister's telling. A saved file is checked
-  against this as it's read.
-- When a card is handed over, exactly one of the receiver's tiles changes, and it's the one for her
-  mood. The giver's tile can change only to the truth, and no other card changes.
+A proof about a line starts from what they take it to mean: the kind of request, and the cards,
+tiles and sisters that it names. It ends at the cards, moods and history. It doesn't say that the
+words were read rightly, that the answer is printed rightly, or that the program can't stop on a bug.
+
+**Cards and history**
+- Every true detail of every card is in at least one sister's telling.
 - A tile that changes in a swap, or is owned up to, is recorded with the sister who changed it and
-  the mood that she was in.
+  the mood that she was in. When they go through a tile's history, each change is spoken by that
+  sister, in order, and she ends by naming that mood.
 - No move at the table removes a card, alters a truth, or erases a recorded change or visit.
+
+**Lines that change nothing**
 - A line that they can't follow is misheard, and changes nothing at all.
-- A line that they take as asking for a story, or as a question about a trade or a treat, changes no
-  card, mood or memory of yours. One that they take as a goodbye ends the run and spends no visit.
-  Which lines they take that way is only tested.
+- Only a trade, a treat, a doubt, a coaxing or "come back" can change a card or a mood. So asking
+  about a card, looking, comparing, asking who changed a tile, recalling a visit, help and hints leave
+  them all as they were, even while they're writing down your memory.
+- Asking for a story, or about a trade or a treat, changes no card, mood or memory of yours.
+- A goodbye ends the run. Only "come back" spends a visit. It spends one, and changes no tile or
+  holder of a card that was already out.
+
+**Trades**
+- Each card that a trade names crosses the table once, unless it was to go to the sister who has it
+  already. So a sister who is named to get a card ends up with it. The worst day stays where it is.
+- A bare swap takes one card from each sister who has one to trade, and it's the one being talked
+  about if that's hers.
+- Exactly one of the receiver's tiles changes, and it's the one for her mood, as listed above. The
+  giver's tile can change only to the truth. No other card changes, and no mood.
+
+**Moods**
+- A treat turns the mood of each sister that it's for, as NOTES.md lists, and no other. It changes no
+  card.
+- A doubted sister gives up a false tile unless she's prickly, and turns prickly if she alone was
+  right. Any other doubt changes no card or mood.
+- Coaxing gets a tile only from a fond sister. It gets exactly one whenever the tellings are side by
+  side and a fond sister has a false one.
+- Owning up changes just that tile. It leaves her wistful and her twin as she was, unless the same
+  line settles the worst day.
+
+**The worst day, and your card**
+- A card is settled only when its tellings are side by side and both are true, and the worst day only
+  when its carrier is fond too. Coaxing settles a card that has got that far.
+- The worst day is in the deck, once, as soon as three other cards are settled, and never before.
 - Your card joins the deck as you arrive for the third visit after you told it, with the four
   details that they wrote down. No other arrival brings it.
+
+## What's checked as it runs
+A saved file is refused, and left alone, if it has lost a true detail, or if it has the worst day out
+too soon or not in time.
 
 ## What's only tested
 - Which lines they can follow, what they take them to mean, and how your answers become tiles. Many
   ways of asking for a story, asking about a move, trading and saying goodbye are compared with the
-  plainest way, after random play.
-- Everything that's printed, including that they read a tile's history out correctly, and what
-  goes in the diary of each visit.
+  plainest way, after random play. Trades of one card or two are also checked against where each card
+  should end up.
+- Everything else that's printed, including the scene in which the worst day comes out, and what goes
+  in the diary of each visit. After random play, they're asked about every tile, and about the visit
+  on which each was changed.
 - That after any random play, the hints alone lead to the bottom of every card and the worst day.
-- Saving: each run is the next visit, what you saw survives a power cut, a damaged file is left
-  alone, and a second visitor is turned away.
+- Saving: each run is the next visit, every kind of change survives a power cut, a damaged file is
+  left alone, and a second visitor is turned away.
