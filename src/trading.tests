@@ -160,3 +160,10 @@ test "whatever you've done, a trade moves the cards that it names" (
     (second, sisters.1),
   ])
 }
+
+test "\"don't swap\" trades nothing, though I answered \"I don't remember\"" {
+  var sitting = full_table(7, "Whitby; I don't remember; a spade; Gran")
+  before = copy sitting.kitchen
+  _ = sitting.hear(each("don't swap", "don't give the sledge to Nell"))
+  expect sitting.kitchen.deck.map(retellings) == before.deck.map(retellings)
+}
