@@ -129,6 +129,7 @@ fn read_as(verb: Verb, roots: [Text], kitchen: Kitchen, focus: Size?) -> Request
   var expected = said + words.roots(grammar.extras)
   if verb is :leave and has_farewell(roots) { expected += about_next_time(roots) }
   rest = roots.filter(root => not expected.has(root) and not is_small_talk(root))
+  if verb.changes_cards() and rest.any(root => refusals.has(root)) { return none }
   sisters = roots.filter_map(root => Sister.from_name(root))
 
   topics = match grammar.takes {

@@ -38,6 +38,7 @@ pub type Verb =
 
 fn Verb.is_trade(self) -> Bool { self is :swap | :give }
 fn Verb.is_treat(self) -> Bool { self is :pour | :feed | :praise | :sing }
+fn Verb.changes_cards(self) -> Bool { @is_trade() or self is :doubt | :coax | :why }
 
 type Takes = nothing | anything | number | card | cards | tile
 
@@ -215,4 +216,10 @@ const small_talk = Set.of(words.roots("""
   to of in on at for with from by up out over and or but so then now just really very much quite bit
   what which how please lets let like want try ask gently kindly oh well ok okay
   dear dears ladies sister sisters twin twins card tile
+  """))
+
+// These may be on your card, as in "I don't remember", but in a move they never stand for it.
+const refusals = Set.of(words.roots("""
+  no not never nor neither nothing none
+  dont doesnt didnt cant cannot wont wouldnt shouldnt mustnt shant isnt wasnt
   """))
