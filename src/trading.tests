@@ -167,3 +167,21 @@ test "\"don't swap\" trades nothing, though I answered \"I don't remember\"" {
   _ = sitting.hear(each("don't swap", "don't give the sledge to Nell"))
   expect sitting.kitchen.deck.map(retellings) == before.deck.map(retellings)
 }
+
+test "a word beside a card's name doesn't trade another card" {
+  sitting = full_table(7)  // The dance has "real pearls" on it, and the bicycle "early spring".
+  for line in ["give my sledge to Nell", "give Nell the sledge for real", "swap the early sledge"] {
+    expect (line, sitting.can_follow(line)) == (line, false)
+  }
+}
+
+test "my memory is swapped for a card whose name is on it" {
+  sitting = full_table(7, "the picnic; winter; my wellies; Gran")
+  mine = sitting.kitchen.yours_at() else panic("it has come back")
+  for line in ["swap my memory for the picnic", "swap the picnic for my wellies"] {
+    expect_trade(sitting, line, [
+      (1, :birdie),
+      (mine, sitting.kitchen.deck[mine].card.holder.twin()),
+    ])
+  }
+}
