@@ -1,10 +1,12 @@
 // Checks where cards end up after a line that asks for a trade. What's expected comes from the
 // parts that the line was built of, and not from what the sisters made of it.
 import ./kitchen { Memory }
+import ./mentions
 import ./play { first_visit, full_table, say }
 import ./random_play { Move, play_out }
 import ./sisters { Sister }
 import ./sitting { Sitting }
+import ./words
 
 fn name(memory: Memory) -> Text { memory.title().replace("your memory", "mine") }
 
@@ -183,5 +185,58 @@ test "my memory is swapped for a card whose name is on it" {
       (1, :birdie),
       (mine, sitting.kitchen.deck[mine].card.holder.twin()),
     ])
+  }
+}
+
+test "no word on any card gets that card traded by standing near another's name" {
+  set_time_limit(120s)
+  sitting = full_table(each(1, 7))
+  deck = sitting.kitchen.deck
+  titles = deck.flat_map(memory => words.roots(name(memory)))
+  for word in Set.of(deck.flat_map(memory => mentions.vocabulary(memory))) {
+    if titles.has(word) { continue }
+    for line in [
+      "swap the {word} sledge",
+      "swap the sledge, {word}",
+      "swap the sledge for {word}",
+      "{word}, swap the sledge",
+      "swap the sledge with Nell, my {word}",
+    ] {
+      // "My spade" does name my card.
+      if line.ends_with("my {word}") and is_on_mine(sitting, word) { continue }
+      var after = copy sitting
+      _ = after.hear(line)
+      for at, memory in deck {
+        if at != 2 {
+          expect (line, after.kitchen.deck[at] == memory) == (line, true)
+        }
+      }
+    }
+  }
+}
+
+fn is_on_mine(sitting: Sitting, word: Str) -> Bool {
+  mine = sitting.kitchen.yours_at() else panic("it has come back")
+  mentions.vocabulary(sitting.kitchen.deck[mine]).has(word)
+}
+
+test "however I name my memory, it's traded along with a card whose name is on it" {
+  set_time_limit(120s)
+  at = each(0..4)
+  card = name(first_visit(7).kitchen.deck[at])
+  sitting = full_table(7, "{card}; winter; my wellies; Gran")
+  deck = sitting.kitchen.deck
+  mine = sitting.kitchen.yours_at() else panic("it has come back")
+  for yours in ["mine", "my memory", "my card", "my own story", "my wellies", "the wellies"] {
+    for line in [
+      "swap {yours} for {card}",
+      "trade {card} with {yours}",
+      "pass {yours} and {card}",
+    ] {
+      expect_trade(sitting, line, [at, mine].map(one => (one, deck[one].card.holder.twin())))
+    }
+
+    line = "give {yours} to Nell and {card} to Birdie"
+    expect_trade(sitting, line, [(mine, :nell), (at, :birdie)])
   }
 }
