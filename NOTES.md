@@ -45,6 +45,8 @@
   who gets it. So does one that's had in exchange, as in "give Birdie the picnic for the sledge".
 - Two cards and two sisters pair off in the order that you name them. Two titles mean those two
   cards, even if both words are on your own. "My bicycle" or "that bicycle of mine" is yours.
+- A trade can name a card by its title, or by a word on it that follows "the" or the like, or the
+  verb: "the ham", "swap Father". Any other word from a card, as in "for real", gets it misheard.
 - Asking or telling them to make a trade is that trade. The sister who is asked isn't the one who
   gets the card, and "Nell's" or "Birdie's" only says whose it is.
 - A doubted sister gives up a false tile unless she's prickly, and turns prickly if she alone was
@@ -60,7 +62,8 @@
   settled, or about the bicycle if all are. A sister that you name tells it. "That story" is the one
   being talked about. With nobody else to do the telling, as in "share a memory", it offers yours.
 - A line that could change a card or a mood has to be understood to its last word. One that only
-  looks may have strange words beside a known one.
+  looks may have strange words beside a known one. A refused move, such as "don't swap", is
+  misheard even if "don't" is on your card.
 - A blank line is ignored. When the input isn't a terminal, each line is echoed after "> ".
 - The program exits with 1 if another run has the same folder, if `--seed` isn't that folder's
   seed, or if the folder can't be read or saved. It exits with 2 for a wrong option.

@@ -34,42 +34,36 @@ const addressing = Set.of(
 
 const linking = Set.of(words.spoken("to for she they will would can could should"))
 
-// "Trade it to Nell" gives her the card, but "suggest a swap to Nell" only speaks to her.
-fn is_gift(said: [Text], request: Request) -> Bool {
-  match request.verb {
-    :give => true
-    :swap => not pointed_at(said).is_empty()
-      and (not request.topics.is_empty() or has_phrase(said, "it, that one, this one"))
-    else => false
+// Reads the line as a swap or a gift. `roots` has the root of each word that was said.
+fn read_trade(verb: Verb, said: [Text], roots: [Text], kitchen: Kitchen, focus: Size?) -> Request? {
+  claim if result is some(request) { are_distinct(request.topics) }
+
+  grammar = verb.grammar()
+  phrases = grammar.phrases_in(roots)
+  if phrases.is_empty() { return none }
+  var cards = try named_cards(said, phrases + words.roots(grammar.extras), kitchen.deck, focus)
+  is_given = verb is :give or is_gift(said, cards)
+
+  // A gift that names no card is of the one being talked about.
+  if is_given and cards.is_empty() and focus is some(memory) {
+    cards.push(NamedCard { memory, place: said.size })
   }
+
+  places = cards.map(card => card.place)
+  topics = cards.map(card => Topic {
+    memory: card.memory,
+    receiver: if is_given { receiver_of(said, card.place, places) } else { none },
+  })
+
+  if topics.size > 2 or (topics.size == 2 and topics[0].memory == topics[1].memory) { return none }
+  sisters = roots.filter_map(root => Sister.from_name(root))
+  Request { verb: if is_given { :give } else { :swap }, sisters, topics }
 }
 
-// Says who gets each card. If none is named, it's the one being talked about.
-fn read_gift(said: [Text], request: Request, kitchen: Kitchen, focus: Size?) -> Request {
-  claim if are_distinct(request.topics) { are_distinct(result.topics) }
-
-  var topics = copy request.topics
-  if topics.is_empty() and focus is some(memory) { topics.push(Topic { memory }) }
-  places = topics.map(topic => named_at(said, topic, topics, kitchen))
-  for at, edit topic in topics { topic.receiver = receiver_of(said, places[at], places) }
-  Request { ..request, verb: :give, topics }
-}
-
-// Returns the position of the first word that names this card, or else of the first that's on it
-// and on no other of the topics.
-fn named_at(said: [Text], topic: Topic, topics: [Topic], kitchen: Kitchen) -> Size {
-  roots = said.map(word => words.root(word))
-  memory = kitchen.deck[topic.memory]
-  (names, own) = (words.roots(memory.names()), mentions.vocabulary(memory))
-  others = topics
-    .filter(other => other.memory != topic.memory)
-    .flat_map(other => mentions.vocabulary(kitchen.deck[other.memory]))
-  passed_over = others + giving + words.roots(Verb.give.grammar().extras)
-  roots.find_where(root => names.has(root) and root != "my" and not is_small_talk(root))
-    else roots.find_where(
-      root => own.has(root) and not passed_over.has(root) and not is_small_talk(root)
-    )
-    else said.size
+// "Trade it to Nell" gives her the card, but "suggest a swap to Nell" only speaks to her.
+fn is_gift(said: [Text], cards: [NamedCard]) -> Bool {
+  not pointed_at(said).is_empty()
+    and (not cards.is_empty() or has_phrase(said, "it, that one, this one"))
 }
 
 // Returns who gets the card that's named at `place`. `places` has those of all the cards.

@@ -39,7 +39,7 @@ pub fn find_two_titles(deck: [Memory], roots: [Text]) -> (Size, Size)? {
   none
 }
 
-fn title_words(memory: Memory) -> List<Text> {
+pub fn title_words(memory: Memory) -> List<Text> {
   words.roots(if memory.subject is :yours(_) { "mine" } else { memory.title().replace("the ", "") })
 }
 

@@ -1,10 +1,11 @@
 // Works out what a line asks for. A line that could change something has to be understood to its
 // last word, so that "pour gin" or "don't swap" can't be taken for something else.
-import ./kitchen { Kitchen }
+import ./kitchen { Kitchen, Memory }
 import ./mentions { Seeking }
 import ./sisters { Sister, Slot }
 import ./words
 
+part hearing_cards
 part hearing_stories
 part hearing_trades
 part verbs
@@ -45,16 +46,18 @@ pub fn understand(line: Str, kitchen: Kitchen, focus: Size?) -> Request? {
     if has_phrase(said, "how do, how can, what is, what does") { return Request { verb: :ask_how } }
   }
 
-  if is_gift(said, request) { read_gift(said, request, kitchen, focus) } else { request }
+  request
 }
 
 fn read_words(said: [Text], kitchen: Kitchen, focus: Size?) -> Request? {
   claim if result is some(request) { are_distinct(request.topics) }
 
-  roots = without_courtesies(said.map(word => words.root(word)))
+  plain = without_courtesies(said)
+  roots = plain.map(word => words.root(word))
   for verb in Verb.all {
     reading = match verb {
       :ask_for_story => read_story(said, roots, kitchen, focus)
+      :swap | :give => read_trade(verb, plain, roots, kitchen, focus)
       else => read_as(verb, roots, kitchen, focus)
     }
 
@@ -84,12 +87,13 @@ fn has_phrase(said: [Text], phrases: Str) -> Bool {
   phrases.split(',').any(phrase => contains_run(said, words.spoken(phrase)))
 }
 
+const courtesies =
+  "why dont you, why dont we, why not, my dear, my dears, my lamb, my love, this time"
+
 // Drops turns of phrase whose words would mean something else if they were taken one by one.
-fn without_courtesies(roots: [Text]) -> List<Text> {
-  var line = " {roots.join(" ")} "
-  for phrase in ["why dont you", "why dont we", "why not", "my dear"] {
-    line = line.replace(" {phrase} ", " ")
-  }
+fn without_courtesies(said: [Text]) -> List<Text> {
+  var line = " {said.join(" ")} "
+  for phrase in courtesies.split(',') { line = line.replace(" {phrase.trim()} ", " ") }
 
   line.words().map(word => "{word}")
 }
@@ -129,7 +133,7 @@ fn read_as(verb: Verb, roots: [Text], kitchen: Kitchen, focus: Size?) -> Request
   var expected = said + words.roots(grammar.extras)
   if verb is :leave and has_farewell(roots) { expected += about_next_time(roots) }
   rest = roots.filter(root => not expected.has(root) and not is_small_talk(root))
-  if verb.changes_cards() and rest.any(root => refusals.has(root)) { return none }
+  if verb is :doubt | :coax | :why and rest.any(root => refusals.has(root)) { return none }
   sisters = roots.filter_map(root => Sister.from_name(root))
 
   topics = match grammar.takes {
@@ -137,7 +141,6 @@ fn read_as(verb: Verb, roots: [Text], kitchen: Kitchen, focus: Size?) -> Request
     :nothing => if rest.is_empty() { List<Topic>() } else { return none }
     :number => return read_number(verb, sisters, rest)
     :card => try find_topic(rest, :card, grammar.is_lenient, kitchen, focus)
-    :cards => try find_cards(rest, has_phrase(roots, "of mine"), kitchen, focus)
     :tile => try find_topic(rest, :tile, grammar.is_lenient, kitchen, focus)
   }
 
@@ -206,26 +209,6 @@ fn find_topic(
   }
 
   [Topic { memory: mention.memory, slot, teller, named_by }]
-}
-
-// As in "the picnic for the bicycle". Your memory may have both of those words on it, but they only
-// mean that card if the line says that they're yours.
-fn find_cards(roots: [Text], is_yours: Bool, kitchen: Kitchen, focus: Size?) -> List<Topic>? {
-  claim if result is some(topics) { are_distinct(topics) }
-
-  if roots.is_empty() { return [] }
-  first = try mentions.find_card(kitchen.deck, focus, roots, :card)
-  if first.unmatched.is_empty() {
-    if not is_yours and mentions.find_two_titles(kitchen.deck, roots) is some((one, other)) {
-      return [Topic { memory: one }, Topic { memory: other }]
-    }
-
-    return [Topic { memory: first.memory }]
-  }
-
-  second = try mentions.find_card(kitchen.deck, focus, first.unmatched, :card)
-  if not second.unmatched.is_empty() { return none }
-  [Topic { memory: first.memory }, Topic { memory: second.memory }]
 }
 
 fn slot_named(root: Str) -> Slot? { Slot.from_name(root) }

@@ -240,3 +240,11 @@ test "however I name my memory, it's traded along with a card whose name is on i
     expect_trade(sitting, line, [(mine, :nell), (at, :birdie)])
   }
 }
+
+test "a tile with \"and\" in it is still one card" {
+  sitting = full_table(7, "Whitby; June; a bucket and spade; Gran")  // The whale has a bucket too.
+  mine = sitting.kitchen.yours_at() else panic("it has come back")
+  expect_trade(sitting, "swap the bucket and spade", [
+    (mine, sitting.kitchen.deck[mine].card.holder.twin()),
+  ])
+}

@@ -38,18 +38,22 @@ pub type Verb =
 
 fn Verb.is_trade(self) -> Bool { self is :swap | :give }
 fn Verb.is_treat(self) -> Bool { self is :pour | :feed | :praise | :sing }
-fn Verb.changes_cards(self) -> Bool { @is_trade() or self is :doubt | :coax | :why }
 
-type Takes = nothing | anything | number | card | cards | tile
+type Takes = nothing | anything | number | card | tile
 
 data Grammar {
-  phrases: Text,  // separated by commas. The line has to contain one of them
-  takes: Takes = :nothing,
+  phrases: Text,             // separated by commas. The line has to contain one of them
+  takes: Takes = :nothing,   // but a trade takes cards, as src/hearing_cards.stet says
   extras: Text = "",         // other words that go with this verb
   is_lenient: Bool = false,  // it only looks, so strange words may stand beside a known one
 }
 
 const giving: List<Text> = ["give", "pass", "hand", "deal", "slide", "lend"]
+const swapping: List<Text> = ["swap", "swop", "trade", "exchange", "switch"]
+
+fn is_trading(word: Str) -> Bool {
+  giving.has(words.root(word)) or swapping.has(words.root(word))
+}
 
 // These end the run, even in a line that would otherwise start the next visit.
 const farewells = "goodbye, bye, good night, goodnight, see you"
@@ -161,14 +165,12 @@ fn Verb.grammar(self) -> Grammar {
       extras: "play put turn old",
     }
     :swap => Grammar {
-      phrases: "swap, swop, trade, exchange, switch",
-      takes: :cards,
-      extras: "suggest propose make back other memory story",
+      phrases: swapping.join(", "),
+      extras: "suggest propose make back other own memory story",
     }
     :give => Grammar {
       phrases: "{giving.join(", ")}, let nell have, let birdie have",
-      takes: :cards,
-      extras: "suggest across back other memory story",
+      extras: "suggest across back other own memory story",
     }
     :greet => Grammar {
       phrases: "hello, hi, hey, hullo, good morning, good afternoon, good evening",
