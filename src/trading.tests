@@ -248,3 +248,11 @@ test "a tile with \"and\" in it is still one card" {
     (mine, sitting.kitchen.deck[mine].card.holder.twin()),
   ])
 }
+
+test "\"it\" is traded along with a card that's named" {
+  var sitting = first_visit(7)  // Nell has the picnic, and Birdie the sledge.
+  _ = sitting.hear("the sledge")
+  for line in ["swap it for the picnic", "give the picnic to Birdie and it to Nell"] {
+    expect_trade(sitting, line, [(1, :birdie), (2, :nell)])
+  }
+}
