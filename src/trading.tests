@@ -256,3 +256,34 @@ test "\"it\" is traded along with a card that's named" {
     expect_trade(sitting, line, [(1, :birdie), (2, :nell)])
   }
 }
+
+test "the card being talked about is traded as if it were named, and only if it's meant" (
+  seed: Int,
+  moves: Moves,
+  picks: (u8, u8),
+  sister: Sister,
+) {
+  set_time_limit(120s)
+  var sitting = play_out(seed, moves + [Move.come_back])
+  deck = copy sitting.kitchen.deck
+  (focus, at) = (Int(picks.0) % deck.size, Int(picks.1) % deck.size)
+  _ = sitting.hear("ask about {name(deck[focus])}")
+  (card, twin) = (name(deck[at]), sister.twin())
+  for line in ["{card}, Nell: give it to {sister}", "give it to {sister}, {card}"] {
+    expect_trade(sitting, line, [(at, sister)])
+  }
+
+  if at == focus { return }
+  for it in ["it", "this", "that one", "this card"] {
+    for line in ["swap {it} for {card}", "trade {card} for {it}, please", "pass {it} and {card}"] {
+      expect_trade(sitting, line, [focus, at].map(one => (one, deck[one].card.holder.twin())))
+    }
+
+    for line in [
+      "give {it} to {sister} and {card} to {twin}",
+      "give {card} to {twin} and {it} to {sister}",
+    ] {
+      expect_trade(sitting, line, [(focus, sister), (at, twin)])
+    }
+  }
+}
