@@ -7,8 +7,6 @@
   have tea" does, is still an answer.
 - **Does "what's" count as "what is"?** No. The five phrases are taken word for word, so "what's a
   swap?" is an offer.
-- **Does "swap it for the sledge" name two cards?** No. Beside a card that's named, "it" is passed
-  over, so only the sledge crosses. "Swap the picnic for the sledge" moves both.
 - **Does "swap the picnic with Nell" say who gets it?** No, the picnic just crosses the table. "Swap
   the picnic to Nell" does, so if she has it already, it stays with her.
 
@@ -45,6 +43,7 @@
   who gets it. So does one that's had in exchange, as in "give Birdie the picnic for the sledge".
 - Two cards and two sisters pair off in the order that you name them. Two titles mean those two
   cards, even if both words are on your own. "My bicycle" or "that bicycle of mine" is yours.
+- "Swap it for the sledge" moves the card being talked about too, and is misheard if there's none.
 - A trade can name a card by its title, or by a word on it that follows "the" or the like, or the
   verb: "the ham", "swap Father". Any other word from a card, as in "for real", gets it misheard.
 - Asking or telling them to make a trade is that trade. The sister who is asked isn't the one who

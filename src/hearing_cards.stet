@@ -78,3 +78,32 @@ fn pointed_out(piece: [Text], things: [Text], memory: Memory) -> Size? {
 
   none
 }
+
+// Returns the position of an "it" that's another card than the one at `place`, as in "swap it for
+// the sledge" and "swap the sledge for that one", but not "the sledge, give it to Nell".
+fn it_beside(said: [Text], place: Size) -> Size? {
+  link = said[..place].find_last_where(word => is_link(word)) else 0
+  for at in 1..said.size {
+    if not is_it(said[at..]) { continue }
+    if at < link and is_trading(said[at - 1]) { return at }
+    if at > place and is_link(said[at - 1]) { return at }
+  }
+
+  none
+}
+
+fn is_link(word: Str) -> Bool { word is "for" | "and" | "with" }
+
+// These words begin with an "it" or a "that one" that stands alone, as it doesn't in "that one with
+// the ham" or "it will be hers".
+fn is_it(said: [Text]) -> Bool {
+  after = match said {
+    ["that", "one", "with", ..] => return false
+    ["this" | "that", "one" | "card", ..] => said.get(2)
+    ["it" | "this" | "that", ..] => said.get(1)
+    else => return false
+  }
+
+  next = after else return true
+  is_joiner(next) or next is "back" | "over" | "across" | "please"
+}

@@ -43,6 +43,11 @@ fn read_trade(verb: Verb, said: [Text], roots: [Text], kitchen: Kitchen, focus: 
   if phrases.is_empty() { return none }
   var cards = try named_cards(said, phrases + words.roots(grammar.extras), kitchen.deck, focus)
   is_given = verb is :give or is_gift(said, cards)
+  if cards.size == 1 and it_beside(said, cards[0].place) is some(place) {
+    memory = try focus
+    if memory != cards[0].memory { cards.push(NamedCard { memory, place }) }
+    cards.sort_by(card => card.place)
+  }
 
   // A gift that names no card is of the one being talked about.
   if is_given and cards.is_empty() and focus is some(memory) {
