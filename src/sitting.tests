@@ -346,3 +346,17 @@ test "a trade that names who has the card is made" {
   expect say(edit sitting, "ask them to swap the bicycle")
     .starts_with("Birdie slides the bicycle across. Nell is prickly")
 }
+
+test "a question or a remark isn't taken for a move" {
+  var sitting = first_visit(7)
+  _ = sitting.hear("the sledge")
+  (line, answer) = each(
+    ("can I ask a question about the snow?", "Birdie lays down the sledge."),
+    ("what's in your hand?", "She holds the picnic"),
+    ("what kind of card is it?", "didn't quite catch"),
+    ("I give up", "You might try"),
+    ("give me a hand", "Say it in your own words"),
+  )
+  expect say(edit sitting, line).contains(answer)
+  expect sitting.kitchen == first_visit(7).kitchen
+}
