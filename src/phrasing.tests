@@ -76,6 +76,66 @@ test "every card can be looked at, with the worst day and mine on the table" {
   for at in 0..sitting.kitchen.deck.size { expect_only_looks(sitting, at) }
 }
 
+// Lines in which a move's word has another sense, and the plain line that has their answer, if any.
+fn remarks(card: Str, sister: Sister) -> List<(Text, Text?)> {
+  [
+    ("can I ask a question about {card}?", "ask about {card}"),
+    ("I have some questions about the season", "ask about the season"),
+    ("ask {sister} another question about the object", "ask {sister} about the object"),
+    ("a question, {sister}, about the place", "ask {sister} about the place"),
+    ("what's in your hand?", "look"),
+    ("what do you have in your hands?", "look"),
+    ("what's in {sister}'s hand?", "look"),
+    ("{sister}, what's that in her hand?", "look"),
+    ("I give up", "hint"),
+    ("oh, I give up on it", "hint"),
+    ("give me a hand", "help"),
+    ("{sister}, lend us a hand with it", "help"),
+    ("on the other hand", none),
+    ("give me your hand", none),
+    ("I'll pass", none),
+    ("what kind?", none),
+    ("which kind of card is that, {sister}?", none),
+    ("kind of", none),
+  ]
+}
+
+test "a move's word in another sense makes no move" (
+  seed: Int,
+  moves: Moves,
+  card: u8,
+  sister: Sister,
+) {
+  set_time_limit(120s)
+  var sitting = after(seed, moves)
+  tales = sitting.kitchen.deck.filter(memory => memory.subject is :tale(_, _))
+  title = tales[Int(card) % tales.size].title()
+  _ = sitting.hear("ask about {title}")
+  for (line, plain) in remarks(title, sister) {
+    if plain is some(same) {
+      expect expect_same(sitting, line, same).kitchen == sitting.kitchen
+    } else {
+      expect (line, sitting.can_follow(line)) == (line, false)
+    }
+  }
+}
+
+test "those words still make their moves" {
+  var sitting = first_visit()
+  _ = sitting.hear("the sledge")
+  (line, plain) = each(
+    ("I question the snow", "doubt the snow"),
+    ("hand it over", "pass it across"),
+    ("give up the sledge", "pass it across"),
+    ("I'll pass the sledge", "pass it across"),
+    ("I'll pass it to Nell", "pass it across"),
+    ("hold Nell's hand", "thank Nell"),
+    ("take her hand in your hand", "thank you"),
+    ("that's kind of you", "thank you"),
+  )
+  expect expect_same(sitting, line, plain).kitchen != sitting.kitchen
+}
+
 // Each way of asking for a story, and the sister that it names.
 fn story_requests(story: Str, sister: Sister) -> List<(Text, Sister?)> {
   [
