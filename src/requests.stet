@@ -40,6 +40,7 @@ pub fn understand(line: Str, kitchen: Kitchen, focus: Size?) -> Request? {
   claim if result is some(request) { are_distinct(request.topics) }
 
   said = words.spoken(line)
+  if idioms.has(said.join(" ")) { return none }
   request = try (read_errand(said, kitchen, focus) else read_words(said, kitchen, focus))
   if request.verb.is_trade() or request.verb.is_treat() {
     if has_phrase(said, "did") { return Request { verb: :ask_whether } }

@@ -45,6 +45,7 @@ data Grammar {
   phrases: Text,             // separated by commas. The line has to contain one of them
   takes: Takes = :nothing,   // but a trade takes cards, as src/hearing_cards.stet says
   extras: Text = "",         // other words that go with this verb
+  unless: Text = "",         // phrases in which one of its words has another sense
   is_lenient: Bool = false,  // it only looks, so strange words may stand beside a known one
 }
 
@@ -66,8 +67,13 @@ const next_time = Grammar {
 
 fn Verb.grammar(self) -> Grammar {
   match self {
-    :help => Grammar { phrases: "help, commands, instructions, can i say, how do i play" }
-    :hint => Grammar { phrases: "hint, stuck, what now, what next, what should i do" }
+    :help => Grammar {
+      phrases: "help, commands, instructions, can i say, how do i play, me a hand, us a hand",
+      extras: "give lend",
+    }
+    :hint => Grammar {
+      phrases: "hint, stuck, what now, what next, what should i do, i give up, we give up",
+    }
     :come_back => Grammar {
       phrases: "come back, tomorrow, visit again, next visit, next day, next week",
       extras: "leave see later",
@@ -107,7 +113,8 @@ fn Verb.grammar(self) -> Grammar {
       is_lenient: true,
     }
     :look => Grammar {
-      phrases: "look, table, deck, cards, memories, list, status, mood, feeling, how are you",
+      phrases: "look, table, deck, cards, memories, list, status, mood, feeling, how are you, "
+        + "in your hand, in her hand, in nell hand, in birdie hand",
       extras: "around show see hand today",
     }
     :introduce => Grammar {
@@ -137,12 +144,13 @@ fn Verb.grammar(self) -> Grammar {
         + "not believe, dont think, was there really, was it really, wrong",
       takes: :tile,
       extras: "about telling version",
+      unless: "a question, question about",
     }
     :ask => Grammar {
       phrases: "ask, about, tell, show, look, hear, describe, read, examine, remember, talk, "
         + "who is, who was, where was, when was",
       takes: :card,
-      extras: "telling version side story memory",
+      extras: "telling version side story memory question",
       is_lenient: true,
     }
     :pour => Grammar {
@@ -159,6 +167,7 @@ fn Verb.grammar(self) -> Grammar {
         + "love you, lovely, beautiful, wonderful, hold hands, her hand, nell hand, "
         + "birdie hand, kind, believe you",
       extras: "give say hold take pat squeeze word look",
+      unless: "what kind, which kind",
     }
     :sing => Grammar {
       phrases: "sing, hum, song, music, tune, wireless, radio",
@@ -171,6 +180,7 @@ fn Verb.grammar(self) -> Grammar {
     :give => Grammar {
       phrases: "{giving.join(", ")}, let nell have, let birdie have",
       extras: "suggest across back other own memory story",
+      unless: "a hand, other hand, your hand",
     }
     :greet => Grammar {
       phrases: "hello, hi, hey, hullo, good morning, good afternoon, good evening",
@@ -194,6 +204,7 @@ fn Verb.grammar(self) -> Grammar {
 // Returns the words of each phrase that the line contains.
 fn Grammar.phrases_in(self, roots: [Text]) -> List<Text> {
   var found = List<Text>()
+  if not @unless.is_empty() and has_phrase(roots, @unless) { return found }
   for text in @phrases.split(',') {
     phrase = words.roots(text)
     if not phrase.is_empty() and contains_run(roots, phrase) { found.extend(phrase) }
@@ -225,3 +236,6 @@ const refusals = Set.of(words.roots("""
   no not never nor neither nothing none
   dont doesnt didnt cant cannot wont wouldnt shouldnt mustnt shant isnt wasnt
   """))
+
+// Whole lines that only sound like a move.
+const idioms = Set.of(["i pass", "ill pass", "i will pass", "kind of", "give up", "i give in"])
