@@ -287,3 +287,9 @@ test "the card being talked about is traded as if it were named, and only if it'
     }
   }
 }
+
+test "\"another card\" isn't the one being talked about" {
+  var sitting = first_visit(7)
+  expect say(edit sitting, "the sledge; give Nell another card").contains("Which one, dear?")
+  expect sitting.kitchen == first_visit(7).kitchen
+}
