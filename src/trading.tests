@@ -293,3 +293,27 @@ test "\"another card\" isn't the one being talked about" {
   expect say(edit sitting, "the sledge; give Nell another card").contains("Which one, dear?")
   expect sitting.kitchen == first_visit(7).kitchen
 }
+
+test "a gift of no card in particular gets me asked which" (
+  seed: Int,
+  moves: Moves,
+  sister: Sister,
+) {
+  set_time_limit(120s)
+  var sitting = play_out(seed, moves + [Move.come_back])
+  _ = sitting.hear("ask about the sledge")
+  for card in [
+    "another", "another card", "a card", "the other one", "all the cards", "both cards",
+    "some more", "any of them", "two", "her cards", "one of them",
+  ] {
+    for line in ["give {sister} {card}", "pass {card} to {sister}", "hand over {card}"] {
+      var after = copy sitting
+      expect (line, say(edit after, line).starts_with("Nell: Which one, dear?")) == (line, true)
+      expect after.kitchen == sitting.kitchen
+    }
+  }
+
+  for card in ["it", "that one", "the card", "this memory", "it again"] {
+    expect_trade(sitting, "give {sister} {card}", [(2, sister)])
+  }
+}
