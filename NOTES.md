@@ -44,6 +44,7 @@
 - Two cards and two sisters pair off in the order that you name them. Two titles mean those two
   cards, even if both words are on your own. "My bicycle" or "that bicycle of mine" is yours.
 - "Swap it for the sledge" moves the card being talked about too, and is misheard if there's none.
+- "Give Nell another card", or "all the cards", moves none. They ask which you mean.
 - A trade can name a card by its title, or by a word on it that follows "the" or the like, or the
   verb: "the ham", "swap Father". Any other word from a card, as in "for real", gets it misheard.
 - Asking or telling them to make a trade is that trade. The sister who is asked isn't the one who

@@ -107,3 +107,9 @@ fn is_it(said: [Text]) -> Bool {
   next = after else return true
   is_joiner(next) or next is "back" | "over" | "across" | "please"
 }
+
+// The line speaks of some card or other, and not of the one being talked about.
+fn is_vague(said: [Text]) -> Bool {
+  not has_phrase(said, "it, this, that one, that card")
+    and has_phrase(said, "a, another, other, all, any, some, both, two, one, cards, memories")
+}

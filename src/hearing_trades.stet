@@ -50,7 +50,7 @@ fn read_trade(verb: Verb, said: [Text], roots: [Text], kitchen: Kitchen, focus: 
   }
 
   // A gift that names no card is of the one being talked about.
-  if is_given and cards.is_empty() and focus is some(memory) {
+  if is_given and cards.is_empty() and not is_vague(said) and focus is some(memory) {
     cards.push(NamedCard { memory, place: said.size })
   }
 

@@ -121,6 +121,7 @@ fn read_as(verb: Verb, roots: [Text], kitchen: Kitchen, focus: Size?) -> Request
   // Once the worst day or your memory is on the table, those words name it like any other card.
   if verb is :pry and kitchen.worst_day_at() is not none { return none }
   if verb is :offer and kitchen.yours_at() is not none and not roots.has("share") { return none }
+  if verb is :look and hands_a_card(roots) { return none }
   if verb is :come_back and has_farewell(roots) { return none }
   if verb is :check_on_yours {
     return if is_about_keepsake(roots, kitchen) { Request { verb } } else { none }
@@ -147,6 +148,11 @@ fn read_as(verb: Verb, roots: [Text], kitchen: Kitchen, focus: Size?) -> Request
 
   if verb is :name_only and topics.is_empty() { return none }
   Request { verb, sisters, topics }
+}
+
+// As "hand over that card" does, and "the cards in your hand" doesn't.
+fn hands_a_card(roots: [Text]) -> Bool {
+  roots.find("hand") is some(hand) and roots.find("card") is some(card) and hand < card
 }
 
 fn has_farewell(roots: [Text]) -> Bool { has_phrase(roots, farewells) }
