@@ -360,3 +360,15 @@ test "a question or a remark isn't taken for a move" {
   expect say(edit sitting, line).contains(answer)
   expect sitting.kitchen == first_visit(7).kitchen
 }
+
+test "a sister who is asked to pass a treat doesn't get one too" {
+  var sitting = first_visit(7)
+  line = each("Nell, give Birdie a biscuit", "Nell, give your sister a biscuit")
+  _ = sitting.hear(line)
+  expect sitting.kitchen.mood(:nell) == :prickly and sitting.kitchen.mood(:birdie) == :giddy
+}
+
+test "a sister who is only spoken to isn't the one who is doubted" {
+  var sitting = first_visit(7)
+  expect say(edit sitting, "the sledge; doubt Birdie's season, Nell").contains("She takes the true")
+}
