@@ -38,6 +38,8 @@
 - The first visit finds Nell prickly and Birdie wistful. Later, they wake in two different moods.
 - Tea makes a prickly or wistful sister fond, a fond one giddy, and a giddy one wistful. A biscuit
   makes her giddy, a song wistful, and a kind word fond. A treat for nobody in particular is for both.
+- "Nell, give Birdie a biscuit" is a biscuit for Birdie alone. With one sister named, "your sister"
+  or "her twin" is the other.
 - If a sister recolors the last true copy of a tile, her twin catches it. That's recorded as a change.
 - A bare "swap" sends one card each way. A card that you name just crosses the table, unless you say
   who gets it. So does one that's had in exchange, as in "give Birdie the picnic for the sledge".

@@ -6,6 +6,7 @@ import ./sisters { Sister, Slot }
 import ./words
 
 part hearing_cards
+part hearing_sisters
 part hearing_stories
 part hearing_trades
 part verbs
@@ -22,7 +23,8 @@ pub data Topic {
   receiver: Sister? = none,  // of the card, if you said who gets it
 }
 
-// `sisters` are the ones that you named, in order. `topics` is empty if you named no card or tile.
+// `sisters` are the ones that you named, in order, leaving out one that a treat or a doubt isn't
+// for. `topics` is empty if you named no card or tile.
 pub data Request {
   verb: Verb,
   sisters: List<Sister> = [],
@@ -39,12 +41,18 @@ pub spec fn are_distinct(topics: [Topic]) -> Bool {
 pub fn understand(line: Str, kitchen: Kitchen, focus: Size?) -> Request? {
   claim if result is some(request) { are_distinct(request.topics) }
 
-  said = words.spoken(line)
+  said = with_twin_named(words.spoken(line))
   if idioms.has(said.join(" ")) { return none }
   request = try (read_errand(said, kitchen, focus) else read_words(said, kitchen, focus))
   if request.verb.is_trade() or request.verb.is_treat() {
     if has_phrase(said, "did") { return Request { verb: :ask_whether } }
     if has_phrase(said, "how do, how can, what is, what does") { return Request { verb: :ask_how } }
+  }
+
+  if request.verb.is_treat() { return Request { ..request, sisters: guests(said) } }
+
+  if request.verb is :doubt {
+    return Request { ..request, sisters: doubted(said, request.sisters) }
   }
 
   request

@@ -1,0 +1,58 @@
+// Tells the sister that a treat or a doubt is for from one who is only spoken to. `said` is always
+// the line's words as they were spoken, so that "Nell's" isn't "Nell".
+part of requests
+
+fn sisters_in(said: [Text]) -> List<Sister> {
+  Sister.all.filter(sister => said.has(sister.name) or said.has("{sister}s"))
+}
+
+// If only one sister is named, puts her twin's name in place of "your sister" and the like.
+fn with_twin_named(said: [Text]) -> List<Text> {
+  [sister] = sisters_in(said) else return copy said
+  var line = " {said.join(" ")} "
+  for whose in ["her", "your", "{sister}s"] {
+    for twin in ["sister", "twin"] {
+      line = line
+        .replace(" {whose} {twin} ", " {sister.twin()} ")
+        .replace(" {whose} {twin}s ", " {sister.twin()}s ")
+    }
+  }
+
+  line.words().map(word => "{word}")
+}
+
+// Returns who a treat is for. An empty list means both.
+fn guests(said: [Text]) -> List<Sister> {
+  if has_phrase(said, "both of you, you both, you two, both of them, them both, everyone") {
+    return []
+  }
+
+  if has_phrase(said, "and, or") { return sisters_in(said) }
+
+  // As in "give Nell Birdie's biscuit", and then "Nell, hold Birdie's hand".
+  for ending in ["", "s"] {
+    served = Sister.all.filter(sister => is_served(said, "{sister}{ending}"))
+    if not served.is_empty() { return served }
+  }
+
+  sisters_in(said)
+}
+
+fn is_served(said: [Text], name: Str) -> Bool {
+  for at in 1..said.size {
+    if said[at] == name and serving.has(words.root(said[at - 1])) { return true }
+  }
+
+  false
+}
+
+const serving = Set.of(words.spoken("""
+  to for give pass offer pour make serve fill refill up brew cut
+  thank compliment praise hug comfort hold take pat squeeze sing hum play
+  """))
+
+// Returns whose tile is doubted, out of the sisters that are named.
+fn doubted(said: [Text], named: [Sister]) -> List<Sister> {
+  owners = Sister.all.filter(sister => said.has("{sister}s"))
+  if owners.size == 1 { owners } else { copy named }
+}
