@@ -372,3 +372,10 @@ test "a sister who is only spoken to isn't the one who is doubted" {
   var sitting = first_visit(7)
   expect say(edit sitting, "the sledge; doubt Birdie's season, Nell").contains("She takes the true")
 }
+
+test "a memory of having to leave doesn't end the visit" {
+  var sitting = first_visit(7)
+  _ = say(edit sitting, "share a memory; We had to go home; the exit; It was the next day")
+  expect not sitting.has_ended and sitting.kitchen.visit() == 1
+  expect say(edit sitting, "a spade; Gran").contains("[ the exit ] [ the next day ]")
+}
