@@ -310,6 +310,45 @@ test "a memory of something that we did is written on my card" {
   expect sitting.kitchen.keepsake?.story == "{line}."
 }
 
+// Each way of breaking off, or of getting help, while they're writing.
+table Interruption | text: Str {
+  leave            | "leave"
+  go_home          | "go home"
+  quit             | "quit"
+  come_back        | "come back"
+  visit_again      | "visit again"
+  stop             | "stop"
+  cancel           | "cancel"
+  forget_it        | "forget it"
+  help             | "help"
+}
+
+test "telling of a thing is an answer, at any question, and asking for it isn't" {
+  set_time_limit(120s)
+  deed = each(Interruption.all).text
+  var sitting = first_visit()
+  for given, answer in ["share a memory", "we got lost", "Whitby", "June", "a spade"] {
+    _ = sitting.hear(answer)
+    for line in [
+      "we had to {deed}",
+      "Nell did {deed}",
+      "they would {deed}",
+      "we were to {deed}",
+      "I was to {deed} then",
+      "at the {deed}",
+    ] {
+      var told = copy sitting
+      _ = told.hear(line)
+      for _ in given..4 { _ = told.hear("Gran") }
+      expect (line, told.kitchen.keepsake?.told_on, told.has_ended) == (line, some(1), false)
+    }
+
+    for line in ["I have to {deed}", "I would like to {deed}", "can we {deed}?"] {
+      _ = expect_same(sitting, line, deed)
+    }
+  }
+}
+
 table Farewell | text: Str {
   goodbye      | "Goodbye"
   bye          | "bye, my dears"
