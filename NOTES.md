@@ -58,7 +58,8 @@
   both fond.
 - They keep one memory of yours, and ask for it on each visit until you've told it. While they write
   it down, any line with a word in it is an answer, unless it asks for help, for a story, about a move,
-  to stop or to leave. One that you break off isn't kept. Each sister recolors one tile before it
+  to stop or to leave. "We had to leave" and "the next day" only tell of a thing, so they're answers.
+  A memory that you break off isn't kept. Each sister recolors one tile before it
   comes back.
 - Asking for a story or a memory, with no card named, is asking about the earliest card that isn't
   settled, or about the bicycle if all are. A sister that you name tells it. "That story" is the one

@@ -333,6 +333,7 @@ test "telling of a thing is an answer, at any question, and asking for it isn't"
       "we had to {deed}",
       "Nell did {deed}",
       "they would {deed}",
+      "Birdie would {deed}",
       "we were to {deed}",
       "I was to {deed} then",
       "at the {deed}",

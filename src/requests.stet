@@ -80,10 +80,28 @@ fn read_words(said: [Text], kitchen: Kitchen, focus: Size?) -> Request? {
 // "Grandad would tell me a story" aren't.
 pub fn is_put_to_them(line: Str) -> Bool {
   said = words.spoken(line)
-  opener = said.first_where(word => not preambles.has(word)) else return false
+  at = said.find_where(word => not preambles.has(word)) else return false
+  opener = said[at]
+
+  // "Nell did leave" isn't "Nell, did you leave?".
+  is_about_her = at > 0
+    and said[at - 1] is "nell" | "birdie"
+    and opener is "did" | "would"
+    and not has_phrase(said[at + 1..].first_items(1), "i, we, you, she, they, nell, birdie")
   is_story_verb(opener)
-    or question_words.has(opener)
+    or (question_words.has(opener) and not is_about_her)
     or has_phrase(said, "please, i want, id like, i would like, id love, i would love")
+}
+
+// The line tells of something, as "we had to leave" and "the next day" do, and asks for nothing. A
+// farewell always leaves.
+pub fn is_told(line: Str) -> Bool {
+  claim if result { not is_put_to_them(line) }
+
+  said = words.spoken(line)
+  if is_put_to_them(line) or has_phrase(said, "{farewells}, never mind") { return false }
+  said.first() is some("the" | "at" | "in" | "on" | "by")
+    or has_phrase(said, "was, we were, had, did, would, she, they")
 }
 
 const preambles =

@@ -51,7 +51,13 @@ fn Sitting.listen(edit self, answers: [Text], line: Str) -> Script {
   claim @kitchen.has_settled_of((old self).kitchen, none)
 
   var scene = Script {}
-  match requests.understand(line, @kitchen, @focus)?.verb {
+  verb = if requests.is_told(line) {
+    none
+  } else {
+    requests.understand(line, @kitchen, @focus)?.verb
+  }
+
+  match verb {
     some(:never_mind) => {
       @draft = none
       scene.say(:birdie, "Another time, my lamb. It'll keep. They all do.")

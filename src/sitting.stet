@@ -108,9 +108,11 @@ pub fn Sitting.hear(edit self, line: Str) -> Script {
     @kitchen.visit() == (old self).kitchen.visit()
   }
 
-  // Saying goodbye ends the run, and spends no visit.
+  // Saying goodbye ends the run, and spends no visit. Nothing else ends it.
   claim if (old self).can_follow(line) and (old self).meaning(line) is some(:leave) {
     @has_ended and @kitchen == old @kitchen
+  } else {
+    old @has_ended or not @has_ended
   }
 
   if not @can_follow(line) { return @mishear(line) }

@@ -1,7 +1,9 @@
 // The terms in which claims say what a line means, and what it does.
 part of sitting
 
+// While they're writing down your memory, a line that tells of something asks for nothing.
 spec fn Sitting.meaning(self, line: Str) -> requests.Verb? {
+  if @is_listening() and requests.is_told(line) { return none }
   requests.understand(line, @kitchen, @focus)?.verb
 }
 
