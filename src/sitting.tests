@@ -379,3 +379,14 @@ test "a memory of having to leave doesn't end the visit" {
   expect not sitting.has_ended and sitting.kitchen.visit() == 1
   expect say(edit sitting, "a spade; Gran").contains("[ the exit ] [ the next day ]")
 }
+
+test "asking for a story that they haven't got isn't written on my card" {
+  var sitting = first_visit(7)
+  line = each("tell me a funny story", "tell me about the bicycle", "another story")
+  expect say(edit sitting, "share a memory; we got lost; {line}").contains("Where was this?")
+}
+
+test "\"is there a story?\" doesn't start on mine" {
+  var sitting = first_visit(7)
+  expect say(edit sitting, "is there a story?").starts_with("Birdie lays down the bicycle.")
+}
