@@ -153,6 +153,7 @@ fn story_requests(story: Str, sister: Sister) -> List<(Text, Sister?)> {
     ("I'd like {story}", none),
     ("I want you to tell {story}", none),
     ("have you got {story}?", none),
+    ("is there {story}?", none),
     ("ask them for {story}", none),
     ("{story}, please", none),
     ("ask {sister} for {story}", sister),
@@ -242,6 +243,39 @@ test "offering a story still offers mine" {
 test "a request for a story isn't written on my card" {
   set_time_limit(120s)
   for (line, _) in story_requests("a story", :nell) { expect_not_written_down(line) }
+}
+
+test "a request isn't written on my card for having words in it that they don't know" {
+  set_time_limit(120s)
+  story = each("a funny story", "a story about the war", "a story about the worst day")
+  for (line, _) in story_requests(story, :nell) { expect_not_written_down(line) }
+}
+
+test "nor is any other way of asking to hear one, or about a move" {
+  set_time_limit(120s)
+  expect_not_written_down(
+    each(
+      "another story",
+      "one more story",
+      "any stories?",
+      "is there a story?",
+      "shall we hear a story",
+      "tell me about the bicycle",
+      "could you tell us about the war",
+      "ask about the picnic",
+      "ask Nell about the sugar bowl",
+      "how do I swap two memories around?",
+      "did I pour the gin?",
+      "what does the tea actually do",
+    )
+  )
+}
+
+test "\"never mind\" stops them writing, however politely it's put" {
+  var sitting = first_visit()
+  _ = say(edit sitting, "share a memory; we got lost")
+  line = each("no, never mind", "never mind, I'd rather not", "sorry, never mind, thank you")
+  expect not expect_same(sitting, line, "never mind").is_listening()
 }
 
 test "a memory of being told a story is written on my card" {
