@@ -3,7 +3,8 @@
 ## Open questions about the spec
 - **What if I ask for a story, or about a move, while they're writing down my memory?** Asking
   mustn't change my memory, so they don't write the line down, and repeat their question as they do
-  for "help". A line that only tells of such a thing, as "Grandad would read me a story" or "we did
+  for "help". That holds for "tell me about the bicycle", and with words that they don't know. A
+  line that only tells of such a thing, as "Grandad would read me a story" or "we did
   have tea" does, is still an answer.
 - **Does "what's" count as "what is"?** No. The five phrases are taken word for word, so "what's a
   swap?" is an offer.

@@ -9,8 +9,10 @@ fn asks_to_hear(said: [Text]) -> Bool {
   if has_phrase(said, "go on") and means_card_in_focus(said) { return false }  // That's coaxing.
   if has_phrase(said, "me a, us a, me another, me one, with me, with us") { return true }
 
-  at = said.find_last_where(word => is_story_verb(word))
-    else return has_phrase(said, "please, another, any, more, about, from, me, your, yours")
+  at = said.find_last_where(word => is_story_verb(word)) else return has_phrase(
+    said,
+    "please, another, any, more, about, from, me, your, yours, is there",
+  )
   (before, after) = (said[..at], said[at + 1..])
   is_to_me = has_phrase(after, "me, us")
   is_by_them = subject_is_them(before)

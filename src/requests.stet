@@ -37,6 +37,8 @@ pub spec fn are_distinct(topics: [Topic]) -> Bool {
   topics.size <= 1 or (topics.size == 2 and topics[0].memory != topics[1].memory)
 }
 
+const asking_how = "how do, how can, what is, what does"
+
 // `focus` is the card that was last talked about. Returns none for a line that they'd mishear.
 pub fn understand(line: Str, kitchen: Kitchen, focus: Size?) -> Request? {
   claim if result is some(request) { are_distinct(request.topics) }
@@ -46,7 +48,7 @@ pub fn understand(line: Str, kitchen: Kitchen, focus: Size?) -> Request? {
   request = try (read_errand(said, kitchen, focus) else read_words(said, kitchen, focus))
   if request.verb.is_trade() or request.verb.is_treat() {
     if has_phrase(said, "did") { return Request { verb: :ask_whether } }
-    if has_phrase(said, "how do, how can, what is, what does") { return Request { verb: :ask_how } }
+    if has_phrase(said, asking_how) { return Request { verb: :ask_how } }
   }
 
   if request.verb.is_treat() { return Request { ..request, sisters: guests(said) } }
@@ -91,6 +93,22 @@ pub fn is_put_to_them(line: Str) -> Bool {
   is_story_verb(opener)
     or (question_words.has(opener) and not is_about_her)
     or has_phrase(said, "please, i want, id like, i would like, id love, i would love")
+    or has_phrase(said[at..].first_items(2), "another, any, is there, are there, one more")
+}
+
+// The line asks to hear a story, or about a move, even if they can't follow all of it.
+pub fn is_asking(line: Str) -> Bool {
+  claim if result { is_put_to_them(line) }
+
+  (said, roots) = (words.spoken(line), words.roots(line))
+  is_for_story = has_phrase(roots, "story, memory") and asks_to_hear(said)
+  is_for_card = has_phrase(said, "ask, tell me, tell us") and said.has("about")
+  is_about_move = (has_phrase(said, "did") or has_phrase(said, asking_how))
+    and Verb.all.any(
+      verb => (verb.is_trade() or verb.is_treat())
+        and not verb.grammar().phrases_in(roots).is_empty()
+    )
+  is_put_to_them(line) and (is_for_story or is_for_card or is_about_move)
 }
 
 // The line tells of something, as "we had to leave" and "the next day" do, and asks for nothing. A
@@ -107,7 +125,8 @@ pub fn is_told(line: Str) -> Bool {
 const preambles =
   Set.of(words.spoken("nell birdie my dear dears ladies oh well and but so now go on"))
 
-const question_words = Set.of(words.spoken("can could may will would do did how what why let lets"))
+const question_words =
+  Set.of(words.spoken("can could may shall will would do did how what why let lets"))
 
 // `phrases` are separated by commas, and have to match word for word.
 fn has_phrase(said: [Text], phrases: Str) -> Bool {

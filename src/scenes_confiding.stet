@@ -67,6 +67,7 @@ fn Sitting.listen(edit self, answers: [Text], line: Str) -> Script {
     some(:help) | some(:hint) => @ask_again(answers, edit scene)
     some(:ask_for_story | :ask_how | :ask_whether) if requests.is_put_to_them(line) =>
       @ask_again(answers, edit scene)
+    _ if requests.is_asking(line) => @ask_again(answers, edit scene)
     else => @take_down(answers, line, edit scene)
   }
 

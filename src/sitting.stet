@@ -47,6 +47,11 @@ pub fn Sitting.hear(edit self, line: Str) -> Script {
   // Asking for a story, or about a move, changes no card or mood, and no memory of yours.
   claim if (old self).is_only_asked(line) { @kitchen == old @kitchen and @draft == old @draft }
 
+  // While they're writing, that holds even if they can't follow all that you asked.
+  claim if (old self).is_listening() and requests.is_asking(line) {
+    @kitchen.keepsake == (old self).kitchen.keepsake and (@draft is none or @draft == old @draft)
+  }
+
   // Looking and listening leave the whole kitchen as it was.
   claim if (old self).only_looks(line) { @kitchen == old @kitchen }
 

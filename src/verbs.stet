@@ -190,7 +190,11 @@ fn Verb.grammar(self) -> Grammar {
       phrases: "wait, sit, listen, nod, smile, say nothing",
       extras: "quietly while down",
     }
-    :never_mind => Grammar { phrases: "never mind, nevermind, cancel, stop, forget it" }
+    :never_mind => Grammar {
+      phrases: "never mind, nevermind, cancel, stop, forget it, no never mind, "
+        + "never mind id rather not",
+      extras: "sorry thanks",
+    }
     :decline => Grammar {
       phrases: "no, not now, not yet, later, rather not",
       extras: "thanks maybe",
