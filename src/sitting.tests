@@ -390,3 +390,10 @@ test "\"is there a story?\" doesn't start on mine" {
   var sitting = first_visit(7)
   expect say(edit sitting, "is there a story?").starts_with("Birdie lays down the bicycle.")
 }
+
+test "a sister doesn't change my \"Autumn\" to \"autumn\"" {
+  var sitting = first_visit(7)
+  _ = say(edit sitting, "I remember the sea; Whitby; Autumn; a spade; Gran")
+  expect say(edit sitting, "come back; come back; come back; who changed the season in mine?")
+    .contains("I changed Autumn to late October.")
+}
