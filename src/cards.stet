@@ -2,6 +2,7 @@
 import json { Json }
 import ./details { Detail, When }
 import ./sisters { Mood, Sister, Slot }
+import ./words
 
 // One way of telling a memory.
 pub data Row { place: Text, season: Text, object: Text, companion: Text }
@@ -83,6 +84,13 @@ pub fn Card.retell(
   claim every slot: Slot {
     (@at(slot).told_by(receiver) != (old self).at(slot).told_by(receiver)) == (slot == mood.slot)
   }
+
+  // It's a change that you'd notice, from what she said before and from the truth.
+  claim not words.is_same_thing(@at(mood.slot).told_by(receiver), @at(mood.slot).truth)
+  claim not words.is_same_thing(
+    @at(mood.slot).told_by(receiver),
+    (old self).at(mood.slot).told_by(receiver),
+  )
 
   claim every slot: Slot {
     if slot != mood.slot { @at(slot) == (old self).at(slot) }

@@ -30,6 +30,15 @@ fn usual_name(word: Str) -> Str {
 
 pub fn roots(line: Str) -> List<Text> { spoken(line).map(word => root(word)) }
 
+// Two tiles differ by no more than capitals, punctuation and a word such as "the".
+pub fn is_same_thing(one: Str, other: Str) -> Bool { gist(one) == gist(other) }
+
+fn gist(tile: Str) -> List<Text> {
+  spoken(tile).filter(word => word is not "a" | "an" | "the" | "my" | "our")
+}
+
+expect is_same_thing("The Autumn?", "autumn") and is_same_thing("my kitten", "a kitten")
+expect not is_same_thing("late autumn", "autumn")
 expect roots("  Don't doubt NELL’S bikes, Zoë!") == ["dont", "doubt", "nell", "bicycle", "zoë"]
 expect roots("was the kiss") == ["was", "the", "kiss"]
 expect roots("?!").is_empty()
