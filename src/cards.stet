@@ -123,19 +123,21 @@ pub fn Card.own_up(edit self, slot: Slot, sister: Sister, mood: Mood, when: When
 }
 
 // Each mood has three things that it can always fall back on, since at most two are ruled out.
-table fallbacks(mood: Mood) -> (Str, Str, Str) {
-  :giddy   => ("the Ritz", "Monte Carlo", "the circus")
-  :wistful => ("autumn", "late October", "the first frost")
-  :fond    => ("a love letter", "a sugar mouse", "a kitten")
-  :prickly => ("the vicar", "Aunt Maud", "the rent man")
+table fallbacks(mood: Mood) -> [Str; 3] {
+  :giddy   => ["the Ritz", "Monte Carlo", "the circus"]
+  :wistful => ["autumn", "late October", "the first frost"]
+  :fond    => ["a love letter", "a sugar mouse", "a kitten"]
+  :prickly => ["the vicar", "Aunt Maud", "the rent man"]
 }
 
 fn invent(mood: Mood, wishes: [Text], current: Str, truth: Str) -> Text {
-  claim result != current and result != truth
+  claim is_fresh(result, current, truth)
 
-  if wishes.first_where(wish => wish != current and wish != truth) is some(wish) { return wish }
-  (first, second, third) = fallbacks(mood)
-  if first != current and first != truth { return first }
-  if second != current and second != truth { return second }
-  third
+  if wishes.first_where(wish => is_fresh(wish, current, truth)) is some(wish) { return wish }
+  fallbacks(mood).first_where(tile => is_fresh(tile, current, truth))
+    else panic("a mood's three fallbacks are different things")
+}
+
+fn is_fresh(tile: Str, current: Str, truth: Str) -> Bool {
+  not words.is_same_thing(tile, current) and not words.is_same_thing(tile, truth)
 }

@@ -41,3 +41,10 @@ test "the truth can be put together from the two tellings" (passes: List<(Sister
 
   expect card.told_by(:nell) == picnic and card.told_by(:birdie) == picnic
 }
+
+test "whichever two of a mood's fallbacks are ruled out, there's a third" {
+  mood = each(Mood.all)
+  (current, truth) = (fallbacks(mood)[each(0..3)], fallbacks(mood)[each(0..3)])
+  tile = invent(mood, [], current.upper_ascii(), "my {truth}")
+  expect tile != current and tile != truth
+}
