@@ -397,3 +397,9 @@ test "a sister doesn't change my \"Autumn\" to \"autumn\"" {
   expect say(edit sitting, "come back; come back; come back; who changed the season in mine?")
     .contains("I changed Autumn to late October.")
 }
+
+test "\"visit two\" is visit 2" {
+  var sitting = first_visit(7)
+  _ = say(edit sitting, "come back; come back; come back")
+  expect say(edit sitting, "remember visit two").contains("calendar to visit 2.")
+}
