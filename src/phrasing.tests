@@ -542,3 +542,25 @@ test "asking about a card makes no trade" {
   )
   _ = expect_same(first_visit(), line, "ask Nell about the picnic")
 }
+
+test "a visit is the same visit, however its number is put" {
+  var sitting = first_visit()
+  for _ in 0..6 { _ = sitting.hear("come back") }
+  (visit, number) = each(
+    ("visit one", 1),
+    ("visit two", 2),
+    ("visit three", 3),
+    ("visit four", 4),
+    ("visit five", 5),
+    ("the first visit", 1),
+    ("my second visit", 2),
+    ("the fifth visit", 5),
+    ("my last visit", 6),
+    ("this visit", 7),
+  )
+  for line in ["remember {visit}", "what did you two do on {visit}?"] {
+    _ = expect_same(sitting, line, "remember visit {number}")
+  }
+
+  expect not sitting.can_follow("remember the second to last visit")
+}
