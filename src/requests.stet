@@ -186,7 +186,7 @@ fn read_as(verb: Verb, roots: [Text], kitchen: Kitchen, focus: Size?) -> Request
   topics = match grammar.takes {
     :anything => List<Topic>()
     :nothing => if rest.is_empty() { List<Topic>() } else { return none }
-    :number => return read_number(verb, sisters, rest)
+    :visit => return read_visit(roots, rest, sisters, kitchen.visit())
     :card => try find_topic(rest, :card, grammar.is_lenient, kitchen, focus)
     :tile => try find_topic(rest, :tile, grammar.is_lenient, kitchen, focus)
   }
@@ -215,16 +215,23 @@ fn is_about_keepsake(roots: [Text], kitchen: Kitchen) -> Bool {
   asks_only_about(roots, words.roots(keepsake.story) + tiles)
 }
 
-fn read_number(verb: Verb, sisters: [Sister], rest: [Text]) -> Request? {
-  match rest {
-    [] => Request { verb, sisters }
-    [word] => {
-      ordinal = ["first", "second", "third", "fourth", "fifth"].find_where(each => each == word)
-      number = try (ordinal.map(at => at + 1) else word.to_int())
-      Request { verb, sisters, number }
-    }
-    else => none
+const ordinals: List<Text> = ["first", "second", "third", "fourth", "fifth"]
+const cardinals: List<Text> = ["one", "two", "three", "four", "five"]
+
+// `rest` has the words that aren't small talk, which "one", "two" and "this" are.
+fn read_visit(roots: [Text], rest: [Text], sisters: [Sister], today: Int) -> Request? {
+  counted = cardinals.find_where(word => has_phrase(roots, "visit {word}"))
+  number: Int? = match rest.filter(root => not cardinals.has(root)) {
+    [] if counted is some(at) => at + 1
+    [] if not rest.is_empty() => return none
+    [] => if contains_run(roots, words.roots("this visit")) { today } else { none }
+    [word] => try (ordinals.find(word).map(at => at + 1) else word.to_int())
+    else => return none
   }
+
+  // "The second to last visit" isn't the second.
+  if number is not none and has_phrase(roots, "to last, from last") { return none }
+  Request { verb: :recall, sisters, number }
 }
 
 // Returns one topic, or an empty list if the words name nothing at all. Returns none if they name

@@ -39,7 +39,7 @@ pub type Verb =
 fn Verb.is_trade(self) -> Bool { self is :swap | :give }
 fn Verb.is_treat(self) -> Bool { self is :pour | :feed | :praise | :sing }
 
-type Takes = nothing | anything | number | card | tile
+type Takes = nothing | anything | visit | card | tile
 
 data Grammar {
   phrases: Text,             // separated by commas. The line has to contain one of them
@@ -84,7 +84,7 @@ fn Verb.grammar(self) -> Grammar {
     }
     :recall => Grammar {
       phrases: "last time, visit, yesterday, remember me",
-      takes: :number,
+      takes: :visit,
       extras: "remember recall tell about happened last earlier previous my our",
     }
     :ask_for_story => Grammar {
