@@ -1,4 +1,4 @@
-import ./play { first_visit, follow_hints, say }
+import ./play { first_visit, follow_hints, full_table, say }
 
 test "asking about a card shows its tiles, and both sisters claim it" {
   var sitting = first_visit()
@@ -402,4 +402,15 @@ test "\"visit two\" is visit 2" {
   var sitting = first_visit(7)
   _ = say(edit sitting, "come back; come back; come back")
   expect say(edit sitting, "remember visit two").contains("calendar to visit 2.")
+}
+
+test "a tile of the picnic is the picnic's, though my memory has a picnic in it" {
+  var sitting = full_table(7, "the picnic; winter; my spade; my sister")
+  expect say(edit sitting, "ask about mine; who changed the season in the picnic?")
+    .starts_with("They tilt the season in the picnic")
+}
+
+test "doubting my sister isn't doubting my spade" {
+  var sitting = full_table(7, "the picnic; winter; my spade; my sister")
+  expect not say(edit sitting, "doubt my sister").contains("finger on my spade")
 }
