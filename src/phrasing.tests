@@ -2,7 +2,7 @@
 // built from parts, and compared with the plainest way of saying the same.
 import ./play { first_visit, follow_hints, full_table, say }
 import ./random_play { Move, play_out }
-import ./sisters { Sister }
+import ./sisters { Sister, Slot }
 import ./sitting { Sitting }
 
 type Moves = List<Move> where it.size <= 12
@@ -563,4 +563,32 @@ test "a visit is the same visit, however its number is put" {
   }
 
   expect not sitting.can_follow("remember the second to last visit")
+}
+
+test "a tile in a card that's named is the same tile, whatever is being talked about" {
+  set_time_limit(120s)
+  sitting = full_table(7, "the picnic; the dance; my bicycle; the goose and the sledge")
+  for memory in sitting.kitchen.deck {
+    card = memory.title().replace("your memory", "mine")
+    var from_mine = copy sitting, from_itself = copy sitting
+    _ = say(edit from_mine, "mine")
+    _ = say(edit from_itself, card)
+    for slot in Slot.all {
+      for line in ["who changed the {slot} in {card}?", "doubt Nell's {slot} in {card}"] {
+        var one = copy from_mine, other = copy from_itself
+        expect (line, say(edit one, line)) == (line, say(edit other, line))
+      }
+    }
+  }
+}
+
+test "doubting a tile of mine puts no finger on another" {
+  set_time_limit(120s)
+  tiles = ["my garden", "my birthday", "my spade", each("my sister", "my twin", "my Gran")]
+  sitting = full_table(7, tiles.join(";"))
+  for tile in tiles {
+    var doubting = copy sitting
+    answer = say(edit doubting, "doubt {tile}")
+    expect answer.starts_with("You put a finger on {tile},") or answer.contains("Pick a tile")
+  }
 }
