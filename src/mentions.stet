@@ -60,11 +60,11 @@ pub fn vocabulary(memory: Memory) -> List<Text> {
 }
 
 // Returns the tile that the words name. In "the Ritz in the bicycle", the card's own name only
-// counts if nothing else does.
+// counts if nothing else does. "My" never counts, since any of your tiles may begin with it.
 pub fn find_slot(memory: Memory, roots: [Text]) -> Slot? {
   names = words.roots(memory.names())
   others = roots.filter(root => not names.has(root))
-  named = if others.is_empty() { roots } else { others[..] }
+  named = if others.is_empty() { roots.filter(root => root != "my") } else { others }
   Slot.all
     .filter(slot => shared(named, words_ever(memory.card.at(slot))) > 0)
     .max_by(

@@ -253,7 +253,9 @@ fn find_topic(
     return []
   }
 
-  mention = try mentions.find_card(kitchen.deck, focus, things, seeking)
+  // In "the season in the picnic", the tile is known, so the other words are the card's name.
+  sought = if named_slot is none { seeking } else { :card }
+  mention = try mentions.find_card(kitchen.deck, focus, things, sought)
   if not is_lenient and not mention.unmatched.is_empty() { return none }
   memory = kitchen.deck[mention.memory]
   slot = named_slot else mentions.find_slot(memory, things)
