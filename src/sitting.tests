@@ -414,3 +414,8 @@ test "doubting my sister isn't doubting my spade" {
   var sitting = full_table(7, "the picnic; winter; my spade; my sister")
   expect not say(edit sitting, "doubt my sister").contains("finger on my spade")
 }
+
+test "\"good to see you\" is a hello" {
+  var sitting = first_visit(7)
+  expect say(edit sitting, "good to see you").ends_with("But hello.")
+}
