@@ -430,6 +430,12 @@ test "a greeting isn't a farewell" {
   expect not sitting.has_ended
 }
 
+test "being glad to see them is a hello, unless I say goodbye too" {
+  glad = "{each("", "it's ", "Nell, so ")}{each("good", "nice", "lovely")} to see you"
+  for line in [glad, "hello, {glad} both again"] { _ = expect_same(first_visit(), line, "hello") }
+  expect expect_same(first_visit(), "it was good to see you, goodbye", "goodbye").has_ended
+}
+
 // Each way of having `giver` give a card, and the plain line for that trade.
 fn trades(card: Str, giver: Sister) -> List<(Text, Text)> {
   twin = giver.twin()
