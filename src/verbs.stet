@@ -5,6 +5,7 @@ part of requests
 pub type Verb =
   | help
   | hint
+  | greet  // before a farewell, which "good to see you" would pass for
   | come_back
   | leave
   | recall
@@ -26,7 +27,6 @@ pub type Verb =
   | sing
   | swap
   | give
-  | greet
   | wait
   | never_mind
   | decline
@@ -183,7 +183,8 @@ fn Verb.grammar(self) -> Grammar {
       unless: "a hand, other hand, your hand",
     }
     :greet => Grammar {
-      phrases: "hello, hi, hey, hullo, good morning, good afternoon, good evening",
+      phrases: "hello, hi, hey, hullo, good morning, good afternoon, good evening, "
+        + "good to see you, nice to see you, lovely to see you",
       extras: "say",
     }
     :wait => Grammar {
