@@ -85,8 +85,11 @@ fn it_beside(said: [Text], place: Size) -> Size? {
   link = said[..place].find_last_where(word => is_link(word)) else 0
   for at in 1..said.size {
     if not is_it(said[at..]) { continue }
-    if at < link and is_trading(said[at - 1]) { return at }
-    if at > place and is_link(said[at - 1]) { return at }
+
+    // A sister may stand before it, as in "give Nell that one".
+    before = if at > 1 and said[at - 1] is "nell" | "birdie" { said[at - 2] } else { said[at - 1] }
+    if at < link and (is_trading(before) or before is "have" | "over" | "back") { return at }
+    if at > place and (is_link(said[at - 1]) or before == "and") { return at }
   }
 
   none

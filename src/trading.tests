@@ -282,6 +282,9 @@ test "the card being talked about is traded as if it were named, and only if it'
     for line in [
       "give {it} to {sister} and {card} to {twin}",
       "give {card} to {twin} and {it} to {sister}",
+      "give {sister} {it} and {twin} {card}",
+      "give {twin} {card} and {sister} {it}",
+      "let {sister} have {it} and {twin} {card}",
     ] {
       expect_trade(sitting, line, [(focus, sister), (at, twin)])
     }
