@@ -7,6 +7,7 @@ fn Sitting.swap(edit self, request: Request, edit scene: Script) {
   claim if not request.topics.is_empty() { (old self).trade_leaves(@kitchen, request.topics) }
   claim if request.topics.is_empty() { (old self).swap_leaves(@kitchen) }
   claim @kitchen.has_settled_of((old self).kitchen, none)
+  claim @side_by_side is none or @side_by_side == old @side_by_side
 
   if not request.topics.is_empty() { return @give(request, edit scene) }
 
@@ -35,6 +36,7 @@ fn Sitting.give(edit self, request: Request, edit scene: Script) {
   proved require requests.are_distinct(request.topics)
   claim (old self).trade_leaves(@kitchen, request.topics)
   claim @kitchen.has_settled_of((old self).kitchen, none)
+  claim @side_by_side is none or @side_by_side == old @side_by_side
 
   if request.topics.is_empty() { return @ask_which(edit scene) }
   for topic in request.topics {
@@ -64,6 +66,7 @@ fn Sitting.hand_over(edit self, at: Size, edit scene: Script) {
   }
 
   claim @kitchen.has_moods_of((old self).kitchen) and @kitchen.visit() == (old self).kitchen.visit()
+  claim @side_by_side is none or @side_by_side == old @side_by_side
 
   if not @kitchen.deck[at].can_be_traded() { return refuse_trade(@kitchen.deck[at], edit scene) }
   before = copy @kitchen.deck[at].card

@@ -105,6 +105,18 @@ pub fn Sitting.hear(edit self, line: Str) -> Script {
     @kitchen.deck[at].is_settled
   }
 
+  // A card's tellings are laid side by side only by comparing or coaxing that card.
+  claim if @side_by_side is some(at) and old @side_by_side != at {
+    (old self).request(line) is some(request)
+      and request.verb is :compare | :coax | :why
+      and (old self).card_for(request) == at
+  }
+
+  // They start writing down your memory only if you offer it, or say yes.
+  claim if @is_listening() and not (old self).is_listening() {
+    (old self).meaning(line) is some(:offer | :reminisce | :agree | :check_on_yours)
+  }
+
   // Only "come back" spends a visit. It spends one, and they find the cards as you left them.
   claim if (old self).can_follow(line) and (old self).meaning(line) is some(:come_back) {
     @kitchen.visit() == (old self).kitchen.visit() + 1
