@@ -378,7 +378,12 @@ test "telling of a thing is an answer, at any question, and asking for it isn't"
       expect (line, told.kitchen.keepsake?.told_on, told.has_ended) == (line, some(1), false)
     }
 
-    for line in ["I have to {deed}", "I would like to {deed}", "can we {deed}?"] {
+    for line in [
+      "I have to {deed}",
+      "I would like to {deed}",
+      "we would like to {deed}",
+      "can we {deed}?",
+    ] {
       _ = expect_same(sitting, line, deed)
     }
   }

@@ -92,7 +92,10 @@ pub fn is_put_to_them(line: Str) -> Bool {
     and not has_phrase(said[at + 1..].first_items(1), "i, we, you, she, they, nell, birdie")
   is_story_verb(opener)
     or (question_words.has(opener) and not is_about_her)
-    or has_phrase(said, "please, i want, id like, i would like, id love, i would love")
+    or has_phrase(
+      said,
+      "please, i want, id like, i would like, we would like, id love, i would love",
+    )
     or has_phrase(said[at..].first_items(2), "another, any, is there, are there, one more")
 }
 
