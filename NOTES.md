@@ -4,8 +4,21 @@
 - **What if I ask for a story, or about a move, while they're writing down my memory?** Asking
   mustn't change my memory, so they don't write the line down, and repeat their question as they do
   for "help". That holds for "tell me about the bicycle", and with words that they don't know. A
-  line that only tells of such a thing, as "Grandad would read me a story" or "we did
-  have tea" does, is still an answer.
+  line that only tells of such a thing, as "Grandad would read me a story" or "we did have tea" does,
+  is still an answer.
+- **May I correct my memory?** Not once it's written. Any other line is an answer, even "look", "no
+  thanks" or "goodbye, and thanks for the tea". They could read the card back, and ask if it's right.
+- **Is a late "yes" or "ok" an offer of my memory?** Yes, at any time in the visit once they've asked,
+  even after a "no". It could count only as the very next line.
+- **Does asking about a doubt, a coaxing or leaving do it?** Yes, since the rule on questions covers
+  only trades and treats. So "did I doubt the snow?" doubts it, "will you be here tomorrow?" spends a
+  visit, and "how do I quit?" and "leave it" end the run. The same rule could cover these.
+- **Do they remember every treat?** Only tea goes in the diary, so after a song, "did I hum a song?"
+  gets "You just sat with us". Biscuits, songs and kind words could go in too.
+- **Whose is "yours"?** They label my card "yours" and "your memory", but when I say those words I'm
+  speaking to them. So "compare yours" is about the card being talked about, and mine is "mine".
+- **Should half of an exchange go ahead?** It does: "swap the picnic for the worst day" sends the
+  picnic across, and the worst day stays. They could refuse the whole of it.
 - **Does "what's" count as "what is"?** No. The five phrases are taken word for word, so "what's a
   swap?" is an offer.
 - **Does "swap the picnic with Nell" say who gets it?** No, the picnic just crosses the table. "Swap
@@ -31,7 +44,7 @@
 - Each sister has her own telling of every card. One who is handed a card retells her own.
 - A visit is one run of the program, however short. "Come back tomorrow" also starts one, unless
   the line has a farewell: "goodbye", "bye", "good night" or "see you". That ends the run, also when
-  it mentions tomorrow or next week.
+  it mentions tomorrow or next week. "Good to see you" is a hello.
 - The stories are written by hand, and the seed picks their details, whose they were, and which
   worst day the sisters had.
 - Four tales are out on the first visit, and each later visit adds one, up to eight. Each arrives
@@ -41,6 +54,7 @@
   makes her giddy, a song wistful, and a kind word fond. A treat for nobody in particular is for both.
 - "Nell, give Birdie a biscuit" is a biscuit for Birdie alone. With one sister named, "your sister"
   or "her twin" is the other.
+- A recolored tile is a different thing, so your "Autumn" never becomes "autumn".
 - If a sister recolors the last true copy of a tile, her twin catches it. That's recorded as a change.
 - A bare "swap" sends one card each way. A card that you name just crosses the table, unless you say
   who gets it. So does one that's had in exchange, as in "give Birdie the picnic for the sledge".
@@ -50,8 +64,8 @@
 - "Give Nell another card", or "all the cards", moves none. They ask which you mean.
 - A trade can name a card by its title, or by a word on it that follows "the" or the like, or the
   verb: "the ham", "swap Father". Any other word from a card, as in "for real", gets it misheard.
-- Asking or telling them to make a trade is that trade. The sister who is asked isn't the one who
-  gets the card, and "Nell's" or "Birdie's" only says whose it is.
+- Asking or telling them to make a trade or give a treat does it. The sister who is asked isn't the
+  one who gets the card, and "Nell's" or "Birdie's" only says whose it is.
 - A doubted sister gives up a false tile unless she's prickly, and turns prickly if she alone was
   right. A coaxed sister gives one up only if she's fond. Owning up leaves her wistful.
 - What happened is told only when the two tellings are side by side and match.
@@ -60,8 +74,7 @@
 - They keep one memory of yours, and ask for it on each visit until you've told it. While they write
   it down, any line with a word in it is an answer, unless it asks for help, for a story, about a move,
   to stop or to leave. "We had to leave" and "the next day" only tell of a thing, so they're answers.
-  A memory that you break off isn't kept. Each sister recolors one tile before it
-  comes back.
+  A memory that you break off isn't kept. Each sister recolors one tile before it comes back.
 - Asking for a story or a memory, with no card named, is asking about the earliest card that isn't
   settled, or about the bicycle if all are. A sister that you name tells it. "That story" is the one
   being talked about. With nobody else to do the telling, as in "share a memory", it offers yours.

@@ -61,8 +61,9 @@ words were read rightly, that the answer is printed rightly, or that the program
   about a card, looking, comparing, asking who changed a tile, recalling a visit, help and hints leave
   them all as they were, even while they're writing down your memory.
 - Asking for a story, or about a trade or a treat, changes no card, mood or memory of yours.
-- A goodbye ends the run. Only "come back" spends a visit. It spends one, and changes no tile or
-  holder of a card that was already out.
+- They start writing down your memory only at a line that offers it, or at a yes.
+- A goodbye ends the run, and no other line does. Only "come back" spends a visit. It spends one, and
+  changes no tile or holder of a card that was already out.
 
 **Trades**
 - Each card that a trade names crosses the table once, unless it was to go to the sister who has it
@@ -86,6 +87,7 @@ words were read rightly, that the answer is printed rightly, or that the program
 - A card is settled only when its tellings are side by side and both are true, and the worst day only
   when its carrier is fond too. Coaxing settles a card that has got that far.
 - The worst day is in the deck, once, as soon as three other cards are settled, and never before.
+- A card's tellings are laid side by side only by comparing or coaxing that card.
 - Your card joins the deck as you arrive for the third visit after you told it, with the four
   details that they wrote down. No other arrival brings it.
 
@@ -93,11 +95,16 @@ words were read rightly, that the answer is printed rightly, or that the program
 A saved file is refused, and left alone, if it has lost a true detail, or if it has the worst day out
 too soon or not in time.
 
+Each recoloring checks that the new tile differs from the old one, and from the truth, by more than a
+capital or a "the". That there's always such a tile to be had is only tested.
+
 ## What's only tested
 - Which lines they can follow, what they take them to mean, and how your answers become tiles. Many
   ways of asking for a story, asking about a move, trading and saying goodbye are compared with the
   plainest way, after random play. Trades of one card or two are also checked against where each card
-  should end up.
+  should end up, and treats against who they're for.
+- Which card is the one being talked about, and which lines are answers while they write down your
+  memory.
 - Everything else that's printed, including the scene in which the worst day comes out, and what goes
   in the diary of each visit. After random play, they're asked about every tile, and about the visit
   on which each was changed.
