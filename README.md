@@ -61,7 +61,7 @@ words were read rightly, that the answer is printed rightly, or that the program
   about a card, looking, comparing, asking who changed a tile, recalling a visit, help and hints leave
   them all as they were, even while they're writing down your memory.
 - Asking for a story, or about a trade or a treat, changes no card, mood or memory of yours.
-- They start writing down your memory only at a line that offers it, or at a yes.
+- They start writing down your memory only at a line that offers it or asks after it, or at a yes.
 - A goodbye ends the run, and no other line does. Only "come back" spends a visit. It spends one, and
   changes no tile or holder of a card that was already out.
 
