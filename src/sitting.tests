@@ -419,3 +419,13 @@ test "\"good to see you\" is a hello" {
   var sitting = first_visit(7)
   expect say(edit sitting, "good to see you").ends_with("But hello.")
 }
+
+test "an \"ok\" after I've said no doesn't start them writing" {
+  var sitting = first_visit(7)
+  expect say(edit sitting, "wait; wait; wait").contains("Haven't you got one, dear?")
+  for lines in ["no; ok", "compare the picnic; ok"] {
+    expect say(edit sitting, lines) == "Birdie: There, Nell. Our visitor agrees with me."
+  }
+
+  expect say(edit sitting, "pour tea").ends_with("They are both fond.")
+}
