@@ -192,3 +192,33 @@ test "a move that I refuse is misheard, even if the refusal is a word on my card
     expect sitting.can_follow(move)
   }
 }
+
+table Yes | text: Str {
+  yes     | "yes"
+  ok      | "OK"
+  polite  | "yes, please, Birdie"
+  sure    | "sure"
+  willing | "all right then"
+}
+
+test "whatever you've done, a yes starts them writing only if they've just asked" (
+  seed: Int,
+  moves: Moves,
+  yes: Yes,
+) {
+  set_time_limit(120s)
+  var sitting = first_visit(seed), last_answer = say(edit sitting, "wait; wait")
+  for move in moves {
+    for line in lines_for(move, sitting) {
+      is_understood = sitting.can_follow(line)
+      answer = flat(sitting.hear(line))
+      if is_understood { last_answer = answer }
+      if sitting.is_listening() { continue }
+
+      var agreeing = copy sitting
+      reply = say(edit agreeing, yes.text)
+      expect agreeing.is_listening() == last_answer.contains("Haven't you got one, dear?")
+      expect agreeing.is_listening() or reply == "Birdie: There, Nell. Our visitor agrees with me."
+    }
+  }
+}
