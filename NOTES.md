@@ -8,8 +8,6 @@
   is still an answer.
 - **May I correct my memory?** Not once it's written. Any other line is an answer, even "look", "no
   thanks" or "goodbye, and thanks for the tea". They could read the card back, and ask if it's right.
-- **Is a late "yes" or "ok" an offer of my memory?** Yes, at any time in the visit once they've asked,
-  even after a "no". It could count only as the very next line.
 - **Does asking about a doubt, a coaxing or leaving do it?** Yes, since the rule on questions covers
   only trades and treats. So "did I doubt the snow?" doubts it, "will you be here tomorrow?" spends a
   visit, and "how do I quit?" and "leave it" end the run. The same rule could cover these.
@@ -39,6 +37,7 @@
 11. A trade hands over the cards that I name, each to the sister that I name for it, and no other.
 12. Only a fond sister can be coaxed out of a tile.
 13. The worst day comes out when three cards are settled, and not before. Mine counts as one.
+14. A yes starts them writing only when they've just asked.
 
 ## Other rules
 - Each sister has her own telling of every card. One who is handed a card retells her own.

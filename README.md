@@ -36,6 +36,9 @@ line, they read out today's visit. With "how do", "how can", "what is" or "what 
 you get the help. Any other question is an offer, so "shall we swap?" and even "what's a swap?" trade
 cards, and "would you like some tea?" pours it.
 
+They keep one memory of yours. A yes starts them writing it only as the next line that they
+understand after asking for it. At any other time, say "share a memory".
+
 A giddy sister changes the place, a wistful one the season, a fond one the object and a prickly one
 the companion. The worst day is a story of losing a child.
 
@@ -61,7 +64,8 @@ words were read rightly, that the answer is printed rightly, or that the program
   about a card, looking, comparing, asking who changed a tile, recalling a visit, help and hints leave
   them all as they were, even while they're writing down your memory.
 - Asking for a story, or about a trade or a treat, changes no card, mood or memory of yours.
-- They start writing down your memory only at a line that offers it or asks after it, or at a yes.
+- They start writing down your memory only at a line that offers it or asks after it, or at a yes
+  when they asked for it in answer to the last line that they understood.
 - A goodbye ends the run, and no other line does. Only "come back" spends a visit. It spends one, and
   changes no tile or holder of a card that was already out.
 

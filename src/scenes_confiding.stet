@@ -2,19 +2,20 @@
 part of sitting
 
 const turns_before_asking = 3
+const invitation = "But it's all been us. Haven't you got one, dear? Any little memory would do."
 
 // They ask once in each visit, at a quiet moment, until you've told them one.
 fn Sitting.ask_for_yours(edit self, edit scene: Script) {
   if @has_asked or @kitchen.keepsake is not none or @turns < turns_before_asking { return }
   if @is_grave() { return }
   @has_asked = true
+  @has_just_asked = true
   scene.aside("Nell takes a blank card from her cardigan, and licks a pencil.")
-  scene.say(:birdie, "But it's all been us. Haven't you got one, dear? Any little memory would do.")
+  scene.say(:birdie, invitation)
   scene.hint("Whenever you like, say \"share a memory\", or begin a line with \"I remember\".")
 }
 
-fn Sitting.agree(edit self, edit scene: Script) {
-  if @has_asked and @kitchen.keepsake is none { return @offer(edit scene) }
+fn agree(edit scene: Script) {
   scene.say(:birdie, "There, Nell. Our visitor agrees with me.")
 }
 

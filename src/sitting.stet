@@ -27,11 +27,12 @@ part suggestions
 pub type Sitting {
   pub readonly kitchen: Kitchen,
   pub readonly has_ended: Bool = false,
-  focus: Size? = none,         // the card that was last talked about
-  side_by_side: Size? = none,  // the card whose two tellings are laid out
-  turns: Size = 0,             // lines understood so far, which vary what the sisters say
-  has_asked: Bool = false,     // for a memory of yours, on this visit
-  draft: List<Text>? = none,   // your answers so far, while they're writing your card
+  focus: Size? = none,           // the card that was last talked about
+  side_by_side: Size? = none,    // the card whose two tellings are laid out
+  turns: Size = 0,               // lines understood so far, which vary what the sisters say
+  has_asked: Bool = false,       // for a memory of yours, on this visit
+  has_just_asked: Bool = false,  // in answer to the last line that they understood
+  draft: List<Text>? = none,     // your answers so far, while they're writing your card
 }
   // Whatever you say, the kitchen only ever moves on from what it was.
   claim every method { @kitchen.continues((old self).kitchen) }
@@ -112,9 +113,15 @@ pub fn Sitting.hear(edit self, line: Str) -> Script {
       and (old self).card_for(request) == at
   }
 
-  // They start writing down your memory only if you offer it, or say yes.
+  // They start writing down your memory only if you offer it, or say yes when they've just asked.
   claim if @is_listening() and not (old self).is_listening() {
-    (old self).meaning(line) is some(:offer | :reminisce | :agree | :check_on_yours)
+    (old self).meaning(line) is some(:offer | :reminisce | :check_on_yours)
+      or ((old self).meaning(line) is some(:agree) and old @has_just_asked)
+  }
+
+  // They've just asked only if it's in their answer to the last line that they could follow.
+  claim if (old self).can_follow(line) and @has_just_asked {
+    result.lines.has(:speech(:birdie, invitation))
   }
 
   // Only "come back" spends a visit. It spends one, and they find the cards as you left them.
@@ -133,13 +140,14 @@ pub fn Sitting.hear(edit self, line: Str) -> Script {
   }
 
   if not @can_follow(line) { return @mishear(line) }
+  had_just_asked = replace(edit @has_just_asked, false)
   if @draft is some(answers) { return @listen(answers, line) }
 
   request = requests.understand(line, @kitchen, @focus) else panic("they can follow it")
   @turns += 1
   if request.topics.last() is some(topic) { @focus = topic.memory }
   var scene = Script {}
-  @answer(request, line, edit scene)
+  @answer(request, line, had_just_asked, edit scene)
   if request.verb is :ask | :ask_for_story | :name_only | :look | :pour | :feed | :swap | :give
       | :wait {
     @ask_for_yours(edit scene)
@@ -168,7 +176,13 @@ fn Sitting.mishear(self, line: Str) -> Script {
   scene
 }
 
-fn Sitting.answer(edit self, request: Request, line: Str, edit scene: Script) {
+fn Sitting.answer(
+  edit self,
+  request: Request,
+  line: Str,
+  had_just_asked: Bool,
+  edit scene: Script,
+) {
   proved require requests.are_distinct(request.topics)
   claim (old self).settles_fairly(@kitchen)
 
@@ -194,7 +208,8 @@ fn Sitting.answer(edit self, request: Request, line: Str, edit scene: Script) {
     :doubt => @doubt(request, edit scene)
     :offer | :check_on_yours => @offer(edit scene)
     :reminisce => @reminisce(line, edit scene)
-    :agree => @agree(edit scene)
+    :agree if had_just_asked => @offer(edit scene)
+    :agree => agree(edit scene)
     :decline | :never_mind => decline(edit scene)
     :introduce => introduce(request, edit scene)
     :wait => @keep_company(edit scene)
