@@ -429,3 +429,19 @@ test "an \"ok\" after I've said no doesn't start them writing" {
 
   expect say(edit sitting, "pour tea").ends_with("They are both fond.")
 }
+
+test "\"no thanks\" stops them writing, and \"no one\" is an answer" {
+  var sitting = first_visit(7)
+  expect say(edit sitting, "wait; wait; wait; blorp; yes").starts_with("Birdie: Oh, good.")
+  expect say(edit sitting, "no thanks") == "Birdie: Another time, my lamb. It'll keep. They all do."
+  expect say(edit sitting, "ok") == "Birdie: There, Nell. Our visitor agrees with me."
+  expect say(edit sitting, "share a memory; We got lost; Whitby; June; a spade; no one")
+    .starts_with("Yours [ Whitby ] [ June ] [ a spade ] [ no one ]")
+}
+
+test "\"goodbye, and thanks for the tea\" leaves, and isn't a tile" {
+  var sitting = first_visit(7)
+  _ = say(edit sitting, each("share a memory; We got lost", jetty))
+  _ = sitting.hear("goodbye, and thanks for the tea")
+  expect sitting.has_ended
+}
