@@ -278,6 +278,23 @@ test "\"never mind\" stops them writing, however politely it's put" {
   expect not expect_same(sitting, line, "never mind").is_listening()
 }
 
+test "declining stops them writing, at any question, but only as the whole line" {
+  set_time_limit(120s)
+  refusal = each("no thanks", "No, thank you.", "Not now!", "I'd rather not", "I’d rather not")
+  var sitting = first_visit()
+  for given, answer in ["share a memory", "we got lost", "Whitby", "June", "a spade"] {
+    _ = sitting.hear(answer)
+    stopped = expect_same(sitting, refusal, "never mind")
+    expect not stopped.is_listening() and stopped.kitchen == sitting.kitchen
+    for line in ["no one", "no", "not yet", "Gran said {refusal}", "{refusal} say"] {
+      var told = copy sitting
+      _ = told.hear(line)
+      for _ in given..4 { _ = told.hear("Gran") }
+      expect (line, told.kitchen.keepsake is not none) == (line, true)
+    }
+  }
+}
+
 test "a memory of being told a story is written on my card" {
   var sitting = first_visit(7)
   line = each("Grandad would read me a story", "They would tell us stories")
@@ -421,6 +438,28 @@ test "a farewell ends the run and spends no visit, whatever it says of the next"
       expect left.has_ended and left.kitchen == sitting.kitchen
     }
   }
+}
+
+test "a line that begins with a goodbye leaves at any time, whatever follows" (
+  seed: Int,
+  moves: Moves,
+  text: Text,
+) {
+  set_time_limit(120s)
+  sitting = play_out(seed, moves + each(List<Move>(), [Move.mutter("share a memory")]))
+  for goodbye in ["Goodbye", "good-bye", "bye", "Good night", "goodnight"] {
+    for rest in [text, "swap the picnic", "did I sing?", "never mind", "keep your secret"] {
+      left = expect_same(sitting, "{goodbye}, {rest}", "goodbye")
+      expect left.has_ended and left.kitchen == sitting.kitchen
+    }
+  }
+}
+
+test "a memory of a goodbye is written on my card" {
+  var sitting = first_visit()
+  line = each("We said goodbye to Gran", "Goodbyes took hours", "A good night at the fair")
+  _ = say(edit sitting, "share a memory; {line}; home; winter; cake; Nell")
+  expect sitting.kitchen.keepsake?.story == "{line}."
 }
 
 test "with no farewell, tomorrow starts the next visit" {
