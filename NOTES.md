@@ -1,13 +1,15 @@
 # Notes
 
 ## Open questions about the spec
+- **Is "a good night out" a farewell?** Yes, even while they write, since it has "good night" and
+  nothing else but small words. "A good night at the fair" is an answer.
 - **What if I ask for a story, or about a move, while they're writing down my memory?** Asking
   mustn't change my memory, so they don't write the line down, and repeat their question as they do
   for "help". That holds for "tell me about the bicycle", and with words that they don't know. A
   line that only tells of such a thing, as "Grandad would read me a story" or "we did have tea" does,
   is still an answer.
-- **May I correct my memory?** Not once it's written. Any other line is an answer, even "look", "no
-  thanks" or "goodbye, and thanks for the tea". They could read the card back, and ask if it's right.
+- **May I correct my memory?** Not once it's written. Any other line is an answer, even "look".
+  They could read the card back, and ask if it's right.
 - **Does asking about a doubt, a coaxing or leaving do it?** Yes, since the rule on questions covers
   only trades and treats. So "did I doubt the snow?" doubts it, "will you be here tomorrow?" spends a
   visit, and "how do I quit?" and "leave it" end the run. The same rule could cover these.
@@ -74,6 +76,7 @@
   it down, any line with a word in it is an answer, unless it asks for help, for a story, about a move,
   to stop or to leave. "We had to leave" and "the next day" only tell of a thing, so they're answers.
   A memory that you break off isn't kept. Each sister recolors one tile before it comes back.
+- "Good-bye" and "goodnight" are only other spellings, so a line that begins with one leaves too.
 - Asking for a story or a memory, with no card named, is asking about the earliest card that isn't
   settled, or about the bicycle if all are. A sister that you name tells it. "That story" is the one
   being talked about. With nobody else to do the telling, as in "share a memory", it offers yours.

@@ -37,7 +37,11 @@ you get the help. Any other question is an offer, so "shall we swap?" and even "
 cards, and "would you like some tea?" pours it.
 
 They keep one memory of yours. A yes starts them writing it only as the next line that they
-understand after asking for it. At any other time, say "share a memory".
+understand after asking for it. At any other time, say "share a memory". While they write, "never
+mind" stops them, and so do the whole lines "no thanks", "no thank you", "not now" and "I'd rather
+not". "No one" is an answer.
+
+A line that begins with "goodbye", "bye" or "good night" leaves at any time, whatever follows.
 
 A giddy sister changes the place, a wistful one the season, a fond one the object and a prickly one
 the companion. The worst day is a story of losing a child.

@@ -44,6 +44,8 @@ pub fn understand(line: Str, kitchen: Kitchen, focus: Size?) -> Request? {
   claim if result is some(request) { are_distinct(request.topics) }
 
   said = with_twin_named(words.spoken(line))
+  if begins_with_phrase(said, goodbyes) { return Request { verb: :leave } }
+  if demurrals.has(said.join(" ")) { return Request { verb: :never_mind } }
   if idioms.has(said.join(" ")) { return none }
   request = try (read_errand(said, kitchen, focus) else read_words(said, kitchen, focus))
   if request.verb.is_trade() or request.verb.is_treat() {
@@ -134,6 +136,13 @@ const question_words =
 // `phrases` are separated by commas, and have to match word for word.
 fn has_phrase(said: [Text], phrases: Str) -> Bool {
   phrases.split(',').any(phrase => contains_run(said, words.spoken(phrase)))
+}
+
+fn begins_with_phrase(said: [Text], phrases: Str) -> Bool {
+  phrases.split(',').any(text => {
+    phrase = words.spoken(text)
+    said.first_items(phrase.size) == phrase
+  })
 }
 
 const courtesies =

@@ -59,6 +59,9 @@ fn is_trading(word: Str) -> Bool {
 // These end the run, even in a line that would otherwise start the next visit.
 const farewells = "goodbye, bye, good night, goodnight, see you"
 
+// A line that begins with one of these leaves, whatever follows.
+const goodbyes = "goodbye, good bye, bye, good night, goodnight"
+
 // What a farewell may say of the next visit, besides the phrases that would start it.
 const next_time = Grammar {
   phrases: "be back, next time, in the morning",
@@ -244,3 +247,6 @@ const refusals = Set.of(words.roots("""
 
 // Whole lines that only sound like a move.
 const idioms = Set.of(["i pass", "ill pass", "i will pass", "kind of", "give up", "i give in"])
+
+// Whole lines that do as "never mind" does. Any other no, such as "no one", may be an answer.
+const demurrals = Set.of(["no thanks", "no thank you", "not now", "id rather not"])
