@@ -445,3 +445,20 @@ test "\"goodbye, and thanks for the tea\" leaves, and isn't a tile" {
   _ = sitting.hear("goodbye, and thanks for the tea")
   expect sitting.has_ended
 }
+
+test "asking about a doubt, a coaxing, my memory or going doesn't do it" {
+  var sitting = first_visit(7)
+  _ = say(edit sitting, "compare the sledge; pour tea")
+  before = copy sitting.kitchen
+  (line, answer) = each(
+    ("did I doubt the snow?", "calendar to visit 1."),
+    ("how do I quit?", "Say it in your own words"),
+    ("how do I come back tomorrow?", "Say it in your own words"),
+    ("how do I share a memory?", "Say it in your own words"),
+    ("how do I coax them?", "Say it in your own words"),
+  )
+  expect say(edit sitting, line).contains(answer)
+  expect sitting.kitchen == before and not sitting.has_ended
+  expect say(edit sitting, each("why did you lie?", "what is the truth?"))
+    .contains("Birdie's finger strays to the season.")
+}
