@@ -302,25 +302,34 @@ test "a memory of being told a story is written on my card" {
   expect sitting.kitchen.keepsake?.story == "{line}."
 }
 
-// Every kind of trade and treat.
-table Deed | text: Str {
-  swap     | "swap"
-  exchange | "trade the picnic for the sledge"
-  give     | "give the picnic to Birdie"
-  pass     | "pass it across"
-  tea      | "pour tea"
-  biscuit  | "give Nell a biscuit"
-  thanks   | "thank Birdie"
-  song     | "hum a song"
+// Every kind of move, and of going.
+table Deed  | text: Str {
+  swap      | "swap"
+  exchange  | "trade the picnic for the sledge"
+  give      | "give the picnic to Birdie"
+  pass      | "pass it across"
+  tea       | "pour tea"
+  biscuit   | "give Nell a biscuit"
+  thanks    | "thank Birdie"
+  song      | "hum a song"
+  doubt     | "doubt the snow"
+  coax      | "coax out what happened"
+  share     | "share a memory"
+  come_back | "come back tomorrow"
+  visit     | "visit again"
+  leave     | "leave"
+  quit      | "quit"
+  go_home   | "go home"
 }
 
 // Each question about a deed, and the plain line that has its answer.
 fn questions(deed: Deed, today: Int) -> List<(Text, Text)> {
+  you = if deed is :share { "I" } else { "you" }  // If they do the sharing, it's a story of theirs.
   [
-    ("did you {deed.text}?", "remember visit {today}"),
+    ("did {you} {deed.text}?", "remember visit {today}"),
     ("Nell, DID I {deed.text}", "remember visit {today}"),
     ("how did we {deed.text}?", "remember visit {today}"),
-    ("what is that, did you {deed.text}?", "remember visit {today}"),
+    ("what is that, did {you} {deed.text}?", "remember visit {today}"),
     ("How do I {deed.text}?", "help"),
     ("Birdie, my dear, how can we {deed.text}?", "help"),
     ("what is \"{deed.text}\"?", "help"),
@@ -328,7 +337,7 @@ fn questions(deed: Deed, today: Int) -> List<(Text, Text)> {
   ]
 }
 
-test "a question about a trade or a treat is answered, and leaves the table alone" (
+test "a question about a move is answered, and leaves the table alone" (
   seed: Int,
   moves: Moves,
   deed: Deed,
@@ -336,22 +345,42 @@ test "a question about a trade or a treat is answered, and leaves the table alon
   set_time_limit(120s)
   sitting = after(seed, moves)
   for (line, plain) in questions(deed, sitting.kitchen.visit()) {
-    expect expect_same(sitting, line, plain).kitchen == sitting.kitchen
+    asked = expect_same(sitting, line, plain)
+    expect asked.kitchen == sitting.kitchen and not asked.is_listening()
+    expect asked.has_ended == sitting.has_ended
   }
 }
 
 test "any other question is an offer" {
   deed = each(Deed.all).text
   var sitting = first_visit()
-  _ = sitting.hear("the sledge")
+  _ = say(edit sitting, "compare the sledge; thank Nell")
   for opening in ["shall we", "would you like to", "can I", "do you want to", "why don't we"] {
-    expect expect_same(sitting, "{opening} {deed}?", deed).kitchen != sitting.kitchen
+    // With "you" to do the sharing, it asks for a story.
+    if deed == Deed.share.text and opening.contains("you") { continue }
+    done = expect_same(sitting, "{opening} {deed}?", deed)
+    expect done.kitchen != sitting.kitchen or done.is_listening() or done.has_ended
   }
+}
+
+test "a question that doubts, coaxes or leaves in other words still does so" {
+  var sitting = first_visit()
+  _ = say(edit sitting, "compare the sledge; thank Nell")
+  (line, plain) = each(
+    ("did I challenge the snow?", "doubt the snow"),
+    ("why did you lie?", "coax them"),
+    ("what is the truth?", "coax them"),
+    ("did I have to leave? Goodbye", "goodbye"),
+  )
+  _ = expect_same(sitting, line, plain)
 }
 
 test "a question about a move isn't written on my card" {
   set_time_limit(120s)
-  for (line, _) in questions(each(Deed.swap, Deed.tea), 1) { expect_not_written_down(line) }
+  deed = each(Deed.swap, Deed.tea, Deed.doubt, Deed.coax, Deed.share, Deed.come_back, Deed.quit)
+  for (line, _) in questions(deed, 1) { expect_not_written_down(line) }
+  expect_not_written_down("how do I {deed.text} in this game?")
+  expect_not_written_down("OK, how do I {deed.text}?")
 }
 
 test "a memory of something that we did is written on my card" {
