@@ -10,9 +10,6 @@
   is still an answer.
 - **May I correct my memory?** Not once it's written. Any other line is an answer, even "look".
   They could read the card back, and ask if it's right.
-- **Does asking about a doubt, a coaxing or leaving do it?** Yes, since the rule on questions covers
-  only trades and treats. So "did I doubt the snow?" doubts it, "will you be here tomorrow?" spends a
-  visit, and "how do I quit?" and "leave it" end the run. The same rule could cover these.
 - **Do they remember every treat?** Only tea goes in the diary, so after a song, "did I hum a song?"
   gets "You just sat with us". Biscuits, songs and kind words could go in too.
 - **Whose is "yours"?** They label my card "yours" and "your memory", but when I say those words I'm
@@ -32,8 +29,8 @@
 5. They never forget a visit, or a change that I saw made in one.
 6. My memory comes back three visits after I tell it, with none of my details lost.
 7. Nothing that I do puts the truth out of reach, and that includes the worst day.
-8. Asking to hear a story changes no card, mood or memory of mine. Nor does asking about a trade or
-   a treat with "did", "how do", "how can", "what is" or "what does".
+8. Asking to hear a story changes no card, mood or memory of mine. Nor does a question that gets the
+   help or today's visit, which also spends no visit and doesn't end the run.
 9. Saying goodbye never spends another visit.
 10. A line that only looks or listens leaves every card and mood as it was.
 11. A trade hands over the cards that I name, each to the sister that I name for it, and no other.

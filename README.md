@@ -31,9 +31,12 @@ You type a line, and they answer. Each run is one visit, and they remember the e
 | `share a memory` | tell them one of yours |
 | `hint`, `help`, `come back tomorrow`, `goodbye` | get unstuck, start the next visit, or leave |
 
-You can ask about a trade or a treat without making it, but only in certain words. With "did" in the
-line, they read out today's visit. With "how do", "how can", "what is" or "what does", and no "did",
-you get the help. Any other question is an offer, so "shall we swap?" and even "what's a swap?" trade
+You can ask about a move without making it, but only in certain words. With "did" in the line, they
+read out today's visit. With "how do", "how can", "what is" or "what does", and no "did", you get the
+help. That goes for trades, treats, moves made by the words "doubt", "coax" or "share", starting a
+visit, and leaving with no farewell ("goodbye", "bye", "good night" or "see you"). Other words still
+make their moves, so "why did you lie?" and "what is the truth?" coax, and "did I challenge the
+snow?" doubts it. Any other question is an offer, so "shall we swap?" and even "what's a swap?" trade
 cards, and "would you like some tea?" pours it.
 
 They keep one memory of yours. A yes starts them writing it only as the next line that they
@@ -67,7 +70,8 @@ words were read rightly, that the answer is printed rightly, or that the program
 - Only a trade, a treat, a doubt, a coaxing or "come back" can change a card or a mood. So asking
   about a card, looking, comparing, asking who changed a tile, recalling a visit, help and hints leave
   them all as they were, even while they're writing down your memory.
-- Asking for a story, or about a trade or a treat, changes no card, mood or memory of yours.
+- Asking for help, for a story or about a move changes no card, mood or memory of yours, spends no
+  visit, and doesn't end the run.
 - They start writing down your memory only at a line that offers it or asks after it, or at a yes
   when they asked for it in answer to the last line that they understood.
 - A goodbye ends the run, and no other line does. Only "come back" spends a visit. It spends one, and

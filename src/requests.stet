@@ -48,7 +48,7 @@ pub fn understand(line: Str, kitchen: Kitchen, focus: Size?) -> Request? {
   if demurrals.has(said.join(" ")) { return Request { verb: :never_mind } }
   if idioms.has(said.join(" ")) { return none }
   request = try (read_errand(said, kitchen, focus) else read_words(said, kitchen, focus))
-  if request.verb.is_trade() or request.verb.is_treat() {
+  if request.verb.can_be_asked_about(words.roots(line)) {
     if has_phrase(said, "did") { return Request { verb: :ask_whether } }
     if has_phrase(said, asking_how) { return Request { verb: :ask_how } }
   }
@@ -110,8 +110,7 @@ pub fn is_asking(line: Str) -> Bool {
   is_for_card = has_phrase(said, "ask, tell me, tell us") and said.has("about")
   is_about_move = (has_phrase(said, "did") or has_phrase(said, asking_how))
     and Verb.all.any(
-      verb => (verb.is_trade() or verb.is_treat())
-        and not verb.grammar().phrases_in(roots).is_empty()
+      verb => verb.can_be_asked_about(roots) and not verb.grammar().phrases_in(roots).is_empty()
     )
   is_put_to_them(line) and (is_for_story or is_for_card or is_about_move)
 }

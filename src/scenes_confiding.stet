@@ -65,8 +65,8 @@ fn Sitting.listen(edit self, answers: [Text], line: Str) -> Script {
     }
     some(:come_back) => @come_back(edit scene)
     some(:leave) => @leave(edit scene)
-    some(:help) | some(:hint) => @ask_again(answers, edit scene)
-    some(:ask_for_story | :ask_how | :ask_whether) if requests.is_put_to_them(line) =>
+    some(:help | :hint | :ask_how) => @ask_again(answers, edit scene)
+    some(:ask_for_story | :ask_whether) if requests.is_put_to_them(line) =>
       @ask_again(answers, edit scene)
     _ if requests.is_asking(line) => @ask_again(answers, edit scene)
     else => @take_down(answers, line, edit scene)

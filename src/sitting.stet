@@ -45,8 +45,11 @@ pub fn Sitting.hear(edit self, line: Str) -> Script {
     identical(self, old self) and result == (old self).mishear(line)
   }
 
-  // Asking for a story, or about a move, changes no card or mood, and no memory of yours.
-  claim if (old self).is_only_asked(line) { @kitchen == old @kitchen and @draft == old @draft }
+  // Asking for help, for a story or about a move changes no card or mood, and no memory of yours.
+  // It spends no visit, and doesn't end the run.
+  claim if (old self).is_only_asked(line) {
+    @kitchen == old @kitchen and @draft == old @draft and @has_ended == old @has_ended
+  }
 
   // While they're writing, that holds even if they can't follow all that you asked.
   claim if (old self).is_listening() and requests.is_asking(line) {

@@ -23,8 +23,11 @@ spec fn treat_for(verb: requests.Verb) -> Treat? {
 }
 
 spec fn Sitting.is_only_asked(self, line: Str) -> Bool {
-  @meaning(line) is some(:ask_for_story | :ask_how | :ask_whether)
-    and (not @is_listening() or requests.is_put_to_them(line))
+  match @meaning(line) {
+    some(:help | :ask_how) => true
+    some(:ask_for_story | :ask_whether) => not @is_listening() or requests.is_put_to_them(line)
+    else => false
+  }
 }
 
 spec fn Sitting.only_looks(self, line: Str) -> Bool {

@@ -33,11 +33,24 @@ pub type Verb =
   | agree
   | name_only       // just "the bicycle"
   | check_on_yours  // words from your memory, before it has come back
-  | ask_how         // a trade or a treat works
+  | ask_how         // a move works
   | ask_whether     // one was made
 
 fn Verb.is_trade(self) -> Bool { self is :swap | :give }
 fn Verb.is_treat(self) -> Bool { self is :pour | :feed | :praise | :sing }
+
+// Put in these words, it's something that "did" or "how do" only asks about. "Why did you lie?" and
+// "what is the truth?" are themselves ways of coaxing.
+fn Verb.can_be_asked_about(self, roots: [Text]) -> Bool {
+  match self {
+    :doubt => roots.has("doubt")
+    :coax => roots.has("coax")
+    :offer => roots.has("share")
+    :come_back => true
+    :leave => not has_farewell(roots)
+    else => @is_trade() or @is_treat()
+  }
+}
 
 type Takes = nothing | anything | visit | card | tile
 
