@@ -462,3 +462,10 @@ test "asking about a doubt, a coaxing, my memory or going doesn't do it" {
   expect say(edit sitting, each("why did you lie?", "what is the truth?"))
     .contains("Birdie's finger strays to the season.")
 }
+
+test "\"will you be here tomorrow?\" and \"leave it\" are misheard" {
+  var sitting = first_visit(7)
+  (line, heard) = each(("will you be here tomorrow?", "Thimble?"), ("leave it", "Lavender?"))
+  expect say(edit sitting, line).contains(heard)
+  expect sitting == first_visit(7)
+}
