@@ -492,9 +492,56 @@ test "a memory of a goodbye is written on my card" {
 }
 
 test "with no farewell, tomorrow starts the next visit" {
-  line = each("tomorrow", "I will come back tomorrow", "next week", "leave and come back later")
+  line = each(
+    "tomorrow",
+    "I will come back tomorrow",
+    "Next day.",
+    "next week",
+    "next visit",
+    "may I visit again next week?",
+    "leave and come back later",
+    "leave it and come back tomorrow",
+  )
   next = expect_same(first_visit(), line, "come back tomorrow")
   expect next.kitchen.visit() == 2 and not next.has_ended
+}
+
+// Lines that have the words of going, and don't ask to go.
+fn passing_mentions() -> List<Text> {
+  var lines = List<Text>()
+  for when in ["tomorrow", "next day", "next week", "next visit"] {
+    lines += ["will you be here {when}?", "{when}, Nell", "leave {when}", "what is {when}?"]
+  }
+
+  for thing in ["it", "that", "her", "them"] {
+    lines += ["leave {thing}", "oh, let's leave {thing} there", "how do I leave {thing}?"]
+  }
+
+  lines + ["Nell, leave her sister be"]
+}
+
+test "a line that only mentions going is misheard, even while they're writing" (
+  seed: Int,
+  moves: Moves,
+) {
+  set_time_limit(120s)
+  sitting = play_out(seed, moves + each(List<Move>(), [Move.mutter("share a memory")]))
+  for line in passing_mentions() { expect (line, sitting.can_follow(line)) == (line, false) }
+}
+
+test "a line that only mentions going is misheard, even if its words are on my card" {
+  sitting = full_table(7, "home on leave; the next day; tomorrow's paper; Gran")
+  for line in passing_mentions() { expect (line, sitting.can_follow(line)) == (line, false) }
+}
+
+test "I can still leave, or tell of leaving a thing" {
+  var sitting = first_visit()
+  for line in ["leave", "I'll leave you to it", "I'll leave it there, goodbye"] {
+    expect expect_same(sitting, line, "goodbye").has_ended
+  }
+
+  _ = say(edit sitting, "share a memory; We had to leave it; home; the next day; cake; Nell")
+  expect sitting.kitchen.keepsake?.story == "We had to leave it."
 }
 
 test "a greeting isn't a farewell" {
