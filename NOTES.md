@@ -1,6 +1,9 @@
 # Notes
 
 ## Open questions about the spec
+- **Are "leave it" and "will you be here tomorrow?" misheard while they write, too?** Yes, and they
+  repeat their question, so that neither becomes a tile. "We had to leave it" is still an answer.
+- **Does "I'll leave it there, goodbye" leave?** Yes. A farewell outranks the rule on "leave it".
 - **Is "a good night out" a farewell?** Yes, even while they write, since it has "good night" and
   nothing else but small words. "A good night at the fair" is an answer.
 - **What if I ask for a story, or about a move, while they're writing down my memory?** Asking

@@ -45,6 +45,9 @@ mind" stops them, and so do the whole lines "no thanks", "no thank you", "not no
 not". "No one" is an answer.
 
 A line that begins with "goodbye", "bye" or "good night" leaves at any time, whatever follows.
+Starting a visit needs "come back" or "visit again", or else the whole line is "tomorrow", "next
+day", "next week" or "next visit". So "will you be here tomorrow?" is misheard. So is "leave" followed
+by "it", "that", "her" or "them", with no farewell.
 
 A giddy sister changes the place, a wistful one the season, a fond one the object and a prickly one
 the companion. The worst day is a story of losing a child.

@@ -46,7 +46,7 @@ pub fn understand(line: Str, kitchen: Kitchen, focus: Size?) -> Request? {
   said = with_twin_named(words.spoken(line))
   if begins_with_phrase(said, goodbyes) { return Request { verb: :leave } }
   if demurrals.has(said.join(" ")) { return Request { verb: :never_mind } }
-  if idioms.has(said.join(" ")) { return none }
+  if idioms.has(said.join(" ")) or only_mentions_going(line, kitchen) { return none }
   request = try (read_errand(said, kitchen, focus) else read_words(said, kitchen, focus))
   if request.verb.can_be_asked_about(words.roots(line)) {
     if has_phrase(said, "did") { return Request { verb: :ask_whether } }
@@ -78,6 +78,20 @@ fn read_words(said: [Text], kitchen: Kitchen, focus: Size?) -> Request? {
   }
 
   ask_about_prose(roots, kitchen)
+}
+
+// The line would be read as starting a visit or as leaving, but doesn't ask to, as with "will you
+// be here tomorrow?" and "leave it".
+pub fn only_mentions_going(line: Str, kitchen: Kitchen) -> Bool {
+  said = words.spoken(line)
+  roots = without_courtesies(said).map(word => words.root(word))
+  if read_as(:come_back, roots, kitchen, none) is not none {
+    return not has_phrase(said, returning) and not later_days.has(said.join(" "))
+  }
+
+  has_phrase(said, "leave it, leave that, leave her, leave them")
+    and not has_farewell(roots)
+    and read_as(:leave, roots, kitchen, none) is not none
 }
 
 // The line is put to them, as "did we sing?" and "tell me a story" are, and "we did sing" and

@@ -160,8 +160,12 @@ pub fn Sitting.hear(edit self, line: Str) -> Script {
 }
 
 pub fn Sitting.can_follow(self, line: Str) -> Bool {
-  if @is_listening() { return not words.spoken(line).is_empty() }
-  requests.understand(line, @kitchen, @focus) is not none
+  if not @is_listening() {
+    return requests.understand(line, @kitchen, @focus) is not none
+  }
+
+  if requests.only_mentions_going(line, @kitchen) { return requests.is_told(line) }
+  not words.spoken(line).is_empty()
 }
 
 // They're writing down your memory.

@@ -46,7 +46,7 @@ fn Verb.can_be_asked_about(self, roots: [Text]) -> Bool {
     :doubt => roots.has("doubt")
     :coax => roots.has("coax")
     :offer => roots.has("share")
-    :come_back => true
+    :come_back => has_phrase(roots, returning)
     :leave => not has_farewell(roots)
     else => @is_trade() or @is_treat()
   }
@@ -75,6 +75,11 @@ const farewells = "goodbye, bye, good night, goodnight, see you"
 // A line that begins with one of these leaves, whatever follows.
 const goodbyes = "goodbye, good bye, bye, good night, goodnight"
 
+// To start the next visit, a line has to have one of the first, or be no more than one of the
+// second.
+const returning = "come back, visit again"
+const later_days: List<Text> = ["tomorrow", "next visit", "next day", "next week"]
+
 // What a farewell may say of the next visit, besides the phrases that would start it.
 const next_time = Grammar {
   phrases: "be back, next time, in the morning",
@@ -91,7 +96,7 @@ fn Verb.grammar(self) -> Grammar {
       phrases: "hint, stuck, what now, what next, what should i do, i give up, we give up",
     }
     :come_back => Grammar {
-      phrases: "come back, tomorrow, visit again, next visit, next day, next week",
+      phrases: "{returning}, {later_days.join(", ")}",
       extras: "leave see later",
     }
     :leave => Grammar {
