@@ -469,3 +469,12 @@ test "\"will you be here tomorrow?\" and \"leave it\" are misheard" {
   expect say(edit sitting, line).contains(heard)
   expect sitting == first_visit(7)
 }
+
+test "they remember my song, the biscuits and a kind word" {
+  var sitting = first_visit(7)
+  expect say(edit sitting, "hum a song; did I hum a song?")
+    .contains("Nell: You gave us a song. Birdie:")
+  expect say(edit sitting, "thank Nell; pass the biscuits; hum a song; remember visit 1")
+    .contains("Nell: You passed the biscuits. You gave us a song. You said something kind. Birdie:")
+  expect say(edit sitting, "come back tomorrow").contains("Last time, you passed the biscuits.")
+}
