@@ -478,3 +478,40 @@ test "they remember my song, the biscuits and a kind word" {
     .contains("Nell: You passed the biscuits. You gave us a song. You said something kind. Birdie:")
   expect say(edit sitting, "come back tomorrow").contains("Last time, you passed the biscuits.")
 }
+
+table offering(treat: Treat) -> Str {
+  :tea       => "pour tea for"
+  :biscuit   => "pass the cake to"
+  :kind_word => "thank"
+  :song      => "sing to"
+}
+
+type Treats = List<(Treat, Sister)> where it.size <= 8
+
+test "a visit's account ends with each kind of treat that I gave, once, and in order" (
+  treats: Treats,
+  has_traded: Bool,
+) {
+  var sitting = first_visit(7), deeds = List<Text>()
+  for (treat, sister) in treats { _ = sitting.hear("{offering(treat)} {sister}") }
+  if has_traded {
+    _ = sitting.hear("give the picnic to Birdie")
+    deeds += sitting.kitchen.diary[0].happenings
+  }
+
+  given = treats.map(each => each.0)
+  cups = given.count(treat => treat is :tea)
+  if cups > 0 {
+    deeds.push("you poured {cups.with_noun("cup", "cups")} of tea")
+  }
+
+  if given.has(:biscuit) { deeds.push("you passed the biscuits") }
+  if given.has(:song) { deeds.push("you gave us a song") }
+  if given.has(:kind_word) { deeds.push("you said something kind") }
+  if deeds.is_empty() { deeds.push("you just sat with us") }
+
+  account = deeds.map(deed => script.capitalized(deed)).join(". ")
+  expect say(edit sitting, "come back").contains("Last time, {deeds[0]}.")
+  expect say(edit sitting, "remember visit 1").contains("Nell: {account}. Birdie:")
+  expect say(edit sitting, "remember visit 2").contains("Nell: You just sat with us. Birdie:")
+}
