@@ -13,8 +13,6 @@
   is still an answer.
 - **May I correct my memory?** Not once it's written. Any other line is an answer, even "look".
   They could read the card back, and ask if it's right.
-- **Do they remember every treat?** Only tea goes in the diary, so after a song, "did I hum a song?"
-  gets "You just sat with us". Biscuits, songs and kind words could go in too.
 - **Whose is "yours"?** They label my card "yours" and "your memory", but when I say those words I'm
   speaking to them. So "compare yours" is about the card being talked about, and mine is "mine".
 - **Should half of an exchange go ahead?** It does: "swap the picnic for the worst day" sends the
@@ -53,6 +51,9 @@
 - The first visit finds Nell prickly and Birdie wistful. Later, they wake in two different moods.
 - Tea makes a prickly or wistful sister fond, a fond one giddy, and a giddy one wistful. A biscuit
   makes her giddy, a song wistful, and a kind word fond. A treat for nobody in particular is for both.
+- A visit's account ends with any tea, and then with those of these that apply, once each: "You passed
+  the biscuits." "You gave us a song." "You said something kind." If nothing else happened, "Last
+  time," gives the first of them.
 - "Nell, give Birdie a biscuit" is a biscuit for Birdie alone. With one sister named, "your sister"
   or "her twin" is the other.
 - A recolored tile is a different thing, so your "Autumn" never becomes "autumn".

@@ -130,7 +130,8 @@ pub fn Kitchen.treat(edit self, sister: Sister, treat: Treat) {
   claim @mood(sister.twin()) == (old self).mood(sister.twin()) and @deck == old @deck
 
   @moods[Int(sister)] = sisters.mood_after(treat, @mood(sister))
-  if treat is :tea { @diary[@diary.size - 1].cups += 1 }
+  edit today = @diary[@diary.size - 1]
+  if treat is :tea { today.cups += 1 } else { today.treats.push_unique(treat) }
 }
 
 // Returns the positions of the cards that a sister could trade.

@@ -124,6 +124,18 @@ test "what can't be saved isn't shown" with scenarios {
   })
 }
 
+test "a file whose diary lists no treats still opens" with scenarios {
+  with_machine(() => {
+    _ = run_command("--seed 1", input: "pour tea\n")
+    saved = read_file(saved_file) else panic("a visit is saved")
+    older = saved.replace(`,"treats":[]`, "")
+    expect older.contains(`"diary":[{"cups":2,"happenings":[]}]`)
+    write_file(saved_file, older)
+    expect run_command("", input: "sing\n").stdout.contains("Last time, you poured 2 cups of tea.")
+    expect run_command("").stdout.contains("Last time, you gave us a song.")
+  })
+}
+
 test "a damaged file is refused, and left alone" with scenarios {
   with_machine(() => {
     _ = run_command("--seed 1")
