@@ -320,3 +320,11 @@ test "a gift of no card in particular gets me asked which" (
     expect_trade(sitting, "give {sister} {card}", [(2, sister)])
   }
 }
+
+test "the picnic isn't given away for the worst day" {
+  var sitting = full_table(7)
+  before = copy sitting.kitchen
+  expect say(edit sitting, "swap the picnic for the worst day")
+    == "Nell: No. Any of the others. She's not having this one."
+  expect sitting.kitchen == before
+}
