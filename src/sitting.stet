@@ -93,6 +93,13 @@ pub fn Sitting.hear(edit self, line: Str) -> Script {
     }
   }
 
+  // A trade that names the worst day moves no card.
+  claim if (old self).request(line) is some(request)
+      and request.verb is :give | :swap
+      and (old self).names_worst_day(request.topics) {
+    @kitchen == old @kitchen
+  }
+
   // A bare swap sends one card each way.
   claim if (old self).request(line) is some(request)
       and request.verb is :swap

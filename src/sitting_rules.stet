@@ -107,6 +107,12 @@ spec fn Sitting.is_ready(self, at: Size) -> Bool {
     and @kitchen.is_willing(at)
 }
 
+spec fn Sitting.names_worst_day(self, topics: [Topic]) -> Bool {
+  any topic in topics {
+    topic.memory < @kitchen.deck.size and @kitchen.deck[topic.memory].subject is :worst_day(_)
+  }
+}
+
 // The topics ask for that card to change hands, and it isn't the worst day.
 spec fn Sitting.is_sent(self, at: Size, topics: [Topic]) -> Bool {
   memory = @kitchen.deck[at]

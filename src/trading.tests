@@ -2,7 +2,7 @@
 // parts that the line was built of, and not from what the sisters made of it.
 import ./kitchen { Memory }
 import ./mentions
-import ./play { first_visit, full_table, say }
+import ./play { first_visit, follow_hints, full_table, say }
 import ./random_play { Move, play_out }
 import ./sisters { Sister }
 import ./sitting { Sitting }
@@ -11,15 +11,16 @@ import ./words
 fn name(memory: Memory) -> Text { memory.title().replace("your memory", "mine") }
 
 // Each of these cards ends up with that sister, retold once if she didn't have it. No other card is
-// touched, and nor is the worst day.
+// touched. If one of them is the worst day, none is.
 fn expect_trade(sitting: Sitting, line: Str, wanted: [(Int, Sister)]) {
   var after = copy sitting
   expect (line, sitting.can_follow(line)) == (line, true)
   _ = after.hear(line)
+  is_refused = wanted.any(each => sitting.kitchen.deck[each.0].subject is :worst_day(_))
   for at, memory in sitting.kitchen.deck {
     card = after.kitchen.deck[at].card
     holder = wanted.first_where(each => each.0 == at).map(each => each.1) else memory.card.holder
-    if holder == memory.card.holder or memory.subject is :worst_day(_) {
+    if holder == memory.card.holder or is_refused {
       expect (line, card) == (line, memory.card)
     } else {
       expect (line, card.holder, retellings(after.kitchen.deck[at]))
@@ -327,4 +328,30 @@ test "the picnic isn't given away for the worst day" {
   expect say(edit sitting, "swap the picnic for the worst day")
     == "Nell: No. Any of the others. She's not having this one."
   expect sitting.kitchen == before
+}
+
+test "a trade that names the worst day is refused just as \"swap the worst day\" is" {
+  set_time_limit(120s)
+  var sitting = first_visit(7)
+  for card in ["the bicycle", "the picnic", "the sledge"] {
+    _ = say(edit sitting, "compare {card}; thank them; coax them; coax them")
+  }
+
+  if each(false, true) { _ = follow_hints(edit sitting, "What happened") }
+  var refused = copy sitting
+  refusal = say(edit refused, "swap the worst day")
+  for card in sitting.kitchen.deck.map(name) {
+    for line in [
+      "swap {card} for the worst day",
+      "swap the worst day for {card}",
+      "swap it for {card}",
+      "trade {card} for the scarf",
+      "give {card} to Nell and the worst day to Birdie",
+      "give Nell the worst day and {card}",
+    ] {
+      var after = copy sitting
+      expect (line, say(edit after, line)) == (line, refusal)
+      expect after == refused and after.kitchen == sitting.kitchen
+    }
+  }
 }
