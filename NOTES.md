@@ -15,8 +15,6 @@
   They could read the card back, and ask if it's right.
 - **Whose is "yours"?** They label my card "yours" and "your memory", but when I say those words I'm
   speaking to them. So "compare yours" is about the card being talked about, and mine is "mine".
-- **Should half of an exchange go ahead?** It does: "swap the picnic for the worst day" sends the
-  picnic across, and the worst day stays. They could refuse the whole of it.
 - **Does "what's" count as "what is"?** No. The five phrases are taken word for word, so "what's a
   swap?" is an offer.
 - **Does "swap the picnic with Nell" say who gets it?** No, the picnic just crosses the table. "Swap
@@ -35,6 +33,7 @@
 9. Saying goodbye never spends another visit.
 10. A line that only looks or listens leaves every card and mood as it was.
 11. A trade hands over the cards that I name, each to the sister that I name for it, and no other.
+    But a trade that names the worst day moves no card.
 12. Only a fond sister can be coaxed out of a tile.
 13. The worst day comes out when three cards are settled, and not before. Mine counts as one.
 14. A yes starts them writing only when they've just asked.
@@ -71,8 +70,8 @@
 - A doubted sister gives up a false tile unless she's prickly, and turns prickly if she alone was
   right. A coaxed sister gives one up only if she's fond. Owning up leaves her wistful.
 - What happened is told only when the two tellings are side by side and match.
-- The worst day is never traded. Its carrier says why only when she's fond, and that leaves them
-  both fond.
+- A trade that's refused for naming the worst day leaves that as the card being talked about.
+- The worst day's carrier says why only when she's fond, and that leaves them both fond.
 - They keep one memory of yours, and ask for it on each visit until you've told it. While they write
   it down, any line with a word in it is an answer, unless it asks for help, for a story, about a move,
   to stop or to leave. "We had to leave" and "the next day" only tell of a thing, so they're answers.

@@ -81,8 +81,9 @@ words were read rightly, that the answer is printed rightly, or that the program
   changes no tile or holder of a card that was already out.
 
 **Trades**
-- Each card that a trade names crosses the table once, unless it was to go to the sister who has it
-  already. So a sister who is named to get a card ends up with it. The worst day stays where it is.
+- A trade that names the worst day moves no card. In any other, each card that's named crosses the
+  table once, unless it was to go to the sister who has it already. So a sister who is named to get a
+  card ends up with it.
 - A bare swap takes one card from each sister who has one to trade, and it's the one being talked
   about if that's hers.
 - Exactly one of the receiver's tiles changes, and it's the one for her mood, as listed above. The

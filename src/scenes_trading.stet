@@ -39,9 +39,15 @@ fn Sitting.give(edit self, request: Request, edit scene: Script) {
   claim @side_by_side is none or @side_by_side == old @side_by_side
 
   if request.topics.is_empty() { return @ask_which(edit scene) }
+  if request.topics.first_where(topic => not @kitchen.deck[topic.memory].can_be_traded())
+      is some(kept) {
+    @focus = kept.memory
+    return refuse_trade(@kitchen.deck[kept.memory], edit scene)
+  }
+
   for topic in request.topics {
     memory = @kitchen.deck[topic.memory]
-    if topic.receiver == memory.card.holder and memory.can_be_traded() {
+    if topic.receiver == memory.card.holder {
       scene.say_either(
         memory.card.holder,
         "I have {memory.title()} already. I have always had it.",
@@ -54,12 +60,8 @@ fn Sitting.give(edit self, request: Request, edit scene: Script) {
 }
 
 fn Sitting.hand_over(edit self, at: Size, edit scene: Script) {
-  claim if (old self).kitchen.deck[at].can_be_traded() {
-    @kitchen.has_crossed((old self).kitchen, at)
-  } else {
-    @kitchen == old @kitchen
-  }
-
+  require at < @kitchen.deck.size and @kitchen.deck[at].can_be_traded()
+  claim @kitchen.has_crossed((old self).kitchen, at)
   claim @kitchen.deck.size == (old self).kitchen.deck.size
   claim every other, memory in (old self).kitchen.deck {
     other == at or @kitchen.deck[other] == memory
@@ -68,7 +70,6 @@ fn Sitting.hand_over(edit self, at: Size, edit scene: Script) {
   claim @kitchen.has_moods_of((old self).kitchen) and @kitchen.visit() == (old self).kitchen.visit()
   claim @side_by_side is none or @side_by_side == old @side_by_side
 
-  if not @kitchen.deck[at].can_be_traded() { return refuse_trade(@kitchen.deck[at], edit scene) }
   before = copy @kitchen.deck[at].card
   was_caught = @kitchen.hand_over(at)
   @focus = at

@@ -84,11 +84,13 @@ pub fn Sitting.hear(edit self, line: Str) -> Script {
     (old self).trade_leaves(@kitchen, request.topics)
   }
 
-  // A sister who is named to get a card ends up holding it, unless it's the worst day.
-  claim if (old self).request(line) is some(request) and request.verb is :give | :swap {
+  // A sister who is named to get a card ends up holding it, unless the trade names the worst day.
+  claim if (old self).request(line) is some(request)
+      and request.verb is :give | :swap
+      and not (old self).names_worst_day(request.topics) {
     every topic in request.topics {
       if topic.receiver is some(sister) and @kitchen.deck.get(topic.memory) is some(memory) {
-        memory.card.holder == sister or memory.subject is :worst_day(_)
+        memory.card.holder == sister
       }
     }
   }

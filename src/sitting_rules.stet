@@ -113,16 +113,18 @@ spec fn Sitting.names_worst_day(self, topics: [Topic]) -> Bool {
   }
 }
 
-// The topics ask for that card to change hands, and it isn't the worst day.
+// The topics ask for that card to change hands.
 spec fn Sitting.is_sent(self, at: Size, topics: [Topic]) -> Bool {
-  memory = @kitchen.deck[at]
-  memory.subject is not :worst_day(_)
-    and any topic in topics { topic.memory == at and topic.receiver != memory.card.holder }
+  any topic in topics {
+    topic.memory == at and topic.receiver != @kitchen.deck[at].card.holder
+  }
 }
 
-// `kitchen` is what a trade of these cards leaves. Each has crossed the table once, unless it's the
-// worst day or was to go to the sister who had it. No other card has changed, and no mood.
+// `kitchen` is what a trade of these cards leaves. Each has crossed the table once, unless it was
+// to go to the sister who had it. No other card has changed, and no mood. With the worst day among
+// them, nothing has.
 spec fn Sitting.trade_leaves(self, kitchen: Kitchen, topics: [Topic]) -> Bool {
+  if @names_worst_day(topics) { return kitchen == @kitchen }
   kitchen.deck.size == @kitchen.deck.size
     and kitchen.has_moods_of(@kitchen)
     and every at, memory in @kitchen.deck {
