@@ -3,7 +3,11 @@ import json
 import server/scenarios {
   CommandResult, becomes_true, read_file, run_command, set_disk_fault, start_command, write_file,
 }
+import ./cards { Row }
+import ./diary { Visit }
+import ./kitchen { Keepsake, Memory }
 import ./play
+import ./sisters { Mood }
 
 fn with_machine(scene: fn()) {
   scenarios.run(main, autostart: false, settings: ["HOME=home"], scene)
@@ -163,3 +167,41 @@ test "a file with three cards settled and no worst day is refused" with scenario
 const both_mistaken =
   `"changes":[{"by":"nell","mood":"fond","when":{"year":1960},"cause":"retold","to":"x"},`
     + `{"by":"birdie","mood":"fond","when":{"year":1961},"cause":"retold","to":"y"}]`
+
+// A saved kitchen, with none of its rules.
+data EditedKitchen {
+  seed: Int,
+  deck: List<Memory>,
+  diary: List<Visit>,
+  keepsake: Keepsake?,
+  moods: [Mood; 2],
+}
+
+EditedKitchen is json.Json
+
+fn edited_save(cards_left: Size, visits: Size, told_on: Int?) -> Text {
+  truth = Row { place: "Whitby", season: "June", object: "a spade", companion: "Gran" }
+  json.encode(EditedKitchen {
+    seed: 7,
+    deck: Kitchen.new(7).deck[..cards_left],
+    diary: List.filled(visits, Visit {}),
+    keepsake: told_on.map(visit => Keepsake { story: "We got lost.", truth, told_on: visit }),
+    moods: [:prickly, :fond],
+  })
+}
+
+fn expect_refused(save: Str) {
+  write_file(saved_file, save)
+  result = run_command("", input: "tell me a story\n")
+  expect result.exit_code == 1 and result.stdout == ""
+  expect result.stderr.contains("kitchen.json can't be read, and has been left alone")
+  expect read_file(saved_file) == save
+}
+
+test "a file with no cards is refused, and left alone" with scenarios {
+  with_machine(() => expect_refused(edited_save(0, 6, none)))
+}
+
+test "a file with my memory told at the dawn of time is refused, and left alone" with scenarios {
+  with_machine(() => expect_refused(edited_save(4, 1, Int.min_value())))
+}
