@@ -205,3 +205,21 @@ test "a file with no cards is refused, and left alone" with scenarios {
 test "a file with my memory told at the dawn of time is refused, and left alone" with scenarios {
   with_machine(() => expect_refused(edited_save(4, 1, Int.min_value())))
 }
+
+test "a file plays on if it has a card and any memory was told on a visit, and is refused if not"
+    with scenarios {
+  set_time_limit(120s)
+  (cards_left, visits) = (each(0, 1, 4), each(1, 6))
+  told_on: Int? =
+    each(none, some(-1), some(0), some(1), some(visits), some(visits + 1), some(Int.max_value()))
+  save = edited_save(cards_left, visits, told_on)
+  with_machine(() => {
+    if cards_left == 0 or (told_on is some(visit) and not 1 <= visit <= visits) {
+      return expect_refused(save)
+    }
+
+    write_file(saved_file, save)
+    result = run_command("", input: "tell me a story\nswap\nmine\ncome back\ncome back\nlook\n")
+    expect result.exit_code == 0 and result.stdout.contains("visit {visits + 3} ~")
+  })
+}
