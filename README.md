@@ -108,8 +108,8 @@ words were read rightly, that the answer is printed rightly, or that the program
   details that they wrote down. No other arrival brings it.
 
 ## What's checked as it runs
-A saved file is refused, and left alone, if it has lost a true detail, or if it has the worst day out
-too soon or not in time.
+A saved file is refused, and left alone, if it has no cards, if it has lost a true detail, if it has
+the worst day out too soon or not in time, or if your memory was told on a visit that never happened.
 
 Each recoloring checks that the new tile differs from the old one, and from the truth, by more than a
 capital or a "the". That there's always such a tile to be had is only tested.

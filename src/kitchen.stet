@@ -32,6 +32,8 @@ pub type Kitchen {
   pub readonly keepsake: Keepsake? = none,
   moods: [Mood; 2],
 } where diary.size > 0
+  claim not @deck.is_empty()
+  claim if @keepsake is some(keepsake) { 1 <= keepsake.told_on <= @diary.size }
   claim is_worst_day_on_time(@deck)
   claim every method { @continues(old self) }
 
