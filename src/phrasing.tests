@@ -469,6 +469,16 @@ test "a farewell ends the run and spends no visit, whatever it says of the next"
   }
 }
 
+test "a farewell leaves at any question, even in a line that sounds like an answer" {
+  line = "{each("that was good", "they were good", "on that")}, {each(Farewell.all).text}"
+  var sitting = first_visit()
+  for answer in ["share a memory", "we got lost", "Whitby", "June", "a spade"] {
+    _ = sitting.hear(answer)
+    left = expect_same(sitting, line, "goodbye")
+    expect left.has_ended and left.kitchen == sitting.kitchen
+  }
+}
+
 test "a line that begins with a goodbye leaves at any time, whatever follows" (
   seed: Int,
   moves: Moves,

@@ -515,3 +515,21 @@ test "a visit's account ends with each kind of treat that I gave, once, and in o
   expect say(edit sitting, "remember visit 1").contains("Nell: {account}. Birdie:")
   expect say(edit sitting, "remember visit 2").contains("Nell: You just sat with us. Birdie:")
 }
+
+test "the worst day is the card being talked about as it comes out" {
+  var sitting = first_visit_with(each(WorstDay.all))
+  _ = follow_hints(edit sitting, "turns over the worst day")
+  expect say(edit sitting, "compare it").starts_with("You lay the two tellings of the worst day")
+}
+
+test "the last card to cross is the one being talked about" {
+  var sitting = first_visit(7)
+  (trade, last) = each(
+    ("suggest a swap", "the sledge"),
+    ("the picnic; suggest a swap", "the bicycle"),
+    ("swap the sledge for the picnic", "the picnic"),
+    ("give the picnic and the sledge to Birdie", "the picnic"),
+  )
+  _ = say(edit sitting, trade)
+  expect say(edit sitting, "compare it").starts_with("You lay the two tellings of {last}")
+}
