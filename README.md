@@ -66,6 +66,9 @@ words were read rightly, that the answer is printed rightly, or that the program
 - A tile that changes in a swap, or is owned up to, is recorded with the sister who changed it and
   the mood that she was in. When they go through a tile's history, each change is spoken by that
   sister, in order, and she ends by naming that mood.
+- A sister who recolors a tile always finds a new one, which differs in its letters from the old one
+  and from the truth. It differs by more than a capital or a "the" so long as her mood's three
+  fallback tiles differ that much from each other, and the build works out that they do.
 - No move at the table removes a card, alters a truth, or erases a recorded change or visit.
 
 **Lines that change nothing**
@@ -110,9 +113,6 @@ words were read rightly, that the answer is printed rightly, or that the program
 ## What's checked as it runs
 A saved file is refused, and left alone, if it has no cards, if it has lost a true detail, if it has
 the worst day out too soon or not in time, or if your memory was told on a visit that never happened.
-
-Each recoloring checks that the new tile differs from the old one, and from the truth, by more than a
-capital or a "the". That there's always such a tile to be had is only tested.
 
 ## What's only tested
 - Which lines they can follow, what they take them to mean, and how your answers become tiles. Many

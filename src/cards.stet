@@ -85,12 +85,15 @@ pub fn Card.retell(
     (@at(slot).told_by(receiver) != (old self).at(slot).told_by(receiver)) == (slot == mood.slot)
   }
 
-  // It's a change that you'd notice, from what she said before and from the truth.
-  claim not words.is_same_thing(@at(mood.slot).told_by(receiver), @at(mood.slot).truth)
-  claim not words.is_same_thing(
-    @at(mood.slot).told_by(receiver),
-    (old self).at(mood.slot).told_by(receiver),
-  )
+  // It's a change that you'd notice, from what she said before and from the truth. Every mood meets
+  // the condition, as `are_fallbacks_different` shows.
+  claim if has_different_fallbacks(mood) {
+    not words.is_same_thing(@at(mood.slot).told_by(receiver), @at(mood.slot).truth)
+      and not words.is_same_thing(
+        @at(mood.slot).told_by(receiver),
+        (old self).at(mood.slot).told_by(receiver),
+      )
+  }
 
   claim every slot: Slot {
     if slot != mood.slot { @at(slot) == (old self).at(slot) }
@@ -130,12 +133,27 @@ table fallbacks(mood: Mood) -> [Str; 3] {
   :prickly => ["the vicar", "Aunt Maud", "the rent man"]
 }
 
+fn has_different_fallbacks(mood: Mood) -> Bool {
+  [first, second, third] = fallbacks(mood)
+  is_fresh(first, second, third) and not words.is_same_thing(second, third)
+}
+
+// The prover can't work out the words of a tile, so the build does, for every mood.
+const are_fallbacks_different: Bool = Mood.all.all(has_different_fallbacks)
+claim are_fallbacks_different
+
 fn invent(mood: Mood, wishes: [Text], current: Str, truth: Str) -> Text {
-  claim is_fresh(result, current, truth)
+  claim never panics
+  claim result != current and result != truth
+  claim if has_different_fallbacks(mood) { is_fresh(result, current, truth) }
 
   if wishes.first_where(wish => is_fresh(wish, current, truth)) is some(wish) { return wish }
-  fallbacks(mood).first_where(tile => is_fresh(tile, current, truth))
-    else panic("a mood's three fallbacks are different things")
+  if fallbacks(mood).first_where(tile => is_fresh(tile, current, truth)) is some(tile) {
+    return tile
+  }
+
+  // Even if two fallbacks were the same thing, their letters would differ.
+  fallbacks(mood).first_where(tile => tile != current and tile != truth) else never
 }
 
 fn is_fresh(tile: Str, current: Str, truth: Str) -> Bool {
