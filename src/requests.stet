@@ -46,9 +46,13 @@ pub fn understand(line: Str, kitchen: Kitchen, focus: Size?) -> Request? {
   said = with_twin_named(words.spoken(line))
   if begins_with_phrase(said, goodbyes) { return Request { verb: :leave } }
   if demurrals.has(said.join(" ")) { return Request { verb: :never_mind } }
-  if idioms.has(said.join(" ")) or only_mentions_going(line, kitchen) { return none }
+  if idioms.has(said.join(" ")) { return none }
   request = try (read_errand(said, kitchen, focus) else read_words(said, kitchen, focus))
-  if request.verb.can_be_asked_about(words.roots(line)) {
+  if request.verb is :come_back | :leave and only_mentions_going(words.spoken(line), kitchen) {
+    return none
+  }
+
+  if request.verb.can_be_asked_about(said.map(word => words.root(word))) {
     if has_phrase(said, "did") { return Request { verb: :ask_whether } }
     if has_phrase(said, asking_how) { return Request { verb: :ask_how } }
   }
@@ -82,8 +86,7 @@ fn read_words(said: [Text], kitchen: Kitchen, focus: Size?) -> Request? {
 
 // The line would be read as starting a visit or as leaving, but doesn't ask to, as with "will you
 // be here tomorrow?" and "leave it".
-pub fn only_mentions_going(line: Str, kitchen: Kitchen) -> Bool {
-  said = words.spoken(line)
+pub fn only_mentions_going(said: [Text], kitchen: Kitchen) -> Bool {
   roots = without_courtesies(said).map(word => words.root(word))
   if read_as(:come_back, roots, kitchen, none) is not none {
     return not has_phrase(said, returning) and not later_days.has(said.join(" "))

@@ -173,8 +173,9 @@ pub fn Sitting.can_follow(self, line: Str) -> Bool {
     return requests.understand(line, @kitchen, @focus) is not none
   }
 
-  if requests.only_mentions_going(line, @kitchen) { return requests.is_told(line) }
-  not words.spoken(line).is_empty()
+  said = words.spoken(line)
+  if requests.only_mentions_going(said, @kitchen) { return requests.is_told(line) }
+  not said.is_empty()
 }
 
 // They're writing down your memory.
