@@ -6,19 +6,8 @@
 - **Does "I'll leave it there, goodbye" leave?** Yes. A farewell outranks the rule on "leave it".
 - **Is "a good night out" a farewell?** Yes, even while they write, since it has "good night" and
   nothing else but small words. "A good night at the fair" is an answer.
-- **What if I ask for a story, or about a move, while they're writing down my memory?** Asking
-  mustn't change my memory, so they don't write the line down, and repeat their question as they do
-  for "help". That holds for "tell me about the bicycle", and with words that they don't know. A
-  line that only tells of such a thing, as "Grandad would read me a story" or "we did have tea" does,
-  is still an answer.
-- **May I correct my memory?** Not once it's written. Any other line is an answer, even "look".
-  They could read the card back, and ask if it's right.
-- **Whose is "yours"?** They label my card "yours" and "your memory", but when I say those words I'm
-  speaking to them. So "compare yours" is about the card being talked about, and mine is "mine".
-- **Does "what's" count as "what is"?** No. The five phrases are taken word for word, so "what's a
-  swap?" is an offer.
-- **Does "swap the picnic with Nell" say who gets it?** No, the picnic just crosses the table. "Swap
-  the picnic to Nell" does, so if she has it already, it stays with her.
+- **Should a save be refused if a tile of the worst day was falsified by hand?** It isn't. If that tile
+  was never disguised, there's no confession for it, and owning up to it ends the run with exit 101.
 
 ## Rules that must always hold
 1. Every true detail survives with at least one sister, however much I make them swap.
@@ -74,8 +63,9 @@
 - The worst day's carrier says why only when she's fond, and that leaves them both fond.
 - They keep one memory of yours, and ask for it on each visit until you've told it. While they write
   it down, any line with a word in it is an answer, unless it asks for help, for a story, about a move,
-  to stop or to leave. "We had to leave" and "the next day" only tell of a thing, so they're answers.
-  A memory that you break off isn't kept. Each sister recolors one tile before it comes back.
+  to stop or to leave, or is misheard, as "leave it" is. "We had to leave" and "the next day" only
+  tell of a thing, so they're answers. A memory that you break off isn't kept. Each sister recolors
+  one tile before it comes back.
 - "Good-bye" and "goodnight" are only other spellings, so a line that begins with one leaves too.
 - Asking for a story or a memory, with no card named, is asking about the earliest card that isn't
   settled, or about the bicycle if all are. A sister that you name tells it. "That story" is the one

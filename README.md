@@ -49,6 +49,15 @@ Starting a visit needs "come back" or "visit again", or else the whole line is "
 day", "next week" or "next visit". So "will you be here tomorrow?" is misheard. So is "leave" followed
 by "it", "that", "her" or "them", with no farewell.
 
+There are a few more limits:
+- If you ask for a story or about a move while they write, they only repeat their question. A line
+  that just tells of such a thing, as "Grandad would read me a story" does, is an answer.
+- Your memory can't be corrected once it's written, and even "look" is taken for an answer.
+- They label your card "yours", but you have to call it "mine". "Compare yours" is about the card
+  being talked about.
+- The five phrases for asking about a move are taken word for word, so "what's" isn't "what is".
+- "Swap the picnic with Nell" doesn't say who gets it, so it just crosses the table. "To Nell" does.
+
 A giddy sister changes the place, a wistful one the season, a fond one the object and a prickly one
 the companion. The worst day is a story of losing a child.
 
@@ -125,5 +134,5 @@ the worst day out too soon or not in time, or if your memory was told on a visit
   in the diary of each visit. After random play, they're asked about every tile, and about the visit
   on which each was changed.
 - That after any random play, the hints alone lead to the bottom of every card and the worst day.
-- Saving: each run is the next visit, every kind of change survives a power cut, a damaged file is
-  left alone, and a second visitor is turned away.
+- Saving: each run is the next visit, every kind of change survives a power cut, an older file still
+  opens, a damaged one is left alone, and a second visitor is turned away.
