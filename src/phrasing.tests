@@ -1,6 +1,6 @@
 // However a thing is put, and whatever has happened so far, they do what was said. Each line is
 // built from parts, and compared with the plainest way of saying the same.
-import ./play { first_visit, follow_hints, full_table, say }
+import ./play { first_visit, flat, follow_hints, full_table, say }
 import ./random_play { Move, play_out }
 import ./sisters { Sister, Slot }
 import ./sitting { Sitting }
@@ -18,7 +18,7 @@ fn after(seed: Int, moves: [Move]) -> Sitting {
 fn expect_same(sitting: Sitting, line: Str, plain: Str) -> Sitting {
   expect sitting.can_follow(plain)
   var one = copy sitting, other = copy sitting
-  expect (line, say(edit one, line)) == (line, say(edit other, plain))
+  expect (line, flat(one.hear(line))) == (line, flat(other.hear(plain)))
   expect one == other
   one
 }
@@ -487,7 +487,7 @@ test "a line that begins with a goodbye leaves at any time, whatever follows" (
   set_time_limit(120s)
   sitting = play_out(seed, moves + each(List<Move>(), [Move.mutter("share a memory")]))
   for goodbye in ["Goodbye", "good-bye", "bye", "Good night", "goodnight"] {
-    for rest in [text, "swap the picnic", "did I sing?", "never mind", "keep your secret"] {
+    for rest in [text, ";", "swap the picnic", "did I sing?", "never mind", "keep your secret"] {
       left = expect_same(sitting, "{goodbye}, {rest}", "goodbye")
       expect left.has_ended and left.kitchen == sitting.kitchen
     }
