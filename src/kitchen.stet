@@ -289,6 +289,10 @@ pub fn Kitchen.settle(edit self, at: Size) {
   @note("you got to the bottom of {@deck[at].title()}")
   day = @worst_day()
   lifts_bowl = @settled_count() + 1 == settled_before_worst_day
+
+  // The worst day can't be among so few settled cards, since it isn't out yet.
+  prove lifts_bowl
+    == (@deck.count(memory => memory.is_settled and memory.subject is not :worst_day(_)) == 2)
   @deck[at].is_settled = true
   if lifts_bowl {
     @deck.push(Memory { subject: :worst_day(day), card: day.deal() })
