@@ -1,13 +1,13 @@
 # Notes
 
 ## Open questions about the spec
-- **Are "leave it" and "will you be here tomorrow?" misheard while they write, too?** Yes, and they
-  repeat their question, so that neither becomes a tile. "We had to leave it" is still an answer.
-- **Does "I'll leave it there, goodbye" leave?** Yes. A farewell outranks the rule on "leave it".
-- **Is "a good night out" a farewell?** Yes, even while they write, since it has "good night" and
-  nothing else but small words. "A good night at the fair" is an answer.
-- **Should a save be refused if a tile of the worst day was falsified by hand?** It isn't. If that tile
-  was never disguised, there's no confession for it, and owning up to it ends the run with exit 101.
+- **Does hearing about a memento make its card the one being talked about?** No. The ticket says that
+  of showing, and says that these lines "only hear about it".
+- **What do "doubt the bell", "compare the bell" and "give Nell the bell" do, once it's found?** They're
+  misheard, since a memento is neither a card nor a tile. So is showing two mementos in one line.
+- **Does "the bell in mine" count as saying "my"?** Yes, as do "of mine" and "on mine".
+- **Is a save refused if the falsified tile of the worst day is one that was disguised?** Yes. Each tile
+  has to be the truth, or the disguise that its carrier gave it.
 
 ## Rules that must always hold
 1. Every true detail survives with at least one sister, however much I make them swap.
@@ -26,6 +26,10 @@
 12. Only a fond sister can be coaxed out of a tile.
 13. The worst day comes out when three cards are settled, and not before. Mine counts as one.
 14. A yes starts them writing only when they've just asked.
+15. A memento turns up only when its tale, already settled, crosses the table to the sister that it
+    happened to, while she's in the mood of that day. It's never lost, or found twice.
+16. Showing a memento only puts right tiles of its own card. It moves no card and changes no mood.
+17. Whatever I've done, the hints alone lead to the ending, which comes once and never early.
 
 ## Other rules
 - Each sister has her own telling of every card. One who is handed a card retells her own.
@@ -73,6 +77,22 @@
 - A line that could change a card or a mood has to be understood to its last word. One that only
   looks may have strange words beside a known one. A refused move, such as "don't swap", is
   misheard even if "don't" is on your card.
+- The mementos and their moods are: the bicycle's bell and the sledge's sieve, giddy; the picnic's sock
+  and the goose's feather, fond; the dance's ribbon and the whale's barnacle, wistful; the prize's
+  rosette and the kiss's hairpin, prickly.
+- If a settled tale reaches its owner in another mood, and its memento is missing, her twin gives a
+  clue that doesn't name the mood. Each find or clue follows its own card's crossing.
+- The shoebox lists the finds in the order found, and then the clues for settled tales, earliest card
+  first. The scene that settles the first tale mentions it. Your card isn't a tale.
+- A sister who is shown a memento gives up each false tile of its card, whatever her mood, from place
+  to companion. Each is recorded as owning up. Shown to nobody in particular, it's shown to both.
+- A memento's name is a strange word until it's found. Then it means the memento, even if it's on your
+  card, unless the line says "my".
+- The ending comes at the first line that leaves all eight mementos found, the worst day and your card
+  settled, and no tile false. It goes in the diary, as each find does. The shoebox still opens after it.
+- Once every card that's out is settled and you've told your memory, the hints lead to each memento
+  that can be found, then to the next visit while there's more to come, and then to each false tile.
+- A save from before the shoebox opens with an empty one, and its settled tales count.
 - A blank line is ignored. When the input isn't a terminal, each line is echoed after "> ".
 - The program exits with 1 if another run has the same folder, if `--seed` isn't that folder's
   seed, or if the folder can't be read or saved. It exits with 2 for a wrong option.

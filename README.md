@@ -57,6 +57,11 @@ There are a few more limits:
   being talked about.
 - The five phrases for asking about a move are taken word for word, so "what's" isn't "what is".
 - "Swap the picnic with Nell" doesn't say who gets it, so it just crosses the table. "To Nell" does.
+- "Leave it" and "will you be here tomorrow?" are misheard while they write, too, and they repeat
+  their question. "We had to leave it" is an answer.
+- A farewell outranks the rule on "leave it", so "I'll leave it there, goodbye" leaves.
+- "A good night out" is taken for a farewell, even while they write, since it has "good night" and
+  nothing else but small words. "A good night at the fair" is an answer.
 
 A giddy sister changes the place, a wistful one the season, a fond one the object and a prickly one
 the companion. The worst day is a story of losing a child.
