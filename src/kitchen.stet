@@ -329,6 +329,18 @@ fn Memory.retell(edit self, teller: Sister, moods: [Mood; 2], visit: Int, variet
 
 pub fn Memory.can_be_traded(self) -> Bool { @subject is not :worst_day(_) }
 
+// The worst day is never traded, so each of its tiles is either true or as it was dealt, unless the
+// save was edited.
+pub fn Memory.is_falsified(self) -> Bool {
+  :worst_day(day) = @subject else return false
+  dealt = day.deal()
+  @card.truth() != dealt.truth()
+    or Slot.all.any(
+      slot => @card.at(slot).mistaken() is some(sister)
+        and @card.at(slot).told_by(sister) != dealt.at(slot).told_by(sister)
+    )
+}
+
 pub fn Memory.title(self) -> Text {
   match @subject {
     :tale(tale, _) => tale.text().title

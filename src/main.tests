@@ -7,7 +7,7 @@ import ./cards { Row }
 import ./diary { Visit }
 import ./kitchen { Keepsake, Memory }
 import ./play
-import ./sisters { Mood }
+import ./sisters { Mood, Sister, Slot }
 
 fn with_machine(scene: fn()) {
   scenarios.run(main, autostart: false, settings: ["HOME=home"], scene)
@@ -221,5 +221,23 @@ test "a file plays on if it has a card and any memory was told on a visit, and i
     write_file(saved_file, save)
     result = run_command("", input: "tell me a story\nswap\nmine\ncome back\ncome back\nlook\n")
     expect result.exit_code == 0 and result.stdout.contains("visit {visits + 3} ~")
+  })
+}
+
+test "a file with a tile of the worst day falsified is refused, and left alone" with scenarios {
+  set_time_limit(120s)
+  var sitting = play.first_visit(each(1, 7))
+  _ = play.follow_hints(edit sitting, "turns over the worst day")
+  good = json.encode(sitting.kitchen)
+  detail = json.encode(sitting.kitchen.deck[4].card.at(each(Slot.all)))
+  lie = `{"by":"WHO","mood":"fond","when":{"year":1999},"cause":"retold","to":"a lie"}`.replace(
+    "WHO",
+    each(Sister.all).name,
+  )
+  falsified = (detail.trim_suffix("]}") + ",{lie}]}").replace("[,", "[")
+  with_machine(() => {
+    expect_refused(good.replace(detail, falsified))
+    write_file(saved_file, good)
+    expect run_command("").exit_code == 0
   })
 }

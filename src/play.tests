@@ -21,6 +21,7 @@ pub fn follow_hints(edit sitting: Sitting, goal: Str) -> Text {
   for _ in 0..300 {
     answer = say(edit sitting, sitting.suggestion())
     expect not answer.contains("didn't quite catch")
+    expect not sitting.kitchen.deck.any(memory => memory.is_falsified())  // or it wouldn't open
     if answer.contains(goal) { return answer }
   }
 

@@ -22,9 +22,17 @@ pub fn take_seat(folder: Path) -> io.Lock {
 // Returns none if you've never visited. A file that can't be read is left as it is.
 pub fn load(folder: Path) -> Kitchen? {
   saved = io.read("{folder}/kitchen.json") catch io.Error { reason: :missing, .. } { return none }
-  json.decode_saved<Kitchen>(saved) catch e {
+  kitchen = json.decode_saved<Kitchen>(saved) catch e {
     fail error.other("kitchen.json can't be read, and has been left alone: {e}")
   }
+
+  if kitchen.deck.any(memory => memory.is_falsified()) {
+    fail error.other(
+      "kitchen.json can't be read, and has been left alone: the worst day has been falsified"
+    )
+  }
+
+  kitchen
 }
 
 // The file is private, because it comes to hold a memory of yours.
