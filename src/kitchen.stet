@@ -23,6 +23,9 @@ pub data Memory { subject: Subject, card: Card, is_settled: Bool = false }
 // Your memory, as you told it on that visit.
 pub data Keepsake { story: Text, truth: Row, told_on: Int }
 
+// That sister found the tale's memento on that visit.
+pub data Find { tale: Tale, by: Sister, visit: Int }
+
 pub type DoubtResult = agreed | offended | dug_in | owned_up
 
 pub type Kitchen {
@@ -31,6 +34,7 @@ pub type Kitchen {
   pub readonly diary: List<Visit>,  // the last one is today's
   pub readonly keepsake: Keepsake? = none,
   moods: [Mood; 2],
+  pub readonly shoebox: List<Find> = [],  // in the order found
 } where diary.size > 0
   claim not @deck.is_empty()
   claim if @keepsake is some(keepsake) { 1 <= keepsake.told_on <= @diary.size }
@@ -148,8 +152,8 @@ pub fn Kitchen.hand(self, sister: Sister) -> List<Size> {
     .filter(at => @deck[at].card.holder == sister and @deck[at].can_be_traded())
 }
 
-// The card goes to the other sister, who retells it. Returns true if the giver had to catch a true
-// tile.
+// The card goes to the other sister, who retells it, and may find its memento. Returns true if the
+// giver had to catch a true tile.
 pub fn Kitchen.hand_over(edit self, at: Size) -> Bool {
   require at < @deck.size and @deck[at].can_be_traded()
   spec receiver = (old @deck)[at].card.holder.twin()
@@ -192,7 +196,20 @@ pub fn Kitchen.hand_over(edit self, at: Size) -> Bool {
     "{giver.twin().title} took {memory.title()}, feeling {@mood(giver.twin())}, and put "
       + "{memory.card.at(slot).told_by(giver.twin())} in it"
   )
+  if @missing_memento(at) is some((tale, owner)) and owner != giver and @mood(owner) == tale.mood {
+    @shoebox.push(Find { tale, by: owner, visit: @visit() })
+    @note("{owner.title} found the {tale.memento}")
+  }
+
   was_caught
+}
+
+pub fn Kitchen.has_found(self, tale: Tale) -> Bool { @shoebox.any(find => find.tale == tale) }
+
+// If the card is a settled tale whose memento hasn't turned up, returns which, and whose it is.
+pub fn Kitchen.missing_memento(self, at: Size) -> (Tale, Sister)? {
+  :tale(tale, owner) = @deck[at].subject else return none
+  if @deck[at].is_settled and not @has_found(tale) { (tale, owner) } else { none }
 }
 
 // A sister gives up a false tile unless she's prickly. She turns prickly if you doubt her when she

@@ -241,3 +241,14 @@ test "a file with a tile of the worst day falsified is refused, and left alone" 
     expect run_command("").exit_code == 0
   })
 }
+
+test "a file from before the shoebox opens, and its settled tales count" with scenarios {
+  with_machine(() => {
+    _ = run_command("--seed 7", input: "compare the bicycle\nthank them\ncoax\ncoax\npass it\n")
+    saved = read_file(saved_file) else panic("a visit is saved")
+    (older, some(_)) = saved.cut_text(`,"shoebox":`) else panic("the newer fields come last")
+    write_file(saved_file, older + "}")
+    expect run_command("", input: "pass the biscuits\ngive Birdie the bicycle\n").exit_code == 0
+    expect run_command("").stdout.contains("Last time, Birdie found the bell.")
+  })
+}

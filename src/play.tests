@@ -36,3 +36,10 @@ pub fn full_table(seed: Int = 1, tiles: Str = "Whitby; June; a spade; Gran") -> 
   expect sitting.kitchen.deck.size == 10
   sitting
 }
+
+// Settles each card that's out, and trades none.
+pub fn settle_all(edit sitting: Sitting) {
+  while sitting.kitchen.deck.any(memory => not memory.is_settled) {
+    _ = follow_hints(edit sitting, "What happened")
+  }
+}

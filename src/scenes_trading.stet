@@ -71,6 +71,7 @@ fn Sitting.hand_over(edit self, at: Size, edit scene: Script) {
   claim @side_by_side is none or @side_by_side == old @side_by_side
 
   before = copy @kitchen.deck[at].card
+  missing = @kitchen.missing_memento(at)
   was_caught = @kitchen.hand_over(at)
   @focus = at
   @side_by_side = none
@@ -93,6 +94,14 @@ fn Sitting.hand_over(edit self, at: Size, edit scene: Script) {
       "Nobody else was holding {from}. {receiver.twin().title} catches it as it falls, "
         + "and lays it quietly in her own row."
     )
+  }
+
+  if missing is some((tale, owner)) and owner == receiver {
+    if @kitchen.has_found(tale) {
+      fetch_memento(tale, owner, edit scene)
+    } else {
+      give_clue(tale, owner, edit scene)
+    }
   }
 }
 

@@ -7,7 +7,7 @@ import ./mishearing
 import ./requests { Request, Topic }
 import ./script { Script, as_yours }
 import ./sisters { Mood, Sister, Slot, Treat }
-import ./tales
+import ./tales { Tale }
 import ./words
 import ./worst_days { WorstDay }
 
@@ -17,6 +17,7 @@ part scenes_confiding
 part scenes_history
 part scenes_keepsake
 part scenes_looking
+part scenes_shoebox
 part scenes_trading
 part scenes_treating
 part scenes_visiting

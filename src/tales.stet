@@ -3,9 +3,20 @@ import random
 import ./cards { Card, Row }
 import ./sisters { Mood, Sister }
 
+part memento_texts
 part tale_texts
 
-pub type Tale = bicycle | picnic | sledge | dance | prize | goose | whale | kiss
+// Each tale has a memento somewhere in the house. `mood` is the one that its owner was in that day.
+pub table Tale | memento: Str | mood: Mood {
+  bicycle      | "bell"       | :giddy
+  picnic       | "sock"       | :fond
+  sledge       | "sieve"      | :giddy
+  dance        | "ribbon"     | :wistful
+  prize        | "rosette"    | :prickly
+  goose        | "feather"    | :fond
+  whale        | "barnacle"   | :wistful
+  kiss         | "hairpin"    | :prickly
+}
 
 // In the prose, <place>, <season>, <object> and <companion> stand for tiles. <owner> is the sister
 // that it happened to, and <other> is her twin.

@@ -1,0 +1,114 @@
+// Finding the mementos, and what can be done with them. With seed 7, the bicycle happened to Birdie
+// and the picnic to Nell.
+import ./kitchen { Find }
+import ./play { first_visit, full_table, say, settle_all }
+import ./sisters { Mood, Sister }
+import ./tales { Tale }
+
+fn settling(title: Str) -> Text { "compare {title}; thank them; coax them; coax them" }
+
+const finding_the_bell =
+  "give the bicycle to Nell; give Birdie a biscuit; give the bicycle to Birdie"
+
+const bicycle_clue = "Nell: She kept something from the bicycle. She laughed all the way into that "
+  + "hedge, and she'd have to feel like that again."
+
+const bell_found = "Birdie stops, with the card in her hand. She goes to the coal scuttle, and "
+  + "comes back with the bell. Birdie: I rang it all the way down. I thought it might help with "
+  + "the stopping. Nell: In the shoebox, please. Not by my good ear."
+
+const sock_found = "Nell stops, with the card in her hand. She goes to the bureau, and comes back "
+  + "with the sock. Nell: I never washed it. It was evidence. Birdie: You said you'd eaten yours "
+  + "on the way. You never had any, did you?"
+
+test "a giddy Birdie finds the bell, and still recolors her tile" {
+  var sitting = first_visit(7)
+  expect say(edit sitting, "{settling("the bicycle")}; {finding_the_bell}").ends_with(bell_found)
+  expect sitting.kitchen.deck[0].card.told_by(:birdie).place == "Balmoral"
+  expect say(edit sitting, "come back").contains("Last time, Birdie found the bell.")
+}
+
+test "a tale that isn't settled brings no find and no clue" {
+  var sitting = first_visit(7)
+  lines = each(finding_the_bell, "give the bicycle to Nell; give the bicycle to Birdie")
+  expect not say(edit sitting, lines).contains("kept something")
+  expect sitting.kitchen.shoebox.is_empty()
+}
+
+test "the wrong sister finds nothing, and the right one in the wrong mood gets a clue" {
+  var sitting = first_visit(7)
+  _ = say(edit sitting, "{settling("the bicycle")}; give Nell a biscuit")
+  expect say(edit sitting, "give the bicycle to Nell").ends_with("But she does tell it nicely.")
+  expect say(edit sitting, "give the bicycle to Birdie").ends_with("long loan. {bicycle_clue}")
+  expect sitting.kitchen.shoebox.is_empty()
+}
+
+test "a tale that stays with its owner brings no find" {
+  var sitting = first_visit(7)
+  _ = say(edit sitting, "{settling("the bicycle")}; give Birdie a biscuit; give Birdie the bicycle")
+  expect sitting.kitchen.shoebox.is_empty()
+}
+
+test "any trade counts" {
+  var sitting = first_visit(7)
+  _ = say(edit sitting, "{settling("the bicycle")}; give it to Nell; give Birdie a biscuit")
+  trade = each("suggest a swap", "pass it back", "swap the sledge for the bicycle")
+  expect say(edit sitting, trade).contains(bell_found)
+}
+
+test "each find follows its own card's crossing, and then the card crosses as it used to" {
+  var sitting = first_visit(7)
+  swap = "swap the picnic for the bicycle"
+  _ = say(edit sitting, "{settling("the bicycle")}; {settling("the picnic")}; {swap}")
+  answer = say(edit sitting, "thank Nell; give Birdie a biscuit; {swap}")
+  expect answer.contains("{sock_found} Nell slides the bicycle") and answer.ends_with(bell_found)
+
+  (treat, last_words) = each(("wait", "on long loan."), ("hum to Birdie", "in her own row."))
+  _ = say(edit sitting, "give the bicycle to Nell; {treat}")
+  expect say(edit sitting, "give the bicycle to Birdie").ends_with(last_words)
+  expect sitting.kitchen.shoebox.map(find => find.tale) == [:picnic, :bicycle]
+}
+
+// Her twin has to have the season wrong, for the doubt to offend her.
+table turning(sister: Sister, mood: Mood) -> Text {
+  _ | :giddy   => "give {sister} a biscuit"
+  _ | :wistful => "sing to {sister}"
+  _ | :fond    => "thank {sister}"
+  _ | :prickly => "doubt {sister}'s season"
+}
+
+test "each memento turns up in its own mood, and any other gets a clue that names none" {
+  set_time_limit(120s)
+  var settled = full_table(each(1, 7))
+  settle_all(edit settled)
+  for (tale, memento, wanted) in [
+    (Tale.bicycle, "bell", Mood.giddy),
+    (Tale.picnic, "sock", Mood.fond),
+    (Tale.sledge, "sieve", Mood.giddy),
+    (Tale.dance, "ribbon", Mood.wistful),
+    (Tale.prize, "rosette", Mood.prickly),
+    (Tale.goose, "feather", Mood.fond),
+    (Tale.whale, "barnacle", Mood.wistful),
+    (Tale.kiss, "hairpin", Mood.prickly),
+  ] {
+    (_, owner) = tale.deal(settled.kitchen.seed)
+    for mood in Mood.all {
+      var sitting = copy settled
+      _ = say(
+        edit sitting,
+        "{if wanted is :fond { "sing" } else { "thank you" }}; give {owner} the {tale}",
+      )
+      _ = say(edit sitting, "sing; give {owner.twin()} the {tale}; {turning(owner, mood)}")
+      (_, some(after)) = say(edit sitting, "give {owner} the {tale}").cut_text("on long loan. ")
+        else panic("her twin says whose it was")
+      if mood == wanted {
+        expect after.contains("comes back with the {memento}.")
+        expect sitting.kitchen.shoebox == [Find { tale, by: owner, visit: 5 }]
+      } else {
+        expect after.contains("{owner.twin().title}: She kept something from the {tale}.")
+        expect not after.contains(memento) and not Mood.all.any(each => after.contains(each.name))
+        expect sitting.kitchen.shoebox.is_empty()
+      }
+    }
+  }
+}
