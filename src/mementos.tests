@@ -1,7 +1,7 @@
 // Finding the mementos, and what can be done with them. With seed 7, the bicycle happened to Birdie
 // and the picnic to Nell.
 import ./kitchen { Find }
-import ./play { first_visit, full_table, say, settle_all }
+import ./play { first_visit, follow_hints, full_table, say, settle_all }
 import ./sisters { Mood, Sister }
 import ./tales { Tale }
 
@@ -110,5 +110,45 @@ test "each memento turns up in its own mood, and any other gets a clue that name
         expect sitting.kitchen.shoebox.is_empty()
       }
     }
+  }
+}
+
+const how_to_find =
+  "(Hand a settled tale to the sister that it happened to, while she feels as she did that day.)"
+
+test "the shoebox starts empty, and the help mentions it" {
+  var sitting = first_visit(7)
+  line = each("Open the shoebox", "look in the shoebox", "shoebox", "what's in the shoe box?")
+  expect say(edit sitting, line) == "You lift the lid of the shoebox. It's empty. {how_to_find}"
+  expect say(edit sitting, "help").contains("at school Find open the shoebox Stuck hint")
+}
+
+test "the shoebox lists the finds in the order found, and then the clues, earliest card first" {
+  var sitting = first_visit(7)
+  expect say(edit sitting, "{settling("the picnic")}; {settling("the bicycle")}; shoebox")
+    == "You lift the lid of the shoebox. It's empty. {bicycle_clue} Birdie: She kept something "
+      + "from the picnic. She has never loved me so much as she did through that door. {how_to_find}"
+  expect say(edit sitting, "give Birdie the picnic; thank Nell; pass it back; shoebox")
+    == "You lift the lid of the shoebox. It holds 1 of the 8 things that they kept. "
+      + "picnic The sock. Nell found it on visit 1. {bicycle_clue} {how_to_find}"
+  expect say(edit sitting, "come back; {finding_the_bell}; shoebox")
+    == "You lift the lid of the shoebox. It holds 2 of the 8 things that they kept. "
+      + "picnic The sock. Nell found it on visit 1. "
+      + "bicycle The bell. Birdie found it on visit 2. {how_to_find}"
+}
+
+test "only the first scene that settles a tale mentions the shoebox, and mine isn't a tale" {
+  var sitting = first_visit(7)
+  if each(false, true) {
+    _ = say(edit sitting, "I remember the sea; Whitby; June; a spade; Gran")
+    _ = say(edit sitting, "come back; come back; come back")
+    expect not follow_hints(edit sitting, "It was you.").contains("shoebox")
+  }
+
+  expect say(edit sitting, settling("the bicycle"))
+    .ends_with("(There is a shoebox under the table. You might try \"open the shoebox\".)")
+  for lines in ["what really happened?", settling("the picnic")] {
+    answer = say(edit sitting, lines)
+    expect answer.contains("What happened") and not answer.contains("shoebox")
   }
 }

@@ -42,6 +42,7 @@ fn looks(title: Str) -> List<(Text, Text)> {
     ("compare {card}", "two tellings of {title} side by side."),
     ("who changed the season in {card}?", "They tilt the season in {title} to the light."),
     ("look", "Birdie is "),
+    ("open the shoebox", "You lift the lid of the shoebox."),
     ("what did we do last time?", "calendar to visit"),
     ("remember visit 1", "calendar to visit 1."),
     ("help", "Say it in your own words"),

@@ -175,5 +175,7 @@ fn Sitting.settle(edit self, at: Size, edit scene: Script) {
     :worst_day(day) => return reveal_worst_day(day, memory.is_settled, edit scene)
   }
 
-  if not memory.is_settled { @draw_nearer(edit scene) }
+  if memory.is_settled { return }
+  @draw_nearer(edit scene)
+  if memory.subject is :tale(_, _) { @mention_shoebox(edit scene) }
 }

@@ -9,6 +9,7 @@ fn help(edit scene: Script) {
   scene.entry("Fuss", "pour tea / give Nell a biscuit / hum a song / thank Birdie")
   scene.entry("Recall", "who changed the snow / what did we do last time / remember visit 1")
   scene.entry("Tell", "share a memory / I remember my first day at school")
+  scene.entry("Find", "open the shoebox")
   scene.entry("Stuck", "hint")
   scene.entry("Go", "goodbye / come back tomorrow")
 }

@@ -211,6 +211,7 @@ fn Sitting.answer(
     :ask_whether => @recall(@kitchen.visit(), edit scene)
     :leave => @leave(edit scene)
     :look => @look(edit scene)
+    :open_shoebox => @open_shoebox(edit scene)
     :ask | :ask_for_story | :name_only => @ask(request, edit scene)
     :pour => @treat(:tea, request, edit scene)
     :feed => @treat(:biscuit, request, edit scene)

@@ -14,6 +14,7 @@ pub type Verb =
   | reminisce      // you start straight in on one
   | pry            // about the worst day, too soon
   | who_changed
+  | open_shoebox
   | look
   | introduce
   | compare
@@ -132,6 +133,10 @@ fn Verb.grammar(self) -> Grammar {
       takes: :tile,
       extras: "who why when tell about mood",
       is_lenient: true,
+    }
+    :open_shoebox => Grammar {
+      phrases: "shoebox, shoe box",
+      extras: "open look show see examine check lift lid inside into ask tell about",
     }
     :look => Grammar {
       phrases: "look, table, deck, cards, memories, list, status, mood, feeling, how are you, "
