@@ -3,6 +3,7 @@
 import ./kitchen { Find }
 import ./play { first_visit, follow_hints, full_table, say, settle_all }
 import ./sisters { Mood, Sister }
+import ./sitting { Sitting }
 import ./tales { Tale }
 
 fn settling(title: Str) -> Text { "compare {title}; thank them; coax them; coax them" }
@@ -151,4 +152,75 @@ test "only the first scene that settles a tale mentions the shoebox, and mine is
     answer = say(edit sitting, lines)
     expect answer.contains("What happened") and not answer.contains("shoebox")
   }
+}
+
+// Birdie has put Balmoral in the bicycle, and Nell has put autumn.
+fn with_bell() -> Sitting {
+  var sitting = first_visit(7)
+  _ = say(edit sitting, "{settling("the bicycle")}; {finding_the_bell}")
+  sitting
+}
+
+fn expect_misheard(sitting: Sitting, line: Str) {
+  var after = copy sitting
+  expect (line, say(edit after, line).contains("didn't quite catch")) == (line, true)
+  expect after == sitting
+}
+
+test "asking about a memento only hears about it" {
+  var sitting = with_bell()
+  line = each(
+    "ask about the bell",
+    "show me the bell",
+    "Nell, show the bell to me",
+    "ask Birdie to show us her bell",
+    "tell me about the rusty old bell, my dear",
+    "tell me a story about the bell",
+    "the bell",
+  )
+  expect say(edit sitting, "the picnic; {line}")
+    == "Birdie takes the bell out of the shoebox. Birdie: It still has a bit of the hedge in it. "
+      + "Nell: Some of that hedge is mine."
+  expect sitting.kitchen == with_bell().kitchen
+  expect say(edit sitting, "compare it").contains("tellings of the picnic")
+}
+
+test "until a memento is found, its name is a word that they don't know" {
+  var sitting = first_visit(7)
+  expect say(edit sitting, "show them the bell").starts_with("Nell: Budgie? Dead since 1994")
+  sitting = with_bell()
+  for tale in Tale.all[1..] {
+    for opening in ["show them", "show me", "ask about", "did I show Nell", ""] {
+      expect_misheard(sitting, "{opening} the {tale.memento}")
+    }
+  }
+}
+
+test "a found memento's name means the memento, though it's on my card, unless I say \"my\"" {
+  var sitting = full_table(7, "Whitby; June; a bell; Gran")
+  expect say(edit sitting, "ask about the bell").contains("I remember the sea.")
+  _ = say(edit sitting, "{finding_the_bell}; ask about mine")
+  expect say(edit sitting, "ask about the bell").contains("out of the shoebox")
+  for (verb, answer) in [
+    ("doubt", "finger on a bell, in your memory"),
+    ("compare", "tellings of your memory"),
+    ("who changed", "the object in your memory"),
+    ("swap", "slides your memory across"),
+  ] {
+    expect_misheard(sitting, "{verb} the bell")
+    for thing in ["my bell", "that bell of mine"] {
+      var mine = copy sitting
+      expect say(edit mine, "{verb} {thing}").contains(answer)
+    }
+  }
+
+  expect say(edit sitting, "show them my bell").contains("I remember the sea.")
+}
+
+test "that goes for my card while it's behind the clock, too" {
+  var sitting = with_bell()
+  expect say(edit sitting, "I remember the bell ringing; school; June; the bell; Gran")
+    .contains("[ school ] [ June ] [ the bell ]")
+  expect say(edit sitting, "ask about the bell").contains("out of the shoebox")
+  expect say(edit sitting, "ask about my bell").contains("behind the clock")
 }

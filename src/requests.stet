@@ -3,9 +3,11 @@
 import ./kitchen { Kitchen, Memory }
 import ./mentions { Seeking }
 import ./sisters { Sister, Slot }
+import ./tales { Tale }
 import ./words
 
 part hearing_cards
+part hearing_mementos
 part hearing_sisters
 part hearing_stories
 part hearing_trades
@@ -30,6 +32,7 @@ pub data Request {
   sisters: List<Sister> = [],
   topics: List<Topic> = [],
   number: Int? = none,
+  memento_of: Tale? = none,
 }
 
 // No card is named twice.
@@ -69,11 +72,12 @@ pub fn understand(line: Str, kitchen: Kitchen, focus: Size?) -> Request? {
 fn read_words(said: [Text], kitchen: Kitchen, focus: Size?) -> Request? {
   claim if result is some(request) { are_distinct(request.topics) }
 
-  plain = without_courtesies(said)
+  plain = with_mementos_marked(without_courtesies(said), kitchen)
   roots = plain.map(word => words.root(word))
   for verb in Verb.all {
     reading = match verb {
       :ask_for_story => read_story(said, roots, kitchen, focus)
+      :ask_about_memento => read_memento_question(roots)
       :swap | :give => read_trade(verb, plain, roots, kitchen, focus)
       else => read_as(verb, roots, kitchen, focus)
     }
@@ -309,6 +313,7 @@ fn is_small_talk(root: Str) -> Bool { small_talk.has(root) or Sister.from_name(r
 pub fn strangest_word(line: Str, kitchen: Kitchen) -> Text? {
   var known = Set.of(kitchen.deck.flat_map(memory => mentions.vocabulary(memory)))
   for verb in Verb.all { known.extend(words.roots(verb.grammar().phrases)) }
+  for find in kitchen.shoebox { known.add(find.tale.memento) }
   words.spoken(line).max_by(word => {
     root = words.root(word)
     (not is_small_talk(root), not known.has(root), word.size)

@@ -48,3 +48,12 @@ fn fetch_memento(tale: Tale, owner: Sister, edit scene: Script) {
   scene.say(owner, text.find.0)
   scene.say(owner.twin(), text.find.1)
 }
+
+fn Sitting.tell_of_memento(self, request: Request, edit scene: Script) {
+  find = @kitchen.shoebox.first_where(each => request.memento_of == each.tale)
+    else panic("they only know a memento's name once it's found")
+  (words, answer) = find.tale.memento_text().telling
+  scene.aside("{find.by.title} takes the {find.tale.memento} out of the shoebox.")
+  scene.say(find.by, words)
+  scene.say(find.by.twin(), answer)
+}

@@ -34,7 +34,7 @@ spec fn Sitting.only_looks(self, line: Str) -> Bool {
   not @is_listening()
     and @meaning(line) is some(
       :ask | :name_only | :look | :compare | :who_changed | :recall | :help | :hint | :pry
-        | :introduce | :greet | :wait | :open_shoebox
+        | :introduce | :greet | :wait | :open_shoebox | :ask_about_memento
     )
 }
 

@@ -21,6 +21,7 @@ pub type Verb =
   | coax
   | why
   | doubt
+  | ask_about_memento
   | ask
   | pour
   | feed
@@ -172,7 +173,7 @@ fn Verb.grammar(self) -> Grammar {
       extras: "about telling version",
       unless: "a question, question about",
     }
-    :ask => Grammar {
+    :ask | :ask_about_memento => Grammar {
       phrases: "ask, about, tell, show, look, hear, describe, read, examine, remember, talk, "
         + "who is, who was, where was, when was",
       takes: :card,
