@@ -113,6 +113,11 @@ fn adopt(keepsake: Keepsake, moods: [Mood; 2], visit: Int) -> Memory {
 // Returns none until your memory has come back.
 pub fn Kitchen.yours_at(self) -> Size? { @deck.find_where(memory => memory.subject is :yours(_)) }
 
+// Returns none until the tale has been brought out.
+pub fn Kitchen.tale_at(self, tale: Tale) -> Size? {
+  @deck.find_where(memory => memory.subject is :tale(each, _) and each == tale)
+}
+
 // Returns your memory if you've told it, and it hasn't come back yet.
 pub fn Kitchen.waiting_keepsake(self) -> read Keepsake? {
   if @yours_at() is none { @keepsake } else { none }
@@ -266,9 +271,24 @@ fn Kitchen.own_up(edit self, at: Size, slot: Slot, sister: Sister) {
     and change.when == :visit(@visit())
   claim @has_owned_up(old self, at, slot, sister) and @has_turned(old self, sister, :wistful)
 
+  @put_right(at, slot, sister)
+  @moods[Int(sister)] = :wistful
+}
+
+// Each sister who is shown the card's memento gives up all her false tiles, whatever her mood.
+pub fn Kitchen.show_memento(edit self, at: Size, shown: [Sister]) {
+  require at < @deck.size and @deck[at].subject is :tale(tale, _) and @has_found(tale)
+
+  for slot in Slot.all {
+    if @deck[at].card.at(slot).mistaken() is some(sister) and shown.has(sister) {
+      @put_right(at, slot, sister)
+    }
+  }
+}
+
+fn Kitchen.put_right(edit self, at: Size, slot: Slot, sister: Sister) {
   was: Text = @deck[at].card.at(slot).told_by(sister)
   @deck[at].card.own_up(slot, sister, @mood(sister), :visit(@visit()))
-  @moods[Int(sister)] = :wistful
   @note("{sister.title} owned up about {was} in {@deck[at].title()}")
 }
 

@@ -16,11 +16,12 @@ const bicycle_clue = "Nell: She kept something from the bicycle. She laughed all
 
 const bell_found = "Birdie stops, with the card in her hand. She goes to the coal scuttle, and "
   + "comes back with the bell. Birdie: I rang it all the way down. I thought it might help with "
-  + "the stopping. Nell: In the shoebox, please. Not by my good ear."
+  + "the stopping. Nell: In the shoebox, please. Not by my good ear. "
+  + "(You might try \"show them the bell\".)"
 
 const sock_found = "Nell stops, with the card in her hand. She goes to the bureau, and comes back "
   + "with the sock. Nell: I never washed it. It was evidence. Birdie: You said you'd eaten yours "
-  + "on the way. You never had any, did you?"
+  + "on the way. You never had any, did you? (You might try \"show them the sock\".)"
 
 test "a giddy Birdie finds the bell, and still recolors her tile" {
   var sitting = first_visit(7)
@@ -223,4 +224,86 @@ test "that goes for my card while it's behind the clock, too" {
     .contains("[ school ] [ June ] [ the bell ]")
   expect say(edit sitting, "ask about the bell").contains("out of the shoebox")
   expect say(edit sitting, "ask about my bell").contains("behind the clock")
+}
+
+test "showing them the bell puts its card right, from place to companion, and on the record" {
+  var sitting = with_bell()
+  expect say(edit sitting, "come back; the picnic; show them the bell")
+    == "You put the bell on the table, beside the bicycle. "
+      + "Birdie: I can't argue with the bell. Not Balmoral, but Chapel Bank. "
+      + "Nell: I can't argue with the bell. Not autumn, but early spring. "
+      + "Nell [ Chapel Bank ] [ early spring ] [ the bicycle ] [ Tom Askew ] "
+      + "Birdie [ Chapel Bank ] [ early spring ] [ the bicycle ] [ Tom Askew ]"
+  expect say(edit sitting, "who changed the place?")
+    .ends_with("Birdie: On your visit 2, I gave up Balmoral and put Chapel Bank back. I was fond.")
+  expect say(edit sitting, "remember visit 2").contains(
+    "Nell: Birdie owned up about Balmoral in the bicycle. Nell owned up about autumn in the "
+      + "bicycle. Birdie:"
+  )
+}
+
+test "a prickly sister gives way to the bell, and then has nothing to take back" {
+  var sitting = with_bell()
+  expect say(edit sitting, "doubt Nell's place; show the bell to Nell")
+    .contains("bicycle. Nell: I can't argue with the bell. Not autumn, but early spring. Nell [")
+  expect sitting.kitchen.mood(:nell) == :prickly and sitting.kitchen.mood(:birdie) == :giddy
+
+  before = copy sitting.kitchen
+  expect say(edit sitting, "show Nell the bell").contains("bicycle. Nothing is taken back. Nell [")
+  expect sitting.kitchen == before
+  expect say(edit sitting, "who changed the season?").ends_with("spring back. I was prickly.")
+}
+
+test "a memento is shown to the sister that I name, or else to both" {
+  (one, other) = each((Sister.nell, Sister.birdie), (Sister.birdie, Sister.nell))
+  start = with_bell()
+  for (line, is_for_both) in [
+    ("show {one} the bell", false),
+    ("show the bell to {one}, {other}", false),
+    ("show {one} {other}'s bell, my dear", false),
+    ("{other}, show your sister the bell", false),
+    ("ask {other} to show {one} the bell", false),
+    ("{one}, let me show you the bell", false),
+    ("show just {one} the bicycle bell", false),
+    ("show {one} and {other} the bell", true),
+    ("show {one}'s bell", true),
+    ("{one}, shall I show you both the bell?", true),
+    ("show them the bell for me, {one}", true),
+  ] {
+    var sitting = copy start
+    _ = sitting.hear(line)
+    still_wrong: List<Sister> = if is_for_both { [] } else { [other] }
+    expect (line, sitting.kitchen.deck[0].card.mistaken()) == (line, still_wrong)
+  }
+}
+
+test "a showing has to be understood to its last word" {
+  var sitting = with_bell()
+  _ = say(edit sitting, "{settling("the picnic")}; pass it across; thank Nell; pass it back")
+  expect sitting.can_follow("show them the sock")
+  for line in [
+    "show them the bell zeppelin",
+    "don't show them the bell",
+    "show the bell to Nell, not Birdie",
+    "show the vicar the bell",
+    "show them the bell and the sock",
+    "show them the bell and the picnic",
+    "give Nell the bell",
+  ] {
+    expect_misheard(sitting, line)
+  }
+}
+
+test "asking about a showing doesn't do it, and isn't written on my card" {
+  (line, answer) = each(
+    ("did I show them the bell?", "calendar to visit 1."),
+    ("how do I show Nell the bell?", "Say it in your own words"),
+    ("Nell, how can I show you the bell?", "Say it in your own words"),
+    ("what is show them the bell?", "Say it in your own words"),
+    ("what does show them the bell do?", "Say it in your own words"),
+  )
+  var sitting = with_bell()
+  expect say(edit sitting, line).contains(answer)
+  expect say(edit sitting, "I remember the sea; {line}").contains("Where was this?")
+  expect sitting.kitchen == with_bell().kitchen
 }

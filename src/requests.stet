@@ -61,6 +61,7 @@ pub fn understand(line: Str, kitchen: Kitchen, focus: Size?) -> Request? {
   }
 
   if request.verb.is_treat() { return Request { ..request, sisters: guests(said) } }
+  if request.verb is :show { return Request { ..request, sisters: shown_to(said) } }
 
   if request.verb is :doubt {
     return Request { ..request, sisters: doubted(said, request.sisters) }
@@ -77,6 +78,8 @@ fn read_words(said: [Text], kitchen: Kitchen, focus: Size?) -> Request? {
   for verb in Verb.all {
     reading = match verb {
       :ask_for_story => read_story(said, roots, kitchen, focus)
+      // One that they can't follow mustn't pass for asking about it.
+      :show => if is_showing(roots) { return read_showing(roots) } else { none }
       :ask_about_memento => read_memento_question(roots)
       :swap | :give => read_trade(verb, plain, roots, kitchen, focus)
       else => read_as(verb, roots, kitchen, focus)

@@ -47,6 +47,7 @@ fn fetch_memento(tale: Tale, owner: Sister, edit scene: Script) {
   )
   scene.say(owner, text.find.0)
   scene.say(owner.twin(), text.find.1)
+  scene.hint("You might try \"show them the {tale.memento}\".")
 }
 
 fn Sitting.tell_of_memento(self, request: Request, edit scene: Script) {
@@ -56,4 +57,32 @@ fn Sitting.tell_of_memento(self, request: Request, edit scene: Script) {
   scene.aside("{find.by.title} takes the {find.tale.memento} out of the shoebox.")
   scene.say(find.by, words)
   scene.say(find.by.twin(), answer)
+}
+
+// It's shown to the sisters that you name, or else to both.
+fn Sitting.show_memento(edit self, request: Request, edit scene: Script) {
+  tale = request.memento_of else panic("a showing names a memento")
+  at = @kitchen.tale_at(tale) else panic("its card crossed the table")
+  shown = Sister.all.filter(sister => request.sisters.is_empty() or request.sisters.has(sister))
+  before = copy @kitchen.deck[at].card
+  @kitchen.show_memento(at, shown)
+  @focus = at
+
+  memory = @kitchen.deck[at]
+  scene.aside("You put the {tale.memento} on the table, beside {memory.title()}.")
+  take_back(tale, before, memory.card, edit scene)
+  show_both(memory.card, edit scene)
+}
+
+fn take_back(tale: Tale, before: Card, after: Card, edit scene: Script) {
+  if after == before { return scene.aside("Nothing is taken back.") }
+  for slot in Slot.all {
+    was = before.at(slot)
+    if was.mistaken() is some(sister) and after.at(slot).is_true_for(sister) {
+      scene.say(
+        sister,
+        "I can't argue with the {tale.memento}. Not {was.told_by(sister)}, but {was.truth}.",
+      )
+    }
+  }
 }

@@ -214,6 +214,7 @@ fn Sitting.answer(
     :open_shoebox => @open_shoebox(edit scene)
     :ask | :ask_for_story | :name_only => @ask(request, edit scene)
     :ask_about_memento => @tell_of_memento(request, edit scene)
+    :show => @show_memento(request, edit scene)
     :pour => @treat(:tea, request, edit scene)
     :feed => @treat(:biscuit, request, edit scene)
     :praise => @treat(:kind_word, request, edit scene)

@@ -38,11 +38,11 @@ spec fn Sitting.only_looks(self, line: Str) -> Bool {
     )
 }
 
-// A trade, a treat, a doubt, a coaxing or a new visit.
+// A trade, a treat, a doubt, a coaxing, a showing or a new visit.
 spec fn Sitting.is_move(self, line: Str) -> Bool {
   match @meaning(line) {
     some(:come_back) => true
-    some(:swap | :give | :pour | :feed | :praise | :sing | :doubt | :coax | :why) =>
+    some(:swap | :give | :pour | :feed | :praise | :sing | :doubt | :coax | :why | :show) =>
       not @is_listening()
     else => false
   }

@@ -21,6 +21,7 @@ pub type Verb =
   | coax
   | why
   | doubt
+  | show  // them a memento
   | ask_about_memento
   | ask
   | pour
@@ -48,6 +49,7 @@ fn Verb.can_be_asked_about(self, roots: [Text]) -> Bool {
     :doubt => roots.has("doubt")
     :coax => roots.has("coax")
     :offer => roots.has("share")
+    :show => Tale.all.any(tale => roots.has(tale.memento))
     :come_back => has_phrase(roots, returning)
     :leave => not has_farewell(roots)
     else => @is_trade() or @is_treat()
@@ -173,6 +175,7 @@ fn Verb.grammar(self) -> Grammar {
       extras: "about telling version",
       unless: "a question, question about",
     }
+    :show => Grammar { phrases: "show", extras: "only alone everyone shoebox" }
     :ask | :ask_about_memento => Grammar {
       phrases: "ask, about, tell, show, look, hear, describe, read, examine, remember, talk, "
         + "who is, who was, where was, when was",
