@@ -307,3 +307,22 @@ test "asking about a showing doesn't do it, and isn't written on my card" {
   expect say(edit sitting, "I remember the sea; {line}").contains("Where was this?")
   expect sitting.kitchen == with_bell().kitchen
 }
+
+test "the hints lead to each memento that can be found, before they say to come back" {
+  var sitting = first_visit(each(1, 7))
+  settle_all(edit sitting)
+  expect sitting.suggestion() == "share a memory"
+  _ = say(edit sitting, "I remember the sea; Whitby; June; a spade; Gran")
+  for visit in 2..=5 {
+    _ = follow_hints(edit sitting, "visit {visit} ~")
+    expect sitting.kitchen.shoebox.size == visit + 2
+  }
+
+  _ = follow_hints(edit sitting, "comes back with")
+  listing = say(edit sitting, "shoebox")
+  expect listing.contains("It holds 8 of the 8") and listing.ends_with("found it on visit 5.")
+  for tale in Tale.all {
+    expect say(edit sitting, "show me the {tale.memento}").contains("takes the {tale.memento} out")
+    expect say(edit sitting, "show them the {tale.memento}").contains("beside the {tale}.")
+  }
+}

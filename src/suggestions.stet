@@ -4,11 +4,36 @@ part of sitting
 fn Sitting.suggest(self, edit scene: Script) { scene.hint("You might try \"{@suggestion()}\".") }
 
 pub fn Sitting.suggestion(self) -> Text {
-  at = @unsettled_card() else {
-    if @kitchen.keepsake is none { return "share a memory" }
-    return if @kitchen.has_more_to_come() { "come back tomorrow" } else { "suggest a swap" }
+  if @unsettled_card() is some(at) { return @digging_step(at) }
+  if @kitchen.keepsake is none { return "share a memory" }
+  for at, memory in @kitchen.deck {
+    if @kitchen.missing_memento(at) is some((tale, owner)) {
+      return @finding_step(memory, owner, tale.mood)
+    }
   }
 
+  if @kitchen.has_more_to_come() { "come back tomorrow" } else { "suggest a swap" }
+}
+
+// Returns the next thing to say, to have a card cross to its owner while she's in that mood.
+fn Sitting.finding_step(self, memory: Memory, owner: Sister, mood: Mood) -> Text {
+  crossing = "give {memory.title()} to {memory.card.holder.twin().title}"
+  if memory.card.holder == owner or @kitchen.mood(owner) == mood { return crossing }
+  match mood {
+    :giddy => "give {owner.title} a biscuit"
+    :wistful => "hum a song to {owner.title}"
+    :fond => @softener(owner)
+    :prickly => {
+      // She has to be doubted where she alone is right. A trip there and back makes such a tile.
+      slot = Slot.all.first_where(each => memory.card.at(each).mistaken() == owner.twin())
+        else return crossing
+      "doubt {owner.title}'s {slot} in {memory.title()}"
+    }
+  }
+}
+
+// Returns the next thing to say, to get to the bottom of a card.
+fn Sitting.digging_step(self, at: Size) -> Text {
   memory = @kitchen.deck[at]
   if @side_by_side != at or @focus != at {
     return if memory.subject is :yours(_) { "compare mine" } else { "compare {memory.title()}" }
