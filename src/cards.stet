@@ -64,6 +64,8 @@ pub fn Card.disputes(self) -> List<Slot> {
   Slot.all.filter(slot => @at(slot).told_by(:nell) != @at(slot).told_by(:birdie))
 }
 
+pub fn Card.is_true(self) -> Bool { Slot.all.all(slot => @at(slot).mistaken() is none) }
+
 // Returns the sister who is wrong about each disputed tile.
 pub fn Card.mistaken(self) -> List<Sister> { Slot.all.filter_map(slot => @at(slot).mistaken()) }
 

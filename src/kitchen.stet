@@ -35,6 +35,7 @@ pub type Kitchen {
   pub readonly keepsake: Keepsake? = none,
   moods: [Mood; 2],
   pub readonly shoebox: List<Find> = [],  // in the order found
+  pub readonly has_had_ending: Bool = false,
 } where diary.size > 0
   claim not @deck.is_empty()
   claim if @keepsake is some(keepsake) { 1 <= keepsake.told_on <= @diary.size }
@@ -347,6 +348,21 @@ pub fn Kitchen.confide(edit self, story: Str, truth: Row) {
 
 pub fn Kitchen.has_more_to_come(self) -> Bool {
   cards_at_first + @visit() - 1 < Tale.all.size or @waiting_keepsake() is not none
+}
+
+// Every memento is found, the worst day and your card are settled, and no tile is false.
+pub fn Kitchen.is_complete(self) -> Bool {
+  Tale.all.all(tale => @has_found(tale))
+    and @deck.any(memory => memory.is_settled and memory.subject is :worst_day(_))
+    and @deck.any(memory => memory.is_settled and memory.subject is :yours(_))
+    and @deck.all(memory => memory.card.is_true())
+}
+
+pub fn Kitchen.close_shoebox(edit self) {
+  require @is_complete() and not @has_had_ending
+
+  @has_had_ending = true
+  @note("we closed the shoebox")
 }
 
 fn Kitchen.note(edit self, happening: Str) { @diary[@diary.size - 1].happenings.push(happening) }

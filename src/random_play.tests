@@ -101,6 +101,7 @@ test "whatever you've done, the hints lead to the bottom of every card" (
   }
 
   expect sitting.kitchen.deck.size == 10  // eight tales, the worst day and yours
+  if not sitting.kitchen.has_had_ending { _ = follow_hints(edit sitting, "they close the shoebox") }
 }
 
 type Moves = List<Move> where it.size <= 30

@@ -136,7 +136,8 @@ fn Sitting.own_up(edit self, at: Size, slot: Slot, sister: Sister, was: Str, edi
   scene.aside("She takes the true tile from her sister's row, and it leaves her wistful.")
   show_both(memory.card, edit scene)
   if not memory.card.disputes().is_empty() { return }
-  if @side_by_side == at { @settle(at, edit scene) } else { @suggest(edit scene) }
+  if @side_by_side == at { return @settle(at, edit scene) }
+  if not @is_ending_due() { @suggest(edit scene) }
 }
 
 fn Sitting.retraction(self, sister: Sister, was: Str, truth: Str) -> Text {

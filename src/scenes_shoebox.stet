@@ -86,3 +86,33 @@ fn take_back(tale: Tale, before: Card, after: Card, edit scene: Script) {
     }
   }
 }
+
+fn Sitting.is_ending_due(self) -> Bool { @kitchen.is_complete() and not @kitchen.has_had_ending }
+
+fn Sitting.close_shoebox(edit self, edit scene: Script) {
+  @kitchen.close_shoebox()
+  yours = @kitchen.deck[@kitchen.yours_at() else panic("your card is settled")]
+  tell_ending(@kitchen.worst_day(), as_yours(yours.card.truth().object), edit scene)
+}
+
+fn tell_ending(day: WorstDay, object: Str, edit scene: Script) {
+  scene.heading("That happened to us")
+  scene.aside(
+    "Nell goes along the cards with one finger, looking for something to correct. She goes along "
+      + "them again. Then Birdie lifts the shoebox onto the table, and they pack the eight things "
+      + "into it, turn and turn about."
+  )
+  (deed, talk) = day.text().ending
+  scene.aside(deed)
+  for (sister, words) in talk { scene.say(sister, words) }
+  scene.say(:birdie, "There's a corner left. It wants {object}, and we've only got the word.")
+  scene.say(:nell, "We have managed on less.")
+  scene.aside(
+    "She licks her pencil, and draws {object} on a luggage label, from memory. It's just as it "
+      + "was. It goes in between the bell and the sock, and they close the shoebox, with your "
+      + "finger on the knot."
+  )
+  scene.say(:birdie, "What a life it's been. Whose was it, in the end?")
+  scene.say(:nell, "Ours. All three of us. Is there any more in that pot?")
+  scene.hint("That's the end of the story. Stay as long as you like, and come again.")
+}

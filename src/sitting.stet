@@ -160,7 +160,9 @@ pub fn Sitting.hear(edit self, line: Str) -> Script {
   @turns += 1
   if request.topics.last() is some(topic) { @focus = topic.memory }
   var scene = Script {}
+  was_complete = @kitchen.is_complete()
   @answer(request, line, had_just_asked, edit scene)
+  if not was_complete and @is_ending_due() { @close_shoebox(edit scene) }
   if request.verb is :ask | :ask_for_story | :name_only | :look | :pour | :feed | :swap | :give
       | :wait {
     @ask_for_yours(edit scene)

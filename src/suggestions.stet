@@ -12,7 +12,19 @@ pub fn Sitting.suggestion(self) -> Text {
     }
   }
 
-  if @kitchen.has_more_to_come() { "come back tomorrow" } else { "suggest a swap" }
+  if @kitchen.has_more_to_come() { return "come back tomorrow" }
+  @ending_step() else "suggest a swap"
+}
+
+// Returns the next thing to say, when only false tiles stand in the way of the ending.
+fn Sitting.ending_step(self) -> Text? {
+  if @kitchen.has_had_ending { return none }
+  at = try @kitchen.deck.find_where(memory => not memory.card.is_true())
+  if @kitchen.deck[at].subject is :tale(tale, _) {
+    "show them the {tale.memento}"
+  } else {
+    @digging_step(at)
+  }
 }
 
 // Returns the next thing to say, to have a card cross to its owner while she's in that mood.

@@ -20,6 +20,8 @@ pub data WorstDayText {
   what_happened: Text,
   why: List<(Sister, Text)>,
   afterward: Text,  // how the sister whose day it was tells it from then on
+  // what they do about it as they close the shoebox, and what they say
+  ending: (Text, List<(Sister, Text)>),
 }
 
 pub fn choose(seed: Int) -> WorstDay {
@@ -102,6 +104,16 @@ const ice = WorstDayText {
   ],
   afterward: "It was at <place>, in <season>, and I wore <object>, and I lost <companion>. It "
     + "happened to me. He could whistle through that tooth, you know. I've got that back as well.",
+  ending: (
+    "Nell goes upstairs, one step at a time, and comes down with the red scarf. Birdie takes the "
+      + "other end. They fold it between them like a sheet, and tuck it over everything.",
+    [
+      (:birdie, "It's dry, Nell. I always thought of it as wet."),
+      (:nell, "I have aired it every February."),
+      (:birdie, "Davy would have had that bell off us in a minute."),
+      (:nell, "We'll walk up to the pond on Sunday, and tell him he can't have it."),
+    ],
+  ),
 }
 
 const home = WorstDayText {
@@ -158,4 +170,14 @@ const home = WorstDayText {
   ],
   afterward: "It was at <place>, in <season>. I knitted <object> for <companion>, who was my "
     + "daughter. It happened to me. She'll be seventy in March. I have been thinking about a letter.",
+  ending: (
+    "Birdie fetches the yellow bootee from her stocking drawer. Nell holds it over the box for a "
+      + "long time. Then she puts it in an envelope instead. It's already addressed.",
+    [
+      (:nell, "This one isn't finished with. Rose may have the other."),
+      (:birdie, "You've written, then. What did you put?"),
+      (:nell, "That it happened to me, and that she was the best of it. I weighed it myself."),
+      (:nell, "You pass the pillar box, dear. I wouldn't trust it to anyone else."),
+    ],
+  ),
 }

@@ -1,0 +1,76 @@
+// Closing the shoebox.
+import ./play { first_visit, follow_hints, say }
+import ./sitting { Sitting }
+import ./tales { Tale }
+
+const closing = "they close the shoebox"
+
+// Every card is settled and every memento found, but the trades have left each tale a false tile.
+fn with_all_found(seed: Int = 7) -> Sitting {
+  var sitting = first_visit(seed)
+  _ = say(edit sitting, "I remember the sea; Whitby; June; my red spade; Gran")
+  for _ in Tale.all { _ = follow_hints(edit sitting, "comes back with") }
+  sitting
+}
+
+fn showing(tales: [Tale]) -> Text { tales.map(tale => "show them the {tale.memento}").join(";") }
+
+// The ending comes at the last of these lines, and not before. Returns that answer.
+fn expect_ending(edit sitting: Sitting, lines: Str) -> Text {
+  var answer = ""
+  for line in lines.split(';') {
+    expect not answer.contains(closing) and not sitting.kitchen.has_had_ending
+    answer = say(edit sitting, line)
+  }
+
+  expect answer.count(closing) == 1 and not answer.contains("You might try")
+  answer
+}
+
+test "each worst day has its ending, and my object has a part in it" {
+  (seed, words) = each((7, "the red scarf"), (1, "the yellow bootee"))
+  var sitting = with_all_found(seed)
+  answer = expect_ending(edit sitting, showing(Tale.all))
+  expect answer.contains(words) and answer.contains("draws your red spade")
+  expect not sitting.has_ended
+  expect say(edit sitting, "come back").contains("Last time, we closed the shoebox.")
+}
+
+test "the last false tile can go by a showing, a doubt or a coaxing, and can be on my card" {
+  set_time_limit(120s)
+  var sitting = with_all_found()
+  _ = say(edit sitting, "show them the bell; hum a song")
+  (card, lines) = each(
+    ("the bicycle", "show Birdie the bell; show Nell the bell"),
+    ("the bicycle", "doubt the season in the bicycle"),
+    ("mine", "doubt the season in mine"),
+    ("mine", "come back; compare mine; thank them; coax them"),
+  )
+  _ = expect_ending(edit sitting, "swap {card}; {showing(Tale.all[1..])}; {lines}")
+}
+
+test "the ending waits for my card, and then for it to be settled" {
+  var sitting = first_visit(7)
+  _ = say(edit sitting, "come back; come back; come back; come back")
+  _ = say(edit sitting, "I remember the sea; Whitby; June; a spade; Gran")
+  for _ in Tale.all { _ = follow_hints(edit sitting, "comes back with") }
+  _ = say(edit sitting, "{showing(Tale.all)}; come back; come back; come back")
+  card = copy sitting.kitchen.deck[9].card
+  for at, slot in card.disputes() {
+    _ = say(edit sitting, "thank them; doubt {card.mistaken()[at]}'s {slot}")
+  }
+
+  expect sitting.kitchen.deck.all(memory => memory.card.disputes().is_empty())
+  _ = expect_ending(edit sitting, "compare mine; what really happened?")
+}
+
+test "the ending comes once, and I can still visit and play" {
+  var sitting = with_all_found()
+  _ = follow_hints(edit sitting, closing)
+  expect sitting.suggestion() == "suggest a swap"
+  for line in ["look", "swap the bicycle", "show them the bell", "come back", "shoebox"] {
+    expect sitting.can_follow(line) and not say(edit sitting, line).contains(closing)
+  }
+
+  expect say(edit sitting, "remember visit 5").count("We closed the shoebox.") == 1
+}
