@@ -94,6 +94,7 @@ test "every kind of change survives a power cut, down to a mood" with scenarios 
     "give the picnic to Birdie",
     "doubt the snow",
     "pour tea; doubt the ham; doubt Doris Pike; compare; coax",
+    "compare the picnic; thank you; coax; coax; pass it; thank you; pass it; show Nell the sock",
     "I remember the sea; Whitby; June; a spade; Gran",
     "come back tomorrow",
   )

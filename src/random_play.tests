@@ -1,9 +1,10 @@
 // Plays at random, and checks the rules in NOTES.md after every line.
 import json
-import ./kitchen { Kitchen }
+import ./kitchen { Find, Kitchen }
 import ./play { first_visit, flat, follow_hints, full_table, say }
 import ./sisters { Sister, Slot }
 import ./sitting { Sitting }
+import ./tales { Tale }
 
 pub type Move =
   | turn_to(card: u8)
@@ -15,6 +16,7 @@ pub type Move =
   | doubt(Sister, Slot)
   | compare
   | coax
+  | show(Tale, Sister?)
   | come_back
   | take_hint
   | confide(Answer, Answer, Answer, Answer)
@@ -30,6 +32,7 @@ table Answer | text: Str {
   vicar      | "the vicar"
   sister     | "Nell"
   blank      | "<object>"
+  mementos   | "a shoebox with a bell, a sock and a rosette"
   foreign    | "祖母の家"
 }
 
@@ -47,6 +50,7 @@ fn lines_for(move: Move, sitting: Sitting) -> List<Text> {
     :doubt(sister, slot) => ["doubt {sister}'s {slot}"]
     :compare => ["compare"]
     :coax => ["coax them"]
+    :show(tale, sister) => ["show {sister?.name else "them"} the {tale.memento}"]
     :come_back => ["come back tomorrow"]
     :take_hint => [sitting.suggestion()]
     :confide(a, b, c, d) => ["I remember getting lost", a.text, b.text, c.text, d.text]
@@ -56,15 +60,37 @@ fn lines_for(move: Move, sitting: Sitting) -> List<Text> {
 
 pub fn play_out(seed: Int, moves: [Move]) -> Sitting {
   var sitting = first_visit(seed)
+  play_on(edit sitting, moves)
+  sitting
+}
+
+fn play_on(edit sitting: Sitting, moves: [Move]) {
   for move in moves {
     for line in lines_for(move, sitting) {
       before = copy sitting
       if flat(sitting.hear(line)).contains("didn't quite catch") { expect sitting == before }
       check_changes(before.kitchen, sitting.kitchen)
+      check_shoebox(before.kitchen, sitting.kitchen)
+    }
+  }
+}
+
+// The shoebox has gained just what the line earned, and the ending has come just when it should.
+fn check_shoebox(before: Kitchen, after: Kitchen) {
+  var earned = List<Find>()
+  for at, memory in before.deck {
+    :tale(tale, owner) = memory.subject else continue
+    has_come_home = memory.card.holder != owner and after.deck[at].card.holder == owner
+    is_new = before.shoebox.all(find => find.tale != tale)
+    if memory.is_settled and has_come_home and before.mood(owner) == tale.mood and is_new {
+      earned.push(Find { tale, by: owner, visit: before.visit() })
     }
   }
 
-  sitting
+  expect after.shoebox == before.shoebox + earned
+    or after.shoebox == before.shoebox + earned.reversed()
+  done = after.deck.count(memory => memory.is_settled and memory.card.disputes().is_empty())
+  expect after.has_had_ending == (before.has_had_ending or (done == 10 and after.shoebox.size == 8))
 }
 
 // Each tile that looks different has been owned to, by that sister, in the mood that she was in.
@@ -222,4 +248,25 @@ test "whatever you've done, a yes starts them writing only if they've just asked
       expect agreeing.is_listening() or reply == "Birdie: There, Nell. Our visitor agrees with me."
     }
   }
+}
+
+// Random moves alone seldom get as far as a memento, so the hints take them part of the way.
+test "wherever you stray from the hints, they lead on to the ending, which comes once" (
+  seed: Int,
+  head_start: u8,
+  object: Answer,
+  moves: Moves,
+) {
+  set_time_limit(120s)
+  var sitting = play_out(seed, [:confide(:title, :autumn, object, :sister)])
+  play_on(edit sitting, List.filled(Int(head_start) / 2, Move.take_hint) + moves)
+  for _ in 0..300 {
+    if not sitting.kitchen.has_had_ending { play_on(edit sitting, [:take_hint]) }
+  }
+
+  expect sitting.kitchen.has_had_ending
+  play_on(edit sitting, moves)
+  happenings = sitting.kitchen.diary.flat_map(visit => copy visit.happenings)
+  expect happenings.count(happening => happening == "we closed the shoebox") == 1
+  expect json.decode_saved<Kitchen>(json.encode(sitting.kitchen)) == sitting.kitchen
 }

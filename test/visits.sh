@@ -37,3 +37,27 @@ expect_text '48;5;'
 expect_text 'quite catch'
 { yes 'swap the picnic' | head -n 300; echo 'who changed the picnic'; } | visit
 [ "$(grep -c 'On your visit 6, I changed' out)" = 300 ]
+
+# After all that, the printed hints still lead to the ending, in one run.
+mkfifo typed shown
+"$PROGRAM" --kitchen kitchen < typed > shown &
+exec 3> typed
+echo hint >&3
+turns=0
+while IFS= read -r line; do
+  echo "$line"
+  [ "$line" = '> hint' ] || continue
+  read -r line && read -r line
+  turns=$((turns + 1))
+  move=${line#*\"}
+  move=${move%\"*}
+  if [ "$move" = 'suggest a swap' ] || [ "$turns" -gt 300 ]; then
+    echo goodbye >&3
+  else
+    printf '%s\nhint\n' "$move" >&3
+  fi
+done < shown > out
+wait $!
+expect_text 'draws your wellies on a luggage label'
+visit < /dev/null
+expect_text 'Last time, we closed the shoebox.'
