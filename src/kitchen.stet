@@ -40,6 +40,17 @@ pub type Kitchen {
   claim not @deck.is_empty()
   claim if @keepsake is some(keepsake) { 1 <= keepsake.told_on <= @diary.size }
   claim is_worst_day_on_time(@deck)
+  // No memento is found twice, and each was found on some visit, by the owner of a settled tale.
+  // allow(slow-guard): there are only eight tales
+  claim every find in @shoebox { @shoebox.count(each => each.tale == find.tale) == 1 }
+  // allow(slow-guard): there are only eight tales
+  claim every find in @shoebox {
+    1 <= find.visit <= @diary.size
+      and @deck.any(memory => memory.is_settled and memory.subject == :tale(find.tale, find.by))
+  }
+  claim if @has_had_ending {
+    Tale.all.all(tale => @shoebox.any(find => find.tale == tale))
+  }
   claim every method { @continues(old self) }
 
 pub Kitchen is Json
@@ -50,11 +61,15 @@ spec fn is_worst_day_on_time(deck: [Memory]) -> Bool {
   deck.count(memory => memory.subject is :worst_day(_)) == if settled >= 3 { 1 } else { 0 }
 }
 
-// No card has left the deck, no truth or history has been rewritten, and no visit is forgotten.
+// No card has left the deck, no truth or history has been rewritten, and no visit is forgotten. No
+// memento is lost, and the ending isn't undone.
 pub spec fn Kitchen.continues(self, earlier: Kitchen) -> Bool {
   @deck.size >= earlier.deck.size
     and @diary.size >= earlier.diary.size
     and (earlier.keepsake is none or @keepsake == earlier.keepsake)
+    and (@has_had_ending or not earlier.has_had_ending)
+    and @shoebox.size >= earlier.shoebox.size
+    and (every at, find in earlier.shoebox { @shoebox[at] == find })
     and (every at, memory in earlier.deck {
       @deck[at].subject == memory.subject
         and @deck[at].card.continues(memory.card)
@@ -186,7 +201,7 @@ pub fn Kitchen.hand_over(edit self, at: Size) -> Bool {
     }
   }
 
-  claim @has_crossed(old self, at)
+  claim @has_crossed(old self, at) and @has_searched(old self, at)
 
   // No other card is touched, and no mood.
   claim @deck.size == old @deck.size and @has_moods_of(old self) and @visit() == old @visit()
@@ -276,18 +291,32 @@ fn Kitchen.own_up(edit self, at: Size, slot: Slot, sister: Sister) {
   @moods[Int(sister)] = :wistful
 }
 
-// Each sister who is shown the card's memento gives up all her false tiles, whatever her mood.
-pub fn Kitchen.show_memento(edit self, at: Size, shown: [Sister]) {
+// The card's memento is shown to the sisters who are named, or else to both. Each gives up all her
+// false tiles, whatever her mood.
+pub fn Kitchen.show_memento(edit self, at: Size, named: [Sister]) {
   require at < @deck.size and @deck[at].subject is :tale(tale, _) and @has_found(tale)
+  claim @is_shown(old self, at, named)
 
-  for slot in Slot.all {
-    if @deck[at].card.at(slot).mistaken() is some(sister) and shown.has(sister) {
+  for done, slot in Slot.all {
+    invariant every each: Slot {
+      if Int(each) < done {
+        @is_tile_shown(old self, at, each, named)
+      } else {
+        @deck[at].card.at(each) == (old @deck)[at].card.at(each)
+      }
+    }
+
+    if @deck[at].card.at(slot).mistaken() is some(sister)
+        and (named.is_empty() or named.has(sister)) {
       @put_right(at, slot, sister)
     }
   }
 }
 
 fn Kitchen.put_right(edit self, at: Size, slot: Slot, sister: Sister) {
+  require at < @deck.size and not @deck[at].card.at(slot).is_true_for(sister)
+  claim @is_tile_shown(old self, at, slot, [sister])
+
   was: Text = @deck[at].card.at(slot).told_by(sister)
   @deck[at].card.own_up(slot, sister, @mood(sister), :visit(@visit()))
   @note("{sister.title} owned up about {was} in {@deck[at].title()}")
@@ -352,6 +381,8 @@ pub fn Kitchen.has_more_to_come(self) -> Bool {
 
 // Every memento is found, the worst day and your card are settled, and no tile is false.
 pub fn Kitchen.is_complete(self) -> Bool {
+  claim result == @deserves_ending()
+
   Tale.all.all(tale => @has_found(tale))
     and @deck.any(memory => memory.is_settled and memory.subject is :worst_day(_))
     and @deck.any(memory => memory.is_settled and memory.subject is :yours(_))
@@ -360,6 +391,7 @@ pub fn Kitchen.is_complete(self) -> Bool {
 
 pub fn Kitchen.close_shoebox(edit self) {
   require @is_complete() and not @has_had_ending
+  claim @has_had_ending and @deserves_ending()
 
   @has_had_ending = true
   @note("we closed the shoebox")

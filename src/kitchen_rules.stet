@@ -126,3 +126,70 @@ pub spec fn Kitchen.is_hers_to_trade(self, at: Int, sister: Sister) -> Bool {
     and @deck[at].card.holder == sister
     and @deck[at].subject is not :worst_day(_)
 }
+
+// The card is that tale, and it's settled. Crossing the table would bring it to the sister that it
+// happened to, and she's in the mood of that day.
+pub spec fn Kitchen.would_remind(self, at: Size, tale: Tale) -> Bool {
+  receiver = @deck[at].card.holder.twin()
+  @deck[at].subject == :tale(tale, receiver)
+    and @deck[at].is_settled
+    and @mood(receiver) == tale.mood
+}
+
+// The mementos are the earlier ones, and any that this card's crossing should turn up.
+pub spec fn Kitchen.has_searched(self, earlier: Kitchen, at: Size) -> Bool {
+  every tale: Tale {
+    @has_found(tale) == (earlier.has_found(tale) or earlier.would_remind(at, tale))
+  }
+}
+
+// The mementos are the earlier ones, and those of the cards that have crossed to remind a sister.
+pub spec fn Kitchen.finds_fairly(self, earlier: Kitchen) -> Bool {
+  every tale: Tale {
+    @has_found(tale)
+      == (earlier.has_found(tale) or any at, memory in earlier.deck {
+        earlier.would_remind(at, tale) and @deck[at].card.holder != memory.card.holder
+      })
+  }
+}
+
+// Each sister who was named, or both if neither was, has owned up to each false tile of hers on
+// that card, on the record. No other tile has changed, no card has moved, and no mood has turned.
+pub spec fn Kitchen.is_shown(self, earlier: Kitchen, at: Size, named: [Sister]) -> Bool {
+  @deck.size == earlier.deck.size
+    and @has_cards_of(earlier, at)
+    and @has_settled_of(earlier, none)
+    and @has_moods_of(earlier)
+    and @deck[at].card.holder == earlier.deck[at].card.holder
+    and every slot: Slot { @is_tile_shown(earlier, at, slot, named) }
+}
+
+spec fn Kitchen.is_tile_shown(
+  self,
+  earlier: Kitchen,
+  at: Size,
+  slot: Slot,
+  named: [Sister],
+) -> Bool {
+  (was, detail) = (earlier.deck[at].card.at(slot), @deck[at].card.at(slot))
+  if was.mistaken() is some(sister) and (named.is_empty() or named.has(sister)) {
+    detail.mistaken() is none
+      and detail.last_change_by(sister) is some(change)
+      and change.cause == :owned_up
+      and change.mood == earlier.mood(sister)
+      and change.when == :visit(earlier.visit())
+  } else {
+    detail == was
+  }
+}
+
+// All eight mementos are found, the worst day and your card are settled, and each sister has every
+// tile right.
+pub spec fn Kitchen.deserves_ending(self) -> Bool {
+  (every tale: Tale {
+    any find in @shoebox { find.tale == tale }
+  })
+    and (any memory in @deck { memory.subject is :worst_day(_) and memory.is_settled })
+    and (any memory in @deck { memory.subject is :yours(_) and memory.is_settled })
+    and every at in 0..@deck.size { @is_told_truly(at) }
+}

@@ -253,3 +253,21 @@ test "a file from before the shoebox opens, and its settled tales count" with sc
     expect run_command("").stdout.contains("Last time, Birdie found the bell.")
   })
 }
+
+test "a file with a find or an ending that can't have happened is refused" with scenarios {
+  var sitting = play.first_visit(7)
+  _ = play.say(
+    edit sitting,
+    "compare the picnic; thank you; coax; coax; pass it; thank you; pass it",
+  )
+  sock = `{"tale":"picnic","by":"nell","visit":1}`
+  (was, edited) = each(
+    (sock, "{sock},{sock}"),
+    (sock, sock.replace("picnic", "sledge")),
+    (sock, sock.replace("picnic", "kiss")),
+    (sock, sock.replace("nell", "birdie")),
+    (sock, sock.replace("1", "2")),
+    (`"has_had_ending":false`, `"has_had_ending":true`),
+  )
+  with_machine(() => expect_refused(json.encode(sitting.kitchen).replace(was, edited)))
+}

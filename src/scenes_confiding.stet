@@ -50,6 +50,7 @@ fn Sitting.reminisce(edit self, line: Str, edit scene: Script) {
 // asks for help, for a story or about a move.
 fn Sitting.listen(edit self, answers: [Text], line: Str) -> Script {
   claim @kitchen.has_settled_of((old self).kitchen, none)
+  claim (old self).kitchen.deserves_ending() or not @kitchen.deserves_ending()
 
   var scene = Script {}
   verb = if requests.is_told(line) {

@@ -59,13 +59,13 @@ fn Sitting.tell_of_memento(self, request: Request, edit scene: Script) {
   scene.say(find.by.twin(), answer)
 }
 
-// It's shown to the sisters that you name, or else to both.
 fn Sitting.show_memento(edit self, request: Request, edit scene: Script) {
+  claim (old self).showing_leaves(@kitchen, request)
+
   tale = request.memento_of else panic("a showing names a memento")
   at = @kitchen.tale_at(tale) else panic("its card crossed the table")
-  shown = Sister.all.filter(sister => request.sisters.is_empty() or request.sisters.has(sister))
   before = copy @kitchen.deck[at].card
-  @kitchen.show_memento(at, shown)
+  @kitchen.show_memento(at, request.sisters)
   @focus = at
 
   memory = @kitchen.deck[at]
@@ -90,6 +90,8 @@ fn take_back(tale: Tale, before: Card, after: Card, edit scene: Script) {
 fn Sitting.is_ending_due(self) -> Bool { @kitchen.is_complete() and not @kitchen.has_had_ending }
 
 fn Sitting.close_shoebox(edit self, edit scene: Script) {
+  claim @kitchen.has_had_ending and @kitchen.deserves_ending()
+
   @kitchen.close_shoebox()
   yours = @kitchen.deck[@kitchen.yours_at() else panic("your card is settled")]
   tell_ending(@kitchen.worst_day(), as_yours(yours.card.truth().object), edit scene)

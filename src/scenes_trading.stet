@@ -7,6 +7,7 @@ fn Sitting.swap(edit self, request: Request, edit scene: Script) {
   claim if not request.topics.is_empty() { (old self).trade_leaves(@kitchen, request.topics) }
   claim if request.topics.is_empty() { (old self).swap_leaves(@kitchen) }
   claim @kitchen.has_settled_of((old self).kitchen, none)
+  claim @kitchen.finds_fairly((old self).kitchen)
   claim @side_by_side is none or @side_by_side == old @side_by_side
 
   if not request.topics.is_empty() { return @give(request, edit scene) }
@@ -36,6 +37,7 @@ fn Sitting.give(edit self, request: Request, edit scene: Script) {
   proved require requests.are_distinct(request.topics)
   claim (old self).trade_leaves(@kitchen, request.topics)
   claim @kitchen.has_settled_of((old self).kitchen, none)
+  claim @kitchen.finds_fairly((old self).kitchen)
   claim @side_by_side is none or @side_by_side == old @side_by_side
 
   if request.topics.is_empty() { return @ask_which(edit scene) }
@@ -62,6 +64,7 @@ fn Sitting.give(edit self, request: Request, edit scene: Script) {
 fn Sitting.hand_over(edit self, at: Size, edit scene: Script) {
   require at < @kitchen.deck.size and @kitchen.deck[at].can_be_traded()
   claim @kitchen.has_crossed((old self).kitchen, at)
+  claim @kitchen.has_searched((old self).kitchen, at)
   claim @kitchen.deck.size == (old self).kitchen.deck.size
   claim every other, memory in (old self).kitchen.deck {
     other == at or @kitchen.deck[other] == memory

@@ -110,6 +110,19 @@ pub fn Sitting.hear(edit self, line: Str) -> Script {
     (old self).swap_leaves(@kitchen)
   }
 
+  // A memento turns up just when its settled tale crosses to its owner, in the mood of that day.
+  claim @kitchen.finds_fairly((old self).kitchen)
+
+  // Showing one only puts right tiles of its own card. It moves no card, and changes no mood.
+  claim if (old self).request(line) is some(request) and request.verb is :show {
+    (old self).showing_leaves(@kitchen, request)
+  }
+
+  // The ending comes at the first line that deserves it, and at no other.
+  claim @kitchen.has_had_ending
+    == ((old self).kitchen.has_had_ending
+      or (@kitchen.deserves_ending() and not (old self).kitchen.deserves_ending()))
+
   // No card is settled too soon, and coaxing settles one that's ready.
   claim (old self).settles_fairly(@kitchen)
   claim if (old self).request(line) is some(request)
@@ -205,6 +218,10 @@ fn Sitting.answer(
 ) {
   proved require requests.are_distinct(request.topics)
   claim (old self).settles_fairly(@kitchen)
+  claim @kitchen.has_had_ending == (old self).kitchen.has_had_ending
+  claim if @side_by_side is some(at) and old @side_by_side != at {
+    request.verb is :compare | :coax | :why and old @focus == at
+  }
 
   match request.verb {
     :help | :ask_how => help(edit scene)

@@ -161,3 +161,14 @@ spec fn Sitting.may_stake(self, sister: Sister, stake: Size?) -> Bool {
   if stake is some(at) { return @kitchen.is_hers_to_trade(at, sister) }
   every at in 0..@kitchen.deck.size { not @kitchen.is_hers_to_trade(at, sister) }
 }
+
+// `kitchen` is what showing a memento leaves. It had been found, and only its own card is put
+// right.
+spec fn Sitting.showing_leaves(self, kitchen: Kitchen, request: Request) -> Bool {
+  request.memento_of is some(tale)
+    and @kitchen.has_found(tale)
+    and @kitchen.tale_at(tale) is some(at)
+    and @kitchen.deck[at].subject is :tale(own, _)
+    and own == tale
+    and kitchen.is_shown(@kitchen, at, request.sisters)
+}
