@@ -390,7 +390,7 @@ pub fn Kitchen.is_complete(self) -> Bool {
 }
 
 pub fn Kitchen.close_shoebox(edit self) {
-  require @is_complete() and not @has_had_ending
+  proved require @deserves_ending() and not @has_had_ending
   claim @has_had_ending and @deserves_ending()
 
   @has_had_ending = true

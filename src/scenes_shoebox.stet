@@ -90,6 +90,7 @@ fn take_back(tale: Tale, before: Card, after: Card, edit scene: Script) {
 fn Sitting.is_ending_due(self) -> Bool { @kitchen.is_complete() and not @kitchen.has_had_ending }
 
 fn Sitting.close_shoebox(edit self, edit scene: Script) {
+  proved require @kitchen.deserves_ending() and not @kitchen.has_had_ending
   claim @kitchen.has_had_ending and @kitchen.deserves_ending()
 
   @kitchen.close_shoebox()
