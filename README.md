@@ -2,8 +2,8 @@
 
 Nell and Birdie are ninety, and can't agree whose childhood was whose. They deal it out at the
 kitchen table, as cards of four pastel tiles: a place, a season, an object and a companion. Sit
-with them, get to the bottom of a few, find out what's under the sugar bowl, and leave them a
-memory of your own.
+with them, get to the bottom of a few, find out what's under the sugar bowl, leave them a memory of
+your own, and help them fill the shoebox.
 
     stet build
     tmp/main
@@ -29,15 +29,22 @@ You type a line, and they answer. Each run is one visit, and they remember the e
 | `compare the sledge`, then `coax them` | lay two tellings side by side, and learn what happened |
 | `who changed the snow?`, `what did we do last time?` | hear the history |
 | `share a memory` | tell them one of yours |
+| `open the shoebox`, `ask about the bell` | see what's been found, with clues to the rest, or hear about one |
+| `show them the bell`, `show Nell the bell` | put right the card that a memento belongs to |
 | `hint`, `help`, `come back tomorrow`, `goodbye` | get unstuck, start the next visit, or leave |
 
+Each of the eight tales has a memento. Once you know what happened, hand the card to the sister that
+it happened to, while she feels as she did that day, and she'll go and find it. If her mood is wrong,
+her twin gives you a clue. The story ends when all eight are found, the worst day and your card are
+settled, and no tile is false. You can go on visiting afterward.
+
 You can ask about a move without making it, but only in certain words. With "did" in the line, they
-read out today's visit. With "how do", "how can", "what is" or "what does", and no "did", you get the
-help. That goes for trades, treats, moves made by the words "doubt", "coax" or "share", starting a
-visit, and leaving with no farewell ("goodbye", "bye", "good night" or "see you"). Other words still
-make their moves, so "why did you lie?" and "what is the truth?" coax, and "did I challenge the
-snow?" doubts it. Any other question is an offer, so "shall we swap?" and even "what's a swap?" trade
-cards, and "would you like some tea?" pours it.
+read out today's visit. With "how do", "how can", "what is" or "what does", and no "did", you get
+the help. That goes for trades, treats, showing a memento, moves made by the words "doubt", "coax"
+or "share", starting a visit, and leaving with no farewell ("goodbye", "bye", "good night" or "see
+you"). Other words still make their moves, so "why did you lie?" and "what is the truth?" coax, and
+"did I challenge the snow?" doubts it. Any other question is an offer, so "shall we swap?" and even
+"what's a swap?" trade cards, and "would you like some tea?" pours it.
 
 They keep one memory of yours. A yes starts them writing it only as the next line that they
 understand after asking for it. At any other time, say "share a memory". While they write, "never
@@ -57,6 +64,8 @@ There are a few more limits:
   being talked about.
 - The five phrases for asking about a move are taken word for word, so "what's" isn't "what is".
 - "Swap the picnic with Nell" doesn't say who gets it, so it just crosses the table. "To Nell" does.
+- A memento can only be asked about or shown, one at a time. If its name is on your card too, call
+  yours "my bell".
 - "Leave it" and "will you be here tomorrow?" are misheard while they write, too, and they repeat
   their question. "We had to leave it" is an answer.
 - A farewell outranks the rule on "leave it", so "I'll leave it there, goodbye" leaves.
@@ -87,9 +96,10 @@ words were read rightly, that the answer is printed rightly, or that the program
 
 **Lines that change nothing**
 - A line that they can't follow is misheard, and changes nothing at all.
-- Only a trade, a treat, a doubt, a coaxing or "come back" can change a card or a mood. So asking
-  about a card, looking, comparing, asking who changed a tile, recalling a visit, help and hints leave
-  them all as they were, even while they're writing down your memory.
+- Only a trade, a treat, a doubt, a coaxing, a showing or "come back" can change a card or a mood. So
+  asking about a card or a memento, looking, opening the shoebox, comparing, asking who changed a tile,
+  recalling a visit, help and hints leave them all as they were, even while they're writing down your
+  memory.
 - Asking for help, for a story or about a move changes no card, mood or memory of yours, spends no
   visit, and doesn't end the run.
 - They start writing down your memory only at a line that offers it or asks after it, or at a yes
@@ -124,9 +134,19 @@ words were read rightly, that the answer is printed rightly, or that the program
 - Your card joins the deck as you arrive for the third visit after you told it, with the four
   details that they wrote down. No other arrival brings it.
 
+**Mementos, and the ending**
+- A memento turns up exactly when its tale, already settled, crosses to the sister that it happened to
+  while she's in that tale's mood. It's never lost or found twice, and the finds keep their order.
+- Showing a memento has each sister that it's shown to own up to all her false tiles of its card, in the
+  tiles' history. No other tile changes, no card moves, and no mood turns.
+- The ending comes at the line that first makes all of this so, and at no other: the eight mementos are
+  found, the worst day and your card are settled, and no tile is false. It's never undone or repeated.
+
 ## What's checked as it runs
 A saved file is refused, and left alone, if it has no cards, if it has lost a true detail, if it has
 the worst day out too soon or not in time, or if your memory was told on a visit that never happened.
+So is one with a tile of the worst day falsified, or an ending with a memento missing. Each find has to
+be there just once, and made on a real visit by the owner of a settled tale.
 
 ## What's only tested
 - Which lines they can follow, what they take them to mean, and how your answers become tiles. Many
@@ -138,6 +158,7 @@ the worst day out too soon or not in time, or if your memory was told on a visit
 - Everything else that's printed, including the scene in which the worst day comes out, and what goes
   in the diary of each visit. After random play, they're asked about every tile, and about the visit
   on which each was changed.
-- That after any random play, the hints alone lead to the bottom of every card and the worst day.
+- Which memento and mood each tale has, when a clue is given, and what the shoebox lists.
+- That after any random play, the hints alone lead to the bottom of every card, and on to the ending.
 - Saving: each run is the next visit, every kind of change survives a power cut, an older file still
   opens, a damaged one is left alone, and a second visitor is turned away.
