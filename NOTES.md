@@ -61,7 +61,8 @@
 - Asking or telling them to make a trade or give a treat does it. The sister who is asked isn't the
   one who gets the card, and "Nell's" or "Birdie's" only says whose it is.
 - A doubted sister gives up a false tile unless she's prickly, and turns prickly if she alone was
-  right. A coaxed sister gives one up only if she's fond. Owning up leaves her wistful.
+  right. A coaxed sister gives one up only if she's fond. Owning up to a doubt or a coaxing leaves
+  her wistful.
 - What happened is told only when the two tellings are side by side and match.
 - A trade that's refused for naming the worst day leaves that as the card being talked about.
 - The worst day's carrier says why only when she's fond, and that leaves them both fond.

@@ -123,8 +123,8 @@ words were read rightly, that the answer is printed rightly, or that the program
   right. Any other doubt changes no card or mood.
 - Coaxing gets a tile only from a fond sister. It gets exactly one whenever the tellings are side by
   side and a fond sister has a false one.
-- Owning up changes just that tile. It leaves her wistful and her twin as she was, unless the same
-  line settles the worst day.
+- Owning up to a doubt or a coaxing changes just that tile. It leaves her wistful and her twin as she
+  was, unless the same line settles the worst day.
 
 **The worst day, and your card**
 - A card is settled only when its tellings are side by side and both are true, and the worst day only
