@@ -1,17 +1,22 @@
 # Notes
 
 ## Open questions about the spec
-- **Does hearing about a memento make its card the one being talked about?** No. The ticket says that
-  of showing, and says that these lines "only hear about it".
-- **What do "doubt the bell", "compare the bell" and "give Nell the bell" do, once it's found?** They're
-  misheard, since a memento is neither a card nor a tile. So is showing two mementos in one line.
-- **Does "the bell in mine" count as saying "my"?** Yes, as do "of mine" and "on mine".
-- **Is a save refused if the falsified tile of the worst day is one that was disguised?** Yes. Each tile
-  has to be the truth, or the disguise that its carrier gave it.
+- **Does "as if I had never made it" wipe the trade from their history?** No, since rules 3 and 5
+  outrank it. The cards read as before, but "who changed" and the diary tell of both the trade and its
+  taking back.
+- **What if the trade turned up a memento?** The cards go back, and the memento stays in the shoebox,
+  by rule 15. If that leaves nothing to put right, the ending follows Nell's last word.
+- **Does a trade, doubt or coaxing that comes to nothing still end my chance?** Yes, even if they only
+  ask which card I mean. A line that's misheard doesn't.
+- **Are tellings that the trade cleared away laid side by side again?** No. As with showing, both rows
+  are printed, but only comparing or coaxing lays them there.
+- **Do "undo the swap" and "take the picnic back" work?** No, they're misheard. Only small words and
+  the sisters' names may stand beside the three phrases.
 
 ## Rules that must always hold
 1. Every true detail survives with at least one sister, however much I make them swap.
-2. A sister who is handed a card changes exactly one of her tiles, and her mood decides which.
+2. A sister who is handed a card in a trade changes exactly one of her tiles, and her mood decides
+   which.
 3. They can always tell me who changed a tile, and in what mood.
 4. When they mishear me, nothing changes.
 5. They never forget a visit, or a change that I saw made in one.
@@ -30,6 +35,8 @@
     happened to, while she's in the mood of that day. It's never lost, or found twice.
 16. Showing a memento only puts right tiles of its own card. It moves no card and changes no mood.
 17. Whatever I've done, the hints alone lead to the ending, which comes once and never early.
+18. Once I take a trade back, every card is in the same hands, with the same tiles, as before I made it.
+19. When there's no trade to take back, asking changes nothing.
 
 ## Other rules
 - Each sister has her own telling of every card. One who is handed a card retells her own.
@@ -60,6 +67,13 @@
   verb: "the ham", "swap Father". Any other word from a card, as in "for real", gets it misheard.
 - Asking or telling them to make a trade or give a treat does it. The sister who is asked isn't the
   one who gets the card, and "Nell's" or "Birdie's" only says whose it is.
+- "Undo", "take that back" or "take it back" takes back your last trade, if it moved a card, until your
+  next trade, treat, doubt, coaxing or showing, or the end of the visit. "Give it back" is a trade.
+- The cards go back in the order that they crossed, and the last is the one being talked about. Nobody
+  retells anything, no mood turns, and a card that goes back turns up no memento and no clue.
+- A tile that goes back has the tint that it had before, and is next retold as it would have been.
+- Taking a trade back is a move, so "did", "how do" and the rest only ask about it. While they write,
+  the three phrases, as whole lines, get their question again. "I take it back" is an answer.
 - A doubted sister gives up a false tile unless she's prickly, and turns prickly if she alone was
   right. A coaxed sister gives one up only if she's fond. Owning up to a doubt or a coaxing leaves
   her wistful.
@@ -88,7 +102,11 @@
 - A sister who is shown a memento gives up each false tile of its card, whatever her mood, from place
   to companion. Each is recorded as owning up. Shown to nobody in particular, it's shown to both.
 - A memento's name is a strange word until it's found. Then it means the memento, even if it's on your
-  card, unless the line says "my".
+  card, unless the line says "my", "of mine", "in mine" or "on mine".
+- Hearing about a memento doesn't change the card being talked about. Doubting, comparing or giving one
+  is misheard, and so is showing two in one line.
+- A save is refused unless each tile of the worst day is the truth, or the disguise that its carrier
+  gave it.
 - The ending comes at the first line that leaves all eight mementos found, the worst day and your card
   settled, and no tile false. It goes in the diary, as each find does. The shoebox still opens after it.
 - Once every card that's out is settled and you've told your memory, the hints lead to each memento
