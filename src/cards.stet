@@ -127,6 +127,15 @@ pub fn Card.own_up(edit self, slot: Slot, sister: Sister, mood: Mood, when: When
   @details[Int(slot)].own_up(sister, mood, when)
 }
 
+// The card is held and told as it was before it crossed the table. `moods` has Nell's and Birdie's.
+pub fn Card.go_back(edit self, earlier: Card, moods: [Mood; 2], when: When) {
+  for slot in Slot.all {
+    @details[Int(slot)].go_back(earlier.at(slot), @holder, moods, when)
+  }
+
+  @holder = earlier.holder
+}
+
 // Each mood has three things that it can always fall back on, since at most two are ruled out.
 table fallbacks(mood: Mood) -> [Str; 3] {
   :giddy   => ["the Ritz", "Monte Carlo", "the circus"]

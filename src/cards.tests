@@ -48,3 +48,27 @@ test "whichever two of a mood's fallbacks are ruled out, there's a third" {
   tile = invent(mood, [], current.upper_ascii(), "my {truth}")
   expect tile != current and tile != truth
 }
+
+test "a card that goes back reads as it did, and its history only grows" (
+  passes: List<(Mood, Mood)>,
+) {
+  var card = Card.new(picnic, :nell)
+  for (nells, birdies) in passes {
+    (before, moods, receiver) = (copy card, [nells, birdies], card.holder.twin())
+    _ = card.retell(receiver, moods[Int(receiver)], moods[Int(before.holder)], :visit(1), [])
+    var back = copy card
+    back.go_back(before, moods, :visit(1))
+    expect back.holder == before.holder
+    for sister in Sister.all { expect back.told_by(sister) == before.told_by(sister) }
+    for slot in Slot.all {
+      changes = card.at(slot).changes
+      made = changes[before.at(slot).changes.size..]
+      expect back.at(slot).changes
+        == changes + made.reversed().map(change => details.Change {
+          ..change,
+          cause: :undone,
+          to: before.at(slot).told_by(change.by),
+        })
+    }
+  }
+}

@@ -9,6 +9,7 @@ pub type Cause =
   | retold    // she was handed the card
   | caught    // her sister was letting go of the last true tile, so she took it up
   | owned_up  // you doubted or coaxed her
+  | undone    // you took the trade back, so this cancels a change above it
 
 pub data Change { by: Sister, mood: Mood, when: When, cause: Cause, to: Text }
 
@@ -100,4 +101,16 @@ pub fn Detail.own_up(edit self, sister: Sister, mood: Mood, when: When) {
   claim @changes == old @changes + [Change { by: sister, mood, when, cause: :owned_up, to: @truth }]
 
   @changes.push(Change { by: sister, mood, when, cause: :owned_up, to: @told_by(sister.twin()) })
+}
+
+// The sisters go back to what they said before a trade. Nothing is erased: each change that it made
+// is undone by a new one, the latest first, so that the true tile is never let go.
+pub fn Detail.go_back(edit self, earlier: Detail, receiver: Sister, moods: [Mood; 2], when: When) {
+  require @truth == earlier.truth
+
+  tellers = [receiver, receiver.twin()].filter(by => @told_by(by) != earlier.told_by(by))
+  for by in tellers {
+    to = earlier.told_by(by)
+    @changes.push(Change { by, mood: moods[Int(by)], when, cause: :undone, to })
+  }
 }

@@ -51,6 +51,7 @@ fn admission(change: Change, from: Str) -> Text {
     :retold => "I changed {from} to {change.to}"
     :caught => "I gave up {from} to catch {change.to}, because she was dropping it"
     :owned_up => "I gave up {from} and put {change.to} back"
+    :undone => "I gave up {from} and went back to {change.to}, because you took the trade back"
   }
 
   "{when}, {deed}. I was {change.mood}."
