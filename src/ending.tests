@@ -74,3 +74,15 @@ test "the ending comes once, and I can still visit and play" {
 
   expect say(edit sitting, "remember visit 5").count("We closed the shoebox.") == 1
 }
+
+test "the ending comes when I take back the trade that found the last memento, and only once" {
+  var sitting = first_visit(7)
+  _ = say(edit sitting, "I remember the sea; Whitby; June; a spade; Gran")
+  for _ in Tale.all[1..] { _ = follow_hints(edit sitting, "comes back with") }
+  _ = follow_hints(edit sitting, "What happened")
+  _ = say(edit sitting, showing(sitting.kitchen.shoebox.map(find => find.tale)))
+  _ = follow_hints(edit sitting, "comes back with")
+  answer = expect_ending(edit sitting, "undo")
+  expect answer.contains("We shall say no more about it. ~ That happened to us ~")
+  expect not say(edit sitting, "swap the bicycle; undo").contains(closing)
+}

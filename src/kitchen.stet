@@ -225,6 +225,15 @@ pub fn Kitchen.hand_over(edit self, at: Size) -> Bool {
   was_caught
 }
 
+// The card is held and told as it was before it crossed. They still remember the trade, and keep
+// any memento that it turned up.
+pub fn Kitchen.hand_back(edit self, at: Size, before: Card) {
+  require at < @deck.size
+
+  @deck[at].card.go_back(before, @moods, :visit(@visit()))
+  @note("{before.holder.twin().title} slid {@deck[at].title()} back to {before.holder.title}")
+}
+
 pub fn Kitchen.has_found(self, tale: Tale) -> Bool { @shoebox.any(find => find.tale == tale) }
 
 // If the card is a settled tale whose memento hasn't turned up, returns which, and whose it is.

@@ -326,3 +326,19 @@ test "the hints lead to each memento that can be found, before they say to come 
     expect say(edit sitting, "show them the {tale.memento}").contains("beside the {tale}.")
   }
 }
+
+test "a memento stays found when its trade is taken back" {
+  var sitting = first_visit(7)
+  _ = say(edit sitting, "{settling("the bicycle")}; {finding_the_bell}; undo")
+  expect sitting.kitchen.deck[0].card.holder == :nell
+  expect not say(edit sitting, "give the bicycle to Birdie").contains("comes back with")
+  expect sitting.kitchen.shoebox == [Find { tale: :bicycle, by: :birdie, visit: 1 }]
+}
+
+test "a card that goes back to its owner brings no find and no clue" {
+  var sitting = first_visit(7)
+  treat = each("give Birdie a biscuit", "thank Birdie")
+  answer = say(edit sitting, "{settling("the bicycle")}; {treat}; give the bicycle to Nell; undo")
+  expect answer.starts_with("Nell slides the bicycle back to Birdie.")
+  expect not answer.contains("kept something") and sitting.kitchen.shoebox.is_empty()
+}

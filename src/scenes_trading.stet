@@ -78,6 +78,7 @@ fn Sitting.hand_over(edit self, at: Size, edit scene: Script) {
   was_caught = @kitchen.hand_over(at)
   @focus = at
   @side_by_side = none
+  @last_trade[at] = before
 
   memory = @kitchen.deck[at]
   receiver = memory.card.holder
@@ -106,6 +107,23 @@ fn Sitting.hand_over(edit self, at: Size, edit scene: Script) {
       give_clue(tale, owner, edit scene)
     }
   }
+}
+
+fn Sitting.undo(edit self, edit scene: Script) {
+  if @last_trade.is_empty() {
+    return scene.say(:nell, "There's no trade to take back, dear.")
+  }
+
+  for at, before in replace(edit @last_trade, Map()) {
+    @kitchen.hand_back(at, before)
+    @focus = at
+    memory = @kitchen.deck[at]
+    holder = memory.card.holder
+    scene.aside("{holder.twin().title} slides {memory.title()} back to {holder.title}.")
+    show_both(memory.card, edit scene)
+  }
+
+  scene.say(:nell, "We shall say no more about it.")
 }
 
 table second_thoughts(sister: Sister, mood: Mood, from: Str, to: Str) -> Text {

@@ -28,12 +28,13 @@ part suggestions
 pub type Sitting {
   pub readonly kitchen: Kitchen,
   pub readonly has_ended: Bool = false,
-  focus: Size? = none,           // the card that was last talked about
-  side_by_side: Size? = none,    // the card whose two tellings are laid out
-  turns: Size = 0,               // lines understood so far, which vary what the sisters say
-  has_asked: Bool = false,       // for a memory of yours, on this visit
-  has_just_asked: Bool = false,  // in answer to the last line that they understood
-  draft: List<Text>? = none,     // your answers so far, while they're writing your card
+  focus: Size? = none,                  // the card that was last talked about
+  side_by_side: Size? = none,           // the card whose two tellings are laid out
+  turns: Size = 0,                      // lines understood so far, which vary what the sisters say
+  has_asked: Bool = false,              // for a memory of yours, on this visit
+  has_just_asked: Bool = false,         // in answer to the last line that they understood
+  draft: List<Text>? = none,            // your answers so far, while they're writing your card
+  last_trade: Map<Size, Card> = Map(),  // its cards as they were, in the order that they crossed
 }
   // Whatever you say, the kitchen only ever moves on from what it was.
   claim every method { @kitchen.continues((old self).kitchen) }
@@ -172,6 +173,7 @@ pub fn Sitting.hear(edit self, line: Str) -> Script {
   request = requests.understand(line, @kitchen, @focus) else panic("they can follow it")
   @turns += 1
   if request.topics.last() is some(topic) { @focus = topic.memory }
+  if request.verb.ends_chance_to_undo() { @last_trade.clear() }
   var scene = Script {}
   was_complete = @kitchen.is_complete()
   @answer(request, line, had_just_asked, edit scene)
@@ -240,6 +242,7 @@ fn Sitting.answer(
     :sing => @treat(:song, request, edit scene)
     :swap => @swap(request, edit scene)
     :give => @give(request, edit scene)
+    :undo => @undo(edit scene)
     :who_changed => @who_changed(request, edit scene)
     :hint => @suggest(edit scene)
     :compare => @compare(edit scene)

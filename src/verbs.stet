@@ -21,6 +21,7 @@ pub type Verb =
   | coax
   | why
   | doubt
+  | undo  // your last trade
   | show  // them a memento
   | ask_about_memento
   | ask
@@ -41,6 +42,11 @@ pub type Verb =
 
 fn Verb.is_trade(self) -> Bool { self is :swap | :give }
 fn Verb.is_treat(self) -> Bool { self is :pour | :feed | :praise | :sing }
+
+// After one of these, it's too late to take back an earlier trade.
+pub fn Verb.ends_chance_to_undo(self) -> Bool {
+  @is_trade() or @is_treat() or self is :doubt | :coax | :why | :show
+}
 
 // Put in these words, it's something that "did" or "how do" only asks about. "Why did you lie?" and
 // "what is the truth?" are themselves ways of coaxing.
@@ -83,6 +89,8 @@ const goodbyes = "goodbye, good bye, bye, good night, goodnight"
 // second.
 const returning = "come back, visit again"
 const later_days: List<Text> = ["tomorrow", "next visit", "next day", "next week"]
+
+const undoings: List<Text> = ["undo", "take that back", "take it back"]
 
 // What a farewell may say of the next visit, besides the phrases that would start it.
 const next_time = Grammar {
@@ -175,6 +183,7 @@ fn Verb.grammar(self) -> Grammar {
       extras: "about telling version",
       unless: "a question, question about",
     }
+    :undo => Grammar { phrases: undoings.join(", ") }
     :show => Grammar { phrases: "show", extras: "only alone everyone shoebox" }
     :ask | :ask_about_memento => Grammar {
       phrases: "ask, about, tell, show, look, hear, describe, read, examine, remember, talk, "

@@ -1,0 +1,145 @@
+// Taking a trade back. With seed 7, Nell holds the picnic and the dance, and Birdie the bicycle and
+// the sledge.
+import ./cards { Row }
+import ./kitchen { Kitchen }
+import ./play { first_visit, follow_hints, say }
+import ./sisters { Sister }
+import ./sitting { Sitting }
+
+const last_word = "Nell: We shall say no more about it."
+
+const picnic_goes_back = "Birdie slides the picnic back to Nell. "
+  + "Nell [ Long Meadow ] [ high summer ] [ a pork pie ] [ the vicar ] "
+  + "Birdie [ Long Meadow ] [ high summer ] [ a whole ham ] [ Grandad ] ^ differs ^ differs "
+  + last_word
+
+// Who holds each card, and how each sister tells it.
+fn layout(kitchen: Kitchen) -> List<(Sister, Row, Row)> {
+  kitchen.deck.map(each => (each.card.holder, each.card.told_by(:nell), each.card.told_by(:birdie)))
+}
+
+fn expect_no_trade(sitting: Sitting) {
+  var after = copy sitting
+  expect say(edit after, "undo") == "Nell: There's no trade to take back, dear."
+  expect after.kitchen == sitting.kitchen
+}
+
+test "the picnic goes back, just once" {
+  var sitting = first_visit(7)
+  expect_no_trade(sitting)
+  line = each("undo", "Take that back!", "take it back", "I take it back", "please undo that")
+  expect say(edit sitting, "give the picnic to Birdie; {line}") == picnic_goes_back
+  expect layout(sitting.kitchen) == layout(Kitchen.new(7))
+  expect sitting.kitchen.mood(:nell) == :prickly and sitting.kitchen.mood(:birdie) == :wistful
+  expect_no_trade(sitting)
+}
+
+test "a swap goes back in the order that it crossed, and the last card is the one talked about" {
+  var sitting = first_visit(7)
+  expect say(edit sitting, "suggest a swap; take that back")
+    == "Birdie slides the dance back to Nell. "
+      + "Nell [ the Pavilion ] [ early spring ] [ real pearls ] [ Arthur Lamb ] "
+      + "Birdie [ Balmoral ] [ early spring ] [ silver shoes ] [ Arthur Lamb ] ^ differs ^ differs "
+      + "Nell slides the sledge back to Birdie. "
+      + "Nell [the golf links ] [ August ] [a red toboggan ] [ the evacuee ] "
+      + "Birdie [the golf links ] [ winter snow ] [ a tin tray ] [ the evacuee ] ^ differs ^ differs "
+      + last_word
+  expect layout(sitting.kitchen) == layout(Kitchen.new(7))
+  expect say(edit sitting, "ask about it").starts_with("Birdie lays down the sledge.")
+}
+
+test "only the last trade goes back, along with the tile that was caught in it" {
+  var sitting = first_visit(7)
+  _ = say(edit sitting, "give the picnic to Birdie; hum a song to Nell")
+  before = layout(sitting.kitchen)
+  expect say(edit sitting, "give the picnic to Nell").contains("Birdie catches it as it falls")
+  expect say(edit sitting, "please undo that").starts_with("Nell slides the picnic back to Birdie.")
+  expect layout(sitting.kitchen) == before
+  expect_no_trade(sitting)
+}
+
+test "a card that stayed where it was doesn't go back" {
+  var sitting = first_visit(7)
+  expect say(edit sitting, "give the picnic and the sledge to Birdie; undo") == picnic_goes_back
+}
+
+test "other lines in between don't matter" {
+  var sitting = first_visit(7)
+  lines = each(
+    "ask about the sledge; pour gin; don't swap",
+    "look; compare the picnic; who changed it; hint; help; wait; hello; yes; open the shoebox",
+    "did I pour tea?; how do I swap?; tell me a story; what's under the sugar bowl?",
+    "share a memory; We got lost; never mind",
+    "I remember the sea; pour tea; June; swap; Gran",
+  )
+  _ = say(edit sitting, "give the picnic to Birdie; {lines}")
+  keepsake = copy sitting.kitchen.keepsake
+  expect say(edit sitting, "undo") == picnic_goes_back and sitting.kitchen.keepsake == keepsake
+  expect say(edit sitting, "ask about it").starts_with("Nell lays down the picnic.")
+}
+
+test "another move ends my chance, even if it comes to nothing" {
+  set_time_limit(120s)
+  var sitting = first_visit(7)
+  _ = follow_hints(edit sitting, "turns over the worst day")
+  _ = say(edit sitting, "give the picnic to Birdie; thank Nell; give the picnic to Nell")
+  for line in [
+    "pour tea",
+    "pass the biscuits",
+    "thank Nell",
+    "hum a song",
+    "doubt the place",
+    "doubt it",
+    "coax them",
+    "why did you lie?",
+    "show them the sock",
+    "come back tomorrow",
+    "give the picnic to Nell",
+    "give Nell another card",
+    "swap the worst day",
+  ] {
+    var after = copy sitting
+    expect (line, after.can_follow(line)) == (line, true)
+    _ = after.hear(line)
+    expect_no_trade(after)
+  }
+
+  expect say(edit sitting, "undo").ends_with(last_word)
+}
+
+test "it has to be understood to its last word" {
+  var sitting = first_visit(7)
+  _ = sitting.hear("give the picnic to Birdie")
+  for line in [
+    "don't undo",
+    "never take it back",
+    "undo the sledge",
+    "undo the tea",
+    "undo and swap",
+    "take that back, zeppelin",
+    "take the picnic back",
+    "take it",
+  ] {
+    expect (line, sitting.can_follow(line)) == (line, false)
+  }
+}
+
+test "\"give it back\" is still a trade" {
+  var sitting = first_visit(7)
+  answer = say(edit sitting, "give the picnic to Birdie; give it back")
+  expect answer.starts_with("Birdie slides the picnic across. Nell is prickly")
+}
+
+test "they remember both the trade and its taking back" {
+  var sitting = first_visit(7)
+  expect say(edit sitting, "give the picnic to Birdie; undo; come back")
+    .contains("Last time, Birdie slid the picnic back to Nell.")
+  expect say(edit sitting, "remember visit 1").contains(
+    "Birdie took the picnic, feeling wistful, and put autumn in it. Birdie slid the picnic back"
+  )
+  expect say(edit sitting, "who changed the autumn in the picnic?").ends_with(
+    "Birdie: On your visit 1, I changed high summer to autumn. I was wistful. "
+      + "Birdie: On your visit 1, I gave up autumn and went back to high summer, because you took "
+      + "the trade back. I was wistful."
+  )
+}
