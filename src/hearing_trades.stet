@@ -2,7 +2,8 @@
 // line's words as they were spoken, so that "Nell's" isn't "Nell".
 part of requests
 
-// Asking or telling them to make a trade is that trade, and so it is with a treat or a showing.
+// Asking or telling them to make a trade is that trade, and so it is with a treat, a showing or
+// taking a trade back.
 fn read_errand(said: [Text], kitchen: Kitchen, focus: Size?) -> Request? {
   errand = try without_asking(said)
   request = try read_words(errand, kitchen, focus)
@@ -10,7 +11,7 @@ fn read_errand(said: [Text], kitchen: Kitchen, focus: Size?) -> Request? {
   // "Ask Nell to give her story" only asks to hear it.
   is_telling = has_phrase(errand, "story, stories, her memory") and receiver(errand) is none
   if request.verb is :give and is_telling { return none }
-  if request.verb.is_trade() or request.verb.is_treat() or request.verb is :show {
+  if request.verb.is_trade() or request.verb.is_treat() or request.verb is :show | :undo {
     request
   } else {
     none

@@ -309,6 +309,8 @@ table Deed  | text: Str {
   exchange  | "trade the picnic for the sledge"
   give      | "give the picnic to Birdie"
   pass      | "pass it across"
+  undo      | "undo"
+  take_back | "take that back"
   tea       | "pour tea"
   biscuit   | "give Nell a biscuit"
   thanks    | "thank Birdie"
@@ -356,6 +358,7 @@ test "any other question is an offer" {
   deed = each(Deed.all).text
   var sitting = first_visit()
   _ = say(edit sitting, "compare the sledge; thank Nell")
+  if deed == Deed.undo.text or deed == Deed.take_back.text { _ = sitting.hear("swap the picnic") }
   for opening in ["shall we", "would you like to", "can I", "do you want to", "why don't we"] {
     // With "you" to do the sharing, it asks for a story.
     if deed == Deed.share.text and opening.contains("you") { continue }

@@ -139,6 +139,9 @@ pub fn is_asking(line: Str) -> Bool {
   is_put_to_them(line) and (is_for_story or is_for_card or is_about_move)
 }
 
+// The whole line is one of the phrases that take a trade back.
+pub fn is_bare_undo(line: Str) -> Bool { undoings.has(words.spoken(line).join(" ")) }
+
 // The line tells of something, as "we had to leave" and "the next day" do, and asks for nothing. A
 // farewell always leaves.
 pub fn is_told(line: Str) -> Bool {

@@ -47,7 +47,7 @@ fn Sitting.reminisce(edit self, line: Str, edit scene: Script) {
 }
 
 // While they're writing your card, whatever you say is an answer, unless it's to stop or to go, or
-// asks for help, for a story or about a move.
+// asks for help, for a story or about a move, or is a bare "undo".
 fn Sitting.listen(edit self, answers: [Text], line: Str) -> Script {
   claim @kitchen.has_settled_of((old self).kitchen, none)
   claim (old self).kitchen.deserves_ending() or not @kitchen.deserves_ending()
@@ -67,6 +67,7 @@ fn Sitting.listen(edit self, answers: [Text], line: Str) -> Script {
     some(:come_back) => @come_back(edit scene)
     some(:leave) => @leave(edit scene)
     some(:help | :hint | :ask_how) => @ask_again(answers, edit scene)
+    some(:undo) if requests.is_bare_undo(line) => @ask_again(answers, edit scene)
     some(:ask_for_story | :ask_whether) if requests.is_put_to_them(line) =>
       @ask_again(answers, edit scene)
     _ if requests.is_asking(line) => @ask_again(answers, edit scene)

@@ -5,7 +5,7 @@ fn help(edit scene: Script) {
   scene.aside("Say it in your own words, but simply. For instance:")
   scene.entry("Listen", "ask about the bicycle / ask Birdie about it / look at the table")
   scene.entry("Dig", "compare the sledge / doubt the snow / coax out what happened")
-  scene.entry("Trade", "suggest a swap / give the picnic to Birdie")
+  scene.entry("Trade", "suggest a swap / give the picnic to Birdie / take that back")
   scene.entry("Fuss", "pour tea / give Nell a biscuit / hum a song / thank Birdie")
   scene.entry("Recall", "who changed the snow / what did we do last time / remember visit 1")
   scene.entry("Tell", "share a memory / I remember my first day at school")

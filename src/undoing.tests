@@ -143,3 +143,37 @@ test "they remember both the trade and its taking back" {
       + "the trade back. I was wistful."
   )
 }
+
+test "a question about it takes nothing back, and telling them to does" {
+  var sitting = first_visit(7)
+  expect say(edit sitting, "give the picnic to Birdie; did I undo that?").contains(
+    "visit 1. Nell: Birdie took the picnic, feeling wistful, and put autumn in it. Birdie: She only"
+  )
+  expect say(edit sitting, "how do I take that back?")
+    .contains("Trade suggest a swap / give the picnic to Birdie / take that back Fuss")
+  line = each("take it back", "Nell, take it back", "ask them to undo it", "tell Nell to undo that")
+  expect say(edit sitting, line) == picnic_goes_back
+}
+
+test "while they write, the three phrases only get their question again" {
+  line = each("undo", "Undo!", "take that back", "take it back.", "did I undo it?")
+  var sitting = first_visit(7)
+  _ = sitting.hear("give the picnic to Birdie")
+  for answer in ["share a memory", "We got lost", "Whitby", "June", "a spade"] {
+    question = say(edit sitting, answer)
+    before = copy sitting
+    expect say(edit sitting, line).starts_with(question) and sitting == before
+  }
+
+  expect say(edit sitting, "never mind; undo") == picnic_goes_back
+}
+
+test "a longer line is an answer, and what's on my card doesn't get in the way later" {
+  var sitting = first_visit(7)
+  _ = say(edit sitting, "give the picnic to Birdie; share a memory; I take it back")
+  before = layout(sitting.kitchen)
+  _ = say(edit sitting, "the back garden; please undo that; a knot to undo; Gran")
+  expect sitting.kitchen.keepsake?.story == "I take it back." and layout(sitting.kitchen) == before
+  _ = say(edit sitting, each("wait", "come back; come back; come back; give the picnic to Nell"))
+  expect say(edit sitting, each("undo", "take it back")).ends_with(last_word)
+}

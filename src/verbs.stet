@@ -52,6 +52,7 @@ pub fn Verb.ends_chance_to_undo(self) -> Bool {
 // "what is the truth?" are themselves ways of coaxing.
 fn Verb.can_be_asked_about(self, roots: [Text]) -> Bool {
   match self {
+    :undo => true
     :doubt => roots.has("doubt")
     :coax => roots.has("coax")
     :offer => roots.has("share")
