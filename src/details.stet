@@ -49,6 +49,16 @@ pub fn Detail.last_change_by(self, sister: Sister) -> read Change? {
   @changes.last_where(change => change.by == sister)
 }
 
+// Returns the history as it would be if the trades that you took back had never been made.
+pub fn Detail.standing_changes(self) -> List<Change> {
+  var standing = List<Change>()
+  for change in @changes {
+    if change.cause is :undone { _ = standing.pop() } else { standing.push(change) }
+  }
+
+  standing
+}
+
 pub fn Detail.told_by(self, sister: Sister) -> Str {
   if @last_change_by(sister) is some(change) { change.to } else { @truth }
 }

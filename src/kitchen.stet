@@ -411,7 +411,7 @@ fn Kitchen.note(edit self, happening: Str) { @diary[@diary.size - 1].happenings.
 // `variety` keeps different cards from drifting the same way.
 fn Memory.retell(edit self, teller: Sister, moods: [Mood; 2], visit: Int, variety: Size) -> Bool {
   mood = moods[Int(teller)]
-  turn = variety + @card.at(mood.slot).changes.size
+  turn = variety + @card.at(mood.slot).standing_changes().size
   wishes = match @subject {
     :tale(tale, _) => tale.wishes(mood, turn)
     :yours(_) => tales.common_wishes(mood, turn)

@@ -43,7 +43,8 @@ pub fn Script.show(edit self, label: Str, card: Card, teller: Sister, notes: [(S
 
 // Changes from before your time have faded, so that the colors don't give them away.
 fn tint(card: Card, slot: Slot, teller: Sister) -> Mood? {
-  change = try card.at(slot).last_change_by(teller)
+  changes = card.at(slot).standing_changes()
+  change = try changes.last_where(each => each.by == teller)
   if change.cause is :retold and change.when is :visit(_) { change.mood } else { none }
 }
 

@@ -3,6 +3,7 @@
 import ./cards { Row }
 import ./kitchen { Kitchen }
 import ./play { first_visit, follow_hints, say }
+import ./screen
 import ./sisters { Sister }
 import ./sitting { Sitting }
 
@@ -176,4 +177,25 @@ test "a longer line is an answer, and what's on my card doesn't get in the way l
   expect sitting.kitchen.keepsake?.story == "I take it back." and layout(sitting.kitchen) == before
   _ = say(edit sitting, each("wait", "come back; come back; come back; give the picnic to Nell"))
   expect say(edit sitting, each("undo", "take it back")).ends_with(last_word)
+}
+
+// With the pastels, which `say` leaves out.
+fn in_color(sitting: Sitting, line: Str) -> Text {
+  var after = copy sitting
+  screen.render(after.hear(line), :ansi256)
+}
+
+test "a tile that goes back has its old tint, and is next retold as it would have been" {
+  var sitting = first_visit(7)
+  _ = say(edit sitting, "I remember the sea; Whitby; June; a spade; Gran")
+  _ = say(edit sitting, each("pass the biscuits", "hum a song", "thank them"))
+  for _ in 0..6 {
+    var slipped = copy sitting
+    _ = say(edit slipped, "swap the picnic; undo; swap the picnic; undo")
+    for line in ["compare the picnic", "swap the picnic"] {
+      expect in_color(slipped, line) == in_color(sitting, line)
+    }
+
+    _ = sitting.hear("swap the picnic")
+  }
 }
