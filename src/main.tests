@@ -46,6 +46,13 @@ test "the next run is the next visit, and another folder has other sisters" with
   })
 }
 
+test "a trade can't be taken back in the next run" with scenarios {
+  with_machine(() => {
+    _ = run_command("--seed 7", input: "give the picnic to Birdie\n")
+    expect run_command("", input: "undo\n").stdout.contains("There's no trade to take back, dear.")
+  })
+}
+
 test "a goodbye that mentions tomorrow ends the run, and spends no visit" with scenarios {
   with_machine(() => {
     farewell = each(
@@ -92,6 +99,7 @@ test "every kind of change survives a power cut, down to a mood" with scenarios 
     "hum to Nell",
     "the picnic; doubt Birdie's companion",
     "give the picnic to Birdie",
+    "give the picnic to Birdie; undo",
     "doubt the snow",
     "pour tea; doubt the ham; doubt Doris Pike; compare; coax",
     "compare the picnic; thank you; coax; coax; pass it; thank you; pass it; show Nell the sock",

@@ -10,6 +10,7 @@ pub type Move =
   | turn_to(card: u8)
   | swap
   | pass
+  | undo
   | tea(Sister)
   | biscuit(Sister)
   | song(Sister)
@@ -36,7 +37,7 @@ table Answer | text: Str {
   foreign    | "祖母の家"
 }
 
-fn lines_for(move: Move, sitting: Sitting) -> List<Text> {
+pub fn lines_for(move: Move, sitting: Sitting) -> List<Text> {
   deck = sitting.kitchen.deck
   match move {
     :turn_to(card) => [
@@ -44,6 +45,7 @@ fn lines_for(move: Move, sitting: Sitting) -> List<Text> {
     ]
     :swap => ["suggest a swap"]
     :pass => ["pass it across"]
+    :undo => ["take that back"]
     :tea(sister) => ["pour {sister} some tea"]
     :biscuit(sister) => ["give {sister} a biscuit"]
     :song(sister) => ["sing to {sister}"]
@@ -68,19 +70,25 @@ fn play_on(edit sitting: Sitting, moves: [Move]) {
   for move in moves {
     for line in lines_for(move, sitting) {
       before = copy sitting
-      if flat(sitting.hear(line)).contains("didn't quite catch") { expect sitting == before }
+      answer = flat(sitting.hear(line))
+      if answer.contains("didn't quite catch") { expect sitting == before }
       check_changes(before.kitchen, sitting.kitchen)
-      check_shoebox(before.kitchen, sitting.kitchen)
+      check_shoebox(
+        before.kitchen,
+        sitting.kitchen,
+        answer.contains("We shall say no more about it."),
+      )
     }
   }
 }
 
 // The shoebox has gained just what the line earned, and the ending has come just when it should.
-fn check_shoebox(before: Kitchen, after: Kitchen) {
+fn check_shoebox(before: Kitchen, after: Kitchen, is_taken_back: Bool) {
   var earned = List<Find>()
   for at, memory in before.deck {
     :tale(tale, owner) = memory.subject else continue
-    has_come_home = memory.card.holder != owner and after.deck[at].card.holder == owner
+    has_come_home =
+      not is_taken_back and memory.card.holder != owner and after.deck[at].card.holder == owner
     is_new = before.shoebox.all(find => find.tale != tale)
     if memory.is_settled and has_come_home and before.mood(owner) == tale.mood and is_new {
       earned.push(Find { tale, by: owner, visit: before.visit() })
@@ -167,6 +175,8 @@ test "whatever you've done, they recall each retelling and owning up under its o
       if change.cause is :owned_up {
         expect account.contains("{change.by.title} owned up about ")
           and account.contains(" in {memory.title()}.")
+      } else if change.cause is :undone {
+        expect account.contains(" slid {memory.title()} back to ")
       } else if memory.subject is :yours(_) and sitting.kitchen.keepsake?.told_on == visit - 3 {
         // They retold it before you arrived.
         expect account.contains("We told you that one of ours")

@@ -3,6 +3,7 @@
 import ./cards { Row }
 import ./kitchen { Kitchen }
 import ./play { first_visit, follow_hints, say }
+import ./random_play { Move, lines_for, play_out }
 import ./screen
 import ./sisters { Sister }
 import ./sitting { Sitting }
@@ -197,5 +198,40 @@ test "a tile that goes back has its old tint, and is next retold as it would hav
     }
 
     _ = sitting.hear("swap the picnic")
+  }
+}
+
+type Moves = List<Move> where it.size <= 25
+
+test "whatever you've done, it takes back the last trade if it should, and else changes nothing" (
+  seed: Int,
+  head_start: u8,
+  moves: Moves,
+) {
+  set_time_limit(120s)
+  var sitting = play_out(seed, List.filled(Int(head_start) / 4, Move.take_hint))
+  _ = say(edit sitting, "never mind; come back")
+  var before_trade = layout(sitting.kitchen)  // or as things are, if there's none to take back
+  for move in moves {
+    if move is :take_hint | :mutter(_) { continue }  // The model can't tell what these mean.
+    before = layout(sitting.kitchen)
+    is_heard = lines_for(move, sitting).all(line => sitting.can_follow(line))
+    had_keepsake = sitting.kitchen.keepsake is not none
+    if move is :confide(_, _, _, _) and had_keepsake { continue }  // Its answers would be moves.
+    for line in lines_for(move, sitting) { _ = sitting.hear(line) }
+    match move {
+      :swap | :pass => before_trade = before
+      :turn_to(_) | :compare | :confide(_, _, _, _) => {}
+      else => if is_heard { before_trade = layout(sitting.kitchen) }
+    }
+
+    if before_trade == layout(sitting.kitchen) {
+      expect_no_trade(sitting)
+    } else {
+      var after = copy sitting
+      expect say(edit after, "undo").contains(last_word) and layout(after.kitchen) == before_trade
+      expect after.kitchen.shoebox == sitting.kitchen.shoebox
+      expect Sister.all.all(sister => after.kitchen.mood(sister) == sitting.kitchen.mood(sister))
+    }
   }
 }

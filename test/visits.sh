@@ -37,6 +37,9 @@ expect_text '48;5;'
 expect_text 'quite catch'
 { yes 'swap the picnic' | head -n 300; echo 'who changed the picnic'; } | visit
 [ "$(grep -c 'On your visit 6, I changed' out)" = 300 ]
+yes 'swap the picnic for the sledge
+take that back' | head -n 200 | visit
+[ "$(grep -c 'We shall say no more about it' out)" = 100 ]
 
 # After all that, the printed hints still lead to the ending, in one run.
 mkfifo typed shown
