@@ -34,6 +34,15 @@ pub spec fn Card.continues(self, earlier: Card) -> Bool {
   every slot: Slot { @at(slot).continues(earlier.at(slot)) }
 }
 
+// The same sister holds it, and each of them has the same tiles.
+pub spec fn Card.reads_as(self, earlier: Card) -> Bool {
+  @holder == earlier.holder and every slot: Slot {
+    every sister: Sister {
+      @at(slot).told_by(sister) == earlier.at(slot).told_by(sister)
+    }
+  }
+}
+
 pub fn Card.new(truth: Row, holder: Sister) -> Card {
   claim every slot: Slot { result.at(slot).truth == truth.at(slot) }
 
@@ -129,6 +138,9 @@ pub fn Card.own_up(edit self, slot: Slot, sister: Sister, mood: Mood, when: When
 
 // The card is held and told as it was before it crossed the table. `moods` has Nell's and Birdie's.
 pub fn Card.go_back(edit self, earlier: Card, moods: [Mood; 2], when: When) {
+  claim @reads_as(earlier)
+  claim every slot: Slot { @at(slot).records((old self).at(slot), moods, when) }
+
   for slot in Slot.all {
     @details[Int(slot)].go_back(earlier.at(slot), @holder, moods, when)
   }

@@ -39,6 +39,18 @@ pub spec fn Detail.continues(self, earlier: Detail) -> Bool {
     and every at, change in earlier.changes { @changes[at] == change }
 }
 
+// Each sister whose tile differs from the earlier one is on record as changing it then, in her
+// mood.
+pub spec fn Detail.records(self, earlier: Detail, moods: [Mood; 2], when: When) -> Bool {
+  every sister: Sister {
+    if @told_by(sister) != earlier.told_by(sister) {
+      @last_change_by(sister) is some(change)
+        and change.mood == moods[Int(sister)]
+        and change.when == when
+    }
+  }
+}
+
 pub fn Detail.new(truth: Str) -> Detail {
   claim result.truth == truth and result.changes.is_empty()
 
@@ -117,6 +129,8 @@ pub fn Detail.own_up(edit self, sister: Sister, mood: Mood, when: When) {
 // is undone by a new one, the latest first, so that the true tile is never let go.
 pub fn Detail.go_back(edit self, earlier: Detail, receiver: Sister, moods: [Mood; 2], when: When) {
   require @truth == earlier.truth
+  claim every sister: Sister { @told_by(sister) == earlier.told_by(sister) }
+  claim @records(old self, moods, when)
 
   tellers = [receiver, receiver.twin()].filter(by => @told_by(by) != earlier.told_by(by))
   for by in tellers {

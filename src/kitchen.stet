@@ -229,6 +229,14 @@ pub fn Kitchen.hand_over(edit self, at: Size) -> Bool {
 // any memento that it turned up.
 pub fn Kitchen.hand_back(edit self, at: Size, before: Card) {
   require at < @deck.size
+  claim @deck[at].card.reads_as(before) and @has_cards_of(old self, at)
+  claim @deck.size == old @deck.size and @has_settled_of(old self, none)
+  claim @has_moods_of(old self) and @shoebox == old @shoebox
+
+  // Each tile that goes back is recorded, in the mood that its teller is really in.
+  claim every slot: Slot {
+    @deck[at].card.at(slot).records((old @deck)[at].card.at(slot), old @moods, :visit(@visit()))
+  }
 
   @deck[at].card.go_back(before, @moods, :visit(@visit()))
   @note("{before.holder.twin().title} slid {@deck[at].title()} back to {before.holder.title}")

@@ -8,6 +8,7 @@ fn Sitting.swap(edit self, request: Request, edit scene: Script) {
   claim if request.topics.is_empty() { (old self).swap_leaves(@kitchen) }
   claim @kitchen.has_settled_of((old self).kitchen, none)
   claim @kitchen.finds_fairly((old self).kitchen)
+  claim if (old @last_trade).is_empty() { @recalls_trade((old self).kitchen) }
   claim @side_by_side is none or @side_by_side == old @side_by_side
 
   if not request.topics.is_empty() { return @give(request, edit scene) }
@@ -38,6 +39,7 @@ fn Sitting.give(edit self, request: Request, edit scene: Script) {
   claim (old self).trade_leaves(@kitchen, request.topics)
   claim @kitchen.has_settled_of((old self).kitchen, none)
   claim @kitchen.finds_fairly((old self).kitchen)
+  claim if (old @last_trade).is_empty() { @recalls_trade((old self).kitchen) }
   claim @side_by_side is none or @side_by_side == old @side_by_side
 
   if request.topics.is_empty() { return @ask_which(edit scene) }
@@ -65,6 +67,11 @@ fn Sitting.hand_over(edit self, at: Size, edit scene: Script) {
   require at < @kitchen.deck.size and @kitchen.deck[at].can_be_traded()
   claim @kitchen.has_crossed((old self).kitchen, at)
   claim @kitchen.has_searched((old self).kitchen, at)
+  claim @last_trade.get(at) == (old self).kitchen.deck[at].card
+  claim every other: Size {
+    other == at or @last_trade.get(other) == (old @last_trade).get(other)
+  }
+
   claim @kitchen.deck.size == (old self).kitchen.deck.size
   claim every other, memory in (old self).kitchen.deck {
     other == at or @kitchen.deck[other] == memory
@@ -110,11 +117,24 @@ fn Sitting.hand_over(edit self, at: Size, edit scene: Script) {
 }
 
 fn Sitting.undo(edit self, edit scene: Script) {
+  claim (old self).undoing_leaves(@kitchen) and @last_trade.is_empty()
+  claim @kitchen.has_settled_of((old self).kitchen, none)
+  claim if (old @last_trade).is_empty() { identical(self, old self) }
+
   if @last_trade.is_empty() {
     return scene.say(:nell, "There's no trade to take back, dear.")
   }
 
-  for at, before in replace(edit @last_trade, Map()) {
+  trade = replace(edit @last_trade, Map())
+  for at, before in trade {
+    invariant every each, memory in (old self).kitchen.deck {
+      if trade.get(each) is some(card) and not _rest.has(each) {
+        @kitchen.deck[each].card.reads_as(card)
+      } else {
+        @kitchen.deck[each].card == memory.card
+      }
+    }
+
     @kitchen.hand_back(at, before)
     @focus = at
     memory = @kitchen.deck[at]

@@ -111,8 +111,23 @@ pub fn Sitting.hear(edit self, line: Str) -> Script {
     (old self).swap_leaves(@kitchen)
   }
 
-  // A memento turns up just when its settled tale crosses to its owner, in the mood of that day.
-  claim @kitchen.finds_fairly((old self).kitchen)
+  // A trade can be taken back until the next move, and it's just the cards that it moved.
+  claim if (old self).request(line) is some(request) and request.verb is :give | :swap {
+    @recalls_trade((old self).kitchen)
+  } else if (old self).can_follow(line) and (old self).is_move(line) {
+    @last_trade.is_empty()
+  } else {
+    identical(@last_trade, old @last_trade)
+  }
+
+  // Taking it back leaves the cards as they were before it. With no trade, nothing changes.
+  claim if (old self).request(line) is some(request) and request.verb is :undo {
+    (old self).undoing_leaves(@kitchen)
+      and if (old @last_trade).is_empty() { @kitchen == old @kitchen }
+  }
+
+  // A memento turns up just when its settled tale is traded to its owner, in the mood of that day.
+  claim (old self).request(line)?.verb == :undo or @kitchen.finds_fairly((old self).kitchen)
 
   // Showing one only puts right tiles of its own card. It moves no card, and changes no mood.
   claim if (old self).request(line) is some(request) and request.verb is :show {

@@ -25,6 +25,7 @@ spec fn treat_for(verb: requests.Verb) -> Treat? {
 spec fn Sitting.is_only_asked(self, line: Str) -> Bool {
   match @meaning(line) {
     some(:help | :ask_how) => true
+    some(:undo) => @is_listening() and requests.is_bare_undo(line)
     some(:ask_for_story | :ask_whether) => not @is_listening() or requests.is_put_to_them(line)
     else => false
   }
@@ -38,11 +39,11 @@ spec fn Sitting.only_looks(self, line: Str) -> Bool {
     )
 }
 
-// A trade, a treat, a doubt, a coaxing, a showing or a new visit.
+// A trade or its taking back, a treat, a doubt, a coaxing, a showing or a new visit.
 spec fn Sitting.is_move(self, line: Str) -> Bool {
   match @meaning(line) {
     some(:come_back) => true
-    some(:swap | :give | :pour | :feed | :praise | :sing | :doubt | :coax | :why | :show) =>
+    some(:swap | :give | :undo | :pour | :feed | :praise | :sing | :doubt | :coax | :why | :show) =>
       not @is_listening()
     else => false
   }
@@ -171,4 +172,33 @@ spec fn Sitting.showing_leaves(self, kitchen: Kitchen, request: Request) -> Bool
     and @kitchen.deck[at].subject is :tale(own, _)
     and own == tale
     and kitchen.is_shown(@kitchen, at, request.sisters)
+}
+
+// They've kept, as it was in `earlier`, each card that has changed hands since. No other card has
+// changed.
+spec fn Sitting.recalls_trade(self, earlier: Kitchen) -> Bool {
+  @kitchen.deck.size == earlier.deck.size
+    and (every at, _ in @last_trade { at < earlier.deck.size })
+    and every at, memory in earlier.deck {
+      if @last_trade.get(at) is some(card) {
+        card == memory.card and @kitchen.deck[at].card.holder != card.holder
+      } else {
+        @kitchen.deck[at].card == memory.card
+      }
+    }
+}
+
+// `kitchen` is what taking back the last trade leaves. Its cards are held and told as they were,
+// and no other card has changed. No mood has turned, and no memento is found or lost.
+spec fn Sitting.undoing_leaves(self, kitchen: Kitchen) -> Bool {
+  kitchen.deck.size == @kitchen.deck.size
+    and kitchen.has_moods_of(@kitchen)
+    and kitchen.shoebox == @kitchen.shoebox
+    and every at, memory in @kitchen.deck {
+      if @last_trade.get(at) is some(card) {
+        kitchen.deck[at].card.reads_as(card)
+      } else {
+        kitchen.deck[at].card == memory.card
+      }
+    }
 }

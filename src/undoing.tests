@@ -36,6 +36,12 @@ test "the picnic goes back, just once" {
   expect_no_trade(sitting)
 }
 
+test "with no trade to take back, we're still talking about the same card" {
+  var sitting = first_visit(7)
+  expect say(edit sitting, "the sledge; undo; ask about it")
+    .starts_with("Birdie lays down the sledge.")
+}
+
 test "a swap goes back in the order that it crossed, and the last card is the one talked about" {
   var sitting = first_visit(7)
   expect say(edit sitting, "suggest a swap; take that back")
