@@ -24,6 +24,7 @@ You type a line, and they answer. Each run is one visit, and they remember the e
 | `ask about the bicycle`, `look` | hear one card, or see them all |
 | `tell me a story`, `ask Nell for a story` | hear the earliest card that isn't settled |
 | `suggest a swap`, `give the picnic to Birdie` | have a card retold |
+| `undo`, `take that back`, `take it back` | take back your last trade |
 | `pour tea`, `pass the biscuits`, `hum a song`, `thank Nell` | turn their moods |
 | `doubt the snow` | challenge a tile |
 | `compare the sledge`, then `coax them` | lay two tellings side by side, and learn what happened |
@@ -33,6 +34,10 @@ You type a line, and they answer. Each run is one visit, and they remember the e
 | `show them the bell`, `show Nell the bell` | put right the card that a memento belongs to |
 | `hint`, `help`, `come back tomorrow`, `goodbye` | get unstuck, start the next visit, or leave |
 
+You can take a trade back until your next trade, treat, doubt, coaxing or showing, or the end of the
+visit. The cards return, and read as they did before. The sisters still remember the trade, and keep
+any memento that it turned up.
+
 Each of the eight tales has a memento. Once you know what happened, hand the card to the sister that
 it happened to, while she feels as she did that day, and she'll go and find it. If her mood is wrong,
 her twin gives you a clue. The story ends when all eight are found, the worst day and your card are
@@ -40,11 +45,11 @@ settled, and no tile is false. You can go on visiting afterward.
 
 You can ask about a move without making it, but only in certain words. With "did" in the line, they
 read out today's visit. With "how do", "how can", "what is" or "what does", and no "did", you get
-the help. That goes for trades, treats, showing a memento, moves made by the words "doubt", "coax"
-or "share", starting a visit, and leaving with no farewell ("goodbye", "bye", "good night" or "see
-you"). Other words still make their moves, so "why did you lie?" and "what is the truth?" coax, and
-"did I challenge the snow?" doubts it. Any other question is an offer, so "shall we swap?" and even
-"what's a swap?" trade cards, and "would you like some tea?" pours it.
+the help. That goes for trades, taking one back, treats, showing a memento, moves made by the words
+"doubt", "coax" or "share", starting a visit, and leaving with no farewell ("goodbye", "bye", "good
+night" or "see you"). Other words still make their moves, so "why did you lie?" and "what is the
+truth?" coax, and "did I challenge the snow?" doubts it. Any other question is an offer, so "shall we
+swap?" and even "what's a swap?" trade cards, and "would you like some tea?" pours it.
 
 They keep one memory of yours. A yes starts them writing it only as the next line that they
 understand after asking for it. At any other time, say "share a memory". While they write, "never
@@ -59,6 +64,8 @@ by "it", "that", "her" or "them", with no farewell.
 There are a few more limits:
 - If you ask for a story or about a move while they write, they only repeat their question. A line
   that just tells of such a thing, as "Grandad would read me a story" does, is an answer.
+- While they write, "undo", "take that back" and "take it back", as whole lines, only get the question
+  again. "I take it back" is an answer.
 - Your memory can't be corrected once it's written, and even "look" is taken for an answer.
 - They label your card "yours", but you have to call it "mine". "Compare yours" is about the card
   being talked about.
@@ -96,10 +103,10 @@ words were read rightly, that the answer is printed rightly, or that the program
 
 **Lines that change nothing**
 - A line that they can't follow is misheard, and changes nothing at all.
-- Only a trade, a treat, a doubt, a coaxing, a showing or "come back" can change a card or a mood. So
-  asking about a card or a memento, looking, opening the shoebox, comparing, asking who changed a tile,
-  recalling a visit, help and hints leave them all as they were, even while they're writing down your
-  memory.
+- Only a trade or its taking back, a treat, a doubt, a coaxing, a showing or "come back" can change a
+  card or a mood. So asking about a card or a memento, looking, opening the shoebox, comparing, asking
+  who changed a tile, recalling a visit, help and hints leave them all as they were, even while they're
+  writing down your memory.
 - Asking for help, for a story or about a move changes no card, mood or memory of yours, spends no
   visit, and doesn't end the run.
 - They start writing down your memory only at a line that offers it or asks after it, or at a yes
@@ -115,6 +122,14 @@ words were read rightly, that the answer is printed rightly, or that the program
   about if that's hers.
 - Exactly one of the receiver's tiles changes, and it's the one for her mood, as listed above. The
   giver's tile can change only to the truth. No other card changes, and no mood.
+
+**Taking a trade back**
+- Once you take a trade back, every card is in the same hands, with the same tiles, as before you made
+  it. No mood turns, and no memento is found or lost. Each tile that goes back is recorded with its
+  sister and her mood.
+- A trade can be taken back if it moved a card, once, until the next trade, treat, doubt, coaxing,
+  showing or "come back". No other line ends that chance.
+- When there's no trade to take back, asking changes no card, mood or history.
 
 **Moods**
 - A treat turns the mood of each sister that it's for, as NOTES.md lists, and no other. It changes no
@@ -135,8 +150,8 @@ words were read rightly, that the answer is printed rightly, or that the program
   details that they wrote down. No other arrival brings it.
 
 **Mementos, and the ending**
-- A memento turns up exactly when its tale, already settled, crosses to the sister that it happened to
-  while she's in that tale's mood. It's never lost or found twice, and the finds keep their order.
+- A memento turns up exactly when its tale, already settled, is traded to the sister that it happened
+  to while she's in that tale's mood. It's never lost or found twice, and the finds keep their order.
 - Showing a memento has each sister that it's shown to own up to all her false tiles of its card, in the
   tiles' history. No other tile changes, no card moves, and no mood turns.
 - The ending comes at the line that first makes all of this so, and at no other: the eight mementos are
@@ -158,6 +173,8 @@ be there just once, and made on a real visit by the owner of a settled tale.
 - Everything else that's printed, including the scene in which the worst day comes out, and what goes
   in the diary of each visit. After random play, they're asked about every tile, and about the visit
   on which each was changed.
+- The order in which cards go back, that a tile gets its old tint and is next retold as it would have
+  been, and that a trade can't be taken back in a later run.
 - Which memento and mood each tale has, when a clue is given, and what the shoebox lists.
 - That after any random play, the hints alone lead to the bottom of every card, and on to the ending.
 - Saving: each run is the next visit, every kind of change survives a power cut, an older file still
