@@ -79,6 +79,7 @@ test "other lines in between don't matter" {
     "did I pour tea?; how do I swap?; tell me a story; what's under the sugar bowl?",
     "share a memory; We got lost; never mind",
     "I remember the sea; pour tea; June; swap; Gran",
+    "I remember the sea; Whitby; June; a sock; Gran; show them the sock",  // It isn't found yet.
   )
   _ = say(edit sitting, "give the picnic to Birdie; {lines}")
   keepsake = copy sitting.kitchen.keepsake
@@ -227,6 +228,7 @@ test "whatever you've done, it takes back the last trade if it should, and else 
     for line in lines_for(move, sitting) { _ = sitting.hear(line) }
     match move {
       :swap | :pass => before_trade = before
+      :show(tale, _) if not sitting.kitchen.has_found(tale) => {}  // It may be a word on my card.
       :turn_to(_) | :compare | :confide(_, _, _, _) => {}
       else => if is_heard { before_trade = layout(sitting.kitchen) }
     }
