@@ -12,6 +12,9 @@
   are printed, but only comparing or coaxing lays them there.
 - **Do "undo the swap" and "take the picnic back" work?** No, they're misheard. Only small words and
   the sisters' names may stand beside the three phrases.
+- **With no trade to take back, does asking still count as a line?** Yes, as a look does, and as the
+  ticket's cases show. So they may ask for my memory a line sooner, a bare swap may pick other cards,
+  and a yes after it comes too late.
 
 ## Rules that must always hold
 1. Every true detail survives with at least one sister, however much I make them swap.
