@@ -87,18 +87,17 @@ pair of sisters, name another folder, as in `tmp/main --kitchen tmp/others --see
 their life story. `--color` keeps the pastels in a pipe, and `NO_COLOR` turns them off.
 
 ## What's proved
-A proof about a line starts from what they take it to mean: the kind of request, and the cards,
-tiles and sisters that it names. It ends at the cards, moods and history. It doesn't say that the
-words were read rightly, that the answer is printed rightly, or that the program can't stop on a bug.
+These rules say what happens to the cards, moods and history once the sisters have decided what your
+line means. It isn't proved that they pick the move, card, tile or sister that you meant, that the
+answer is printed rightly, or that the program can't stop on a bug.
 
 **Cards and history**
 - Every true detail of every card is in at least one sister's telling.
 - A tile that changes in a swap, or is owned up to, is recorded with the sister who changed it and
   the mood that she was in. When they go through a tile's history, each change is spoken by that
   sister, in order, and she ends by naming that mood.
-- A sister who recolors a tile always finds a new one, which differs in its letters from the old one
-  and from the truth. It differs by more than a capital or a "the" so long as her mood's three
-  fallback tiles differ that much from each other, and the build works out that they do.
+- A sister who recolors a tile always picks a different thing from her old tile and from the truth.
+  That "Autumn" and "the autumn" count as the same thing is only tested.
 - No move at the table removes a card, alters a truth, or erases a recorded change or visit.
 
 **Lines that change nothing**
@@ -111,8 +110,9 @@ words were read rightly, that the answer is printed rightly, or that the program
   visit, and doesn't end the run.
 - They start writing down your memory only at a line that offers it or asks after it, or at a yes
   when they asked for it in answer to the last line that they understood.
-- A goodbye ends the run, and no other line does. Only "come back" spends a visit. It spends one, and
-  changes no tile or holder of a card that was already out.
+- A line that leaves, such as "goodbye" or "quit", ends the run, and no other does. Only a line that
+  starts the next visit, such as "come back" or "tomorrow", spends one. It spends just one, and changes
+  no tile or holder of a card that was already out.
 
 **Trades**
 - A trade that names the worst day moves no card. In any other, each card that's named crosses the
@@ -127,8 +127,9 @@ words were read rightly, that the answer is printed rightly, or that the program
 - Once you take a trade back, every card is in the same hands, with the same tiles, as before you made
   it. No mood turns, and no memento is found or lost. Each tile that goes back is recorded with its
   sister and her mood.
-- A trade can be taken back if it moved a card, once, until the next trade, treat, doubt, coaxing,
-  showing or "come back". No other line ends that chance.
+- If your last trade moved a card, you can take it back once. The next trade, treat, doubt, coaxing,
+  showing or "come back" ends that chance, even if it comes to nothing. While you stay, no other line
+  does. Leaving ends it too, but that's only tested.
 - When there's no trade to take back, asking changes no card, mood or history.
 
 **Moods**
@@ -142,12 +143,13 @@ words were read rightly, that the answer is printed rightly, or that the program
   was, unless the same line settles the worst day.
 
 **The worst day, and your card**
-- A card is settled only when its tellings are side by side and both are true, and the worst day only
-  when its carrier is fond too. Coaxing settles a card that has got that far.
+- A card becomes settled, meaning that you've heard what happened, only when its tellings are side by
+  side and both are true. For the worst day, the sister who carries it has to be fond too. Coaxing
+  settles a card that has got that far.
 - The worst day is in the deck, once, as soon as three other cards are settled, and never before.
 - A card's tellings are laid side by side only by comparing or coaxing that card.
-- Your card joins the deck as you arrive for the third visit after you told it, with the four
-  details that they wrote down. No other arrival brings it.
+- Your card joins the deck as you arrive for the third visit after you told it, and at no other
+  arrival. Its true details are the four that they wrote down, though a sister may tell it otherwise.
 
 **Mementos, and the ending**
 - A memento turns up exactly when its tale, already settled, is traded to the sister that it happened
