@@ -70,3 +70,80 @@ README.md or NOTES.md allows each of these. I tried them, and they could hurt a 
   a swap?" trades two cards, which puts the trade before it beyond taking back.
 - **Should "undo" with no trade count as a line?** Rule 19 says that it changes nothing, but a bare
   "swap" after it picks other cards, and a yes to their invitation comes too late.
+
+## 2027-01-06, a second look, of c09be82
+The code is as it was for the review above, whose bugs are still open. I found six more, again all in
+how a line is read. I saw no panic, and no fault in saving.
+
+### What I tried
+- About 120 lines by hand: breaking off while they write, endearments, double negatives, treats and
+  showings for two, numbered visits, both worst days, and play after the ending.
+- Tiles of my own that are also words that they know ("May", "my sister", "my bell"), and a game played
+  by the hints to its ending with Chinese, Hindi and accents on my card.
+- Doubting each sister's every tile of the eight tales, by her name and its words, for 20 seeds.
+- The largest and smallest seeds, odd and linked folders, and `HOME` and `XDG_DATA_HOME` unset. A real
+  terminal, with and without color, ended by Ctrl-C, Ctrl-D and a hangup. A save that fails partway
+  through a visit, which exits with 1 and keeps every trade that was shown. These all held.
+
+### Bugs, worst first
+Each input starts in a new folder, with `tmp/main --kitchen DIR --seed 1`. A slash separates lines.
+
+1. **"Actually, never mind" is written on your one memory for good.**
+   - Input: `share a memory` / `I fell off a jetty` / `the lake` / `summer` / `a rope` /
+     `actually, never mind`
+   - Right: they stop and keep nothing, as for `oh never mind`. They've told you to say "never mind",
+     and NOTES.md says that a line that asks "to stop or to leave" isn't an answer.
+   - Seen: the memory is saved with the companion "actually, never mind", and they refuse another. On
+     visit 4, Birdie tells it: "And a rope, and actually, never mind!"
+   - Also: `wait, never mind`, `never mind, it doesn't matter`, `never mind, I'll tell you later` and
+     `no, stop`. `I have to go now, goodbye` becomes the companion too, and doesn't leave.
+
+2. **Doubting one sister's tile by its words doubts her twin's, even on another card.**
+   - Input: `hum a song` / `give the bicycle to Nell` / `doubt Birdie's autumn`
+   - Right: Birdie gives up the autumn in the kiss, as she does without the first two lines. It's the
+     only autumn that she has.
+   - Seen: Nell gives up the autumn in the bicycle, and Birdie keeps hers.
+   - Also: with seed 2, follow the hints until the worst day is out. `doubt Birdie's scarf`, which is
+     the red one, has Nell confess to the grey.
+
+3. **A tile of yours that reads "May" or "Will" is ignored, and another card is used.**
+   - Input: `share a memory` / `I fell off a jetty` / `the lake` / `May` / `a rope` / `Will` /
+     `tomorrow` three times / `ask about the picnic` / `swap Will`
+   - Right: your card alone crosses, as it does with Sam in place of Will. NOTES.md allows "swap
+     Father", and rule 11 says that no other card moves.
+   - Seen: the picnic and the goose are traded, and yours stays.
+   - Also: in place of the swap, `who changed May?` gives the picnic's history, against rule 3, and
+     `doubt May` gets "What, all of it?" and the picnic. Both work with June. With the companion "my
+     sister", `doubt my sister` gets "What, all of it?" too.
+
+4. **An endearment trades a card.**
+   - Input: `ask about the picnic` / `give my love to Birdie`, or `give Birdie my love`
+   - Right: no card moves, since none was offered. It could be a kind word, or be misheard, as `give my
+     regards to Birdie` is.
+   - Seen: the picnic crosses, and Birdie changes its season.
+   - Also: if your card's object is "my lamb", `give my lamb to Birdie` trades the picnic.
+
+5. **A treat or a showing for both sisters reaches only one.**
+   - Input: `pour tea for Nell, then Birdie`, or `Nell, pour tea for both sisters`
+   - Right: both turn fond, as they do for `pour tea for Nell then for Birdie`.
+   - Seen: "You pour for Nell", and Birdie gets none.
+   - Also: `Birdie, pour tea for the two of you` and `hug Nell then Birdie`. With the bell found and
+     Birdie's bicycle false, `show the bell to Nell, then Birdie` gets "Nothing is taken back."
+
+6. **Saying that a tile isn't wrong doubts it.**
+   - Input: `I don't think the snow is wrong`, or `I don't believe Birdie is wrong about the snow`
+   - Right: nothing changes. NOTES.md says that a refused move is misheard.
+   - Seen: "You put a finger on winter snow", and Birdie gives it up.
+
+### Known gaps, for the owner to decide
+README.md or NOTES.md allows each of these. I tried them, and they could hurt a player.
+- **Should "leave the card with Nell" end the run?** It does, as do "leave this one" and "leave Nell
+  be", since only "it", "that", "her" and "them" are excepted. "Let's come back to that later" spends a
+  visit. Each puts your last trade beyond taking back.
+- **Should every "give" be a trade?** "Birdie, give up the snow" asks her to own up, but trades the
+  sledge. "Give Birdie a kiss" trades the kiss, and "give it a try" the card being talked about.
+- **Should coaxing one sister get a tile from the other?** After `pour tea` / `compare the picnic`, both
+  are fond and each has a false tile, but `coax Nell` has Birdie own up.
+- **Should a line that only looks answer another question?** With "the secret garden" on your card and
+  the worst day not yet out, "who changed the secret garden?" gets the sugar bowl and no history. On
+  visit 6, "remember the second last visit" reads out visit 2.
