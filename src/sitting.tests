@@ -533,3 +533,19 @@ test "the last card to cross is the one being talked about" {
   _ = say(edit sitting, trade)
   expect say(edit sitting, "compare it").starts_with("You lay the two tellings of {last}")
 }
+
+const up_to_companion = "share a memory; I fell off a jetty; the lake; summer; a rope"
+
+test "breaking off with \"actually, never mind\" or \"no, stop\" keeps nothing" {
+  var sitting = first_visit()
+  line = each("actually, never mind", "never mind, it doesn't matter", "no, stop")
+  expect say(edit sitting, "{up_to_companion}; {line}")
+    == "Birdie: Another time, my lamb. It'll keep. They all do."
+  expect sitting.kitchen.keepsake is none and not sitting.is_listening()
+}
+
+test "breaking off with \"I have to go now, goodbye\" leaves, and keeps nothing" {
+  var sitting = first_visit()
+  _ = say(edit sitting, "{up_to_companion}; I have to go now, goodbye")
+  expect sitting.has_ended and sitting.kitchen.keepsake is none
+}
