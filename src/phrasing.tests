@@ -279,6 +279,65 @@ test "\"never mind\" stops them writing, however politely it's put" {
   expect not expect_same(sitting, line, "never mind").is_listening()
 }
 
+// Things to say beside breaking off: answers, requests, questions and words that they don't know.
+table Aside | text: Str {
+  strange   | "actually"
+  excuse    | "it doesn't matter"
+  told      | "we were at the lake"
+  move      | "swap the picnic"
+  story     | "tell me a story"
+  question  | "how do I swap?"
+  help      | "help"
+  undo      | "undo"
+  visit     | "come back tomorrow"
+  leave_it  | "leave it"
+  commas    | "well, no, wait"
+  foreign   | "祖母の家"
+}
+
+test "whatever else is in the line, breaking off does so at any question" (
+  one: Aside,
+  other: Aside,
+  text: Text,
+) {
+  set_time_limit(120s)
+  (aside, more) = (one.text, "{other.text} {text}")
+  var sitting = first_visit()
+  for answer in ["share a memory", "we got lost", "Whitby", "June", "a spade"] {
+    _ = sitting.hear(answer)
+    for line in [
+      "{aside}, never mind",
+      "Never mind, {aside}",
+      "{aside} NEVER MIND {other.text}",
+      "{aside}, nevermind",
+      "{aside}, stop",
+      "{more},Stop!",
+    ] {
+      stopped = expect_same(sitting, line, "never mind")
+      expect not stopped.is_listening() and stopped.kitchen == sitting.kitchen
+    }
+
+    for line in ["{aside}, goodbye", "{more}, Bye!", "{aside}, good-bye", "never mind, goodbye"] {
+      left = expect_same(sitting, line, "goodbye")
+      expect left.has_ended and left.kitchen == sitting.kitchen
+    }
+  }
+}
+
+test "those words are still answers when they aren't set off by a comma, or aren't last" {
+  line = each(
+    "We waved goodbye",
+    "The bus stop",
+    "Whitby, the last stop",
+    "Gran, waving goodbye",
+    "We shouted, stop, thief",
+    "We never minded the rain",
+  )
+  var sitting = first_visit()
+  _ = say(edit sitting, "share a memory; {line}; {line}; {line}; {line}; {line}")
+  expect sitting.kitchen.keepsake?.story == "{line}." and not sitting.has_ended
+}
+
 test "declining stops them writing, at any question, but only as the whole line" {
   set_time_limit(120s)
   refusal = each("no thanks", "No, thank you.", "Not now!", "I'd rather not", "I’d rather not")

@@ -58,6 +58,11 @@ pub fn Sitting.hear(edit self, line: Str) -> Script {
     @kitchen.keepsake == (old self).kitchen.keepsake and (@draft is none or @draft == old @draft)
   }
 
+  // While they're writing, a line with "never mind" in it ends that, and nothing is kept.
+  claim if (old self).is_listening() and has_never_mind(words.spoken(line)) {
+    @kitchen == old @kitchen and (@has_ended or not @is_listening())
+  }
+
   // Looking and listening leave the whole kitchen as it was.
   claim if (old self).only_looks(line) { @kitchen == old @kitchen }
 

@@ -7,6 +7,10 @@ spec fn Sitting.meaning(self, line: Str) -> requests.Verb? {
   requests.understand(line, @kitchen, @focus)?.verb
 }
 
+spec fn has_never_mind(said: [Text]) -> Bool {
+  any at in 1..said.size { said[at - 1] == "never" and said[at] == "mind" }
+}
+
 // What the line asks for, unless they're writing down your memory.
 spec fn Sitting.request(self, line: Str) -> Request? {
   if @is_listening() { none } else { requests.understand(line, @kitchen, @focus) }
