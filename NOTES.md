@@ -40,6 +40,7 @@
 17. Whatever I've done, the hints alone lead to the ending, which comes once and never early.
 18. Once I take a trade back, every card is in the same hands, with the same tiles, as before I made it.
 19. When there's no trade to take back, asking changes nothing.
+20. While they write, a line with "never mind" in it never goes on my card.
 
 ## Other rules
 - Each sister has her own telling of every card. One who is handed a card retells her own.
@@ -89,6 +90,7 @@
   tell of a thing, so they're answers. A memory that you break off isn't kept. Each sister recolors
   one tile before it comes back.
 - "Good-bye" and "goodnight" are only other spellings, so a line that begins with one leaves too.
+  While they write, so does one that ends with ", good-bye", and "nevermind" is "never mind".
 - Asking for a story or a memory, with no card named, is asking about the earliest card that isn't
   settled, or about the bicycle if all are. A sister that you name tells it. "That story" is the one
   being talked about. With nobody else to do the telling, as in "share a memory", it offers yours.

@@ -52,9 +52,10 @@ truth?" coax, and "did I challenge the snow?" doubts it. Any other question is a
 swap?" and even "what's a swap?" trade cards, and "would you like some tea?" pours it.
 
 They keep one memory of yours. A yes starts them writing it only as the next line that they
-understand after asking for it. At any other time, say "share a memory". While they write, "never
-mind" stops them, and so do the whole lines "no thanks", "no thank you", "not now" and "I'd rather
-not". "No one" is an answer.
+understand after asking for it. At any other time, say "share a memory". While they write, a line
+that ends with a comma and just "goodbye" or "bye" leaves. Any other that doesn't leave stops them if
+it has "never mind" anywhere, or ends with a comma and just "stop". So do the whole lines "no thanks",
+"no thank you", "not now" and "I'd rather not". "No one" is an answer.
 
 A line that begins with "goodbye", "bye" or "good night" leaves at any time, whatever follows.
 Starting a visit needs "come back" or "visit again", or else the whole line is "tomorrow", "next
@@ -66,6 +67,9 @@ There are a few more limits:
   that just tells of such a thing, as "Grandad would read me a story" does, is an answer.
 - While they write, "undo", "take that back" and "take it back", as whole lines, only get the question
   again. "I take it back" is an answer.
+- Breaking off goes by those words and that comma, and not by the sense. "Gran said never mind" and
+  "we shouted, stop" stop them, and "she said, goodbye" leaves. "We waved goodbye" and "the bus stop"
+  are answers, but so are "no stop", "no, stop writing" and "I have to go now. Goodbye".
 - Your memory can't be corrected once it's written, and even "look" is taken for an answer.
 - They label your card "yours", but you have to call it "mine". "Compare yours" is about the card
   being talked about.
@@ -110,6 +114,8 @@ answer is printed rightly, or that the program can't stop on a bug.
   visit, and doesn't end the run.
 - They start writing down your memory only at a line that offers it or asks after it, or at a yes
   when they asked for it in answer to the last line that they understood.
+- While they write, a line with the words "never mind" in it stops them or leaves, and nothing goes on
+  your card. Cutting a line into words is only tested.
 - A line that leaves, such as "goodbye" or "quit", ends the run, and no other does. Only a line that
   starts the next visit, such as "come back" or "tomorrow", spends one. It spends just one, and changes
   no tile or holder of a card that was already out.

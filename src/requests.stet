@@ -91,6 +91,34 @@ fn read_words(said: [Text], kitchen: Kitchen, focus: Size?) -> Request? {
   ask_about_prose(roots, kitchen)
 }
 
+// Returns what a line asks for while they're writing down your memory. An answer is kept for good,
+// so breaking off doesn't have to be understood to its last word.
+pub fn understand_while_writing(line: Str, kitchen: Kitchen, focus: Size?) -> Verb? {
+  verb = if is_told(line) { none } else { understand(line, kitchen, focus)?.verb }
+  if verb is some(:leave) { verb } else { breaking_off(line) else verb }
+}
+
+// As in "I have to go now, goodbye", "actually, never mind" and "no, stop".
+pub fn breaking_off(line: Str) -> Verb? {
+  ending = last_clause(line)
+  if ending is "goodbye" | "good bye" | "bye" { return :leave }
+  if ending == "stop" or says_never_mind(words.spoken(line)) { :never_mind } else { none }
+}
+
+fn says_never_mind(said: [Text]) -> Bool {
+  for at in 1..said.size {
+    if said[at - 1] == "never" and said[at] == "mind" { return true }
+  }
+
+  said.has("nevermind")
+}
+
+// Returns the words after the last comma that any follow, or all of them if there's no such comma.
+fn last_clause(line: Str) -> Text {
+  clauses = line.split(',').map(clause => words.spoken(clause).join(" "))
+  clauses.last_where(clause => not clause.is_empty()) else ""
+}
+
 // The line would be read as starting a visit or as leaving, but doesn't ask to, as with "will you
 // be here tomorrow?" and "leave it".
 pub fn only_mentions_going(said: [Text], kitchen: Kitchen) -> Bool {
@@ -148,7 +176,7 @@ pub fn is_told(line: Str) -> Bool {
   claim if result { not is_put_to_them(line) }
 
   said = words.spoken(line)
-  if is_put_to_them(line) or has_phrase(said, "{farewells}, never mind") { return false }
+  if is_put_to_them(line) or has_phrase(said, farewells) { return false }
   said.first() is some("the" | "at" | "in" | "on" | "by")
     or has_phrase(said, "was, we were, had, did, would, she, they")
 }

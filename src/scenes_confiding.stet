@@ -53,13 +53,7 @@ fn Sitting.listen(edit self, answers: [Text], line: Str) -> Script {
   claim (old self).kitchen.deserves_ending() or not @kitchen.deserves_ending()
 
   var scene = Script {}
-  verb = if requests.is_told(line) {
-    none
-  } else {
-    requests.understand(line, @kitchen, @focus)?.verb
-  }
-
-  match verb {
+  match requests.understand_while_writing(line, @kitchen, @focus) {
     some(:never_mind) => {
       @draft = none
       scene.say(:birdie, "Another time, my lamb. It'll keep. They all do.")

@@ -211,6 +211,7 @@ pub fn Sitting.can_follow(self, line: Str) -> Bool {
     return requests.understand(line, @kitchen, @focus) is not none
   }
 
+  if requests.breaking_off(line) is not none { return true }
   said = words.spoken(line)
   if requests.only_mentions_going(said, @kitchen) { return requests.is_told(line) }
   not said.is_empty()

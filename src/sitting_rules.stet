@@ -1,10 +1,13 @@
 // The terms in which claims say what a line means, and what it does.
 part of sitting
 
-// While they're writing down your memory, a line that tells of something asks for nothing.
+// While they're writing down your memory, a line that tells of something asks for nothing, and one
+// that breaks off does so unless it leaves anyway.
 spec fn Sitting.meaning(self, line: Str) -> requests.Verb? {
-  if @is_listening() and requests.is_told(line) { return none }
-  requests.understand(line, @kitchen, @focus)?.verb
+  verb = requests.understand(line, @kitchen, @focus)?.verb
+  if not @is_listening() { return verb }
+  asked = if requests.is_told(line) { none } else { verb }
+  if asked is some(:leave) { asked } else { requests.breaking_off(line) else asked }
 }
 
 spec fn has_never_mind(said: [Text]) -> Bool {
