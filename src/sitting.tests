@@ -549,3 +549,9 @@ test "breaking off with \"I have to go now, goodbye\" leaves, and keeps nothing"
   _ = say(edit sitting, "{up_to_companion}; I have to go now, goodbye")
   expect sitting.has_ended and sitting.kitchen.keepsake is none
 }
+
+test "if I was on my own, my companion is no one" {
+  var sitting = first_visit()
+  expect say(edit sitting, "{up_to_companion}; {each("I was on my own", "on my own")}")
+    .starts_with("Yours [ the lake ] [ summer ] [ a rope ] [ no one ]")
+}
