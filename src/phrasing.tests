@@ -355,6 +355,19 @@ test "declining stops them writing, at any question, but only as the whole line"
   }
 }
 
+test "being on my own is having no one with me, however it's typed, and only as a companion" {
+  alone = each("I was on my own", "on my own", "On My Own", "  i  was on my OWN")
+  (answer, tile) = each(
+    ("{alone}{each("", ".", "!", "?", "...")}", "no one"),
+    ("I was on my own with Gran", "my own with Gran"),
+    ("with my own sister", "my own sister"),
+  )
+  var sitting = first_visit()
+  _ = say(edit sitting, "I remember the sea; on my own; June; on my own; {answer}")
+  truth = sitting.kitchen.keepsake?.truth else panic("it was written down")
+  expect (truth.place, truth.object, truth.companion) == ("my own", "my own", tile)
+}
+
 test "a memory of being told a story is written on my card" {
   var sitting = first_visit(7)
   line = each("Grandad would read me a story", "They would tell us stories")
