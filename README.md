@@ -55,7 +55,8 @@ They keep one memory of yours. A yes starts them writing it only as the next lin
 understand after asking for it. At any other time, say "share a memory". While they write, a line
 that ends with a comma and just "goodbye" or "bye" leaves. Any other that doesn't leave stops them if
 it has "never mind" anywhere, or ends with a comma and just "stop". So do the whole lines "no thanks",
-"no thank you", "not now" and "I'd rather not". "No one" is an answer.
+"no thank you", "not now" and "I'd rather not". "No one" is an answer, and it's what they write if
+they ask who was with you and you say just "on my own" or "I was on my own".
 
 A line that begins with "goodbye", "bye" or "good night" leaves at any time, whatever follows.
 Starting a visit needs "come back" or "visit again", or else the whole line is "tomorrow", "next

@@ -74,7 +74,12 @@ fn Sitting.listen(edit self, answers: [Text], line: Str) -> Script {
 // The first answer is the story, and the other four are its tiles.
 fn Sitting.take_down(edit self, earlier: [Text], line: Str, edit scene: Script) {
   var answers = copy earlier
-  answers.push(if earlier.is_empty() { as_sentence(line) } else { as_tile(line) })
+  answers.push(match earlier.size {
+    0 => as_sentence(line)
+    4 => as_companion(line)
+    else => as_tile(line)
+  })
+
   [story, place, season, object, companion] = answers else {
     @draft = answers
     return @ask_next(answers, edit scene)
@@ -126,6 +131,11 @@ fn as_tile(line: Str) -> Text {
   }
 
   kept.join(" ")
+}
+
+fn as_companion(line: Str) -> Text {
+  is_alone = words.spoken(line).join(" ") is "on my own" | "i was on my own"
+  if is_alone { "no one" } else { as_tile(line) }
 }
 
 fn is_lead_in(word: Str) -> Bool {
