@@ -355,3 +355,16 @@ test "a trade that names the worst day is refused just as \"swap the worst day\"
     }
   }
 }
+
+test "Doris Pike is the picnic once she has left the sledge" {
+  var sitting = first_visit()
+  _ = say(
+    edit sitting,
+    "give the sledge to Nell; {each("undo", "thank Nell; doubt the companion")}",
+  )
+  expect_trade(sitting, "swap Doris Pike", [(1, :birdie)])
+  for line in ["ask about Doris Pike", "compare Doris Pike"] {
+    var after = copy sitting
+    expect (line, say(edit after, line).contains("[ the dunes ]")) == (line, true)
+  }
+}
