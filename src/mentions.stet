@@ -19,6 +19,11 @@ pub fn find_card(deck: [Memory], focus: Size?, roots: [Text], seeking: Seeking) 
       and mention.unmatched.size < roots.size
   }
 
+  // The words never pick a card that has lost any of them over one that has them all.
+  claim if result is some(mention) and deck.any(memory => has_now(memory, roots)) {
+    has_now(deck[mention.memory], roots)
+  }
+
   // On a full tie, the earliest card wins.
   at = try List
     .filled_by(deck.size, at => at)
@@ -26,6 +31,14 @@ pub fn find_card(deck: [Memory], focus: Size?, roots: [Text], seeking: Seeking) 
   known = vocabulary(deck[at])
   unmatched = roots.filter(root => not known.has(root))
   if unmatched.size == roots.size { none } else { Mention { memory: at, unmatched } }
+}
+
+// Each word is a name of the card, or on one of its tiles as a sister tells it now.
+spec fn has_now(memory: Memory, roots: [Text]) -> Bool {
+  every root in roots {
+    words.roots(memory.names()).has(root)
+      or memory.card.details.flat_map(detail => showing_words(detail)).has(root)
+  }
 }
 
 // Returns two cards, if the words are just the title of one and then the title of another.

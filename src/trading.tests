@@ -4,7 +4,7 @@ import ./kitchen { Memory }
 import ./mentions
 import ./play { first_visit, follow_hints, full_table, say }
 import ./random_play { Move, play_out }
-import ./sisters { Sister }
+import ./sisters { Sister, Slot }
 import ./sitting { Sitting }
 import ./words
 
@@ -367,4 +367,62 @@ test "Doris Pike is the picnic once she has left the sledge" {
     var after = copy sitting
     expect (line, say(edit after, line).contains("[ the dunes ]")) == (line, true)
   }
+}
+
+// The card has these words in its name, or in either telling as they stand.
+fn has_words(memory: Memory, tile: Str) -> Bool {
+  tiles =
+    Sister.all.flat_map(sister => Slot.all.map(slot => "{memory.card.at(slot).told_by(sister)}"))
+  known = words.roots("{memory.names()} {tiles.join(" ")}")
+  words.roots(tile).all(root => known.has(root))
+}
+
+// The card takes up a tile, which the bicycle may have too, and loses it again. While it's being
+// talked about, each tile that it ever took up picks a card that has those words, if there is one.
+fn expect_tiles_pick(take sitting: Sitting, at: Size, treat: Str) {
+  title = name(sitting.kitchen.deck[at])
+  _ = say(edit sitting, "{treat}; swap the bicycle; swap {title}; undo; ask about {title}")
+  deck = sitting.kitchen.deck
+  changes = deck[at].card.details.flat_map(detail => copy detail.changes)
+  for tile in Set.of(changes.filter(change => change.cause is :retold).map(change => change.to)) {
+    bare = tile.trim_prefix("the ").trim_prefix("a ")
+    having = deck.filter(memory => has_words(memory, bare))
+    for line in ["ask about the {bare}", "compare the {bare}", "swap the {bare}"] {
+      var after = copy sitting
+      expect (line, after.can_follow(line)) == (line, true)
+      picked = say(edit after, "{line}; compare it").cut_text(" side by side").0
+      is_right = if having.is_empty() {
+        picked.ends_with(deck[at].title())
+      } else {
+        having.any(memory => picked.ends_with(memory.title()))
+      }
+
+      expect (line, picked, is_right) == (line, picked, true)
+    }
+  }
+}
+
+table Fuss | text: Str {
+  song     | "hum a song"
+  biscuits | "pass the biscuits"
+  thanks   | "thank you"
+}
+
+test "a tile's words pick a card that has them, or else the one that had" {
+  set_time_limit(120s)
+  sitting = full_table()
+  for at in 0..sitting.kitchen.deck.size {
+    for fuss in Fuss.all { expect_tiles_pick(sitting, at, fuss.text) }
+  }
+}
+
+test "whatever you've done, a tile's words pick a card that has them" (
+  seed: Int,
+  moves: Moves,
+  card: u8,
+  fuss: Fuss,
+) {
+  set_time_limit(120s)
+  sitting = play_out(seed, moves + [Move.come_back])
+  expect_tiles_pick(sitting, Int(card) % sitting.kitchen.deck.size, fuss.text)
 }
