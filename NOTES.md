@@ -41,6 +41,7 @@
 18. Once I take a trade back, every card is in the same hands, with the same tiles, as before I made it.
 19. When there's no trade to take back, asking changes nothing.
 20. While they write, a line with "never mind" in it never goes on my card.
+21. My words never pick a card that has lost them over one that has them.
 
 ## Other rules
 - Each sister has her own telling of every card. One who is handed a card retells her own.
@@ -69,6 +70,8 @@
 - "Give Nell another card", or "all the cards", moves none. They ask which you mean.
 - A trade can name a card by its title, or by a word on it that follows "the" or the like, or the
   verb: "the ham", "swap Father". Any other word from a card, as in "for real", gets it misheard.
+- A card that has your words now, in either telling, comes before one that only used to, even the one
+  being talked about. If none has them now, the old card still answers.
 - Asking or telling them to make a trade or give a treat does it. The sister who is asked isn't the
   one who gets the card, and "Nell's" or "Birdie's" only says whose it is.
 - "Undo", "take that back" or "take it back" takes back your last trade, if it moved a card, until your

@@ -121,6 +121,11 @@ answer is printed rightly, or that the program can't stop on a bug.
   starts the next visit, such as "come back" or "tomorrow", spends one. It spends just one, and changes
   no tile or holder of a card that was already out.
 
+**Naming a card**
+- If some card has all the words that they look up, in its name or in either telling now, the card that
+  they find has them all too. Which of your words they look up is only tested, and so is finding a card
+  by words that no card has any more.
+
 **Trades**
 - A trade that names the worst day moves no card. In any other, each card that's named crosses the
   table once, unless it was to go to the sister who has it already. So a sister who is named to get a

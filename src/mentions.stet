@@ -56,20 +56,26 @@ pub fn title_words(memory: Memory) -> List<Text> {
   words.roots(if memory.subject is :yours(_) { "mine" } else { memory.title().replace("the ", "") })
 }
 
-fn fit(memory: Memory, is_focus: Bool, roots: [Text], seeking: Seeking) -> (Int, Int, Bool) {
-  names = words.roots(memory.names())
-  showing = memory.card.details.flat_map(detail => showing_words(detail))
-  preferred = match seeking {
-    :card => shared(roots, names)
-    :tile => shared(roots, names + showing)
+// Of two cards that account for as many words, the one that still has more of them comes first.
+fn fit(memory: Memory, is_focus: Bool, roots: [Text], seeking: Seeking) -> (Int, Int, Int, Bool) {
+  claim result.0 <= roots.size and result.1 <= roots.size
+  claim has_now(memory, roots) == (result.0 == roots.size and result.1 == roots.size)
+
+  in_name = match seeking {
+    :card => shared(roots, words.roots(memory.names()))
+    :tile => 0
   }
 
-  (shared(roots, vocabulary(memory)), preferred, is_focus)
+  (shared(roots, vocabulary(memory)), shared(roots, words_now(memory)), in_name, is_focus)
 }
 
 // Returns every word that the card is called by, or has ever had on it.
 pub fn vocabulary(memory: Memory) -> List<Text> {
-  words.roots(memory.names()) + memory.card.details.flat_map(detail => words_ever(detail))
+  words_now(memory) + memory.card.details.flat_map(detail => words_ever(detail))
+}
+
+fn words_now(memory: Memory) -> List<Text> {
+  words.roots(memory.names()) + memory.card.details.flat_map(detail => showing_words(detail))
 }
 
 // Returns the tile that the words name. In "the Ritz in the bicycle", the card's own name only
