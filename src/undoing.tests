@@ -56,6 +56,15 @@ test "a swap goes back in the order that it crossed, and the last card is the on
   expect say(edit sitting, "ask about it").starts_with("Birdie lays down the sledge.")
 }
 
+test "\"swap them back\" takes back my swap, and trades no other card" {
+  var sitting = first_visit()
+  line = each("swap them back", "swap it back", "undo the swap", "undo the trade")
+  expect say(edit sitting, "suggest a swap; {line}")
+    .starts_with("Birdie slides the kiss back to Nell.")
+  expect layout(sitting.kitchen) == layout(Kitchen.new(1))
+  expect_no_trade(sitting)
+}
+
 test "only the last trade goes back, along with the tile that was caught in it" {
   var sitting = first_visit(7)
   _ = say(edit sitting, "give the picnic to Birdie; hum a song to Nell")
