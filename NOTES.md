@@ -1,20 +1,8 @@
 # Notes
 
 ## Open questions about the spec
-- **Does "as if I had never made it" wipe the trade from their history?** No, since rules 3 and 5
-  outrank it. The cards read as before, but "who changed" and the diary tell of both the trade and its
-  taking back.
-- **What if the trade turned up a memento?** The cards go back, and the memento stays in the shoebox,
-  by rule 15. If that leaves nothing to put right, the ending follows Nell's last word.
-- **Does a trade, doubt or coaxing that comes to nothing still end my chance?** Yes, even if they only
-  ask which card I mean. A line that's misheard doesn't.
-- **Are tellings that the trade cleared away laid side by side again?** No. As with showing, both rows
-  are printed, but only comparing or coaxing lays them there.
-- **Do "undo the swap" and "take the picnic back" work?** No, they're misheard. Only small words and
-  the sisters' names may stand beside the three phrases.
-- **With no trade to take back, does asking still count as a line?** Yes, as a look does, and as the
-  ticket's cases show. So they may ask for my memory a line sooner, a bare swap may pick other cards,
-  and a yes after it comes too late.
+- **Is "swap it back to Nell" an undo, or a gift to her?** An undo, as "take it back to Nell" is, since
+  it's to be "undo" in every way. With a card named, as in "swap it back for the sledge", it's a trade.
 
 ## Rules that must always hold
 1. Every true detail survives with at least one sister, however much I make them swap.
@@ -74,13 +62,21 @@
   being talked about. If none has them now, the old card still answers.
 - Asking or telling them to make a trade or give a treat does it. The sister who is asked isn't the
   one who gets the card, and "Nell's" or "Birdie's" only says whose it is.
-- "Undo", "take that back" or "take it back" takes back your last trade, if it moved a card, until your
-  next trade, treat, doubt, coaxing or showing, or the end of the visit. "Give it back" is a trade.
+- "Undo" takes back your last trade, if it moved a card, until your next trade, treat, doubt, coaxing or
+  showing, or the end of the visit. One that comes to nothing still ends the chance, even if they only
+  ask which card you mean. A line that's misheard doesn't.
+- Only small words and the sisters' names may stand beside "undo" or another phrase for it, so "take the
+  picnic back" and "make them swap them back" are misheard.
+- "Who changed" and the diary tell of both a trade and its taking back. A memento that it turned up
+  stays in the shoebox, and if that leaves nothing to put right, the ending follows Nell's last word.
+- Taking a trade back prints both rows, but doesn't lay the tellings side by side again.
+- With no trade to take back, asking still counts as a line, as a look does. So they may ask for your
+  memory a line sooner, a bare swap may pick other cards, and a yes after it comes too late.
 - The cards go back in the order that they crossed, and the last is the one being talked about. Nobody
   retells anything, no mood turns, and a card that goes back turns up no memento and no clue.
 - A tile that goes back has the tint that it had before, and is next retold as it would have been.
 - Taking a trade back is a move, so "did", "how do" and the rest only ask about it. While they write,
-  the three phrases, as whole lines, get their question again. "I take it back" is an answer.
+  its phrases, as whole lines, get their question again. "I take it back" is an answer.
 - A doubted sister gives up a false tile unless she's prickly, and turns prickly if she alone was
   right. A coaxed sister gives one up only if she's fond. Owning up to a doubt or a coaxing leaves
   her wistful.

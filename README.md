@@ -24,7 +24,7 @@ You type a line, and they answer. Each run is one visit, and they remember the e
 | `ask about the bicycle`, `look` | hear one card, or see them all |
 | `tell me a story`, `ask Nell for a story` | hear the earliest card that isn't settled |
 | `suggest a swap`, `give the picnic to Birdie` | have a card retold |
-| `undo`, `take that back`, `take it back` | take back your last trade |
+| `undo`, `take that back`, `swap them back` | take back your last trade |
 | `pour tea`, `pass the biscuits`, `hum a song`, `thank Nell` | turn their moods |
 | `doubt the snow` | challenge a tile |
 | `compare the sledge`, then `coax them` | lay two tellings side by side, and learn what happened |
@@ -36,7 +36,8 @@ You type a line, and they answer. Each run is one visit, and they remember the e
 
 You can take a trade back until your next trade, treat, doubt, coaxing or showing, or the end of the
 visit. The cards return, and read as they did before. The sisters still remember the trade, and keep
-any memento that it turned up.
+any memento that it turned up. "Take it back", "swap it back", "undo the swap" and "undo the trade" do
+the same. But "swap the picnic back", "swap back" and "give it back" are new trades.
 
 Each of the eight tales has a memento. Once you know what happened, hand the card to the sister that
 it happened to, while she feels as she did that day, and she'll go and find it. If her mood is wrong,
@@ -66,8 +67,8 @@ by "it", "that", "her" or "them", with no farewell.
 There are a few more limits:
 - If you ask for a story or about a move while they write, they only repeat their question. A line
   that just tells of such a thing, as "Grandad would read me a story" does, is an answer.
-- While they write, "undo", "take that back" and "take it back", as whole lines, only get the question
-  again. "I take it back" is an answer.
+- While they write, "undo" and the other phrases for it, as whole lines, only get the question again.
+  "I take it back" is an answer.
 - Breaking off goes by those words and that comma, and not by the sense. "Gran said never mind" and
   "we shouted, stop" stop them, and "she said, goodbye" leaves. "We waved goodbye" and "the bus stop"
   are answers, but so are "no stop", "no, stop writing" and "I have to go now. Goodbye".

@@ -47,6 +47,9 @@ fn read_trade(verb: Verb, said: [Text], roots: [Text], kitchen: Kitchen, focus: 
   phrases = grammar.phrases_in(roots)
   if phrases.is_empty() { return none }
   var cards = try named_cards(said, phrases + words.roots(grammar.extras), kitchen.deck, focus)
+
+  // A "swap them back" that they can't follow mustn't pass for another swap.
+  if cards.is_empty() and not Verb.undo.grammar().phrases_in(roots).is_empty() { return none }
   is_given = verb is :give or is_gift(said, cards)
   if cards.size == 1 and it_beside(said, cards[0].place) is some(place) {
     memory = try focus

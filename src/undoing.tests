@@ -173,7 +173,7 @@ test "a question about it takes nothing back, and telling them to does" {
   expect say(edit sitting, line) == picnic_goes_back
 }
 
-test "while they write, the three phrases only get their question again" {
+test "while they write, the bare phrases only get their question again" {
   line = each("undo", "Undo!", "take that back", "take it back.", "did I undo it?")
   var sitting = first_visit(7)
   _ = sitting.hear("give the picnic to Birdie")

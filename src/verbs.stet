@@ -91,7 +91,10 @@ const goodbyes = "goodbye, good bye, bye, good night, goodnight"
 const returning = "come back, visit again"
 const later_days: List<Text> = ["tomorrow", "next visit", "next day", "next week"]
 
-const undoings: List<Text> = ["undo", "take that back", "take it back"]
+const undoings: List<Text> = [
+  "undo", "take that back", "take it back", "swap them back", "swap it back", "undo the swap",
+  "undo the trade",
+]
 
 // What a farewell may say of the next visit, besides the phrases that would start it.
 const next_time = Grammar {
