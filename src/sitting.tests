@@ -555,3 +555,21 @@ test "if I was on my own, my companion is no one" {
   expect say(edit sitting, "{up_to_companion}; {each("I was on my own", "on my own")}")
     .starts_with("Yours [ the lake ] [ summer ] [ a rope ] [ no one ]")
 }
+
+test "Birdie's autumn is in the kiss, though Nell has one in the card being talked about" {
+  var sitting = first_visit()
+  answer = say(edit sitting, "hum a song; give the bicycle to Nell; doubt Birdie's autumn")
+  expect answer.starts_with(
+    "You put a finger on autumn, in the kiss, and raise an eyebrow. Birdie:"
+  )
+  expect sitting.kitchen.deck[3].card.told_by(:birdie).season == "a heatwave"
+  expect sitting.kitchen.deck[0].card.told_by(:nell).season == "autumn"
+}
+
+test "Birdie's scarf is the red one" {
+  var sitting = first_visit(2)
+  _ = follow_hints(edit sitting, "turns over the worst day")
+  before = copy sitting.kitchen.deck
+  expect say(edit sitting, "doubt Birdie's scarf").starts_with("You put a finger on a red scarf,")
+  expect sitting.kitchen.deck == before and sitting.kitchen.mood(:birdie) == :prickly
+}
