@@ -1,0 +1,119 @@
+// Checks whose tile is doubted, when a line says whose it is. What's expected is read off the
+// table, and not from what the sisters made of the line.
+import ./kitchen { Memory }
+import ./play { first_visit, flat, follow_hints, full_table, say }
+import ./random_play { Move, play_out }
+import ./sisters { Sister, Slot }
+import ./sitting { Sitting }
+import ./words
+
+fn name(memory: Memory) -> Text { memory.title().replace("your memory", "mine") }
+
+// The line does just what doubting that sister's tile by its kind and its card does.
+fn expect_doubted(sitting: Sitting, line: Str, at: Size, slot: Slot, sister: Sister) {
+  var one = copy sitting, other = copy sitting
+  plain = "doubt {sister}'s {slot} in {name(sitting.kitchen.deck[at])}"
+  expect (line, flat(one.hear(line))) == (line, flat(other.hear(plain)))
+  expect one == other
+}
+
+fn slot_with(memory: Memory, sister: Sister, quoted: Str) -> Slot? {
+  Slot.all.first_where(slot => {
+    tile = words.roots(memory.card.at(slot).told_by(sister))
+    words.roots(quoted).all(root => tile.has(root))
+  })
+}
+
+// Doubts each tile of one card, whole and by its last word, while `focus` is being talked about.
+fn expect_hers(take sitting: Sitting, at: Size, focus: Size) {
+  _ = sitting.hear("ask about {name(sitting.kitchen.deck[focus])}")
+  deck = sitting.kitchen.deck
+  for sister in Sister.all {
+    for slot in Slot.all {
+      tile = deck[at].card.at(slot).told_by(sister).trim_prefix("the ").trim_prefix("a ")
+      for quoted in [tile, tile.cut_last(' ').1 else tile] {
+        first = deck.find_where(memory => slot_with(memory, sister, quoted) is not none)
+        card = if slot_with(deck[focus], sister, quoted) is none { first else at } else { focus }
+        hers = slot_with(deck[card], sister, quoted) else panic("she has such a tile")
+        expect_doubted(sitting, "doubt {sister}'s {quoted}", card, hers, sister)
+      }
+
+      expect_doubted(sitting, "doubt {sister}'s {tile} in {name(deck[at])}", at, slot, sister)
+    }
+  }
+}
+
+test "each sister's every tile can be doubted by her name and its words" {
+  set_time_limit(120s)
+  var sitting = full_table(each(1, 2), "Whitby; Christmas; a red bucket; Aunt Jo")
+  _ = say(edit sitting, "hum a song; swap the bicycle; swap the picnic; swap the dance")
+  for at in 0..sitting.kitchen.deck.size {
+    for focus in [at, 1] { expect_hers(sitting, at, focus) }
+  }
+}
+
+type Moves = List<Move> where it.size <= 20
+
+test "whatever you've done, it's her tile, in the card being talked about or else the earliest" (
+  seed: Int,
+  moves: Moves,
+  picks: (u8, u8),
+) {
+  set_time_limit(120s)
+  telling = ["I remember the sea", "Whitby", "autumn", "a red bucket", "the vicar"]
+  sitting = play_out(seed, telling[..].map(line => Move.mutter(line)) + moves)
+  size = sitting.kitchen.deck.size
+  expect_hers(sitting, Int(picks.0) % size, Int(picks.1) % size)
+}
+
+// Nell has an autumn in the bicycle, which is being talked about, and Birdie has one in the kiss.
+fn two_autumns() -> Sitting {
+  var sitting = first_visit()
+  _ = say(edit sitting, "hum a song; give the bicycle to Nell")
+  sitting
+}
+
+test "there's more than one way to say whose it is" {
+  line = each(
+    "Nell, I doubt Birdie's autumn",
+    "challenge Birdie’s autumn, Nell",
+    "Nell, I doubt your sister's autumn",
+    "doubt Birdie's autumn season",
+    "doubt Birdie's autumn in Nell's kiss",
+    "doubt Birdie about the autumn",
+    "Birdie, I doubt your autumn",
+    "Birdie is wrong about the autumn",
+  )
+  expect_doubted(two_autumns(), line, 3, :season, :birdie)
+}
+
+test "the words alone decide if I don't say whose it is, or she has no such tile" {
+  line = each(
+    "doubt the autumn",
+    "Birdie, doubt the autumn",
+    "doubt the autumn, Birdie",
+    "doubt Birdie's autumn in the bicycle",
+  )
+  expect_doubted(two_autumns(), line, 0, :season, :nell)
+  expect_doubted(two_autumns(), "doubt Nell's snow", 2, :season, :birdie)
+}
+
+test "the worst day's scarf is hers, whoever is said to have the card" {
+  var sitting = first_visit(2)
+  _ = follow_hints(edit sitting, "turns over the worst day")
+  at = sitting.kitchen.worst_day_at() else panic("it's out")
+  sister = each(Sister.all)
+  expect_doubted(sitting, "doubt {sister}'s scarf in Nell's worst day", at, :object, sister)
+  expect_doubted(sitting, "doubt {sister}'s grey scarf", at, :object, :nell)
+}
+
+test "a tile of mine is hers too, even with the name of a kind of tile in it" {
+  sitting = full_table(7, "Whitby; the rainy season; a season ticket; Gran")
+  at = sitting.kitchen.yours_at() else panic("it has come back")
+  for sister in Sister.all {
+    for slot in [Slot.season, :object] {
+      tile = sitting.kitchen.deck[at].card.at(slot).told_by(sister)
+      expect_doubted(sitting, "doubt {sister}'s {tile} in mine", at, slot, sister)
+    }
+  }
+}
