@@ -30,6 +30,7 @@
 19. When there's no trade to take back, asking changes nothing.
 20. While they write, a line with "never mind" in it never goes on my card.
 21. My words never pick a card that has lost them over one that has them.
+22. When I doubt a sister's tile by her name and its words, it's her tile that's doubted.
 
 ## Other rules
 - Each sister has her own telling of every card. One who is handed a card retells her own.
@@ -80,6 +81,10 @@
 - A doubted sister gives up a false tile unless she's prickly, and turns prickly if she alone was
   right. A coaxed sister gives one up only if she's fond. Owning up to a doubt or a coaxing leaves
   her wistful.
+- If you say whose tile you doubt, and she has one with those words, it's hers: in the card being talked
+  about, or else the earliest, and then from place to companion. If she has none, the words alone decide.
+- "Birdie's autumn", "Birdie, I doubt your autumn", "doubt Birdie about the autumn" and "Birdie is wrong
+  about the autumn" say whose it is. "Doubt the autumn, Birdie" only speaks to her.
 - What happened is told only when the two tellings are side by side and match.
 - A trade that's refused for naming the worst day leaves that as the card being talked about.
 - The worst day's carrier says why only when she's fond, and that leaves them both fond.

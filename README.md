@@ -26,7 +26,7 @@ You type a line, and they answer. Each run is one visit, and they remember the e
 | `suggest a swap`, `give the picnic to Birdie` | have a card retold |
 | `undo`, `take that back`, `swap them back` | take back your last trade |
 | `pour tea`, `pass the biscuits`, `hum a song`, `thank Nell` | turn their moods |
-| `doubt the snow` | challenge a tile |
+| `doubt the snow`, `doubt Birdie's autumn` | challenge a tile |
 | `compare the sledge`, then `coax them` | lay two tellings side by side, and learn what happened |
 | `who changed the snow?`, `what did we do last time?` | hear the history |
 | `share a memory` | tell them one of yours |
@@ -183,6 +183,8 @@ be there just once, and made on a real visit by the owner of a settled tale.
   ways of asking for a story, asking about a move, trading and saying goodbye are compared with the
   plainest way, after random play. Trades of one card or two are also checked against where each card
   should end up, and treats against who they're for.
+- That a doubt by a sister's name and her tile's words goes to that tile. Every tile of each sister is
+  doubted so, and compared with naming it by its kind and its card.
 - Which card is the one being talked about, and which lines are answers while they write down your
   memory.
 - Everything else that's printed, including the scene in which the worst day comes out, and what goes

@@ -102,6 +102,27 @@ pub fn find_teller(memory: Memory, slot: Slot, roots: [Text]) -> Sister? {
   if twins > hers { holder.twin() } else if hers > 0 { holder } else { none }
 }
 
+// Returns the card and the slot in which that sister has a tile with these words on it now. If she
+// has several, it's the card being talked about, or else the earliest.
+pub fn find_tile_of(teller: Sister, deck: [Memory], focus: Size?, roots: [Text]) -> (Size, Slot)? {
+  if focus is some(at) and quoted_slot(deck[at], teller, roots) is some(slot) { return (at, slot) }
+  for at, memory in deck {
+    if quoted_slot(memory, teller, roots) is some(slot) { return (at, slot) }
+  }
+
+  none
+}
+
+// The card's name and the kind of tile may stand beside her tile's words, but not in their place.
+fn quoted_slot(memory: Memory, teller: Sister, roots: [Text]) -> Slot? {
+  names = words.roots(memory.names())
+  Slot.all.first_where(slot => {
+    tile = words.roots(memory.card.at(slot).told_by(teller))
+    roots.all(root => tile.has(root) or names.has(root) or root == slot.name)
+      and roots.any(root => tile.has(root) and root != "my" and Slot.from_name(root) is none)
+  })
+}
+
 fn showing_words(detail: Detail) -> List<Text> {
   Sister.all.flat_map(sister => words.roots(detail.told_by(sister)))
 }

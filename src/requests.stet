@@ -81,6 +81,7 @@ fn read_words(said: [Text], kitchen: Kitchen, focus: Size?) -> Request? {
       // One that they can't follow mustn't pass for asking about it.
       :show => if is_showing(roots) { return read_showing(roots) } else { none }
       :ask_about_memento => read_memento_question(roots)
+      :doubt => read_doubt(plain, roots, kitchen, focus)
       :swap | :give => read_trade(verb, plain, roots, kitchen, focus)
       else => read_as(verb, roots, kitchen, focus)
     }
@@ -259,6 +260,24 @@ fn read_as(verb: Verb, roots: [Text], kitchen: Kitchen, focus: Size?) -> Request
 
   if verb is :name_only and topics.is_empty() { return none }
   Request { verb, sisters, topics }
+}
+
+// If you say whose tile it is, and she has one with those words, it's that one that you doubt.
+fn read_doubt(said: [Text], roots: [Text], kitchen: Kitchen, focus: Size?) -> Request? {
+  claim if result is some(request) { are_distinct(request.topics) }
+
+  request = try read_as(:doubt, roots, kitchen, focus)
+  teller = tile_owner(said) else return request
+  grammar = Verb.doubt.grammar()
+  quoted = things_in(roots, grammar.phrases_in(roots) + words.roots(grammar.extras))
+
+  // "Her place in the picnic" quotes no tile, even if your place is "the picnic".
+  things = quoted.filter(root => slot_named(root) is none)
+  is_title = kitchen.deck.any(memory => mentions.title_words(memory) == things)
+  if is_title and things != quoted { return request }
+
+  (memory, slot) = mentions.find_tile_of(teller, kitchen.deck, focus, quoted) else return request
+  Request { ..request, topics: [Topic { memory, slot, teller, named_by: :tile }] }
 }
 
 // As "hand over that card" does, and "the cards in your hand" doesn't.
