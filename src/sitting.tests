@@ -573,3 +573,17 @@ test "Birdie's scarf is the red one" {
   expect say(edit sitting, "doubt Birdie's scarf").starts_with("You put a finger on a red scarf,")
   expect sitting.kitchen.deck == before and sitting.kitchen.mood(:birdie) == :prickly
 }
+
+test "\"May\" and \"Will\" name my tiles" {
+  var sitting = first_visit()
+  _ = say(edit sitting, "share a memory; I fell off a jetty; the lake; May; a rope; Will")
+  _ = say(edit sitting, "tomorrow; tomorrow; tomorrow; ask about the picnic")
+  (line, answer) = each(
+    ("swap Will", "Birdie slides your memory across."),
+    ("who changed May?", "They tilt the season in your memory to the light."),
+    ("doubt May", "You put a finger on May, in your memory,"),
+    ("will you swap the picnic?", "Nell slides the picnic across."),
+  )
+  heard = say(edit sitting, line)
+  expect heard.starts_with(answer) and heard.count("slides") == answer.count("slides")
+}
