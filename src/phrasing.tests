@@ -2,6 +2,7 @@
 // built from parts, and compared with the plainest way of saying the same.
 import ./play { first_visit, flat, follow_hints, full_table, say }
 import ./random_play { Move, play_out }
+import ./script { Script }
 import ./sisters { Sister, Slot }
 import ./sitting { Sitting }
 
@@ -865,5 +866,77 @@ test "doubting a tile of mine puts no finger on another" {
     var doubting = copy sitting
     answer = say(edit doubting, "doubt {tile}")
     expect answer.starts_with("You put a finger on {tile},") or answer.contains("Pick a tile")
+  }
+}
+
+// The same visits, with a memory of June and Sam, and with one of May and Will. `visits` is how
+// many have begun since it was told.
+fn two_tellings(visits: Int, before: Str = "") -> (Sitting, Sitting) {
+  [plain, tricky] = ["{before}June; a rope; {before}Sam", "{before}May; a rope; {before}Will"]
+  var one = first_visit(), other = first_visit()
+  lines = "{"tomorrow; ".repeat(visits)}ask about the picnic"
+  _ = say(edit one, "I remember the jetty; the lake; {plain}; {lines}")
+  _ = say(edit other, "I remember the jetty; the lake; {tricky}; {lines}")
+  (one, other)
+}
+
+fn with_may_and_will(text: Str) -> Text { text.replace("June", "May").replace("Sam", "Will") }
+
+test "straight after the verb or \"about\", my May and Will are as June and Sam would be" {
+  set_time_limit(120s)
+  (plain, tricky) = two_tellings(each(1, 3), each("", "dear "))
+  for name in ["June", "Sam"] {
+    for line in [
+      "swap {name}",
+      "trade {name} for the sledge",
+      "give {name} to Nell",
+      "pass {name} across, please",
+      "ask Birdie to swap {name}",
+      "will you swap {name}?",
+      "may I doubt {name}?",
+      "let Nell have {name}",
+      "swap {name}'s card",
+      "question {name}",
+      "doubt Birdie's {name}",
+      "I'm not sure about {name}",
+      "who changed {name}?",
+      "who put {name} there?",
+      "compare {name}",
+      "coax them about {name}",
+      "ask about {name}",
+      "tell me a story about {name}",
+      "who was {name}?",
+      "did I swap {name}?",
+    ] {
+      var one = copy plain, other = copy tricky
+      same = with_may_and_will(line)
+      expect (same, other.can_follow(same)) == (same, one.can_follow(line))
+      if one.can_follow(line) {
+        expect (same, spoken(other.hear(same))) == (same, spoken(one.hear(line)))
+      }
+    }
+  }
+}
+
+// Without the padding in a row of tiles, which depends on a name's length.
+fn spoken(scene: Script) -> Text { with_may_and_will(flat(scene)).replace(" ", "") }
+
+test "\"may\" and \"will\" are still small words anywhere else, or if they aren't my tiles" {
+  (plain, tricky) = two_tellings(3)
+  for word in ["may", "will"] {
+    for (line, same) in [
+      ("{word} you swap the picnic?", "swap the picnic"),
+      ("swap, {word} you?", "swap"),
+      ("the picnic: swap, {word} we?", "swap the picnic"),
+      ("compare, {word} I?", "compare"),
+      ("Nell {word} give the picnic to Birdie", "give the picnic to Birdie"),
+      ("ask Nell if she {word} swap the picnic", "swap the picnic"),
+      ("tea {word} do", "pour tea"),
+    ] {
+      _ = expect_same(tricky, line, same)
+    }
+
+    _ = expect_same(plain, "a swap {word} do", "swap")
+    _ = expect_same(plain, "doubt {word}", "doubt")
   }
 }
