@@ -98,6 +98,8 @@
 - Asking for a story or a memory, with no card named, is asking about the earliest card that isn't
   settled, or about the bicycle if all are. A sister that you name tells it. "That story" is the one
   being talked about. With nobody else to do the telling, as in "share a memory", it offers yours.
+- Your "May" or "Will" is known as soon as it's written down, and also as one word of a tile. While your
+  card is behind the clock, "ask about May" asks after it, and "swap Will" is misheard.
 - A line that could change a card or a mood has to be understood to its last word. One that only
   looks may have strange words beside a known one. A refused move, such as "don't swap", is
   misheard even if "don't" is on your card.

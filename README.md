@@ -75,6 +75,11 @@ There are a few more limits:
 - Your memory can't be corrected once it's written, and even "look" is taken for an answer.
 - They label your card "yours", but you have to call it "mine". "Compare yours" is about the card
   being talked about.
+- If "May" or "Will" is on your card, it names your tile only straight after "about" or a verb for
+  trading, doubting, coaxing, comparing or asking, or in a doubt such as "doubt Birdie's May", and never
+  before "I", "we" or "you". Anywhere else it's a small word, so "swap the picnic for Will" trades just
+  the picnic, and "look at May" only looks. But "a swap will do" is taken to name Will.
+- No other small word names a tile, so you have to doubt "my sister" or "no one" as "the companion".
 - The five phrases for asking about a move are taken word for word, so "what's" isn't "what is".
 - "Swap the picnic with Nell" doesn't say who gets it, so it just crosses the table. "To Nell" does.
 - A memento can only be asked about or shown, one at a time. If its name is on your card too, call

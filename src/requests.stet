@@ -8,6 +8,7 @@ import ./words
 
 part hearing_cards
 part hearing_mementos
+part hearing_names
 part hearing_sisters
 part hearing_stories
 part hearing_trades
@@ -46,7 +47,7 @@ const asking_how = "how do, how can, what is, what does"
 pub fn understand(line: Str, kitchen: Kitchen, focus: Size?) -> Request? {
   claim if result is some(request) { are_distinct(request.topics) }
 
-  said = with_twin_named(words.spoken(line))
+  said = with_twin_named(with_names_marked(words.spoken(line), kitchen))
   if begins_with_phrase(said, goodbyes) { return Request { verb: :leave } }
   if demurrals.has(said.join(" ")) { return Request { verb: :never_mind } }
   if idioms.has(said.join(" ")) { return none }
@@ -223,7 +224,7 @@ fn ask_about_prose(roots: [Text], kitchen: Kitchen) -> Request? {
 
 fn asks_only_about(roots: [Text], known: [Text]) -> Bool {
   asking = Verb.ask.grammar().phrases_in(roots)
-  things = roots.filter(root => not is_small_talk(root) and not asking.has(root) and root != "my")
+  things = things_in(roots, asking + ["my"])
   not things.is_empty() and things.all(root => known.has(root))
 }
 
@@ -246,7 +247,7 @@ fn read_as(verb: Verb, roots: [Text], kitchen: Kitchen, focus: Size?) -> Request
 
   var expected = said + words.roots(grammar.extras)
   if verb is :leave and has_farewell(roots) { expected += about_next_time(roots) }
-  rest = roots.filter(root => not expected.has(root) and not is_small_talk(root))
+  rest = things_in(roots, expected)
   if verb is :doubt | :coax | :why and rest.any(root => refusals.has(root)) { return none }
   sisters = roots.filter_map(root => Sister.from_name(root))
 
@@ -367,8 +368,11 @@ pub fn strangest_word(line: Str, kitchen: Kitchen) -> Text? {
   var known = Set.of(kitchen.deck.flat_map(memory => mentions.vocabulary(memory)))
   for verb in Verb.all { known.extend(words.roots(verb.grammar().phrases)) }
   for find in kitchen.shoebox { known.add(find.tale.memento) }
-  words.spoken(line).max_by(word => {
+  said = with_names_marked(words.spoken(line), kitchen)
+  strangest = try said.max_by(word => {
     root = words.root(word)
-    (not is_small_talk(root), not known.has(root), word.size)
+    (not is_small_talk(root), not known.has(unmarked(root)), word.size)
   })
+
+  unmarked(strangest)
 }
