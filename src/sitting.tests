@@ -587,3 +587,14 @@ test "\"May\" and \"Will\" name my tiles" {
   heard = say(edit sitting, line)
   expect heard.starts_with(answer) and heard.count("slides") == answer.count("slides")
 }
+
+test "a move isn't made on the very thing that \"but\" leaves out" {
+  var sitting = first_visit()
+  (line, heard) = each(
+    ("swap any card but the picnic", "Nell: Budgie?"),
+    ("pour tea for everyone but Nell", "Birdie: Eiderdown?"),
+    ("doubt all but the ham", "Nell: Budgie?"),
+  )
+  expect say(edit sitting, line).starts_with(heard) and sitting == first_visit()
+  expect say(edit sitting, "but swap the picnic").starts_with("Nell slides the picnic across.")
+}
