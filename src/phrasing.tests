@@ -940,3 +940,57 @@ test "\"may\" and \"will\" are still small words anywhere else, or if they aren'
     _ = expect_same(plain, "doubt {word}", "doubt")
   }
 }
+
+// Moves that would change something, once the bell is found.
+const plain_moves: List<Text> = [
+  "swap any card the picnic",
+  "give Birdie all the sledge",
+  "Nell, swap the picnic for the sledge",
+  "ask them to swap the picnic",
+  "pour tea for everyone Nell",
+  "pass the biscuits to all Birdie",
+  "thank them both Nell",
+  "sing to Nell",
+  "doubt all the rope",
+  "doubt Birdie's season",
+  "show the bell to everyone Nell",
+]
+
+test "\"but\" gets a move misheard wherever it stands, unless it's first, even if it's on my card" {
+  set_time_limit(120s)
+  var sitting = full_table(7, "Whitby; June; a rope; {each("Gran", "everyone but Nell")}")
+  _ = follow_hints(edit sitting, "comes back with the bell")
+  for move in plain_moves {
+    _ = expect_same(sitting, "But {move}", move)
+    said = move.words().list()
+    for at in 1..=said.size {
+      line = "{said[..at].join(" ")} but {said[at..].join(" ")}"
+      for whole in [line, "but {line}"] {
+        expect (whole, sitting.can_follow(whole)) == (whole, false)
+      }
+    }
+  }
+}
+
+test "\"but\" is still a small word in any other line" {
+  var sitting = first_visit()
+  _ = say(edit sitting, "give the picnic to Birdie; compare the picnic")
+  (line, plain) = each(
+    ("oh but undo", "undo"),
+    ("Nell, but what happened?", "what happened?"),
+    ("well, but tell me about the sledge", "ask about the sledge"),
+    ("oh, but did I swap the picnic?", "did I swap the picnic?"),
+    ("oh, but how do I pour tea?", "help"),
+    ("oh but I must go", "goodbye"),
+  )
+  _ = expect_same(sitting, line, plain)
+}
+
+test "a tile of mine with \"but\" in it can be doubted by all of its words" {
+  var sitting = first_visit()
+  _ = say(edit sitting, "I remember the sea; Whitby; June; a rope; everyone but Gran")
+  _ = say(edit sitting, "tomorrow; tomorrow; tomorrow")
+  _ = expect_same(sitting, "doubt Birdie's everyone but Gran", "doubt Birdie's companion in mine")
+  expect not sitting.can_follow("doubt all but Gran")
+  expect not sitting.can_follow("doubt all but everyone but Gran")
+}
