@@ -80,6 +80,9 @@ There are a few more limits:
   before "I", "we" or "you". Anywhere else it's a small word, so "swap the picnic for Will" trades just
   the picnic, and "look at May" only looks. But "a swap will do" is taken to name Will.
 - No other small word names a tile, so you have to doubt "my sister" or "no one" as "the companion".
+- A trade, treat, doubt or showing with "but" in it is misheard, unless that's the very first word. So
+  "but swap the picnic" trades it, and even the harmless "oh, but swap the picnic" doesn't. They never
+  work out what "but" leaves out, and other lines skip it, so "coax all but the picnic" coaxes the picnic.
 - The five phrases for asking about a move are taken word for word, so "what's" isn't "what is".
 - "Swap the picnic with Nell" doesn't say who gets it, so it just crosses the table. "To Nell" does.
 - A memento can only be asked about or shown, one at a time. If its name is on your card too, call

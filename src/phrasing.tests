@@ -966,7 +966,12 @@ test "\"but\" gets a move misheard wherever it stands, unless it's first, even i
     for at in 1..=said.size {
       line = "{said[..at].join(" ")} but {said[at..].join(" ")}"
       for whole in [line, "but {line}"] {
-        expect (whole, sitting.can_follow(whole)) == (whole, false)
+        if line.starts_with("ask") and at < 3 {
+          // With any word before its "to", this was never a trade.
+          _ = expect_same(sitting, whole, "ask about the picnic")
+        } else {
+          expect (whole, sitting.can_follow(whole)) == (whole, false)
+        }
       }
     }
   }

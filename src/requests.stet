@@ -61,6 +61,7 @@ pub fn understand(line: Str, kitchen: Kitchen, focus: Size?) -> Request? {
     if has_phrase(said, asking_how) { return Request { verb: :ask_how } }
   }
 
+  if request.verb.stumbles_on_but() and has_stray_but(said, request, kitchen) { return none }
   if request.verb.is_treat() { return Request { ..request, sisters: guests(said) } }
   if request.verb is :show { return Request { ..request, sisters: shown_to(said) } }
 
@@ -69,6 +70,22 @@ pub fn understand(line: Str, kitchen: Kitchen, focus: Size?) -> Request? {
   }
 
   request
+}
+
+// A "but" may leave something out, unless it comes first.
+fn inner_buts(said: [Text]) -> Int {
+  said.count(word => word == "but") - if said.first() == "but" { 1 } else { 0 }
+}
+
+// One that's in a doubted tile, such as your "everyone but Gran", doesn't count if you say it all.
+fn has_stray_but(said: [Text], request: Request, kitchen: Kitchen) -> Bool {
+  var quoted = 0
+  if request.verb is :doubt and request.topics is [Topic { memory, slot: some(slot), .. }] {
+    tile = words.spoken(kitchen.deck[memory].card.at(slot).truth)
+    if contains_run(said, tile) { quoted = tile.count(word => word == "but") }
+  }
+
+  inner_buts(said) > quoted
 }
 
 fn read_words(said: [Text], kitchen: Kitchen, focus: Size?) -> Request? {
@@ -369,9 +386,15 @@ pub fn strangest_word(line: Str, kitchen: Kitchen) -> Text? {
   for verb in Verb.all { known.extend(words.roots(verb.grammar().phrases)) }
   for find in kitchen.shoebox { known.add(find.tale.memento) }
   said = with_names_marked(words.spoken(line), kitchen)
+  roots = words.roots(line)
+  is_but_strange = inner_buts(said) > 0
+    and Verb.all.any(
+      verb => verb.stumbles_on_but() and not verb.grammar().phrases_in(roots).is_empty()
+    )
   strangest = try said.max_by(word => {
     root = words.root(word)
-    (not is_small_talk(root), not known.has(unmarked(root)), word.size)
+    is_small = is_small_talk(root) and not (is_but_strange and word == "but")
+    (not is_small, not known.has(unmarked(root)), word.size)
   })
 
   unmarked(strangest)

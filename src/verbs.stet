@@ -43,6 +43,9 @@ pub type Verb =
 fn Verb.is_trade(self) -> Bool { self is :swap | :give }
 fn Verb.is_treat(self) -> Bool { self is :pour | :feed | :praise | :sing }
 
+// It would be made on the very thing that is left out, as in "pour tea for everyone but Nell".
+fn Verb.stumbles_on_but(self) -> Bool { @is_trade() or @is_treat() or self is :doubt | :show }
+
 // After one of these, it's too late to take back an earlier trade.
 pub fn Verb.ends_chance_to_undo(self) -> Bool {
   @is_trade() or @is_treat() or self is :doubt | :coax | :why | :show
