@@ -117,3 +117,31 @@ test "a tile of mine is hers too, even with the name of a kind of tile in it" {
     }
   }
 }
+
+test "a tile of mine that's quoted whole is hers, whatever else its words could mean" {
+  set_time_limit(120s)
+  tile = each(
+    "no one",
+    "my sister",
+    "Nell",
+    "a secret friend",
+    "loose change",
+    "everyone but Gran",
+    "I don't remember",
+    "pour tea",
+    "Will",
+  )
+  var sitting = first_visit()
+  _ = say(edit sitting, "I remember the sea; Whitby; June; a rope; {tile}")
+  _ = say(edit sitting, "tomorrow; tomorrow; tomorrow; ask about the picnic")
+  at = sitting.kitchen.yours_at() else panic("it has come back")
+  for line in ["doubt Birdie's {tile}", "Nell, I question Birdie's {tile}!"] {
+    expect_doubted(sitting, line, at, :companion, :birdie)
+  }
+
+  for line in ["don't doubt Birdie's {tile}", "doubt all but Birdie's {tile}"] {
+    var after = copy sitting
+    expect (line, say(edit after, line).contains("You put a finger")) == (line, false)
+    expect after.kitchen == sitting.kitchen
+  }
+}
