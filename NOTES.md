@@ -103,8 +103,9 @@
 - A line that could change a card or a mood has to be understood to its last word. One that only
   looks may have strange words beside a known one. A refused move, such as "don't swap", is
   misheard even if "don't" is on your card.
-- "But" gets a move misheard even if it's on your card, unless you doubt that tile by all of its words,
-  as in "doubt Birdie's everyone but Gran". A question about a move is still answered with "but" in it.
+- "But" gets a move misheard even if it's on your card. A question about a move is still answered.
+- A doubt that ends with "Nell's" or "Birdie's" and the whole of her tile on your card is of that tile,
+  even if its words are a refusal, a "but" or a memento's name, as in "doubt Birdie's everyone but Gran".
 - The mementos and their moods are: the bicycle's bell and the sledge's sieve, giddy; the picnic's sock
   and the goose's feather, fond; the dance's ribbon and the whale's barnacle, wistful; the prize's
   rosette and the kiss's hairpin, prickly.

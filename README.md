@@ -71,7 +71,8 @@ There are a few more limits:
   "I take it back" is an answer.
 - Breaking off goes by those words and that comma, and not by the sense. "Gran said never mind" and
   "we shouted, stop" stop them, and "she said, goodbye" leaves. "We waved goodbye" and "the bus stop"
-  are answers, but so are "no stop", "no, stop writing" and "I have to go now. Goodbye".
+  are answers, but so are "no stop", "no, stop writing" and "I have to go now. Goodbye". A line such as
+  "I remember the sea, never mind" still starts them writing, with all of it as your story.
 - Your memory can't be corrected once it's written, and even "look" is taken for an answer.
 - They label your card "yours", but you have to call it "mine". "Compare yours" is about the card
   being talked about.
@@ -79,7 +80,8 @@ There are a few more limits:
   trading, doubting, coaxing, comparing or asking, or in a doubt such as "doubt Birdie's May", and never
   before "I", "we" or "you". Anywhere else it's a small word, so "swap the picnic for Will" trades just
   the picnic, and "look at May" only looks. But "a swap will do" is taken to name Will.
-- No other small word names a tile, so you have to doubt "my sister" or "no one" as "the companion".
+- No other small word names a tile. To doubt one such as "my sister" or "no one", call it "the
+  companion", or end the line with whose it is and all of its words: "doubt Birdie's no one".
 - A trade, treat, doubt or showing with "but" in it is misheard, unless that's the very first word. So
   "but swap the picnic" trades it, and even the harmless "oh, but swap the picnic" doesn't. They never
   work out what "but" leaves out, and other lines skip it, so "coax all but the picnic" coaxes the picnic.
@@ -121,7 +123,7 @@ answer is printed rightly, or that the program can't stop on a bug.
   who changed a tile, recalling a visit, help and hints leave them all as they were, even while they're
   writing down your memory.
 - Asking for help, for a story or about a move changes no card, mood or memory of yours, spends no
-  visit, and doesn't end the run.
+  visit, and doesn't end the run. While they write, a line that also breaks off counts as that instead.
 - They start writing down your memory only at a line that offers it or asks after it, or at a yes
   when they asked for it in answer to the last line that they understood.
 - While they write, a line with the words "never mind" in it stops them or leaves, and nothing goes on

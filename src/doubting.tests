@@ -127,7 +127,7 @@ test "a tile of mine that's quoted whole is hers, whatever else its words could 
     "a secret friend",
     "loose change",
     "everyone but Gran",
-    "I don't remember",
+    "don't remember",
     "pour tea",
     "Will",
   )

@@ -56,14 +56,3 @@ fn doubted(said: [Text], named: [Sister]) -> List<Sister> {
   owners = Sister.all.filter(sister => said.has("{sister}s"))
   if owners.size == 1 { owners } else { copy named }
 }
-
-// Returns the sister whose tile you say it is. One who is only spoken to needn't be.
-fn tile_owner(said: [Text]) -> Sister? {
-  owners = Sister.all.filter(sister => said.has("{sister}s"))
-  if owners is [owner] { return owner }
-
-  // As in "doubt Birdie's scarf in Nell's card".
-  if owners.filter(sister => not has_phrase(said, "in {sister}s")) is [owner] { return owner }
-  [sister] = sisters_in(said) else return none
-  if has_phrase(said, "your, doubt {sister}, {sister} is wrong") { sister } else { none }
-}

@@ -7,6 +7,7 @@ import ./tales { Tale }
 import ./words
 
 part hearing_cards
+part hearing_doubts
 part hearing_mementos
 part hearing_names
 part hearing_sisters
@@ -51,7 +52,9 @@ pub fn understand(line: Str, kitchen: Kitchen, focus: Size?) -> Request? {
   if begins_with_phrase(said, goodbyes) { return Request { verb: :leave } }
   if demurrals.has(said.join(" ")) { return Request { verb: :never_mind } }
   if idioms.has(said.join(" ")) { return none }
-  request = try (read_errand(said, kitchen, focus) else read_words(said, kitchen, focus))
+  quoting = read_whole_tile(said, kitchen, focus)
+  request =
+    try (quoting else read_errand(said, kitchen, focus) else read_words(said, kitchen, focus))
   if request.verb is :come_back | :leave and only_mentions_going(words.spoken(line), kitchen) {
     return none
   }
@@ -61,7 +64,7 @@ pub fn understand(line: Str, kitchen: Kitchen, focus: Size?) -> Request? {
     if has_phrase(said, asking_how) { return Request { verb: :ask_how } }
   }
 
-  if request.verb.stumbles_on_but() and has_stray_but(said, request, kitchen) { return none }
+  if request.verb.stumbles_on_but() and has_inner_but(said) and quoting is none { return none }
   if request.verb.is_treat() { return Request { ..request, sisters: guests(said) } }
   if request.verb is :show { return Request { ..request, sisters: shown_to(said) } }
 
@@ -73,20 +76,7 @@ pub fn understand(line: Str, kitchen: Kitchen, focus: Size?) -> Request? {
 }
 
 // A "but" may leave something out, unless it comes first.
-fn inner_buts(said: [Text]) -> Int {
-  said.count(word => word == "but") - if said.first() == "but" { 1 } else { 0 }
-}
-
-// One that's in a doubted tile, such as your "everyone but Gran", doesn't count if you say it all.
-fn has_stray_but(said: [Text], request: Request, kitchen: Kitchen) -> Bool {
-  var quoted = 0
-  if request.verb is :doubt and request.topics is [Topic { memory, slot: some(slot), .. }] {
-    tile = words.spoken(kitchen.deck[memory].card.at(slot).truth)
-    if contains_run(said, tile) { quoted = tile.count(word => word == "but") }
-  }
-
-  inner_buts(said) > quoted
-}
+fn has_inner_but(said: [Text]) -> Bool { not said.is_empty() and said[1..].has("but") }
 
 fn read_words(said: [Text], kitchen: Kitchen, focus: Size?) -> Request? {
   claim if result is some(request) { are_distinct(request.topics) }
@@ -280,24 +270,6 @@ fn read_as(verb: Verb, roots: [Text], kitchen: Kitchen, focus: Size?) -> Request
   Request { verb, sisters, topics }
 }
 
-// If you say whose tile it is, and she has one with those words, it's that one that you doubt.
-fn read_doubt(said: [Text], roots: [Text], kitchen: Kitchen, focus: Size?) -> Request? {
-  claim if result is some(request) { are_distinct(request.topics) }
-
-  request = try read_as(:doubt, roots, kitchen, focus)
-  teller = tile_owner(said) else return request
-  grammar = Verb.doubt.grammar()
-  quoted = things_in(roots, grammar.phrases_in(roots) + words.roots(grammar.extras))
-
-  // "Her place in the picnic" quotes no tile, even if your place is "the picnic".
-  things = quoted.filter(root => slot_named(root) is none)
-  is_title = kitchen.deck.any(memory => mentions.title_words(memory) == things)
-  if is_title and things != quoted { return request }
-
-  (memory, slot) = mentions.find_tile_of(teller, kitchen.deck, focus, quoted) else return request
-  Request { ..request, topics: [Topic { memory, slot, teller, named_by: :tile }] }
-}
-
 // As "hand over that card" does, and "the cards in your hand" doesn't.
 fn hands_a_card(roots: [Text]) -> Bool {
   roots.find("hand") is some(hand) and roots.find("card") is some(card) and hand < card
@@ -387,7 +359,7 @@ pub fn strangest_word(line: Str, kitchen: Kitchen) -> Text? {
   for find in kitchen.shoebox { known.add(find.tale.memento) }
   said = with_names_marked(words.spoken(line), kitchen)
   roots = words.roots(line)
-  is_but_strange = inner_buts(said) > 0
+  is_but_strange = has_inner_but(said)
     and Verb.all.any(
       verb => verb.stumbles_on_but() and not verb.grammar().phrases_in(roots).is_empty()
     )
