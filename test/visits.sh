@@ -40,6 +40,11 @@ expect_text 'quite catch'
 yes 'swap the picnic for the sledge
 take that back' | head -n 200 | visit
 [ "$(grep -c 'We shall say no more about it' out)" = 100 ]
+{ printf 'swap any card'; yes ' but the picnic' | head -n 20000 | tr -d '\n'; echo; } | visit
+expect_text 'Budgie?'
+{ echo 'share a memory'; yes 'no,' | head -n 40000 | tr '\n' ' '; echo stop; } |
+  "$PROGRAM" --kitchen others > out
+expect_text 'Another time, my lamb.'
 
 # After all that, the printed hints still lead to the ending, in one run.
 mkfifo typed shown
