@@ -51,6 +51,7 @@ fn Sitting.reminisce(edit self, line: Str, edit scene: Script) {
 fn Sitting.listen(edit self, answers: [Text], line: Str) -> Script {
   claim @kitchen.has_settled_of((old self).kitchen, none)
   claim (old self).kitchen.deserves_ending() or not @kitchen.deserves_ending()
+  claim if requests.is_asking(line) { @kitchen.keepsake == (old self).kitchen.keepsake }
 
   var scene = Script {}
   match requests.understand_while_writing(line, @kitchen, @focus) {
