@@ -44,8 +44,7 @@ These are the ones that neither SPEC.md nor README.md gives.
   mind". "Good to see you" is a hello.
 
 **Visits and tales**
-- A visit is one run of the program, however short. "Come back tomorrow" also starts one, unless the
-  line has a farewell. That ends the run, also when it mentions tomorrow or next week.
+- The first visit finds Nell prickly and Birdie wistful. Later, they wake in two different moods.
 - The stories are written by hand, and the seed picks their details, whose they were, and which worst
   day the sisters had.
 - Four tales are out on the first visit, and each later visit adds one, up to eight. Each arrives with
@@ -57,13 +56,7 @@ These are the ones that neither SPEC.md nor README.md gives.
   the biscuits." "You gave us a song." "You said something kind." If nothing else happened, "Last
   time," gives the first of them. Each find goes in the diary, and so does the ending.
 
-**Moods**
-- The first visit finds Nell prickly and Birdie wistful. Later, they wake in two different moods.
-- Tea makes a prickly or wistful sister fond, a fond one giddy, and a giddy one wistful. A biscuit
-  makes her giddy, a song wistful, and a kind word fond. A treat for nobody in particular is for both.
-
 **Trades**
-- Each sister has her own telling of every card. One who is handed a card retells her own.
 - If a sister recolors the last true copy of a tile, her twin catches it. That's recorded as a change.
 - A card that's had in exchange, as in "give Birdie the picnic for the sledge", just crosses the table.
   "Swap it for the sledge" moves the card being talked about too, and is misheard if there's none.

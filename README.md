@@ -1,24 +1,55 @@
 # That Happened to Me
 
-Nell and Birdie are ninety, and can't agree whose childhood was whose. They deal it out at the
-kitchen table, as cards of four pastel tiles: a place, a season, an object and a companion. Sit
-with them, get to the bottom of a few, find out what's under the sugar bowl, leave them a memory of
-your own, and help them fill the shoebox.
+This is a story game for the terminal. Nell and Birdie are twins of ninety, and can't agree whose
+childhood was whose. They deal it out at the kitchen table, as cards of four pastel tiles: a place, a
+season, an object and a companion. You sit with them, get to the bottom of their tales, find out what's
+under the sugar bowl, leave them a memory of your own, and help them fill the shoebox.
+
+## A first visit
+Build the program, and start it in a new folder with seed 7, which gives you the sisters shown here.
 
     stet build
-    tmp/main
+    tmp/main --kitchen tmp/first --seed 7
 
-You type a line, and they answer. Each run is one visit, and they remember the earlier ones.
+They welcome you and lay out four cards. Then you type a line, and they answer. Here are two lines,
+each with the whole of its answer.
 
     > give the picnic to Birdie
 
     Nell slides the picnic across. Birdie is wistful, and as she turns it over, the
     season she remembers changes color.
 
-    before  [   the dunes   ] [  high summer  ] [  a whole ham  ] [    Grandad    ]
-    Birdie  [   the dunes   ] [    autumn     ] [  a whole ham  ] [    Grandad    ]
+    before  [  Long Meadow  ] [  high summer  ] [  a whole ham  ] [    Grandad    ]
+    Birdie  [  Long Meadow  ] [    autumn     ] [  a whole ham  ] [    Grandad    ]
                                   ^ wistful
 
+    Birdie: No, not high summer. It was autumn. Everything lovely was.
+    Birdie: Oh, my picnic! It was at Long Meadow, in autumn, with a whole ham on a
+            clean cloth, and Grandad fell asleep with one hand on my hair. I didn't
+            move for two hours.
+    Nell:   That happened to me. You were in bed with measles. I was the one at the
+            picnic.
+
+    > pour tea
+
+    You pour for Nell and Birdie. The tea is the color of a good saddle.
+
+    Nell:   You warmed the cup. Nobody warms the cup.
+    Birdie: Oh, that's gone right to my toes. You are a good creature.
+
+    They are both fond.
+
+Go on with `doubt the snow`, `compare the sledge` and `coax them`, and you'll hear what really happened
+with the sledge. Type `hint` whenever you're stuck, and `goodbye` to leave. Each run is one visit,
+however short, and they remember the earlier ones, so the same command now starts your second.
+
+## Where visits are kept
+Visits are kept in the folder that you name with `--kitchen`, or else in `that-happened-to-me` under
+`$XDG_DATA_HOME` or `~/.local/share`. For a fresh pair of sisters, name a new folder. `--seed` picks their
+life story, which is otherwise left to chance. `--color` keeps the pastels in a pipe, and `NO_COLOR`
+turns them off.
+
+## How to play
 | Say something like | To |
 |-|-|
 | `ask about the bicycle`, `look` | hear one card, or see them all |
@@ -34,73 +65,106 @@ You type a line, and they answer. Each run is one visit, and they remember the e
 | `show them the bell`, `show Nell the bell` | put right the card that a memento belongs to |
 | `hint`, `help`, `come back tomorrow`, `goodbye` | get unstuck, start the next visit, or leave |
 
-You can take a trade back until your next trade, treat, doubt, coaxing or showing, or the end of the
-visit. The cards return, and read as they did before. The sisters still remember the trade, and keep
-any memento that it turned up. "Take it back", "swap it back", "undo the swap" and "undo the trade" do
-the same. But "swap the picnic back", "swap back" and "give it back" are new trades.
+**Moods.** Each sister has her own telling of every card. When she's handed a card she retells it, and
+her mood changes one of her tiles. A giddy sister changes the place, a wistful one the season, a fond one
+the object and a prickly one the companion.
 
-Each of the eight tales has a memento. Once you know what happened, hand the card to the sister that
-it happened to, while she feels as she did that day, and she'll go and find it. If her mood is wrong,
-her twin gives you a clue. The story ends when all eight are found, the worst day and your card are
+Treats turn their moods. Tea makes a prickly or wistful sister fond, a fond one giddy, and a giddy one
+wistful. A biscuit makes her giddy, a song wistful, and a kind word fond. A treat for nobody in particular
+is for both.
+
+**Settling a card.** Wherever two tellings differ, one of them is right. A sister gives up a false tile
+if you doubt it and she isn't prickly, or if you coax her and she's fond. Once the tellings lie side by
+side and match, you hear what happened, and the card is settled. When three are settled, the worst day
+comes out from under the sugar bowl. It's a story of losing a child.
+
+**Taking a trade back.** You can take a trade back until your next trade, treat, doubt, coaxing or showing,
+or the end of the visit. The cards return, and read as they did before. The sisters still remember the
+trade, and keep any memento that it turned up.
+
+**Your card.** They keep one memory of yours. Say "share a memory", and answer their five questions while
+they write it down, or say "never mind" to stop. It comes back across the table three visits later.
+
+**Mementos.** Each of the eight tales has a memento. Once you know what happened, hand the card to the
+sister that it happened to, while she feels as she did that day, and she'll go and find it. If her mood is
+wrong, her twin gives you a clue. The story ends when all eight are found, the worst day and your card are
 settled, and no tile is false. You can go on visiting afterward.
 
-You can ask about a move without making it, but only in certain words. With "did" in the line, they
-read out today's visit. With "how do", "how can", "what is" or "what does", and no "did", you get
-the help. That goes for trades, taking one back, treats, showing a memento, moves made by the words
-"doubt", "coax" or "share", starting a visit, and leaving with no farewell ("goodbye", "bye", "good
-night" or "see you"). Other words still make their moves, so "why did you lie?" and "what is the
-truth?" coax, and "did I challenge the snow?" doubts it. Any other question is an offer, so "shall we
-swap?" and even "what's a swap?" trade cards, and "would you like some tea?" pours it.
+## Limits
+The sisters go by your words, and not by the sense. A line that they can't follow is misheard, and changes
+nothing. These are the places where they may surprise you.
 
-They keep one memory of yours. A yes starts them writing it only as the next line that they
-understand after asking for it. At any other time, say "share a memory". While they write, a line
-that ends with a comma and just "goodbye" or "bye" leaves. Any other that doesn't leave stops them if
-it has "never mind" anywhere, or ends with a comma and just "stop". So do the whole lines "no thanks",
-"no thank you", "not now" and "I'd rather not". "No one" is an answer, and it's what they write if
-they ask who was with you and you say just "on my own" or "I was on my own".
+**Asking about a move**
+- You can ask about a move without making it, but only in certain words. With "did" in the line, they read
+  out today's visit. With "how do", "how can", "what is" or "what does", and no "did", you get the help.
+  These five phrases are taken word for word, so "what's" isn't "what is".
+- That goes for trades, taking one back, treats, showing a memento, moves made by the words "doubt", "coax"
+  or "share", starting a visit, and leaving with no farewell. Other words still make their moves, so "why
+  did you lie?" and "what is the truth?" coax, and "did I challenge the snow?" doubts it.
+- Any other question is an offer, so "shall we swap?" and even "what's a swap?" trade cards, and "would you
+  like some tea?" pours it.
 
-A line that begins with "goodbye", "bye" or "good night" leaves at any time, whatever follows.
-Starting a visit needs "come back" or "visit again", or else the whole line is "tomorrow", "next
-day", "next week" or "next visit". So "will you be here tomorrow?" is misheard. So is "leave" followed
-by "it", "that", "her" or "them", with no farewell.
+**"But"**
+- A trade, treat, doubt or showing with "but" in it is misheard, unless that's the very first word. So "but
+  swap the picnic" trades it, and even the harmless "oh, but swap the picnic" doesn't.
+- They never work out what "but" leaves out. Other lines skip it, so a question about a move is answered,
+  and "coax all but the picnic" coaxes the picnic.
 
-There are a few more limits:
-- If you ask for a story or about a move while they write, they only repeat their question. A line
-  that just tells of such a thing, as "Grandad would read me a story" does, is an answer.
-- While they write, "undo" and the other phrases for it, as whole lines, only get the question again.
-  "I take it back" is an answer.
-- Breaking off goes by those words and that comma, and not by the sense. "Gran said never mind" and
-  "we shouted, stop" stop them, and "she said, goodbye" leaves. "We waved goodbye" and "the bus stop"
-  are answers, but so are "no stop", "no, stop writing" and "I have to go now. Goodbye". A line such as
-  "I remember the sea, never mind" still starts them writing, with all of it as your story.
+**Trades, and taking them back**
+- "Swap the picnic with Nell" doesn't say who gets it, so it just crosses the table. "To Nell" does say.
+- "Give my love to Birdie" and "give your memory to Birdie" trade the card being talked about.
+- "Take it back", "swap it back", "undo the swap" and "undo the trade" all mean "undo". But "swap the picnic
+  back", "swap back" and "give it back" are new trades.
+- "That was the wrong card" is a doubt, so it ends the chance to undo.
+
+**Treats, doubts and coaxing**
+- "Nell, give Birdie a biscuit or two" treats both, and "pour tea for Nell, then Birdie" treats only Nell.
+- "Doubt the autumn season" and "doubt Birdie's season in Nell's kiss" can doubt the other sister's tile.
+- "I don't think the snow is wrong" doubts the snow.
+- "Coax Nell" may get a tile from Birdie.
+
+**Leaving, and coming back**
+- The farewells are "goodbye", "bye", "good night" and "see you". A line that begins with one of the first
+  three leaves at any time, whatever follows.
+- Starting a visit needs "come back" or "visit again", or else the whole line has to be "tomorrow", "next
+  day", "next week" or "next visit". So "will you be here tomorrow?" is misheard, but "let's come back to
+  that later" spends a visit. A line that has a farewell too ends the run instead, even if it mentions
+  tomorrow or next week.
+- "Leave" followed by "it", "that", "her" or "them" is misheard, but "leave the card with Nell" ends the
+  run. A farewell outranks that rule, so "I'll leave it there, goodbye" leaves.
+- "A good night out" is taken for a farewell, even while they write, since it has "good night" and nothing
+  else but small words. "A good night at the fair" is an answer.
+
+**While they write your card**
+- A yes starts them writing only as the next line that they understand after asking for your memory.
 - Your memory can't be corrected once it's written, and even "look" is taken for an answer.
-- They label your card "yours", but you have to call it "mine". "Compare yours" is about the card
-  being talked about.
-- If "May" or "Will" is on your card, it names your tile only straight after "about" or a verb for
-  trading, doubting, coaxing, comparing or asking, or in a doubt such as "doubt Birdie's May", and never
-  before "I", "we" or "you". Anywhere else it's a small word, so "swap the picnic for Will" trades just
-  the picnic, and "look at May" only looks. But "a swap will do" is taken to name Will.
-- No other small word names a tile. To doubt one such as "my sister" or "no one", call it "the
-  companion", or end the line with whose it is and all of its words: "doubt Birdie's no one".
-- A trade, treat, doubt or showing with "but" in it is misheard, unless that's the very first word. So
-  "but swap the picnic" trades it, and even the harmless "oh, but swap the picnic" doesn't. They never
-  work out what "but" leaves out, and other lines skip it, so "coax all but the picnic" coaxes the picnic.
-- The five phrases for asking about a move are taken word for word, so "what's" isn't "what is".
-- "Swap the picnic with Nell" doesn't say who gets it, so it just crosses the table. "To Nell" does.
-- A memento can only be asked about or shown, one at a time. If its name is on your card too, call
-  yours "my bell".
-- "Leave it" and "will you be here tomorrow?" are misheard while they write, too, and they repeat
-  their question. "We had to leave it" is an answer.
-- A farewell outranks the rule on "leave it", so "I'll leave it there, goodbye" leaves.
-- "A good night out" is taken for a farewell, even while they write, since it has "good night" and
-  nothing else but small words. "A good night at the fair" is an answer.
+- A line that ends with a comma and just "goodbye" or "bye" leaves. Any other that doesn't leave stops them
+  if it has "never mind" anywhere, or ends with a comma and just "stop". So do the whole lines "no thanks",
+  "no thank you", "not now" and "I'd rather not".
+- Breaking off goes by those words and that comma. "Gran said never mind" and "we shouted, stop" stop them,
+  and "she said, goodbye" leaves. "We waved goodbye" and "the bus stop" are answers, but so are "no stop",
+  "no, stop writing" and "I have to go now. Goodbye". A line such as "I remember the sea, never mind" still
+  starts them writing, with all of it as your story.
+- If you ask for a story or about a move, they only repeat their question. A line that just tells of such a
+  thing, as "Grandad would read me a story" does, is an answer.
+- "Undo" and the other phrases for it, as whole lines, only get the question again. "I take it back" and
+  "can I take that back?" go on your card.
+- "Leave it" and "will you be here tomorrow?" are misheard here too, and they repeat their question. "We had
+  to leave it" is an answer.
+- "No one" is an answer. It's also what they write if they ask who was with you, and you say just "on my
+  own" or "I was on my own".
 
-A giddy sister changes the place, a wistful one the season, a fond one the object and a prickly one
-the companion. The worst day is a story of losing a child.
-
-Visits are kept in `that-happened-to-me` under `$XDG_DATA_HOME` or `~/.local/share`. For a fresh
-pair of sisters, name another folder, as in `tmp/main --kitchen tmp/others --seed 1`. The seed picks
-their life story. `--color` keeps the pastels in a pipe, and `NO_COLOR` turns them off.
+**Naming your card, its tiles and the mementos**
+- They label your card "yours", but you have to call it "mine". "Compare yours" is about the card being
+  talked about.
+- If "May" or "Will" is on your card, it names your tile only straight after "about" or a verb for trading,
+  doubting, coaxing, comparing or asking, or in a doubt such as "doubt Birdie's May", and never before "I",
+  "we" or "you". Anywhere else it's a small word, so "swap the picnic for Will" trades just the picnic, and
+  "look at May" only looks. But "a swap will do" is taken to name Will.
+- No other small word names a tile. To doubt one such as "my sister" or "no one", call it "the companion",
+  or end the line with whose it is and all of its words, as in "doubt Birdie's no one".
+- A memento can only be asked about or shown, one at a time. If its name is on your card too, call yours
+  "my bell".
 
 ## What's proved
 These rules say what happens to the cards, moods and history once the sisters have decided what your
@@ -156,7 +220,7 @@ answer is printed rightly, or that the program can't stop on a bug.
 - When there's no trade to take back, asking changes no card, mood or history.
 
 **Moods**
-- A treat turns the mood of each sister that it's for, as NOTES.md lists, and no other. It changes no
+- A treat turns the mood of each sister that it's for, as listed above, and no other. It changes no
   card.
 - A doubted sister gives up a false tile unless she's prickly, and turns prickly if she alone was
   right. Any other doubt changes no card or mood.

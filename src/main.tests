@@ -23,6 +23,20 @@ test "a visit runs from the welcome to the goodbye" with scenarios {
   })
 }
 
+const readme: [u8] = embed "../README.md"
+
+test "the example in README.md runs as shown" with scenarios {
+  indented =
+    readme.utf8_lossy().lines().filter_map(line => line.strip_prefix("    ").map(s => "{s}"))
+  args = indented[1].strip_prefix("tmp/main ") else panic("the second command starts a visit")
+  example = indented[2..]
+  typed = example.filter_map(line => line.strip_prefix("> ").map(s => "{s}\n"))
+  with_machine(() => {
+    printed = run_command(args, input: typed.join("")).stdout.replace("\n\n", "\n")
+    expect typed.size == 2 and printed.contains("{example.join("\n")}\nYou get up")
+  })
+}
+
 test "a visit also ends with the input" with scenarios {
   with_machine(() => {
     expect run_command("").stdout.contains("You get up and find your coat.")

@@ -40,7 +40,7 @@ pub table mood_after(treat: Treat, mood: Mood) -> Mood {
   :song      | _                    => :wistful
 }
 
-// The rule for treats as NOTES.md words it, for claims to hold the table above to.
+// The rule for treats as README.md words it, for claims to hold the table above to.
 pub spec fn Treat.turns(self, before: Mood, after: Mood) -> Bool {
   match after {
     :fond => self is :kind_word or (self is :tea and before is :prickly | :wistful)
