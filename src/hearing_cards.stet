@@ -48,7 +48,7 @@ fn cards_in(piece: [Text], things: [Text], deck: [Memory], focus: Size?) -> List
   if things.any(root => refusals.has(root)) { return none }
 
   // As in "swap the picnic, the bicycle", but not "swap that bicycle of mine".
-  if not has_phrase(piece, "of mine")
+  if not has_phrase(piece, ["of mine"])
       and mentions.find_two_titles(deck, things) is some((one, other)) {
     return [one, other]
   }
@@ -114,6 +114,8 @@ fn is_it(said: [Text]) -> Bool {
 
 // The line speaks of some card or other, and not of the one being talked about.
 fn is_vague(said: [Text]) -> Bool {
-  not has_phrase(said, "it, this, that one, that card")
-    and has_phrase(said, "a, another, other, all, any, some, both, two, one, cards, memories")
+  if has_phrase(said, ["it", "this", "that one", "that card"]) { return false }
+  has_phrase(said, [
+    "a", "another", "other", "all", "any", "some", "both", "two", "one", "cards", "memories",
+  ])
 }

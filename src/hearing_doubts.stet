@@ -9,7 +9,7 @@ fn read_doubt(said: [Text], roots: [Text], kitchen: Kitchen, focus: Size?) -> Re
   request = try read_as(:doubt, roots, kitchen, focus)
   teller = tile_owner(said) else return request
   grammar = Verb.doubt.grammar()
-  quoted = things_in(roots, grammar.phrases_in(roots) + words.roots(grammar.extras))
+  quoted = things_in(roots, grammar.phrases_in(roots) + grammar.extra_roots())
 
   // "Her place in the picnic" quotes no tile, even if your place is "the picnic".
   things = quoted.filter(root => slot_named(root) is none)
@@ -47,7 +47,7 @@ fn tile_owner(said: [Text]) -> Sister? {
   if owners is [owner] { return owner }
 
   // As in "doubt Birdie's scarf in Nell's card".
-  if owners.filter(sister => not has_phrase(said, "in {sister}s")) is [owner] { return owner }
+  if owners.filter(sister => not has_phrase(said, ["in {sister}s"])) is [owner] { return owner }
   [sister] = sisters_in(said) else return none
-  if has_phrase(said, "your, doubt {sister}, {sister} is wrong") { sister } else { none }
+  if has_phrase(said, ["your", "doubt {sister}", "{sister} is wrong"]) { sister } else { none }
 }

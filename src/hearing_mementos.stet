@@ -7,7 +7,10 @@ fn marked_name(tale: Tale) -> Text { "#{tale.memento}" }
 // Marks each found memento's name, so that no verb can take it for a word on your card. A line that
 // says "my" is left alone.
 fn with_mementos_marked(take said: List<Text>, kitchen: Kitchen) -> List<Text> {
-  if kitchen.shoebox.is_empty() or has_phrase(said, "my, of mine, in mine, on mine") { return said }
+  if kitchen.shoebox.is_empty() or has_phrase(said, ["my", "of mine", "in mine", "on mine"]) {
+    return said
+  }
+
   said.map(word => {
     root = words.root(word)
     find = kitchen.shoebox.first_where(each => each.tale.memento == root) else return copy word
@@ -31,14 +34,16 @@ fn read_memento_question(roots: [Text]) -> Request? {
 // A memento is being shown, and not to you.
 fn is_showing(roots: [Text]) -> Bool {
   at = roots.find("show") else return false
-  is_to_me = has_phrase(roots[at..], "me, us") and not has_phrase(roots[at..], "for me, for us")
+  is_to_me =
+    has_phrase(roots[at..], ["me", "us"]) and not has_phrase(roots[at..], ["for me", "for us"])
   not is_to_me and roots.any(root => marked_tale(root) is not none)
 }
 
 fn read_showing(roots: [Text]) -> Request? {
   tale = try roots.filter_map(root => marked_tale(root)).first()
   grammar = Verb.show.grammar()
-  expected = words.roots("{grammar.phrases} {grammar.extras} {tale}") + [marked_name(tale)]
+  expected =
+    grammar.phrases_in(roots) + grammar.extra_roots() + [words.root(tale.name), marked_name(tale)]
   if not roots.all(root => expected.has(root) or is_small_talk(root)) { return none }
   Request { verb: :show, memento_of: tale }
 }
@@ -47,10 +52,10 @@ fn read_showing(roots: [Text]) -> Request? {
 // were spoken, since "Birdie's bell" only says whose it is.
 fn shown_to(said: [Text]) -> List<Sister> {
   after = said[said.find_where(word => words.root(word) == "show") else panic("it's a showing")..]
-  if has_phrase(after, "them, both, two, everyone") { return [] }
+  if has_phrase(after, ["them", "both", "two", "everyone"]) { return [] }
   if after.has("and") { return Sister.all.filter(sister => after.has(sister.name)) }
 
   // In "Nell, show Birdie the bell", Nell is only spoken to.
-  pointed = Sister.all.filter(sister => has_phrase(after, "show {sister}, to {sister}"))
+  pointed = Sister.all.filter(sister => has_phrase(after, ["show {sister}", "to {sister}"]))
   if pointed.is_empty() { Sister.all.filter(sister => said.has(sister.name)) } else { pointed }
 }

@@ -21,13 +21,14 @@ fn with_twin_named(said: [Text]) -> List<Text> {
   line.words().map(word => "{word}")
 }
 
+const both_sisters: List<Text> = [
+  "both of you", "you both", "you two", "both of them", "them both", "everyone",
+]
+
 // Returns who a treat is for. An empty list means both.
 fn guests(said: [Text]) -> List<Sister> {
-  if has_phrase(said, "both of you, you both, you two, both of them, them both, everyone") {
-    return []
-  }
-
-  if has_phrase(said, "and, or") { return sisters_in(said) }
+  if has_phrase(said, both_sisters) { return [] }
+  if has_phrase(said, ["and", "or"]) { return sisters_in(said) }
 
   // As in "give Nell Birdie's biscuit", and then "Nell, hold Birdie's hand".
   for ending in ["", "s"] {

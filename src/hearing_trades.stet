@@ -9,7 +9,7 @@ fn read_errand(said: [Text], kitchen: Kitchen, focus: Size?) -> Request? {
   request = try read_words(errand, kitchen, focus)
 
   // "Ask Nell to give her story" only asks to hear it.
-  is_telling = has_phrase(errand, "story, stories, her memory") and receiver(errand) is none
+  is_telling = has_phrase(errand, ["story", "stories", "her memory"]) and receiver(errand) is none
   if request.verb is :give and is_telling { return none }
   if request.verb.is_trade() or request.verb.is_treat() or request.verb is :show | :undo {
     request
@@ -46,7 +46,7 @@ fn read_trade(verb: Verb, said: [Text], roots: [Text], kitchen: Kitchen, focus: 
   grammar = verb.grammar()
   phrases = grammar.phrases_in(roots)
   if phrases.is_empty() { return none }
-  var cards = try named_cards(said, phrases + words.roots(grammar.extras), kitchen.deck, focus)
+  var cards = try named_cards(said, phrases + grammar.extra_roots(), kitchen.deck, focus)
 
   // A "swap them back" that they can't follow mustn't pass for another swap.
   if cards.is_empty() and not Verb.undo.grammar().phrases_in(roots).is_empty() { return none }
@@ -76,7 +76,7 @@ fn read_trade(verb: Verb, said: [Text], roots: [Text], kitchen: Kitchen, focus: 
 // "Trade it to Nell" gives her the card, but "suggest a swap to Nell" only speaks to her.
 fn is_gift(said: [Text], cards: [NamedCard]) -> Bool {
   not pointed_at(said).is_empty()
-    and (not cards.is_empty() or has_phrase(said, "it, that one, this one"))
+    and (not cards.is_empty() or has_phrase(said, ["it", "that one", "this one"]))
 }
 
 // Returns who gets the card that's named at `place`. `places` has those of all the cards.
@@ -126,7 +126,9 @@ fn pointed_at(said: [Text]) -> List<Sister> {
       is_past_verb = true
       sisters.push(sister)
     } else if before is "to" {
-      if not has_phrase(said[..at].last_items(2), "suggest to, propose to") { sisters.push(sister) }
+      if not has_phrase(said[..at].last_items(2), ["suggest to", "propose to"]) {
+        sisters.push(sister)
+      }
     } else if is_past_verb and (giving.has(before) or before is "for" | "and" | "or") {
       sisters.push(sister)
     } else if is_past_verb and before is not "from" | "nell" | "birdie" {

@@ -2,6 +2,7 @@
 // last word, so that "pour gin" or "don't swap" can't be taken for something else.
 import ./kitchen { Kitchen, Memory }
 import ./mentions { Seeking }
+import ./phrases { begins_with_phrase, contains_run, has_phrase, is_phrase }
 import ./sisters { Sister, Slot }
 import ./tales { Tale }
 import ./words
@@ -42,16 +43,16 @@ pub spec fn are_distinct(topics: [Topic]) -> Bool {
   topics.size <= 1 or (topics.size == 2 and topics[0].memory != topics[1].memory)
 }
 
-const asking_how = "how do, how can, what is, what does"
+const asking_how: List<Text> = ["how do", "how can", "what is", "what does"]
 
 // `focus` is the card that was last talked about. Returns none for a line that they'd mishear.
 pub fn understand(line: Str, kitchen: Kitchen, focus: Size?) -> Request? {
   claim if result is some(request) { are_distinct(request.topics) }
 
   said = with_twin_named(with_names_marked(words.spoken(line), kitchen))
-  if begins_with_phrase(said, goodbyes) { return Request { verb: :leave } }
-  if demurrals.has(said.join(" ")) { return Request { verb: :never_mind } }
-  if idioms.has(said.join(" ")) { return none }
+  if begins_with_phrase(said, opening_farewells) { return Request { verb: :leave } }
+  if is_phrase(said, demurrals) { return Request { verb: :never_mind } }
+  if is_phrase(said, idioms) { return none }
   quoting = read_whole_tile(said, kitchen, focus)
   request =
     try (quoting else read_errand(said, kitchen, focus) else read_words(said, kitchen, focus))
@@ -60,7 +61,7 @@ pub fn understand(line: Str, kitchen: Kitchen, focus: Size?) -> Request? {
   }
 
   if request.verb.can_be_asked_about(said.map(word => words.root(word))) {
-    if has_phrase(said, "did") { return Request { verb: :ask_whether } }
+    if has_phrase(said, ["did"]) { return Request { verb: :ask_whether } }
     if has_phrase(said, asking_how) { return Request { verb: :ask_how } }
   }
 
@@ -110,8 +111,12 @@ pub fn understand_while_writing(line: Str, kitchen: Kitchen, focus: Size?) -> Ve
 // As in "I have to go now, goodbye", "actually, never mind" and "no, stop".
 pub fn breaking_off(line: Str) -> Verb? {
   ending = last_clause(line)
-  if ending is "goodbye" | "good bye" | "bye" { return :leave }
-  if ending == "stop" or says_never_mind(words.spoken(line)) { :never_mind } else { none }
+  if is_phrase(ending, closing_farewells) { return :leave }
+  if is_phrase(ending, ["stop"]) or says_never_mind(words.spoken(line)) {
+    :never_mind
+  } else {
+    none
+  }
 }
 
 fn says_never_mind(said: [Text]) -> Bool {
@@ -123,9 +128,9 @@ fn says_never_mind(said: [Text]) -> Bool {
 }
 
 // Returns the words after the last comma that any follow, or all of them if there's no such comma.
-fn last_clause(line: Str) -> Text {
-  clauses = line.split(',').map(clause => words.spoken(clause).join(" "))
-  clauses.last_where(clause => not clause.is_empty()) else ""
+fn last_clause(line: Str) -> List<Text> {
+  clauses = line.split(',').map(clause => words.spoken(clause))
+  clauses.last_where(clause => not clause.is_empty()) else []
 }
 
 // The line would be read as starting a visit or as leaving, but doesn't ask to, as with "will you
@@ -133,10 +138,10 @@ fn last_clause(line: Str) -> Text {
 pub fn only_mentions_going(said: [Text], kitchen: Kitchen) -> Bool {
   roots = without_courtesies(said).map(word => words.root(word))
   if read_as(:come_back, roots, kitchen, none) is not none {
-    return not has_phrase(said, returning) and not later_days.has(said.join(" "))
+    return not has_phrase(said, returning) and not is_phrase(said, later_days)
   }
 
-  has_phrase(said, "leave it, leave that, leave her, leave them")
+  has_phrase(said, ["leave it", "leave that", "leave her", "leave them"])
     and not has_farewell(roots)
     and read_as(:leave, roots, kitchen, none) is not none
 }
@@ -152,14 +157,17 @@ pub fn is_put_to_them(line: Str) -> Bool {
   is_about_her = at > 0
     and said[at - 1] is "nell" | "birdie"
     and opener is "did" | "would"
-    and not has_phrase(said[at + 1..].first_items(1), "i, we, you, she, they, nell, birdie")
+    and not has_phrase(said[at + 1..].first_items(1), [
+      "i", "we", "you", "she", "they", "nell", "birdie",
+    ])
   is_story_verb(opener)
     or (question_words.has(opener) and not is_about_her)
-    or has_phrase(
-      said,
-      "please, i want, id like, i would like, we would like, id love, i would love",
-    )
-    or has_phrase(said[at..].first_items(2), "another, any, is there, are there, one more")
+    or has_phrase(said, [
+      "please", "i want", "id like", "i would like", "we would like", "id love", "i would love",
+    ])
+    or has_phrase(said[at..].first_items(2), [
+      "another", "any", "is there", "are there", "one more",
+    ])
 }
 
 // The line asks to hear a story, or about a move, even if they can't follow all of it.
@@ -167,9 +175,9 @@ pub fn is_asking(line: Str) -> Bool {
   claim if result { is_put_to_them(line) }
 
   (said, roots) = (words.spoken(line), words.roots(line))
-  is_for_story = has_phrase(roots, "story, memory") and asks_to_hear(said)
-  is_for_card = has_phrase(said, "ask, tell me, tell us") and said.has("about")
-  is_about_move = (has_phrase(said, "did") or has_phrase(said, asking_how))
+  is_for_story = has_phrase(roots, ["story", "memory"]) and asks_to_hear(said)
+  is_for_card = has_phrase(said, ["ask", "tell me", "tell us"]) and said.has("about")
+  is_about_move = (has_phrase(said, ["did"]) or has_phrase(said, asking_how))
     and Verb.all.any(
       verb => verb.can_be_asked_about(roots) and not verb.grammar().phrases_in(roots).is_empty()
     )
@@ -177,7 +185,7 @@ pub fn is_asking(line: Str) -> Bool {
 }
 
 // The whole line is one of the phrases that take a trade back.
-pub fn is_bare_undo(line: Str) -> Bool { undoings.has(words.spoken(line).join(" ")) }
+pub fn is_bare_undo(line: Str) -> Bool { is_phrase(words.spoken(line), undoings) }
 
 // The line tells of something, as "we had to leave" and "the next day" do, and asks for nothing. A
 // farewell always leaves.
@@ -187,7 +195,7 @@ pub fn is_told(line: Str) -> Bool {
   said = words.spoken(line)
   if is_put_to_them(line) or has_phrase(said, farewells) { return false }
   said.first() is some("the" | "at" | "in" | "on" | "by")
-    or has_phrase(said, "was, we were, had, did, would, she, they")
+    or has_phrase(said, ["was", "we were", "had", "did", "would", "she", "they"])
 }
 
 const preambles =
@@ -196,25 +204,15 @@ const preambles =
 const question_words =
   Set.of(words.spoken("can could may shall will would do did how what why let lets"))
 
-// `phrases` are separated by commas, and have to match word for word.
-fn has_phrase(said: [Text], phrases: Str) -> Bool {
-  phrases.split(',').any(phrase => contains_run(said, words.spoken(phrase)))
-}
-
-fn begins_with_phrase(said: [Text], phrases: Str) -> Bool {
-  phrases.split(',').any(text => {
-    phrase = words.spoken(text)
-    said.first_items(phrase.size) == phrase
-  })
-}
-
-const courtesies =
-  "why dont you, why dont we, why not, my dear, my dears, my lamb, my love, this time"
+const courtesies: List<Text> = [
+  "why dont you", "why dont we", "why not", "my dear", "my dears", "my lamb", "my love",
+  "this time",
+]
 
 // Drops turns of phrase whose words would mean something else if they were taken one by one.
 fn without_courtesies(said: [Text]) -> List<Text> {
   var line = " {said.join(" ")} "
-  for phrase in courtesies.split(',') { line = line.replace(" {phrase.trim()} ", " ") }
+  for phrase in courtesies { line = line.replace(" {phrase} ", " ") }
 
   line.words().map(word => "{word}")
 }
@@ -252,7 +250,7 @@ fn read_as(verb: Verb, roots: [Text], kitchen: Kitchen, focus: Size?) -> Request
   if said.is_empty() and verb is not :name_only { return none }
   if verb is :reminisce and roots.first() != said.first() { return none }
 
-  var expected = said + words.roots(grammar.extras)
+  var expected = said + grammar.extra_roots()
   if verb is :leave and has_farewell(roots) { expected += about_next_time(roots) }
   rest = things_in(roots, expected)
   if verb is :doubt | :coax | :why and rest.any(root => refusals.has(root)) { return none }
@@ -280,7 +278,7 @@ fn has_farewell(roots: [Text]) -> Bool { has_phrase(roots, farewells) }
 // Returns the words with which the line may speak of another visit, if it does.
 fn about_next_time(roots: [Text]) -> List<Text> {
   said = Verb.come_back.grammar().phrases_in(roots) + next_time.phrases_in(roots)
-  if said.is_empty() { [] } else { said + words.roots(next_time.extras) }
+  if said.is_empty() { [] } else { said + next_time.extra_roots() }
 }
 
 // They know the words on your card while it's still behind the clock.
@@ -295,7 +293,7 @@ const cardinals: List<Text> = ["one", "two", "three", "four", "five"]
 
 // `rest` has the words that aren't small talk, which "one", "two" and "this" are.
 fn read_visit(roots: [Text], rest: [Text], sisters: [Sister], today: Int) -> Request? {
-  counted = cardinals.find_where(word => has_phrase(roots, "visit {word}"))
+  counted = cardinals.find_where(word => has_phrase(roots, ["visit {word}"]))
   number: Int? = match rest.filter(root => not cardinals.has(root)) {
     [] if counted is some(at) => at + 1
     [] if not rest.is_empty() => return none
@@ -305,7 +303,7 @@ fn read_visit(roots: [Text], rest: [Text], sisters: [Sister], today: Int) -> Req
   }
 
   // "The second to last visit" isn't the second.
-  if number is not none and has_phrase(roots, "to last, from last") { return none }
+  if number is not none and has_phrase(roots, ["to last", "from last"]) { return none }
   Request { verb: :recall, sisters, number }
 }
 
@@ -355,7 +353,10 @@ fn is_small_talk(root: Str) -> Bool { small_talk.has(root) or Sister.from_name(r
 // or else the longest of all.
 pub fn strangest_word(line: Str, kitchen: Kitchen) -> Text? {
   var known = Set.of(kitchen.deck.flat_map(memory => mentions.vocabulary(memory)))
-  for verb in Verb.all { known.extend(words.roots(verb.grammar().phrases)) }
+  for verb in Verb.all {
+    known.extend(verb.grammar().phrases.flat_map(phrase => words.roots(phrase)))
+  }
+
   for find in kitchen.shoebox { known.add(find.tale.memento) }
   said = with_names_marked(words.spoken(line), kitchen)
   roots = words.roots(line)

@@ -69,10 +69,10 @@ fn Verb.can_be_asked_about(self, roots: [Text]) -> Bool {
 type Takes = nothing | anything | visit | card | tile
 
 data Grammar {
-  phrases: Text,             // separated by commas. The line has to contain one of them
+  phrases: List<Text>,       // the line has to contain one of them
   takes: Takes = :nothing,   // but a trade takes cards, as src/hearing_cards.stet says
-  extras: Text = "",         // other words that go with this verb
-  unless: Text = "",         // phrases in which one of its words has another sense
+  extras: List<Text> = [],   // other words that go with this verb
+  unless: List<Text> = [],   // phrases in which one of its words has another sense
   is_lenient: Bool = false,  // it only looks, so strange words may stand beside a known one
 }
 
@@ -83,15 +83,19 @@ fn is_trading(word: Str) -> Bool {
   giving.has(words.root(word)) or swapping.has(words.root(word))
 }
 
-// These end the run, even in a line that would otherwise start the next visit.
-const farewells = "goodbye, bye, good night, goodnight, see you"
+// The plainer a farewell, the less of the line they need to follow. One of these leaves if it comes
+// after the last comma while they write, whatever came before.
+const closing_farewells: List<Text> = ["goodbye", "good bye", "bye"]
 
 // A line that begins with one of these leaves, whatever follows.
-const goodbyes = "goodbye, good bye, bye, good night, goodnight"
+const opening_farewells: List<Text> = closing_farewells + ["good night", "goodnight"]
+
+// Any of these ends the run in a line that they can follow, even one that speaks of the next visit.
+const farewells: List<Text> = opening_farewells + ["see you"]
 
 // To start the next visit, a line has to have one of the first, or be no more than one of the
 // second.
-const returning = "come back, visit again"
+const returning: List<Text> = ["come back", "visit again"]
 const later_days: List<Text> = ["tomorrow", "next visit", "next day", "next week"]
 
 const undoings: List<Text> = [
@@ -101,176 +105,214 @@ const undoings: List<Text> = [
 
 // What a farewell may say of the next visit, besides the phrases that would start it.
 const next_time = Grammar {
-  phrases: "be back, next time, in the morning",
-  extras: "come coming back visit see until till same time morning afternoon evening night",
+  phrases: ["be back", "next time", "in the morning"],
+  extras: [
+    "come", "coming", "back", "visit", "see", "until", "till", "same", "time", "morning",
+    "afternoon", "evening", "night",
+  ],
 }
 
 fn Verb.grammar(self) -> Grammar {
   match self {
     :help => Grammar {
-      phrases: "help, commands, instructions, can i say, how do i play, me a hand, us a hand",
-      extras: "give lend",
+      phrases: [
+        "help", "commands", "instructions", "can i say", "how do i play", "me a hand", "us a hand",
+      ],
+      extras: ["give", "lend"],
     }
     :hint => Grammar {
-      phrases: "hint, stuck, what now, what next, what should i do, i give up, we give up",
+      phrases: [
+        "hint", "stuck", "what now", "what next", "what should i do", "i give up", "we give up",
+      ],
     }
-    :come_back => Grammar {
-      phrases: "{returning}, {later_days.join(", ")}",
-      extras: "leave see later",
-    }
+    :come_back => Grammar { phrases: returning + later_days, extras: ["leave", "see", "later"] }
     :leave => Grammar {
-      phrases: "{farewells}, leave, q, quit, exit, farewell, cheerio, must go, go home",
-      extras: "good soon later thanks",
+      phrases: farewells
+        + ["leave", "q", "quit", "exit", "farewell", "cheerio", "must go", "go home"],
+      extras: ["good", "soon", "later", "thanks"],
     }
     :recall => Grammar {
-      phrases: "last time, visit, yesterday, remember me",
+      phrases: ["last time", "visit", "yesterday", "remember me"],
       takes: :visit,
-      extras: "remember recall tell about happened last earlier previous my our",
+      extras: [
+        "remember", "recall", "tell", "about", "happened", "last", "earlier", "previous", "my",
+        "our",
+      ],
     }
     :ask_for_story => Grammar {
-      phrases: "story, memory, share, one of yours",
+      phrases: ["story", "memory", "share", "one of yours"],
       takes: :card,
-      extras: "{story_verbs} go about nice good new different true happy little short childhood "
-        + "favorite favourite",
+      extras: story_verbs + [
+        "go", "about", "nice", "good", "new", "different", "true", "happy", "little", "short",
+        "childhood", "favorite", "favourite",
+      ],
     }
     :offer => Grammar {
-      phrases: "share, a memory, my memory, mine, i remember, my turn, my story, a story",
-      extras: "tell give offer my own got memory",
+      phrases: [
+        "share", "a memory", "my memory", "mine", "i remember", "my turn", "my story", "a story",
+      ],
+      extras: ["tell", "give", "offer", "my", "own", "got", "memory"],
     }
     :reminisce => Grammar {
-      phrases: "i remember, when i was, i once, once i, once when, one time, one day",
+      phrases: ["i remember", "when i was", "i once", "once i", "once when", "one time", "one day"],
       takes: :anything,
     }
     :pry => Grammar {
-      phrases: "sugar bowl, face down, worst, secret, seventy years",
+      phrases: ["sugar bowl", "face down", "worst", "secret", "seventy years"],
       takes: :anything,
     }
     :who_changed => Grammar {
-      phrases: "changed, change, moved, who put, who did, who touched, history, recolored, "
-        + "recoloured, altered, mood was, mood were",
+      phrases: [
+        "changed", "change", "moved", "who put", "who did", "who touched", "history", "recolored",
+        "recoloured", "altered", "mood was", "mood were",
+      ],
       takes: :tile,
-      extras: "who why when tell about mood",
+      extras: ["who", "why", "when", "tell", "about", "mood"],
       is_lenient: true,
     }
     :open_shoebox => Grammar {
-      phrases: "shoebox, shoe box",
-      extras: "open look show see examine check lift lid inside into ask tell about",
+      phrases: ["shoebox", "shoe box"],
+      extras: [
+        "open", "look", "show", "see", "examine", "check", "lift", "lid", "inside", "into", "ask",
+        "tell", "about",
+      ],
     }
     :look => Grammar {
-      phrases: "look, table, deck, cards, memories, list, status, mood, feeling, how are you, "
-        + "in your hand, in her hand, in nell hand, in birdie hand",
-      extras: "around show see hand today",
+      phrases: [
+        "look", "table", "deck", "cards", "memories", "list", "status", "mood", "feeling",
+        "how are you", "in your hand", "in her hand", "in nell hand", "in birdie hand",
+      ],
+      extras: ["around", "show", "see", "hand", "today"],
     }
     :introduce => Grammar {
-      phrases: "who are you, yourself, yourselves, how old, about nell, about birdie, who is nell, "
-        + "who is birdie",
-      extras: "tell about introduce",
+      phrases: [
+        "who are you", "yourself", "yourselves", "how old", "about nell", "about birdie",
+        "who is nell", "who is birdie",
+      ],
+      extras: ["tell", "about", "introduce"],
     }
     :compare => Grammar {
-      phrases: "compare, side by side, lay, both tellings, both versions, two tellings",
+      phrases: ["compare", "side by side", "lay", "both tellings", "both versions", "two tellings"],
       takes: :card,
-      extras: "put show down together telling version story memory",
+      extras: ["put", "show", "down", "together", "telling", "version", "story", "memory"],
       is_lenient: true,
     }
     :coax => Grammar {
-      phrases: "coax, happened, truth, whose, go on, settle, who is right, whos right",
+      phrases: [
+        "coax", "happened", "truth", "whose", "go on", "settle", "who is right", "whos right",
+      ],
       takes: :card,
-      extras: "tell about actually truly story memory",
+      extras: ["tell", "about", "actually", "truly", "story", "memory"],
     }
     :why => Grammar {
-      phrases: "why",
+      phrases: ["why"],
       takes: :card,
-      extras: "tell told say said take took taken keep kept hide hid lie lied pretend pretended "
-        + "blame never long time",
+      extras: [
+        "tell", "told", "say", "said", "take", "took", "taken", "keep", "kept", "hide", "hid",
+        "lie", "lied", "pretend", "pretended", "blame", "never", "long", "time",
+      ],
     }
     :doubt => Grammar {
-      phrases: "doubt, question, challenge, dispute, are you sure, not sure, dont believe, "
-        + "not believe, dont think, was there really, was it really, wrong",
+      phrases: [
+        "doubt", "question", "challenge", "dispute", "are you sure", "not sure", "dont believe",
+        "not believe", "dont think", "was there really", "was it really", "wrong",
+      ],
       takes: :tile,
-      extras: "about telling version",
-      unless: "a question, question about",
+      extras: ["about", "telling", "version"],
+      unless: ["a question", "question about"],
     }
-    :undo => Grammar { phrases: undoings.join(", ") }
-    :show => Grammar { phrases: "show", extras: "only alone everyone shoebox" }
+    :undo => Grammar { phrases: undoings }
+    :show => Grammar { phrases: ["show"], extras: ["only", "alone", "everyone", "shoebox"] }
     :ask | :ask_about_memento => Grammar {
-      phrases: "ask, about, tell, show, look, hear, describe, read, examine, remember, talk, "
-        + "who is, who was, where was, when was",
+      phrases: [
+        "ask", "about", "tell", "show", "look", "hear", "describe", "read", "examine", "remember",
+        "talk", "who is", "who was", "where was", "when was",
+      ],
       takes: :card,
-      extras: "telling version side story memory question",
+      extras: ["telling", "version", "side", "story", "memory", "question"],
       is_lenient: true,
     }
     :pour => Grammar {
-      phrases: "pour, tea, cup, cuppa, kettle, teapot, top up, refill",
-      extras: "give pass offer make serve put fill brew drink fresh hot nice lovely strong pot "
-        + "milk sugar second third everyone",
+      phrases: ["pour", "tea", "cup", "cuppa", "kettle", "teapot", "top up", "refill"],
+      extras: [
+        "give", "pass", "offer", "make", "serve", "put", "fill", "brew", "drink", "fresh", "hot",
+        "nice", "lovely", "strong", "pot", "milk", "sugar", "second", "third", "everyone",
+      ],
     }
     :feed => Grammar {
-      phrases: "biscuit, cake, scone, shortbread",
-      extras: "give pass offer serve cut eat tin slice piece nice everyone",
+      phrases: ["biscuit", "cake", "scone", "shortbread"],
+      extras: [
+        "give", "pass", "offer", "serve", "cut", "eat", "tin", "slice", "piece", "nice", "everyone",
+      ],
     }
     :praise => Grammar {
-      phrases: "thank, thanks, sorry, apologize, apologise, compliment, praise, hug, comfort, "
-        + "love you, lovely, beautiful, wonderful, hold hands, her hand, nell hand, "
-        + "birdie hand, kind, believe you",
-      extras: "give say hold take pat squeeze word look",
-      unless: "what kind, which kind",
+      phrases: [
+        "thank", "thanks", "sorry", "apologize", "apologise", "compliment", "praise", "hug",
+        "comfort", "love you", "lovely", "beautiful", "wonderful", "hold hands", "her hand",
+        "nell hand", "birdie hand", "kind", "believe you",
+      ],
+      extras: ["give", "say", "hold", "take", "pat", "squeeze", "word", "look"],
+      unless: ["what kind", "which kind"],
     }
     :sing => Grammar {
-      phrases: "sing, hum, song, music, tune, wireless, radio",
-      extras: "play put turn old",
+      phrases: ["sing", "hum", "song", "music", "tune", "wireless", "radio"],
+      extras: ["play", "put", "turn", "old"],
     }
     :swap => Grammar {
-      phrases: swapping.join(", "),
-      extras: "suggest propose make back other own memory story",
+      phrases: swapping,
+      extras: ["suggest", "propose", "make", "back", "other", "own", "memory", "story"],
     }
     :give => Grammar {
-      phrases: "{giving.join(", ")}, let nell have, let birdie have",
-      extras: "suggest across back other own memory story",
-      unless: "a hand, other hand, your hand",
+      phrases: giving + ["let nell have", "let birdie have"],
+      extras: ["suggest", "across", "back", "other", "own", "memory", "story"],
+      unless: ["a hand", "other hand", "your hand"],
     }
     :greet => Grammar {
-      phrases: "hello, hi, hey, hullo, good morning, good afternoon, good evening, "
-        + "good to see you, nice to see you, lovely to see you",
-      extras: "say",
+      phrases: [
+        "hello", "hi", "hey", "hullo", "good morning", "good afternoon", "good evening",
+        "good to see you", "nice to see you", "lovely to see you",
+      ],
+      extras: ["say"],
     }
     :wait => Grammar {
-      phrases: "wait, sit, listen, nod, smile, say nothing",
-      extras: "quietly while down",
+      phrases: ["wait", "sit", "listen", "nod", "smile", "say nothing"],
+      extras: ["quietly", "while", "down"],
     }
     :never_mind => Grammar {
-      phrases: "never mind, nevermind, cancel, stop, forget it, no never mind, "
-        + "never mind id rather not",
-      extras: "sorry thanks",
+      phrases: [
+        "never mind",
+        "nevermind",
+        "cancel",
+        "stop",
+        "forget it",
+        "no never mind",
+        "never mind id rather not",
+      ],
+      extras: ["sorry", "thanks"],
     }
     :decline => Grammar {
-      phrases: "no, not now, not yet, later, rather not",
-      extras: "thanks maybe",
+      phrases: ["no", "not now", "not yet", "later", "rather not"],
+      extras: ["thanks", "maybe"],
     }
-    :agree => Grammar { phrases: "yes, yeah, ok, okay, sure, all right, of course" }
-    :name_only => Grammar { phrases: "", takes: :card }
-    :check_on_yours | :ask_how | :ask_whether => Grammar { phrases: "", takes: :anything }
+    :agree => Grammar { phrases: ["yes", "yeah", "ok", "okay", "sure", "all right", "of course"] }
+    :name_only => Grammar { phrases: [], takes: :card }
+    :check_on_yours | :ask_how | :ask_whether => Grammar { phrases: [], takes: :anything }
   }
 }
 
 // Returns the words of each phrase that the line contains.
 fn Grammar.phrases_in(self, roots: [Text]) -> List<Text> {
   var found = List<Text>()
-  if not @unless.is_empty() and has_phrase(roots, @unless) { return found }
-  for text in @phrases.split(',') {
-    phrase = words.roots(text)
-    if not phrase.is_empty() and contains_run(roots, phrase) { found.extend(phrase) }
+  if has_phrase(roots, @unless) { return found }
+  for phrase in @phrases {
+    run = words.roots(phrase)
+    if contains_run(roots, run) { found.extend(run) }
   }
 
   found
 }
 
-fn contains_run(roots: [Text], phrase: [Text]) -> Bool {
-  for end in phrase.size..=roots.size {
-    if roots[end - phrase.size..end] == phrase { return true }
-  }
-
-  false
-}
+fn Grammar.extra_roots(self) -> List<Text> { @extras.map(word => words.root(word)) }
 
 // Words that may stand in any line without changing what it means.
 const small_talk = Set.of(words.roots("""
@@ -289,7 +331,7 @@ const refusals = Set.of(words.roots("""
   """))
 
 // Whole lines that only sound like a move.
-const idioms = Set.of(["i pass", "ill pass", "i will pass", "kind of", "give up", "i give in"])
+const idioms: List<Text> = ["i pass", "ill pass", "i will pass", "kind of", "give up", "i give in"]
 
 // Whole lines that do as "never mind" does. Any other no, such as "no one", may be an answer.
-const demurrals = Set.of(["no thanks", "no thank you", "not now", "id rather not"])
+const demurrals: List<Text> = ["no thanks", "no thank you", "not now", "id rather not"]
