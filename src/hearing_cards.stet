@@ -40,7 +40,7 @@ fn things_in(said: [Text], grammar: [Text]) -> List<Text> {
   said
     .map(word => words.root(word))
     .filter(root => not grammar.has(root) and not is_small_talk(root))
-    .map(root => unmarked(root))
+    .map(root => copy as_on_card(root))
 }
 
 fn cards_in(piece: [Text], things: [Text], deck: [Memory], focus: Size?) -> List<Size>? {
@@ -66,7 +66,7 @@ fn pointed_out(piece: [Text], things: [Text], memory: Memory) -> Size? {
     if title.has(root) { return at }
     if at == 0 { continue }
 
-    is_on_it = things.has(unmarked(root)) and root != "my"
+    is_on_it = things.has(as_on_card(root)) and root != "my"
     before = piece[at - 1]
     if before == "my" and is_yours {
       if is_on_it or root is "memory" | "card" | "story" | "own" { return at - 1 }

@@ -9,8 +9,8 @@ import ./words
 
 part hearing_cards
 part hearing_doubts
+part hearing_marks
 part hearing_mementos
-part hearing_names
 part hearing_sisters
 part hearing_stories
 part hearing_trades
@@ -367,7 +367,7 @@ pub fn strangest_word(line: Str, kitchen: Kitchen) -> Text? {
   strangest = try said.max_by(word => {
     root = words.root(word)
     is_small = is_small_talk(root) and not (is_but_strange and word == "but")
-    (not is_small, not known.has(unmarked(root)), word.size)
+    (not is_small, not known.has(unmarked(root)), unmarked(word).size)
   })
 
   unmarked(strangest)
