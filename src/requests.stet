@@ -7,6 +7,7 @@ import ./sisters { Sister, Slot }
 import ./tales { Tale }
 import ./words
 
+part hearing_answers
 part hearing_cards
 part hearing_doubts
 part hearing_marks
@@ -101,41 +102,9 @@ fn read_words(said: [Text], kitchen: Kitchen, focus: Size?) -> Request? {
   ask_about_prose(roots, kitchen)
 }
 
-// Returns what a line asks for while they're writing down your memory. An answer is kept for good,
-// so breaking off doesn't have to be understood to its last word.
-pub fn understand_while_writing(line: Str, kitchen: Kitchen, focus: Size?) -> Verb? {
-  verb = if is_told(line) { none } else { understand(line, kitchen, focus)?.verb }
-  if verb is some(:leave) { verb } else { breaking_off(line) else verb }
-}
-
-// As in "I have to go now, goodbye", "actually, never mind" and "no, stop".
-pub fn breaking_off(line: Str) -> Verb? {
-  ending = last_clause(line)
-  if is_phrase(ending, closing_farewells) { return :leave }
-  if is_phrase(ending, ["stop"]) or says_never_mind(words.spoken(line)) {
-    :never_mind
-  } else {
-    none
-  }
-}
-
-fn says_never_mind(said: [Text]) -> Bool {
-  for at in 1..said.size {
-    if said[at - 1] == "never" and said[at] == "mind" { return true }
-  }
-
-  said.has("nevermind")
-}
-
-// Returns the words after the last comma that any follow, or all of them if there's no such comma.
-fn last_clause(line: Str) -> List<Text> {
-  clauses = line.split(',').map(clause => words.spoken(clause))
-  clauses.last_where(clause => not clause.is_empty()) else []
-}
-
 // The line would be read as starting a visit or as leaving, but doesn't ask to, as with "will you
 // be here tomorrow?" and "leave it".
-pub fn only_mentions_going(said: [Text], kitchen: Kitchen) -> Bool {
+fn only_mentions_going(said: [Text], kitchen: Kitchen) -> Bool {
   roots = without_courtesies(said).map(word => words.root(word))
   if read_as(:come_back, roots, kitchen, none) is not none {
     return not has_phrase(said, returning) and not is_phrase(said, later_days)
@@ -145,64 +114,6 @@ pub fn only_mentions_going(said: [Text], kitchen: Kitchen) -> Bool {
     and not has_farewell(roots)
     and read_as(:leave, roots, kitchen, none) is not none
 }
-
-// The line is put to them, as "did we sing?" and "tell me a story" are, and "we did sing" and
-// "Grandad would tell me a story" aren't.
-pub fn is_put_to_them(line: Str) -> Bool {
-  said = words.spoken(line)
-  at = said.find_where(word => not preambles.has(word)) else return false
-  opener = said[at]
-
-  // "Nell did leave" isn't "Nell, did you leave?".
-  is_about_her = at > 0
-    and said[at - 1] is "nell" | "birdie"
-    and opener is "did" | "would"
-    and not has_phrase(said[at + 1..].first_items(1), [
-      "i", "we", "you", "she", "they", "nell", "birdie",
-    ])
-  is_story_verb(opener)
-    or (question_words.has(opener) and not is_about_her)
-    or has_phrase(said, [
-      "please", "i want", "id like", "i would like", "we would like", "id love", "i would love",
-    ])
-    or has_phrase(said[at..].first_items(2), [
-      "another", "any", "is there", "are there", "one more",
-    ])
-}
-
-// The line asks to hear a story, or about a move, even if they can't follow all of it.
-pub fn is_asking(line: Str) -> Bool {
-  claim if result { is_put_to_them(line) }
-
-  (said, roots) = (words.spoken(line), words.roots(line))
-  is_for_story = has_phrase(roots, ["story", "memory"]) and asks_to_hear(said)
-  is_for_card = has_phrase(said, ["ask", "tell me", "tell us"]) and said.has("about")
-  is_about_move = (has_phrase(said, ["did"]) or has_phrase(said, asking_how))
-    and Verb.all.any(
-      verb => verb.can_be_asked_about(roots) and not verb.grammar().phrases_in(roots).is_empty()
-    )
-  is_put_to_them(line) and (is_for_story or is_for_card or is_about_move)
-}
-
-// The whole line is one of the phrases that take a trade back.
-pub fn is_bare_undo(line: Str) -> Bool { is_phrase(words.spoken(line), undoings) }
-
-// The line tells of something, as "we had to leave" and "the next day" do, and asks for nothing. A
-// farewell always leaves.
-pub fn is_told(line: Str) -> Bool {
-  claim if result { not is_put_to_them(line) }
-
-  said = words.spoken(line)
-  if is_put_to_them(line) or has_phrase(said, farewells) { return false }
-  said.first() is some("the" | "at" | "in" | "on" | "by")
-    or has_phrase(said, ["was", "we were", "had", "did", "would", "she", "they"])
-}
-
-const preambles =
-  Set.of(words.spoken("nell birdie my dear dears ladies oh well and but so now go on"))
-
-const question_words =
-  Set.of(words.spoken("can could may shall will would do did how what why let lets"))
 
 const courtesies: List<Text> = [
   "why dont you", "why dont we", "why not", "my dear", "my dears", "my lamb", "my love",

@@ -46,27 +46,22 @@ fn Sitting.reminisce(edit self, line: Str, edit scene: Script) {
   explain_answers(edit scene)
 }
 
-// While they're writing your card, whatever you say is an answer, unless it's to stop or to go, or
-// asks for help, for a story or about a move, or is a bare "undo".
-fn Sitting.listen(edit self, answers: [Text], line: Str) -> Script {
+// They're writing your card, and `answers` are those that you've given so far.
+fn Sitting.listen(edit self, reply: Reply, answers: [Text], line: Str) -> Script {
   claim @kitchen.has_settled_of((old self).kitchen, none)
   claim (old self).kitchen.deserves_ending() or not @kitchen.deserves_ending()
-  claim if requests.is_asking(line) { @kitchen.keepsake == (old self).kitchen.keepsake }
+  claim if reply is not :answer { @kitchen.keepsake == (old self).kitchen.keepsake }
 
   var scene = Script {}
-  match requests.understand_while_writing(line, @kitchen, @focus) {
-    some(:never_mind) => {
+  match reply {
+    :answer => @take_down(answers, line, edit scene)
+    :question_again => @ask_again(answers, edit scene)
+    :stop => {
       @draft = none
       scene.say(:birdie, "Another time, my lamb. It'll keep. They all do.")
     }
-    some(:come_back) => @come_back(edit scene)
-    some(:leave) => @leave(edit scene)
-    some(:help | :hint | :ask_how) => @ask_again(answers, edit scene)
-    some(:undo) if requests.is_bare_undo(line) => @ask_again(answers, edit scene)
-    some(:ask_for_story | :ask_whether) if requests.is_put_to_them(line) =>
-      @ask_again(answers, edit scene)
-    _ if requests.is_asking(line) => @ask_again(answers, edit scene)
-    else => @take_down(answers, line, edit scene)
+    :leave => @leave(edit scene)
+    :come_back => @come_back(edit scene)
   }
 
   scene

@@ -4,7 +4,7 @@ import ./cards { Card, Row }
 import ./details { Change }
 import ./kitchen { Keepsake, Kitchen, Memory }
 import ./mishearing
-import ./requests { Request, Topic }
+import ./requests { Reply, Request, Topic }
 import ./script { Script, as_yours }
 import ./sisters { Mood, Sister, Slot, Treat }
 import ./tales { Tale }
@@ -186,11 +186,14 @@ pub fn Sitting.hear(edit self, line: Str) -> Script {
     old @has_ended or not @has_ended
   }
 
-  if not @can_follow(line) { return @mishear(line) }
-  had_just_asked = replace(edit @has_just_asked, false)
-  if @draft is some(answers) { return @listen(answers, line) }
+  if @draft is some(answers) {
+    reply = requests.understand_while_writing(line, @kitchen, @focus) else return @mishear(line)
+    @has_just_asked = false
+    return @listen(reply, answers, line)
+  }
 
-  request = requests.understand(line, @kitchen, @focus) else panic("they can follow it")
+  request = requests.understand(line, @kitchen, @focus) else return @mishear(line)
+  had_just_asked = replace(edit @has_just_asked, false)
   @turns += 1
   if request.topics.last() is some(topic) { @focus = topic.memory }
   if request.verb.ends_chance_to_undo() { @last_trade.clear() }
@@ -206,15 +209,13 @@ pub fn Sitting.hear(edit self, line: Str) -> Script {
   scene
 }
 
+// They won't mishear the line.
 pub fn Sitting.can_follow(self, line: Str) -> Bool {
-  if not @is_listening() {
-    return requests.understand(line, @kitchen, @focus) is not none
+  if @is_listening() {
+    requests.understand_while_writing(line, @kitchen, @focus) is not none
+  } else {
+    requests.understand(line, @kitchen, @focus) is not none
   }
-
-  if requests.breaking_off(line) is not none { return true }
-  said = words.spoken(line)
-  if requests.only_mentions_going(said, @kitchen) { return requests.is_told(line) }
-  not said.is_empty()
 }
 
 // They're writing down your memory.
