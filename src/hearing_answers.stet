@@ -19,7 +19,7 @@ pub fn understand_while_writing(line: Str, kitchen: Kitchen, focus: Size?) -> Re
 
   // "???" and "leave it" are neither answers nor requests.
   said = words.spoken(line)
-  if said.is_empty() or (not is_telling and only_mentions_going(said, kitchen)) { return none }
+  if said.is_empty() or (not is_telling and only_mentions_going(said)) { return none }
 
   match asked {
     some(:come_back) => :come_back

@@ -6,13 +6,12 @@ part of requests
 fn read_doubt(said: [Text], roots: [Text], kitchen: Kitchen, focus: Size?) -> Request? {
   claim if result is some(request) { are_distinct(request.topics) }
 
-  request = try read_as(:doubt, roots, kitchen, focus)
+  request = try read_by_grammar(:doubt, roots, kitchen, focus)
   teller = tile_owner(said) else return request
-  grammar = Verb.doubt.grammar()
-  quoted = things_in(roots, grammar.phrases_in(roots) + grammar.extra_roots())
+  quoted = try Verb.doubt.grammar().rest_of(roots)
 
   // "Her place in the picnic" quotes no tile, even if your place is "the picnic".
-  things = quoted.filter(root => slot_named(root) is none)
+  things = quoted.filter(root => Slot.from_name(root) is none)
   is_title = kitchen.deck.any(memory => mentions.title_words(memory) == things)
   if is_title and things != quoted { return request }
 
@@ -35,7 +34,7 @@ fn read_whole_tile(said: [Text], kitchen: Kitchen, focus: Size?) -> Request? {
   }
 
   // The words before her name have to be a doubt, and to name no tile themselves.
-  request = try read_as(:doubt, words.roots(doubting), kitchen, yours_at)
+  request = try read_by_grammar(:doubt, words.roots(doubting), kitchen, yours_at)
   if not request.topics.is_empty() or has_inner_but(said[..at]) { return none }
   (memory, slot) = try mentions.find_tile_of(teller, kitchen.deck, focus, words.roots(quoted))
   Request { ..request, topics: [Topic { memory, slot, teller, named_by: :tile }] }

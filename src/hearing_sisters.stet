@@ -6,6 +6,11 @@ fn sisters_in(said: [Text]) -> List<Sister> {
   Sister.all.filter(sister => said.has(sister.name) or said.has("{sister}s"))
 }
 
+// Returns each sister as often as she's named, in order.
+fn named_in(said: [Text]) -> List<Sister> {
+  said.filter_map(word => Sister.from_name(words.root(word)))
+}
+
 // If only one sister is named, puts her twin's name in place of "your sister" and the like.
 fn with_twin_named(said: [Text]) -> List<Text> {
   [sister] = sisters_in(said) else return copy said

@@ -61,14 +61,15 @@ fn read_story(said: [Text], roots: [Text], kitchen: Kitchen, focus: Size?) -> Re
   if not asks_to_hear(said) { return none }
 
   // "Show me your memories" asks to see them all.
-  if said.has("memories")
-      and not said.has("one")
-      and read_as(:look, roots, kitchen, focus) is not none {
-    return none
-  }
+  if said.has("memories") and not said.has("one") and asks_to_look(roots) { return none }
 
-  request = try read_as(:ask_for_story, roots, kitchen, focus)
+  request = try read_by_grammar(:ask_for_story, roots, kitchen, focus)
   if not request.topics.is_empty() or means_card_in_focus(said) { return request }
   memory = kitchen.deck.find_where(memory => not memory.is_settled) else 0
   Request { ..request, topics: [Topic { memory }] }
+}
+
+// As "when I was six" does. The phrase has to open the line.
+fn starts_reminiscing(roots: [Text]) -> Bool {
+  Verb.reminisce.grammar().phrases_in(roots).first() is some(word) and roots.first() == word
 }

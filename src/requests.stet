@@ -14,7 +14,9 @@ part hearing_marks
 part hearing_mementos
 part hearing_sisters
 part hearing_stories
+part hearing_topics
 part hearing_trades
+part hearing_visits
 part verbs
 
 // As in "the picnic", "the season" and "the snow". A card's name may be one of its tiles too.
@@ -39,6 +41,13 @@ pub data Request {
   memento_of: Tale? = none,
 }
 
+// A line's words, in the forms that the verbs' readers need.
+data Wording {
+  said: List<Text>,   // all of them
+  plain: List<Text>,  // without the courtesies, and with the mementos marked
+  roots: List<Text>,  // the root of each of those
+}
+
 // No card is named twice.
 pub spec fn are_distinct(topics: [Topic]) -> Bool {
   topics.size <= 1 or (topics.size == 2 and topics[0].memory != topics[1].memory)
@@ -57,9 +66,7 @@ pub fn understand(line: Str, kitchen: Kitchen, focus: Size?) -> Request? {
   quoting = read_whole_tile(said, kitchen, focus)
   request =
     try (quoting else read_errand(said, kitchen, focus) else read_words(said, kitchen, focus))
-  if request.verb is :come_back | :leave and only_mentions_going(words.spoken(line), kitchen) {
-    return none
-  }
+  if request.verb is :come_back | :leave and only_mentions_going(words.spoken(line)) { return none }
 
   if request.verb.can_be_asked_about(said.map(word => words.root(word))) {
     if has_phrase(said, ["did"]) { return Request { verb: :ask_whether } }
@@ -80,39 +87,76 @@ pub fn understand(line: Str, kitchen: Kitchen, focus: Size?) -> Request? {
 // A "but" may leave something out, unless it comes first.
 fn has_inner_but(said: [Text]) -> Bool { not said.is_empty() and said[1..].has("but") }
 
+// Tries each verb in turn, and returns the first reading that fits.
 fn read_words(said: [Text], kitchen: Kitchen, focus: Size?) -> Request? {
   claim if result is some(request) { are_distinct(request.topics) }
 
   plain = with_mementos_marked(without_courtesies(said), kitchen)
-  roots = plain.map(word => words.root(word))
+  wording = Wording { said, plain, roots: plain.map(word => words.root(word)) }
   for verb in Verb.all {
-    reading = match verb {
-      :ask_for_story => read_story(said, roots, kitchen, focus)
-      // One that they can't follow mustn't pass for asking about it.
-      :show => if is_showing(roots) { return read_showing(roots) } else { none }
-      :ask_about_memento => read_memento_question(roots)
-      :doubt => read_doubt(plain, roots, kitchen, focus)
-      :swap | :give => read_trade(verb, plain, roots, kitchen, focus)
-      else => read_as(verb, roots, kitchen, focus)
-    }
-
-    if reading is not none { return reading }
+    // A showing that they can't follow mustn't pass for asking about the memento.
+    if verb is :show and is_showing(wording.roots) { return read_showing(wording.roots) }
+    if read_as(verb, wording, kitchen, focus) is some(request) { return request }
   }
 
-  ask_about_prose(roots, kitchen)
+  ask_about_prose(wording.roots, kitchen)
 }
 
-// The line would be read as starting a visit or as leaving, but doesn't ask to, as with "will you
-// be here tomorrow?" and "leave it".
-fn only_mentions_going(said: [Text], kitchen: Kitchen) -> Bool {
-  roots = without_courtesies(said).map(word => words.root(word))
-  if read_as(:come_back, roots, kitchen, none) is not none {
-    return not has_phrase(said, returning) and not is_phrase(said, later_days)
+// Each verb that takes more than its grammar has an arm here.
+fn read_as(verb: Verb, wording: Wording, kitchen: Kitchen, focus: Size?) -> Request? {
+  claim if result is some(request) { are_distinct(request.topics) }
+
+  roots = wording.roots
+  match verb {
+    :come_back => request_if(speaks_of_coming_back(roots), verb)
+    :leave => request_if(speaks_of_leaving(roots), verb)
+    :recall => read_recalling(roots, kitchen.visit())
+    :ask_for_story => read_story(wording.said, roots, kitchen, focus)
+    :reminisce => request_if(starts_reminiscing(roots), verb)
+    :look => request_if(asks_to_look(roots), verb)
+    :doubt => read_doubt(wording.plain, roots, kitchen, focus)
+    :ask_about_memento => read_memento_question(roots)
+    :swap | :give => read_trade(verb, wording.plain, roots, kitchen, focus)
+    :name_only => read_name(roots, kitchen, focus)
+    :check_on_yours => request_if(is_about_keepsake(roots, kitchen), verb)
+
+    // Once your memory or the worst day is on the table, those words name it like any other card.
+    :offer if kitchen.yours_at() is not none and not roots.has("share") => none
+    :pry if kitchen.worst_day_at() is not none => none
+
+    // `read_words` has dealt with a showing, and `understand` deals with a question about a move.
+    :show | :ask_how | :ask_whether => none
+    else => read_by_grammar(verb, roots, kitchen, focus)
+  }
+}
+
+fn request_if(fits: Bool, verb: Verb) -> Request? {
+  if fits { Request { verb } } else { none }
+}
+
+// The line has to have one of the verb's phrases, and its other words have to be what the verb
+// takes.
+fn read_by_grammar(verb: Verb, roots: [Text], kitchen: Kitchen, focus: Size?) -> Request? {
+  claim if result is some(request) { are_distinct(request.topics) }
+
+  grammar = verb.grammar()
+  rest = try grammar.rest_of(roots)
+  if grammar.can_be_refused and rest.any(root => refusals.has(root)) { return none }
+  topics = match grammar.takes {
+    :anything => List<Topic>()
+    :nothing => if rest.is_empty() { List<Topic>() } else { return none }
+    :card => try find_topic(rest, :card, grammar.is_lenient, kitchen, focus)
+    :tile => try find_topic(rest, :tile, grammar.is_lenient, kitchen, focus)
   }
 
-  has_phrase(said, ["leave it", "leave that", "leave her", "leave them"])
-    and not has_farewell(roots)
-    and read_as(:leave, roots, kitchen, none) is not none
+  Request { verb, sisters: named_in(roots), topics }
+}
+
+// "The cards in your hand" asks to look, but "hand over that card" doesn't.
+fn asks_to_look(roots: [Text]) -> Bool {
+  hands_a_card =
+    roots.find("hand") is some(hand) and roots.find("card") is some(card) and hand < card
+  not hands_a_card and Verb.look.grammar().rest_of(roots) is some([])
 }
 
 const courtesies: List<Text> = [
@@ -127,138 +171,6 @@ fn without_courtesies(said: [Text]) -> List<Text> {
 
   line.words().map(word => "{word}")
 }
-
-// As a last resort, you may be asking about something that came up in a telling.
-fn ask_about_prose(roots: [Text], kitchen: Kitchen) -> Request? {
-  if not roots.has("about") { return none }
-  memory = try kitchen.deck.find_where(
-    memory => memory.subject is :tale(tale, _)
-      and asks_only_about(roots, words.roots("{tale.text().nell} {tale.text().birdie}"))
-  )
-  Request { verb: :ask, topics: [Topic { memory }] }
-}
-
-fn asks_only_about(roots: [Text], known: [Text]) -> Bool {
-  asking = Verb.ask.grammar().phrases_in(roots)
-  things = things_in(roots, asking + ["my"])
-  not things.is_empty() and things.all(root => known.has(root))
-}
-
-fn read_as(verb: Verb, roots: [Text], kitchen: Kitchen, focus: Size?) -> Request? {
-  claim if result is some(request) { are_distinct(request.topics) }
-
-  // Once the worst day or your memory is on the table, those words name it like any other card.
-  if verb is :pry and kitchen.worst_day_at() is not none { return none }
-  if verb is :offer and kitchen.yours_at() is not none and not roots.has("share") { return none }
-  if verb is :look and hands_a_card(roots) { return none }
-  if verb is :come_back and has_farewell(roots) { return none }
-  if verb is :check_on_yours {
-    return if is_about_keepsake(roots, kitchen) { Request { verb } } else { none }
-  }
-
-  grammar = verb.grammar()
-  said = grammar.phrases_in(roots)
-  if said.is_empty() and verb is not :name_only { return none }
-  if verb is :reminisce and roots.first() != said.first() { return none }
-
-  var expected = said + grammar.extra_roots()
-  if verb is :leave and has_farewell(roots) { expected += about_next_time(roots) }
-  rest = things_in(roots, expected)
-  if verb is :doubt | :coax | :why and rest.any(root => refusals.has(root)) { return none }
-  sisters = roots.filter_map(root => Sister.from_name(root))
-
-  topics = match grammar.takes {
-    :anything => List<Topic>()
-    :nothing => if rest.is_empty() { List<Topic>() } else { return none }
-    :visit => return read_visit(roots, rest, sisters, kitchen.visit())
-    :card => try find_topic(rest, :card, grammar.is_lenient, kitchen, focus)
-    :tile => try find_topic(rest, :tile, grammar.is_lenient, kitchen, focus)
-  }
-
-  if verb is :name_only and topics.is_empty() { return none }
-  Request { verb, sisters, topics }
-}
-
-// As "hand over that card" does, and "the cards in your hand" doesn't.
-fn hands_a_card(roots: [Text]) -> Bool {
-  roots.find("hand") is some(hand) and roots.find("card") is some(card) and hand < card
-}
-
-fn has_farewell(roots: [Text]) -> Bool { has_phrase(roots, farewells) }
-
-// Returns the words with which the line may speak of another visit, if it does.
-fn about_next_time(roots: [Text]) -> List<Text> {
-  said = Verb.come_back.grammar().phrases_in(roots) + next_time.phrases_in(roots)
-  if said.is_empty() { [] } else { said + next_time.extra_roots() }
-}
-
-// They know the words on your card while it's still behind the clock.
-fn is_about_keepsake(roots: [Text], kitchen: Kitchen) -> Bool {
-  keepsake = kitchen.waiting_keepsake() else return false
-  tiles = Slot.all.flat_map(slot => words.roots(keepsake.truth.at(slot)))
-  asks_only_about(roots, words.roots(keepsake.story) + tiles)
-}
-
-const ordinals: List<Text> = ["first", "second", "third", "fourth", "fifth"]
-const cardinals: List<Text> = ["one", "two", "three", "four", "five"]
-
-// `rest` has the words that aren't small talk, which "one", "two" and "this" are.
-fn read_visit(roots: [Text], rest: [Text], sisters: [Sister], today: Int) -> Request? {
-  counted = cardinals.find_where(word => has_phrase(roots, ["visit {word}"]))
-  number: Int? = match rest.filter(root => not cardinals.has(root)) {
-    [] if counted is some(at) => at + 1
-    [] if not rest.is_empty() => return none
-    [] => if contains_run(roots, words.roots("this visit")) { today } else { none }
-    [word] => try (ordinals.find(word).map(at => at + 1) else word.to_int())
-    else => return none
-  }
-
-  // "The second to last visit" isn't the second.
-  if number is not none and has_phrase(roots, ["to last", "from last"]) { return none }
-  Request { verb: :recall, sisters, number }
-}
-
-// Returns one topic, or an empty list if the words name nothing at all. Returns none if they name
-// something that isn't there.
-fn find_topic(
-  roots: [Text],
-  seeking: Seeking,
-  is_lenient: Bool,
-  kitchen: Kitchen,
-  focus: Size?,
-) -> List<Topic>? {
-  named_slot = roots.filter_map(root => slot_named(root)).first()
-  things = roots.filter(root => slot_named(root) is none)
-  if things.is_empty() {
-    if named_slot is some(slot) and focus is some(memory) {
-      return [Topic { memory, slot, named_by: :slot }]
-    }
-
-    return []
-  }
-
-  // In "the season in the picnic", the tile is known, so the other words are the card's name.
-  sought = if named_slot is none { seeking } else { :card }
-  mention = try mentions.find_card(kitchen.deck, focus, things, sought)
-  if not is_lenient and not mention.unmatched.is_empty() { return none }
-  memory = kitchen.deck[mention.memory]
-  slot = named_slot else mentions.find_slot(memory, things)
-  teller = if slot is some(found) { mentions.find_teller(memory, found, things) } else { none }
-  names = words.roots(memory.names())
-  named_by: Naming = if named_slot is not none {
-    :slot
-  } else if things.all(root => names.has(root)) {
-    :card
-  } else {
-    :tile
-  }
-
-  [Topic { memory: mention.memory, slot, teller, named_by }]
-}
-
-fn slot_named(root: Str) -> Slot? { Slot.from_name(root) }
-
-fn is_small_talk(root: Str) -> Bool { small_talk.has(root) or Sister.from_name(root) is not none }
 
 // Returns the word that they're likeliest to have tripped over: the longest that they don't know,
 // or else the longest of all.

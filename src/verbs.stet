@@ -1,7 +1,9 @@
 // The words that the sisters know.
 part of requests
 
-// A line is tried as each of these in turn, and the first that fits is what it means.
+// A line is tried as each of these in turn, and the first that fits is what it speaks of. The last
+// two never fit that way: a line that speaks of a move becomes one of them if it only asks about
+// the move.
 pub type Verb =
   | help
   | hint
@@ -66,14 +68,15 @@ fn Verb.can_be_asked_about(self, roots: [Text]) -> Bool {
   }
 }
 
-type Takes = nothing | anything | visit | card | tile
+type Takes = nothing | anything | card | tile
 
 data Grammar {
-  phrases: List<Text>,       // the line has to contain one of them
-  takes: Takes = :nothing,   // but a trade takes cards, as src/hearing_cards.stet says
-  extras: List<Text> = [],   // other words that go with this verb
-  unless: List<Text> = [],   // phrases in which one of its words has another sense
-  is_lenient: Bool = false,  // it only looks, so strange words may stand beside a known one
+  phrases: List<Text>,           // the line has to contain one of them
+  takes: Takes = :nothing,       // unless the verb has a reader of its own
+  extras: List<Text> = [],       // other words that go with this verb
+  unless: List<Text> = [],       // phrases in which one of its words has another sense
+  is_lenient: Bool = false,      // it only looks, so strange words may stand beside a known one
+  can_be_refused: Bool = false,  // so "don't" is never taken for a word on your card
 }
 
 const giving: List<Text> = ["give", "pass", "hand", "deal", "slide", "lend"]
@@ -133,7 +136,6 @@ fn Verb.grammar(self) -> Grammar {
     }
     :recall => Grammar {
       phrases: ["last time", "visit", "yesterday", "remember me"],
-      takes: :visit,
       extras: [
         "remember", "recall", "tell", "about", "happened", "last", "earlier", "previous", "my",
         "our",
@@ -155,7 +157,6 @@ fn Verb.grammar(self) -> Grammar {
     }
     :reminisce => Grammar {
       phrases: ["i remember", "when i was", "i once", "once i", "once when", "one time", "one day"],
-      takes: :anything,
     }
     :pry => Grammar {
       phrases: ["sugar bowl", "face down", "worst", "secret", "seventy years"],
@@ -203,6 +204,7 @@ fn Verb.grammar(self) -> Grammar {
       ],
       takes: :card,
       extras: ["tell", "about", "actually", "truly", "story", "memory"],
+      can_be_refused: true,
     }
     :why => Grammar {
       phrases: ["why"],
@@ -211,6 +213,7 @@ fn Verb.grammar(self) -> Grammar {
         "tell", "told", "say", "said", "take", "took", "taken", "keep", "kept", "hide", "hid",
         "lie", "lied", "pretend", "pretended", "blame", "never", "long", "time",
       ],
+      can_be_refused: true,
     }
     :doubt => Grammar {
       phrases: [
@@ -220,6 +223,7 @@ fn Verb.grammar(self) -> Grammar {
       takes: :tile,
       extras: ["about", "telling", "version"],
       unless: ["a question", "question about"],
+      can_be_refused: true,
     }
     :undo => Grammar { phrases: undoings }
     :show => Grammar { phrases: ["show"], extras: ["only", "alone", "everyone", "shoebox"] }
@@ -295,8 +299,7 @@ fn Verb.grammar(self) -> Grammar {
       extras: ["thanks", "maybe"],
     }
     :agree => Grammar { phrases: ["yes", "yeah", "ok", "okay", "sure", "all right", "of course"] }
-    :name_only => Grammar { phrases: [], takes: :card }
-    :check_on_yours | :ask_how | :ask_whether => Grammar { phrases: [], takes: :anything }
+    :name_only | :check_on_yours | :ask_how | :ask_whether => Grammar { phrases: [] }
   }
 }
 
@@ -312,6 +315,13 @@ fn Grammar.phrases_in(self, roots: [Text]) -> List<Text> {
   found
 }
 
+// Returns the words that are neither the verb's nor small talk, or none if the line has none of its
+// phrases.
+fn Grammar.rest_of(self, roots: [Text]) -> List<Text>? {
+  found = @phrases_in(roots)
+  if found.is_empty() { none } else { things_in(roots, found + @extra_roots()) }
+}
+
 fn Grammar.extra_roots(self) -> List<Text> { @extras.map(word => words.root(word)) }
 
 // Words that may stand in any line without changing what it means.
@@ -323,6 +333,8 @@ const small_talk = Set.of(words.roots("""
   what which how please lets let like want try ask gently kindly oh well ok okay
   dear dears ladies sister sisters twin twins card tile
   """))
+
+fn is_small_talk(root: Str) -> Bool { small_talk.has(root) or Sister.from_name(root) is not none }
 
 // These may be on your card, as in "I don't remember", but in a move they never stand for it.
 const refusals = Set.of(words.roots("""
