@@ -145,3 +145,14 @@ test "a tile of mine that's quoted whole is hers, whatever else its words could 
     expect after.kitchen == sitting.kitchen
   }
 }
+
+test "a tile that's named by its kind is its one owner's, or else that of the sister named last" {
+  (line, sister) = each(
+    ("Nell, doubt Birdie's season in the kiss, Nell", Sister.birdie),
+    ("Birdie, doubt the season in the kiss", Sister.birdie),
+    ("Nell, doubt the season in the kiss, Birdie", Sister.birdie),
+    ("doubt Birdie's season in Nell's kiss", Sister.nell),
+    ("doubt the autumn season", Sister.nell),  // With nobody named, it's the holder's.
+  )
+  expect_doubted(first_visit(), line, 3, :season, sister)
+}

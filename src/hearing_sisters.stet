@@ -1,4 +1,4 @@
-// Tells the sister that a treat or a doubt is for from one who is only spoken to. `said` is always
+// Tells the sister that a treat is for from one who is only spoken to. `said` is always
 // the line's words as they were spoken, so that "Nell's" isn't "Nell".
 part of requests
 
@@ -56,9 +56,3 @@ const serving = Set.of(words.spoken("""
   to for give pass offer pour make serve fill refill up brew cut
   thank compliment praise hug comfort hold take pat squeeze sing hum play
   """))
-
-// Returns whose tile is doubted, out of the sisters that are named.
-fn doubted(said: [Text], named: [Sister]) -> List<Sister> {
-  owners = Sister.all.filter(sister => said.has("{sister}s"))
-  if owners.size == 1 { owners } else { copy named }
-}

@@ -26,12 +26,12 @@ pub type Naming = card | slot | tile
 pub data Topic {
   memory: Size,
   slot: Slot? = none,
-  teller: Sister? = none,  // the sister whose tile the words match
+  teller: Sister? = none,  // whose tile it is, if the line shows that
   named_by: Naming = :card,
   receiver: Sister? = none,  // of the card, if you said who gets it
 }
 
-// `sisters` are the ones that you named, in order, leaving out one that a treat or a doubt isn't
+// `sisters` are the ones that you named, in order, leaving out one that a treat or a showing isn't
 // for. `topics` is empty if you named no card or tile.
 pub data Request {
   verb: Verb,
@@ -63,7 +63,7 @@ pub fn understand(line: Str, kitchen: Kitchen, focus: Size?) -> Request? {
   if begins_with_phrase(said, opening_farewells) { return Request { verb: :leave } }
   if is_phrase(said, demurrals) { return Request { verb: :never_mind } }
   if is_phrase(said, idioms) { return none }
-  quoting = read_whole_tile(said, kitchen, focus)
+  quoting = read_quoted_doubt(said, kitchen, focus)
   request =
     try (quoting else read_errand(said, kitchen, focus) else read_words(said, kitchen, focus))
   if request.verb is :come_back | :leave and only_mentions_going(words.spoken(line)) { return none }
@@ -76,10 +76,6 @@ pub fn understand(line: Str, kitchen: Kitchen, focus: Size?) -> Request? {
   if request.verb.stumbles_on_but() and has_inner_but(said) and quoting is none { return none }
   if request.verb.is_treat() { return Request { ..request, sisters: guests(said) } }
   if request.verb is :show { return Request { ..request, sisters: shown_to(said) } }
-
-  if request.verb is :doubt {
-    return Request { ..request, sisters: doubted(said, request.sisters) }
-  }
 
   request
 }

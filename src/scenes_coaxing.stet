@@ -51,12 +51,11 @@ fn Sitting.doubt(edit self, request: Request, edit scene: Script) {
     return scene.show(card.holder.title, card, card.holder)
   }
 
-  sister = if named_by is :slot {
-    request.sisters.last() else card.holder
-  } else {
-    teller else return scene.say(:nell, "Nobody is saying that any more. Do keep up, dear.")
+  if teller is none and named_by is not :slot {
+    return scene.say(:nell, "Nobody is saying that any more. Do keep up, dear.")
   }
 
+  sister = teller else card.holder
   tile = card.at(slot).told_by(sister)
   scene.aside("You put a finger on {tile}, in {@kitchen.deck[at].title()}, and raise an eyebrow.")
   match @kitchen.doubt(at, slot, sister) {

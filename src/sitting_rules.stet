@@ -66,14 +66,10 @@ spec fn Sitting.card_for(self, request: Request) -> Size? {
 spec fn Sitting.doubt_leaves(self, kitchen: Kitchen, at: Size, request: Request) -> Bool {
   if at >= @kitchen.deck.size { return false }
   match request.topics.first() {
-    some(Topic { slot: some(slot), named_by: :slot, .. }) => kitchen.is_doubted(
-      @kitchen,
-      at,
-      slot,
-      request.sisters.last() else @kitchen.deck[at].card.holder,
-    )
     some(Topic { slot: some(slot), teller: some(sister), .. }) =>
       kitchen.is_doubted(@kitchen, at, slot, sister)
+    some(Topic { slot: some(slot), named_by: :slot, .. }) =>
+      kitchen.is_doubted(@kitchen, at, slot, @kitchen.deck[at].card.holder)
     else => kitchen == @kitchen
   }
 }
