@@ -105,10 +105,8 @@ pub fn is_asking(line: Str) -> Bool {
   (said, roots) = (words.spoken(line), words.roots(line))
   is_for_story = has_phrase(roots, ["story", "memory"]) and asks_to_hear(said)
   is_for_card = has_phrase(said, ["ask", "tell me", "tell us"]) and said.has("about")
-  is_about_move = (has_phrase(said, ["did"]) or has_phrase(said, asking_how))
-    and Verb.all.any(
-      verb => verb.can_be_asked_about(roots) and not verb.grammar().phrases_in(roots).is_empty()
-    )
+  is_about_move = (said.has("did") or has_phrase(said, asking_how))
+    and Verb.all.any(verb => verb.can_be_asked_about(roots) and verb.is_in(roots))
   is_put_to_them(line) and (is_for_story or is_for_card or is_about_move)
 }
 

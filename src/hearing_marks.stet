@@ -21,7 +21,7 @@ fn with_names_marked(take said: List<Text>, kitchen: Kitchen) -> List<Text> {
     .filter(root => root is "may" | "will")
   if names.is_empty() { return said }
 
-  is_doubt = not Verb.doubt.grammar().phrases_in(said).is_empty()
+  is_doubt = Verb.doubt.is_in(said)
   for at in 1..said.size {
     root = words.root(said[at])
     if not names.has(root) or said.get(at + 1) is some("i" | "we" | "you") { continue }

@@ -4,7 +4,7 @@ part of requests
 // As in "ask about the bell", or just "the bell".
 fn read_memento_question(roots: [Text]) -> Request? {
   tale = try roots.filter_map(root => marked_tale(root)).first()
-  is_asked = not Verb.ask_about_memento.grammar().phrases_in(roots).is_empty()
+  is_asked = Verb.ask_about_memento.is_in(roots)
     or roots.all(root => is_small_talk(root) or marked_tale(root) == tale)
   if is_asked { Request { verb: :ask_about_memento, memento_of: tale } } else { none }
 }

@@ -1,6 +1,16 @@
-// Tells the sister that a treat is for from one who is only spoken to. `said` is always
+// Tells the sister that a request is for from one who is only spoken to. `said` is always
 // the line's words as they were spoken, so that "Nell's" isn't "Nell".
 part of requests
+
+fn sisters_for(verb: Verb, said: [Text]) -> List<Sister> {
+  if verb.is_treat() {
+    guests(said)
+  } else if verb is :show {
+    shown_to(said)
+  } else {
+    named_in(said)
+  }
+}
 
 fn sisters_in(said: [Text]) -> List<Sister> {
   Sister.all.filter(sister => said.has(sister.name) or said.has("{sister}s"))

@@ -43,7 +43,7 @@ fn find_topic(
 // As in just "the bicycle".
 fn read_name(roots: [Text], kitchen: Kitchen, focus: Size?) -> Request? {
   [topic] = try find_topic(things_in(roots, []), :card, false, kitchen, focus) else return none
-  Request { verb: :name_only, sisters: named_in(roots), topics: [topic] }
+  Request { verb: :name_only, topics: [topic] }
 }
 
 // They know the words on your card while it's still behind the clock.
@@ -53,7 +53,8 @@ fn is_about_keepsake(roots: [Text], kitchen: Kitchen) -> Bool {
   asks_only_about(roots, words.roots(keepsake.story) + tiles)
 }
 
-// As a last resort, you may be asking about something that came up in a telling.
+// As a last resort, you may be asking about something that came up in a telling. The sister who
+// holds the card tells it, whoever you ask.
 fn ask_about_prose(roots: [Text], kitchen: Kitchen) -> Request? {
   if not roots.has("about") { return none }
   memory = try kitchen.deck.find_where(

@@ -6,7 +6,7 @@ part of requests
 // taking a trade back.
 fn read_errand(said: [Text], kitchen: Kitchen, focus: Size?) -> Request? {
   errand = try without_asking(said)
-  request = try read_words(errand, kitchen, focus)
+  request = try read_words(Wording(errand, kitchen), kitchen, focus)
 
   // "Ask Nell to give her story" only asks to hear it.
   is_telling = has_phrase(errand, ["story", "stories", "her memory"]) and receiver(errand) is none
@@ -49,7 +49,7 @@ fn read_trade(verb: Verb, said: [Text], roots: [Text], kitchen: Kitchen, focus: 
   var cards = try named_cards(said, phrases + grammar.extra_roots(), kitchen.deck, focus)
 
   // A "swap them back" that they can't follow mustn't pass for another swap.
-  if cards.is_empty() and not Verb.undo.grammar().phrases_in(roots).is_empty() { return none }
+  if cards.is_empty() and Verb.undo.is_in(roots) { return none }
   is_given = verb is :give or is_gift(said, cards)
   if cards.size == 1 and it_beside(said, cards[0].place) is some(place) {
     memory = try focus
@@ -69,8 +69,7 @@ fn read_trade(verb: Verb, said: [Text], roots: [Text], kitchen: Kitchen, focus: 
   })
 
   if topics.size > 2 or (topics.size == 2 and topics[0].memory == topics[1].memory) { return none }
-  sisters = roots.filter_map(root => Sister.from_name(root))
-  Request { verb: if is_given { :give } else { :swap }, sisters, topics }
+  Request { verb: if is_given { :give } else { :swap }, topics }
 }
 
 // "Trade it to Nell" gives her the card, but "suggest a swap to Nell" only speaks to her.

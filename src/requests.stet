@@ -10,10 +10,12 @@ import ./words
 part hearing_answers
 part hearing_cards
 part hearing_doubts
+part hearing_intents
 part hearing_marks
 part hearing_mementos
 part hearing_sisters
 part hearing_stories
+part hearing_strange_words
 part hearing_topics
 part hearing_trades
 part hearing_visits
@@ -48,54 +50,59 @@ data Wording {
   roots: List<Text>,  // the root of each of those
 }
 
+fn Wording.new(said: [Text], kitchen: Kitchen) -> Wording {
+  plain = with_mementos_marked(without_courtesies(said), kitchen)
+  Wording { said, plain, roots: plain.map(word => words.root(word)) }
+}
+
 // No card is named twice.
 pub spec fn are_distinct(topics: [Topic]) -> Bool {
   topics.size <= 1 or (topics.size == 2 and topics[0].memory != topics[1].memory)
 }
 
-const asking_how: List<Text> = ["how do", "how can", "what is", "what does"]
-
 // `focus` is the card that was last talked about. Returns none for a line that they'd mishear.
 pub fn understand(line: Str, kitchen: Kitchen, focus: Size?) -> Request? {
   claim if result is some(request) { are_distinct(request.topics) }
 
-  said = with_twin_named(with_names_marked(words.spoken(line), kitchen))
+  // 1. The words. "Will" and "your sister" may be names, and every later step has to see that.
+  spoken = words.spoken(line)
+  said = with_twin_named(with_names_marked(spoken, kitchen))
+
+  // 2. Set phrases, which would mean something else if they were read word by word.
   if begins_with_phrase(said, opening_farewells) { return Request { verb: :leave } }
   if is_phrase(said, demurrals) { return Request { verb: :never_mind } }
   if is_phrase(said, idioms) { return none }
-  quoting = read_quoted_doubt(said, kitchen, focus)
-  request =
-    try (quoting else read_errand(said, kitchen, focus) else read_words(said, kitchen, focus))
-  if request.verb is :come_back | :leave and only_mentions_going(words.spoken(line)) { return none }
 
-  if request.verb.can_be_asked_about(said.map(word => words.root(word))) {
-    if has_phrase(said, ["did"]) { return Request { verb: :ask_whether } }
-    if has_phrase(said, asking_how) { return Request { verb: :ask_how } }
+  // 3. What the line speaks of. A quoted tile comes first, since its words could pass for any verb,
+  // and then an errand, since "ask Nell to swap" would pass for asking.
+  wording = Wording(said, kitchen)
+  quoting = read_quoted_doubt(said, kitchen, focus)
+  reading = quoting else read_errand(said, kitchen, focus) else read_words(wording, kitchen, focus)
+  request = reading else return ask_about_prose(wording.roots, kitchen)
+
+  // 4. Whether it asks for that, since a line can speak of a move without wanting it made.
+  match intent(request.verb, spoken, said, is_quoting: quoting is not none) {
+    :wants_it => {}
+    :asks_whether => return Request { verb: :ask_whether }
+    :asks_how => return Request { verb: :ask_how }
+    :unclear => return none
   }
 
-  if request.verb.stumbles_on_but() and has_inner_but(said) and quoting is none { return none }
-  if request.verb.is_treat() { return Request { ..request, sisters: guests(said) } }
-  if request.verb is :show { return Request { ..request, sisters: shown_to(said) } }
-
-  request
+  // 5. Who it's for. That takes the whole line, as an errand is read without its "ask Nell to".
+  Request { ..request, sisters: sisters_for(request.verb, said) }
 }
 
-// A "but" may leave something out, unless it comes first.
-fn has_inner_but(said: [Text]) -> Bool { not said.is_empty() and said[1..].has("but") }
-
 // Tries each verb in turn, and returns the first reading that fits.
-fn read_words(said: [Text], kitchen: Kitchen, focus: Size?) -> Request? {
+fn read_words(wording: Wording, kitchen: Kitchen, focus: Size?) -> Request? {
   claim if result is some(request) { are_distinct(request.topics) }
 
-  plain = with_mementos_marked(without_courtesies(said), kitchen)
-  wording = Wording { said, plain, roots: plain.map(word => words.root(word)) }
   for verb in Verb.all {
     // A showing that they can't follow mustn't pass for asking about the memento.
     if verb is :show and is_showing(wording.roots) { return read_showing(wording.roots) }
     if read_as(verb, wording, kitchen, focus) is some(request) { return request }
   }
 
-  ask_about_prose(wording.roots, kitchen)
+  none
 }
 
 // Each verb that takes more than its grammar has an arm here.
@@ -120,7 +127,7 @@ fn read_as(verb: Verb, wording: Wording, kitchen: Kitchen, focus: Size?) -> Requ
     :offer if kitchen.yours_at() is not none and not roots.has("share") => none
     :pry if kitchen.worst_day_at() is not none => none
 
-    // `read_words` has dealt with a showing, and `understand` deals with a question about a move.
+    // `read_words` has dealt with a showing, and `intent` tells a question about a move.
     :show | :ask_how | :ask_whether => none
     else => read_by_grammar(verb, roots, kitchen, focus)
   }
@@ -145,7 +152,7 @@ fn read_by_grammar(verb: Verb, roots: [Text], kitchen: Kitchen, focus: Size?) ->
     :tile => try find_topic(rest, :tile, grammar.is_lenient, kitchen, focus)
   }
 
-  Request { verb, sisters: named_in(roots), topics }
+  Request { verb, topics }
 }
 
 // "The cards in your hand" asks to look, but "hand over that card" doesn't.
@@ -166,28 +173,4 @@ fn without_courtesies(said: [Text]) -> List<Text> {
   for phrase in courtesies { line = line.replace(" {phrase} ", " ") }
 
   line.words().map(word => "{word}")
-}
-
-// Returns the word that they're likeliest to have tripped over: the longest that they don't know,
-// or else the longest of all.
-pub fn strangest_word(line: Str, kitchen: Kitchen) -> Text? {
-  var known = Set.of(kitchen.deck.flat_map(memory => mentions.vocabulary(memory)))
-  for verb in Verb.all {
-    known.extend(verb.grammar().phrases.flat_map(phrase => words.roots(phrase)))
-  }
-
-  for find in kitchen.shoebox { known.add(find.tale.memento) }
-  said = with_names_marked(words.spoken(line), kitchen)
-  roots = words.roots(line)
-  is_but_strange = has_inner_but(said)
-    and Verb.all.any(
-      verb => verb.stumbles_on_but() and not verb.grammar().phrases_in(roots).is_empty()
-    )
-  strangest = try said.max_by(word => {
-    root = words.root(word)
-    is_small = is_small_talk(root) and not (is_but_strange and word == "but")
-    (not is_small, not known.has(unmarked(root)), unmarked(word).size)
-  })
-
-  unmarked(strangest)
 }

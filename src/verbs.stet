@@ -45,27 +45,9 @@ pub type Verb =
 fn Verb.is_trade(self) -> Bool { self is :swap | :give }
 fn Verb.is_treat(self) -> Bool { self is :pour | :feed | :praise | :sing }
 
-// It would be made on the very thing that is left out, as in "pour tea for everyone but Nell".
-fn Verb.stumbles_on_but(self) -> Bool { @is_trade() or @is_treat() or self is :doubt | :show }
-
 // After one of these, it's too late to take back an earlier trade.
 pub fn Verb.ends_chance_to_undo(self) -> Bool {
   @is_trade() or @is_treat() or self is :doubt | :coax | :why | :show
-}
-
-// Put in these words, it's something that "did" or "how do" only asks about. "Why did you lie?" and
-// "what is the truth?" are themselves ways of coaxing.
-fn Verb.can_be_asked_about(self, roots: [Text]) -> Bool {
-  match self {
-    :undo => true
-    :doubt => roots.has("doubt")
-    :coax => roots.has("coax")
-    :offer => roots.has("share")
-    :show => Tale.all.any(tale => roots.has(tale.memento))
-    :come_back => has_phrase(roots, returning)
-    :leave => not has_farewell(roots)
-    else => @is_trade() or @is_treat()
-  }
 }
 
 type Takes = nothing | anything | card | tile
@@ -302,6 +284,9 @@ fn Verb.grammar(self) -> Grammar {
     :name_only | :check_on_yours | :ask_how | :ask_whether => Grammar { phrases: [] }
   }
 }
+
+// The line has one of the verb's phrases, whatever else it has.
+fn Verb.is_in(self, roots: [Text]) -> Bool { not @grammar().phrases_in(roots).is_empty() }
 
 // Returns the words of each phrase that the line contains.
 fn Grammar.phrases_in(self, roots: [Text]) -> List<Text> {
