@@ -8,7 +8,7 @@ pub type When = year(Int) | visit(Int)
 pub type Cause =
   | retold    // she was handed the card
   | caught    // her sister was letting go of the last true tile, so she took it up
-  | owned_up  // you doubted or coaxed her
+  | owned_up  // you doubted her, coaxed her or showed her a memento
   | undone    // you took the trade back, so this cancels a change above it
 
 pub data Change { by: Sister, mood: Mood, when: When, cause: Cause, to: Text }

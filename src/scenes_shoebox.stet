@@ -70,11 +70,12 @@ fn Sitting.show_memento(edit self, request: Request, edit scene: Script) {
 
   memory = @kitchen.deck[at]
   scene.aside("You put the {tale.memento} on the table, beside {memory.title()}.")
-  take_back(tale, before, memory.card, edit scene)
+  give_way_to_memento(tale, before, memory.card, edit scene)
   show_both(memory.card, edit scene)
 }
 
-fn take_back(tale: Tale, before: Card, after: Card, edit scene: Script) {
+// A sister owns up to each tile of hers that the memento has put right.
+fn give_way_to_memento(tale: Tale, before: Card, after: Card, edit scene: Script) {
   if after == before { return scene.aside("Nothing is taken back.") }
   for slot in Slot.all {
     was = before.at(slot)
