@@ -188,6 +188,9 @@ pub fn Sitting.hear(edit self, line: Str) -> Script {
 
   if @draft is some(answers) {
     reply = requests.understand_while_writing(line, @kitchen, @focus) else return @mishear(line)
+    prove if has_never_mind(words.spoken(line)) { reply is :stop | :leave }
+    prove if @is_only_asked(line) { reply is :question_again }
+
     @has_just_asked = false
     return @listen(reply, answers, line)
   }
