@@ -1,20 +1,16 @@
 // Checks whose tile is doubted, when a line says whose it is. What's expected is read off the
 // table, and not from what the sisters made of the line.
 import ./kitchen { Memory }
-import ./play { first_visit, flat, follow_hints, full_table, say }
-import ./random_play { Move, play_out }
+import ./play { card_name, expect_same, first_visit, follow_hints, full_table, say }
+import ./random_play { Move, Moves, play_out }
 import ./sisters { Sister, Slot }
 import ./sitting { Sitting }
 import ./words
 
-fn name(memory: Memory) -> Text { memory.title().replace("your memory", "mine") }
-
 // The line does just what doubting that sister's tile by its kind and its card does.
 fn expect_doubted(sitting: Sitting, line: Str, at: Size, slot: Slot, sister: Sister) {
-  var one = copy sitting, other = copy sitting
-  plain = "doubt {sister}'s {slot} in {name(sitting.kitchen.deck[at])}"
-  expect (line, flat(one.hear(line))) == (line, flat(other.hear(plain)))
-  expect one == other
+  plain = "doubt {sister}'s {slot} in {card_name(sitting.kitchen.deck[at])}"
+  _ = expect_same(sitting, line, plain)
 }
 
 fn slot_with(memory: Memory, sister: Sister, quoted: Str) -> Slot? {
@@ -26,7 +22,7 @@ fn slot_with(memory: Memory, sister: Sister, quoted: Str) -> Slot? {
 
 // Doubts each tile of one card, whole and by its last word, while `focus` is being talked about.
 fn expect_hers(take sitting: Sitting, at: Size, focus: Size) {
-  _ = sitting.hear("ask about {name(sitting.kitchen.deck[focus])}")
+  _ = sitting.hear("ask about {card_name(sitting.kitchen.deck[focus])}")
   deck = sitting.kitchen.deck
   for sister in Sister.all {
     for slot in Slot.all {
@@ -38,7 +34,7 @@ fn expect_hers(take sitting: Sitting, at: Size, focus: Size) {
         expect_doubted(sitting, "doubt {sister}'s {quoted}", card, hers, sister)
       }
 
-      expect_doubted(sitting, "doubt {sister}'s {tile} in {name(deck[at])}", at, slot, sister)
+      expect_doubted(sitting, "doubt {sister}'s {tile} in {card_name(deck[at])}", at, slot, sister)
     }
   }
 }
@@ -51,8 +47,6 @@ test "each sister's every tile can be doubted by her name and its words" {
     for focus in [at, 1] { expect_hers(sitting, at, focus) }
   }
 }
-
-type Moves = List<Move> where it.size <= 20
 
 test "whatever you've done, it's her tile, in the card being talked about or else the earliest" (
   seed: Int,

@@ -1,41 +1,23 @@
 // However a thing is put, and whatever has happened so far, they do what was said. Each line is
 // built from parts, and compared with the plainest way of saying the same.
-import ./play { first_visit, flat, follow_hints, full_table, say }
-import ./random_play { Move, play_out }
+import ./kitchen { Memory }
+import ./play {
+  card_name, expect_same, first_visit, five_questions, flat, follow_hints, full_table, say,
+  settle_next, Question,
+}
+import ./random_play { Move, Moves, after_play, play_out }
 import ./script { Script }
 import ./sisters { Sister, Slot }
 import ./sitting { Sitting }
 
-type Moves = List<Move> where it.size <= 12
-
-// Returns a sitting after random play, at which they aren't writing anything down.
-fn after(seed: Int, moves: [Move]) -> Sitting {
-  var sitting = play_out(seed, moves)
-  if sitting.is_listening() { _ = sitting.hear("never mind") }
-  sitting
-}
-
-// The two lines get the same answer, and leave everything the same. Returns what they leave.
-fn expect_same(sitting: Sitting, line: Str, plain: Str) -> Sitting {
-  expect sitting.can_follow(plain)
-  var one = copy sitting, other = copy sitting
-  expect (line, flat(one.hear(line))) == (line, flat(other.hear(plain)))
-  expect one == other
-  one
-}
-
 // Whichever question they've got to, the line isn't written on your card.
 fn expect_not_written_down(line: Str) {
-  var sitting = first_visit()
-  for answer in ["share a memory", "we got lost", "Whitby", "June", "a spade"] {
-    _ = sitting.hear(answer)
-    _ = expect_same(sitting, line, "help")
-  }
+  for question in five_questions() { _ = expect_same(question.sitting, line, "help") }
 }
 
 // Each way of only looking or listening, and some words from the answer that it should get.
-fn looks(title: Str) -> List<(Text, Text)> {
-  card = title.replace("your memory", "mine")
+fn looks(memory: Memory) -> List<(Text, Text)> {
+  (card, title) = (card_name(memory), memory.title())
   [
     ("ask about {card}", "lays down {title}."),
     ("look at {card}", "lays down {title}."),
@@ -55,7 +37,7 @@ fn looks(title: Str) -> List<(Text, Text)> {
 }
 
 fn expect_only_looks(sitting: Sitting, at: Size) {
-  for (line, words) in looks(sitting.kitchen.deck[at].title()) {
+  for (line, words) in looks(sitting.kitchen.deck[at]) {
     var looking = copy sitting
     expect (line, say(edit looking, line).contains(words)) == (line, true)
     expect looking.kitchen == sitting.kitchen
@@ -68,7 +50,7 @@ test "a line that only looks or listens is answered, and leaves the table alone"
   card: u8,
 ) {
   set_time_limit(120s)
-  sitting = after(seed, moves)
+  sitting = after_play(seed, moves)
   expect_only_looks(sitting, Int(card) % sitting.kitchen.deck.size)
 }
 
@@ -109,7 +91,7 @@ test "a move's word in another sense makes no move" (
   sister: Sister,
 ) {
   set_time_limit(120s)
-  var sitting = after(seed, moves)
+  var sitting = after_play(seed, moves)
   tales = sitting.kitchen.deck.filter(memory => memory.subject is :tale(_, _))
   title = tales[Int(card) % tales.size].title()
   _ = sitting.hear("ask about {title}")
@@ -177,10 +159,10 @@ table Story | text: Str {
 }
 
 fn expect_story(sitting: Sitting, story: Story, sister: Sister) {
-  title =
-    sitting.kitchen.deck.first_where(memory => not memory.is_settled)?.title() else "the bicycle"
+  card = sitting.kitchen.deck.first_where(memory => not memory.is_settled).map(card_name)
+    else "the bicycle"
   for (line, teller) in story_requests(story.text, sister) {
-    plain = "ask {teller?.title else "them"} about {title.replace("your memory", "mine")}"
+    plain = "ask {teller?.title else "them"} about {card}"
     told = expect_same(sitting, line, plain)
     expect told.kitchen == sitting.kitchen and not told.is_listening()
   }
@@ -193,7 +175,7 @@ test "asking for a story is asking about the earliest card that isn't settled" (
   sister: Sister,
 ) {
   set_time_limit(120s)
-  expect_story(after(seed, moves), story, sister)
+  expect_story(after_play(seed, moves), story, sister)
 }
 
 test "there's a story to be had at every stage, up to when all are settled" {
@@ -201,10 +183,7 @@ test "there's a story to be had at every stage, up to when all are settled" {
   var sitting = first_visit()
   _ = say(edit sitting, "I remember the sea; Whitby; June; a spade; Gran")
   _ = say(edit sitting, "come back; come back; come back")
-  while sitting.kitchen.deck.any(memory => not memory.is_settled) {
-    _ = follow_hints(edit sitting, "What happened")
-    expect_story(sitting, :story, :nell)
-  }
+  while settle_next(edit sitting) { expect_story(sitting, :story, :nell) }
 }
 
 test "asking to hear a particular story is asking about that card" {
@@ -303,9 +282,8 @@ test "whatever else is in the line, breaking off does so at any question" (
 ) {
   set_time_limit(120s)
   (aside, more) = (one.text, "{other.text} {text}")
-  var sitting = first_visit()
-  for answer in ["share a memory", "we got lost", "Whitby", "June", "a spade"] {
-    _ = sitting.hear(answer)
+  for question in five_questions() {
+    sitting = question.sitting
     for line in [
       "{aside}, never mind",
       "Never mind, {aside}",
@@ -339,18 +317,23 @@ test "those words are still answers when they aren't set off by a comma, or aren
   expect sitting.kitchen.keepsake?.story == "{line}." and not sitting.has_ended
 }
 
+// Says the line at that question, and then answers each of the others.
+fn finished_with(question: Question, line: Str) -> Sitting {
+  var sitting = copy question.sitting
+  _ = sitting.hear(line)
+  for _ in 0..question.more_to_come { _ = sitting.hear("Gran") }
+  sitting
+}
+
 test "declining stops them writing, at any question, but only as the whole line" {
   set_time_limit(120s)
   refusal = each("no thanks", "No, thank you.", "Not now!", "I'd rather not", "I’d rather not")
-  var sitting = first_visit()
-  for given, answer in ["share a memory", "we got lost", "Whitby", "June", "a spade"] {
-    _ = sitting.hear(answer)
+  for question in five_questions() {
+    sitting = question.sitting
     stopped = expect_same(sitting, refusal, "never mind")
     expect not stopped.is_listening() and stopped.kitchen == sitting.kitchen
     for line in ["no one", "no", "not yet", "Gran said {refusal}", "{refusal} say"] {
-      var told = copy sitting
-      _ = told.hear(line)
-      for _ in given..4 { _ = told.hear("Gran") }
+      told = finished_with(question, line)
       expect (line, told.kitchen.keepsake is not none) == (line, true)
     }
   }
@@ -419,7 +402,7 @@ test "a question about a move is answered, and leaves the table alone" (
   deed: Deed,
 ) {
   set_time_limit(120s)
-  sitting = after(seed, moves)
+  sitting = after_play(seed, moves)
   for (line, plain) in questions(deed, sitting.kitchen.visit()) {
     asked = expect_same(sitting, line, plain)
     expect asked.kitchen == sitting.kitchen and not asked.is_listening()
@@ -490,7 +473,7 @@ test "whatever you've done, each way of taking a trade back is \"undo\"" (
   undoing: Undoing,
 ) {
   set_time_limit(120s)
-  expect_as_undo(after(seed, moves + [Move.swap]), undoing)
+  expect_as_undo(after_play(seed, moves + [Move.swap]), undoing)
 }
 
 test "swapping back a card that's named is still a trade" {
@@ -546,9 +529,8 @@ table Interruption | text: Str {
 test "telling of a thing is an answer, at any question, and asking for it isn't" {
   set_time_limit(120s)
   deed = each(Interruption.all).text
-  var sitting = first_visit()
-  for given, answer in ["share a memory", "we got lost", "Whitby", "June", "a spade"] {
-    _ = sitting.hear(answer)
+  for question in five_questions() {
+    sitting = question.sitting
     for line in [
       "we had to {deed}",
       "Nell did {deed}",
@@ -558,9 +540,7 @@ test "telling of a thing is an answer, at any question, and asking for it isn't"
       "I was to {deed} then",
       "at the {deed}",
     ] {
-      var told = copy sitting
-      _ = told.hear(line)
-      for _ in given..4 { _ = told.hear("Gran") }
+      told = finished_with(question, line)
       expect (line, told.kitchen.keepsake?.told_on, told.has_ended) == (line, some(1), false)
     }
 
@@ -611,9 +591,8 @@ test "a farewell ends the run and spends no visit, whatever it says of the next"
 
 test "a farewell leaves at any question, even in a line that sounds like an answer" {
   line = "{each("that was good", "they were good", "on that")}, {each(Farewell.all).text}"
-  var sitting = first_visit()
-  for answer in ["share a memory", "we got lost", "Whitby", "June", "a spade"] {
-    _ = sitting.hear(answer)
+  for question in five_questions() {
+    sitting = question.sitting
     left = expect_same(sitting, line, "goodbye")
     expect left.has_ended and left.kitchen == sitting.kitchen
   }
@@ -743,7 +722,7 @@ test "a trade is the same trade, whoever is asked to make it or said to have the
   giver: Sister,
 ) {
   set_time_limit(120s)
-  sitting = after(seed, moves)
+  sitting = after_play(seed, moves)
   tales = sitting.kitchen.deck.filter(memory => memory.subject is :tale(_, _))
   for (line, plain) in trades(tales[Int(card) % tales.size].label(), giver) {
     _ = expect_same(sitting, line, plain)
@@ -799,7 +778,7 @@ test "a move is for the same sister, whoever is asked to make it" (
   giver: Sister,
 ) {
   set_time_limit(120s)
-  var sitting = after(seed, moves)
+  var sitting = after_play(seed, moves)
   _ = sitting.hear("ask about the sledge")
   for (line, plain) in errands(giver) { _ = expect_same(sitting, line, plain) }
 }
@@ -845,7 +824,7 @@ test "a tile in a card that's named is the same tile, whatever is being talked a
   set_time_limit(120s)
   sitting = full_table(7, "the picnic; the dance; my bicycle; the goose and the sledge")
   for memory in sitting.kitchen.deck {
-    card = memory.title().replace("your memory", "mine")
+    card = card_name(memory)
     var from_mine = copy sitting, from_itself = copy sitting
     _ = say(edit from_mine, "mine")
     _ = say(edit from_itself, card)

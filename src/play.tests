@@ -1,5 +1,5 @@
 // Helpers for tests that play the game.
-import ./kitchen { Kitchen }
+import ./kitchen { Kitchen, Memory }
 import ./screen
 import ./script { Script }
 import ./sitting { Sitting }
@@ -14,6 +14,32 @@ pub fn say(edit sitting: Sitting, lines: Str) -> Text {
   var answer = ""
   for line in lines.split(';') { answer = flat(sitting.hear(line)) }
   answer
+}
+
+// Returns what you have to call a card, which is "mine" for yours.
+pub fn card_name(memory: Memory) -> Text { memory.title().replace("your memory", "mine") }
+
+// The two lines get the same answer, and leave everything the same. Returns what they leave.
+pub fn expect_same(sitting: Sitting, line: Str, plain: Str) -> Sitting {
+  expect sitting.can_follow(plain)
+  var one = copy sitting, other = copy sitting
+  expect (line, flat(one.hear(line))) == (line, flat(other.hear(plain)))
+  expect one == other
+  one
+}
+
+// They've just asked one of their five questions, in those words, and have that many more to ask.
+pub data Question { sitting: Sitting, wording: Text, more_to_come: Int }
+
+// Offers them a memory, and returns the table as it is at each of their questions.
+pub fn five_questions(take sitting: Sitting = first_visit()) -> List<Question> {
+  var questions = List<Question>()
+  for at, line in ["share a memory", "we got lost", "Whitby", "June", "a spade"] {
+    wording = say(edit sitting, line)
+    questions.push(Question { sitting, wording, more_to_come: 4 - at })
+  }
+
+  questions
 }
 
 // Does as the sisters suggest until an answer contains `goal`, and returns that answer.
@@ -37,9 +63,13 @@ pub fn full_table(seed: Int = 1, tiles: Str = "Whitby; June; a spade; Gran") -> 
   sitting
 }
 
-// Settles each card that's out, and trades none.
+// Settles one more card, and trades none. Returns false if they're all settled already.
+pub fn settle_next(edit sitting: Sitting) -> Bool {
+  if sitting.kitchen.deck.all(memory => memory.is_settled) { return false }
+  _ = follow_hints(edit sitting, "What happened")
+  true
+}
+
 pub fn settle_all(edit sitting: Sitting) {
-  while sitting.kitchen.deck.any(memory => not memory.is_settled) {
-    _ = follow_hints(edit sitting, "What happened")
-  }
+  while settle_next(edit sitting) {}
 }

@@ -1,7 +1,7 @@
 // Plays at random, and checks the rules in NOTES.md after every line.
 import json
 import ./kitchen { Find, Kitchen }
-import ./play { first_visit, flat, follow_hints, full_table, say }
+import ./play { card_name, first_visit, flat, follow_hints, full_table, say, settle_all }
 import ./sisters { Sister, Slot }
 import ./sitting { Sitting }
 import ./tales { Tale }
@@ -23,6 +23,10 @@ pub type Move =
   | confide(Answer, Answer, Answer, Answer)
   | mutter(Text)
 
+// For tests that try many lines after the play, or at each step of it, which would be slow after a
+// longer one. Thirty moves leave room for two of each kind.
+pub type Moves = List<Move> where it.size <= 30
+
 // Answers that could be mistaken for a command, a title, another tile or a blank in the prose.
 table Answer | text: Str {
   ordinary   | "my aunt's garden"
@@ -40,9 +44,7 @@ table Answer | text: Str {
 pub fn lines_for(move: Move, sitting: Sitting) -> List<Text> {
   deck = sitting.kitchen.deck
   match move {
-    :turn_to(card) => [
-      "ask about {deck[Int(card) % deck.size].title().replace("your memory", "mine")}",
-    ]
+    :turn_to(card) => ["ask about {card_name(deck[Int(card) % deck.size])}"]
     :swap => ["suggest a swap"]
     :pass => ["pass it across"]
     :undo => ["take that back"]
@@ -63,6 +65,13 @@ pub fn lines_for(move: Move, sitting: Sitting) -> List<Text> {
 pub fn play_out(seed: Int, moves: [Move]) -> Sitting {
   var sitting = first_visit(seed)
   play_on(edit sitting, moves)
+  sitting
+}
+
+// Returns a sitting after random play, at which they aren't writing anything down.
+pub fn after_play(seed: Int, moves: [Move]) -> Sitting {
+  var sitting = play_out(seed, moves)
+  if sitting.is_listening() { _ = sitting.hear("never mind") }
   sitting
 }
 
@@ -130,15 +139,10 @@ test "whatever you've done, the hints lead to the bottom of every card" (
     edit sitting,
     "never mind; I remember the sea; Whitby; June; a spade; Gran; come back; come back; come back; come back",
   )
-  while sitting.kitchen.deck.any(memory => not memory.is_settled) {
-    _ = follow_hints(edit sitting, "What happened")
-  }
-
+  settle_all(edit sitting)
   expect sitting.kitchen.deck.size == 10  // eight tales, the worst day and yours
   if not sitting.kitchen.has_had_ending { _ = follow_hints(edit sitting, "they close the shoebox") }
 }
-
-type Moves = List<Move> where it.size <= 30
 
 test "whatever you've done, they can say who changed each tile, and in what mood" (
   seed: Int,
@@ -148,7 +152,7 @@ test "whatever you've done, they can say who changed each tile, and in what mood
   var sitting = play_out(seed, moves + [Move.come_back])
   for memory in copy sitting.kitchen.deck {
     for slot in Slot.all {
-      line = "who changed the {slot} in {memory.title().replace("your memory", "mine")}?"
+      line = "who changed the {slot} in {card_name(memory)}?"
       said = copy sitting.hear(line).lines[1..]
       changes = memory.card.at(slot).changes
       expect said.size == max(changes.size, 1)

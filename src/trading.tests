@@ -2,13 +2,11 @@
 // parts that the line was built of, and not from what the sisters made of it.
 import ./kitchen { Memory }
 import ./mentions
-import ./play { first_visit, follow_hints, full_table, say }
-import ./random_play { Move, play_out }
+import ./play { card_name, first_visit, follow_hints, full_table, say }
+import ./random_play { Move, Moves, play_out }
 import ./sisters { Sister, Slot }
 import ./sitting { Sitting }
 import ./words
-
-fn name(memory: Memory) -> Text { memory.title().replace("your memory", "mine") }
 
 // Each of these cards ends up with that sister, retold once if she didn't have it. No other card is
 // touched. If one of them is the worst day, none is.
@@ -37,7 +35,7 @@ test "any card that's named goes to the sister who is named" {
   set_time_limit(120s)
   sitting = full_table(each(1, 7))
   for at, memory in sitting.kitchen.deck {
-    card = name(memory)
+    card = card_name(memory)
     for sister in Sister.all {
       for line in [
         "give {card} to {sister}",
@@ -66,7 +64,7 @@ test "two cards each go to the sister who is named for them" {
   first = each(0..10)
   for second in 0..10 {
     if second == first { continue }
-    (one, other) = (name(deck[first]), name(deck[second]))
+    (one, other) = (card_name(deck[first]), card_name(deck[second]))
     (sister, twin) = (Sister.all[second % 2], Sister.all[second % 2].twin())
     for line in [
       "give {one} to {sister} and {other} to {twin}",
@@ -143,8 +141,6 @@ test "two titles mean those two cards, even if my memory has both words in it" {
   expect_trade(sitting, "give the picnic to Birdie and mine to Nell", [(1, :birdie), (mine, :nell)])
 }
 
-type Moves = List<Move> where it.size <= 20
-
 test "whatever you've done, a trade moves the cards that it names" (
   seed: Int,
   moves: Moves,
@@ -156,9 +152,9 @@ test "whatever you've done, a trade moves the cards that it names" (
   deck = copy sitting.kitchen.deck
   first = Int(picks.0) % deck.size
   second = (first + 1 + Int(picks.1) % (deck.size - 1)) % deck.size
-  line = "give {name(deck[first])} to {sisters.0}"
+  line = "give {card_name(deck[first])} to {sisters.0}"
   expect_trade(sitting, line, [(first, sisters.0)])
-  expect_trade(sitting, "{line} and {name(deck[second])} to {sisters.1}", [
+  expect_trade(sitting, "{line} and {card_name(deck[second])} to {sisters.1}", [
     (first, sisters.0),
     (second, sisters.1),
   ])
@@ -193,7 +189,7 @@ test "no word on any card gets that card traded by standing near another's name"
   set_time_limit(120s)
   sitting = full_table(each(1, 7))
   deck = sitting.kitchen.deck
-  titles = deck.flat_map(memory => words.roots(name(memory)))
+  titles = deck.flat_map(memory => words.roots(card_name(memory)))
   for word in Set.of(deck.flat_map(memory => mentions.vocabulary(memory))) {
     if titles.has(word) { continue }
     for line in [
@@ -224,7 +220,7 @@ fn is_on_mine(sitting: Sitting, word: Str) -> Bool {
 test "however I name my memory, it's traded along with a card whose name is on it" {
   set_time_limit(120s)
   at = each(0..4)
-  card = name(first_visit(7).kitchen.deck[at])
+  card = card_name(first_visit(7).kitchen.deck[at])
   sitting = full_table(7, "{card}; winter; my wellies; Gran")
   deck = sitting.kitchen.deck
   mine = sitting.kitchen.yours_at() else panic("it has come back")
@@ -268,8 +264,8 @@ test "the card being talked about is traded as if it were named, and only if it'
   var sitting = play_out(seed, moves + [Move.come_back])
   deck = copy sitting.kitchen.deck
   (focus, at) = (Int(picks.0) % deck.size, Int(picks.1) % deck.size)
-  _ = sitting.hear("ask about {name(deck[focus])}")
-  (card, twin) = (name(deck[at]), sister.twin())
+  _ = sitting.hear("ask about {card_name(deck[focus])}")
+  (card, twin) = (card_name(deck[at]), sister.twin())
   for line in ["{card}, Nell: give it to {sister}", "give it to {sister}, {card}"] {
     expect_trade(sitting, line, [(at, sister)])
   }
@@ -340,7 +336,7 @@ test "a trade that names the worst day is refused just as \"swap the worst day\"
   if each(false, true) { _ = follow_hints(edit sitting, "What happened") }
   var refused = copy sitting
   refusal = say(edit refused, "swap the worst day")
-  for card in sitting.kitchen.deck.map(name) {
+  for card in sitting.kitchen.deck.map(card_name) {
     for line in [
       "swap {card} for the worst day",
       "swap the worst day for {card}",
@@ -380,7 +376,7 @@ fn has_words(memory: Memory, tile: Str) -> Bool {
 // The card takes up a tile, which the bicycle may have too, and loses it again. While it's being
 // talked about, each tile that it ever took up picks a card that has those words, if there is one.
 fn expect_tiles_pick(take sitting: Sitting, at: Size, treat: Str) {
-  title = name(sitting.kitchen.deck[at])
+  title = card_name(sitting.kitchen.deck[at])
   _ = say(edit sitting, "{treat}; swap the bicycle; swap {title}; undo; ask about {title}")
   deck = sitting.kitchen.deck
   changes = deck[at].card.details.flat_map(detail => copy detail.changes)

@@ -2,8 +2,8 @@
 // the sledge.
 import ./cards { Row }
 import ./kitchen { Kitchen }
-import ./play { first_visit, follow_hints, say }
-import ./random_play { Move, lines_for, play_out }
+import ./play { first_visit, five_questions, follow_hints, say }
+import ./random_play { Move, Moves, lines_for, play_out }
 import ./screen
 import ./sisters { Sister }
 import ./sitting { Sitting }
@@ -177,13 +177,11 @@ test "while they write, the bare phrases only get their question again" {
   line = each("undo", "Undo!", "take that back", "take it back.", "did I undo it?")
   var sitting = first_visit(7)
   _ = sitting.hear("give the picnic to Birdie")
-  for answer in ["share a memory", "We got lost", "Whitby", "June", "a spade"] {
-    question = say(edit sitting, answer)
-    before = copy sitting
-    expect say(edit sitting, line).starts_with(question) and sitting == before
+  for question in five_questions(sitting) {
+    var asking = copy question.sitting
+    expect say(edit asking, line).starts_with(question.wording) and asking == question.sitting
+    expect say(edit asking, "never mind; undo") == picnic_goes_back
   }
-
-  expect say(edit sitting, "never mind; undo") == picnic_goes_back
 }
 
 test "a longer line is an answer, and what's on my card doesn't get in the way later" {
@@ -216,8 +214,6 @@ test "a tile that goes back has its old tint, and is next retold as it would hav
     _ = sitting.hear("swap the picnic")
   }
 }
-
-type Moves = List<Move> where it.size <= 25
 
 test "whatever you've done, it takes back the last trade if it should, and else changes nothing" (
   seed: Int,
