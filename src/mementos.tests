@@ -6,9 +6,9 @@ import ./sisters { Mood, Sister }
 import ./sitting { Sitting }
 import ./tales { Tale }
 
-fn settling(title: Str) -> Text { "compare {title}; thank them; coax them; coax them" }
+pub fn settling(title: Str) -> Text { "compare {title}; thank them; coax them; coax them" }
 
-const finding_the_bell =
+pub const finding_the_bell =
   "give the bicycle to Nell; give Birdie a biscuit; give the bicycle to Birdie"
 
 const bicycle_clue = "Nell: She kept something from the bicycle. She laughed all the way into that "
@@ -325,20 +325,4 @@ test "the hints lead to each memento that can be found, before they say to come 
     expect say(edit sitting, "show me the {tale.memento}").contains("takes the {tale.memento} out")
     expect say(edit sitting, "show them the {tale.memento}").contains("beside the {tale}.")
   }
-}
-
-test "a memento stays found when its trade is taken back" {
-  var sitting = first_visit(7)
-  _ = say(edit sitting, "{settling("the bicycle")}; {finding_the_bell}; undo")
-  expect sitting.kitchen.deck[0].card.holder == :nell
-  expect not say(edit sitting, "give the bicycle to Birdie").contains("comes back with")
-  expect sitting.kitchen.shoebox == [Find { tale: :bicycle, by: :birdie, visit: 1 }]
-}
-
-test "a card that goes back to its owner brings no find and no clue" {
-  var sitting = first_visit(7)
-  treat = each("give Birdie a biscuit", "thank Birdie")
-  answer = say(edit sitting, "{settling("the bicycle")}; {treat}; give the bicycle to Nell; undo")
-  expect answer.starts_with("Nell slides the bicycle back to Birdie.")
-  expect not answer.contains("kept something") and sitting.kitchen.shoebox.is_empty()
 }

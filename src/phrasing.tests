@@ -2,8 +2,8 @@
 // built from parts, and compared with the plainest way of saying the same.
 import ./kitchen { Memory }
 import ./play {
-  card_name, expect_same, first_visit, five_questions, flat, follow_hints, full_table, say,
-  settle_next, Question,
+  Question, card_name, expect_same, first_visit, five_questions, flat, follow_hints, full_table,
+  say, settle_next,
 }
 import ./random_play { Move, Moves, after_play, play_out }
 import ./script { Script }
@@ -421,69 +421,6 @@ test "any other question is an offer" {
     done = expect_same(sitting, "{opening} {deed}?", deed)
     expect done.kitchen != sitting.kitchen or done.is_listening() or done.has_ended
   }
-}
-
-table Undoing | text: Str {
-  take_that   | "take that back"
-  take_it     | "take it back"
-  swap_them   | "swap them back"
-  swap_it     | "swap it back"
-  the_swap    | "undo the swap"
-  the_trade   | "undo the trade"
-}
-
-// Wherever the phrase stands, it does what "undo" would there, or is misheard if that would be.
-fn expect_as_undo(sitting: Sitting, undoing: Undoing) {
-  for frame in [
-    "<undo>",
-    "<undo>, please!",
-    "Nell, <undo>",
-    "ask them to <undo>",
-    "why don't you <undo>?",
-    "shall we <undo> now, my dears?",
-    "<undo> to Nell",
-    "did I <undo>?",
-    "how do I <undo>?",
-    "don't <undo>",
-    "<undo>, zeppelin",
-    "suggest that they <undo>",
-    "make them <undo>",
-  ] {
-    (line, plain) = (frame.replace("<undo>", undoing.text), frame.replace("<undo>", "undo"))
-    if not sitting.can_follow(plain) {
-      expect (line, sitting.can_follow(line)) == (line, false)
-    } else if not sitting.is_listening() or frame is "<undo>" | "did I <undo>?" {
-      _ = expect_same(sitting, line, plain)
-    }
-  }
-}
-
-test "each way of taking a trade back is \"undo\", with or without a trade, and while they write" {
-  set_time_limit(120s)
-  var sitting = first_visit()
-  for line in ["the sledge", "suggest a swap", "the bicycle", "share a memory", "we got lost"] {
-    _ = sitting.hear(line)
-    for undoing in Undoing.all { expect_as_undo(sitting, undoing) }
-  }
-}
-
-test "whatever you've done, each way of taking a trade back is \"undo\"" (
-  seed: Int,
-  moves: Moves,
-  undoing: Undoing,
-) {
-  set_time_limit(120s)
-  expect_as_undo(after_play(seed, moves + [Move.swap]), undoing)
-}
-
-test "swapping back a card that's named is still a trade" {
-  var sitting = first_visit()
-  _ = sitting.hear("give the picnic to Birdie")
-  (line, plain) = each(
-    ("swap the picnic back", "swap the picnic"),
-    ("swap it back for the sledge", "swap it for the sledge"),
-  )
-  expect expect_same(sitting, line, plain).kitchen != sitting.kitchen
 }
 
 test "a question that doubts, coaxes or leaves in other words still does so" {

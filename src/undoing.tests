@@ -1,9 +1,10 @@
 // Taking a trade back. With seed 7, Nell holds the picnic and the dance, and Birdie the bicycle and
 // the sledge.
 import ./cards { Row }
-import ./kitchen { Kitchen }
-import ./play { first_visit, five_questions, follow_hints, say }
-import ./random_play { Move, Moves, lines_for, play_out }
+import ./kitchen { Find, Kitchen }
+import ./mementos { finding_the_bell, settling }
+import ./play { expect_same, first_visit, five_questions, follow_hints, say }
+import ./random_play { Move, Moves, after_play, lines_for, play_out }
 import ./screen
 import ./sisters { Sister }
 import ./sitting { Sitting }
@@ -63,6 +64,69 @@ test "\"swap them back\" takes back my swap, and trades no other card" {
     .starts_with("Birdie slides the kiss back to Nell.")
   expect layout(sitting.kitchen) == layout(Kitchen.new(1))
   expect_no_trade(sitting)
+}
+
+table Undoing | text: Str {
+  take_that   | "take that back"
+  take_it     | "take it back"
+  swap_them   | "swap them back"
+  swap_it     | "swap it back"
+  the_swap    | "undo the swap"
+  the_trade   | "undo the trade"
+}
+
+// Wherever the phrase stands, it does what "undo" would there, or is misheard if that would be.
+fn expect_as_undo(sitting: Sitting, undoing: Undoing) {
+  for frame in [
+    "<undo>",
+    "<undo>, please!",
+    "Nell, <undo>",
+    "ask them to <undo>",
+    "why don't you <undo>?",
+    "shall we <undo> now, my dears?",
+    "<undo> to Nell",
+    "did I <undo>?",
+    "how do I <undo>?",
+    "don't <undo>",
+    "<undo>, zeppelin",
+    "suggest that they <undo>",
+    "make them <undo>",
+  ] {
+    (line, plain) = (frame.replace("<undo>", undoing.text), frame.replace("<undo>", "undo"))
+    if not sitting.can_follow(plain) {
+      expect (line, sitting.can_follow(line)) == (line, false)
+    } else if not sitting.is_listening() or frame is "<undo>" | "did I <undo>?" {
+      _ = expect_same(sitting, line, plain)
+    }
+  }
+}
+
+test "each way of taking a trade back is \"undo\", with or without a trade, and while they write" {
+  set_time_limit(120s)
+  var sitting = first_visit()
+  for line in ["the sledge", "suggest a swap", "the bicycle", "share a memory", "we got lost"] {
+    _ = sitting.hear(line)
+    for undoing in Undoing.all { expect_as_undo(sitting, undoing) }
+  }
+}
+
+test "whatever you've done, each way of taking a trade back is \"undo\"" (
+  seed: Int,
+  moves: Moves,
+  undoing: Undoing,
+) {
+  set_time_limit(120s)
+  expect_as_undo(after_play(seed, moves + [Move.swap]), undoing)
+}
+
+test "swapping back a card that's named is still a trade" {
+  var sitting = first_visit()
+  _ = sitting.hear("give the picnic to Birdie")
+  (line, plain) = each(
+    ("swap the picnic back", "swap the picnic"),
+    ("swap it back for the sledge", "swap it for the sledge"),
+  )
+  expect expect_same(sitting, line, plain).kitchen != sitting.kitchen
 }
 
 test "only the last trade goes back, along with the tile that was caught in it" {
@@ -171,6 +235,22 @@ test "a question about it takes nothing back, and telling them to does" {
     .contains("Trade suggest a swap / give the picnic to Birdie / take that back Fuss")
   line = each("take it back", "Nell, take it back", "ask them to undo it", "tell Nell to undo that")
   expect say(edit sitting, line) == picnic_goes_back
+}
+
+test "a memento stays found when its trade is taken back" {
+  var sitting = first_visit(7)
+  _ = say(edit sitting, "{settling("the bicycle")}; {finding_the_bell}; undo")
+  expect sitting.kitchen.deck[0].card.holder == :nell
+  expect not say(edit sitting, "give the bicycle to Birdie").contains("comes back with")
+  expect sitting.kitchen.shoebox == [Find { tale: :bicycle, by: :birdie, visit: 1 }]
+}
+
+test "a card that goes back to its owner brings no find and no clue" {
+  var sitting = first_visit(7)
+  treat = each("give Birdie a biscuit", "thank Birdie")
+  answer = say(edit sitting, "{settling("the bicycle")}; {treat}; give the bicycle to Nell; undo")
+  expect answer.starts_with("Nell slides the bicycle back to Birdie.")
+  expect not answer.contains("kept something") and sitting.kitchen.shoebox.is_empty()
 }
 
 test "while they write, the bare phrases only get their question again" {
