@@ -1,16 +1,80 @@
-// Checks whose tile is doubted, when a line says whose it is. What's expected is read off the
+// Doubting a tile: what comes of it, and whose tile it is. Whose it should be is read off the
 // table, and not from what the sisters made of the line.
 import ./kitchen { Memory }
 import ./play { card_name, expect_same, first_visit, follow_hints, full_table, say }
 import ./random_play { Move, Moves, play_out }
-import ./sisters { Sister, Slot }
+import ./sisters { Mood, Sister, Slot }
 import ./sitting { Sitting }
 import ./words
+
+test "a doubt that isn't owned up to changes no tile" {
+  (line, answer, birdie) = each(
+    ("doubt the jam tart", "now she is prickly", Mood.wistful),
+    ("doubt Birdie's companion", "now she is prickly", Mood.prickly),
+    ("doubt Doris Pike", "too prickly to budge", Mood.wistful),
+    ("I don't believe the dunes", "agreed on that", Mood.wistful),
+    ("doubt it", "Pick a tile", Mood.wistful),
+  )
+  var sitting = first_visit()
+  expect say(edit sitting, "the picnic; {line}").contains(answer)
+  expect sitting.kitchen.deck == first_visit().kitchen.deck
+  expect sitting.kitchen.mood(:birdie) == birdie
+}
+
+test "a sister who owns up is left wistful, and her twin is left as she was" {
+  var sitting = first_visit()
+  _ = say(
+    edit sitting,
+    "the picnic; {each("thank you; doubt Doris Pike", "thank Nell; coax; coax; thank Birdie")}",
+  )
+  expect sitting.kitchen.deck[1].card.mistaken() == [:birdie]
+  expect sitting.kitchen.mood(:nell) == :wistful and sitting.kitchen.mood(:birdie) == :fond
+}
+
+test "a doubt that names no sister is put to the one who holds the card" {
+  var sitting = first_visit()
+  expect say(edit sitting, "the sledge; doubt the season").contains("She takes the true tile")
+  expect sitting.kitchen.deck[2].card.mistaken() == [:nell]
+}
 
 // The line does just what doubting that sister's tile by its kind and its card does.
 fn expect_doubted(sitting: Sitting, line: Str, at: Size, slot: Slot, sister: Sister) {
   plain = "doubt {sister}'s {slot} in {card_name(sitting.kitchen.deck[at])}"
   _ = expect_same(sitting, line, plain)
+}
+
+test "a sister who is only spoken to isn't the one who is doubted" {
+  var sitting = first_visit(7)
+  expect say(edit sitting, "the sledge; doubt Birdie's season, Nell").contains("She takes the true")
+}
+
+test "a tile that's named by its kind is its one owner's, or else that of the sister named last" {
+  (line, sister) = each(
+    ("Nell, doubt Birdie's season in the kiss, Nell", Sister.birdie),
+    ("Birdie, doubt the season in the kiss", Sister.birdie),
+    ("Nell, doubt the season in the kiss, Birdie", Sister.birdie),
+    ("doubt Birdie's season in Nell's kiss", Sister.nell),
+    ("doubt the autumn season", Sister.nell),  // With nobody named, it's the holder's.
+  )
+  expect_doubted(first_visit(), line, 3, :season, sister)
+}
+
+test "Birdie's autumn is in the kiss, though Nell has one in the card being talked about" {
+  var sitting = first_visit()
+  answer = say(edit sitting, "hum a song; give the bicycle to Nell; doubt Birdie's autumn")
+  expect answer.starts_with(
+    "You put a finger on autumn, in the kiss, and raise an eyebrow. Birdie:"
+  )
+  expect sitting.kitchen.deck[3].card.told_by(:birdie).season == "a heatwave"
+  expect sitting.kitchen.deck[0].card.told_by(:nell).season == "autumn"
+}
+
+test "Birdie's scarf is the red one" {
+  var sitting = first_visit(2)
+  _ = follow_hints(edit sitting, "turns over the worst day")
+  before = copy sitting.kitchen.deck
+  expect say(edit sitting, "doubt Birdie's scarf").starts_with("You put a finger on a red scarf,")
+  expect sitting.kitchen.deck == before and sitting.kitchen.mood(:birdie) == :prickly
 }
 
 fn slot_with(memory: Memory, sister: Sister, quoted: Str) -> Slot? {
@@ -112,6 +176,22 @@ test "a tile of mine is hers too, even with the name of a kind of tile in it" {
   }
 }
 
+test "doubting my sister isn't doubting my spade" {
+  var sitting = full_table(7, "the picnic; winter; my spade; my sister")
+  expect not say(edit sitting, "doubt my sister").contains("finger on my spade")
+}
+
+test "doubting a tile of mine puts no finger on another" {
+  set_time_limit(120s)
+  tiles = ["my garden", "my birthday", "my spade", each("my sister", "my twin", "my Gran")]
+  sitting = full_table(7, tiles.join(";"))
+  for tile in tiles {
+    var doubting = copy sitting
+    answer = say(edit doubting, "doubt {tile}")
+    expect answer.starts_with("You put a finger on {tile},") or answer.contains("Pick a tile")
+  }
+}
+
 test "a tile of mine that's quoted whole is hers, whatever else its words could mean" {
   set_time_limit(120s)
   tile = each(
@@ -140,13 +220,11 @@ test "a tile of mine that's quoted whole is hers, whatever else its words could 
   }
 }
 
-test "a tile that's named by its kind is its one owner's, or else that of the sister named last" {
-  (line, sister) = each(
-    ("Nell, doubt Birdie's season in the kiss, Nell", Sister.birdie),
-    ("Birdie, doubt the season in the kiss", Sister.birdie),
-    ("Nell, doubt the season in the kiss, Birdie", Sister.birdie),
-    ("doubt Birdie's season in Nell's kiss", Sister.nell),
-    ("doubt the autumn season", Sister.nell),  // With nobody named, it's the holder's.
-  )
-  expect_doubted(first_visit(), line, 3, :season, sister)
+test "a tile of mine with \"but\" in it can be doubted by all of its words" {
+  var sitting = first_visit()
+  _ = say(edit sitting, "I remember the sea; Whitby; June; a rope; everyone but Gran")
+  _ = say(edit sitting, "tomorrow; tomorrow; tomorrow")
+  _ = expect_same(sitting, "doubt Birdie's everyone but Gran", "doubt Birdie's companion in mine")
+  expect not sitting.can_follow("doubt all but Gran")
+  expect not sitting.can_follow("doubt all but everyone but Gran")
 }

@@ -774,17 +774,6 @@ test "a tile in a card that's named is the same tile, whatever is being talked a
   }
 }
 
-test "doubting a tile of mine puts no finger on another" {
-  set_time_limit(120s)
-  tiles = ["my garden", "my birthday", "my spade", each("my sister", "my twin", "my Gran")]
-  sitting = full_table(7, tiles.join(";"))
-  for tile in tiles {
-    var doubting = copy sitting
-    answer = say(edit doubting, "doubt {tile}")
-    expect answer.starts_with("You put a finger on {tile},") or answer.contains("Pick a tile")
-  }
-}
-
 // The same visits, with a memory of June and Sam, and with one of May and Will. `visits` is how
 // many have begun since it was told.
 fn two_tellings(visits: Int, before: Str = "") -> (Sitting, Sitting) {
@@ -905,13 +894,4 @@ test "\"but\" is still a small word in any other line" {
     ("oh but I must go", "goodbye"),
   )
   _ = expect_same(sitting, line, plain)
-}
-
-test "a tile of mine with \"but\" in it can be doubted by all of its words" {
-  var sitting = first_visit()
-  _ = say(edit sitting, "I remember the sea; Whitby; June; a rope; everyone but Gran")
-  _ = say(edit sitting, "tomorrow; tomorrow; tomorrow")
-  _ = expect_same(sitting, "doubt Birdie's everyone but Gran", "doubt Birdie's companion in mine")
-  expect not sitting.can_follow("doubt all but Gran")
-  expect not sitting.can_follow("doubt all but everyone but Gran")
 }

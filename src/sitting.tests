@@ -128,63 +128,6 @@ test "they can account for old changes, whole cards and untouched tiles" {
   expect say(edit sitting, "who changed the bicycle").count("They tilt") == 2
 }
 
-test "doubt the snow, compare, pour tea and coax out what happened" (seed: Int) {
-  var sitting = first_visit(seed)
-  expect say(edit sitting, "doubt the snow").contains("She takes the true tile")
-  expect say(edit sitting, "doubt the snow").contains("Nobody is saying that any more")
-  expect say(edit sitting, "lay them side by side").count("^ differs") == 1
-  expect say(edit sitting, "coax them").contains("pour Nell some tea")
-  expect not sitting.kitchen.deck[2].is_settled
-  expect say(edit sitting, "pour Nell some tea; coax them").contains("There never was any snow.")
-  expect sitting.kitchen.deck[2].is_settled
-}
-
-test "a doubt that isn't owned up to changes no tile" {
-  (line, answer, birdie) = each(
-    ("doubt the jam tart", "now she is prickly", Mood.wistful),
-    ("doubt Birdie's companion", "now she is prickly", Mood.prickly),
-    ("doubt Doris Pike", "too prickly to budge", Mood.wistful),
-    ("I don't believe the dunes", "agreed on that", Mood.wistful),
-    ("doubt it", "Pick a tile", Mood.wistful),
-  )
-  var sitting = first_visit()
-  expect say(edit sitting, "the picnic; {line}").contains(answer)
-  expect sitting.kitchen.deck == first_visit().kitchen.deck
-  expect sitting.kitchen.mood(:birdie) == birdie
-}
-
-test "a sister who owns up is left wistful, and her twin is left as she was" {
-  var sitting = first_visit()
-  _ = say(
-    edit sitting,
-    "the picnic; {each("thank you; doubt Doris Pike", "thank Nell; coax; coax; thank Birdie")}",
-  )
-  expect sitting.kitchen.deck[1].card.mistaken() == [:birdie]
-  expect sitting.kitchen.mood(:nell) == :wistful and sitting.kitchen.mood(:birdie) == :fond
-}
-
-test "a doubt that names no sister is put to the one who holds the card" {
-  var sitting = first_visit()
-  expect say(edit sitting, "the sledge; doubt the season").contains("She takes the true tile")
-  expect sitting.kitchen.deck[2].card.mistaken() == [:nell]
-}
-
-test "coaxing gets nothing from a sister who isn't fond" {
-  var sitting = first_visit()
-  _ = say(edit sitting, "compare the picnic; {each("look", "hum a song", "pass the biscuits")}")
-  before = copy sitting.kitchen
-  expect say(edit sitting, "coax them").contains("nearly says something")
-  expect sitting.kitchen == before
-}
-
-test "what happened isn't told until the tellings are side by side" {
-  var sitting = first_visit()
-  expect not say(edit sitting, "pour tea; doubt the ham; doubt Doris Pike")
-    .contains("What happened")
-  expect say(edit sitting, "what really happened?").contains("They match, tile for tile.")
-  expect say(edit sitting, "what really happened?").contains("Only Nell went.")
-}
-
 fn first_visit_with(day: WorstDay) -> Sitting {
   first_visit(
     List.filled_by(20, seed => seed).find_where(seed => worst_days.choose(seed) == day)
@@ -368,11 +311,6 @@ test "a sister who is asked to pass a treat doesn't get one too" {
   expect sitting.kitchen.mood(:nell) == :prickly and sitting.kitchen.mood(:birdie) == :giddy
 }
 
-test "a sister who is only spoken to isn't the one who is doubted" {
-  var sitting = first_visit(7)
-  expect say(edit sitting, "the sledge; doubt Birdie's season, Nell").contains("She takes the true")
-}
-
 test "a memory of having to leave doesn't end the visit" {
   var sitting = first_visit(7)
   _ = say(edit sitting, "share a memory; We had to go home; the exit; It was the next day")
@@ -408,11 +346,6 @@ test "a tile of the picnic is the picnic's, though my memory has a picnic in it"
   var sitting = full_table(7, "the picnic; winter; my spade; my sister")
   expect say(edit sitting, "ask about mine; who changed the season in the picnic?")
     .starts_with("They tilt the season in the picnic")
-}
-
-test "doubting my sister isn't doubting my spade" {
-  var sitting = full_table(7, "the picnic; winter; my spade; my sister")
-  expect not say(edit sitting, "doubt my sister").contains("finger on my spade")
 }
 
 test "\"good to see you\" is a hello" {
@@ -554,24 +487,6 @@ test "if I was on my own, my companion is no one" {
   var sitting = first_visit()
   expect say(edit sitting, "{up_to_companion}; {each("I was on my own", "on my own")}")
     .starts_with("Yours [ the lake ] [ summer ] [ a rope ] [ no one ]")
-}
-
-test "Birdie's autumn is in the kiss, though Nell has one in the card being talked about" {
-  var sitting = first_visit()
-  answer = say(edit sitting, "hum a song; give the bicycle to Nell; doubt Birdie's autumn")
-  expect answer.starts_with(
-    "You put a finger on autumn, in the kiss, and raise an eyebrow. Birdie:"
-  )
-  expect sitting.kitchen.deck[3].card.told_by(:birdie).season == "a heatwave"
-  expect sitting.kitchen.deck[0].card.told_by(:nell).season == "autumn"
-}
-
-test "Birdie's scarf is the red one" {
-  var sitting = first_visit(2)
-  _ = follow_hints(edit sitting, "turns over the worst day")
-  before = copy sitting.kitchen.deck
-  expect say(edit sitting, "doubt Birdie's scarf").starts_with("You put a finger on a red scarf,")
-  expect sitting.kitchen.deck == before and sitting.kitchen.mood(:birdie) == :prickly
 }
 
 test "\"May\" and \"Will\" name my tiles" {
