@@ -1,63 +1,18 @@
 // However a thing is put, and whatever has happened so far, they do what was said. Each line is
 // built from parts, and compared with the plainest way of saying the same.
-import ./kitchen { Memory }
 import ./play {
   Question, card_name, expect_same, first_visit, five_questions, flat, follow_hints, full_table,
-  say, settle_next,
+  say,
 }
 import ./random_play { Move, Moves, after_play, play_out }
 import ./script { Script }
 import ./sisters { Sister, Slot }
 import ./sitting { Sitting }
+import ./stories { story_requests }
 
 // Whichever question they've got to, the line isn't written on your card.
 fn expect_not_written_down(line: Str) {
   for question in five_questions() { _ = expect_same(question.sitting, line, "help") }
-}
-
-// Each way of only looking or listening, and some words from the answer that it should get.
-fn looks(memory: Memory) -> List<(Text, Text)> {
-  (card, title) = (card_name(memory), memory.title())
-  [
-    ("ask about {card}", "lays down {title}."),
-    ("look at {card}", "lays down {title}."),
-    (card, "lays down {title}."),
-    ("compare {card}", "two tellings of {title} side by side."),
-    ("who changed the season in {card}?", "They tilt the season in {title} to the light."),
-    ("look", "Birdie is "),
-    ("open the shoebox", "You lift the lid of the shoebox."),
-    ("what did we do last time?", "calendar to visit"),
-    ("remember visit 1", "calendar to visit 1."),
-    ("help", "Say it in your own words"),
-    ("hint", "You might try"),
-    ("tell me about yourselves", "Saltby post office"),
-    ("hello", "But hello."),
-    ("sit quietly", "The stove ticks."),
-  ]
-}
-
-fn expect_only_looks(sitting: Sitting, at: Size) {
-  for (line, words) in looks(sitting.kitchen.deck[at]) {
-    var looking = copy sitting
-    expect (line, say(edit looking, line).contains(words)) == (line, true)
-    expect looking.kitchen == sitting.kitchen
-  }
-}
-
-test "a line that only looks or listens is answered, and leaves the table alone" (
-  seed: Int,
-  moves: Moves,
-  card: u8,
-) {
-  set_time_limit(120s)
-  sitting = after_play(seed, moves)
-  expect_only_looks(sitting, Int(card) % sitting.kitchen.deck.size)
-}
-
-test "every card can be looked at, with the worst day and mine on the table" {
-  set_time_limit(120s)
-  sitting = full_table()
-  for at in 0..sitting.kitchen.deck.size { expect_only_looks(sitting, at) }
 }
 
 // Lines in which a move's word has another sense, and the plain line that has their answer, if any.
@@ -118,107 +73,6 @@ test "those words still make their moves" {
     ("that's kind of you", "thank you"),
   )
   expect expect_same(sitting, line, plain).kitchen != sitting.kitchen
-}
-
-// Each way of asking for a story, and the sister that it names.
-fn story_requests(story: Str, sister: Sister) -> List<(Text, Sister?)> {
-  [
-    ("tell me {story}", none),
-    ("Could you tell us {story}, please?", none),
-    ("share {story} with me", none),
-    ("will you share {story}?", none),
-    ("give me {story}", none),
-    ("tell me {story} that you like", none),
-    ("offer me {story}", none),
-    ("describe {story}", none),
-    ("I'd love {story}", none),
-    ("can I hear {story}?", none),
-    ("can I have {story}?", none),
-    ("I'd like {story}", none),
-    ("I want you to tell {story}", none),
-    ("have you got {story}?", none),
-    ("is there {story}?", none),
-    ("ask them for {story}", none),
-    ("{story}, please", none),
-    ("ask {sister} for {story}", sister),
-    ("ask {sister} to share {story}", sister),
-    ("tell {sister} to tell {story}", sister),
-    ("{sister}, share {story}", sister),
-    ("tell me {story}, {sister}", sister),
-  ]
-}
-
-table Story | text: Str {
-  story     | "a story"
-  memory    | "a memory"
-  another   | "another story"
-  one_more  | "one more memory"
-  nice      | "a nice story"
-  of_many   | "one of your memories"
-  of_yours  | "one of yours"
-}
-
-fn expect_story(sitting: Sitting, story: Story, sister: Sister) {
-  card = sitting.kitchen.deck.first_where(memory => not memory.is_settled).map(card_name)
-    else "the bicycle"
-  for (line, teller) in story_requests(story.text, sister) {
-    plain = "ask {teller?.title else "them"} about {card}"
-    told = expect_same(sitting, line, plain)
-    expect told.kitchen == sitting.kitchen and not told.is_listening()
-  }
-}
-
-test "asking for a story is asking about the earliest card that isn't settled" (
-  seed: Int,
-  moves: Moves,
-  story: Story,
-  sister: Sister,
-) {
-  set_time_limit(120s)
-  expect_story(after_play(seed, moves), story, sister)
-}
-
-test "there's a story to be had at every stage, up to when all are settled" {
-  set_time_limit(120s)
-  var sitting = first_visit()
-  _ = say(edit sitting, "I remember the sea; Whitby; June; a spade; Gran")
-  _ = say(edit sitting, "come back; come back; come back")
-  while settle_next(edit sitting) { expect_story(sitting, :story, :nell) }
-}
-
-test "asking to hear a particular story is asking about that card" {
-  var sitting = first_visit()
-  _ = sitting.hear("the sledge")
-  (story, card) = each(
-    ("the story of the picnic", "the picnic"),
-    ("a story about the picnic", "the picnic"),
-    ("that memory", "it"),
-    ("your story", "it"),
-    ("a story about it", "it"),
-  )
-  line = each("tell me {story}", "give me {story}", "share {story} with me")
-  _ = expect_same(sitting, line, "ask about {card}")
-}
-
-test "offering a story still offers mine" {
-  story = each("a story", "a memory")
-  line = each(
-    "{story}",
-    "tell {story}",
-    "tell Nell {story}",
-    "give Birdie {story}",
-    "offer {story}",
-    "share {story} with Nell",
-    "let me tell you {story}",
-    "Nell, can I tell you {story}?",
-    "I'd like to share {story}",
-    "I have {story} for you",
-    "would you like {story}?",
-    "do you want me to tell {story}?",
-    "ask to share {story}",
-    "ask me for {story}",
-  )
-  expect expect_same(first_visit(), line, "share a memory").is_listening()
 }
 
 test "a request for a story isn't written on my card" {

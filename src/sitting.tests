@@ -1,19 +1,5 @@
 import ./play { first_visit, follow_hints, full_table, say }
 
-test "asking about a card shows its tiles, and both sisters claim it" {
-  var sitting = first_visit()
-  answer = say(edit sitting, "ask about the sledge")
-  expect answer.contains("Birdie lays down the sledge.") and answer.contains("[ winter snow ]")
-  expect answer.contains("Nell: That happened to me.")
-  expect not say(edit sitting, "ask Nell about it").contains("snow")
-}
-
-test "they ask which card you mean" {
-  var sitting = first_visit()
-  expect say(edit sitting, "tell me about it")
-    .contains("Which one, dear? We have the bicycle, the picnic")
-}
-
 test "tea takes a sister from prickly to fond, to giddy, to wistful" {
   var sitting = first_visit()
   for mood in [Mood.fond, :giddy, :wistful, :fond] {
@@ -226,36 +212,6 @@ test "your memory comes back on the third visit, and both swear they were there"
   expect not say(edit sitting, "come back").contains("one you won't have heard")
 }
 
-test "they can follow every example in the help" (seed: Int) {
-  var sitting = first_visit(seed)
-  examples = sitting.hear("help").lines.flat_map(line => match line {
-    :entry(_, text) => text.split('/').map(example => "{example}")
-    else => List<Text>()
-  })
-
-  expect examples.size > 15 and examples.all(example => sitting.can_follow(example))
-}
-
-test "asking for a story gets one of theirs, and doesn't start on mine" {
-  var sitting = first_visit(7)
-  line = each("tell me a story", "tell me a memory", "share a memory with me")
-  expect say(edit sitting, line).starts_with("Birdie lays down the bicycle.")
-  expect say(edit sitting, "pour tea").ends_with("They are both fond.")
-  expect say(edit sitting, "ask Nell for a story").starts_with(
-    "Birdie has the card, but Nell has her own way of telling it. Nell [ Chapel Bank ]"
-  )
-  expect not sitting.is_listening() and sitting.kitchen.keepsake is none
-}
-
-test "the story that they pick is the earliest that isn't settled" {
-  var sitting = first_visit(7)
-  _ = say(edit sitting, "compare the bicycle; pour tea; coax them; coax them")
-  answer = say(edit sitting, "share a memory with me")
-  expect answer.starts_with("Nell lays down the picnic.") and answer.contains("Haven't you got one")
-  expect say(edit sitting, "let me tell you a story")
-    .starts_with("Birdie: Oh, good. What happened?")
-}
-
 test "asking how a move works gets the help, and an offer is still an offer" {
   var sitting = first_visit(7)
   expect say(edit sitting, each("how do I swap?", "What does tea do?"))
@@ -322,11 +278,6 @@ test "asking for a story that they haven't got isn't written on my card" {
   var sitting = first_visit(7)
   line = each("tell me a funny story", "tell me about the bicycle", "another story")
   expect say(edit sitting, "share a memory; we got lost; {line}").contains("Where was this?")
-}
-
-test "\"is there a story?\" doesn't start on mine" {
-  var sitting = first_visit(7)
-  expect say(edit sitting, "is there a story?").starts_with("Birdie lays down the bicycle.")
 }
 
 test "a sister doesn't change my \"Autumn\" to \"autumn\"" {
