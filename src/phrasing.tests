@@ -1,8 +1,8 @@
 // However a thing is put, and whatever has happened so far, they do what was said. Each line is
 // built from parts, and compared with the plainest way of saying the same.
+import ./asking { Deed, questions }
 import ./play {
-  Question, card_name, expect_same, first_visit, five_questions, flat, follow_hints, full_table,
-  say,
+  Question, card_name, expect_same, first_visit, five_questions, flat, full_table, say,
 }
 import ./random_play { Move, Moves, after_play, play_out }
 import ./script { Script }
@@ -13,66 +13,6 @@ import ./stories { story_requests }
 // Whichever question they've got to, the line isn't written on your card.
 fn expect_not_written_down(line: Str) {
   for question in five_questions() { _ = expect_same(question.sitting, line, "help") }
-}
-
-// Lines in which a move's word has another sense, and the plain line that has their answer, if any.
-fn remarks(card: Str, sister: Sister) -> List<(Text, Text?)> {
-  [
-    ("can I ask a question about {card}?", "ask about {card}"),
-    ("I have some questions about the season", "ask about the season"),
-    ("ask {sister} another question about the object", "ask {sister} about the object"),
-    ("a question, {sister}, about the place", "ask {sister} about the place"),
-    ("what's in your hand?", "look"),
-    ("what do you have in your hands?", "look"),
-    ("what's in {sister}'s hand?", "look"),
-    ("{sister}, what's that in her hand?", "look"),
-    ("I give up", "hint"),
-    ("oh, I give up on it", "hint"),
-    ("give me a hand", "help"),
-    ("{sister}, lend us a hand with it", "help"),
-    ("on the other hand", none),
-    ("give me your hand", none),
-    ("I'll pass", none),
-    ("what kind?", none),
-    ("which kind of card is that, {sister}?", none),
-    ("kind of", none),
-  ]
-}
-
-test "a move's word in another sense makes no move" (
-  seed: Int,
-  moves: Moves,
-  card: u8,
-  sister: Sister,
-) {
-  set_time_limit(120s)
-  var sitting = after_play(seed, moves)
-  tales = sitting.kitchen.deck.filter(memory => memory.subject is :tale(_, _))
-  title = tales[Int(card) % tales.size].title()
-  _ = sitting.hear("ask about {title}")
-  for (line, plain) in remarks(title, sister) {
-    if plain is some(same) {
-      expect expect_same(sitting, line, same).kitchen == sitting.kitchen
-    } else {
-      expect (line, sitting.can_follow(line)) == (line, false)
-    }
-  }
-}
-
-test "those words still make their moves" {
-  var sitting = first_visit()
-  _ = sitting.hear("the sledge")
-  (line, plain) = each(
-    ("I question the snow", "doubt the snow"),
-    ("hand it over", "pass it across"),
-    ("give up the sledge", "pass it across"),
-    ("I'll pass the sledge", "pass it across"),
-    ("I'll pass it to Nell", "pass it across"),
-    ("hold Nell's hand", "thank Nell"),
-    ("take her hand in your hand", "thank you"),
-    ("that's kind of you", "thank you"),
-  )
-  expect expect_same(sitting, line, plain).kitchen != sitting.kitchen
 }
 
 test "a request for a story isn't written on my card" {
@@ -211,82 +151,6 @@ test "a memory of being told a story is written on my card" {
   line = each("Grandad would read me a story", "They would tell us stories")
   _ = say(edit sitting, "share a memory; {line}; bed; winter; a story; Nell")
   expect sitting.kitchen.keepsake?.story == "{line}."
-}
-
-// Every kind of move, and of going.
-table Deed  | text: Str {
-  swap      | "swap"
-  exchange  | "trade the picnic for the sledge"
-  give      | "give the picnic to Birdie"
-  pass      | "pass it across"
-  undo      | "undo"
-  take_back | "take that back"
-  tea       | "pour tea"
-  biscuit   | "give Nell a biscuit"
-  thanks    | "thank Birdie"
-  song      | "hum a song"
-  doubt     | "doubt the snow"
-  coax      | "coax out what happened"
-  share     | "share a memory"
-  come_back | "come back tomorrow"
-  visit     | "visit again"
-  leave     | "leave"
-  quit      | "quit"
-  go_home   | "go home"
-}
-
-// Each question about a deed, and the plain line that has its answer.
-fn questions(deed: Deed, today: Int) -> List<(Text, Text)> {
-  you = if deed is :share { "I" } else { "you" }  // If they do the sharing, it's a story of theirs.
-  [
-    ("did {you} {deed.text}?", "remember visit {today}"),
-    ("Nell, DID I {deed.text}", "remember visit {today}"),
-    ("how did we {deed.text}?", "remember visit {today}"),
-    ("what is that, did {you} {deed.text}?", "remember visit {today}"),
-    ("How do I {deed.text}?", "help"),
-    ("Birdie, my dear, how can we {deed.text}?", "help"),
-    ("what is \"{deed.text}\"?", "help"),
-    ("what does \"{deed.text}\" do?", "help"),
-  ]
-}
-
-test "a question about a move is answered, and leaves the table alone" (
-  seed: Int,
-  moves: Moves,
-  deed: Deed,
-) {
-  set_time_limit(120s)
-  sitting = after_play(seed, moves)
-  for (line, plain) in questions(deed, sitting.kitchen.visit()) {
-    asked = expect_same(sitting, line, plain)
-    expect asked.kitchen == sitting.kitchen and not asked.is_listening()
-    expect asked.has_ended == sitting.has_ended
-  }
-}
-
-test "any other question is an offer" {
-  deed = each(Deed.all).text
-  var sitting = first_visit()
-  _ = say(edit sitting, "compare the sledge; thank Nell")
-  if deed == Deed.undo.text or deed == Deed.take_back.text { _ = sitting.hear("swap the picnic") }
-  for opening in ["shall we", "would you like to", "can I", "do you want to", "why don't we"] {
-    // With "you" to do the sharing, it asks for a story.
-    if deed == Deed.share.text and opening.contains("you") { continue }
-    done = expect_same(sitting, "{opening} {deed}?", deed)
-    expect done.kitchen != sitting.kitchen or done.is_listening() or done.has_ended
-  }
-}
-
-test "a question that doubts, coaxes or leaves in other words still does so" {
-  var sitting = first_visit()
-  _ = say(edit sitting, "compare the sledge; thank Nell")
-  (line, plain) = each(
-    ("did I challenge the snow?", "doubt the snow"),
-    ("why did you lie?", "coax them"),
-    ("what is the truth?", "coax them"),
-    ("did I have to leave? Goodbye", "goodbye"),
-  )
-  _ = expect_same(sitting, line, plain)
 }
 
 test "a question about a move isn't written on my card" {
@@ -698,54 +562,4 @@ test "\"may\" and \"will\" are still small words anywhere else, or if they aren'
     _ = expect_same(plain, "a swap {word} do", "swap")
     _ = expect_same(plain, "doubt {word}", "doubt")
   }
-}
-
-// Moves that would change something, once the bell is found.
-const plain_moves: List<Text> = [
-  "swap any card the picnic",
-  "give Birdie all the sledge",
-  "Nell, swap the picnic for the sledge",
-  "ask them to swap the picnic",
-  "pour tea for everyone Nell",
-  "pass the biscuits to all Birdie",
-  "thank them both Nell",
-  "sing to Nell",
-  "doubt all the rope",
-  "doubt Birdie's season",
-  "show the bell to everyone Nell",
-]
-
-test "\"but\" gets a move misheard wherever it stands, unless it's first, even if it's on my card" {
-  set_time_limit(120s)
-  var sitting = full_table(7, "Whitby; June; a rope; {each("Gran", "everyone but Nell")}")
-  _ = follow_hints(edit sitting, "comes back with the bell")
-  for move in plain_moves {
-    _ = expect_same(sitting, "But {move}", move)
-    said = move.words().list()
-    for at in 1..=said.size {
-      line = "{said[..at].join(" ")} but {said[at..].join(" ")}"
-      for whole in [line, "but {line}"] {
-        if line.starts_with("ask") and at < 3 {
-          // With any word before its "to", this was never a trade.
-          _ = expect_same(sitting, whole, "ask about the picnic")
-        } else {
-          expect (whole, sitting.can_follow(whole)) == (whole, false)
-        }
-      }
-    }
-  }
-}
-
-test "\"but\" is still a small word in any other line" {
-  var sitting = first_visit()
-  _ = say(edit sitting, "give the picnic to Birdie; compare the picnic")
-  (line, plain) = each(
-    ("oh but undo", "undo"),
-    ("Nell, but what happened?", "what happened?"),
-    ("well, but tell me about the sledge", "ask about the sledge"),
-    ("oh, but did I swap the picnic?", "did I swap the picnic?"),
-    ("oh, but how do I pour tea?", "help"),
-    ("oh but I must go", "goodbye"),
-  )
-  _ = expect_same(sitting, line, plain)
 }

@@ -1,7 +1,7 @@
 // Plays at random, and checks the rules in NOTES.md after every line.
 import json
 import ./kitchen { Find, Kitchen }
-import ./play { card_name, first_visit, flat, follow_hints, full_table, say, settle_all }
+import ./play { card_name, first_visit, flat, follow_hints, say, settle_all }
 import ./sisters { Sister, Slot }
 import ./sitting { Sitting }
 import ./tales { Tale }
@@ -197,41 +197,6 @@ test "whatever you've done, it can be saved and read back" (seed: Int, moves: Li
   set_time_limit(120s)
   kitchen = play_out(seed, moves).kitchen
   expect json.decode_saved<Kitchen>(json.encode(kitchen)) == kitchen
-}
-
-test "a strange word in a line that would change something gets it misheard" (
-  seed: Int,
-  move: Move,
-) {
-  if move is :turn_to(_) | :take_hint | :confide(_, _, _, _) | :mutter(_) { return }
-  var sitting = first_visit(seed)
-  _ = say(edit sitting, "compare the picnic; pour tea")
-  before = copy sitting
-  expect say(edit sitting, "{lines_for(move, before)[0]} zeppelin").contains("didn't quite catch")
-  expect sitting == before
-}
-
-test "a move that I refuse is misheard, even if the refusal is a word on my card" {
-  set_time_limit(120s)
-  (answer, refusal) = each(
-    ("I don't remember", "don't"),
-    ("not sure", "do not"),
-    ("no one", "no"),
-    ("we never knew", "never"),
-    ("I can't say", "you can't"),
-    ("I won't say", "I won't"),
-    ("nothing", "nothing to"),
-    ("none", "none to"),
-  )
-  var sitting = full_table(7, "Whitby; {answer}; a spade; Gran")
-  _ = say(edit sitting, "compare mine; thank you")
-  for move in ["swap", "swap mine", "give the picnic to Birdie", "doubt the spade", "coax them"] {
-    for line in ["{refusal} {move}", "{move}, {refusal}"] {
-      expect (line, sitting.can_follow(line)) == (line, false)
-    }
-
-    expect sitting.can_follow(move)
-  }
 }
 
 table Yes | text: Str {

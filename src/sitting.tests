@@ -39,13 +39,6 @@ test "each treat turns the mood of the sister that it's for, and no other" {
   expect sitting.kitchen.deck == first_visit().kitchen.deck
 }
 
-test "a line that's half understood alters nothing" {
-  var sitting = first_visit()
-  expect say(edit sitting, each("pour gin", "don't pour tea", "no tea", "ask about tea"))
-    .contains("didn't quite catch")
-  expect sitting == first_visit()
-}
-
 test "they remember each earlier visit" {
   var sitting = first_visit()
   expect say(edit sitting, "pour tea; come back tomorrow")
@@ -212,25 +205,6 @@ test "your memory comes back on the third visit, and both swear they were there"
   expect not say(edit sitting, "come back").contains("one you won't have heard")
 }
 
-test "asking how a move works gets the help, and an offer is still an offer" {
-  var sitting = first_visit(7)
-  expect say(edit sitting, each("how do I swap?", "What does tea do?"))
-    .starts_with("Say it in your own words")
-  expect sitting.kitchen == first_visit(7).kitchen
-  expect say(edit sitting, "would you like some tea?").ends_with("They are both fond.")
-}
-
-test "asking whether a move was made gets today's visit read out" {
-  var sitting = first_visit(7)
-  _ = say(edit sitting, "give the picnic to Birdie")
-  before = copy sitting.kitchen
-  expect say(edit sitting, each("did you swap the picnic?", "Nell, did I pour tea?"))
-    == "Nell turns the coal merchant's calendar to visit 1. "
-      + "Nell: Birdie took the picnic, feeling wistful, and put autumn in it. "
-      + "Birdie: She only writes it down to prove me wrong. I remember every minute."
-  expect sitting.kitchen == before
-}
-
 test "a trade that names who has the card is made" {
   var sitting = first_visit(7)
   line = each(
@@ -244,20 +218,6 @@ test "a trade that names who has the card is made" {
     .starts_with("Birdie slides the sledge across. Nell is prickly")
   expect say(edit sitting, "ask them to swap the bicycle")
     .starts_with("Birdie slides the bicycle across. Nell is prickly")
-}
-
-test "a question or a remark isn't taken for a move" {
-  var sitting = first_visit(7)
-  _ = sitting.hear("the sledge")
-  (line, answer) = each(
-    ("can I ask a question about the snow?", "Birdie lays down the sledge."),
-    ("what's in your hand?", "She holds the picnic"),
-    ("what kind of card is it?", "didn't quite catch"),
-    ("I give up", "You might try"),
-    ("give me a hand", "Say it in your own words"),
-  )
-  expect say(edit sitting, line).contains(answer)
-  expect sitting.kitchen == first_visit(7).kitchen
 }
 
 test "a sister who is asked to pass a treat doesn't get one too" {
@@ -328,23 +288,6 @@ test "\"goodbye, and thanks for the tea\" leaves, and isn't a tile" {
   _ = say(edit sitting, each("share a memory; We got lost", jetty))
   _ = sitting.hear("goodbye, and thanks for the tea")
   expect sitting.has_ended
-}
-
-test "asking about a doubt, a coaxing, my memory or going doesn't do it" {
-  var sitting = first_visit(7)
-  _ = say(edit sitting, "compare the sledge; pour tea")
-  before = copy sitting.kitchen
-  (line, answer) = each(
-    ("did I doubt the snow?", "calendar to visit 1."),
-    ("how do I quit?", "Say it in your own words"),
-    ("how do I come back tomorrow?", "Say it in your own words"),
-    ("how do I share a memory?", "Say it in your own words"),
-    ("how do I coax them?", "Say it in your own words"),
-  )
-  expect say(edit sitting, line).contains(answer)
-  expect sitting.kitchen == before and not sitting.has_ended
-  expect say(edit sitting, each("why did you lie?", "what is the truth?"))
-    .contains("Birdie's finger strays to the season.")
 }
 
 test "\"will you be here tomorrow?\" and \"leave it\" are misheard" {
@@ -452,15 +395,4 @@ test "\"May\" and \"Will\" name my tiles" {
   )
   heard = say(edit sitting, line)
   expect heard.starts_with(answer) and heard.count("slides") == answer.count("slides")
-}
-
-test "a move isn't made on the very thing that \"but\" leaves out" {
-  var sitting = first_visit()
-  (line, heard) = each(
-    ("swap any card but the picnic", "Nell: Budgie?"),
-    ("pour tea for everyone but Nell", "Birdie: Eiderdown?"),
-    ("doubt all but the ham", "Nell: Budgie?"),
-  )
-  expect say(edit sitting, line).starts_with(heard) and sitting == first_visit()
-  expect say(edit sitting, "but swap the picnic").starts_with("Nell slides the picnic across.")
 }

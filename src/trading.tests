@@ -27,7 +27,7 @@ fn expect_trade(sitting: Sitting, line: Str, wanted: [(Int, Sister)]) {
   }
 }
 
-fn retellings(memory: Memory) -> Int {
+pub fn retellings(memory: Memory) -> Int {
   memory.card.details.sum(detail => detail.changes.count(change => change.cause is :retold))
 }
 
@@ -158,13 +158,6 @@ test "whatever you've done, a trade moves the cards that it names" (
     (first, sisters.0),
     (second, sisters.1),
   ])
-}
-
-test "\"don't swap\" trades nothing, though I answered \"I don't remember\"" {
-  var sitting = full_table(7, "Whitby; I don't remember; a spade; Gran")
-  before = copy sitting.kitchen
-  _ = sitting.hear(each("don't swap", "don't give the sledge to Nell"))
-  expect sitting.kitchen.deck.map(retellings) == before.deck.map(retellings)
 }
 
 test "a word beside a card's name doesn't trade another card" {
