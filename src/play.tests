@@ -73,3 +73,5 @@ pub fn settle_next(edit sitting: Sitting) -> Bool {
 pub fn settle_all(edit sitting: Sitting) {
   while settle_next(edit sitting) {}
 }
+
+pub const jetty = "I remember falling off a jetty; at Lake Bled; It was in summer.; My red wellies; with my brother Sam"

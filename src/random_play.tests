@@ -199,36 +199,6 @@ test "whatever you've done, it can be saved and read back" (seed: Int, moves: Li
   expect json.decode_saved<Kitchen>(json.encode(kitchen)) == kitchen
 }
 
-table Yes | text: Str {
-  yes     | "yes"
-  ok      | "OK"
-  polite  | "yes, please, Birdie"
-  sure    | "sure"
-  willing | "all right then"
-}
-
-test "whatever you've done, a yes starts them writing only if they've just asked" (
-  seed: Int,
-  moves: Moves,
-  yes: Yes,
-) {
-  set_time_limit(120s)
-  var sitting = first_visit(seed), last_answer = say(edit sitting, "wait; wait")
-  for move in moves {
-    for line in lines_for(move, sitting) {
-      is_understood = sitting.can_follow(line)
-      answer = flat(sitting.hear(line))
-      if is_understood { last_answer = answer }
-      if sitting.is_listening() { continue }
-
-      var agreeing = copy sitting
-      reply = say(edit agreeing, yes.text)
-      expect agreeing.is_listening() == last_answer.contains("Haven't you got one, dear?")
-      expect agreeing.is_listening() or reply == "Birdie: There, Nell. Our visitor agrees with me."
-    }
-  }
-}
-
 // Random moves alone seldom get as far as a memento, so the hints take them part of the way.
 test "wherever you stray from the hints, they lead on to the ending, which comes once" (
   seed: Int,

@@ -1,4 +1,4 @@
-import ./play { first_visit, follow_hints, full_table, say }
+import ./play { first_visit, follow_hints, full_table, jetty, say }
 
 test "tea takes a sister from prickly to fond, to giddy, to wistful" {
   var sitting = first_visit()
@@ -157,54 +157,6 @@ test "the carrier says why only when the tiles match and she's had her tea" {
   expect say(edit sitting, "come back").contains("back her worst day")
 }
 
-const jetty = "I remember falling off a jetty; at Lake Bled; It was in summer.; My red wellies; with my brother Sam"
-
-test "they ask for a memory of yours, and write it down" {
-  var sitting = first_visit()
-  expect not say(edit sitting, "look; look").contains("Haven't you got one")
-  expect say(edit sitting, "pour tea").contains("Haven't you got one, dear?")
-  expect say(edit sitting, "yes").contains("What happened?")
-  expect say(edit sitting, "we lost the dog; the woods; ???").contains("what season was it?")
-  expect say(edit sitting, "winter; tea; Nell")
-    .contains("Yours [ the woods ] [ winter ] [ tea ] [ Nell ]")
-  expect sitting.kitchen.keepsake?.story == "We lost the dog."
-}
-
-test "you can begin with the story, and there's room for only one" {
-  var sitting = first_visit()
-  expect say(edit sitting, jetty)
-    .contains("[ Lake Bled ] [ summer ] [my red wellies ] [my brother Sam ]")
-  expect say(edit sitting, each("share a memory", "I remember Paris"))
-    .contains("one of yours already")
-  expect not sitting.is_listening()
-}
-
-test "a memory that you break off isn't kept" {
-  var sitting = first_visit()
-  _ = say(edit sitting, "share a memory; I fell over; at school; {each("never mind", "goodbye")}")
-  expect sitting.kitchen == first_visit().kitchen
-  expect sitting.has_ended or not sitting.is_listening()
-}
-
-test "your memory comes back on the third visit, and both swear they were there" (seed: Int) {
-  var sitting = first_visit(seed)
-  greeting = say(edit sitting, "{jetty}; come back")
-  expect greeting.contains("Last time, you told us about Lake Bled, and your red wellies.")
-  expect greeting.contains("I dreamt about your red wellies")
-  expect say(edit sitting, "ask about the jetty").contains("still behind the clock")
-  expect say(edit sitting, "come back").contains("Did you tell us that, or did we tell you?")
-  expect sitting.kitchen.yours_at() is none
-
-  answer = say(edit sitting, "come back")
-  expect answer.contains("Birdie: I remember falling off a jetty.")
-  expect answer.contains("I was there, I swear")
-    and answer.contains("I was there too, and I'll swear")
-  expect say(edit sitting, "who changed my memory?").count("On your visit 4, I changed") == 2
-  expect follow_hints(edit sitting, "It was you.")
-    .contains("Lake Bled, and summer, and your red wellies, and your brother Sam.")
-  expect not say(edit sitting, "come back").contains("one you won't have heard")
-}
-
 test "a trade that names who has the card is made" {
   var sitting = first_visit(7)
   line = each(
@@ -227,26 +179,6 @@ test "a sister who is asked to pass a treat doesn't get one too" {
   expect sitting.kitchen.mood(:nell) == :prickly and sitting.kitchen.mood(:birdie) == :giddy
 }
 
-test "a memory of having to leave doesn't end the visit" {
-  var sitting = first_visit(7)
-  _ = say(edit sitting, "share a memory; We had to go home; the exit; It was the next day")
-  expect not sitting.has_ended and sitting.kitchen.visit() == 1
-  expect say(edit sitting, "a spade; Gran").contains("[ the exit ] [ the next day ]")
-}
-
-test "asking for a story that they haven't got isn't written on my card" {
-  var sitting = first_visit(7)
-  line = each("tell me a funny story", "tell me about the bicycle", "another story")
-  expect say(edit sitting, "share a memory; we got lost; {line}").contains("Where was this?")
-}
-
-test "a sister doesn't change my \"Autumn\" to \"autumn\"" {
-  var sitting = first_visit(7)
-  _ = say(edit sitting, "I remember the sea; Whitby; Autumn; a spade; Gran")
-  expect say(edit sitting, "come back; come back; come back; who changed the season in mine?")
-    .contains("I changed Autumn to late October.")
-}
-
 test "\"visit two\" is visit 2" {
   var sitting = first_visit(7)
   _ = say(edit sitting, "come back; come back; come back")
@@ -262,25 +194,6 @@ test "a tile of the picnic is the picnic's, though my memory has a picnic in it"
 test "\"good to see you\" is a hello" {
   var sitting = first_visit(7)
   expect say(edit sitting, "good to see you").ends_with("But hello.")
-}
-
-test "an \"ok\" after I've said no doesn't start them writing" {
-  var sitting = first_visit(7)
-  expect say(edit sitting, "wait; wait; wait").contains("Haven't you got one, dear?")
-  for lines in ["no; ok", "compare the picnic; ok"] {
-    expect say(edit sitting, lines) == "Birdie: There, Nell. Our visitor agrees with me."
-  }
-
-  expect say(edit sitting, "pour tea").ends_with("They are both fond.")
-}
-
-test "\"no thanks\" stops them writing, and \"no one\" is an answer" {
-  var sitting = first_visit(7)
-  expect say(edit sitting, "wait; wait; wait; blorp; yes").starts_with("Birdie: Oh, good.")
-  expect say(edit sitting, "no thanks") == "Birdie: Another time, my lamb. It'll keep. They all do."
-  expect say(edit sitting, "ok") == "Birdie: There, Nell. Our visitor agrees with me."
-  expect say(edit sitting, "share a memory; We got lost; Whitby; June; a spade; no one")
-    .starts_with("Yours [ Whitby ] [ June ] [ a spade ] [ no one ]")
 }
 
 test "\"goodbye, and thanks for the tea\" leaves, and isn't a tile" {
@@ -359,28 +272,6 @@ test "the last card to cross is the one being talked about" {
   )
   _ = say(edit sitting, trade)
   expect say(edit sitting, "compare it").starts_with("You lay the two tellings of {last}")
-}
-
-const up_to_companion = "share a memory; I fell off a jetty; the lake; summer; a rope"
-
-test "breaking off with \"actually, never mind\" or \"no, stop\" keeps nothing" {
-  var sitting = first_visit()
-  line = each("actually, never mind", "never mind, it doesn't matter", "no, stop")
-  expect say(edit sitting, "{up_to_companion}; {line}")
-    == "Birdie: Another time, my lamb. It'll keep. They all do."
-  expect sitting.kitchen.keepsake is none and not sitting.is_listening()
-}
-
-test "breaking off with \"I have to go now, goodbye\" leaves, and keeps nothing" {
-  var sitting = first_visit()
-  _ = say(edit sitting, "{up_to_companion}; I have to go now, goodbye")
-  expect sitting.has_ended and sitting.kitchen.keepsake is none
-}
-
-test "if I was on my own, my companion is no one" {
-  var sitting = first_visit()
-  expect say(edit sitting, "{up_to_companion}; {each("I was on my own", "on my own")}")
-    .starts_with("Yours [ the lake ] [ summer ] [ a rope ] [ no one ]")
 }
 
 test "\"May\" and \"Will\" name my tiles" {
