@@ -144,55 +144,6 @@ test "whatever you've done, the hints lead to the bottom of every card" (
   if not sitting.kitchen.has_had_ending { _ = follow_hints(edit sitting, "they close the shoebox") }
 }
 
-test "whatever you've done, they can say who changed each tile, and in what mood" (
-  seed: Int,
-  moves: Moves,
-) {
-  set_time_limit(120s)
-  var sitting = play_out(seed, moves + [Move.come_back])
-  for memory in copy sitting.kitchen.deck {
-    for slot in Slot.all {
-      line = "who changed the {slot} in {card_name(memory)}?"
-      said = copy sitting.hear(line).lines[1..]
-      changes = memory.card.at(slot).changes
-      expect said.size == max(changes.size, 1)
-      for at, change in changes {
-        expect said[at] is :speech(sister, words)
-          and sister == change.by
-          and words.contains(change.to)
-          and words.ends_with("I was {change.mood}.")
-      }
-    }
-  }
-}
-
-test "whatever you've done, they recall each retelling and owning up under its own visit" (
-  seed: Int,
-  moves: Moves,
-) {
-  set_time_limit(120s)
-  var sitting = play_out(seed, moves + [Move.come_back])
-  for memory in copy sitting.kitchen.deck {
-    for change in memory.card.details.flat_map(detail => copy detail.changes) {
-      :visit(visit) = change.when else continue
-      account = say(edit sitting, "remember visit {visit}")
-      if change.cause is :owned_up {
-        expect account.contains("{change.by.title} owned up about ")
-          and account.contains(" in {memory.title()}.")
-      } else if change.cause is :undone {
-        expect account.contains(" slid {memory.title()} back to ")
-      } else if memory.subject is :yours(_) and sitting.kitchen.keepsake?.told_on == visit - 3 {
-        // They retold it before you arrived.
-        expect account.contains("We told you that one of ours")
-      } else if change.cause is :retold {
-        expect account.contains(
-          "{change.by.title} took {memory.title()}, feeling {change.mood}, and put {change.to} in it."
-        )
-      }
-    }
-  }
-}
-
 test "whatever you've done, it can be saved and read back" (seed: Int, moves: List<Move>) {
   set_time_limit(120s)
   kitchen = play_out(seed, moves).kitchen

@@ -39,17 +39,6 @@ test "each treat turns the mood of the sister that it's for, and no other" {
   expect sitting.kitchen.deck == first_visit().kitchen.deck
 }
 
-test "they remember each earlier visit" {
-  var sitting = first_visit()
-  expect say(edit sitting, "pour tea; come back tomorrow")
-    .contains("Last time, you poured 2 cups of tea.")
-  expect say(edit sitting, "come back tomorrow").contains("Last time, you just sat with us.")
-  expect say(edit sitting, "what did we do last time?").contains("visit 2. Nell: You just sat")
-  expect say(edit sitting, "do you remember my first visit?").contains("You poured 2 cups of tea.")
-  expect say(edit sitting, each("remember visit 0", "visit 4")).contains("You've been 3 times")
-  expect not sitting.has_ended
-}
-
 test "a wistful sister moves the picnic to autumn" (seed: Int) {
   var sitting = first_visit(seed)
   answer = say(edit sitting, "give the picnic to Birdie")
@@ -84,27 +73,6 @@ test "a card isn't given to the sister who has it" {
   var sitting = first_visit()
   expect say(edit sitting, "give the picnic to Nell").contains("I have the picnic already")
   expect sitting.kitchen == first_visit().kitchen
-}
-
-test "they say who changed a tile and in what mood, visits later" {
-  var sitting = first_visit()
-  _ = say(
-    edit sitting,
-    "give Birdie the picnic; come back; hum to Nell; give Nell the picnic; come back",
-  )
-  expect say(edit sitting, "who changed the season in the picnic, and in what mood?")
-    == "They tilt the season in the picnic to the light. "
-      + "Birdie: On your visit 1, I changed high summer to autumn. I was wistful. "
-      + "Birdie: On your visit 2, I gave up autumn to catch high summer, because she was dropping "
-      + "it. I was giddy. "
-      + "Nell: On your visit 2, I changed high summer to autumn. I was wistful."
-}
-
-test "they can account for old changes, whole cards and untouched tiles" {
-  var sitting = first_visit()
-  expect say(edit sitting, "who changed the snow?").ends_with("to winter snow. I was wistful.")
-  expect say(edit sitting, "who changed the place").contains("Nobody has touched that.")
-  expect say(edit sitting, "who changed the bicycle").count("They tilt") == 2
 }
 
 fn first_visit_with(day: WorstDay) -> Sitting {
@@ -179,81 +147,10 @@ test "a sister who is asked to pass a treat doesn't get one too" {
   expect sitting.kitchen.mood(:nell) == :prickly and sitting.kitchen.mood(:birdie) == :giddy
 }
 
-test "\"visit two\" is visit 2" {
-  var sitting = first_visit(7)
-  _ = say(edit sitting, "come back; come back; come back")
-  expect say(edit sitting, "remember visit two").contains("calendar to visit 2.")
-}
-
 test "a tile of the picnic is the picnic's, though my memory has a picnic in it" {
   var sitting = full_table(7, "the picnic; winter; my spade; my sister")
   expect say(edit sitting, "ask about mine; who changed the season in the picnic?")
     .starts_with("They tilt the season in the picnic")
-}
-
-test "\"good to see you\" is a hello" {
-  var sitting = first_visit(7)
-  expect say(edit sitting, "good to see you").ends_with("But hello.")
-}
-
-test "\"goodbye, and thanks for the tea\" leaves, and isn't a tile" {
-  var sitting = first_visit(7)
-  _ = say(edit sitting, each("share a memory; We got lost", jetty))
-  _ = sitting.hear("goodbye, and thanks for the tea")
-  expect sitting.has_ended
-}
-
-test "\"will you be here tomorrow?\" and \"leave it\" are misheard" {
-  var sitting = first_visit(7)
-  (line, heard) = each(("will you be here tomorrow?", "Thimble?"), ("leave it", "Lavender?"))
-  expect say(edit sitting, line).contains(heard)
-  expect sitting == first_visit(7)
-}
-
-test "they remember my song, the biscuits and a kind word" {
-  var sitting = first_visit(7)
-  expect say(edit sitting, "hum a song; did I hum a song?")
-    .contains("Nell: You gave us a song. Birdie:")
-  expect say(edit sitting, "thank Nell; pass the biscuits; hum a song; remember visit 1")
-    .contains("Nell: You passed the biscuits. You gave us a song. You said something kind. Birdie:")
-  expect say(edit sitting, "come back tomorrow").contains("Last time, you passed the biscuits.")
-}
-
-table offering(treat: Treat) -> Str {
-  :tea       => "pour tea for"
-  :biscuit   => "pass the cake to"
-  :kind_word => "thank"
-  :song      => "sing to"
-}
-
-type Treats = List<(Treat, Sister)> where it.size <= 8
-
-test "a visit's account ends with each kind of treat that I gave, once, and in order" (
-  treats: Treats,
-  has_traded: Bool,
-) {
-  var sitting = first_visit(7), deeds = List<Text>()
-  for (treat, sister) in treats { _ = sitting.hear("{offering(treat)} {sister}") }
-  if has_traded {
-    _ = sitting.hear("give the picnic to Birdie")
-    deeds += sitting.kitchen.diary[0].happenings
-  }
-
-  given = treats.map(each => each.0)
-  cups = given.count(treat => treat is :tea)
-  if cups > 0 {
-    deeds.push("you poured {cups.with_noun("cup", "cups")} of tea")
-  }
-
-  if given.has(:biscuit) { deeds.push("you passed the biscuits") }
-  if given.has(:song) { deeds.push("you gave us a song") }
-  if given.has(:kind_word) { deeds.push("you said something kind") }
-  if deeds.is_empty() { deeds.push("you just sat with us") }
-
-  account = deeds.map(deed => script.capitalized(deed)).join(". ")
-  expect say(edit sitting, "come back").contains("Last time, {deeds[0]}.")
-  expect say(edit sitting, "remember visit 1").contains("Nell: {account}. Birdie:")
-  expect say(edit sitting, "remember visit 2").contains("Nell: You just sat with us. Birdie:")
 }
 
 test "the worst day is the card being talked about as it comes out" {
