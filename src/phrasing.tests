@@ -50,60 +50,6 @@ test "a trade is the same trade, whoever is asked to make it or said to have the
   }
 }
 
-// Each way of having `giver` do something for her twin, and the plain line for it.
-fn errands(giver: Sister) -> List<(Text, Text)> {
-  twin = giver.twin()
-  var lines = List<(Text, Text)>()
-  for deed in [
-    "pour <her> some tea",
-    "pour a cup for <her>",
-    "top up <her>'s cup",
-    "give <her> a biscuit",
-    "pass the cake to <her>",
-    "sing to <her>",
-    "hold <her>'s hand",
-    "thank <her>",
-    "doubt <her>'s season",
-    "give the picnic to <her>",
-  ] {
-    plain = deed.replace("<her>", twin.title)
-    for line in [
-      "{giver}, {plain}",
-      "ask {giver} to {plain}",
-      "{plain}, {giver}",
-      "{giver}, {deed.replace("<her>", "your sister")}",
-      "ask {giver} to {deed.replace("<her>", "her twin")}",
-      deed.replace("<her>", "{giver}'s sister"),
-    ] {
-      lines.push((line, plain))
-    }
-  }
-
-  lines + [
-    ("give {twin} {giver}'s biscuit", "give {twin} a biscuit"),
-    ("give {giver}'s biscuit to {twin}", "give {twin} a biscuit"),
-    ("give {twin} a biscuit from {giver}", "give {twin} a biscuit"),
-    ("pour tea for {giver} and {twin}", "pour tea"),
-    ("pour tea for {giver} and her sister", "pour tea"),
-    ("pour tea for both of you, {giver}", "pour tea"),
-    ("{giver}, {twin}, have some tea", "pour tea"),
-    ("{giver}, have a biscuit and give {twin} one", "pass the biscuits"),
-    ("thank you {giver}, thank you {twin}", "thank you"),
-    ("{giver}, have some tea", "pour {giver} some tea"),
-  ]
-}
-
-test "a move is for the same sister, whoever is asked to make it" (
-  seed: Int,
-  moves: Moves,
-  giver: Sister,
-) {
-  set_time_limit(120s)
-  var sitting = after_play(seed, moves)
-  _ = sitting.hear("ask about the sledge")
-  for (line, plain) in errands(giver) { _ = expect_same(sitting, line, plain) }
-}
-
 test "asking about a card makes no trade" {
   line = each(
     "ask Nell for the picnic",

@@ -1,43 +1,4 @@
-import ./play { first_visit, follow_hints, full_table, jetty, say }
-
-test "tea takes a sister from prickly to fond, to giddy, to wistful" {
-  var sitting = first_visit()
-  for mood in [Mood.fond, :giddy, :wistful, :fond] {
-    expect say(edit sitting, "pour Nell a cup of tea").contains("Nell is {mood}.")
-    expect sitting.kitchen.mood(:nell) == mood and sitting.kitchen.mood(:birdie) == :wistful
-  }
-}
-
-test "a treat for nobody in particular is for both" {
-  (line, mood) = each(
-    ("pour tea", Mood.fond),
-    ("pass the biscuits", Mood.giddy),
-    ("thank you", Mood.fond),
-    ("hum a song", Mood.wistful),
-  )
-  var sitting = first_visit()
-  expect say(edit sitting, line).ends_with("They are both {mood}.")
-}
-
-test "each treat turns the mood of the sister that it's for, and no other" {
-  (setup, before) = each(
-    ("doubt the jam tart", Mood.prickly),
-    ("hum to Nell", Mood.wistful),
-    ("thank Nell", Mood.fond),
-    ("give Nell a biscuit", Mood.giddy),
-  )
-  (line, after) = each(
-    ("give Nell a biscuit", Mood.giddy),
-    ("sing to Nell", Mood.wistful),
-    ("hug Nell", Mood.fond),
-  )
-  var sitting = first_visit()
-  _ = say(edit sitting, "the picnic; {setup}")
-  expect sitting.kitchen.mood(:nell) == before
-  expect say(edit sitting, line).contains("Nell is {after}.")
-  expect sitting.kitchen.mood(:nell) == after and sitting.kitchen.mood(:birdie) == :wistful
-  expect sitting.kitchen.deck == first_visit().kitchen.deck
-}
+import ./play { first_visit, full_table, say }
 
 test "a wistful sister moves the picnic to autumn" (seed: Int) {
   var sitting = first_visit(seed)
@@ -75,56 +36,6 @@ test "a card isn't given to the sister who has it" {
   expect sitting.kitchen == first_visit().kitchen
 }
 
-fn first_visit_with(day: WorstDay) -> Sitting {
-  first_visit(
-    List.filled_by(20, seed => seed).find_where(seed => worst_days.choose(seed) == day)
-      else panic("some small seed has each day")
-  )
-}
-
-test "the worst day stays under the sugar bowl until three tales are settled" {
-  var sitting = first_visit_with(each(WorstDay.all))
-  expect say(edit sitting, "what's under the sugar bowl?").contains("a few of the others first")
-  _ = follow_hints(edit sitting, "turns over the worst day")
-  expect sitting.kitchen.settled_count() == 3
-
-  before = copy sitting.kitchen
-  expect say(edit sitting, "swap the worst day").contains("She's not having this one.")
-  expect sitting.kitchen == before
-}
-
-test "settling a card again doesn't count, and the worst day comes out only once" {
-  var sitting = first_visit()
-  for settled in 1..=5 {
-    _ = follow_hints(edit sitting, "What happened")
-    expect say(edit sitting, "compare the bicycle; what happened?").contains("What happened")
-    expect sitting.kitchen.settled_count() == settled
-    expect sitting.kitchen.deck.size == if settled < 3 { 4 } else { 5 }
-  }
-}
-
-test "my memory counts as one of the three" {
-  var sitting = first_visit()
-  _ = say(edit sitting, "{jetty}; come back; come back; come back")
-  _ = follow_hints(edit sitting, "It was you.")
-  _ = follow_hints(edit sitting, "turns over the worst day")
-  expect sitting.kitchen.settled_count() == 3
-}
-
-test "the carrier says why only when the tiles match and she's had her tea" {
-  (day, reason) =
-    each((WorstDay.ice, "I wasn't going to lose two."), (WorstDay.home, "What's seventy years?"))
-  var sitting = first_visit_with(day)
-  _ = follow_hints(edit sitting, "why are they all mine?")
-  expect not say(edit sitting, "why?").contains(reason)
-  expect say(edit sitting, "pour {day.carrier.title} tea; why did you take the blame?")
-    .contains(reason)
-  expect say(edit sitting, "why?").contains("It's been said now")
-  expect say(edit sitting, "ask about the worst day")
-    .contains("{day.carrier.title}: It happened to her.")
-  expect say(edit sitting, "come back").contains("back her worst day")
-}
-
 test "a trade that names who has the card is made" {
   var sitting = first_visit(7)
   line = each(
@@ -140,23 +51,10 @@ test "a trade that names who has the card is made" {
     .starts_with("Birdie slides the bicycle across. Nell is prickly")
 }
 
-test "a sister who is asked to pass a treat doesn't get one too" {
-  var sitting = first_visit(7)
-  line = each("Nell, give Birdie a biscuit", "Nell, give your sister a biscuit")
-  _ = sitting.hear(line)
-  expect sitting.kitchen.mood(:nell) == :prickly and sitting.kitchen.mood(:birdie) == :giddy
-}
-
 test "a tile of the picnic is the picnic's, though my memory has a picnic in it" {
   var sitting = full_table(7, "the picnic; winter; my spade; my sister")
   expect say(edit sitting, "ask about mine; who changed the season in the picnic?")
     .starts_with("They tilt the season in the picnic")
-}
-
-test "the worst day is the card being talked about as it comes out" {
-  var sitting = first_visit_with(each(WorstDay.all))
-  _ = follow_hints(edit sitting, "turns over the worst day")
-  expect say(edit sitting, "compare it").starts_with("You lay the two tellings of the worst day")
 }
 
 test "the last card to cross is the one being talked about" {

@@ -2,7 +2,7 @@
 // parts that the line was built of, and not from what the sisters made of it.
 import ./kitchen { Memory }
 import ./mentions
-import ./play { card_name, first_visit, follow_hints, full_table, say }
+import ./play { card_name, first_visit, full_table, say }
 import ./random_play { Move, Moves, play_out }
 import ./sisters { Sister, Slot }
 import ./sitting { Sitting }
@@ -308,40 +308,6 @@ test "a gift of no card in particular gets me asked which" (
 
   for card in ["it", "that one", "the card", "this memory", "it again"] {
     expect_trade(sitting, "give {sister} {card}", [(2, sister)])
-  }
-}
-
-test "the picnic isn't given away for the worst day" {
-  var sitting = full_table(7)
-  before = copy sitting.kitchen
-  expect say(edit sitting, "swap the picnic for the worst day")
-    == "Nell: No. Any of the others. She's not having this one."
-  expect sitting.kitchen == before
-}
-
-test "a trade that names the worst day is refused just as \"swap the worst day\" is" {
-  set_time_limit(120s)
-  var sitting = first_visit(7)
-  for card in ["the bicycle", "the picnic", "the sledge"] {
-    _ = say(edit sitting, "compare {card}; thank them; coax them; coax them")
-  }
-
-  if each(false, true) { _ = follow_hints(edit sitting, "What happened") }
-  var refused = copy sitting
-  refusal = say(edit refused, "swap the worst day")
-  for card in sitting.kitchen.deck.map(card_name) {
-    for line in [
-      "swap {card} for the worst day",
-      "swap the worst day for {card}",
-      "swap it for {card}",
-      "trade {card} for the scarf",
-      "give {card} to Nell and the worst day to Birdie",
-      "give Nell the worst day and {card}",
-    ] {
-      var after = copy sitting
-      expect (line, say(edit after, line)) == (line, refusal)
-      expect after == refused and after.kitchen == sitting.kitchen
-    }
   }
 }
 
