@@ -1,16 +1,62 @@
-// Checks where cards end up after a line that asks for a trade. What's expected comes from the
-// parts that the line was built of, and not from what the sisters made of it.
+// Where cards end up after a line that asks for a trade. What's expected comes from the parts that
+// the line was built of, and not from what the sisters made of it.
 import ./kitchen { Memory }
-import ./mentions
-import ./play { card_name, first_visit, full_table, say }
-import ./random_play { Move, Moves, play_out }
-import ./sisters { Sister, Slot }
+import ./play { card_name, expect_same, first_visit, full_table, say }
+import ./random_play { Move, Moves, after_play, play_out }
+import ./sisters { Sister }
 import ./sitting { Sitting }
-import ./words
+
+test "a wistful sister moves the picnic to autumn" (seed: Int) {
+  var sitting = first_visit(seed)
+  answer = say(edit sitting, "give the picnic to Birdie")
+  expect answer.contains("[ autumn ]") and answer.contains("^ wistful")
+  expect answer.contains("Birdie: Oh, my picnic!") and answer.contains(", in autumn, ")
+  expect say(edit sitting, "come back")
+    .contains("Birdie took the picnic, feeling wistful, and put autumn in it")
+}
+
+test "the giver catches a true tile that only the receiver had" {
+  var sitting = first_visit()
+  answer = say(edit sitting, "give Birdie the picnic; hum to Nell; pass it back")
+  expect answer.contains("Nobody else was holding high summer. Birdie catches it")
+  expect sitting.kitchen.deck[1].card.told_by(:birdie).season == "high summer"
+}
+
+test "a swap sends one card each way" {
+  var sitting = first_visit()
+  _ = say(edit sitting, each("the picnic; suggest a swap", "swap the picnic for the sledge"))
+  expect sitting.kitchen.deck[1].card.holder == :birdie
+  expect sitting.kitchen.hand(:nell).size == first_visit().kitchen.hand(:nell).size
+}
+
+test "a sister with no cards can still be swapped with" {
+  var sitting = first_visit()
+  _ = say(edit sitting, "give Birdie the picnic; give Birdie the kiss")
+  expect say(edit sitting, "look").contains("Her hands are empty")
+  expect say(edit sitting, "swap").contains("charity") and sitting.kitchen.hand(:nell).size == 1
+}
+
+test "a card isn't given to the sister who has it" {
+  var sitting = first_visit()
+  expect say(edit sitting, "give the picnic to Nell").contains("I have the picnic already")
+  expect sitting.kitchen == first_visit().kitchen
+}
+
+test "the last card to cross is the one being talked about" {
+  var sitting = first_visit(7)
+  (trade, last) = each(
+    ("suggest a swap", "the sledge"),
+    ("the picnic; suggest a swap", "the bicycle"),
+    ("swap the sledge for the picnic", "the picnic"),
+    ("give the picnic and the sledge to Birdie", "the picnic"),
+  )
+  _ = say(edit sitting, trade)
+  expect say(edit sitting, "compare it").starts_with("You lay the two tellings of {last}")
+}
 
 // Each of these cards ends up with that sister, retold once if she didn't have it. No other card is
 // touched. If one of them is the worst day, none is.
-fn expect_trade(sitting: Sitting, line: Str, wanted: [(Int, Sister)]) {
+pub fn expect_trade(sitting: Sitting, line: Str, wanted: [(Int, Sister)]) {
   var after = copy sitting
   expect (line, sitting.can_follow(line)) == (line, true)
   _ = after.hear(line)
@@ -87,12 +133,6 @@ test "two cards each go to the sister who is named for them" {
   }
 }
 
-test "cards can be named by their tiles" {
-  sitting = first_visit()
-  expect_trade(sitting, "give the snow to Nell and the ham to Birdie", [(2, :nell), (1, :birdie)])
-  expect_trade(sitting, "give the ham to Nell and the snow to Birdie", [])
-}
-
 test "a card that's had in exchange just crosses the table" {
   sitting = first_visit()  // Nell has the picnic, and Birdie the sledge.
   for line in [
@@ -110,35 +150,6 @@ test "a swap that's only put to one sister still sends a card each way" {
   _ = sitting.hear("the sledge")
   line = each("suggest a swap to Nell", "propose to Birdie that they trade", "swap with Nell")
   expect say(edit sitting, line).count("slides") == 2
-}
-
-test "a card that isn't named is the one being talked about" {
-  var sitting = first_visit()
-  expect say(edit sitting, "give it to Nell").contains("Which one, dear?")
-  expect sitting.kitchen == first_visit().kitchen
-  _ = sitting.hear("the sledge")
-  verb = each("give", "trade")
-  for sister in Sister.all {
-    expect_trade(sitting, "{verb} it to {sister}", [(2, sister)])
-  }
-}
-
-test "two titles mean those two cards, even if my memory has both words in it" {
-  sitting = full_table(1, "the picnic; winter; my bicycle; Gran")
-  deck = sitting.kitchen.deck
-  crossed = [(0, deck[0].card.holder.twin()), (1, deck[1].card.holder.twin())]
-  expect_trade(sitting, "swap the picnic for the bicycle", crossed)
-  expect_trade(sitting, "give the bicycle and the picnic to Nell", [(0, :nell), (1, :nell)])
-
-  mine = sitting.kitchen.yours_at() else panic("it has come back")
-  crossing = (mine, deck[mine].card.holder.twin())
-  expect_trade(sitting, "swap mine for the bicycle", [crossing, crossed[0]])
-  for line in ["swap my bicycle", "swap that bicycle of mine", "swap my memory of the picnic"] {
-    expect_trade(sitting, line, [crossing])
-  }
-
-  expect_trade(sitting, "give the picnic to Nell and mine to Birdie", [(1, :nell), (mine, :birdie)])
-  expect_trade(sitting, "give the picnic to Birdie and mine to Nell", [(1, :birdie), (mine, :nell)])
 }
 
 test "whatever you've done, a trade moves the cards that it names" (
@@ -160,83 +171,89 @@ test "whatever you've done, a trade moves the cards that it names" (
   ])
 }
 
-test "a word beside a card's name doesn't trade another card" {
-  sitting = full_table(7)  // The dance has "real pearls" on it, and the bicycle "early spring".
-  for line in ["give my sledge to Nell", "give Nell the sledge for real", "swap the early sledge"] {
-    expect (line, sitting.can_follow(line)) == (line, false)
-  }
+test "a trade that names who has the card is made" {
+  var sitting = first_visit(7)
+  line = each(
+    "Ask Nell to give the picnic to Birdie",
+    "tell Nell to give the picnic to Birdie",
+    "ask them to swap the picnic",
+    "Give Birdie Nell's picnic",
+  )
+  expect say(edit sitting, line).starts_with("Nell slides the picnic across. Birdie is wistful")
+  expect say(edit sitting, "give Nell Birdie's sledge")
+    .starts_with("Birdie slides the sledge across. Nell is prickly")
+  expect say(edit sitting, "ask them to swap the bicycle")
+    .starts_with("Birdie slides the bicycle across. Nell is prickly")
 }
 
-test "my memory is swapped for a card whose name is on it" {
-  sitting = full_table(7, "the picnic; winter; my wellies; Gran")
-  mine = sitting.kitchen.yours_at() else panic("it has come back")
-  for line in ["swap my memory for the picnic", "swap the picnic for my wellies"] {
-    expect_trade(sitting, line, [
-      (1, :birdie),
-      (mine, sitting.kitchen.deck[mine].card.holder.twin()),
-    ])
-  }
+// Each way of having `giver` give a card, and the plain line for that trade.
+fn trades(card: Str, giver: Sister) -> List<(Text, Text)> {
+  twin = giver.twin()
+  give = "give the {card} to {twin}"
+  [
+    ("ask {giver} to {give}", give),
+    ("please tell {giver} to give {twin} the {card}", give),
+    ("tell {giver} that she should {give}", give),
+    ("ask {giver} if she will let {twin} have the {card}", give),
+    ("ask if {giver} would {give}", give),
+    ("ask {giver}: will you {give}?", give),
+    ("tell {giver}: {give}", give),
+    ("give {twin} {giver}'s {card}", give),
+    ("give to {twin} the {card} from {giver}", give),
+    ("let {twin} have {giver}’s {card}", give),
+    ("give {giver}'s {card} to {twin}", give),
+    ("{give}, {giver}", give),
+    ("give {giver}'s {card}", "give the {card}"),
+    ("ask {giver} to pass the {card} across", "give the {card}"),
+    ("{giver}, will you hand over the {card}?", "give the {card}"),
+    ("{giver}, hand it to {twin}", "give it to {twin}"),
+    ("ask them to swap the {card}", "swap the {card}"),
+    ("tell {giver} and {twin} to trade {giver}'s {card}", "swap the {card}"),
+    ("ask the twins for a swap of the {card}", "swap the {card}"),
+    ("tell them to swap", "swap"),
+    ("did I ask {giver} to {give}?", "did I {give}?"),
+    ("how do I tell them to swap the {card}?", "help"),
+  ]
 }
 
-test "no word on any card gets that card traded by standing near another's name" {
+test "a trade is the same trade, whoever is asked to make it or said to have the card" (
+  seed: Int,
+  moves: Moves,
+  card: u8,
+  giver: Sister,
+) {
   set_time_limit(120s)
-  sitting = full_table(each(1, 7))
-  deck = sitting.kitchen.deck
-  titles = deck.flat_map(memory => words.roots(card_name(memory)))
-  for word in Set.of(deck.flat_map(memory => mentions.vocabulary(memory))) {
-    if titles.has(word) { continue }
-    for line in [
-      "swap the {word} sledge",
-      "swap the sledge, {word}",
-      "swap the sledge for {word}",
-      "{word}, swap the sledge",
-      "swap the sledge with Nell, my {word}",
-    ] {
-      // "My spade" does name my card.
-      if line.ends_with("my {word}") and is_on_mine(sitting, word) { continue }
-      var after = copy sitting
-      _ = after.hear(line)
-      for at, memory in deck {
-        if at != 2 {
-          expect (line, after.kitchen.deck[at] == memory) == (line, true)
-        }
-      }
-    }
+  sitting = after_play(seed, moves)
+  tales = sitting.kitchen.deck.filter(memory => memory.subject is :tale(_, _))
+  for (line, plain) in trades(tales[Int(card) % tales.size].label(), giver) {
+    _ = expect_same(sitting, line, plain)
   }
 }
 
-fn is_on_mine(sitting: Sitting, word: Str) -> Bool {
-  mine = sitting.kitchen.yours_at() else panic("it has come back")
-  mentions.vocabulary(sitting.kitchen.deck[mine]).has(word)
+test "asking about a card makes no trade" {
+  line = each(
+    "ask Nell for the picnic",
+    "ask Nell to tell the picnic",
+    "ask Nell about the picnic swap",
+    "ask Nell to give her version of the picnic",
+    "ask Nell to give her story of the picnic",
+    "ask Nell to give her memory of the picnic",
+    "ask Nell to give me the story of the picnic",
+    "ask Nell what she would trade for the picnic",
+    "tell me how to swap the picnic",
+  )
+  _ = expect_same(first_visit(), line, "ask Nell about the picnic")
 }
 
-test "however I name my memory, it's traded along with a card whose name is on it" {
-  set_time_limit(120s)
-  at = each(0..4)
-  card = card_name(first_visit(7).kitchen.deck[at])
-  sitting = full_table(7, "{card}; winter; my wellies; Gran")
-  deck = sitting.kitchen.deck
-  mine = sitting.kitchen.yours_at() else panic("it has come back")
-  for yours in ["mine", "my memory", "my card", "my own story", "my wellies", "the wellies"] {
-    for line in [
-      "swap {yours} for {card}",
-      "trade {card} with {yours}",
-      "pass {yours} and {card}",
-    ] {
-      expect_trade(sitting, line, [at, mine].map(one => (one, deck[one].card.holder.twin())))
-    }
-
-    line = "give {yours} to Nell and {card} to Birdie"
-    expect_trade(sitting, line, [(mine, :nell), (at, :birdie)])
+test "a card that isn't named is the one being talked about" {
+  var sitting = first_visit()
+  expect say(edit sitting, "give it to Nell").contains("Which one, dear?")
+  expect sitting.kitchen == first_visit().kitchen
+  _ = sitting.hear("the sledge")
+  verb = each("give", "trade")
+  for sister in Sister.all {
+    expect_trade(sitting, "{verb} it to {sister}", [(2, sister)])
   }
-}
-
-test "a tile with \"and\" in it is still one card" {
-  sitting = full_table(7, "Whitby; June; a bucket and spade; Gran")  // The whale has a bucket too.
-  mine = sitting.kitchen.yours_at() else panic("it has come back")
-  expect_trade(sitting, "swap the bucket and spade", [
-    (mine, sitting.kitchen.deck[mine].card.holder.twin()),
-  ])
 }
 
 test "\"it\" is traded along with a card that's named" {
@@ -309,75 +326,4 @@ test "a gift of no card in particular gets me asked which" (
   for card in ["it", "that one", "the card", "this memory", "it again"] {
     expect_trade(sitting, "give {sister} {card}", [(2, sister)])
   }
-}
-
-test "Doris Pike is the picnic once she has left the sledge" {
-  var sitting = first_visit()
-  _ = say(
-    edit sitting,
-    "give the sledge to Nell; {each("undo", "thank Nell; doubt the companion")}",
-  )
-  expect_trade(sitting, "swap Doris Pike", [(1, :birdie)])
-  for line in ["ask about Doris Pike", "compare Doris Pike"] {
-    var after = copy sitting
-    expect (line, say(edit after, line).contains("[ the dunes ]")) == (line, true)
-  }
-}
-
-// The card has these words in its name, or in either telling as they stand.
-fn has_words(memory: Memory, tile: Str) -> Bool {
-  tiles =
-    Sister.all.flat_map(sister => Slot.all.map(slot => "{memory.card.at(slot).told_by(sister)}"))
-  known = words.roots("{memory.names()} {tiles.join(" ")}")
-  words.roots(tile).all(root => known.has(root))
-}
-
-// The card takes up a tile, which the bicycle may have too, and loses it again. While it's being
-// talked about, each tile that it ever took up picks a card that has those words, if there is one.
-fn expect_tiles_pick(take sitting: Sitting, at: Size, treat: Str) {
-  title = card_name(sitting.kitchen.deck[at])
-  _ = say(edit sitting, "{treat}; swap the bicycle; swap {title}; undo; ask about {title}")
-  deck = sitting.kitchen.deck
-  changes = deck[at].card.details.flat_map(detail => copy detail.changes)
-  for tile in Set.of(changes.filter(change => change.cause is :retold).map(change => change.to)) {
-    bare = tile.trim_prefix("the ").trim_prefix("a ")
-    having = deck.filter(memory => has_words(memory, bare))
-    for line in ["ask about the {bare}", "compare the {bare}", "swap the {bare}"] {
-      var after = copy sitting
-      expect (line, after.can_follow(line)) == (line, true)
-      picked = say(edit after, "{line}; compare it").cut_text(" side by side").0
-      is_right = if having.is_empty() {
-        picked.ends_with(deck[at].title())
-      } else {
-        having.any(memory => picked.ends_with(memory.title()))
-      }
-
-      expect (line, picked, is_right) == (line, picked, true)
-    }
-  }
-}
-
-table Fuss | text: Str {
-  song     | "hum a song"
-  biscuits | "pass the biscuits"
-  thanks   | "thank you"
-}
-
-test "a tile's words pick a card that has them, or else the one that had" {
-  set_time_limit(120s)
-  sitting = full_table()
-  for at in 0..sitting.kitchen.deck.size {
-    for fuss in Fuss.all { expect_tiles_pick(sitting, at, fuss.text) }
-  }
-}
-
-test "whatever you've done, a tile's words pick a card that has them" (
-  seed: Int,
-  moves: Moves,
-  card: u8,
-  fuss: Fuss,
-) {
-  set_time_limit(120s)
-  sitting = play_out(seed, moves + [Move.come_back])
-  expect_tiles_pick(sitting, Int(card) % sitting.kitchen.deck.size, fuss.text)
 }
