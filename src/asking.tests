@@ -1,5 +1,5 @@
 // Questions and remarks that have a move's words in them, and mustn't make it.
-import ./play { expect_same, first_visit, say }
+import ./play { expect_answers, expect_same, first_visit, say }
 import ./random_play { Moves, after_play }
 import ./sisters { Sister }
 
@@ -187,4 +187,17 @@ test "those words still make their moves" {
     ("that's kind of you", "thank you"),
   )
   expect expect_same(sitting, line, plain).kitchen != sitting.kitchen
+}
+
+test "of several lines that sound like treats and trades, only the treats are remembered" {
+  var sitting = first_visit(7)
+  expect_answers(edit sitting, [
+    ("Nell, give your sister a biscuit", "You pass the tin to Birdie."),
+    ("Birdie, hold Nell's hand", "You say it to Nell, and you mean it."),
+    ("what's in your hand?", "She holds the picnic and the dance."),
+    ("I'll pass", "Nell: Parsnips?"),
+    ("I give up", "(You might try \"compare the bicycle\".)"),
+    ("oh, but did I pour tea?", "Nell: You passed the biscuits. You said something kind. Birdie:"),
+    ("good to see you", "But hello."),
+  ])
 }

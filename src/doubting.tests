@@ -1,7 +1,7 @@
 // Doubting a tile: what comes of it, and whose tile it is. Whose it should be is read off the
 // table, and not from what the sisters made of the line.
 import ./kitchen { Memory }
-import ./play { card_name, expect_same, first_visit, follow_hints, full_table, say }
+import ./play { card_name, expect_answers, expect_same, first_visit, follow_hints, full_table, say }
 import ./random_play { Move, Moves, play_out }
 import ./sisters { Mood, Sister, Slot }
 import ./sitting { Sitting }
@@ -227,4 +227,27 @@ test "a tile of mine with \"but\" in it can be doubted by all of its words" {
   _ = expect_same(sitting, "doubt Birdie's everyone but Gran", "doubt Birdie's companion in mine")
   expect not sitting.can_follow("doubt all but Gran")
   expect not sitting.can_follow("doubt all but everyone but Gran")
+}
+
+test "a sister is doubted if I say that it's hers, and not for being spoken to" {
+  var sitting = two_autumns()
+  expect_answers(edit sitting, [
+    ("Birdie, I doubt your autumn", "on autumn, in the kiss, and raise an eyebrow. Birdie:"),
+    ("give the kiss to Birdie; ask about the bicycle", "Nell lays down the bicycle."),
+    ("doubt the autumn, Birdie", "on autumn, in the bicycle, and raise an eyebrow. Nell:"),
+    ("the sledge; doubt Birdie's season, Nell", "Birdie: Oh, all right, it was high summer."),
+  ])
+}
+
+test "Birdie is offended when I doubt her \"everyone but Gran\", which is true" {
+  var sitting = first_visit()
+  _ = say(edit sitting, "I remember the sea; Whitby; June; a rope; everyone but Gran")
+  expect_answers(edit sitting, [
+    ("tomorrow; tomorrow; tomorrow; doubt all but Gran", "Nell: Dahlias?"),
+    (
+      "doubt Birdie's everyone but Gran",
+      "in your memory, and raise an eyebrow. Birdie: Oh, that's nice!",
+    ),
+    ("remember visit two", "calendar to visit 2. Nell: You just sat with us."),
+  ])
 }

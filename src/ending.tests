@@ -86,3 +86,49 @@ test "the ending comes when I take back the trade that found the last memento, a
   expect answer.contains("We shall say no more about it. ~ That happened to us ~")
   expect not say(edit sitting, "swap the bicycle; undo").contains(closing)
 }
+
+const whole_game: List<Text> = [
+  "compare the bicycle; pour Birdie some tea; coax them; pour Nell some tea; coax them",
+  "compare the picnic; pour Birdie some tea; coax them; pour Nell some tea; coax them",
+  "compare the sledge; pour Birdie some tea; coax them; pour Nell some tea; coax them",
+  "compare the worst day; pour Nell some tea; coax them; pour Nell some tea; coax them",
+  "pour Nell some tea; coax them; pour Nell some tea; ask why",
+  "compare the dance; coax them; coax them",
+  "share a memory; My brother and I got lost on the moor; Whitby; June; a bell; my brother",
+  "give the bicycle to Nell; give Birdie a biscuit; give the bicycle to Birdie",
+  "give the picnic to Birdie; pour Nell some tea; give the picnic to Nell",
+  "give the sledge to Nell; give the sledge to Birdie; hum a song to Birdie",
+  "give the dance to Birdie",
+  "come back tomorrow",
+  "compare the kiss; coax them; thank Nell; coax them; give the kiss to Nell",
+  "doubt Birdie's season in the kiss; give the kiss to Birdie",
+  "come back tomorrow",
+  "compare the goose; thank Nell; coax them; pour Birdie some tea; coax them",
+  "give the goose to Birdie; pour Nell some tea; give the goose to Nell",
+  "come back tomorrow",
+  "compare mine; coax them; pour Nell some tea; coax them",
+  "compare the prize; pour Birdie some tea; coax them; pour Nell some tea; coax them",
+  "give the prize to Birdie; doubt Nell's season in the prize; give the prize to Nell",
+  "come back tomorrow",
+  "compare the whale; pour Nell some tea; coax them; thank Birdie; coax them",
+  "give the whale to Birdie",
+  "show them the bell; show them the sock; show them the sieve; show them the ribbon",
+  "show them the hairpin; show them the feather; show them the rosette; show them the barnacle",
+]
+
+test "a whole game, over five visits, ends at the last showing" {
+  var sitting = first_visit(7)
+  answer = expect_ending(edit sitting, whole_game.join(";"))
+  expect answer.contains("the red scarf") and answer.contains("draws a bell on a luggage label")
+  expect say(edit sitting, "open the shoebox")
+    == "You lift the lid of the shoebox. It holds 8 of the 8 things that they kept. "
+      + "bicycle The bell. Birdie found it on visit 1. "
+      + "picnic The sock. Nell found it on visit 1. "
+      + "sledge The sieve. Birdie found it on visit 1. "
+      + "dance The ribbon. Birdie found it on visit 1. "
+      + "kiss The hairpin. Birdie found it on visit 2. "
+      + "goose The feather. Nell found it on visit 3. "
+      + "prize The rosette. Nell found it on visit 4. "
+      + "whale The barnacle. Birdie found it on visit 5."
+  expect say(edit sitting, "hint") == "(You might try \"suggest a swap\".)"
+}

@@ -1,7 +1,8 @@
 // Which card or tile my words pick, when they could mean more than one.
 import ./kitchen { Memory }
+import ./mementos { finding_the_bell, settling }
 import ./mentions
-import ./play { card_name, expect_same, first_visit, flat, full_table, say }
+import ./play { card_name, expect_answers, expect_same, first_visit, flat, full_table, say }
 import ./random_play { Move, Moves, play_out }
 import ./script { Script }
 import ./sisters { Sister, Slot }
@@ -290,4 +291,19 @@ test "\"may\" and \"will\" are still small words anywhere else, or if they aren'
     _ = expect_same(plain, "a swap {word} do", "swap")
     _ = expect_same(plain, "doubt {word}", "doubt")
   }
+}
+
+test "my May, my Will and my bell are told from the small words and from their bell" {
+  var sitting = first_visit(7)
+  _ = say(edit sitting, "{settling("the bicycle")}; {finding_the_bell}")
+  expect_answers(edit sitting, [
+    ("I remember the fair; Whitby; May; a bell; Will", "[ Whitby ] [ May ] [ a bell ] [ Will ]"),
+    ("ask about May", "Yours is behind the clock"),
+    ("swap Will", "Birdie: Wireless?"),
+    ("tomorrow; tomorrow; tomorrow; ask about the bell", "takes the bell out of the shoebox."),
+    ("doubt the bell", "Nell: Dahlias?"),
+    ("who changed my bell?", "On your visit 4, I changed a bell to a love letter."),
+    ("ask Birdie to show Nell the bell", "beside the bicycle. Nell: I can't argue with the bell."),
+    ("swap Will", "Birdie slides your memory across."),
+  ])
 }

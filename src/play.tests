@@ -16,6 +16,13 @@ pub fn say(edit sitting: Sitting, lines: Str) -> Text {
   answer
 }
 
+// Says each line in turn. Its answer has to contain the words beside it.
+pub fn expect_answers(edit sitting: Sitting, turns: [(Text, Text)]) {
+  for (line, words) in turns {
+    expect (line, say(edit sitting, line).contains(words)) == (line, true)
+  }
+}
+
 // Returns what you have to call a card, which is "mine" for yours.
 pub fn card_name(memory: Memory) -> Text { memory.title().replace("your memory", "mine") }
 

@@ -1,7 +1,7 @@
 // Where cards end up after a line that asks for a trade. What's expected comes from the parts that
 // the line was built of, and not from what the sisters made of it.
 import ./kitchen { Memory }
-import ./play { card_name, expect_same, first_visit, full_table, say }
+import ./play { card_name, expect_answers, expect_same, first_visit, full_table, say }
 import ./random_play { Move, Moves, after_play, play_out }
 import ./sisters { Sister }
 import ./sitting { Sitting }
@@ -325,5 +325,23 @@ test "a gift of no card in particular gets me asked which" (
 
   for card in ["it", "that one", "the card", "this memory", "it again"] {
     expect_trade(sitting, "give {sister} {card}", [(2, sister)])
+  }
+}
+
+test "each trade starts from where the last one left the cards" {
+  var sitting = first_visit(7)
+  expect_answers(edit sitting, [
+    ("give the picnic to Birdie", "Nell slides the picnic across."),
+    ("swap it back to Nell", "Birdie slides the picnic back to Nell."),
+    ("give Nell another card", "Which one, dear?"),
+  ])
+  turns: List<(Text, List<(Int, Sister)>)> = [
+    ("swap it for the sledge", [(1, :birdie), (2, :nell)]),
+    ("give the picnic to Nell and the dance to Birdie", [(1, :nell), (3, :birdie)]),
+    ("swap the picnic back", [(1, :birdie)]),
+  ]
+  for (line, wanted) in turns {
+    expect_trade(sitting, line, wanted)
+    _ = sitting.hear(line)
   }
 }

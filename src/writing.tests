@@ -1,7 +1,7 @@
 // What a line does while they write my card: whether it's an answer, gets the question again or
 // breaks off.
 import ./asking { Deed, questions }
-import ./play { Question, expect_same, first_visit, five_questions, say }
+import ./play { Question, expect_answers, expect_same, first_visit, five_questions, say }
 import ./sitting { Sitting }
 import ./stories { story_requests }
 
@@ -261,4 +261,35 @@ test "those words are still answers when they aren't set off by a comma, or aren
   var sitting = first_visit()
   _ = say(edit sitting, "share a memory; {line}; {line}; {line}; {line}; {line}")
   expect sitting.kitchen.keepsake?.story == "{line}." and not sitting.has_ended
+}
+
+test "only my answers go on my card, whatever I ask in between" {
+  var sitting = first_visit(7)
+  again = "Where was this? (Answer each question in your own words"
+  expect_answers(edit sitting, [
+    ("share a memory; Grandad would read me a story", "Where was this?"),
+    ("tell me a story", again),
+    ("hint", again),
+    ("leave it", "we like your voice. Nell: Slowly, I'm writing. Where was this?"),
+    ("did I pour tea?", again),
+    ("take that back", again),
+    (
+      "at the lake; the next day; a story; Gran",
+      "[ the lake ] [ the next day ] [ a story ] [ Gran ]",
+    ),
+    ("ask about the lake", "Yours is behind the clock"),
+  ])
+  expect sitting.kitchen.keepsake?.story == "Grandad would read me a story."
+}
+
+test "coming back, declining and leaving each drop what they've written" {
+  var sitting = first_visit(7)
+  expect_answers(edit sitting, [
+    ("share a memory; We got lost; come back tomorrow", "Last time, you just sat with us."),
+    ("share a memory", "Oh, good. What happened?"),
+    ("We got lost; I'd rather not", "Another time, my lamb."),
+    ("share a memory; We had to leave it", "Where was this?"),
+    ("sorry, good-bye", "Off you go, then"),
+  ])
+  expect sitting.has_ended and sitting.kitchen.keepsake is none
 }
