@@ -7,19 +7,20 @@ pub type Reply = answer | question_again | stop | leave | come_back
 pub fn understand_while_writing(line: Str, kitchen: Kitchen, focus: Size?) -> Reply? {
   claim if is_asking(line) { result != :answer }
 
-  // "We had to leave" only tells of a thing, so it isn't read as a request at all.
-  is_telling = is_told(line)
-  asked = if is_telling { none } else { understand(line, kitchen, focus)?.verb }
-
-  // An answer is kept for good, so breaking off needn't be understood to its last word, and counts
-  // even in a line that tells of something. Leaving comes before stopping.
-  breaking = breaking_off(line)
-  if asked is some(:leave) or breaking is some(:leave) { return :leave }
-  if asked is some(:never_mind) or breaking is some(:never_mind) { return :stop }
+  // An answer is kept for good, so breaking off needn't be understood to its last word. It counts
+  // even in a line that only tells of something, as "we had to leave" does.
+  (breaking, is_telling) = (breaking_off(line), is_told(line))
 
   // "???" and "leave it" are neither answers nor requests.
-  said = words.spoken(line)
-  if said.is_empty() or (not is_telling and only_mentions_going(said)) { return none }
+  if breaking is none {
+    said = words.spoken(line)
+    if said.is_empty() or (not is_telling and only_mentions_going(said)) { return none }
+  }
+
+  // A line that tells of something isn't read as a request at all. Leaving comes before stopping.
+  asked = if is_telling { none } else { understand(line, kitchen, focus)?.verb }
+  if asked is some(:leave) or breaking is some(:leave) { return :leave }
+  if asked is some(:never_mind) or breaking is some(:never_mind) { return :stop }
 
   match asked {
     some(:come_back) => :come_back

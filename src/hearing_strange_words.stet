@@ -1,18 +1,17 @@
 // Picks the word that they mishear, in a line that they can't follow.
 part of requests
 
+const verb_roots =
+  Set.of(Verb.all.flat_map(verb => verb.grammar().phrases.flat_map(phrase => words.roots(phrase))))
+
 // Returns the word that they're likeliest to have tripped over: the longest that they don't know,
 // or else the longest of all.
 pub fn strangest_word(line: Str, kitchen: Kitchen) -> Text? {
-  var known = Set.of(kitchen.deck.flat_map(memory => mentions.vocabulary(memory)))
-  for verb in Verb.all {
-    known.extend(verb.grammar().phrases.flat_map(phrase => words.roots(phrase)))
-  }
-
+  var known = copy verb_roots
+  for memory in kitchen.deck { known.extend(mentions.vocabulary(memory)) }
   for find in kitchen.shoebox { known.add(find.tale.memento) }
   said = with_names_marked(words.spoken(line), kitchen)
-  roots = words.roots(line)
-  is_but_strange = Verb.all.any(verb => verb.trips_on_but(said) and verb.is_in(roots))
+  is_but_strange = said.has("but") and trips_any_verb(said, words.roots(line))
   strangest = try said.max_by(word => {
     root = words.root(word)
     is_small = is_small_talk(root) and not (is_but_strange and word == "but")
@@ -20,4 +19,8 @@ pub fn strangest_word(line: Str, kitchen: Kitchen) -> Text? {
   })
 
   unmarked(strangest)
+}
+
+fn trips_any_verb(said: [Text], roots: [Text]) -> Bool {
+  Verb.all.any(verb => verb.trips_on_but(said) and verb.is_in(roots))
 }

@@ -97,8 +97,13 @@ const next_time = Grammar {
   ],
 }
 
-fn Verb.grammar(self) -> Grammar {
-  match self {
+// Every line is tried against most of them, so they're put together when the program is built.
+const grammars: List<Grammar> = Verb.all.map(grammar_of)
+
+fn Verb.grammar(self) -> read Grammar { grammars[Int(self)] }
+
+fn grammar_of(verb: Verb) -> Grammar {
+  match verb {
     :help => Grammar {
       phrases: [
         "help", "commands", "instructions", "can i say", "how do i play", "me a hand", "us a hand",
