@@ -268,5 +268,6 @@ be there just once, and made on a real visit by the owner of a settled tale.
   been, and that a trade can't be taken back in a later run.
 - Which memento and mood each tale has, when a clue is given, and what the shoebox lists.
 - That after any random play, the hints alone lead to the bottom of every card, and on to the ending.
+- That the example above runs as shown.
 - Saving: each run is the next visit, every kind of change survives a power cut, an older file still
   opens, a damaged one is left alone, and a second visitor is turned away.

@@ -3,9 +3,15 @@ part of requests
 
 pub type Reply = answer | question_again | stop | leave | come_back
 
+// For claims alone. It checks `says_never_mind`, so the two have to stay apart.
+pub spec fn has_never_mind(said: [Text]) -> Bool {
+  any at in 1..said.size { said[at - 1] == "never" and said[at] == "mind" }
+}
+
 // The first rule that fits decides. Returns none for a line that they'd mishear.
 pub fn understand_while_writing(line: Str, kitchen: Kitchen, focus: Size?) -> Reply? {
   claim if is_asking(line) { result != :answer }
+  claim if has_never_mind(words.spoken(line)) { result is some(:stop | :leave) }
 
   // An answer is kept for good, so breaking off needn't be understood to its last word. It counts
   // even in a line that only tells of something, as "we had to leave" does.
@@ -49,6 +55,8 @@ pub fn is_told(line: Str) -> Bool {
 
 // As in "I have to go now, goodbye", "actually, never mind" and "no, stop".
 pub fn breaking_off(line: Str) -> Verb? {
+  claim if has_never_mind(words.spoken(line)) { result is some(:never_mind | :leave) }
+
   ending = last_clause(line)
   if is_phrase(ending, closing_farewells) { return :leave }
   is_stop = is_phrase(ending, ["stop"]) or says_never_mind(words.spoken(line))
@@ -56,6 +64,8 @@ pub fn breaking_off(line: Str) -> Verb? {
 }
 
 fn says_never_mind(said: [Text]) -> Bool {
+  claim if has_never_mind(said) { result }
+
   for at in 1..said.size {
     if said[at - 1] == "never" and said[at] == "mind" { return true }
   }

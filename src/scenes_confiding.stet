@@ -51,6 +51,9 @@ fn Sitting.listen(edit self, reply: Reply, answers: [Text], line: Str) -> Script
   claim @kitchen.has_settled_of((old self).kitchen, none)
   claim (old self).kitchen.deserves_ending() or not @kitchen.deserves_ending()
   claim if reply is not :answer { @kitchen.keepsake == (old self).kitchen.keepsake }
+  claim if reply is :question_again { identical(self, old self) }
+  claim if reply is :stop { @kitchen == old @kitchen and not @is_listening() }
+  claim if reply is :leave { @kitchen == old @kitchen and @has_ended }
 
   var scene = Script {}
   match reply {

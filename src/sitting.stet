@@ -59,7 +59,7 @@ pub fn Sitting.hear(edit self, line: Str) -> Script {
   }
 
   // While they're writing, a line with "never mind" in it ends that, and nothing is kept.
-  claim if (old self).is_listening() and has_never_mind(words.spoken(line)) {
+  claim if (old self).is_listening() and requests.has_never_mind(words.spoken(line)) {
     @kitchen == old @kitchen and (@has_ended or not @is_listening())
   }
 
@@ -188,7 +188,6 @@ pub fn Sitting.hear(edit self, line: Str) -> Script {
 
   if @draft is some(answers) {
     reply = requests.understand_while_writing(line, @kitchen, @focus) else return @mishear(line)
-    prove if has_never_mind(words.spoken(line)) { reply is :stop | :leave }
     prove if @is_only_asked(line) { reply is :question_again }
 
     @has_just_asked = false

@@ -10,10 +10,6 @@ spec fn Sitting.meaning(self, line: Str) -> requests.Verb? {
   if asked is some(:leave) { asked } else { requests.breaking_off(line) else asked }
 }
 
-spec fn has_never_mind(said: [Text]) -> Bool {
-  any at in 1..said.size { said[at - 1] == "never" and said[at] == "mind" }
-}
-
 // What the line asks for, unless they're writing down your memory.
 spec fn Sitting.request(self, line: Str) -> Request? {
   if @is_listening() { none } else { requests.understand(line, @kitchen, @focus) }
