@@ -7,15 +7,15 @@ const verb_roots =
 // Returns the word that they're likeliest to have tripped over: the longest that they don't know,
 // or else the longest of all.
 pub fn strangest_word(line: Str, kitchen: Kitchen) -> Text? {
-  var known = copy verb_roots
-  for memory in kitchen.deck { known.extend(mentions.vocabulary(memory)) }
-  for find in kitchen.shoebox { known.add(find.tale.memento) }
+  var things = Set.of(kitchen.deck.flat_map(memory => mentions.vocabulary(memory)))
+  for find in kitchen.shoebox { things.add(find.tale.memento) }
   said = with_names_marked(words.spoken(line), kitchen)
   is_but_strange = said.has("but") and trips_any_verb(said, words.roots(line))
   strangest = try said.max_by(word => {
     root = words.root(word)
     is_small = is_small_talk(root) and not (is_but_strange and word == "but")
-    (not is_small, not known.has(unmarked(root)), unmarked(word).size)
+    is_known = verb_roots.has(unmarked(root)) or things.has(unmarked(root))
+    (not is_small, not is_known, unmarked(word).size)
   })
 
   unmarked(strangest)
